@@ -1,0 +1,3 @@
+// Dempster-Shafer evidence over any set of possibilities, with exact weights.
+
+pub module
