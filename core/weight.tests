@@ -1,0 +1,47 @@
+import json
+
+test "every way to write a quarter gives the same weight" {
+  text = each("0.25", ".25", "0.2500", "25%", "25.0%", "1/4", "25/100")
+  expect Weight.parse(text) == Weight.ratio(1, 4)
+}
+
+expect Weight.percent(25) == Weight.ratio(2, 8)
+expect Weight.parse("12.5%") == Weight.ratio(1, 8)
+expect Weight.parse("0") == Weight.zero() and Weight.parse("0/7") == Weight.zero()
+expect Weight.parse("1") == Weight.one() and Weight.parse("100%") == Weight.one()
+
+test "text that isn't a weight is refused" {
+  text = each("", ".", "%", "/", "1/", "/2", "-0.5", "0.5.1", "1/2/3", "1/2%", "5%%", " 1", "1e-3")
+  expect Weight.parse(text) fails :not_a_number
+}
+
+test "a number above one is refused, however close it is" {
+  text = each("2", "101%", "4/3", "1.000000000000000000000000000001")
+  expect Weight.parse(text) fails :out_of_range
+}
+
+expect Weight.parse("0/0") fails :zero_denominator
+expect Weight.ratio(1, 0) fails :zero_denominator
+expect Weight.ratio(-1, 2) fails :out_of_range
+expect Weight.parse("0.12345", max_digits: 5) fails :too_many_digits(5)
+
+test "a weight reads back from what it prints" (part: u32, rest: u32) {
+  weight = Weight.ratio(part, Int(part) + rest + 1)
+  expect Weight.parse("{weight}") == weight
+  expect json.decode<Weight>(json.encode(weight)) == weight
+}
+
+expect "{Weight.zero()} {Weight.ratio(6, 14)} {Weight.one()}" == "0 3/7 1"
+expect Weight.ratio(1, 8).to_fixed(2) == "0.13" and Weight.ratio(1, 300).to_fixed(4) == "0.0033"
+expect Weight.ratio(999, 1000).to_fixed(2) == "1.00" and Weight.ratio(1, 3).to_fixed(0) == "0"
+expect Weight.ratio(1, 3).to_float() == 1.0 / 3.0
+
+test "arithmetic agrees with small fractions" {
+  a = each(0..=6)
+  b = each(0..=4)
+  sixths = Weight.ratio(a, 6)
+  quarters = Weight.ratio(b, 4)
+  expect sixths.compare(quarters) == (4 * a - 6 * b).sign()
+  expect sixths.times(quarters) == Weight.ratio(a * b, 24)
+  expect sixths.complement() == Weight.ratio(6 - a, 6)
+}
