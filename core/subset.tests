@@ -1,0 +1,25 @@
+// These few positions often coincide, and lie on both sides of the boundaries between words.
+table Spot   | position: Size {
+  first      | 0
+  second     | 1
+  word_end   | 63
+  word_start | 64
+  third_word | 130
+  far        | 1000
+}
+
+test "a Subset agrees with a Set" (left: List<Spot>, right: List<Spot>) {
+  a = Subset.of(left.map(spot => spot.position))
+  b = Subset.of(right.map(spot => spot.position))
+  set_a = Set.of(left.map(spot => spot.position))
+  set_b = Set.of(right.map(spot => spot.position))
+
+  expect a.positions() == set_a.keys().sorted()
+  expect every n in -1..1100 { a.has(n) == left.any(spot => spot.position == n) }
+  expect a.is_empty() == set_a.is_empty()
+  expect (a == b) == (set_a == set_b)
+  expect a.intersection(b) == Subset.of(set_a.intersection(set_b).keys())
+  expect a.union(b) == Subset.of(set_a.union(set_b).keys())
+  expect a.is_within(b) == set_b.has_all(set_a)
+  expect a.overlaps(b) == set_a.has_any(set_b)
+}

@@ -1,0 +1,47 @@
+// The possibilities that evidence is about, and the translation between them and their positions.
+
+import ./core/problem { Problem }
+import ./core/subset { Subset }
+
+// A list of possibilities, of which exactly one is true. Each can be a case of a variant, a Text, a
+// number, or a tuple or record of those. Copies of a frame share their memory.
+pub type Frame<T: Key + Copy + Owned + Shown> { index: Frozen<Index<T>> }
+
+data Index<T: Key + Copy + Owned + Shown> {
+  possibilities: List<T>,
+  positions: Map<T, Size>,
+  whole: Subset,
+}
+
+pub Frame is Equal
+
+pub fn Frame.of(possibilities: [T]) -> Frame<T> fails Problem {
+  var positions = Map<T, Size>()
+  for position, possibility in possibilities {
+    // Two things that share a name would otherwise be silently treated as one.
+    if positions.has(possibility) { fail :repeated_possibility("{possibility}") }
+    positions[possibility] = position
+  }
+
+  whole = Subset.of(positions.values())
+  if whole.is_empty() { fail :no_possibilities }
+  Frame { index: Frozen.of(Index { possibilities: copy possibilities, positions, whole }) }
+}
+
+pub fn Frame.possibilities(self) -> [T] { @index.possibilities }
+
+internal fn Frame.whole(self) -> read Subset { @index.whole }
+
+// A possibility that isn't in the frame is refused, since a misspelled one would otherwise look
+// like one that the evidence had ruled out.
+internal fn Frame.position(self, possibility: T) -> Size fails Problem {
+  @index.positions.get(possibility) else fail :unknown_possibility("{possibility}")
+}
+
+internal fn Frame.subset(self, possibilities: [T]) -> Subset fails Problem {
+  Subset.of(possibilities.map(possibility => @position(possibility)))
+}
+
+internal fn Frame.members(self, subset: Subset) -> List<T> {
+  subset.positions().map(position => @index.possibilities[position])
+}
