@@ -3,6 +3,7 @@
 pub module
 
 import ./frames
+import ./core/bodies { Body }
 import ./core/problem
 import ./core/weight
 
@@ -11,3 +12,52 @@ pub type Weight = weight.Weight
 pub type Percent = weight.Percent
 pub type BadWeight = weight.BadWeight
 pub type Problem = problem.Problem
+
+// Weight that's put on a set as a whole, with no view on which of its members is the true one.
+pub data Mass<T: Key + Copy + Owned + Shown> { on: List<T>, weight: Weight }
+
+// What a body of evidence says about the claim that the truth is in some set.
+pub data Assessment {
+  support: Weight,       // The weight on sets that lie within the claim. It's also called belief.
+  plausibility: Weight,  // The weight on sets that overlap the claim, and so allow it.
+}
+
+// A body of evidence: weights on sets of a frame's possibilities, which total exactly one.
+pub type Evidence<T: Key + Copy + Owned + Shown> { pub readonly frame: Frame<T>, body: Body }
+
+pub Evidence is Equal
+
+// The weights have to total exactly one. If a set is listed twice, its weights are added.
+pub fn Evidence.of(frame: Frame<T>, masses: [Mass<T>]) -> Evidence<T> fails Problem {
+  body = Body.of(frame.whole(), masses.map(mass => (frame.subset(mass.on), mass.weight)))
+  Evidence { frame, body }
+}
+
+// Puts this much weight on one set, and leaves the rest uncommitted, on the whole frame.
+pub fn Evidence.simple(frame: Frame<T>, set: [T], weight: Weight) -> Evidence<T> fails Problem {
+  masses = [(frame.subset(set), weight), (copy frame.whole(), weight.complement())]
+  Evidence { frame, body: Body.of(frame.whole(), masses) }
+}
+
+// Total ignorance, which has all its weight on the whole frame.
+pub fn Evidence.ignorance(frame: Frame<T>) -> Evidence<T> {
+  Evidence { frame, body: Body.certain(frame.whole(), frame.whole()) }
+}
+
+// Weighs the claim that the truth is one of these possibilities.
+pub fn Evidence.assess(self, hypothesis: [T]) -> Assessment fails Problem {
+  set = @frame.subset(hypothesis)
+  Assessment { support: @body.support(set), plausibility: @body.plausibility(set) }
+}
+
+// Returns the weight on exactly this set, without that on its subsets.
+pub fn Evidence.weight_on(self, set: [T]) -> Weight fails Problem {
+  @body.weight_on(@frame.subset(set))
+}
+
+// Lists each set that has any weight. Smaller sets come first, and ties are in the frame's order.
+pub fn Evidence.masses(self) -> List<Mass<T>> {
+  var sets = @body.tally.shares.keys().map(set => (set.positions(), set))
+  sets.sort_by(((positions, _)) => (positions.size, positions[..]))
+  sets.map(((_, set)) => Mass { on: @frame.members(set), weight: @body.weight_on(set) })
+}

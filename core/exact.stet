@@ -19,3 +19,6 @@ pub fn cancel(n: Nat, factor: Nat) -> Nat {
   if not division.remainder.is_zero() { panic("a common factor leaves no remainder") }
   division.quotient
 }
+
+// Returns the least common multiple of two numbers above zero.
+pub fn common_multiple(a: Nat, b: Nat) -> Nat { a.mul(cancel(b, a.gcd(b))) }

@@ -1,6 +1,14 @@
 // The ways in which a call can be refused. A Text is a possibility, as it prints.
 
-pub type Problem = no_possibilities | repeated_possibility(Text) | unknown_possibility(Text)
+import ./weight { Weight }
+
+pub type Problem =
+  | no_possibilities
+  | repeated_possibility(Text)
+  | unknown_possibility(Text)
+  | weight_on_nothing
+  | total_below_one(Weight)
+  | total_above_one
 
 pub Problem is Shown {
   fn text(self) -> Text {
@@ -8,6 +16,9 @@ pub Problem is Shown {
       :no_possibilities => "a frame needs at least one possibility"
       :repeated_possibility(name) => "the frame lists {name} twice"
       :unknown_possibility(name) => "{name} isn't one of the frame's possibilities"
+      :weight_on_nothing => "weight can't be put on an empty set of possibilities"
+      :total_below_one(total) => "the weights total {total}, and have to total exactly 1"
+      :total_above_one => "the weights total more than 1, and have to total exactly 1"
     }
   }
 }
