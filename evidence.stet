@@ -5,12 +5,14 @@ pub module
 import ./frames
 import ./core/bodies { Body }
 import ./core/problem
+import ./core/rules
 import ./core/weight
 
 pub type Frame<T: Key + Copy + Owned + Shown> = frames.Frame<T>
 pub type Weight = weight.Weight
 pub type Percent = weight.Percent
 pub type BadWeight = weight.BadWeight
+pub type Rule = rules.Rule
 pub type Problem = problem.Problem
 
 // Weight that's put on a set as a whole, with no view on which of its members is the true one.
@@ -20,10 +22,18 @@ pub data Mass<T: Key + Copy + Owned + Shown> { on: List<T>, weight: Weight }
 pub data Assessment {
   support: Weight,       // The weight on sets that lie within the claim. It's also called belief.
   plausibility: Weight,  // The weight on sets that overlap the claim, and so allow it.
+  conflict: Weight,      // How much the sources clashed. It's the same for every claim.
 }
 
 // A body of evidence: weights on sets of a frame's possibilities, which total exactly one.
-pub type Evidence<T: Key + Copy + Owned + Shown> { pub readonly frame: Frame<T>, body: Body }
+pub type Evidence<T: Key + Copy + Owned + Shown> {
+  pub readonly frame: Frame<T>,
+  body: Body,
+  // How much its sources clashed, compounded over every combination that led to it.
+  pub readonly conflict: Weight = Weight.zero(),
+  // How much weight Dempster's rule discarded in those combinations.
+  pub readonly discarded: Weight = Weight.zero(),
+}
 
 pub Evidence is Equal
 
@@ -47,7 +57,11 @@ pub fn Evidence.ignorance(frame: Frame<T>) -> Evidence<T> {
 // Weighs the claim that the truth is one of these possibilities.
 pub fn Evidence.assess(self, hypothesis: [T]) -> Assessment fails Problem {
   set = @frame.subset(hypothesis)
-  Assessment { support: @body.support(set), plausibility: @body.plausibility(set) }
+  Assessment {
+    support: @body.support(set),
+    plausibility: @body.plausibility(set),
+    conflict: @conflict,
+  }
 }
 
 // Returns the weight on exactly this set, without that on its subsets.
@@ -60,4 +74,25 @@ pub fn Evidence.masses(self) -> List<Mass<T>> {
   var sets = @body.tally.shares.keys().map(set => (set.positions(), set))
   sets.sort_by(((positions, _)) => (positions.size, positions[..]))
   sets.map(((_, set)) => Mass { on: @frame.members(set), weight: @body.weight_on(set) })
+}
+
+// Combines independent sources, all at once, so their order doesn't matter. A source that's given
+// twice counts twice.
+pub fn combine<T: Key + Copy + Owned + Shown>(sources: [Evidence<T>], rule: Rule) -> Evidence<T>
+    fails Problem {
+  frame = sources.first()?.frame else fail :no_sources
+  combined = rules.combine(frame.whole(), sources.map(source => source.body_over(frame)), rule)
+
+  var conflict = combined.conflict, discarded = combined.discarded
+  for source in sources {
+    conflict = conflict.compounded(source.conflict)
+    discarded = discarded.compounded(source.discarded)
+  }
+
+  Evidence { frame, body: combined.body, conflict, discarded }
+}
+
+fn Evidence.body_over(self, frame: Frame<T>) -> Body fails Problem {
+  if frame != @frame { fail :different_frames }
+  @body
 }

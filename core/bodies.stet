@@ -48,9 +48,7 @@ pub fn Body.of(whole: Subset, masses: [(Subset, Weight)]) -> Body fails Problem 
 }
 
 pub fn Body.certain(whole: Subset, set: Subset) -> Body {
-  var tally = Tally<Subset>()
-  tally.add(set, exact.one())
-  Body { whole, tally, total: exact.one() }
+  Body { whole, tally: Tally.of_one(set), total: exact.one() }
 }
 
 pub fn Body.weight_on(self, target: Subset) -> Weight {

@@ -9,6 +9,9 @@ pub type Problem =
   | weight_on_nothing
   | total_below_one(Weight)
   | total_above_one
+  | no_sources
+  | different_frames
+  | complete_conflict
 
 pub Problem is Shown {
   fn text(self) -> Text {
@@ -19,6 +22,9 @@ pub Problem is Shown {
       :weight_on_nothing => "weight can't be put on an empty set of possibilities"
       :total_below_one(total) => "the weights total {total}, and have to total exactly 1"
       :total_above_one => "the weights total more than 1, and have to total exactly 1"
+      :no_sources => "there are no sources to combine"
+      :different_frames => "the sources aren't about the same possibilities"
+      :complete_conflict => "the sources are in complete conflict, which Dempster's rule refuses"
     }
   }
 }

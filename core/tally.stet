@@ -2,6 +2,8 @@
 
 import big { Nat }
 
+import ./exact
+
 // A key that has no shares has no entry.
 pub type Tally<K: Key + Copy + Owned> { pub readonly shares: Map<K, Nat> }
 
@@ -24,3 +26,29 @@ pub fn Tally.total_where(self, is_counted: fn(K) -> Bool) -> Nat {
 
   total
 }
+
+// Pairs each entry with each of the other's. A pair gets the product of its two shares, under the
+// key that `join` makes of its two keys.
+pub fn Tally.times<K: Key + Copy + Owned, L: Key + Copy + Owned>(
+  self,
+  other: Tally<L>,
+  join: fn(K, L) -> K,
+) -> Tally<K> {
+  var product = Tally<K>()
+  for key, share in @shares {
+    for other_key, other_share in other.shares {
+      product.add(join(key, other_key), share.mul(other_share))
+    }
+  }
+
+  product
+}
+
+pub fn Tally.of_one(key: K) -> Tally<K> {
+  var tally = Tally<K>()
+  tally.add(key, exact.one())
+  tally
+}
+
+// Removes a key, and returns its share.
+pub fn Tally.remove(edit self, key: K) -> Nat { @shares.swap_remove(key) else Nat.zero() }

@@ -101,6 +101,12 @@ pub fn Weight.times(self, other: Weight) -> Weight {
   share_of(@numerator.mul(other.numerator), @denominator.mul(other.denominator))
 }
 
+// Returns what's lost in all if this weight is taken from a whole, and then the other from the
+// rest.
+pub fn Weight.compounded(self, other: Weight) -> Weight {
+  @complement().times(other.complement()).complement()
+}
+
 // Returns the nearest float, which may be 0 or 1 for a weight that's only close to it.
 pub fn Weight.to_float(self) -> F64 {
   @numerator.to_integer().divide_to_float(@denominator.to_integer())

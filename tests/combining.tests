@@ -1,0 +1,82 @@
+import evidence { Evidence, Frame, Mass, Weight, combine }
+
+import ./samples { Draft, Fault, faults, percent, source }
+
+fn pressure() -> Evidence<Fault> {
+  Evidence.simple(faults(), [:pump, :valve], Weight.percent(80))
+}
+
+fn meter() -> Evidence<Fault> {
+  source([percent([:pump], 50), percent([:wiring], 30), percent(Fault.all, 20)])
+}
+
+fn certain(fault: Fault) -> Evidence<Fault> { source([percent([fault], 100)]) }
+
+test "Dempster's rule scales up what the sources agree on, and reports the rest" {
+  both = combine([pressure(), meter()], :dempster)
+  expect both.masses() == [
+    Mass<Fault> { on: [:pump], weight: Weight.ratio(50, 76) },
+    Mass<Fault> { on: [:wiring], weight: Weight.ratio(6, 76) },
+    Mass<Fault> { on: [:pump, :valve], weight: Weight.ratio(16, 76) },
+    Mass<Fault> { on: Fault.all, weight: Weight.ratio(4, 76) },
+  ]
+
+  expect both.discarded == Weight.percent(24)
+  expect both.assess([:pump]).conflict == Weight.percent(24)
+}
+
+test "in Zadeh's example, the certainty comes with its conflict" {
+  first = source([percent([:pump], 99), percent([:sensor], 1)])
+  second = source([percent([:valve], 99), percent([:sensor], 1)])
+  verdict = combine([first, second], :dempster).assess([:sensor])
+  expect verdict.support.is_one() and verdict.conflict == Weight.parse("99.99%")
+}
+
+expect combine([certain(:pump), certain(:valve)], :dempster) fails :complete_conflict
+
+test "three sources can be in complete conflict when no two of them clash" {
+  a = source([percent([:pump, :valve], 100)])
+  b = source([percent([:valve, :wiring], 100)])
+  c = source([percent([:wiring, :pump], 100)])
+  expect combine([a, b], :dempster).conflict.is_zero()
+  expect combine([a, b, c], :dempster) fails :complete_conflict
+}
+
+test "a conflict that a float would round to 1 isn't complete" {
+  doubter = Evidence.simple(faults(), [:valve], Weight.parse("0.999999999999999999999999999999"))
+  both = combine([certain(:pump), doubter], :dempster)
+  expect both.masses() == certain(:pump).masses()
+  expect both.discarded == doubter.weight_on([:valve]) and both.discarded.to_float() == 1.0
+}
+
+test "ignorance changes nothing, not even the record of an earlier clash" (draft: Draft) {
+  known = combine([draft.evidence(), meter()], :dempster)
+  expect combine([known, Evidence.ignorance(faults())], :dempster) == known
+  expect combine([Evidence.ignorance(faults()), known], :dempster) == known
+}
+
+test "Dempster's rule gives the same in stages as at once" (
+  a: Draft,
+  b: Draft,
+  c: Draft,
+  d: Draft,
+) {
+  at_once = combine([a, b, c, d].map(draft => draft.evidence()), :dempster) catch _ { none }
+  in_stages = {
+    left = combine([d.evidence(), b.evidence()], :dempster)
+    right = combine([a.evidence(), c.evidence()], :dempster)
+    some(combine([left, right], :dempster))
+  } catch _ {
+    none
+  }
+
+  expect in_stages == at_once
+}
+
+expect combine(List<Evidence<Fault>>(), :dempster) fails :no_sources
+
+test "sources about different possibilities are refused" {
+  other = Evidence.ignorance(Frame<Fault>.of([:pump, :valve]))
+  expect combine([meter(), other], :dempster) fails :different_frames
+  expect combine([other, meter()], :dempster) fails :different_frames
+}
