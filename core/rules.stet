@@ -4,24 +4,42 @@
 // others. The sources clash when the picked sets have nothing in common.
 
 import ./bodies { Body }
+import ./exact
 import ./problem { Problem }
 import ./subset { Subset }
 import ./tally { Tally }
 import ./weight { Weight, share_of }
 
 pub type Rule =
-  | dempster  // Keeps what the sets have in common. Clashes are discarded, and the rest scaled up.
+  // Keeps what the sets have in common. Clashes are discarded, and the rest is scaled up.
+  | dempster
+  // The same, except that a clash's weight goes to the whole frame, as ignorance.
+  | yager
+  // The same, except that a clash's weight goes to the union of the sets that clashed.
+  | dubois_prade
+  // Always keeps the union, for when at least one source is right, but you don't know which.
+  | disjunctive
+  // Gives each set the mean of the weights that the sources gave it.
+  | average
 
 pub data Combined { body: Body, conflict: Weight, discarded: Weight }
 
 pub fn combine(whole: Subset, sources: [Body], rule: Rule) -> Combined fails Problem {
   var common = intersections(whole, sources)
   total = common.total()
-  conflict = share_of(common.remove(Subset.empty()), total)
+  clashes = common.remove(Subset.empty())
+  conflict = share_of(clashes, total)
   if rule == :dempster and conflict.is_one() { fail :complete_conflict }
 
   tally = match rule {
     :dempster => common
+    :yager => {
+      common.add(whole, clashes)
+      common
+    }
+    :dubois_prade => intersections_or_unions(whole, sources)
+    :disjunctive => unions(sources)
+    :average => sum_of_weights(sources)
   }
 
   discarded = if rule == :dempster { conflict } else { Weight.zero() }
@@ -36,4 +54,41 @@ fn intersections(whole: Subset, sources: [Body]) -> Tally<Subset> {
   }
 
   common
+}
+
+fn unions(sources: [Body]) -> Tally<Subset> {
+  var either = Tally.of_one(Subset.empty())
+  for source in sources { either = either.times(source.tally, (a, b) => a.union(b)) }
+  either
+}
+
+// Whether a pick clashes isn't known until the last source, so both outcomes are kept till then.
+data Outcomes { common: Subset, either: Subset }
+
+fn Outcomes.after(self, set: Subset) -> Outcomes {
+  Outcomes { common: @common.intersection(set), either: @either.union(set) }
+}
+
+fn intersections_or_unions(whole: Subset, sources: [Body]) -> Tally<Subset> {
+  var picks = Tally.of_one(Outcomes { common: whole, either: Subset.empty() })
+  for source in sources {
+    picks = picks.times(source.tally, (pick, set) => pick.after(set))
+  }
+
+  picks.regrouped(pick => if pick.common.is_empty() { pick.either } else { pick.common })
+}
+
+fn sum_of_weights(sources: [Body]) -> Tally<Subset> {
+  var denominator = exact.one()
+  for source in sources {
+    denominator = exact.common_multiple(denominator, source.total)
+  }
+
+  var sum = Tally<Subset>()
+  for source in sources {
+    scale = exact.cancel(denominator, source.total)
+    for set, share in source.tally.shares { sum.add(set, share.mul(scale)) }
+  }
+
+  sum
 }

@@ -44,6 +44,16 @@ pub fn Tally.times<K: Key + Copy + Owned, L: Key + Copy + Owned>(
   product
 }
 
+// Moves each share to a new key, and adds up those that meet there.
+pub fn Tally.regrouped<K: Key + Copy + Owned, L: Key + Copy + Owned>(
+  self,
+  new_key: fn(K) -> L,
+) -> Tally<L> {
+  var moved = Tally<L>()
+  for key, share in @shares { moved.add(new_key(key), share) }
+  moved
+}
+
 pub fn Tally.of_one(key: K) -> Tally<K> {
   var tally = Tally<K>()
   tally.add(key, exact.one())

@@ -1,4 +1,4 @@
-import evidence { Evidence, Frame, Mass, Weight, combine }
+import evidence { Evidence, Frame, Mass, Weight, Rule, combine }
 
 import ./samples { Draft, Fault, faults, percent, source }
 
@@ -79,4 +79,50 @@ test "sources about different possibilities are refused" {
   other = Evidence.ignorance(Frame<Fault>.of([:pump, :valve]))
   expect combine([meter(), other], :dempster) fails :different_frames
   expect combine([other, meter()], :dempster) fails :different_frames
+}
+
+test "the other rules keep the weight that clashed, and still report it" {
+  agreed = [percent([:pump], 50), percent([:wiring], 6), percent([:pump, :valve], 16)].list()
+  (rule, masses) = each(
+    (Rule.yager, agreed + [percent(Fault.all, 28)]),
+    (Rule.dubois_prade, agreed + [percent([:pump, :valve, :wiring], 24), percent(Fault.all, 4)]),
+    (
+      Rule.disjunctive,
+      [
+        percent([:pump, :valve], 40),
+        percent([:pump, :valve, :wiring], 24),
+        percent(Fault.all, 36),
+      ].list(),
+    ),
+    (
+      Rule.average,
+      [
+        percent([:pump], 25),
+        percent([:wiring], 15),
+        percent([:pump, :valve], 40),
+        percent(Fault.all, 20),
+      ].list(),
+    ),
+  )
+
+  both = combine([pressure(), meter()], rule)
+  expect both.masses() == masses
+  expect both.conflict == Weight.percent(24) and both.discarded.is_zero()
+}
+
+test "the other rules accept complete conflict" {
+  both =
+    combine([certain(:pump), certain(:valve)], each(:yager, :dubois_prade, :disjunctive, :average))
+  expect both.conflict.is_one() and both.assess([:pump]).support.compare(Weight.percent(50)) <= 0
+}
+
+test "a clash that Yager's rule turned into ignorance stays on the record" {
+  clashed = combine([certain(:pump), certain(:valve)], :yager)
+  later = combine([clashed, pressure(), meter()], :dempster)
+  expect later.conflict.is_one() and later.discarded == Weight.percent(24)
+}
+
+test "one source is left as it is by every rule" {
+  known = combine([pressure(), meter()], :dempster)
+  expect combine([known], each(Rule.all)) == known
 }
