@@ -76,6 +76,17 @@ pub fn Evidence.masses(self) -> List<Mass<T>> {
   sets.map(((_, set)) => Mass { on: @frame.members(set), weight: @body.weight_on(set) })
 }
 
+// Allows for the chance that the source is unreliable, by moving that fraction of every weight to
+// the whole frame. For a source that's 90% reliable, the rate is 10%.
+pub fn Evidence.discounted_by(self, rate: Weight) -> Evidence<T> {
+  Evidence {
+    frame: @frame,
+    body: @body.discounted_by(rate),
+    conflict: @conflict,
+    discarded: @discarded,
+  }
+}
+
 // Combines independent sources, all at once, so their order doesn't matter. A source that's given
 // twice counts twice.
 pub fn combine<T: Key + Copy + Owned + Shown>(sources: [Evidence<T>], rule: Rule) -> Evidence<T>

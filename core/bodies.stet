@@ -62,3 +62,12 @@ pub fn Body.support(self, hypothesis: Subset) -> Weight {
 pub fn Body.plausibility(self, hypothesis: Subset) -> Weight {
   share_of(@tally.total_where(set => set.overlaps(hypothesis)), @total)
 }
+
+// Moves this fraction of every set's weight to the whole frame.
+pub fn Body.discounted_by(self, rate: Weight) -> Body {
+  kept = exact.difference(rate.denominator, rate.numerator)
+  var tally = Tally<Subset>()
+  for set, share in @tally.shares { tally.add(set, share.mul(kept)) }
+  tally.add(@whole, @total.mul(rate.numerator))
+  Body.in_proportion(@whole, tally)
+}
