@@ -79,16 +79,40 @@ pub fn Evidence.masses(self) -> List<Mass<T>> {
 // Allows for the chance that the source is unreliable, by moving that fraction of every weight to
 // the whole frame. For a source that's 90% reliable, the rate is 10%.
 pub fn Evidence.discounted_by(self, rate: Weight) -> Evidence<T> {
-  Evidence {
-    frame: @frame,
-    body: @body.discounted_by(rate),
-    conflict: @conflict,
-    discarded: @discarded,
-  }
+  @restated(@frame, @body.discounted_by(rate))
+}
+
+// Restates the evidence in coarser categories. Each set's weight goes to the categories that it
+// touches. Every category needs at least one member.
+pub fn Evidence.coarsened<T: Key + Copy + Owned + Shown, Coarse: Key + Copy + Owned + Shown, E>(
+  self,
+  coarse: Frame<Coarse>,
+  category_of: fn(T) -> Coarse fails E,
+) -> Evidence<Coarse> fails Problem | E {
+  @restated(coarse, @body.coarsened(@frame.categories(coarse, category_of)))
+}
+
+// Restates the evidence in finer possibilities, given the same function that would coarsen them.
+// A category's weight goes to its members as one set, and isn't divided among them.
+pub fn Evidence.refined<T: Key + Copy + Owned + Shown, Fine: Key + Copy + Owned + Shown, E>(
+  self,
+  fine: Frame<Fine>,
+  category_of: fn(Fine) -> T fails E,
+) -> Evidence<Fine> fails Problem | E {
+  @restated(fine, @body.refined(fine.categories(@frame, category_of)))
+}
+
+// Keeps the record of conflict, with other weights.
+fn Evidence.restated<T: Key + Copy + Owned + Shown, U: Key + Copy + Owned + Shown>(
+  self,
+  frame: Frame<U>,
+  take body: Body,
+) -> Evidence<U> {
+  Evidence { frame, body, conflict: @conflict, discarded: @discarded }
 }
 
 // Combines independent sources, all at once, so their order doesn't matter. A source that's given
-// twice counts twice.
+// twice counts twice. The result has the first source's frame.
 pub fn combine<T: Key + Copy + Owned + Shown>(sources: [Evidence<T>], rule: Rule) -> Evidence<T>
     fails Problem {
   frame = sources.first()?.frame else fail :no_sources
@@ -103,7 +127,12 @@ pub fn combine<T: Key + Copy + Owned + Shown>(sources: [Evidence<T>], rule: Rule
   Evidence { frame, body: combined.body, conflict, discarded }
 }
 
+// A frame that lists the same possibilities in another order only needs them renumbered.
 fn Evidence.body_over(self, frame: Frame<T>) -> Body fails Problem {
-  if frame != @frame { fail :different_frames }
-  @body
+  if frame == @frame { return @body }
+  positions = @frame.categories(frame, possibility => possibility) catch _ {
+    fail :different_frames
+  }
+
+  @body.coarsened(positions)
 }

@@ -45,3 +45,19 @@ internal fn Frame.subset(self, possibilities: [T]) -> Subset fails Problem {
 internal fn Frame.members(self, subset: Subset) -> List<T> {
   subset.positions().map(position => @index.possibilities[position])
 }
+
+// Returns the position in `coarse` of each possibility's category. A category with no members is
+// refused. Coarsening would rule it out on no evidence, and refining would lose its weight.
+internal fn Frame.categories<T: Key + Copy + Owned + Shown, Category: Key + Copy + Owned + Shown, E>(
+  self,
+  coarse: Frame<Category>,
+  category_of: fn(T) -> Category fails E,
+) -> List<Size> fails Problem | E {
+  categories = @possibilities().map(possibility => coarse.position(category_of(possibility)))
+  used = Subset.of(categories)
+  for position, category in coarse.possibilities() {
+    if not used.has(position) { fail Problem.empty_category("{category}") }
+  }
+
+  categories
+}

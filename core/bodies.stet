@@ -71,3 +71,16 @@ pub fn Body.discounted_by(self, rate: Weight) -> Body {
   tally.add(@whole, @total.mul(rate.numerator))
   Body.in_proportion(@whole, tally)
 }
+
+// Moves each set's weight to the categories that it touches.
+pub fn Body.coarsened(self, categories: [Size]) -> Body {
+  Body.in_proportion(
+    @whole.coarsened(categories),
+    @tally.regrouped(set => set.coarsened(categories)),
+  )
+}
+
+// Moves each set's weight to all the members of its categories, as one set.
+pub fn Body.refined(self, categories: [Size]) -> Body {
+  Body.in_proportion(@whole.refined(categories), @tally.regrouped(set => set.refined(categories)))
+}

@@ -12,6 +12,7 @@ pub type Problem =
   | no_sources
   | different_frames
   | complete_conflict
+  | empty_category(Text)
 
 pub Problem is Shown {
   fn text(self) -> Text {
@@ -25,6 +26,7 @@ pub Problem is Shown {
       :no_sources => "there are no sources to combine"
       :different_frames => "the sources aren't about the same possibilities"
       :complete_conflict => "the sources are in complete conflict, which Dempster's rule refuses"
+      :empty_category(name) => "none of the finer possibilities is in the category {name}"
     }
   }
 }

@@ -59,3 +59,20 @@ pub fn Subset.is_within(self, other: Subset) -> Bool {
 pub fn Subset.overlaps(self, other: Subset) -> Bool {
   any i in 0..@words.size { @words[i] & other.word(i) != 0 }
 }
+
+// In this function and the next, `categories` has the coarse position for each fine one.
+
+// Returns the categories that have a member in this set.
+pub fn Subset.coarsened(self, categories: [Size]) -> Subset {
+  Subset.of(@positions().map(position => categories[position]))
+}
+
+// Returns all the members of the categories in this set.
+pub fn Subset.refined(self, categories: [Size]) -> Subset {
+  var members = List<Size>()
+  for position, category in categories {
+    if @has(category) { members.push(position) }
+  }
+
+  Subset.of(members)
+}

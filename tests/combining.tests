@@ -126,3 +126,10 @@ test "one source is left as it is by every rule" {
   known = combine([pressure(), meter()], :dempster)
   expect combine([known], each(Rule.all)) == known
 }
+
+test "the same possibilities in another order are lined up" {
+  backwards = Frame<Fault>.of(Fault.all.reversed())
+  rule = each(Rule.all)
+  expect combine([pressure(), Evidence.of(backwards, meter().masses())], rule)
+    == combine([pressure(), meter()], rule)
+}
