@@ -37,6 +37,14 @@ pub type Evidence<T: Key + Copy + Owned + Shown> {
 
 pub Evidence is Equal
 
+// Prints as "1/2 on pump, 1/2 on pump or valve", followed by the conflict if there was any.
+pub Evidence<T: Key + Copy + Owned + Shown> is Shown {
+  fn text(self) -> Text {
+    parts = @masses().map(mass => "{mass.weight} on {mass.on.map(one => "{one}").join(" or ")}")
+    parts.join(", ") + if @conflict.is_zero() { "" } else { " (conflict {@conflict})" }
+  }
+}
+
 // The weights have to total exactly one. If a set is listed twice, its weights are added.
 pub fn Evidence.of(frame: Frame<T>, masses: [Mass<T>]) -> Evidence<T> fails Problem {
   body = Body.of(frame.whole(), masses.map(mass => (frame.subset(mass.on), mass.weight)))

@@ -133,3 +133,9 @@ test "the same possibilities in another order are lined up" {
   expect combine([pressure(), Evidence.of(backwards, meter().masses())], rule)
     == combine([pressure(), meter()], rule)
 }
+
+test "evidence prints with its conflict" {
+  expect "{certain(:pump)}" == "1 on pump"
+  expect "{combine([certain(:pump), certain(:valve)], :dubois_prade)}"
+    == "1 on pump or valve (conflict 1)"
+}
