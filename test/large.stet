@@ -1,0 +1,65 @@
+// Runs large inputs through each operation, checks the answers, and prints how long each took.
+
+import evidence { Evidence, Frame, Mass, Rule, Weight, combine }
+import random
+
+fn numbers(count: Size) -> Frame<Int> { Frame.of(List.filled_by(count, n => n)) }
+
+fn timed(name: Str, is_right: fn() -> Bool fails evidence.Problem | evidence.BadWeight) {
+  start = Clock.monotonic()
+  if not is_right() { panic("wrong answer for {name}") }
+  Console.print("{name}: {(Clock.monotonic() - start).ms()} ms")
+}
+
+// Puts equal weight on random sets, each of which has about half of the possibilities.
+fn scattered(edit rng: random.Rng, frame: Frame<Int>, sets: Size) -> Evidence<Int> {
+  var masses = List<Mass<Int>>()
+  for _ in 0..sets {
+    on = frame.possibilities().filter(_ => rng.below(2) == 0)
+    masses.push(Mass { on, weight: Weight.ratio(1, sets) })
+  }
+
+  Evidence.of(frame, masses)
+}
+
+fn is_whole(known: Evidence<Int>) -> Bool {
+  known.assess(known.frame.possibilities()).support.is_one()
+}
+
+fn million_possibilities() -> Bool {
+  frame = numbers(1_000_000)
+  groups = numbers(1000)
+  even = Evidence.simple(frame, frame.possibilities().filter(n => n % 2 == 0), Weight.percent(50))
+  low = Evidence.simple(groups, [0, 1], Weight.one()).refined(frame, n => n % 1000)
+  both = combine([even, low.discounted_by(Weight.percent(20))], :dempster)
+  both.masses().size == 4
+    and both.coarsened(groups, n => n % 1000).assess([0]).support == Weight.percent(40)
+}
+
+// The sources take turns to name each of four possibilities, so those end up level.
+fn many_sources(count: Size, rule: Rule, is_in_stages: Bool) -> Bool {
+  frame = numbers(4)
+  sources = List.filled_by(count, n => Evidence.simple(frame, [n % 4], Weight.percent(37)))
+  var known = Evidence.ignorance(frame)
+  if is_in_stages {
+    for source in sources { known = combine([known, source], rule) }
+  } else {
+    known = combine(sources, rule)
+  }
+
+  is_whole(known) and known.assess([0]) == known.assess([3])
+}
+
+fn main() {
+  timed("a million possibilities", million_possibilities)
+
+  var rng = random.new(1)
+  frame = numbers(100)
+  pair = [scattered(edit rng, frame, 1000), scattered(edit rng, frame, 1000)]
+  for rule in Rule.all {
+    timed("two sources of 1,000 sets, {rule}", () => is_whole(combine(pair, rule)))
+    timed("10,000 sources at once, {rule}", () => many_sources(10_000, rule, false))
+  }
+
+  timed("1,000 sources in stages, dempster", () => many_sources(1000, :dempster, true))
+}
