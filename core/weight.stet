@@ -103,7 +103,7 @@ pub fn Weight.times(self, other: Weight) -> Weight {
 
 // Returns what's lost in all if this weight is taken from a whole, and then the other from the
 // rest.
-pub fn Weight.compounded(self, other: Weight) -> Weight {
+pub fn Weight.compounded(take self, other: Weight) -> Weight {
   // Most sources bring no conflict, and reducing a long fraction again for each would be slow.
   if other.is_zero() { return self }
   @complement().times(other.complement()).complement()
