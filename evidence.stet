@@ -34,6 +34,7 @@ pub type Evidence<T: Key + Copy + Owned + Shown> {
   // How much weight Dempster's rule discarded in those combinations.
   pub readonly discarded: Weight = Weight.zero(),
 }
+  claim @body.whole == @frame.whole()
 
 pub Evidence is Equal
 
@@ -59,17 +60,18 @@ pub fn Evidence.simple(frame: Frame<T>, set: [T], weight: Weight) -> Evidence<T>
 
 // Total ignorance, which has all its weight on the whole frame.
 pub fn Evidence.ignorance(frame: Frame<T>) -> Evidence<T> {
-  Evidence { frame, body: Body.certain(frame.whole(), frame.whole()) }
+  Evidence { frame, body: Body.ignorance(frame.whole()) }
 }
 
 // Weighs the claim that the truth is one of these possibilities.
 pub fn Evidence.assess(self, hypothesis: [T]) -> Assessment fails Problem {
+  claim if succeeds { result.support.is_at_most(result.plausibility) }
+
   set = @frame.subset(hypothesis)
-  Assessment {
-    support: @body.support(set),
-    plausibility: @body.plausibility(set),
-    conflict: @conflict,
-  }
+  support = @body.support(set)
+  plausibility = @body.plausibility(set)
+  proof bodies.support_is_at_most_plausibility(@body, set, support, plausibility)
+  Assessment { support, plausibility, conflict: @conflict }
 }
 
 // Returns the weight on exactly this set, without that on its subsets.
@@ -97,7 +99,7 @@ pub fn Evidence.coarsened<T: Key + Copy + Owned + Shown, Coarse: Key + Copy + Ow
   coarse: Frame<Coarse>,
   category_of: fn(T) -> Coarse fails E,
 ) -> Evidence<Coarse> fails Problem | E {
-  @restated(coarse, @body.coarsened(@frame.categories(coarse, category_of)))
+  @restated(coarse, @body.coarsened(coarse.whole(), @frame.categories(coarse, category_of)))
 }
 
 // Restates the evidence in finer possibilities, given the same function that would coarsen them.
@@ -107,7 +109,7 @@ pub fn Evidence.refined<T: Key + Copy + Owned + Shown, Fine: Key + Copy + Owned 
   fine: Frame<Fine>,
   category_of: fn(Fine) -> T fails E,
 ) -> Evidence<Fine> fails Problem | E {
-  @restated(fine, @body.refined(fine.categories(@frame, category_of)))
+  @restated(fine, @body.refined(fine.whole(), fine.categories(@frame, category_of)))
 }
 
 // Keeps the record of conflict, with other weights.
@@ -116,6 +118,8 @@ fn Evidence.restated<T: Key + Copy + Owned + Shown, U: Key + Copy + Owned + Show
   frame: Frame<U>,
   take body: Body,
 ) -> Evidence<U> {
+  proved require body.whole == frame.whole()
+
   Evidence { frame, body, conflict: @conflict, discarded: @discarded }
 }
 
@@ -137,10 +141,12 @@ pub fn combine<T: Key + Copy + Owned + Shown>(sources: [Evidence<T>], rule: Rule
 
 // A frame that lists the same possibilities in another order only needs them renumbered.
 fn Evidence.body_over(self, frame: Frame<T>) -> Body fails Problem {
+  claim if succeeds { result.whole == frame.whole() }
+
   if frame == @frame { return @body }
   positions = @frame.categories(frame, possibility => possibility) catch _ {
     fail :different_frames
   }
 
-  @body.coarsened(positions)
+  @body.coarsened(frame.whole(), positions)
 }

@@ -1,11 +1,15 @@
 // The possibilities that evidence is about, and the translation between them and their positions.
 
+import ./core/bodies { is_partition }
 import ./core/problem { Problem }
 import ./core/subset { Subset }
 
 // A list of possibilities, of which exactly one is true. Each can be a case of a variant, a Text, a
 // number, or a tuple or record of those. Copies of a frame share their memory.
 pub type Frame<T: Key + Copy + Owned + Shown> { index: Frozen<Index<T>> }
+  claim @index.possibilities.size > 0
+  claim every n: Int { @index.whole.has(n) == (0 <= n < @index.possibilities.size) }
+  claim every _, position in @index.positions { position < @index.possibilities.size }
 
 data Index<T: Key + Copy + Owned + Shown> {
   possibilities: List<T>,
@@ -16,6 +20,7 @@ data Index<T: Key + Copy + Owned + Shown> {
 pub Frame is Equal
 
 pub fn Frame.of(possibilities: [T]) -> Frame<T> fails Problem {
+  if possibilities.is_empty() { fail :no_possibilities }
   var positions = Map<T, Size>()
   for position, possibility in possibilities {
     // Two things that share a name would otherwise be silently treated as one.
@@ -23,8 +28,7 @@ pub fn Frame.of(possibilities: [T]) -> Frame<T> fails Problem {
     positions[possibility] = position
   }
 
-  whole = Subset.of(positions.values())
-  if whole.is_empty() { fail :no_possibilities }
+  whole = Subset.of(List.filled_by(possibilities.size, position => position))
   Frame { index: Frozen.of(Index { possibilities: copy possibilities, positions, whole }) }
 }
 
@@ -35,10 +39,14 @@ internal fn Frame.whole(self) -> read Subset { @index.whole }
 // A possibility that isn't in the frame is refused, since a misspelled one would otherwise look
 // like one that the evidence had ruled out.
 internal fn Frame.position(self, possibility: T) -> Size fails Problem {
+  claim if succeeds { result < @index.possibilities.size }
+
   @index.positions.get(possibility) else fail :unknown_possibility("{possibility}")
 }
 
 internal fn Frame.subset(self, possibilities: [T]) -> Subset fails Problem {
+  claim if succeeds { result.is_within(@whole()) }
+
   Subset.of(possibilities.map(possibility => @position(possibility)))
 }
 
@@ -53,7 +61,10 @@ internal fn Frame.categories<T: Key + Copy + Owned + Shown, Category: Key + Copy
   coarse: Frame<Category>,
   category_of: fn(T) -> Category fails E,
 ) -> List<Size> fails Problem | E {
+  claim if succeeds { is_partition(@whole(), coarse.whole(), result) }
+
   categories = @possibilities().map(possibility => coarse.position(category_of(possibility)))
+  prove every category in categories { category < coarse.possibilities().size }
   used = Subset.of(categories)
   for position, category in coarse.possibilities() {
     if not used.has(position) { fail Problem.empty_category("{category}") }

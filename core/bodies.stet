@@ -4,9 +4,9 @@ import big { Nat }
 
 import ./exact
 import ./problem { Problem }
-import ./subset { Subset }
-import ./tally { Tally }
-import ./weight { Weight, share_of }
+import ./subset { Subset, lists }
+import ./tally { Tally, sum_of }
+import ./weight { Weight, order_of_fractions, share_of }
 
 // A set's weight is its share divided by `total`. With one denominator for all of them, combining
 // takes only whole numbers. The shares have no common factor, so `==` compares weights.
@@ -15,20 +15,35 @@ pub type Body {
   pub readonly tally: Tally<Subset>,
   pub readonly total: Nat,
 }
+  // The weights total exactly one, and all of it is on sets of the frame's possibilities.
+  claim @total.value() == @tally.sum() and @total.value() > 0
+  claim not @whole.is_empty() and fits(@tally, @whole)
 
 pub Body is Equal
 
 // Gives each set a weight in proportion to its share.
 pub fn Body.in_proportion(whole: Subset, tally: Tally<Subset>) -> Body {
+  proved require tally.sum() > 0 and not whole.is_empty() and fits(tally, whole)
+  claim result.whole == whole
+
   var factor = Nat.zero()
   for _, share in tally.shares { factor = factor.gcd(share) }
 
   var reduced = Tally<Subset>()
-  for set, share in tally.shares { reduced.add(set, exact.cancel(share, factor)) }
+  for set, share in tally.shares {
+    invariant reduced.sum() * factor.value() == tally.sum() - sum_of(_rest.entry_list())
+    invariant every done, _ in reduced.shares { tally.shares.has(done) }
+
+    reduced.add(set, exact.cancel(share, factor))
+  }
+
   Body { whole, total: reduced.total(), tally: reduced }
 }
 
 pub fn Body.of(whole: Subset, masses: [(Subset, Weight)]) -> Body fails Problem {
+  proved require not whole.is_empty() and every (set, _) in masses { set.is_within(whole) }
+  claim if succeeds { result.whole == whole }
+
   var denominator = exact.one()
   for (_, weight) in masses {
     denominator = exact.common_multiple(denominator, weight.denominator)
@@ -47,8 +62,10 @@ pub fn Body.of(whole: Subset, masses: [(Subset, Weight)]) -> Body fails Problem 
   Body.in_proportion(whole, tally)
 }
 
-pub fn Body.certain(whole: Subset, set: Subset) -> Body {
-  Body { whole, tally: Tally.of_one(set), total: exact.one() }
+pub fn Body.ignorance(whole: Subset) -> Body {
+  proved require not whole.is_empty()
+
+  Body { whole, tally: Tally.of_one(whole), total: exact.one() }
 }
 
 pub fn Body.weight_on(self, target: Subset) -> Weight {
@@ -56,31 +73,96 @@ pub fn Body.weight_on(self, target: Subset) -> Weight {
 }
 
 pub fn Body.support(self, hypothesis: Subset) -> Weight {
+  claim result.is_fraction(@supporting(hypothesis), @total.value())
+
   share_of(@tally.total_where(set => set.is_within(hypothesis)), @total)
 }
 
 pub fn Body.plausibility(self, hypothesis: Subset) -> Weight {
+  claim result.is_fraction(@allowing(hypothesis), @total.value())
+
   share_of(@tally.total_where(set => set.overlaps(hypothesis)), @total)
 }
 
 // Moves this fraction of every set's weight to the whole frame.
 pub fn Body.discounted_by(self, rate: Weight) -> Body {
+  claim result.whole == @whole
+
   kept = exact.difference(rate.denominator, rate.numerator)
   var tally = Tally<Subset>()
-  for set, share in @tally.shares { tally.add(set, share.mul(kept)) }
+  for set, share in @tally.shares {
+    invariant tally.sum() == (@total.value() - sum_of(_rest.entry_list())) * kept.value()
+    invariant every done, _ in tally.shares { @tally.shares.has(done) }
+
+    tally.add(set, share.mul(kept))
+  }
+
   tally.add(@whole, @total.mul(rate.numerator))
   Body.in_proportion(@whole, tally)
 }
 
 // Moves each set's weight to the categories that it touches.
-pub fn Body.coarsened(self, categories: [Size]) -> Body {
-  Body.in_proportion(
-    @whole.coarsened(categories),
-    @tally.regrouped(set => set.coarsened(categories)),
-  )
+pub fn Body.coarsened(self, coarse: Subset, categories: [Size]) -> Body {
+  proved require is_partition(@whole, coarse, categories)
+  claim result.whole == coarse
+
+  tally = @tally.regrouped(set => set.coarsened(categories))
+  prove every set, _ in @tally.shares {
+    if set.coarsened(categories) returns image { not image.is_empty() and image.is_within(coarse) }
+  }
+
+  Body.in_proportion(coarse, tally)
 }
 
 // Moves each set's weight to all the members of its categories, as one set.
-pub fn Body.refined(self, categories: [Size]) -> Body {
-  Body.in_proportion(@whole.refined(categories), @tally.regrouped(set => set.refined(categories)))
+pub fn Body.refined(self, fine: Subset, categories: [Size]) -> Body {
+  proved require is_partition(fine, @whole, categories)
+  claim result.whole == fine
+
+  Body.in_proportion(fine, @tally.regrouped(set => set.refined(categories)))
+}
+
+// Whether every set that has a share is part of the frame, and isn't empty.
+pub spec fn fits(tally: Tally<Subset>, whole: Subset) -> Bool {
+  every set, _ in tally.shares { not set.is_empty() and set.is_within(whole) }
+}
+
+pub spec fn Body.supporting(self, hypothesis: Subset) -> Int {
+  @tally.sum_where(set => set.is_within(hypothesis))
+}
+
+pub spec fn Body.allowing(self, hypothesis: Subset) -> Int {
+  @tally.sum_where(set => set.overlaps(hypothesis))
+}
+
+// Whether `categories` puts each member of `fine` in one of `coarse`, and leaves none of those
+// empty.
+pub spec fn is_partition(fine: Subset, coarse: Subset, categories: [Size]) -> Bool {
+  (every n: Int { fine.has(n) == (0 <= n < categories.size) })
+    and every n: Int { coarse.has(n) == lists(categories, n) }
+}
+
+pub proof fn support_is_at_most_plausibility(
+  body: Body,
+  hypothesis: Subset,
+  support: Weight,
+  plausibility: Weight,
+) {
+  require support.is_fraction(body.supporting(hypothesis), body.total.value())
+  require plausibility.is_fraction(body.allowing(hypothesis), body.total.value())
+  claim support.is_at_most(plausibility)
+
+  prove every set, _ in body.tally.shares {
+    if set.is_within(hypothesis) { set.overlaps(hypothesis) }
+  }
+
+  prove body.supporting(hypothesis) <= body.allowing(hypothesis)
+
+  order_of_fractions(
+    support,
+    body.supporting(hypothesis),
+    plausibility,
+    body.allowing(hypothesis),
+    body.total.value(),
+  )
 }

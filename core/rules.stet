@@ -3,11 +3,11 @@
 // Think of each source as picking one of its sets at random, by weight and independently of the
 // others. The sources clash when the picked sets have nothing in common.
 
-import ./bodies { Body }
+import ./bodies { Body, fits }
 import ./exact
 import ./problem { Problem }
 import ./subset { Subset }
-import ./tally { Tally }
+import ./tally { Tally, sum_of }
 import ./weight { Weight, share_of }
 
 pub type Rule =
@@ -25,6 +25,9 @@ pub type Rule =
 pub data Combined { body: Body, conflict: Weight, discarded: Weight }
 
 pub fn combine(whole: Subset, sources: [Body], rule: Rule) -> Combined fails Problem {
+  proved require sources.size > 0 and every source in sources { source.whole == whole }
+  claim if succeeds { result.body.whole == whole }
+
   var common = intersections(whole, sources)
   total = common.total()
   clashes = common.remove(Subset.empty())
@@ -48,8 +51,12 @@ pub fn combine(whole: Subset, sources: [Body], rule: Rule) -> Combined fails Pro
 
 // Tallies every pick by what its sets have in common. The clashes are under the empty set.
 fn intersections(whole: Subset, sources: [Body]) -> Tally<Subset> {
+  claim result.sum() > 0 and every set, _ in result.shares { set.is_within(whole) }
+
   var common = Tally.of_one(whole)
   for source in sources {
+    invariant common.sum() > 0 and every set, _ in common.shares { set.is_within(whole) }
+
     common = common.times(source.tally, (a, b) => a.intersection(b))
   }
 
@@ -57,8 +64,19 @@ fn intersections(whole: Subset, sources: [Body]) -> Tally<Subset> {
 }
 
 fn unions(sources: [Body]) -> Tally<Subset> {
+  proved require sources.size > 0 and every source in sources { source.whole == sources[0].whole }
+  claim result.sum() > 0 and fits(result, sources[0].whole)
+
   var either = Tally.of_one(Subset.empty())
-  for source in sources { either = either.times(source.tally, (a, b) => a.union(b)) }
+  for at, source in sources {
+    invariant either.sum() > 0
+    invariant every set, _ in either.shares {
+      set.is_within(sources[0].whole) and (at == 0 or not set.is_empty())
+    }
+
+    either = either.times(source.tally, (a, b) => a.union(b))
+  }
+
   either
 }
 
@@ -70,8 +88,18 @@ fn Outcomes.after(self, set: Subset) -> Outcomes {
 }
 
 fn intersections_or_unions(whole: Subset, sources: [Body]) -> Tally<Subset> {
+  proved require sources.size > 0 and every source in sources { source.whole == whole }
+  claim result.sum() > 0 and fits(result, whole)
+
   var picks = Tally.of_one(Outcomes { common: whole, either: Subset.empty() })
-  for source in sources {
+  for at, source in sources {
+    invariant picks.sum() > 0
+    invariant every pick, _ in picks.shares {
+      pick.common.is_within(whole)
+        and pick.either.is_within(whole)
+        and (at == 0 or not pick.either.is_empty())
+    }
+
     picks = picks.times(source.tally, (pick, set) => pick.after(set))
   }
 
@@ -79,15 +107,27 @@ fn intersections_or_unions(whole: Subset, sources: [Body]) -> Tally<Subset> {
 }
 
 fn sum_of_weights(sources: [Body]) -> Tally<Subset> {
+  proved require sources.size > 0 and every source in sources { source.whole == sources[0].whole }
+  claim result.sum() > 0 and fits(result, sources[0].whole)
+
   var denominator = exact.one()
   for source in sources {
     denominator = exact.common_multiple(denominator, source.total)
   }
 
   var sum = Tally<Subset>()
-  for source in sources {
+  for at, source in sources {
+    invariant sum.sum() == at * denominator.value() and fits(sum, sources[0].whole)
+
     scale = exact.cancel(denominator, source.total)
-    for set, share in source.tally.shares { sum.add(set, share.mul(scale)) }
+    for set, share in source.tally.shares {
+      invariant sum.sum()
+        == at * denominator.value()
+          + (source.total.value() - sum_of(_rest.entry_list())) * scale.value()
+      invariant fits(sum, sources[0].whole)
+
+      sum.add(set, share.mul(scale))
+    }
   }
 
   sum

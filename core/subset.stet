@@ -125,6 +125,10 @@ pub fn Subset.coarsened(self, categories: [Size]) -> Subset {
     result.has(n) == any position, category in categories { category == n and @has(position) }
   }
 
+  claim every n: Int {
+    if @has(n) { n < categories.size and result.has(categories[n]) }
+  }
+
   Subset.of(@positions().map(position => categories[position]))
 }
 

@@ -6,19 +6,35 @@ import ./exact
 
 // A key that has no shares has no entry.
 pub type Tally<K: Key + Copy + Owned> { pub readonly shares: Map<K, Nat> }
+  claim every _, share in @shares { share.value() > 0 }
 
 pub Tally is Equal
 
 pub fn Tally.new() -> Tally<K> { Tally { shares: Map() } }
 
 pub fn Tally.add(edit self, key: K, amount: Nat) {
+  claim @sum() == (old self).sum() + amount.value()
+  claim every k: K {
+    @shares.has(k) == ((old @shares).has(k) or k == key and amount.value() > 0)
+  }
+
+  claim every k: K {
+    @on(k) == (old self).on(k) + if k == key { amount.value() } else { 0 }
+  }
+
   if amount.is_zero() { return }
   @shares[key] = if @shares.get(key) is some(held) { held.add(amount) } else { amount }
 }
 
-pub fn Tally.total(self) -> Nat { @total_where(_ => true) }
+pub fn Tally.total(self) -> Nat {
+  claim result.value() == @sum()
+
+  @total_where(_ => true)
+}
 
 pub fn Tally.total_where(self, is_counted: fn(K) -> Bool) -> Nat {
+  claim result.value() == @sum_where(is_counted)
+
   var total = Nat.zero()
   for key, share in @shares {
     if is_counted(key) { total = total.add(share) }
@@ -34,9 +50,31 @@ pub fn Tally.times<K: Key + Copy + Owned, L: Key + Copy + Owned>(
   other: Tally<L>,
   join: fn(K, L) -> K,
 ) -> Tally<K> {
+  claim result.sum() == @sum() * other.sum()
+  claim every a, _ in @shares {
+    every b, _ in other.shares { result.shares.has(join(a, b)) }
+  }
+
+  claim every key, _ in result.shares {
+    any a, _ in @shares {
+      any b, _ in other.shares { key == join(a, b) }
+    }
+  }
+
   var product = Tally<K>()
   for key, share in @shares {
+    invariant product.sum() == (@sum() - sum_of(_rest.entry_list())) * other.sum()
+    invariant every a, _ in @shares {
+      _rest.has(a) or every b, _ in other.shares { product.shares.has(join(a, b)) }
+    }
+
+    spec before = product
     for other_key, other_share in other.shares {
+      invariant product.sum()
+        == before.sum() + share.value() * (other.sum() - sum_of(_rest.entry_list()))
+      invariant every k, _ in before.shares { product.shares.has(k) }
+      invariant every b, _ in other.shares { _rest.has(b) or product.shares.has(join(key, b)) }
+
       product.add(join(key, other_key), share.mul(other_share))
     }
   }
@@ -49,16 +87,44 @@ pub fn Tally.regrouped<K: Key + Copy + Owned, L: Key + Copy + Owned>(
   self,
   new_key: fn(K) -> L,
 ) -> Tally<L> {
+  claim result.sum() == @sum()
+  claim every key, _ in result.shares {
+    any was, _ in @shares { key == new_key(was) }
+  }
+
   var moved = Tally<L>()
   for key, share in @shares { moved.add(new_key(key), share) }
   moved
 }
 
 pub fn Tally.of_one(key: K) -> Tally<K> {
+  claim result.sum() == 1 and every k: K { result.shares.has(k) == (k == key) }
+
   var tally = Tally<K>()
   tally.add(key, exact.one())
   tally
 }
 
 // Removes a key, and returns its share.
-pub fn Tally.remove(edit self, key: K) -> Nat { @shares.swap_remove(key) else Nat.zero() }
+pub fn Tally.remove(edit self, key: K) -> Nat {
+  claim result.value() == (old self).on(key) and @sum() == (old self).sum() - result.value()
+  claim every k: K {
+    @shares.get(k) == if k == key { none } else { (old @shares).get(k) }
+  }
+
+  @shares.swap_remove(key) else Nat.zero()
+}
+
+pub spec fn Tally.on(self, key: K) -> Int {
+  if @shares.get(key) is some(share) { share.value() } else { 0 }
+}
+
+pub spec fn Tally.sum(self) -> Int { sum_of(@shares.entry_list()) }
+
+pub spec fn sum_of<K: Key>(entries: [MapEntry<K, Nat>]) -> Int {
+  entries.sum(entry => entry.value.value())
+}
+
+pub spec fn Tally.sum_where(self, is_counted: fn(K) -> Bool) -> Int {
+  @shares.entry_list().sum(entry => if is_counted(entry.key) { entry.value.value() } else { 0 })
+}

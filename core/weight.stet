@@ -148,3 +148,13 @@ pub spec fn Weight.is_fraction(self, part: Int, whole: Int) -> Bool {
 pub spec fn Weight.is_at_most(self, other: Weight) -> Bool {
   @numerator.value() * other.denominator.value() <= other.numerator.value() * @denominator.value()
 }
+
+pub proof fn order_of_fractions(a: Weight, a_part: Int, b: Weight, b_part: Int, whole: Int) {
+  require whole > 0, a.is_fraction(a_part, whole), b.is_fraction(b_part, whole), a_part <= b_part
+  claim a.is_at_most(b)
+
+  scale = a.denominator.value() * b.denominator.value()
+  prove a.numerator.value() * b.denominator.value() * whole == a_part * scale
+  prove b.numerator.value() * a.denominator.value() * whole == b_part * scale
+  mul_monotonic(a_part, b_part, scale)
+}
