@@ -127,21 +127,54 @@ fn Evidence.restated<T: Key + Copy + Owned + Shown, U: Key + Copy + Owned + Show
 // twice counts twice. The result has the first source's frame.
 pub fn combine<T: Key + Copy + Owned + Shown>(sources: [Evidence<T>], rule: Rule) -> Evidence<T>
     fails Problem {
-  frame = sources.first()?.frame else fail :no_sources
-  combined = rules.combine(frame.whole(), sources.map(source => source.body_over(frame)), rule)
+  spec given = sources.map(source => source.body)
 
-  var conflict = combined.conflict, discarded = combined.discarded
-  for source in sources {
-    conflict = conflict.compounded(source.conflict)
-    discarded = discarded.compounded(source.discarded)
+  claim if succeeds {
+    every source in sources {
+      source.conflict.is_at_most(result.conflict) and source.discarded.is_at_most(result.discarded)
+    }
   }
 
-  Evidence { frame, body: combined.body, conflict, discarded }
+  claim if share_a_frame(sources) {
+    if rule == :dempster and rules.are_in_complete_conflict(given) {
+      fails :complete_conflict
+    } else {
+      succeeds and result.is_combination_of(sources, rule)
+    }
+  }
+
+  frame = sources.first()?.frame else fail :no_sources
+  aligned = sources.map(source => source.body_over(frame))
+  prove if share_a_frame(sources) { identical(aligned, given) }
+
+  step = rules.combine(frame.whole(), aligned, rule)
+  conflict = step.conflict.compounded(sources.map(source => source.conflict))
+  discarded = step.discarded.compounded(sources.map(source => source.discarded))
+  proof {
+    picks = rules.all_picks(aligned)
+    weight.compounded_fraction(
+      conflict,
+      step.conflict,
+      rules.clashes(frame.whole(), aligned),
+      picks,
+      sources.map(source => source.conflict),
+    )
+    weight.compounded_fraction(
+      discarded,
+      step.discarded,
+      rules.discards(frame.whole(), aligned, rule),
+      picks,
+      sources.map(source => source.discarded),
+    )
+  }
+
+  Evidence { frame, body: step.body, conflict, discarded }
 }
 
 // A frame that lists the same possibilities in another order only needs them renumbered.
 fn Evidence.body_over(self, frame: Frame<T>) -> Body fails Problem {
   claim if succeeds { result.whole == frame.whole() }
+  claim if frame == @frame { succeeds and identical(result, @body) }
 
   if frame == @frame { return @body }
   positions = @frame.categories(frame, possibility => possibility) catch _ {
@@ -149,4 +182,29 @@ fn Evidence.body_over(self, frame: Frame<T>) -> Body fails Problem {
   }
 
   @body.coarsened(frame.whole(), positions)
+}
+
+// The claims above use these definitions.
+
+spec fn share_a_frame<T: Key + Copy + Owned + Shown>(sources: [Evidence<T>]) -> Bool {
+  sources.size > 0 and every source in sources { source.frame == sources[0].frame }
+}
+
+// Whether the record adds exactly this step to the sources' records, and, under Dempster's rule,
+// the weights are exactly those that it defines.
+spec fn Evidence.is_combination_of(self, sources: [Evidence<T>], rule: Rule) -> Bool {
+  whole = @frame.whole()
+  given = sources.map(source => source.body)
+  picks = rules.all_picks(given)
+  @conflict.is_compounded(
+    rules.clashes(whole, given),
+    picks,
+    sources.map(source => source.conflict),
+  )
+    and @discarded.is_compounded(
+      rules.discards(whole, given, rule),
+      picks,
+      sources.map(source => source.discarded),
+    )
+    and (rule != :dempster or rules.is_by_dempster(@body, whole, given))
 }

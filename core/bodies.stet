@@ -25,6 +25,7 @@ pub Body is Equal
 pub fn Body.in_proportion(whole: Subset, tally: Tally<Subset>) -> Body {
   proved require tally.sum() > 0 and not whole.is_empty() and fits(tally, whole)
   claim result.whole == whole
+  claim every set: Subset { result.has_weight(set, tally.on(set), tally.sum()) }
 
   var factor = Nat.zero()
   for _, share in tally.shares { factor = factor.gcd(share) }
@@ -33,6 +34,9 @@ pub fn Body.in_proportion(whole: Subset, tally: Tally<Subset>) -> Body {
   for set, share in tally.shares {
     invariant reduced.sum() * factor.value() == tally.sum() - sum_of(_rest.entry_list())
     invariant every done, _ in reduced.shares { tally.shares.has(done) }
+    invariant every k: Subset {
+      reduced.on(k) * factor.value() == if _rest.has(k) { 0 } else { tally.on(k) }
+    }
 
     reduced.add(set, exact.cancel(share, factor))
   }
@@ -69,6 +73,8 @@ pub fn Body.ignorance(whole: Subset) -> Body {
 }
 
 pub fn Body.weight_on(self, target: Subset) -> Weight {
+  claim result.is_fraction(@tally.on(target), @total.value())
+
   share_of(@tally.shares.get(target) else Nat.zero(), @total)
 }
 
@@ -125,6 +131,11 @@ pub fn Body.refined(self, fine: Subset, categories: [Size]) -> Body {
 // Whether every set that has a share is part of the frame, and isn't empty.
 pub spec fn fits(tally: Tally<Subset>, whole: Subset) -> Bool {
   every set, _ in tally.shares { not set.is_empty() and set.is_within(whole) }
+}
+
+// Whether the weight on exactly this set is `part / whole`.
+pub spec fn Body.has_weight(self, set: Subset, part: Int, whole: Int) -> Bool {
+  @tally.on(set) * whole == part * @total.value()
 }
 
 pub spec fn Body.supporting(self, hypothesis: Subset) -> Int {

@@ -3,11 +3,13 @@
 // Think of each source as picking one of its sets at random, by weight and independently of the
 // others. The sources clash when the picked sets have nothing in common.
 
+part proofs/rules
+
 import ./bodies { Body, fits }
 import ./exact
 import ./problem { Problem }
 import ./subset { Subset }
-import ./tally { Tally, sum_of }
+import ./tally { Tally, sum_of, sum_on_one_key, weighed_product }
 import ./weight { Weight, share_of }
 
 pub type Rule =
@@ -26,18 +28,30 @@ pub data Combined { body: Body, conflict: Weight, discarded: Weight }
 
 pub fn combine(whole: Subset, sources: [Body], rule: Rule) -> Combined fails Problem {
   proved require sources.size > 0 and every source in sources { source.whole == whole }
-  claim if succeeds { result.body.whole == whole }
+  claim fails == (rule == :dempster and are_in_complete_conflict(sources))
+  claim if succeeds {
+    result.body.whole == whole
+      and result.conflict.is_fraction(clashes(whole, sources), all_picks(sources))
+      and result.discarded.is_fraction(discards(whole, sources, rule), all_picks(sources))
+      and (rule != :dempster or is_by_dempster(result.body, whole, sources))
+  } else {
+    fails :complete_conflict
+  }
 
   var common = intersections(whole, sources)
   total = common.total()
-  clashes = common.remove(Subset.empty())
-  conflict = share_of(clashes, total)
+  clashed = common.remove(Subset.empty())
+  conflict = share_of(clashed, total)
+  prove every n: Int { allows(common, n) == all_allow(sources, n) }
+  prove every set, _ in common.shares { not set.is_empty() }
+  proof shares_allow_something(common)
+  prove (common.sum() == 0) == are_in_complete_conflict(sources)
   if rule == :dempster and conflict.is_one() { fail :complete_conflict }
 
   tally = match rule {
     :dempster => common
     :yager => {
-      common.add(whole, clashes)
+      common.add(whole, clashed)
       common
     }
     :dubois_prade => intersections_or_unions(whole, sources)
@@ -51,13 +65,58 @@ pub fn combine(whole: Subset, sources: [Body], rule: Rule) -> Combined fails Pro
 
 // Tallies every pick by what its sets have in common. The clashes are under the empty set.
 fn intersections(whole: Subset, sources: [Body]) -> Tally<Subset> {
-  claim result.sum() > 0 and every set, _ in result.shares { set.is_within(whole) }
+  proved require every source in sources { source.whole == whole }
+  claim result.sum() == all_picks(sources)
+  claim every set, _ in result.shares { set.is_within(whole) }
+  claim every target: Subset {
+    result.on(target) == picks_that_leave(whole, sources, target)
+  }
+
+  claim every n: Int {
+    allows(result, n) == (whole.has(n) and all_allow(sources, n))
+  }
 
   var common = Tally.of_one(whole)
-  for source in sources {
-    invariant common.sum() > 0 and every set, _ in common.shares { set.is_within(whole) }
+  for at, source in sources {
+    invariant common.sum() == all_picks(sources[..at])
+    invariant every set, _ in common.shares { set.is_within(whole) }
+    invariant every n: Int {
+      allows(common, n) == (whole.has(n) and all_allow(sources[..at], n))
+    }
 
+    invariant every target: Subset {
+      common.weighed(set => picks_that_leave(set, sources[at..], target))
+        == picks_that_leave(whole, sources, target)
+    }
+
+    spec before = common
+    spec later = sources[at + 1..]
     common = common.times(source.tally, (a, b) => a.intersection(b))
+    prove every target: Subset {
+      common.weighed(set => picks_that_leave(set, later, target))
+        == before.weighed(set => picks_that_leave(set, sources[at..], target))
+    } by {
+      prove every set: Subset {
+        picks_that_leave(set, sources[at..], target)
+          == source.tally.weighed(b => picks_that_leave(set.intersection(b), later, target))
+      } by {
+        first_pick(set, sources[at..], later, target)
+      }
+
+      weighed_product(
+        before,
+        source.tally,
+        common,
+        (a, b) => a.intersection(b),
+        set => picks_that_leave(set, later, target),
+      )
+    }
+  }
+
+  prove every target: Subset {
+    common.on(target) == picks_that_leave(whole, sources, target)
+  } by {
+    no_pick_left(common, sources[sources.size..], target)
   }
 
   common
@@ -131,4 +190,55 @@ fn sum_of_weights(sources: [Body]) -> Tally<Subset> {
   }
 
   sum
+}
+
+// The claims above use these definitions. A pick counts for the product of its sets' shares.
+
+pub spec fn all_picks(sources: [Body]) -> Int {
+  claim result > 0
+
+  last = sources.last() else return 1
+  all_picks(sources[..sources.size - 1]) * last.total.value()
+}
+
+// Counts the picks that cut `start` down to exactly `target`.
+pub spec fn picks_that_leave(start: Subset, sources: [Body], target: Subset) -> Int {
+  first = sources.first() else return if start == target { 1 } else { 0 }
+  first.tally.shares.entry_list().sum(entry => {
+    entry.value.value() * picks_that_leave(start.intersection(entry.key), sources[1..], target)
+  })
+}
+
+pub spec fn clashes(whole: Subset, sources: [Body]) -> Int {
+  picks_that_leave(whole, sources, Subset.empty())
+}
+
+pub spec fn discards(whole: Subset, sources: [Body], rule: Rule) -> Int {
+  if rule == :dempster { clashes(whole, sources) } else { 0 }
+}
+
+// Whether each set's weight is its part of the picks that don't clash.
+pub spec fn is_by_dempster(body: Body, whole: Subset, sources: [Body]) -> Bool {
+  every set: Subset {
+    set.is_empty()
+      or body.has_weight(
+        set,
+        picks_that_leave(whole, sources, set),
+        all_picks(sources) - clashes(whole, sources),
+      )
+  }
+}
+
+// Whether every possibility is ruled out by some source.
+pub spec fn are_in_complete_conflict(sources: [Body]) -> Bool {
+  not any position: Int { all_allow(sources, position) }
+}
+
+spec fn allows(tally: Tally<Subset>, position: Int) -> Bool {
+  any set, _ in tally.shares { set.has(position) }
+}
+
+// Whether every source gives this possibility some plausibility.
+pub spec fn all_allow(sources: [Body], position: Int) -> Bool {
+  every source in sources { allows(source.tally, position) }
 }

@@ -79,12 +79,16 @@ pub fn Subset.positions(self) -> List<Size> {
 
 pub fn Subset.intersection(self, other: Subset) -> Subset {
   claim every n: Int { result.has(n) == (@has(n) and other.has(n)) }
+  claim never panics
+  claim terminates
 
   trimmed(List.filled_by(min(@words.size, other.words.size), i => @words[i] & other.words[i]))
 }
 
 pub fn Subset.union(self, other: Subset) -> Subset {
   claim every n: Int { result.has(n) == (@has(n) or other.has(n)) }
+  claim never panics
+  claim terminates
 
   trimmed(List.filled_by(max(@words.size, other.words.size), i => @word(i) | other.word(i)))
 }

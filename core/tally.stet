@@ -1,5 +1,7 @@
 // Whole numbers of shares, added up by key.
 
+part proofs/tally
+
 import big { Nat }
 
 import ./exact
@@ -51,6 +53,10 @@ pub fn Tally.times<K: Key + Copy + Owned, L: Key + Copy + Owned>(
   join: fn(K, L) -> K,
 ) -> Tally<K> {
   claim result.sum() == @sum() * other.sum()
+  claim every k: K {
+    result.on(k) == @weighed(a => other.sum_where(b => join(a, b) == k))
+  }
+
   claim every a, _ in @shares {
     every b, _ in other.shares { result.shares.has(join(a, b)) }
   }
@@ -64,6 +70,11 @@ pub fn Tally.times<K: Key + Copy + Owned, L: Key + Copy + Owned>(
   var product = Tally<K>()
   for key, share in @shares {
     invariant product.sum() == (@sum() - sum_of(_rest.entry_list())) * other.sum()
+    invariant every k: K {
+      product.on(k) + weigh(_rest.entry_list(), a => other.sum_where(b => join(a, b) == k))
+        == @weighed(a => other.sum_where(b => join(a, b) == k))
+    }
+
     invariant every a, _ in @shares {
       _rest.has(a) or every b, _ in other.shares { product.shares.has(join(a, b)) }
     }
@@ -72,10 +83,23 @@ pub fn Tally.times<K: Key + Copy + Owned, L: Key + Copy + Owned>(
     for other_key, other_share in other.shares {
       invariant product.sum()
         == before.sum() + share.value() * (other.sum() - sum_of(_rest.entry_list()))
+      invariant every k: K {
+        product.on(k)
+            + weigh(_rest.entry_list(), b => if join(key, b) == k { share.value() } else { 0 })
+          == before.on(k) + other.weighed(b => if join(key, b) == k { share.value() } else { 0 })
+      }
+
       invariant every k, _ in before.shares { product.shares.has(k) }
       invariant every b, _ in other.shares { _rest.has(b) or product.shares.has(join(key, b)) }
 
       product.add(join(key, other_key), share.mul(other_share))
+    }
+
+    prove every k: K {
+      other.weighed(b => if join(key, b) == k { share.value() } else { 0 })
+        == share.value() * other.sum_where(b => join(key, b) == k)
+    } by {
+      constant_worth(other, b => join(key, b) == k, share.value())
     }
   }
 
@@ -126,5 +150,12 @@ pub spec fn sum_of<K: Key>(entries: [MapEntry<K, Nat>]) -> Int {
 }
 
 pub spec fn Tally.sum_where(self, is_counted: fn(K) -> Bool) -> Int {
-  @shares.entry_list().sum(entry => if is_counted(entry.key) { entry.value.value() } else { 0 })
+  @weighed(key => if is_counted(key) { 1 } else { 0 })
+}
+
+// The sum of each share times its key's worth.
+pub spec fn Tally.weighed(self, worth: fn(K) -> Int) -> Int { weigh(@shares.entry_list(), worth) }
+
+pub spec fn weigh<K: Key>(entries: [MapEntry<K, Nat>], worth: fn(K) -> Int) -> Int {
+  entries.sum(entry => entry.value.value() * worth(entry.key))
 }

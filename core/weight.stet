@@ -1,5 +1,7 @@
 // An exact fraction from 0 to 1.
 
+part proofs/weight
+
 import big { Nat }
 import system
 
@@ -30,6 +32,7 @@ pub BadWeight is Shown {
 pub fn share_of(part: Nat, whole: Nat) -> Weight {
   proved require part.value() <= whole.value() and whole.value() > 0
   claim result.is_fraction(part.value(), whole.value())
+  claim (result.rest() == 0) == (part.value() == whole.value())
 
   factor = part.gcd(whole)
   Weight { numerator: exact.cancel(part, factor), denominator: exact.cancel(whole, factor) }
@@ -98,15 +101,49 @@ pub fn Weight.complement(self) -> Weight {
 }
 
 pub fn Weight.times(self, other: Weight) -> Weight {
+  claim result.is_fraction(
+    @numerator.value() * other.numerator.value(),
+    @denominator.value() * other.denominator.value(),
+  )
+
   share_of(@numerator.mul(other.numerator), @denominator.mul(other.denominator))
 }
 
-// Returns what's lost in all if this weight is taken from a whole, and then the other from the
-// rest.
-pub fn Weight.compounded(take self, other: Weight) -> Weight {
-  // Most sources bring no conflict, and reducing a long fraction again for each would be slow.
-  if other.is_zero() { return self }
-  @complement().times(other.complement()).complement()
+// Returns what's lost in all if this weight is taken from a whole, and then each of the others from
+// what's left.
+pub fn Weight.compounded(self, others: [Weight]) -> Weight {
+  claim result.is_compounded(@numerator.value(), @denominator.value(), others)
+  claim @is_at_most(result) and every other in others { other.is_at_most(result) }
+
+  var kept = @complement()
+  for at, other in others {
+    invariant kept.is_fraction(
+      @rest() * product_of_rests(others[..at]),
+      @denominator.value() * product_of_denominators(others[..at]),
+    )
+    invariant kept.fits_beside(self) and every done in others[..at] { kept.fits_beside(done) }
+
+    spec before = kept
+
+    // Most sources bring no conflict, and reducing a long fraction again for each would be slow.
+    if not other.is_zero() { kept = kept.times(other.complement()) }
+    prove kept.is_left_by(before, other)
+    proof {
+      product_step(
+        before,
+        other,
+        kept,
+        @rest() * product_of_rests(others[..at]),
+        @denominator.value() * product_of_denominators(others[..at]),
+      )
+      still_fits(before, other, kept, self)
+      prove every done in others[..at] { kept.fits_beside(done) } by {
+        still_fits(before, other, kept, done)
+      }
+    }
+  }
+
+  kept.complement()
 }
 
 // Returns the nearest float, which may be 0 or 1 for a weight that's only close to it.
@@ -149,12 +186,23 @@ pub spec fn Weight.is_at_most(self, other: Weight) -> Bool {
   @numerator.value() * other.denominator.value() <= other.numerator.value() * @denominator.value()
 }
 
-pub proof fn order_of_fractions(a: Weight, a_part: Int, b: Weight, b_part: Int, whole: Int) {
-  require whole > 0, a.is_fraction(a_part, whole), b.is_fraction(b_part, whole), a_part <= b_part
-  claim a.is_at_most(b)
+// Whether one minus this weight is `1 - part / whole` times one minus each of the others.
+pub spec fn Weight.is_compounded(self, part: Int, whole: Int, others: [Weight]) -> Bool {
+  @rest() * whole * product_of_denominators(others)
+    == (whole - part) * product_of_rests(others) * @denominator.value()
+}
 
-  scale = a.denominator.value() * b.denominator.value()
-  prove a.numerator.value() * b.denominator.value() * whole == a_part * scale
-  prove b.numerator.value() * a.denominator.value() * whole == b_part * scale
-  mul_monotonic(a_part, b_part, scale)
+// The numerator of one minus this weight.
+spec fn Weight.rest(self) -> Int { @denominator.value() - @numerator.value() }
+
+spec fn product_of_rests(weights: [Weight]) -> Int {
+  last = weights.last() else return 1
+  product_of_rests(weights[..weights.size - 1]) * last.rest()
+}
+
+spec fn product_of_denominators(weights: [Weight]) -> Int {
+  claim result > 0
+
+  last = weights.last() else return 1
+  product_of_denominators(weights[..weights.size - 1]) * last.denominator.value()
 }

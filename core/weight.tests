@@ -43,6 +43,6 @@ test "arithmetic agrees with small fractions" {
   quarters = Weight.ratio(b, 4)
   expect sixths.compare(quarters) == (4 * a - 6 * b).sign()
   expect sixths.times(quarters) == Weight.ratio(a * b, 24)
-  expect sixths.compounded(quarters) == Weight.ratio(4 * a + (6 - a) * b, 24)
+  expect sixths.compounded([quarters]) == Weight.ratio(4 * a + (6 - a) * b, 24)
   expect sixths.complement() == Weight.ratio(6 - a, 6)
 }

@@ -1,0 +1,130 @@
+// Lemmas that turn facts about each key's share into facts about sums over all the keys.
+
+part of tally
+
+// Keys are distinct, so a sum that picks out one key has at most one term.
+proof fn one_term<K: Key + Copy + Owned>(
+  tally: Tally<K>,
+  key: K,
+  term: fn(MapEntry<K, Nat>) -> Int,
+) {
+  claim tally.shares.entry_list().sum(entry => if entry.key == key { term(entry) } else { 0 })
+    == if tally.shares.get(key) is some(value) { term(MapEntry { key, value }) } else { 0 }
+}
+
+pub proof fn sum_on_one_key<K: Key + Copy + Owned>(tally: Tally<K>, key: K) {
+  claim tally.sum_where(k => k == key) == tally.on(key)
+
+  one_term(tally, key, entry => entry.value.value())
+}
+
+proof fn constant_worth<K: Key + Copy + Owned>(
+  tally: Tally<K>,
+  is_counted: fn(K) -> Bool,
+  worth: Int,
+) {
+  claim tally.weighed(key => if is_counted(key) { worth } else { 0 })
+    == worth * tally.sum_where(is_counted)
+
+  sum_scaled(
+    tally.shares.entry_list(),
+    worth,
+    entry => entry.value.value() * if is_counted(entry.key) { 1 } else { 0 },
+    entry => entry.value.value() * if is_counted(entry.key) { worth } else { 0 },
+  )
+}
+
+// A sum can be taken group by group, if every key falls in one of the groups.
+proof fn by_groups<K: Key + Copy + Owned, L: Key + Copy + Owned>(
+  tally: Tally<K>,
+  groups: Tally<L>,
+  group_of: fn(K) -> L,
+  worth: fn(L) -> Int,
+) {
+  require every key, _ in tally.shares { groups.shares.has(group_of(key)) }
+  claim groups.shares.entry_list()
+      .sum(group => worth(group.key) * tally.sum_where(key => group_of(key) == group.key))
+    == tally.weighed(key => worth(group_of(key)))
+
+  prove every entry in tally.shares.entry_list() {
+    entry.value.value() * worth(group_of(entry.key)) == groups.shares.entry_list().sum(
+      group => entry.value.value()
+        * if group_of(entry.key) == group.key { worth(group.key) } else { 0 }
+    )
+  } by {
+    one_term(groups, group_of(entry.key), group => entry.value.value() * worth(group.key))
+  }
+
+  prove every group in groups.shares.entry_list() {
+    worth(group.key) * tally.sum_where(key => group_of(key) == group.key)
+      == tally.shares.entry_list().sum(
+        entry => entry.value.value()
+          * if group_of(entry.key) == group.key { worth(group.key) } else { 0 }
+      )
+  } by {
+    constant_worth(tally, key => group_of(key) == group.key, worth(group.key))
+  }
+
+  sum_by_rows_or_columns(
+    groups.shares.entry_list(),
+    tally.shares.entry_list(),
+    (group, entry) => entry.value.value()
+      * if group_of(entry.key) == group.key { worth(group.key) } else { 0 },
+    group => worth(group.key) * tally.sum_where(key => group_of(key) == group.key),
+    entry => entry.value.value() * worth(group_of(entry.key)),
+  )
+}
+
+// A sum over what `times` returns is a sum over the pairs that went into it.
+pub proof fn weighed_product<K: Key + Copy + Owned, L: Key + Copy + Owned>(
+  left: Tally<K>,
+  right: Tally<L>,
+  product: Tally<K>,
+  join: fn(K, L) -> K,
+  worth: fn(K) -> Int,
+) {
+  require every k: K {
+    product.on(k) == left.weighed(a => right.sum_where(b => join(a, b) == k))
+  }
+
+  require every a, _ in left.shares {
+    every b, _ in right.shares { product.shares.has(join(a, b)) }
+  }
+
+  claim product.weighed(worth) == left.weighed(a => right.weighed(b => worth(join(a, b))))
+
+  prove every a in left.shares.entry_list() {
+    product.shares.entry_list()
+        .sum(c => a.value.value() * (worth(c.key) * right.sum_where(b => join(a.key, b) == c.key)))
+      == a.value.value() * right.weighed(b => worth(join(a.key, b)))
+  } by {
+    by_groups(right, product, b => join(a.key, b), worth)
+    sum_scaled(
+      product.shares.entry_list(),
+      a.value.value(),
+      c => worth(c.key) * right.sum_where(b => join(a.key, b) == c.key),
+      c => a.value.value() * (worth(c.key) * right.sum_where(b => join(a.key, b) == c.key)),
+    )
+  }
+
+  prove every c in product.shares.entry_list() {
+    c.value.value() * worth(c.key) == left.shares.entry_list()
+      .sum(a => a.value.value() * (worth(c.key) * right.sum_where(b => join(a.key, b) == c.key)))
+  } by {
+    prove c.value.value() == product.on(c.key)
+    sum_scaled(
+      left.shares.entry_list(),
+      worth(c.key),
+      a => a.value.value() * right.sum_where(b => join(a.key, b) == c.key),
+      a => a.value.value() * (worth(c.key) * right.sum_where(b => join(a.key, b) == c.key)),
+    )
+  }
+
+  sum_by_rows_or_columns(
+    product.shares.entry_list(),
+    left.shares.entry_list(),
+    (c, a) => a.value.value() * (worth(c.key) * right.sum_where(b => join(a.key, b) == c.key)),
+    c => c.value.value() * worth(c.key),
+    a => a.value.value() * right.weighed(b => worth(join(a.key, b))),
+  )
+}

@@ -1,0 +1,67 @@
+// Lemmas about fractions, which are compared by multiplying across.
+
+part of weight
+
+pub proof fn order_of_fractions(a: Weight, a_part: Int, b: Weight, b_part: Int, whole: Int) {
+  require whole > 0, a.is_fraction(a_part, whole), b.is_fraction(b_part, whole), a_part <= b_part
+  claim a.is_at_most(b)
+
+  scale = a.denominator.value() * b.denominator.value()
+  prove a.numerator.value() * b.denominator.value() * whole == a_part * scale
+  prove b.numerator.value() * a.denominator.value() * whole == b_part * scale
+  mul_monotonic(a_part, b_part, scale)
+}
+
+pub proof fn same_factor(a: Int, b: Int, factor: Int) {
+  require factor > 0, a * factor == b * factor
+  claim a == b
+}
+
+// Whether the two weights total one at most.
+spec fn Weight.fits_beside(self, other: Weight) -> Bool {
+  @numerator.value() * other.denominator.value() <= other.rest() * @denominator.value()
+}
+
+spec fn Weight.is_left_by(self, before: Weight, loss: Weight) -> Bool {
+  @is_fraction(
+    before.numerator.value() * loss.rest(),
+    before.denominator.value() * loss.denominator.value(),
+  )
+}
+
+proof fn product_step(before: Weight, loss: Weight, after: Weight, part: Int, whole: Int) {
+  require before.is_fraction(part, whole), after.is_left_by(before, loss)
+  claim after.is_fraction(part * loss.rest(), whole * loss.denominator.value())
+
+  same_factor(
+    after.numerator.value() * whole * loss.denominator.value(),
+    part * loss.rest() * after.denominator.value(),
+    before.denominator.value(),
+  )
+}
+
+proof fn still_fits(before: Weight, loss: Weight, after: Weight, other: Weight) {
+  require after.is_left_by(before, loss), before.fits_beside(other)
+  claim after.fits_beside(other) and after.fits_beside(loss)
+
+  prove after.is_at_most(before)
+}
+
+// `compounded` was given a weight that equals `part / whole`.
+pub proof fn compounded_fraction(
+  total: Weight,
+  first: Weight,
+  part: Int,
+  whole: Int,
+  others: [Weight],
+) {
+  require first.is_fraction(part, whole)
+  require total.is_compounded(first.numerator.value(), first.denominator.value(), others)
+  claim total.is_compounded(part, whole, others)
+
+  same_factor(
+    total.rest() * whole * product_of_denominators(others),
+    (whole - part) * product_of_rests(others) * total.denominator.value(),
+    first.denominator.value(),
+  )
+}
