@@ -28,7 +28,7 @@ pub data Assessment {
 // A body of evidence: weights on sets of a frame's possibilities, which total exactly one.
 pub type Evidence<T: Key + Copy + Owned + Shown> {
   pub readonly frame: Frame<T>,
-  body: Body,
+  internal readonly body: Body,
   // How much its sources clashed, compounded over every combination that led to it.
   pub readonly conflict: Weight = Weight.zero(),
   // How much weight Dempster's rule discarded in those combinations.
@@ -129,6 +129,7 @@ pub fn combine<T: Key + Copy + Owned + Shown>(sources: [Evidence<T>], rule: Rule
     fails Problem {
   spec given = sources.map(source => source.body)
 
+  claim if succeeds { identical(result.frame, sources[0].frame) }
   claim if succeeds {
     every source in sources {
       source.conflict.is_at_most(result.conflict) and source.discarded.is_at_most(result.discarded)

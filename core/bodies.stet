@@ -68,6 +68,7 @@ pub fn Body.of(whole: Subset, masses: [(Subset, Weight)]) -> Body fails Problem 
 
 pub fn Body.ignorance(whole: Subset) -> Body {
   proved require not whole.is_empty()
+  claim result.whole == whole and result.is_ignorance()
 
   Body { whole, tally: Tally.of_one(whole), total: exact.one() }
 }
@@ -136,6 +137,10 @@ pub spec fn fits(tally: Tally<Subset>, whole: Subset) -> Bool {
 // Whether the weight on exactly this set is `part / whole`.
 pub spec fn Body.has_weight(self, set: Subset, part: Int, whole: Int) -> Bool {
   @tally.on(set) * whole == part * @total.value()
+}
+
+pub spec fn Body.is_ignorance(self) -> Bool {
+  @tally.shares.size == 1 and @tally.on(@whole) == 1 and @total.value() == 1
 }
 
 pub spec fn Body.supporting(self, hypothesis: Subset) -> Int {

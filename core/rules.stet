@@ -8,7 +8,7 @@ part proofs/rules
 import ./bodies { Body, fits }
 import ./exact
 import ./problem { Problem }
-import ./subset { Subset }
+import ./subset { Subset, same_members }
 import ./tally { Tally, sum_of, sum_on_one_key, weighed_product }
 import ./weight { Weight, share_of }
 

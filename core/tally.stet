@@ -123,6 +123,7 @@ pub fn Tally.regrouped<K: Key + Copy + Owned, L: Key + Copy + Owned>(
 
 pub fn Tally.of_one(key: K) -> Tally<K> {
   claim result.sum() == 1 and every k: K { result.shares.has(k) == (k == key) }
+  claim result.shares.size == 1 and result.on(key) == 1
 
   var tally = Tally<K>()
   tally.add(key, exact.one())

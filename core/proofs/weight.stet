@@ -65,3 +65,19 @@ pub proof fn compounded_fraction(
     first.denominator.value(),
   )
 }
+
+// Compounding with zeros leaves a weight as it was.
+pub proof fn only_one_loss(total: Weight, whole: Int, others: [Weight], loss: Weight) {
+  require whole > 0, total.is_compounded(0, whole, others), others.size == 2
+  require others[0] == loss and others[1].is_zero() or others[0].is_zero() and others[1] == loss
+  claim total.is_fraction(loss.numerator.value(), loss.denominator.value())
+
+  zero = if others[0] == loss and others[1].is_zero() { others[1] } else { others[0] }
+  prove product_of_rests(others) == loss.rest() * zero.denominator.value()
+  prove product_of_denominators(others) == loss.denominator.value() * zero.denominator.value()
+  same_factor(
+    total.rest() * loss.denominator.value(),
+    loss.rest() * total.denominator.value(),
+    whole * zero.denominator.value(),
+  )
+}
