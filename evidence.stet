@@ -89,6 +89,9 @@ pub fn Evidence.masses(self) -> List<Mass<T>> {
 // Allows for the chance that the source is unreliable, by moving that fraction of every weight to
 // the whole frame. For a source that's 90% reliable, the rate is 10%.
 pub fn Evidence.discounted_by(self, rate: Weight) -> Evidence<T> {
+  claim result.body.is_discounted(@body, rate)
+  claim result.conflict == @conflict and result.discarded == @discarded
+
   @restated(@frame, @body.discounted_by(rate))
 }
 
@@ -99,6 +102,10 @@ pub fn Evidence.coarsened<T: Key + Copy + Owned + Shown, Coarse: Key + Copy + Ow
   coarse: Frame<Coarse>,
   category_of: fn(T) -> Coarse fails E,
 ) -> Evidence<Coarse> fails Problem | E {
+  claim if succeeds {
+    result.conflict == @conflict and result.discarded == @discarded
+  }
+
   @restated(coarse, @body.coarsened(coarse.whole(), @frame.categories(coarse, category_of)))
 }
 
@@ -109,6 +116,10 @@ pub fn Evidence.refined<T: Key + Copy + Owned + Shown, Fine: Key + Copy + Owned 
   fine: Frame<Fine>,
   category_of: fn(Fine) -> T fails E,
 ) -> Evidence<Fine> fails Problem | E {
+  claim if succeeds {
+    result.conflict == @conflict and result.discarded == @discarded
+  }
+
   @restated(fine, @body.refined(fine.whole(), fine.categories(@frame, category_of)))
 }
 

@@ -1,5 +1,6 @@
 // This file is only here for its proofs, and the package's users can't import it.
 
+import ./core/bodies
 import ./core/rules
 import ./core/subset { Subset }
 import ./core/weight { Weight, only_one_loss }
@@ -33,6 +34,18 @@ pub fn combine_with_ignorance(known: Evidence<Text>, is_known_first: Bool) -> Ev
   }
 
   both
+}
+
+// Discounting never raises the support for any claim.
+pub fn discount(known: Evidence<Text>, rate: Weight) -> Evidence<Text> {
+  claim every hypothesis: Subset {
+    result.body.supporting(hypothesis) * known.body.total.value()
+      <= known.body.supporting(hypothesis) * result.body.total.value()
+  } by {
+    bodies.discount_lowers_support(known.body, result.body, rate, hypothesis)
+  }
+
+  known.discounted_by(rate)
 }
 
 spec fn is_same(a: Weight, b: Weight) -> Bool { a.is_at_most(b) and b.is_at_most(a) }

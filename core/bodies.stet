@@ -1,12 +1,14 @@
 // A body of evidence, which the literature also calls a mass function, over a frame's positions.
 
+part proofs/bodies
+
 import big { Nat }
 
 import ./exact
 import ./problem { Problem }
 import ./subset { Subset, lists }
-import ./tally { Tally, sum_of }
-import ./weight { Weight, order_of_fractions, share_of }
+import ./tally { Tally, no_more_in_all, sum_of }
+import ./weight { Weight, order_of_fractions, same_factor, share_of }
 
 // A set's weight is its share divided by `total`. With one denominator for all of them, combining
 // takes only whole numbers. The shares have no common factor, so `==` compares weights.
@@ -93,13 +95,16 @@ pub fn Body.plausibility(self, hypothesis: Subset) -> Weight {
 
 // Moves this fraction of every set's weight to the whole frame.
 pub fn Body.discounted_by(self, rate: Weight) -> Body {
-  claim result.whole == @whole
+  claim result.whole == @whole and result.is_discounted(self, rate)
 
   kept = exact.difference(rate.denominator, rate.numerator)
   var tally = Tally<Subset>()
   for set, share in @tally.shares {
     invariant tally.sum() == (@total.value() - sum_of(_rest.entry_list())) * kept.value()
     invariant every done, _ in tally.shares { @tally.shares.has(done) }
+    invariant every k: Subset {
+      tally.on(k) == if _rest.has(k) { 0 } else { @tally.on(k) * kept.value() }
+    }
 
     tally.add(set, share.mul(kept))
   }
@@ -143,6 +148,20 @@ pub spec fn Body.is_ignorance(self) -> Bool {
   @tally.shares.size == 1 and @tally.on(@whole) == 1 and @total.value() == 1
 }
 
+// Whether each set has `1 - rate` times its old weight, and the whole frame has `rate` besides.
+pub spec fn Body.is_discounted(self, before: Body, rate: Weight) -> Bool {
+  lost = rate.numerator.value()
+  scale = rate.denominator.value()
+  every set: Subset {
+    @has_weight(
+      set,
+      before.tally.on(set) * (scale - lost)
+        + if set == before.whole { before.total.value() * lost } else { 0 },
+      before.total.value() * scale,
+    )
+  }
+}
+
 pub spec fn Body.supporting(self, hypothesis: Subset) -> Int {
   @tally.sum_where(set => set.is_within(hypothesis))
 }
@@ -156,29 +175,4 @@ pub spec fn Body.allowing(self, hypothesis: Subset) -> Int {
 pub spec fn is_partition(fine: Subset, coarse: Subset, categories: [Size]) -> Bool {
   (every n: Int { fine.has(n) == (0 <= n < categories.size) })
     and every n: Int { coarse.has(n) == lists(categories, n) }
-}
-
-pub proof fn support_is_at_most_plausibility(
-  body: Body,
-  hypothesis: Subset,
-  support: Weight,
-  plausibility: Weight,
-) {
-  require support.is_fraction(body.supporting(hypothesis), body.total.value())
-  require plausibility.is_fraction(body.allowing(hypothesis), body.total.value())
-  claim support.is_at_most(plausibility)
-
-  prove every set, _ in body.tally.shares {
-    if set.is_within(hypothesis) { set.overlaps(hypothesis) }
-  }
-
-  prove body.supporting(hypothesis) <= body.allowing(hypothesis)
-
-  order_of_fractions(
-    support,
-    body.supporting(hypothesis),
-    plausibility,
-    body.allowing(hypothesis),
-    body.total.value(),
-  )
 }

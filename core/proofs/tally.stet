@@ -41,7 +41,10 @@ proof fn by_groups<K: Key + Copy + Owned, L: Key + Copy + Owned>(
   group_of: fn(K) -> L,
   worth: fn(L) -> Int,
 ) {
-  require every key, _ in tally.shares { groups.shares.has(group_of(key)) }
+  require every key, _ in tally.shares {
+    groups.shares.has(group_of(key)) or worth(group_of(key)) == 0
+  }
+
   claim groups.shares.entry_list()
       .sum(group => worth(group.key) * tally.sum_where(key => group_of(key) == group.key))
     == tally.weighed(key => worth(group_of(key)))
@@ -126,5 +129,41 @@ pub proof fn weighed_product<K: Key + Copy + Owned, L: Key + Copy + Owned>(
     (c, a) => a.value.value() * (worth(c.key) * right.sum_where(b => join(a.key, b) == c.key)),
     c => c.value.value() * worth(c.key),
     a => a.value.value() * right.weighed(b => worth(join(a.key, b))),
+  )
+}
+
+// If each counted key has no more weight in `less` than in `more`, then nor do all of them
+// together.
+pub proof fn no_more_in_all<K: Key + Copy + Owned>(
+  less: Tally<K>,
+  more: Tally<K>,
+  is_counted: fn(K) -> Bool,
+) {
+  require more.sum() > 0
+  require every key: K {
+    if is_counted(key) { less.on(key) * more.sum() <= more.on(key) * less.sum() }
+  }
+
+  claim less.sum_where(is_counted) * more.sum() <= more.sum_where(is_counted) * less.sum()
+
+  prove every key, _ in less.shares { more.shares.has(key) or not is_counted(key) } by {
+    prove less.on(key) * more.sum() > 0
+  }
+
+  by_groups(less, more, key => key, key => if is_counted(key) { more.sum() } else { 0 })
+  constant_worth(less, is_counted, more.sum())
+  constant_worth(more, is_counted, less.sum())
+  prove every group in more.shares.entry_list() {
+    less.sum_where(key => key == group.key) == less.on(group.key)
+      and group.value.value() == more.on(group.key)
+  } by {
+    sum_on_one_key(less, group.key)
+  }
+
+  sum_le(
+    more.shares.entry_list(),
+    group => (if is_counted(group.key) { more.sum() } else { 0 })
+      * less.sum_where(key => key == group.key),
+    group => group.value.value() * if is_counted(group.key) { less.sum() } else { 0 },
   )
 }
