@@ -106,7 +106,20 @@ pub fn Weight.times(self, other: Weight) -> Weight {
     @denominator.value() * other.denominator.value(),
   )
 
-  share_of(@numerator.mul(other.numerator), @denominator.mul(other.denominator))
+  // Both are in lowest terms, so a common factor can only lie across them. Canceling it before
+  // multiplying is far quicker when one fraction is long, as the record of many stages is.
+  first = @numerator.gcd(other.denominator)
+  second = other.numerator.gcd(@denominator)
+  numerator = exact.cancel(@numerator, first).mul(exact.cancel(other.numerator, second))
+  denominator = exact.cancel(@denominator, second).mul(exact.cancel(other.denominator, first))
+  proof canceled_product(
+    self,
+    other,
+    numerator.value(),
+    denominator.value(),
+    first.value() * second.value(),
+  )
+  Weight { numerator, denominator }
 }
 
 // Returns what's lost in all if this weight is taken from a whole, and then each of the others from

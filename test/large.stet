@@ -36,18 +36,21 @@ fn million_possibilities() -> Bool {
     and both.coarsened(groups, n => n % 1000).assess([0]).support == Weight.percent(40)
 }
 
-// The sources take turns to name each of four possibilities, so those end up level.
-fn many_sources(count: Size, rule: Rule, is_in_stages: Bool) -> Bool {
+// The sources take turns to name each of four possibilities.
+fn taking_turns(count: Size) -> List<Evidence<Int>> {
   frame = numbers(4)
-  sources = List.filled_by(count, n => Evidence.simple(frame, [n % 4], Weight.percent(37)))
-  var known = Evidence.ignorance(frame)
-  if is_in_stages {
-    for source in sources { known = combine([known, source], rule) }
-  } else {
-    known = combine(sources, rule)
-  }
+  List.filled_by(count, n => Evidence.simple(frame, [n % 4], Weight.percent(37)))
+}
 
+fn at_once(sources: [Evidence<Int>], rule: Rule) -> Bool {
+  known = combine(sources, rule)
   is_whole(known) and known.assess([0]) == known.assess([3])
+}
+
+fn in_stages(sources: [Evidence<Int>], rule: Rule) -> Bool {
+  var known = sources[0]
+  for source in sources[1..] { known = combine([known, source], rule) }
+  is_whole(known) and (rule != :dempster or known == combine(sources, rule))
 }
 
 fn main() {
@@ -58,8 +61,9 @@ fn main() {
   pair = [scattered(edit rng, frame, 1000), scattered(edit rng, frame, 1000)]
   for rule in Rule.all {
     timed("two sources of 1,000 sets, {rule}", () => is_whole(combine(pair, rule)))
-    timed("10,000 sources at once, {rule}", () => many_sources(10_000, rule, false))
+    timed("10,000 sources at once, {rule}", () => at_once(taking_turns(10_000), rule))
+    timed("300 sources in stages, {rule}", () => in_stages(taking_turns(300), rule))
   }
 
-  timed("1,000 sources in stages, dempster", () => many_sources(1000, :dempster, true))
+  timed("1,000 sources in stages, dempster", () => in_stages(taking_turns(1000), :dempster))
 }

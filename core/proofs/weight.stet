@@ -17,6 +17,16 @@ pub proof fn same_factor(a: Int, b: Int, factor: Int) {
   claim a == b
 }
 
+proof fn canceled_product(a: Weight, b: Weight, numerator: Int, denominator: Int, factor: Int) {
+  require factor > 0, numerator * factor == a.numerator.value() * b.numerator.value()
+  require denominator * factor == a.denominator.value() * b.denominator.value()
+  claim numerator <= denominator and denominator > 0
+  claim numerator * (a.denominator.value() * b.denominator.value())
+    == a.numerator.value() * b.numerator.value() * denominator
+
+  prove numerator * factor <= denominator * factor
+}
+
 // Whether the two weights total one at most.
 spec fn Weight.fits_beside(self, other: Weight) -> Bool {
   @numerator.value() * other.denominator.value() <= other.rest() * @denominator.value()
