@@ -183,6 +183,12 @@ pub fn combine<T: Key + Copy + Owned + Shown>(sources: [Evidence<T>], rule: Rule
   Evidence { frame, body: step.body, conflict, discarded }
 }
 
+// Returns how much these two clash with each other, apart from any clashes among their own sources.
+// That's the weight that Dempster's rule would discard in combining them, or 1 if it would refuse.
+pub fn Evidence.conflict_with(self, other: Evidence<T>) -> Weight fails Problem {
+  rules.conflict_among(@frame.whole(), [@body, other.body_over(@frame)])
+}
+
 // A frame that lists the same possibilities in another order only needs them renumbered.
 fn Evidence.body_over(self, frame: Frame<T>) -> Body fails Problem {
   claim if succeeds { result.whole == frame.whole() }

@@ -63,6 +63,15 @@ pub fn combine(whole: Subset, sources: [Body], rule: Rule) -> Combined fails Pro
   Combined { body: Body.in_proportion(whole, tally), conflict, discarded }
 }
 
+pub fn conflict_among(whole: Subset, sources: [Body]) -> Weight {
+  proved require every source in sources { source.whole == whole }
+  claim result.is_fraction(clashes(whole, sources), all_picks(sources))
+
+  var common = intersections(whole, sources)
+  total = common.total()
+  share_of(common.remove(Subset.empty()), total)
+}
+
 // Tallies every pick by what its sets have in common. The clashes are under the empty set.
 fn intersections(whole: Subset, sources: [Body]) -> Tally<Subset> {
   proved require every source in sources { source.whole == whole }

@@ -139,3 +139,12 @@ test "evidence prints with its conflict" {
   expect "{combine([certain(:pump), certain(:valve)], :dubois_prade)}"
     == "1 on pump or valve (conflict 1)"
 }
+
+test "one step's clash can be asked for before it's taken, apart from the record" {
+  known = combine([pressure(), meter()], :dempster)
+  newcomer = Evidence.simple(faults(), [:wiring], Weight.percent(38))
+  expect known.conflict_with(newcomer) == Weight.percent(33)
+  expect newcomer.conflict_with(known) == Weight.percent(33)
+  expect combine([known, newcomer], :dempster).discarded == Weight.parse("49.08%")
+  expect certain(:pump).conflict_with(certain(:valve)).is_one()
+}
