@@ -12,6 +12,24 @@
 3. Combining with total ignorance changes nothing under Dempster's rule.
 4. Dempster's rule refuses sources in complete conflict, and no others.
 5. Dempster's rule reports exactly how much weight it discarded, and no later step hides a clash.
-6. Discounting a source never makes it more sure of anything.
+6. Discounting a source never raises its support for any claim.
 7. Moving to coarser or finer categories neither invents nor loses support for a claim that both
    sets of categories can express.
+
+## Other rules that a user would notice
+- A frame can't be empty or list a possibility twice. A set may repeat one, and its order is ignored.
+- A possibility that isn't in the frame is refused wherever it's named, even in a claim.
+- `Evidence.of` adds up the weights of a set that's listed twice, and ignores weights of zero. It
+  never rescales a total that isn't one.
+- The empty claim has no support and no plausibility.
+- Sources need the same possibilities, in any order, and the result has the first one's frame. But
+  `==` on frames and on evidence does compare that order, and compares the record of conflict too.
+- Combining no sources is refused, and combining one returns it unchanged. A source that's given
+  twice counts twice.
+- A record of conflict that has reached 1 under another rule stays at 1. It doesn't make Dempster's
+  rule refuse that evidence later.
+- Evidence that's rebuilt from its `masses()` starts with no record of conflict.
+- In a mapping, each finer possibility is in exactly one category, and a category with no members is
+  refused.
+- `Weight.parse` takes no sign, space or exponent. It reads up to 5,000 digits in a number unless
+  `max_digits` is raised, and reading a weight from JSON keeps to that limit.
