@@ -8,7 +8,7 @@ import ./exact
 import ./problem { Problem }
 import ./subset { Subset, lists }
 import ./tally { Tally, no_more_in_all, sum_of }
-import ./weight { Weight, order_of_fractions, same_factor, share_of }
+import ./weight { Weight, share_of }
 
 // A set's weight is its share divided by `total`. With one denominator for all of them, combining
 // takes only whole numbers. The shares have no common factor, so `==` compares weights.
@@ -119,10 +119,6 @@ pub fn Body.coarsened(self, coarse: Subset, categories: [Size]) -> Body {
   claim result.whole == coarse
 
   tally = @tally.regrouped(set => set.coarsened(categories))
-  prove every set, _ in @tally.shares {
-    if set.coarsened(categories) returns image { not image.is_empty() and image.is_within(coarse) }
-  }
-
   Body.in_proportion(coarse, tally)
 }
 

@@ -137,7 +137,6 @@ fn unions(sources: [Body]) -> Tally<Subset> {
 
   var either = Tally.of_one(Subset.empty())
   for at, source in sources {
-    invariant either.sum() > 0
     invariant every set, _ in either.shares {
       set.is_within(sources[0].whole) and (at == 0 or not set.is_empty())
     }

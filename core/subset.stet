@@ -17,7 +17,6 @@ pub fn Subset.of(positions: [Size]) -> Subset {
   last = positions.max() else return Subset.empty()
   var words = List.filled(last / 64 + 1, u64(0))
   for at, position in positions {
-    invariant words.size == last / 64 + 1
     invariant every n: Int { is_set_in(words, n) == lists(positions[..at], n) }
 
     words[position / 64] |= u64(1) << (position % 64)
@@ -29,12 +28,7 @@ pub fn Subset.of(positions: [Size]) -> Subset {
 fn trimmed(take words: List<u64>) -> Subset {
   claim every n: Int { result.has(n) == is_set_in(old words, n) }
 
-  while words.last() == 0 {
-    invariant every n: Int { is_set_in(words, n) == is_set_in(old words, n) }
-
-    _ = words.pop()
-  }
-
+  while words.last() == 0 { _ = words.pop() }
   Subset { words }
 }
 
@@ -68,7 +62,6 @@ pub fn Subset.positions(self) -> List<Size> {
           == (@has(n) and (n < 64 * index or n / 64 == index and not has_bit(rest, n % 64)))
       }
 
-      proof lowest_bit(rest)
       positions.push(64 * index + rest.trailing_zeros())
       rest &= rest - 1
     }

@@ -130,6 +130,7 @@ pub fn Weight.compounded(self, others: [Weight]) -> Weight {
 
   var kept = @complement()
   for at, other in others {
+    // What's kept is the product of what each weight so far has left.
     invariant kept.is_fraction(
       @rest() * product_of_rests(others[..at]),
       @denominator.value() * product_of_denominators(others[..at]),
@@ -140,7 +141,6 @@ pub fn Weight.compounded(self, others: [Weight]) -> Weight {
 
     // Most sources bring no conflict, and reducing a long fraction again for each would be slow.
     if not other.is_zero() { kept = kept.times(other.complement()) }
-    prove kept.is_left_by(before, other)
     proof {
       product_step(
         before,
@@ -150,9 +150,6 @@ pub fn Weight.compounded(self, others: [Weight]) -> Weight {
         @denominator.value() * product_of_denominators(others[..at]),
       )
       still_fits(before, other, kept, self)
-      prove every done in others[..at] { kept.fits_beside(done) } by {
-        still_fits(before, other, kept, done)
-      }
     }
   }
 

@@ -12,27 +12,17 @@ pub proof fn support_is_at_most_plausibility(
   require plausibility.is_fraction(body.allowing(hypothesis), body.total.value())
   claim support.is_at_most(plausibility)
 
+  // No set is empty, so one that's within the claim also overlaps it.
   prove every set, _ in body.tally.shares {
     if set.is_within(hypothesis) { set.overlaps(hypothesis) }
   }
 
   prove body.supporting(hypothesis) <= body.allowing(hypothesis)
-
-  order_of_fractions(
-    support,
-    body.supporting(hypothesis),
-    plausibility,
-    body.allowing(hypothesis),
-    body.total.value(),
-  )
 }
 
 proof fn discount_lowers_weight(before: Body, after: Body, rate: Weight, set: Subset) {
   require after.is_discounted(before, rate), set != before.whole
   claim after.tally.on(set) * before.total.value() <= before.tally.on(set) * after.total.value()
-
-  prove after.tally.on(set) * before.total.value() * rate.denominator.value()
-    <= before.tally.on(set) * after.total.value() * rate.denominator.value()
 }
 
 pub proof fn discount_lowers_support(before: Body, after: Body, rate: Weight, hypothesis: Subset) {
@@ -40,10 +30,8 @@ pub proof fn discount_lowers_support(before: Body, after: Body, rate: Weight, hy
   claim after.supporting(hypothesis) * before.total.value()
     <= before.supporting(hypothesis) * after.total.value()
 
-  if before.whole.is_within(hypothesis) {
-    prove before.supporting(hypothesis) == before.total.value()
-    prove after.supporting(hypothesis) == after.total.value()
-  } else {
+  // A claim that covers the frame has all the weight, and no other has the weight on the frame.
+  if not before.whole.is_within(hypothesis) {
     prove every set: Subset {
       if set.is_within(hypothesis) {
         after.tally.on(set) * before.total.value() <= before.tally.on(set) * after.total.value()

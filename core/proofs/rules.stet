@@ -11,14 +11,13 @@ proof fn first_pick(start: Subset, sources: [Body], later: [Body], target: Subse
 proof fn no_pick_left(common: Tally<Subset>, sources: [Body], target: Subset) {
   require sources.is_empty()
   claim common.weighed(set => picks_that_leave(set, sources, target)) == common.on(target)
-
-  sum_on_one_key(common, target)
 }
 
 proof fn shares_allow_something(tally: Tally<Subset>) {
   require every set, _ in tally.shares { not set.is_empty() }
   claim (tally.sum() > 0) == any position: Int { allows(tally, position) }
 
+  // Any member of the first set will do.
   if tally.shares.entry_list().first() is some(entry) {
     prove not entry.key.is_empty() and tally.sum() > 0
     prove every position: Int {
@@ -32,9 +31,6 @@ proof fn ignorance_picks_the_whole(start: Subset, sources: [Body], target: Subse
   claim picks_that_leave(start, sources, target) == picks_that_leave(start, sources[1..], target)
 
   same_members(start.intersection(sources[0].whole), start)
-  first_pick(start, sources, sources[1..], target)
-  entry = sources[0].tally.shares.entry_list()[0]
-  prove entry.key == sources[0].whole and entry.value.value() == 1
 }
 
 proof fn picks_with_ignorance(known: Body, sources: [Body], target: Subset) {
@@ -75,9 +71,5 @@ pub proof fn ignorance_is_neutral(known: Body, sources: [Body]) {
     picks_with_ignorance(known, sources, set)
   }
 
-  picks_with_ignorance(known, sources, Subset.empty())
   shares_allow_something(known.tally)
-  prove every position: Int {
-    if allows(known.tally, position) { all_allow(sources, position) }
-  }
 }

@@ -45,9 +45,4 @@ pub proof fn same_members(a: Subset, b: Subset) {
     if b.word(i) & ~a.word(i) != 0 { extra_bit_is_member(b, a, i) }
     same_bits(a.word(i), b.word(i))
   }
-
-  prove a.word(a.words.size - 1) == b.word(a.words.size - 1)
-  prove a.word(b.words.size - 1) == b.word(b.words.size - 1)
-  prove a.words.size == b.words.size
-  prove every i in 0..a.words.size { a.words[i] == a.word(i) and b.words[i] == b.word(i) }
 }

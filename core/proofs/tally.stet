@@ -14,8 +14,6 @@ proof fn one_term<K: Key + Copy + Owned>(
 
 pub proof fn sum_on_one_key<K: Key + Copy + Owned>(tally: Tally<K>, key: K) {
   claim tally.sum_where(k => k == key) == tally.on(key)
-
-  one_term(tally, key, entry => entry.value.value())
 }
 
 proof fn constant_worth<K: Key + Copy + Owned>(

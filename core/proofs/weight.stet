@@ -2,17 +2,7 @@
 
 part of weight
 
-pub proof fn order_of_fractions(a: Weight, a_part: Int, b: Weight, b_part: Int, whole: Int) {
-  require whole > 0, a.is_fraction(a_part, whole), b.is_fraction(b_part, whole), a_part <= b_part
-  claim a.is_at_most(b)
-
-  scale = a.denominator.value() * b.denominator.value()
-  prove a.numerator.value() * b.denominator.value() * whole == a_part * scale
-  prove b.numerator.value() * a.denominator.value() * whole == b_part * scale
-  mul_monotonic(a_part, b_part, scale)
-}
-
-pub proof fn same_factor(a: Int, b: Int, factor: Int) {
+proof fn same_factor(a: Int, b: Int, factor: Int) {
   require factor > 0, a * factor == b * factor
   claim a == b
 }
@@ -23,8 +13,6 @@ proof fn canceled_product(a: Weight, b: Weight, numerator: Int, denominator: Int
   claim numerator <= denominator and denominator > 0
   claim numerator * (a.denominator.value() * b.denominator.value())
     == a.numerator.value() * b.numerator.value() * denominator
-
-  prove numerator * factor <= denominator * factor
 }
 
 // Whether the two weights total one at most.
@@ -42,12 +30,6 @@ spec fn Weight.is_left_by(self, before: Weight, loss: Weight) -> Bool {
 proof fn product_step(before: Weight, loss: Weight, after: Weight, part: Int, whole: Int) {
   require before.is_fraction(part, whole), after.is_left_by(before, loss)
   claim after.is_fraction(part * loss.rest(), whole * loss.denominator.value())
-
-  same_factor(
-    after.numerator.value() * whole * loss.denominator.value(),
-    part * loss.rest() * after.denominator.value(),
-    before.denominator.value(),
-  )
 }
 
 proof fn still_fits(before: Weight, loss: Weight, after: Weight, other: Weight) {
@@ -68,12 +50,6 @@ pub proof fn compounded_fraction(
   require first.is_fraction(part, whole)
   require total.is_compounded(first.numerator.value(), first.denominator.value(), others)
   claim total.is_compounded(part, whole, others)
-
-  same_factor(
-    total.rest() * whole * product_of_denominators(others),
-    (whole - part) * product_of_rests(others) * total.denominator.value(),
-    first.denominator.value(),
-  )
 }
 
 // Compounding with zeros leaves a weight as it was.
