@@ -66,6 +66,12 @@ pub fn Evidence.ignorance(frame: Frame<T>) -> Evidence<T> {
 // Weighs the claim that the truth is one of these possibilities.
 pub fn Evidence.assess(self, hypothesis: [T]) -> Assessment fails Problem {
   claim if succeeds { result.support.is_at_most(result.plausibility) }
+  claim if @frame.subset(hypothesis) returns asked {
+    succeeds
+      and result.support.is_fraction(@body.supporting(asked), @body.total.value())
+      and result.plausibility.is_fraction(@body.allowing(asked), @body.total.value())
+      and result.conflict == @conflict
+  }
 
   set = @frame.subset(hypothesis)
   support = @body.support(set)
