@@ -3,100 +3,127 @@
 
 import evidence { Evidence, Rule, Weight, combine }
 
-import ./samples { Draft, Fault, Vote, every_claim }
+import ./samples { Count, Draft, Part, Vote, World }
 
-data Count { set: List<Fault>, count: Int }
-
-fn every_pick(drafts: [Draft]) -> List<List<Vote>> {
-  var picks: List<List<Vote>> = [[]]
+fn every_pick(world: World, drafts: [Draft]) -> List<List<Count>> {
+  var picks: List<List<Count>> = [[]]
   for draft in drafts {
-    picks = picks.flat_map(pick => draft.votes().map(vote => pick + [vote]))
+    votes = draft.counts(world.size)
+    picks = picks.flat_map(pick => votes.map(vote => pick + [vote]))
   }
 
   picks
 }
 
-fn ways(pick: [Vote]) -> Int {
+fn ways(pick: [Count]) -> Int {
   var product = 1
   for vote in pick { product *= vote.count }
   product
 }
 
-fn in_all(pick: [Vote]) -> List<Fault> {
-  Fault.all.filter(fault => pick.all(vote => vote.set().has(fault)))
+fn in_all(world: World, pick: [Count]) -> List<Int> {
+  world.parts().filter(part => pick.all(vote => vote.set.has(part)))
 }
 
-fn in_any(pick: [Vote]) -> List<Fault> {
-  Fault.all.filter(fault => pick.any(vote => vote.set().has(fault)))
+fn in_any(world: World, pick: [Count]) -> List<Int> {
+  world.parts().filter(part => pick.any(vote => vote.set.has(part)))
 }
 
 // The sets that each get the pick's count under a rule.
-fn receivers(pick: [Vote], rule: Rule) -> List<List<Fault>> {
-  is_clash = in_all(pick).is_empty()
+fn receivers(world: World, pick: [Count], rule: Rule) -> List<List<Int>> {
+  common = in_all(world, pick)
   match rule {
-    :dempster => if is_clash { [] } else { [in_all(pick)] }
-    :yager => [if is_clash { copy Fault.all } else { in_all(pick) }]
-    :dubois_prade => [if is_clash { in_any(pick) } else { in_all(pick) }]
-    :disjunctive => [in_any(pick)]
-    :average => pick.map(vote => vote.set())
+    :dempster => if common.is_empty() { [] } else { [common] }
+    :yager => [if common.is_empty() { world.parts() } else { common }]
+    :dubois_prade => [if common.is_empty() { in_any(world, pick) } else { common }]
+    :disjunctive => [in_any(world, pick)]
+    :average => pick.map(vote => vote.set)
   }
 }
 
-fn fraction(counts: [Count], is_counted: fn([Fault]) -> Bool) -> Weight {
+fn fraction(counts: [Count], is_counted: fn([Int]) -> Bool) -> Weight {
   Weight.ratio(counts.filter(c => is_counted(c.set)).sum(c => c.count), counts.sum(c => c.count))
 }
 
-fn expect_same(actual: Evidence<Fault>, counts: [Count]) {
-  for asked in every_claim() {
-    answer = actual.assess(asked)
-    expect actual.weight_on(asked) == fraction(counts, set => set == asked)
-    expect answer.support == fraction(counts, set => set.all(fault => asked.has(fault)))
-    expect answer.plausibility == fraction(counts, set => set.any(fault => asked.has(fault)))
-  }
+fn conflict(world: World, drafts: [Draft]) -> Weight {
+  picks = every_pick(world, drafts)
+  fraction(
+    picks.map(pick => Count { set: in_all(world, pick), count: ways(pick) }),
+    set => set.is_empty(),
+  )
 }
 
-fn expect_as_modeled(drafts: [Draft], rule: Rule) {
-  sources = drafts.map(draft => draft.evidence())
-  picks = every_pick(drafts)
-  counts =
-    picks.flat_map(pick => receivers(pick, rule).map(set => Count { set, count: ways(pick) }))
+fn expect_same(world: World, actual: Evidence<Int>, votes: [Count]) {
+  var by_set = Map<List<Int>, Int>()
+  for vote in votes { by_set.get_or_insert(vote.set, 0) += vote.count }
+  counts = by_set.map((set, count) => Count { set, count })
+
+  for asked in world.every_set() {
+    members = world.members(asked)
+    answer = actual.assess(members)
+    expect actual.weight_on(members) == fraction(counts, set => set == asked)
+    expect answer.support == fraction(counts, set => set.all(part => asked.has(part)))
+    expect answer.plausibility == fraction(counts, set => set.any(part => asked.has(part)))
+  }
+
+  listed = actual.masses()
+  expect listed.size == counts.size
+  expect Map.of(listed, mass => (mass.on.sorted(), mass.weight))
+    == Map.of(counts, c => (world.members(c.set), fraction(counts, set => set == c.set)))
+}
+
+fn expect_as_modeled(world: World, drafts: [Draft], rule: Rule) {
+  sources = drafts.map(draft => world.evidence(draft))
+  counts = every_pick(world, drafts)
+    .flat_map(pick => receivers(world, pick, rule).map(set => Count { set, count: ways(pick) }))
   if counts.is_empty() {
     expect combine(sources, rule) fails :complete_conflict
     return
   }
 
   combined = combine(sources, rule)
-  expect_same(combined, counts)
+  expect combined.frame == sources[0].frame
+  expect_same(world, combined, counts)
 
-  conflict = fraction(
-    picks.map(pick => Count { set: in_all(pick), count: ways(pick) }),
-    set => set.is_empty(),
-  )
-  expect combined.assess([:pump]).conflict == conflict
-  expect combined.discarded == if rule == :dempster { conflict } else { Weight.zero() }
-  expect combine(sources.reversed(), rule) == combined
+  clashed = conflict(world, drafts)
+  expect combined.assess([0]).conflict == clashed
+  expect combined.discarded == if rule == :dempster { clashed } else { Weight.zero() }
+
+  // Only the first source's place matters, since it decides the frame's order.
+  backwards = combine(sources.reversed(), rule)
+  expect Evidence.of(combined.frame, backwards.masses()).masses() == combined.masses()
+  expect backwards.conflict == combined.conflict and backwards.discarded == combined.discarded
+  expect (backwards == combined) == (backwards.frame == combined.frame)
 }
 
-test "every rule agrees with the model" (a: Draft, b: Draft?, c: Draft?, d: Draft?) {
+test "a source agrees with the model" (world: World, draft: Draft) {
+  expect_same(world, world.evidence(draft), draft.counts(world.size))
+}
+
+test "every rule agrees with the model" (world: World, a: Draft, b: Draft?, c: Draft?, d: Draft?) {
   for rule in Rule.all {
-    expect_as_modeled([some(a), b, c, d].filter_map(draft => draft), rule)
+    expect_as_modeled(world, [some(a), b, c, d].filter_map(draft => draft), rule)
   }
 }
 
 // Generated sources are seldom in complete conflict, and these often are.
 test "every rule agrees with the model on three sources that are each sure of a set" {
-  three: List<Fault> = [:pump, :valve, :wiring]
-  sure =
-    three.flat_map(one => three.filter(two => Int(one) <= Int(two)).map(two => sure_of(one, two)))
+  world = World { size: 4, is_wide: false }
+  sure = [sure_of(0, 0), sure_of(0, 1), sure_of(0, 2), sure_of(1, 1), sure_of(1, 2), sure_of(2, 2)]
+  is_shuffled = each(false, true)
   for a in sure {
     for b in sure {
       for c in sure {
-        for rule in Rule.all { expect_as_modeled([a, b, c], rule) }
+        drafts = if is_shuffled { [a.shuffled(1), b.shuffled(2), c.shuffled(3)] } else { [a, b, c] }
+        for rule in Rule.all { expect_as_modeled(world, drafts, rule) }
       }
     }
   }
 }
 
-fn sure_of(one: Fault, two: Fault) -> Draft {
-  Draft { first: Vote { one, two, three: none, count: 1 }, second: none, third: none, fourth: none }
+fn sure_of(one: Part, two: Part) -> Draft {
+  first = Vote { one, others: [two], count: 1 }
+  Draft { first, second: none, third: none, fourth: none, doubt: none, shuffle: none }
 }
+
+fn Draft.shuffled(self, seed: u32) -> Draft { Draft { ..self, shuffle: seed } }
