@@ -46,3 +46,13 @@ test "arithmetic agrees with small fractions" {
   expect sixths.compounded([quarters]) == Weight.ratio(4 * a + (6 - a) * b, 24)
   expect sixths.complement() == Weight.ratio(6 - a, 6)
 }
+
+// The proofs hold for a fraction in any terms, but `==` needs the lowest.
+test "a long common factor is canceled" (part: u16, rest: u16, limbs: [u64; 4]) {
+  factor = Nat.from_limbs(limbs).add(exact.one())
+  whole = Int(part) + rest + 1
+  common = Int(part).gcd(whole)
+  weight = Weight.big_ratio(Nat.from_u64(part).mul(factor), Nat.from_u64(u64(whole)).mul(factor))
+  expect weight.numerator == Nat.from_u64(u64(part / common))
+  expect weight.denominator == Nat.from_u64(u64(whole / common))
+}

@@ -1,6 +1,6 @@
 import evidence { Evidence, Frame, Mass, Weight, Rule, combine }
 
-import ./samples { Draft, Fault, faults, percent, source }
+import ./samples { Draft, Fault, World, faults, percent, source }
 
 fn pressure() -> Evidence<Fault> {
   Evidence.simple(faults(), [:pump, :valve], Weight.percent(80))
@@ -55,6 +55,24 @@ test "ignorance changes nothing, not even the record of an earlier clash" (draft
   expect combine([Evidence.ignorance(faults()), known], :dempster) == known
 }
 
+test "ignorance changes nothing when its frame is in another order" (
+  world: World,
+  a: Draft,
+  b: Draft,
+  seed: u32,
+) {
+  rival = world.evidence(b).discounted_by(Weight.percent(10))
+  known = combine([world.evidence(a), rival], :dempster)
+  ignorance = Evidence.ignorance(world.frame(seed))
+  expect combine([known, ignorance], :dempster) == known
+  expect known.conflict_with(ignorance).is_zero()
+
+  reordered = combine([ignorance, known], :dempster)
+  expect reordered.frame == ignorance.frame
+  expect Evidence.of(known.frame, reordered.masses()).masses() == known.masses()
+  expect reordered.conflict == known.conflict and reordered.discarded == known.discarded
+}
+
 test "Dempster's rule gives the same in stages as at once" (
   a: Draft,
   b: Draft,
@@ -79,6 +97,19 @@ test "sources about different possibilities are refused" {
   other = Evidence.ignorance(Frame<Fault>.of([:pump, :valve]))
   expect combine([meter(), other], :dempster) fails :different_frames
   expect combine([other, meter()], :dempster) fails :different_frames
+}
+
+test "a frame with a possibility more, fewer or other is refused in any place" {
+  mine = Evidence.ignorance(Frame<Int>.of([1, 2, 3]))
+  listed: List<Int> = each([1, 2], [3, 1], [1, 2, 3, 4], [4, 3, 2, 1], [1, 2, 4], [7, 8, 9])
+  other = Evidence.ignorance(Frame.of(listed))
+  expect mine.conflict_with(other) fails :different_frames
+  expect other.conflict_with(mine) fails :different_frames
+
+  rule = each(Rule.all)
+  expect combine([other, mine, mine], rule) fails :different_frames
+  expect combine([mine, other, mine], rule) fails :different_frames
+  expect combine([mine, mine, other], rule) fails :different_frames
 }
 
 test "the other rules keep the weight that clashed, and still report it" {
@@ -147,4 +178,29 @@ test "one step's clash can be asked for before it's taken, apart from the record
   expect newcomer.conflict_with(known) == Weight.percent(33)
   expect combine([known, newcomer], :dempster).discarded == Weight.parse("49.08%")
   expect certain(:pump).conflict_with(certain(:valve)).is_one()
+}
+
+test "a clash is between possibilities, and not between their places in the frames" {
+  backwards = Frame<Fault>.of(Fault.all.reversed())
+  expect certain(:pump).conflict_with(Evidence.simple(backwards, [:pump], Weight.one())).is_zero()
+  expect certain(:pump).conflict_with(Evidence.simple(backwards, [:sensor], Weight.one())).is_one()
+}
+
+test "each stage adds its own clash to the records, under any mix of rules" (
+  world: World,
+  first: Draft,
+  stages: [(Draft, Rule); 3],
+) {
+  var known = world.evidence(first), agreed = Weight.one(), kept = Weight.one()
+  for (draft, rule) in stages {
+    newcomer = world.evidence(draft)
+    clash = known.conflict_with(newcomer)
+    next = combine([newcomer, known], rule) catch :complete_conflict { none }
+    expect (next is none) == (rule == :dempster and clash.is_one())
+
+    known = next else continue
+    agreed = agreed.times(clash.complement())
+    if rule == :dempster { kept = kept.times(clash.complement()) }
+    expect known.conflict == agreed.complement() and known.discarded == kept.complement()
+  }
 }

@@ -1,7 +1,7 @@
 // Compares the package with the textbook definitions, worked out by listing every way to pick one
 // vote from each source. The model counts in Ints, and shares no code with the package.
 
-import evidence { Evidence, Rule, Weight, combine }
+import evidence { Evidence, Percent, Rule, Weight, combine }
 
 import ./samples { Count, Draft, Part, Vote, World }
 
@@ -104,6 +104,42 @@ test "every rule agrees with the model" (world: World, a: Draft, b: Draft?, c: D
   for rule in Rule.all {
     expect_as_modeled(world, [some(a), b, c, d].filter_map(draft => draft), rule)
   }
+}
+
+test "the clash between two sources agrees with the model" (world: World, a: Draft, b: Draft) {
+  expect world.evidence(a).conflict_with(world.evidence(b)) == conflict(world, [a, b])
+  expect world.evidence(b).conflict_with(world.evidence(a)) == conflict(world, [a, b])
+}
+
+test "a discount agrees with the model" (world: World, draft: Draft, rate: Percent) {
+  votes = draft.counts(world.size)
+  counts = votes.map(vote => Count { set: vote.set, count: vote.count * (100 - rate) })
+    + [Count { set: world.parts(), count: votes.sum(vote => vote.count) * rate }]
+  discounted = world.evidence(draft).discounted_by(Weight.percent(rate))
+  expect_same(world, discounted, counts.filter(c => c.count > 0))
+}
+
+test "mapping agrees with the model" (world: World, draft: Draft, groups: [Part; 6], seed: u32?) {
+  used = Set.of(groups[..world.size]).keys()
+  coarse = World { size: used.size, is_wide: false }
+  group_of = world.parts().map(part => used.find(groups[part]) else panic("each group is used"))
+
+  expect_same(
+    coarse,
+    world.evidence(draft).coarsened(coarse.frame(seed), member => 100 * group_of[member / 100]),
+    draft.counts(world.size).map(vote => {
+      touched = coarse.parts().filter(group => vote.set.any(part => group_of[part] == group))
+      Count { set: touched, count: vote.count }
+    }),
+  )
+
+  expect_same(
+    world,
+    coarse.evidence(draft).refined(world.frame(seed), member => 100 * group_of[member / 100]),
+    draft.counts(coarse.size).map(vote => {
+      Count { set: world.parts().filter(part => vote.set.has(group_of[part])), count: vote.count }
+    }),
+  )
 }
 
 // Generated sources are seldom in complete conflict, and these often are.
