@@ -65,6 +65,7 @@ pub fn Evidence.ignorance(frame: Frame<T>) -> Evidence<T> {
 
 // Weighs the claim that the truth is one of these possibilities.
 pub fn Evidence.assess(self, hypothesis: [T]) -> Assessment fails Problem {
+  claim if @frame.has_all(hypothesis) { succeeds } else { fails :unknown_possibility(_) }
   claim if succeeds { result.support.is_at_most(result.plausibility) }
   claim if @frame.subset(hypothesis) returns asked {
     succeeds
@@ -82,6 +83,11 @@ pub fn Evidence.assess(self, hypothesis: [T]) -> Assessment fails Problem {
 
 // Returns the weight on exactly this set, without that on its subsets.
 pub fn Evidence.weight_on(self, set: [T]) -> Weight fails Problem {
+  claim if @frame.has_all(set) { succeeds } else { fails :unknown_possibility(_) }
+  claim if @frame.subset(set) returns asked {
+    succeeds and result.is_fraction(@body.tally.on(asked), @body.total.value())
+  }
+
   @body.weight_on(@frame.subset(set))
 }
 

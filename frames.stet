@@ -9,7 +9,14 @@ import ./core/subset { Subset }
 pub type Frame<T: Key + Copy + Owned + Shown> { index: Frozen<Index<T>> }
   claim @index.possibilities.size > 0
   claim every n: Int { @index.whole.has(n) == (0 <= n < @index.possibilities.size) }
-  claim every _, position in @index.positions { position < @index.possibilities.size }
+  // The list and the map are each other's inverse, so no possibility is listed twice.
+  claim every position, possibility in @index.possibilities {
+    @index.positions.get(possibility) == position
+  }
+
+  claim every possibility, position in @index.positions {
+    position < @index.possibilities.size and @index.possibilities[position] == possibility
+  }
 
 data Index<T: Key + Copy + Owned + Shown> {
   possibilities: List<T>,
@@ -20,9 +27,15 @@ data Index<T: Key + Copy + Owned + Shown> {
 pub Frame is Equal
 
 pub fn Frame.of(possibilities: [T]) -> Frame<T> fails Problem {
+  claim succeeds == (possibilities.size > 0 and has_no_repeats(possibilities))
+  claim if succeeds { result.possibilities() == possibilities }
+
   if possibilities.is_empty() { fail :no_possibilities }
   var positions = Map<T, Size>()
   for position, possibility in possibilities {
+    invariant every at in 0..position { positions.get(possibilities[at]) == at }
+    invariant every seen, at in positions { at < position and possibilities[at] == seen }
+
     // Two things that share a name would otherwise be silently treated as one.
     if positions.has(possibility) { fail :repeated_possibility("{possibility}") }
     positions[possibility] = position
@@ -39,18 +52,29 @@ internal fn Frame.whole(self) -> read Subset { @index.whole }
 // A possibility that isn't in the frame is refused, since a misspelled one would otherwise look
 // like one that the evidence had ruled out.
 internal fn Frame.position(self, possibility: T) -> Size fails Problem {
-  claim if succeeds { result < @index.possibilities.size }
+  claim if @possibilities().has(possibility) {
+    succeeds and result < @possibilities().size and @possibilities()[result] == possibility
+  } else {
+    fails :unknown_possibility(_)
+  }
 
   @index.positions.get(possibility) else fail :unknown_possibility("{possibility}")
 }
 
 internal fn Frame.subset(self, possibilities: [T]) -> Subset fails Problem {
-  claim if succeeds { result.is_within(@whole()) }
+  claim if @has_all(possibilities) {
+    succeeds and result.is_within(@whole()) and @is_set_of(result, possibilities)
+  } else {
+    fails :unknown_possibility(_)
+  }
 
   Subset.of(possibilities.map(possibility => @position(possibility)))
 }
 
 internal fn Frame.members(self, subset: Subset) -> List<T> {
+  proved require subset.is_within(@whole())
+  claim @has_all(result) and @is_set_of(subset, result)
+
   subset.positions().map(position => @index.possibilities[position])
 }
 
@@ -71,4 +95,23 @@ internal fn Frame.categories<T: Key + Copy + Owned + Shown, Category: Key + Copy
   }
 
   categories
+}
+
+// The claims above use these definitions.
+
+spec fn has_no_repeats<T: Key + Copy + Owned + Shown>(possibilities: [T]) -> Bool {
+  every later in 0..possibilities.size {
+    every earlier in 0..later { possibilities[earlier] != possibilities[later] }
+  }
+}
+
+internal spec fn Frame.has_all(self, listed: [T]) -> Bool {
+  every possibility in listed { @possibilities().has(possibility) }
+}
+
+// Whether the set has the position of each listed possibility, and nothing else.
+internal spec fn Frame.is_set_of(self, set: Subset, listed: [T]) -> Bool {
+  every n: Int {
+    set.has(n) == (0 <= n < @possibilities().size and listed.has(@possibilities()[n]))
+  }
 }
