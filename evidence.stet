@@ -2,10 +2,14 @@
 
 pub module
 
+part proofs/evidence
+
 import ./frames
 import ./core/bodies { Body }
+import ./core/fraction { Fraction, total_of }
 import ./core/problem
 import ./core/rules
+import ./core/subset { Subset, same_members }
 import ./core/weight
 
 pub type Frame<T: Key + Copy + Owned + Shown> = frames.Frame<T>
@@ -48,18 +52,31 @@ pub Evidence<T: Key + Copy + Owned + Shown> is Shown {
 
 // The weights have to total exactly one. If a set is listed twice, its weights are added.
 pub fn Evidence.of(frame: Frame<T>, masses: [Mass<T>]) -> Evidence<T> fails Problem {
-  body = Body.of(frame.whole(), masses.map(mass => (frame.subset(mass.on), mass.weight)))
+  claim succeeds
+    == ((every mass in masses { can_weigh(frame, mass.on, mass.weight) }) and totals_one(masses))
+
+  claim if succeeds { result.is_source_on(frame) and result.has_weights(masses) }
+
+  sets = masses.map(mass => (frame.subset(mass.on), mass.weight))
+  proof same_masses(frame, masses, sets)
+  body = Body.of(frame.whole(), sets)
   Evidence { frame, body }
 }
 
 // Puts this much weight on one set, and leaves the rest uncommitted, on the whole frame.
 pub fn Evidence.simple(frame: Frame<T>, set: [T], weight: Weight) -> Evidence<T> fails Problem {
+  claim succeeds == can_weigh(frame, set, weight)
+  claim if succeeds { result.is_source_on(frame) and result.is_simple(set, weight) }
+
   masses = [(frame.subset(set), weight), (copy frame.whole(), weight.complement())]
+  proof simple_masses(frame, set, weight, masses)
   Evidence { frame, body: Body.of(frame.whole(), masses) }
 }
 
 // Total ignorance, which has all its weight on the whole frame.
 pub fn Evidence.ignorance(frame: Frame<T>) -> Evidence<T> {
+  claim result.is_source_on(frame) and result.body.is_ignorance()
+
   Evidence { frame, body: Body.ignorance(frame.whole()) }
 }
 
@@ -215,6 +232,40 @@ fn Evidence.body_over(self, frame: Frame<T>) -> Body fails Problem {
 }
 
 // The claims above use these definitions.
+
+// Whether the evidence is about this frame, and has no conflict on its record.
+spec fn Evidence.is_source_on(self, frame: Frame<T>) -> Bool {
+  identical(@frame, frame) and @conflict.is_zero() and @discarded.is_zero()
+}
+
+spec fn can_weigh<T: Key + Copy + Owned + Shown>(
+  frame: Frame<T>,
+  set: [T],
+  weight: Weight,
+) -> Bool {
+  frame.has_all(set) and (set.size > 0 or weight.is_zero())
+}
+
+spec fn totals_one<T: Key + Copy + Owned + Shown>(masses: [Mass<T>]) -> Bool {
+  total_of(masses.map(mass => Fraction.of(mass.weight))).is_one()
+}
+
+// Whether each set has the total of the weights that are listed for it.
+spec fn Evidence.has_weights(self, masses: [Mass<T>]) -> Bool {
+  every set: Subset {
+    given = masses.map(mass => Fraction.of(mass.weight).only_if(@frame.is_set_of(set, mass.on)))
+    @body.weight(set).equals(total_of(given))
+  }
+}
+
+// Whether the listed set has this weight, and the whole frame has the rest.
+spec fn Evidence.is_simple(self, listed: [T], weight: Weight) -> Bool {
+  every set: Subset {
+    on_listed = Fraction.of(weight).only_if(@frame.is_set_of(set, listed))
+    on_whole = Fraction.of(weight).complement().only_if(set == @frame.whole())
+    @body.weight(set).equals(on_listed.plus(on_whole))
+  }
+}
 
 spec fn share_a_frame<T: Key + Copy + Owned + Shown>(sources: [Evidence<T>]) -> Bool {
   sources.size > 0 and every source in sources { source.frame == sources[0].frame }

@@ -5,6 +5,7 @@ part proofs/bodies
 import big { Nat }
 
 import ./exact
+import ./fraction { Fraction, equals_in_turn, total_of, total_over_one_denominator }
 import ./problem { Problem }
 import ./subset { Subset, lists }
 import ./tally { Tally, no_more_in_all, sum_of }
@@ -48,7 +49,13 @@ pub fn Body.in_proportion(whole: Subset, tally: Tally<Subset>) -> Body {
 
 pub fn Body.of(whole: Subset, masses: [(Subset, Weight)]) -> Body fails Problem {
   proved require not whole.is_empty() and every (set, _) in masses { set.is_within(whole) }
-  claim if succeeds { result.whole == whole }
+  claim succeeds
+    == ((every (set, weight) in masses { not set.is_empty() or weight.is_zero() })
+      and total_of(masses.map(((_, weight)) => Fraction.of(weight))).is_one())
+
+  claim if succeeds {
+    result.whole == whole and every set: Subset { result.weight(set).equals(given_to(set, masses)) }
+  }
 
   var denominator = exact.one()
   for (_, weight) in masses {
@@ -56,16 +63,39 @@ pub fn Body.of(whole: Subset, masses: [(Subset, Weight)]) -> Body fails Problem 
   }
 
   var tally = Tally<Subset>()
-  for (set, weight) in masses {
+  spec scale = denominator.value()
+  for at, (set, weight) in masses {
+    invariant every (done, given) in masses[..at] {
+      (not done.is_empty() or given.is_zero()) and given.is_fraction(share_in(given, scale), scale)
+    }
+
+    invariant tally.sum() == masses[..at].sum(((_, given)) => share_in(given, scale))
+    invariant every k: Subset {
+      tally.on(k)
+        == masses[..at].sum(((done, given)) => if done == k { share_in(given, scale) } else { 0 })
+    }
+
     if set.is_empty() and not weight.is_zero() { fail :weight_on_nothing }
     tally.add(set, weight.numerator.mul(exact.cancel(denominator, weight.denominator)))
   }
+
+  proof total_as_shares(masses, scale)
 
   // Scaling a wrong total up or down would hide a mistyped or forgotten weight.
   total = tally.total()
   if total.compare(denominator) > 0 { fail :total_above_one }
   if total.compare(denominator) < 0 { fail :total_below_one(share_of(total, denominator)) }
-  Body.in_proportion(whole, tally)
+  body = Body.in_proportion(whole, tally)
+  prove every set: Subset { body.weight(set).equals(given_to(set, masses)) } by {
+    given_as_shares(set, masses, scale)
+    equals_in_turn(
+      body.weight(set),
+      Fraction { part: tally.on(set), whole: scale },
+      given_to(set, masses),
+    )
+  }
+
+  body
 }
 
 pub fn Body.ignorance(whole: Subset) -> Body {
@@ -133,6 +163,15 @@ pub fn Body.refined(self, fine: Subset, categories: [Size]) -> Body {
 // Whether every set that has a share is part of the frame, and isn't empty.
 pub spec fn fits(tally: Tally<Subset>, whole: Subset) -> Bool {
   every set, _ in tally.shares { not set.is_empty() and set.is_within(whole) }
+}
+
+pub spec fn Body.weight(self, set: Subset) -> Fraction {
+  Fraction { part: @tally.on(set), whole: @total.value() }
+}
+
+// The total of the weights that are listed for exactly this set.
+pub spec fn given_to(set: Subset, masses: [(Subset, Weight)]) -> Fraction {
+  total_of(masses.map(((on, weight)) => Fraction.of(weight).only_if(on == set)))
 }
 
 // Whether the weight on exactly this set is `part / whole`.

@@ -1,6 +1,39 @@
-// Lemmas about support and plausibility.
+// Lemmas about a body's weights, support and plausibility.
 
 part of bodies
+
+// The weight's numerator over `scale`, which is a multiple of its denominator.
+spec fn share_in(weight: Weight, scale: Int) -> Int {
+  weight.numerator.value() * (scale / weight.denominator.value())
+}
+
+proof fn total_as_shares(masses: [(Subset, Weight)], scale: Int) {
+  require scale > 0,
+    every (_, weight) in masses { weight.is_fraction(share_in(weight, scale), scale) }
+  claim total_of(masses.map(((_, weight)) => Fraction.of(weight))).is_one()
+    == (masses.sum(((_, weight)) => share_in(weight, scale)) == scale)
+
+  total_over_one_denominator(
+    masses.map(((_, weight)) => Fraction.of(weight)),
+    masses.map(((_, weight)) => share_in(weight, scale)),
+    scale,
+  )
+}
+
+proof fn given_as_shares(set: Subset, masses: [(Subset, Weight)], scale: Int) {
+  require scale > 0,
+    every (_, weight) in masses { weight.is_fraction(share_in(weight, scale), scale) }
+  claim given_to(set, masses).equals(Fraction {
+    part: masses.sum(((on, weight)) => if on == set { share_in(weight, scale) } else { 0 }),
+    whole: scale,
+  })
+
+  total_over_one_denominator(
+    masses.map(((on, weight)) => Fraction.of(weight).only_if(on == set)),
+    masses.map(((on, weight)) => if on == set { share_in(weight, scale) } else { 0 }),
+    scale,
+  )
+}
 
 pub proof fn support_is_at_most_plausibility(
   body: Body,

@@ -1,0 +1,69 @@
+// Fractions for claims to add up and compare. They're never reduced, and no code runs them.
+
+import ./weight { Weight }
+
+pub spec data Fraction { part: Int, whole: Int }
+
+pub spec fn Fraction.of(weight: Weight) -> Fraction {
+  Fraction { part: weight.numerator.value(), whole: weight.denominator.value() }
+}
+
+pub spec fn Fraction.zero() -> Fraction { Fraction { part: 0, whole: 1 } }
+
+pub spec fn Fraction.is_one(self) -> Bool { @whole > 0 and @part == @whole }
+
+// Whether they're the same number. One whose denominator is zero equals nothing.
+pub spec fn Fraction.equals(self, other: Fraction) -> Bool {
+  @whole > 0 and other.whole > 0 and @part * other.whole == other.part * @whole
+}
+
+pub spec fn Fraction.plus(self, other: Fraction) -> Fraction {
+  Fraction { part: @part * other.whole + other.part * @whole, whole: @whole * other.whole }
+}
+
+pub spec fn Fraction.complement(self) -> Fraction {
+  Fraction { part: @whole - @part, whole: @whole }
+}
+
+pub spec fn Fraction.only_if(self, is_counted: Bool) -> Fraction {
+  if is_counted { self } else { Fraction.zero() }
+}
+
+pub spec fn total_of(fractions: [Fraction]) -> Fraction {
+  last = fractions.last() else return Fraction.zero()
+  total_of(fractions[..fractions.size - 1]).plus(last)
+}
+
+pub proof fn equals_in_turn(a: Fraction, b: Fraction, c: Fraction) {
+  require a.equals(b), b.equals(c)
+  claim a.equals(c)
+}
+
+proof fn add_over_one_denominator(a: Fraction, b: Fraction, first: Int, second: Int, whole: Int) {
+  require a.equals(Fraction { part: first, whole }), b.equals(Fraction { part: second, whole })
+  claim a.plus(b).equals(Fraction { part: first + second, whole })
+}
+
+// Fractions that can be written over one denominator add up as their numerators do.
+pub proof fn total_over_one_denominator(fractions: [Fraction], parts: [Int], whole: Int) {
+  require whole > 0, parts.size == fractions.size
+  require every i in 0..parts.size { fractions[i].equals(Fraction { part: parts[i], whole }) }
+  claim total_of(fractions).equals(Fraction { part: parts.sum(), whole })
+
+  if parts.size > 0 {
+    last = parts.size - 1
+    total_over_one_denominator(fractions[..last], parts[..last], whole)
+    add_over_one_denominator(
+      total_of(fractions[..last]),
+      fractions[last],
+      parts[..last].sum(),
+      parts[last],
+      whole,
+    )
+  }
+}
+
+pub proof fn total_of_two(fractions: [Fraction]) {
+  require fractions.size == 2
+  claim identical(total_of(fractions), fractions[0].plus(fractions[1]))
+}

@@ -1,0 +1,68 @@
+// Lemmas that carry what's proved of positions over to the caller's own possibilities.
+
+part of evidence
+
+proof fn only_set_of<T: Key + Copy + Owned + Shown>(frame: Frame<T>, listed: [T], found: Subset) {
+  require frame.has_all(listed), frame.is_set_of(found, listed)
+  claim found.is_empty() == listed.is_empty()
+  claim every set: Subset { frame.is_set_of(set, listed) == (found == set) } by {
+    if frame.is_set_of(set, listed) { same_members(found, set) }
+  }
+
+  if listed.size > 0 and frame.possibilities().find(listed[0]) is some(n) { prove found.has(n) }
+}
+
+proof fn same_masses<T: Key + Copy + Owned + Shown>(
+  frame: Frame<T>,
+  masses: [Mass<T>],
+  sets: [(Subset, Weight)],
+) {
+  require sets.size == masses.size
+  require every i, mass in masses {
+    frame.has_all(mass.on)
+      and frame.is_set_of(sets[i].0, mass.on)
+      and identical(sets[i].1, mass.weight)
+  }
+
+  claim every i, mass in masses { sets[i].0.is_empty() == mass.on.is_empty() } by {
+    only_set_of(frame, mass.on, sets[i].0)
+  }
+
+  claim identical(
+    sets.map(((_, weight)) => Fraction.of(weight)),
+    masses.map(mass => Fraction.of(mass.weight)),
+  )
+  claim every set: Subset {
+    identical(
+      sets.map(((on, weight)) => Fraction.of(weight).only_if(on == set)),
+      masses.map(mass => Fraction.of(mass.weight).only_if(frame.is_set_of(set, mass.on))),
+    )
+  } by {
+    prove every i, mass in masses { frame.is_set_of(set, mass.on) == (sets[i].0 == set) } by {
+      only_set_of(frame, mass.on, sets[i].0)
+    }
+  }
+}
+
+proof fn simple_masses<T: Key + Copy + Owned + Shown>(
+  frame: Frame<T>,
+  listed: [T],
+  weight: Weight,
+  masses: [(Subset, Weight)],
+) {
+  require masses.size == 2, frame.has_all(listed), frame.is_set_of(masses[0].0, listed)
+  require identical(masses[0].1, weight), masses[1].0 == frame.whole()
+  require identical(Fraction.of(masses[1].1), Fraction.of(weight).complement())
+  claim masses[0].0.is_empty() == listed.is_empty()
+  claim total_of(masses.map(((_, given)) => Fraction.of(given))).is_one()
+  claim every set: Subset {
+    on_listed = Fraction.of(weight).only_if(frame.is_set_of(set, listed))
+    on_whole = Fraction.of(weight).complement().only_if(set == frame.whole())
+    identical(bodies.given_to(set, masses), on_listed.plus(on_whole))
+  } by {
+    fraction.total_of_two(masses.map(((on, given)) => Fraction.of(given).only_if(on == set)))
+  }
+
+  only_set_of(frame, listed, masses[0].0)
+  fraction.total_of_two(masses.map(((_, given)) => Fraction.of(given)))
+}
