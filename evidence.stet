@@ -10,6 +10,7 @@ import ./core/fraction { Fraction, total_of }
 import ./core/problem
 import ./core/rules
 import ./core/subset { Subset, same_members }
+import ./core/tally
 import ./core/weight
 
 pub type Frame<T: Key + Copy + Owned + Shown> = frames.Frame<T>
@@ -110,9 +111,23 @@ pub fn Evidence.weight_on(self, set: [T]) -> Weight fails Problem {
 
 // Lists each set that has any weight. Smaller sets come first, and ties are in the frame's order.
 pub fn Evidence.masses(self) -> List<Mass<T>> {
+  claim totals_one(result) and @has_weights(result)
+  claim result.size == @body.tally.shares.size
+  claim every mass in result {
+    can_weigh(@frame, mass.on, mass.weight) and not mass.weight.is_zero()
+  }
+
   var sets = @body.tally.shares.keys().map(set => (set.positions(), set))
+  spec unsorted = sets
   sets.sort_by(((positions, _)) => (positions.size, positions[..]))
-  sets.map(((_, set)) => Mass { on: @frame.members(set), weight: @body.weight_on(set) })
+  listed = sets.map(((_, set)) => Mass { on: @frame.members(set), weight: @body.weight_on(set) })
+  proof {
+    permutation_map(sets, unsorted, pair => pair.1)
+    prove identical(unsorted.map(pair => pair.1), @body.tally.shares.keys())
+    listed_masses(self, sets.map(pair => pair.1), listed)
+  }
+
+  listed
 }
 
 // Allows for the chance that the source is unreliable, by moving that fraction of every weight to

@@ -66,3 +66,58 @@ proof fn simple_masses<T: Key + Copy + Owned + Shown>(
   only_set_of(frame, listed, masses[0].0)
   fraction.total_of_two(masses.map(((_, given)) => Fraction.of(given)))
 }
+
+proof fn listed_masses<T: Key + Copy + Owned + Shown>(
+  known: Evidence<T>,
+  sets: [Subset],
+  listed: [Mass<T>],
+) {
+  require is_permutation(sets, known.body.tally.shares.keys()), listed.size == sets.size
+  require every i, mass in listed {
+    known.frame.has_all(mass.on)
+      and known.frame.is_set_of(sets[i], mass.on)
+      and Fraction.of(mass.weight).equals(known.body.weight(sets[i]))
+  }
+
+  claim totals_one(listed) and known.has_weights(listed)
+  claim every mass in listed { mass.on.size > 0 and not mass.weight.is_zero() }
+
+  shares = known.body.tally
+  total = known.body.total.value()
+  permutation_has_same_items(sets, shares.shares.keys())
+  prove every i, mass in listed { mass.on.size > 0 and not mass.weight.is_zero() } by {
+    only_set_of(known.frame, mass.on, sets[i])
+    prove shares.shares.has(sets[i])
+    prove shares.on(sets[i]) > 0
+  }
+
+  tally.weighed_by_keys(shares, sets, _ => 1)
+  prove sets.sum(set => shares.on(set)) == total
+  fraction.total_over_one_denominator(
+    listed.map(mass => Fraction.of(mass.weight)),
+    sets.map(set => shares.on(set)),
+    total,
+  )
+
+  prove every asked: Subset {
+    known.body.weight(asked).equals(
+      total_of(
+        listed.map(mass => Fraction.of(mass.weight).only_if(known.frame.is_set_of(asked, mass.on)))
+      )
+    )
+  } by {
+    prove every i, mass in listed {
+      known.frame.is_set_of(asked, mass.on) == (sets[i] == asked)
+    } by {
+      only_set_of(known.frame, mass.on, sets[i])
+    }
+
+    tally.weighed_by_keys(shares, sets, set => if set == asked { 1 } else { 0 })
+    tally.sum_on_one_key(shares, asked)
+    fraction.total_over_one_denominator(
+      listed.map(mass => Fraction.of(mass.weight).only_if(known.frame.is_set_of(asked, mass.on))),
+      sets.map(set => shares.on(set) * if set == asked { 1 } else { 0 }),
+      total,
+    )
+  }
+}
