@@ -146,6 +146,14 @@ pub fn Evidence.coarsened<T: Key + Copy + Owned + Shown, Coarse: Key + Copy + Ow
   coarse: Frame<Coarse>,
   category_of: fn(T) -> Coarse fails E,
 ) -> Evidence<Coarse> fails Problem | E {
+  claim succeeds == @frame.maps_onto(coarse, category_of)
+  claim if @frame.categories(coarse, category_of) returns categories {
+    succeeds
+      and identical(result.frame, coarse)
+      and result.body.is_coarsening_of(@body, categories)
+      and result.body.agrees_with_finer(@body, categories)
+  }
+
   claim if succeeds {
     result.conflict == @conflict and result.discarded == @discarded
   }
@@ -160,6 +168,14 @@ pub fn Evidence.refined<T: Key + Copy + Owned + Shown, Fine: Key + Copy + Owned 
   fine: Frame<Fine>,
   category_of: fn(Fine) -> T fails E,
 ) -> Evidence<Fine> fails Problem | E {
+  claim succeeds == fine.maps_onto(@frame, category_of)
+  claim if fine.categories(@frame, category_of) returns categories {
+    succeeds
+      and identical(result.frame, fine)
+      and result.body.is_refinement_of(@body, categories)
+      and @body.agrees_with_finer(result.body, categories)
+  }
+
   claim if succeeds {
     result.conflict == @conflict and result.discarded == @discarded
   }

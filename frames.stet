@@ -86,11 +86,28 @@ internal fn Frame.categories<T: Key + Copy + Owned + Shown, Category: Key + Copy
   category_of: fn(T) -> Category fails E,
 ) -> List<Size> fails Problem | E {
   claim if succeeds { is_partition(@whole(), coarse.whole(), result) }
+  claim if succeeds {
+    every n, possibility in @possibilities() {
+      category_of(possibility) == coarse.possibilities()[result[n]]
+    }
+  }
+
+  claim succeeds == @maps_onto(coarse, category_of)
 
   categories = @possibilities().map(possibility => coarse.position(category_of(possibility)))
   prove every category in categories { category < coarse.possibilities().size }
+  prove every n, possibility in @possibilities() {
+    category_of(possibility) == coarse.possibilities()[categories[n]]
+  }
+
   used = Subset.of(categories)
   for position, category in coarse.possibilities() {
+    invariant every done in coarse.possibilities()[..position] {
+      any possibility in @possibilities() { category_of(possibility) == done }
+    }
+
+    prove used.has(position)
+      == any possibility in @possibilities() { category_of(possibility) == category }
     if not used.has(position) { fail Problem.empty_category("{category}") }
   }
 
@@ -114,4 +131,20 @@ internal spec fn Frame.is_set_of(self, set: Subset, listed: [T]) -> Bool {
   every n: Int {
     set.has(n) == (0 <= n < @possibilities().size and listed.has(@possibilities()[n]))
   }
+}
+
+// Whether each possibility has a category in `coarse`, and each of those has a member.
+internal spec fn Frame.maps_onto<T: Key + Copy + Owned + Shown, Category: Key + Copy + Owned + Shown, E>(
+  self,
+  coarse: Frame<Category>,
+  category_of: fn(T) -> Category fails E,
+) -> Bool {
+  (every possibility in @possibilities() {
+    category_of(possibility) returns category and coarse.possibilities().has(category)
+  })
+    and every category in coarse.possibilities() {
+      any possibility in @possibilities() {
+        category_of(possibility) returns found and found == category
+      }
+    }
 }

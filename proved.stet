@@ -1,10 +1,10 @@
 // This file is only here for its proofs, and the package's users can't import it.
 
-import ./core/bodies
+import ./core/bodies { Body }
 import ./core/rules
 import ./core/subset { Subset }
 import ./core/weight { Weight, only_one_loss }
-import ./evidence { Evidence, combine }
+import ./evidence { Assessment, Evidence, Frame, combine }
 
 // Combining with total ignorance, on either side, changes nothing under Dempster's rule.
 pub fn combine_with_ignorance(known: Evidence<Text>, is_known_first: Bool) -> Evidence<Text> {
@@ -46,6 +46,124 @@ pub fn discount(known: Evidence<Text>, rate: Weight) -> Evidence<Text> {
   }
 
   known.discounted_by(rate)
+}
+
+// Coarsening and refining neither invent nor lose support or plausibility. The two functions that
+// say so are proved for this `category_of`, which can be any table, even one with gaps.
+pub fn map_by_any_table(
+  fine: Evidence<Text>,
+  coarse: Evidence<Int>,
+  categories: Map<Text, Int>,
+  asked: [Int],
+  members: [Text],
+) {
+  _ = ask_coarsened(
+    fine,
+    coarse.frame,
+    asked,
+    members,
+    one => categories.get(one) else fail Unlisted {},
+  )
+  _ = ask_refined(
+    coarse,
+    fine.frame,
+    asked,
+    members,
+    one => categories.get(one) else fail Unlisted {},
+  )
+}
+
+data Unlisted {}
+
+// Asks about some possibilities, and then about the categories that they make up.
+fn ask_coarsened(
+  known: Evidence<Text>,
+  coarse: Frame<Int>,
+  asked: [Int],
+  members: [Text],
+  category_of: fn(Text) -> Int fails Unlisted,
+) -> (Assessment, Assessment) {
+  claim if known.frame.maps_onto(coarse, category_of)
+      and is_same_claim(known.frame, members, coarse, asked, category_of) {
+    succeeds and is_same_answer(result.0, result.1)
+  }
+
+  categories = known.frame.categories(coarse, category_of)
+  mapped = known.coarsened(coarse, category_of)
+  answers = (known.assess(members), mapped.assess(asked))
+  fine_set = known.frame.subset(members)
+  coarse_set = coarse.subset(asked)
+  proof if is_same_claim(known.frame, members, coarse, asked, category_of) {
+    prove fine_set.is_refinement_of(coarse_set, categories)
+    prove mapped.body.answers_alike(coarse_set, known.body, fine_set)
+    prove mapped.frame.subset(asked) == coarse_set
+    same_answer(answers.1, mapped.body, coarse_set, answers.0, known.body, fine_set)
+  }
+
+  answers
+}
+
+// Asks about some categories, and then about their members.
+fn ask_refined(
+  known: Evidence<Int>,
+  fine: Frame<Text>,
+  asked: [Int],
+  members: [Text],
+  category_of: fn(Text) -> Int fails Unlisted,
+) -> (Assessment, Assessment) {
+  claim if fine.maps_onto(known.frame, category_of)
+      and is_same_claim(fine, members, known.frame, asked, category_of) {
+    succeeds and is_same_answer(result.0, result.1)
+  }
+
+  categories = fine.categories(known.frame, category_of)
+  mapped = known.refined(fine, category_of)
+  answers = (known.assess(asked), mapped.assess(members))
+  fine_set = fine.subset(members)
+  coarse_set = known.frame.subset(asked)
+  proof if is_same_claim(fine, members, known.frame, asked, category_of) {
+    prove fine_set.is_refinement_of(coarse_set, categories)
+    prove known.body.answers_alike(coarse_set, mapped.body, fine_set)
+    prove mapped.frame.subset(members) == fine_set
+    same_answer(answers.0, known.body, coarse_set, answers.1, mapped.body, fine_set)
+  }
+
+  answers
+}
+
+proof fn same_answer(
+  a: Assessment,
+  body: Body,
+  asked: Subset,
+  b: Assessment,
+  other: Body,
+  other_asked: Subset,
+) {
+  require body.answers_alike(asked, other, other_asked)
+  require a.support.is_fraction(body.supporting(asked), body.total.value())
+  require a.plausibility.is_fraction(body.allowing(asked), body.total.value())
+  require b.support.is_fraction(other.supporting(other_asked), other.total.value())
+  require b.plausibility.is_fraction(other.allowing(other_asked), other.total.value())
+  claim is_same(a.support, b.support) and is_same(a.plausibility, b.plausibility)
+}
+
+// Whether `members` has just the possibilities whose categories are in `asked`.
+spec fn is_same_claim(
+  fine: Frame<Text>,
+  members: [Text],
+  coarse: Frame<Int>,
+  asked: [Int],
+  category_of: fn(Text) -> Int fails Unlisted,
+) -> Bool {
+  fine.has_all(members) and coarse.has_all(asked) and every possibility in fine.possibilities() {
+    category_of(possibility) returns category and members.has(possibility) == asked.has(category)
+  }
+}
+
+spec fn is_same_answer(a: Assessment, b: Assessment) -> Bool {
+  is_same(a.support, b.support)
+    and is_same(a.plausibility, b.plausibility)
+    and a.conflict == b.conflict
 }
 
 spec fn is_same(a: Weight, b: Weight) -> Bool { a.is_at_most(b) and b.is_at_most(a) }

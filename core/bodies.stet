@@ -7,8 +7,8 @@ import big { Nat }
 import ./exact
 import ./fraction { Fraction, equals_in_turn, total_of, total_over_one_denominator }
 import ./problem { Problem }
-import ./subset { Subset, lists }
-import ./tally { Tally, no_more_in_all, sum_of }
+import ./subset { Subset, lists, same_members }
+import ./tally { Tally, moved_sum, no_more_in_all, sum_of, weigh }
 import ./weight { Weight, share_of }
 
 // A set's weight is its share divided by `total`. With one denominator for all of them, combining
@@ -29,6 +29,7 @@ pub fn Body.in_proportion(whole: Subset, tally: Tally<Subset>) -> Body {
   proved require tally.sum() > 0 and not whole.is_empty() and fits(tally, whole)
   claim result.whole == whole
   claim every set: Subset { result.has_weight(set, tally.on(set), tally.sum()) }
+  claim every set, _ in tally.shares { result.tally.shares.has(set) }
 
   var factor = Nat.zero()
   for _, share in tally.shares { factor = factor.gcd(share) }
@@ -146,18 +147,71 @@ pub fn Body.discounted_by(self, rate: Weight) -> Body {
 // Moves each set's weight to the categories that it touches.
 pub fn Body.coarsened(self, coarse: Subset, categories: [Size]) -> Body {
   proved require is_partition(@whole, coarse, categories)
-  claim result.whole == coarse
+  claim result.whole == coarse and result.is_coarsening_of(self, categories)
+  claim result.agrees_with_finer(self, categories)
 
-  tally = @tally.regrouped(set => set.coarsened(categories))
-  Body.in_proportion(coarse, tally)
+  var tally = Tally<Subset>()
+  for set, share in @tally.shares {
+    invariant tally.sum() == @total.value() - sum_of(_rest.entry_list()) and fits(tally, coarse)
+    invariant every was, _ in @tally.shares {
+      _rest.has(was) or any k, _ in tally.shares { k.is_coarsening_of(was, categories) }
+    }
+
+    invariant every k: Subset {
+      tally.on(k) + weigh(_rest.entry_list(), was => if k.is_coarsening_of(was, categories) {
+        1
+      } else {
+        0
+      }) == @tally.sum_where(was => k.is_coarsening_of(was, categories))
+    }
+
+    touched = set.coarsened(categories)
+    prove every k: Subset { k.is_coarsening_of(set, categories) == (k == touched) } by {
+      if k.is_coarsening_of(set, categories) { same_members(k, touched) }
+    }
+
+    tally.add(touched, share)
+  }
+
+  body = Body.in_proportion(coarse, tally)
+  proof coarsening_agrees(self, body, categories)
+  body
 }
 
 // Moves each set's weight to all the members of its categories, as one set.
 pub fn Body.refined(self, fine: Subset, categories: [Size]) -> Body {
   proved require is_partition(fine, @whole, categories)
-  claim result.whole == fine
+  claim result.whole == fine and result.is_refinement_of(self, categories)
+  claim @agrees_with_finer(result, categories)
 
-  Body.in_proportion(fine, @tally.regrouped(set => set.refined(categories)))
+  var tally = Tally<Subset>()
+  for set, share in @tally.shares {
+    invariant tally.sum() == @total.value() - sum_of(_rest.entry_list()) and fits(tally, fine)
+    invariant every was, _ in @tally.shares {
+      _rest.has(was) or any k, _ in tally.shares { k.is_refinement_of(was, categories) }
+    }
+
+    invariant every k: Subset {
+      tally.on(k) + weigh(_rest.entry_list(), was => if k.is_refinement_of(was, categories) {
+        1
+      } else {
+        0
+      }) == @tally.sum_where(was => k.is_refinement_of(was, categories))
+    }
+
+    members = set.refined(categories)
+    prove every k: Subset { k.is_refinement_of(set, categories) == (k == members) } by {
+      if k.is_refinement_of(set, categories) { same_members(k, members) }
+    }
+
+    proof refinement_fits(set, members, @whole, fine, categories)
+    tally.add(members, share)
+    prove tally.shares.has(members) and members.is_refinement_of(set, categories)
+  }
+
+  body = Body.in_proportion(fine, tally)
+  proof refinement_agrees(self, body, categories)
+  body
 }
 
 // Whether every set that has a share is part of the frame, and isn't empty.
@@ -195,6 +249,43 @@ pub spec fn Body.is_discounted(self, before: Body, rate: Weight) -> Bool {
       before.total.value() * scale,
     )
   }
+}
+
+// Whether each set has the weight of all the finer sets that touch just its categories.
+pub spec fn Body.is_coarsening_of(self, fine: Body, categories: [Size]) -> Bool {
+  every set: Subset {
+    @has_weight(
+      set,
+      fine.tally.sum_where(was => set.is_coarsening_of(was, categories)),
+      fine.total.value(),
+    )
+  }
+}
+
+// Whether each set has the weight of the coarser set whose members it has, if there is one.
+pub spec fn Body.is_refinement_of(self, coarse: Body, categories: [Size]) -> Bool {
+  every set: Subset {
+    @has_weight(
+      set,
+      coarse.tally.sum_where(was => set.is_refinement_of(was, categories)),
+      coarse.total.value(),
+    )
+  }
+}
+
+// Whether a claim about categories always gets the same answer as the claim about their members.
+pub spec fn Body.agrees_with_finer(self, fine: Body, categories: [Size]) -> Bool {
+  every asked: Subset {
+    every members: Subset {
+      if members.is_refinement_of(asked, categories) { @answers_alike(asked, fine, members) }
+    }
+  }
+}
+
+// Whether two claims, each put to its own body, get the same support and the same plausibility.
+pub spec fn Body.answers_alike(self, asked: Subset, other: Body, other_asked: Subset) -> Bool {
+  @supporting(asked) * other.total.value() == other.supporting(other_asked) * @total.value()
+    and @allowing(asked) * other.total.value() == other.allowing(other_asked) * @total.value()
 }
 
 pub spec fn Body.supporting(self, hypothesis: Subset) -> Int {

@@ -118,10 +118,7 @@ pub fn Subset.overlaps(self, other: Subset) -> Bool {
 
 // Returns the categories that have a member in this set.
 pub fn Subset.coarsened(self, categories: [Size]) -> Subset {
-  claim every n: Int {
-    result.has(n) == any position, category in categories { category == n and @has(position) }
-  }
-
+  claim result.is_coarsening_of(self, categories)
   claim every n: Int {
     if @has(n) { n < categories.size and result.has(categories[n]) }
   }
@@ -131,9 +128,7 @@ pub fn Subset.coarsened(self, categories: [Size]) -> Subset {
 
 // Returns all the members of the categories in this set.
 pub fn Subset.refined(self, categories: [Size]) -> Subset {
-  claim every n: Int {
-    result.has(n) == (0 <= n < categories.size and @has(categories[n]))
-  }
+  claim result.is_refinement_of(self, categories)
 
   var members = List<Size>()
   for position, category in categories {
@@ -149,4 +144,18 @@ pub fn Subset.refined(self, categories: [Size]) -> Subset {
 
 pub spec fn lists(positions: [Size], n: Int) -> Bool {
   any position in positions { position == n }
+}
+
+// Whether this set has just the categories that have a member in `fine`.
+pub spec fn Subset.is_coarsening_of(self, fine: Subset, categories: [Size]) -> Bool {
+  every n: Int {
+    @has(n) == any position, category in categories { category == n and fine.has(position) }
+  }
+}
+
+// Whether this set has just the members of the categories in `coarse`.
+pub spec fn Subset.is_refinement_of(self, coarse: Subset, categories: [Size]) -> Bool {
+  every n: Int {
+    @has(n) == (0 <= n < categories.size and coarse.has(categories[n]))
+  }
 }

@@ -76,3 +76,131 @@ pub proof fn discount_lowers_support(before: Body, after: Body, rate: Weight, hy
     no_more_in_all(after.tally, before.tally, set => set.is_within(hypothesis))
   }
 }
+
+proof fn coarsened_set_agrees(
+  set: Subset,
+  touched: Subset,
+  asked: Subset,
+  members: Subset,
+  categories: [Size],
+) {
+  require every n: Int { not set.has(n) or 0 <= n < categories.size }
+  require touched.is_coarsening_of(set, categories), members.is_refinement_of(asked, categories)
+  claim set.is_within(members) == touched.is_within(asked)
+  claim set.overlaps(members) == touched.overlaps(asked)
+
+  prove every n: Int {
+    if set.has(n) { touched.has(categories[n]) }
+  }
+}
+
+proof fn coarsening_agrees(fine: Body, coarse: Body, categories: [Size]) {
+  require is_partition(fine.whole, coarse.whole, categories),
+    coarse.is_coarsening_of(fine, categories)
+  require every was, _ in fine.tally.shares {
+    any set, _ in coarse.tally.shares { set.is_coarsening_of(was, categories) }
+  }
+
+  claim coarse.agrees_with_finer(fine, categories)
+
+  prove every asked: Subset {
+    every members: Subset {
+      if members.is_refinement_of(asked, categories) { coarse.answers_alike(asked, fine, members) }
+    }
+  } by {
+    prove every was, _ in fine.tally.shares {
+      every set, _ in coarse.tally.shares {
+        if set.is_coarsening_of(was, categories) {
+          was.is_within(members) == set.is_within(asked)
+            and was.overlaps(members) == set.overlaps(asked)
+            and every other: Subset { other == set or not other.is_coarsening_of(was, categories) }
+        }
+      }
+    } by {
+      coarsened_set_agrees(was, set, asked, members, categories)
+      prove every other: Subset {
+        if other.is_coarsening_of(was, categories) { other == set }
+      } by {
+        same_members(other, set)
+      }
+    }
+
+    moved_sum(
+      fine.tally,
+      coarse.tally,
+      (was, set) => set.is_coarsening_of(was, categories),
+      was => was.is_within(members),
+      set => set.is_within(asked),
+    )
+    moved_sum(
+      fine.tally,
+      coarse.tally,
+      (was, set) => set.is_coarsening_of(was, categories),
+      was => was.overlaps(members),
+      set => set.overlaps(asked),
+    )
+  }
+}
+
+// No category is empty, so coarsening undoes refining.
+proof fn refinement_fits(
+  set: Subset,
+  members: Subset,
+  coarse: Subset,
+  fine: Subset,
+  categories: [Size],
+) {
+  require is_partition(fine, coarse, categories), not set.is_empty(), set.is_within(coarse)
+  require members.is_refinement_of(set, categories)
+  claim set.is_coarsening_of(members, categories)
+  claim not members.is_empty() and members.is_within(fine)
+}
+
+proof fn refinement_agrees(coarse: Body, fine: Body, categories: [Size]) {
+  require is_partition(fine.whole, coarse.whole, categories),
+    fine.is_refinement_of(coarse, categories)
+  require every was, _ in coarse.tally.shares {
+    any set, _ in fine.tally.shares { set.is_refinement_of(was, categories) }
+  }
+
+  claim coarse.agrees_with_finer(fine, categories)
+
+  prove every asked: Subset {
+    every members: Subset {
+      if members.is_refinement_of(asked, categories) { coarse.answers_alike(asked, fine, members) }
+    }
+  } by {
+    prove every was, _ in coarse.tally.shares {
+      every set, _ in fine.tally.shares {
+        if set.is_refinement_of(was, categories) {
+          set.is_within(members) == was.is_within(asked)
+            and set.overlaps(members) == was.overlaps(asked)
+            and every other: Subset { other == set or not other.is_refinement_of(was, categories) }
+        }
+      }
+    } by {
+      refinement_fits(was, set, coarse.whole, fine.whole, categories)
+      coarsened_set_agrees(set, was, asked, members, categories)
+      prove every other: Subset {
+        if other.is_refinement_of(was, categories) { other == set }
+      } by {
+        same_members(other, set)
+      }
+    }
+
+    moved_sum(
+      coarse.tally,
+      fine.tally,
+      (was, set) => set.is_refinement_of(was, categories),
+      was => was.is_within(asked),
+      set => set.is_within(members),
+    )
+    moved_sum(
+      coarse.tally,
+      fine.tally,
+      (was, set) => set.is_refinement_of(was, categories),
+      was => was.overlaps(asked),
+      set => set.overlaps(members),
+    )
+  }
+}

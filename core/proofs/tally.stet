@@ -94,6 +94,73 @@ proof fn by_groups<K: Key + Copy + Owned, L: Key + Copy + Owned>(
   )
 }
 
+// If each key's weight went to just one new key, which is counted just if it was, then the counted
+// weight hasn't changed.
+pub proof fn moved_sum<K: Key + Copy + Owned>(
+  before: Tally<K>,
+  after: Tally<K>,
+  goes_to: fn(K, K) -> Bool,
+  was_counted: fn(K) -> Bool,
+  is_counted: fn(K) -> Bool,
+) {
+  require every key: K {
+    after.on(key) * before.sum() == before.sum_where(was => goes_to(was, key)) * after.sum()
+  }
+
+  require every was, _ in before.shares {
+    any key, _ in after.shares { goes_to(was, key) }
+  }
+
+  require every was, _ in before.shares {
+    every key, _ in after.shares {
+      if goes_to(was, key) {
+        was_counted(was) == is_counted(key)
+          and every other, _ in after.shares { other == key or not goes_to(was, other) }
+      }
+    }
+  }
+
+  claim after.sum_where(is_counted) * before.sum() == before.sum_where(was_counted) * after.sum()
+
+  prove every was in before.shares.entry_list() {
+    was.value.value() * (if was_counted(was.key) { after.sum() } else { 0 })
+      == after.shares.entry_list().sum(
+        now => was.value.value()
+          * if goes_to(was.key, now.key) and is_counted(now.key) { after.sum() } else { 0 }
+      )
+  } by {
+    if after.shares.entry_list().first_where(now => goes_to(was.key, now.key)) is some(target) {
+      one_term(
+        after,
+        target.key,
+        _ => was.value.value() * if was_counted(was.key) { after.sum() } else { 0 },
+      )
+    }
+  }
+
+  prove every now in after.shares.entry_list() {
+    now.value.value() * (if is_counted(now.key) { before.sum() } else { 0 })
+      == before.shares.entry_list().sum(
+        was => was.value.value()
+          * if goes_to(was.key, now.key) and is_counted(now.key) { after.sum() } else { 0 }
+      )
+  } by {
+    prove now.value.value() == after.on(now.key)
+    constant_worth(before, was => goes_to(was, now.key), after.sum())
+  }
+
+  sum_by_rows_or_columns(
+    after.shares.entry_list(),
+    before.shares.entry_list(),
+    (now, was) => was.value.value()
+      * if goes_to(was.key, now.key) and is_counted(now.key) { after.sum() } else { 0 },
+    now => now.value.value() * if is_counted(now.key) { before.sum() } else { 0 },
+    was => was.value.value() * if was_counted(was.key) { after.sum() } else { 0 },
+  )
+  constant_worth(after, is_counted, before.sum())
+  constant_worth(before, was_counted, after.sum())
+}
+
 // A sum over what `times` returns is a sum over the pairs that went into it.
 pub proof fn weighed_product<K: Key + Copy + Owned, L: Key + Copy + Owned>(
   left: Tally<K>,
