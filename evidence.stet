@@ -302,8 +302,8 @@ spec fn share_a_frame<T: Key + Copy + Owned + Shown>(sources: [Evidence<T>]) -> 
   sources.size > 0 and every source in sources { source.frame == sources[0].frame }
 }
 
-// Whether the record adds exactly this step to the sources' records, and, under Dempster's rule,
-// the weights are exactly those that it defines.
+// Whether the record adds exactly this step to the sources' records, and the weights are exactly
+// those that the rule defines.
 spec fn Evidence.is_combination_of(self, sources: [Evidence<T>], rule: Rule) -> Bool {
   whole = @frame.whole()
   given = sources.map(source => source.body)
@@ -318,5 +318,5 @@ spec fn Evidence.is_combination_of(self, sources: [Evidence<T>], rule: Rule) -> 
       picks,
       sources.map(source => source.discarded),
     )
-    and (rule != :dempster or rules.is_by_dempster(@body, whole, given))
+    and rules.is_by_rule(@body, whole, given, rule)
 }

@@ -21,6 +21,10 @@ pub spec fn Fraction.plus(self, other: Fraction) -> Fraction {
   Fraction { part: @part * other.whole + other.part * @whole, whole: @whole * other.whole }
 }
 
+pub spec fn Fraction.divided_by(self, n: Int) -> Fraction {
+  Fraction { part: @part, whole: n * @whole }
+}
+
 pub spec fn Fraction.complement(self) -> Fraction {
   Fraction { part: @whole - @part, whole: @whole }
 }
@@ -37,6 +41,11 @@ pub spec fn total_of(fractions: [Fraction]) -> Fraction {
 pub proof fn equals_in_turn(a: Fraction, b: Fraction, c: Fraction) {
   require a.equals(b), b.equals(c)
   claim a.equals(c)
+}
+
+pub proof fn divided_alike(a: Fraction, b: Fraction, n: Int) {
+  require a.equals(b), n > 0
+  claim a.divided_by(n).equals(b.divided_by(n))
 }
 
 proof fn add_over_one_denominator(a: Fraction, b: Fraction, first: Int, second: Int, whole: Int) {

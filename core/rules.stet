@@ -7,6 +7,7 @@ part proofs/rules
 
 import ./bodies { Body, fits }
 import ./exact
+import ./fraction { Fraction, total_of }
 import ./problem { Problem }
 import ./subset { Subset, same_members }
 import ./tally { Tally, sum_of, sum_on_one_key, weighed_product }
@@ -33,7 +34,7 @@ pub fn combine(whole: Subset, sources: [Body], rule: Rule) -> Combined fails Pro
     result.body.whole == whole
       and result.conflict.is_fraction(clashes(whole, sources), all_picks(sources))
       and result.discarded.is_fraction(discards(whole, sources, rule), all_picks(sources))
-      and (rule != :dempster or is_by_dempster(result.body, whole, sources))
+      and is_by_rule(result.body, whole, sources, rule)
   } else {
     fails :complete_conflict
   }
@@ -59,8 +60,18 @@ pub fn combine(whole: Subset, sources: [Body], rule: Rule) -> Combined fails Pro
     :average => sum_of_weights(sources)
   }
 
+  prove every set: Subset {
+    if not set.is_empty() {
+      tally.portion(set).equals(weight_by_rule(whole, sources, rule, set))
+    }
+  } by {
+    cases rule
+  }
+
+  body = Body.in_proportion(whole, tally)
+  proof same_portions(tally, body, whole, sources, rule)
   discarded = if rule == :dempster { conflict } else { Weight.zero() }
-  Combined { body: Body.in_proportion(whole, tally), conflict, discarded }
+  Combined { body, conflict, discarded }
 }
 
 pub fn conflict_among(whole: Subset, sources: [Body]) -> Weight {
@@ -133,17 +144,29 @@ fn intersections(whole: Subset, sources: [Body]) -> Tally<Subset> {
 
 fn unions(sources: [Body]) -> Tally<Subset> {
   proved require sources.size > 0 and every source in sources { source.whole == sources[0].whole }
-  claim result.sum() > 0 and fits(result, sources[0].whole)
+  claim result.sum() == all_picks(sources) and fits(result, sources[0].whole)
+  claim every target: Subset {
+    result.on(target) == picks_that_span(Subset.empty(), sources, target)
+  }
 
   var either = Tally.of_one(Subset.empty())
   for at, source in sources {
+    invariant either.sum() == all_picks(sources[..at])
     invariant every set, _ in either.shares {
       set.is_within(sources[0].whole) and (at == 0 or not set.is_empty())
     }
 
+    invariant every target: Subset {
+      either.weighed(set => picks_that_span(set, sources[at..], target))
+        == picks_that_span(Subset.empty(), sources, target)
+    }
+
+    spec before = either
     either = either.times(source.tally, (a, b) => a.union(b))
+    proof next_union(before, either, sources[at..], sources[at + 1..])
   }
 
+  proof last_union(either, sources[sources.size..])
   either
 }
 
@@ -156,26 +179,39 @@ fn Outcomes.after(self, set: Subset) -> Outcomes {
 
 fn intersections_or_unions(whole: Subset, sources: [Body]) -> Tally<Subset> {
   proved require sources.size > 0 and every source in sources { source.whole == whole }
-  claim result.sum() > 0 and fits(result, whole)
+  claim result.sum() == all_picks(sources) and fits(result, whole)
+  claim every target: Subset {
+    result.on(target) == picks_that_leave_or_span(whole, Subset.empty(), sources, target)
+  }
 
   var picks = Tally.of_one(Outcomes { common: whole, either: Subset.empty() })
   for at, source in sources {
-    invariant picks.sum() > 0
+    invariant picks.sum() == all_picks(sources[..at])
     invariant every pick, _ in picks.shares {
       pick.common.is_within(whole)
         and pick.either.is_within(whole)
         and (at == 0 or not pick.either.is_empty())
     }
 
+    invariant every target: Subset {
+      picks.weighed(
+        pick => picks_that_leave_or_span(pick.common, pick.either, sources[at..], target)
+      ) == picks_that_leave_or_span(whole, Subset.empty(), sources, target)
+    }
+
+    spec before = picks
     picks = picks.times(source.tally, (pick, set) => pick.after(set))
+    proof next_outcomes(before, picks, sources[at..], sources[at + 1..])
   }
 
+  proof last_outcomes(picks, sources[sources.size..])
   picks.regrouped(pick => if pick.common.is_empty() { pick.either } else { pick.common })
 }
 
 fn sum_of_weights(sources: [Body]) -> Tally<Subset> {
   proved require sources.size > 0 and every source in sources { source.whole == sources[0].whole }
   claim result.sum() > 0 and fits(result, sources[0].whole)
+  claim every set: Subset { result.portion(set).equals(mean_weight(sources, set)) }
 
   var denominator = exact.one()
   for source in sources {
@@ -185,18 +221,33 @@ fn sum_of_weights(sources: [Body]) -> Tally<Subset> {
   var sum = Tally<Subset>()
   for at, source in sources {
     invariant sum.sum() == at * denominator.value() and fits(sum, sources[0].whole)
+    invariant every done in sources[..at] {
+      factor_of(done, denominator.value()) * done.total.value() == denominator.value()
+    }
 
+    invariant every k: Subset {
+      sum.on(k)
+        == sources[..at].sum(done => done.tally.on(k) * factor_of(done, denominator.value()))
+    }
+
+    spec before = sum
     scale = exact.cancel(denominator, source.total)
+    prove scale.value() == factor_of(source, denominator.value())
     for set, share in source.tally.shares {
       invariant sum.sum()
         == at * denominator.value()
           + (source.total.value() - sum_of(_rest.entry_list())) * scale.value()
       invariant fits(sum, sources[0].whole)
+      invariant every k: Subset {
+        sum.on(k)
+          == before.on(k) + if _rest.has(k) { 0 } else { source.tally.on(k) * scale.value() }
+      }
 
       sum.add(set, share.mul(scale))
     }
   }
 
+  proof mean_as_shares(sources, sum, denominator.value())
   sum
 }
 
@@ -217,6 +268,40 @@ pub spec fn picks_that_leave(start: Subset, sources: [Body], target: Subset) -> 
   })
 }
 
+// Counts the picks that widen `start` to exactly `target`.
+pub spec fn picks_that_span(start: Subset, sources: [Body], target: Subset) -> Int {
+  first = sources.first() else return if start == target { 1 } else { 0 }
+  first.tally.shares.entry_list().sum(entry => {
+    entry.value.value() * picks_that_span(start.union(entry.key), sources[1..], target)
+  })
+}
+
+// Counts the picks that cut `common` down to `target`, or that clash and widen `either` to it.
+pub spec fn picks_that_leave_or_span(
+  common: Subset,
+  either: Subset,
+  sources: [Body],
+  target: Subset,
+) -> Int {
+  first = sources.first() else {
+    receiver = if common.is_empty() { either } else { common }
+    return if receiver == target { 1 } else { 0 }
+  }
+
+  first.tally.shares.entry_list().sum(entry => {
+    entry.value.value() * picks_that_leave_or_span(
+      common.intersection(entry.key),
+      either.union(entry.key),
+      sources[1..],
+      target,
+    )
+  })
+}
+
+pub spec fn mean_weight(sources: [Body], set: Subset) -> Fraction {
+  total_of(sources.map(source => source.weight(set))).divided_by(sources.size)
+}
+
 pub spec fn clashes(whole: Subset, sources: [Body]) -> Int {
   picks_that_leave(whole, sources, Subset.empty())
 }
@@ -225,15 +310,26 @@ pub spec fn discards(whole: Subset, sources: [Body], rule: Rule) -> Int {
   if rule == :dempster { clashes(whole, sources) } else { 0 }
 }
 
-// Whether each set's weight is its part of the picks that don't clash.
-pub spec fn is_by_dempster(body: Body, whole: Subset, sources: [Body]) -> Bool {
+// The weight that a rule gives to a set that isn't empty.
+pub spec fn weight_by_rule(whole: Subset, sources: [Body], rule: Rule, set: Subset) -> Fraction {
+  picks = all_picks(sources)
+  agreed = picks_that_leave(whole, sources, set)
+  clashed = clashes(whole, sources)
+  match rule {
+    :dempster => Fraction { part: agreed, whole: picks - clashed }
+    :yager => Fraction { part: agreed + if set == whole { clashed } else { 0 }, whole: picks }
+    :dubois_prade => Fraction {
+      part: picks_that_leave_or_span(whole, Subset.empty(), sources, set),
+      whole: picks,
+    }
+    :disjunctive => Fraction { part: picks_that_span(Subset.empty(), sources, set), whole: picks }
+    :average => mean_weight(sources, set)
+  }
+}
+
+pub spec fn is_by_rule(body: Body, whole: Subset, sources: [Body], rule: Rule) -> Bool {
   every set: Subset {
-    set.is_empty()
-      or body.has_weight(
-        set,
-        picks_that_leave(whole, sources, set),
-        all_picks(sources) - clashes(whole, sources),
-      )
+    set.is_empty() or body.weight(set).equals(weight_by_rule(whole, sources, rule, set))
   }
 }
 

@@ -5,6 +5,7 @@ part proofs/tally
 import big { Nat }
 
 import ./exact
+import ./fraction { Fraction }
 
 // A key that has no shares has no entry.
 pub type Tally<K: Key + Copy + Owned> { pub readonly shares: Map<K, Nat> }
@@ -116,8 +117,18 @@ pub fn Tally.regrouped<K: Key + Copy + Owned, L: Key + Copy + Owned>(
     any was, _ in @shares { key == new_key(was) }
   }
 
+  claim every key: L { result.on(key) == @sum_where(was => new_key(was) == key) }
+
   var moved = Tally<L>()
-  for key, share in @shares { moved.add(new_key(key), share) }
+  for key, share in @shares {
+    invariant every k: L {
+      moved.on(k) + weigh(_rest.entry_list(), was => if new_key(was) == k { 1 } else { 0 })
+        == @sum_where(was => new_key(was) == k)
+    }
+
+    moved.add(new_key(key), share)
+  }
+
   moved
 }
 
@@ -145,6 +156,8 @@ pub spec fn Tally.on(self, key: K) -> Int {
 }
 
 pub spec fn Tally.sum(self) -> Int { sum_of(@shares.entry_list()) }
+
+pub spec fn Tally.portion(self, key: K) -> Fraction { Fraction { part: @on(key), whole: @sum() } }
 
 pub spec fn sum_of<K: Key>(entries: [MapEntry<K, Nat>]) -> Int {
   entries.sum(entry => entry.value.value())

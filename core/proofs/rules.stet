@@ -13,6 +13,163 @@ proof fn no_pick_left(common: Tally<Subset>, sources: [Body], target: Subset) {
   claim common.weighed(set => picks_that_leave(set, sources, target)) == common.on(target)
 }
 
+proof fn next_union(before: Tally<Subset>, after: Tally<Subset>, sources: [Body], later: [Body]) {
+  require sources.size > 0, identical(later, sources[1..])
+  require every k: Subset {
+    after.on(k) == before.weighed(a => sources[0].tally.sum_where(b => a.union(b) == k))
+  }
+
+  require every a, _ in before.shares {
+    every b, _ in sources[0].tally.shares { after.shares.has(a.union(b)) }
+  }
+
+  claim every target: Subset {
+    after.weighed(set => picks_that_span(set, later, target))
+      == before.weighed(set => picks_that_span(set, sources, target))
+  } by {
+    prove every set: Subset {
+      picks_that_span(set, sources, target)
+        == sources[0].tally.weighed(b => picks_that_span(set.union(b), later, target))
+    } by {
+      first_span(set, sources, later, target)
+    }
+
+    weighed_product(
+      before,
+      sources[0].tally,
+      after,
+      (a, b) => a.union(b),
+      set => picks_that_span(set, later, target),
+    )
+  }
+}
+
+proof fn first_span(start: Subset, sources: [Body], later: [Body], target: Subset) {
+  require sources.size > 0, identical(later, sources[1..])
+  claim picks_that_span(start, sources, target)
+    == sources[0].tally.weighed(set => picks_that_span(start.union(set), later, target))
+}
+
+proof fn last_union(either: Tally<Subset>, sources: [Body]) {
+  require sources.is_empty()
+  claim every target: Subset {
+    either.weighed(set => picks_that_span(set, sources, target)) == either.on(target)
+  } by {
+    sum_on_one_key(either, target)
+  }
+}
+
+proof fn next_outcomes(
+  before: Tally<Outcomes>,
+  after: Tally<Outcomes>,
+  sources: [Body],
+  later: [Body],
+) {
+  require sources.size > 0, identical(later, sources[1..])
+  require every k: Outcomes {
+    after.on(k) == before.weighed(a => sources[0].tally.sum_where(b => a.after(b) == k))
+  }
+
+  require every a, _ in before.shares {
+    every b, _ in sources[0].tally.shares { after.shares.has(a.after(b)) }
+  }
+
+  claim every target: Subset {
+    after.weighed(pick => picks_that_leave_or_span(pick.common, pick.either, later, target))
+      == before.weighed(pick => picks_that_leave_or_span(pick.common, pick.either, sources, target))
+  } by {
+    prove every pick: Outcomes {
+      picks_that_leave_or_span(pick.common, pick.either, sources, target)
+        == sources[0].tally.weighed(
+          b => picks_that_leave_or_span(pick.after(b).common, pick.after(b).either, later, target)
+        )
+    } by {
+      first_outcomes(pick, sources, later, target)
+    }
+
+    weighed_product(
+      before,
+      sources[0].tally,
+      after,
+      (a, b) => a.after(b),
+      pick => picks_that_leave_or_span(pick.common, pick.either, later, target),
+    )
+  }
+}
+
+proof fn first_outcomes(pick: Outcomes, sources: [Body], later: [Body], target: Subset) {
+  require sources.size > 0, identical(later, sources[1..])
+  claim picks_that_leave_or_span(pick.common, pick.either, sources, target)
+    == sources[0].tally.weighed(
+      b => picks_that_leave_or_span(pick.after(b).common, pick.after(b).either, later, target)
+    )
+}
+
+proof fn last_outcomes(picks: Tally<Outcomes>, sources: [Body]) {
+  require sources.is_empty()
+  claim every target: Subset {
+    picks.weighed(pick => picks_that_leave_or_span(pick.common, pick.either, sources, target))
+      == picks.sum_where(
+        pick => (if pick.common.is_empty() { pick.either } else { pick.common }) == target
+      )
+  }
+}
+
+// What the shares are multiplied by to put them over `denominator`, a multiple of their total.
+spec fn factor_of(source: Body, denominator: Int) -> Int { denominator / source.total.value() }
+
+proof fn mean_as_shares(sources: [Body], sum: Tally<Subset>, denominator: Int) {
+  require sources.size > 0, denominator > 0, sum.sum() == sources.size * denominator
+  require every source in sources {
+    factor_of(source, denominator) * source.total.value() == denominator
+  }
+
+  require every set: Subset {
+    sum.on(set) == sources.sum(source => source.tally.on(set) * factor_of(source, denominator))
+  }
+
+  claim every set: Subset { sum.portion(set).equals(mean_weight(sources, set)) } by {
+    weights = sources.map(source => source.weight(set))
+    parts = sources.map(source => source.tally.on(set) * factor_of(source, denominator))
+    prove parts.sum() == sum.on(set)
+    fraction.total_over_one_denominator(weights, parts, denominator)
+    fraction.divided_alike(
+      Fraction { part: sum.on(set), whole: denominator },
+      total_of(weights),
+      sources.size,
+    )
+  }
+}
+
+proof fn same_portions(
+  tally: Tally<Subset>,
+  body: Body,
+  whole: Subset,
+  sources: [Body],
+  rule: Rule,
+) {
+  require every set: Subset { body.has_weight(set, tally.on(set), tally.sum()) }
+  require every set: Subset {
+    if not set.is_empty() {
+      tally.portion(set).equals(weight_by_rule(whole, sources, rule, set))
+    }
+  }
+
+  claim is_by_rule(body, whole, sources, rule)
+
+  prove every set: Subset {
+    if not set.is_empty() {
+      body.weight(set).equals(weight_by_rule(whole, sources, rule, set))
+    }
+  } by {
+    fraction.equals_in_turn(
+      body.weight(set),
+      tally.portion(set),
+      weight_by_rule(whole, sources, rule, set),
+    )
+  }
+}
+
 proof fn shares_allow_something(tally: Tally<Subset>) {
   require every set, _ in tally.shares { not set.is_empty() }
   claim (tally.sum() > 0) == any position: Int { allows(tally, position) }
