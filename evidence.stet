@@ -251,15 +251,24 @@ pub fn Evidence.conflict_with(self, other: Evidence<T>) -> Weight fails Problem 
 
 // A frame that lists the same possibilities in another order only needs them renumbered.
 fn Evidence.body_over(self, frame: Frame<T>) -> Body fails Problem {
-  claim if succeeds { result.whole == frame.whole() }
-  claim if frame == @frame { succeeds and identical(result, @body) }
-
-  if frame == @frame { return @body }
-  positions = @frame.categories(frame, possibility => possibility) catch _ {
-    fail :different_frames
+  claim if @frame.has_same_possibilities(frame) {
+    succeeds and @is_restated_as(frame, result)
+  } else {
+    fails :different_frames
   }
 
-  @body.coarsened(frame.whole(), positions)
+  claim if frame == @frame { succeeds and identical(result, @body) }
+  claim if succeeds and @body.is_ignorance() { result.is_ignorance() }
+
+  if frame == @frame {
+    proof restated_on_same_frame(self, frame)
+    return @body
+  }
+
+  positions = @frame.positions_in(frame)
+  body = @body.renumbered(frame.whole(), positions)
+  proof restated_by_renumbering(self, frame, body, positions)
+  body
 }
 
 // The claims above use these definitions.
@@ -295,6 +304,30 @@ spec fn Evidence.is_simple(self, listed: [T], weight: Weight) -> Bool {
     on_listed = Fraction.of(weight).only_if(@frame.is_set_of(set, listed))
     on_whole = Fraction.of(weight).complement().only_if(set == @frame.whole())
     @body.weight(set).equals(on_listed.plus(on_whole))
+  }
+}
+
+// Whether the evidence gives this possibility some plausibility.
+spec fn Evidence.allows(self, possibility: T) -> Bool {
+  any n, listed in @frame.possibilities() {
+    listed == possibility and bodies.allows(@body.tally, n)
+  }
+}
+
+// Whether a body over another frame gives each set of possibilities the weight that it has here.
+spec fn Evidence.is_restated_as(self, frame: Frame<T>, body: Body) -> Bool {
+  body.whole == frame.whole()
+    and (every n, possibility in frame.possibilities() {
+      bodies.allows(body.tally, n) == @allows(possibility)
+    })
+    and @has_same_weights(frame, body)
+}
+
+spec fn Evidence.has_same_weights(self, frame: Frame<T>, body: Body) -> Bool {
+  every mine: Subset {
+    every theirs: Subset {
+      if @frame.is_same_set(mine, frame, theirs) { body.weight(theirs).equals(@body.weight(mine)) }
+    }
   }
 }
 

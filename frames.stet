@@ -1,6 +1,6 @@
 // The possibilities that evidence is about, and the translation between them and their positions.
 
-import ./core/bodies { is_partition }
+import ./core/bodies { is_one_to_one, is_partition }
 import ./core/problem { Problem }
 import ./core/subset { Subset }
 
@@ -114,6 +114,22 @@ internal fn Frame.categories<T: Key + Copy + Owned + Shown, Category: Key + Copy
   categories
 }
 
+// Returns each possibility's position in a frame that lists the same ones in another order.
+internal fn Frame.positions_in(self, other: Frame<T>) -> List<Size> fails Problem {
+  claim if @has_same_possibilities(other) {
+    succeeds
+      and is_partition(@whole(), other.whole(), result)
+      and is_one_to_one(result)
+      and every n, possibility in @possibilities() {
+        other.possibilities()[result[n]] == possibility
+      }
+  } else {
+    fails :different_frames
+  }
+
+  @categories(other, possibility => possibility) catch _ { fail :different_frames }
+}
+
 // The claims above use these definitions.
 
 spec fn has_no_repeats<T: Key + Copy + Owned + Shown>(possibilities: [T]) -> Bool {
@@ -146,5 +162,18 @@ internal spec fn Frame.maps_onto<T: Key + Copy + Owned + Shown, Category: Key + 
       any possibility in @possibilities() {
         category_of(possibility) returns found and found == category
       }
+    }
+}
+
+internal spec fn Frame.has_same_possibilities(self, other: Frame<T>) -> Bool {
+  @has_all(other.possibilities()) and other.has_all(@possibilities())
+}
+
+// Whether a set of this frame's positions and a set of the other's have the same possibilities.
+internal spec fn Frame.is_same_set(self, mine: Subset, other: Frame<T>, theirs: Subset) -> Bool {
+  mine.is_within(@whole())
+    and theirs.is_within(other.whole())
+    and every n, possibility in @possibilities() {
+      every m, same in other.possibilities() { possibility != same or mine.has(n) == theirs.has(m) }
     }
 }

@@ -8,7 +8,7 @@ import ./exact
 import ./fraction { Fraction, equals_in_turn, total_of, total_over_one_denominator }
 import ./problem { Problem }
 import ./subset { Subset, lists, same_members }
-import ./tally { Tally, moved_sum, no_more_in_all, sum_of, weigh }
+import ./tally { Tally, moved_sum, no_more_in_all, sum_of, sum_on_one_key, weigh }
 import ./weight { Weight, share_of }
 
 // A set's weight is its share divided by `total`. With one denominator for all of them, combining
@@ -29,7 +29,8 @@ pub fn Body.in_proportion(whole: Subset, tally: Tally<Subset>) -> Body {
   proved require tally.sum() > 0 and not whole.is_empty() and fits(tally, whole)
   claim result.whole == whole
   claim every set: Subset { result.has_weight(set, tally.on(set), tally.sum()) }
-  claim every set, _ in tally.shares { result.tally.shares.has(set) }
+  claim every set: Subset { result.tally.shares.has(set) == tally.shares.has(set) }
+  claim result.total.value() <= tally.sum()
 
   var factor = Nat.zero()
   for _, share in tally.shares { factor = factor.gcd(share) }
@@ -149,12 +150,24 @@ pub fn Body.coarsened(self, coarse: Subset, categories: [Size]) -> Body {
   proved require is_partition(@whole, coarse, categories)
   claim result.whole == coarse and result.is_coarsening_of(self, categories)
   claim result.agrees_with_finer(self, categories)
+  claim result.total.value() <= @total.value()
+  claim every set, _ in result.tally.shares {
+    any was, _ in @tally.shares { set.is_coarsening_of(was, categories) }
+  }
+
+  claim every was, _ in @tally.shares {
+    any set, _ in result.tally.shares { set.is_coarsening_of(was, categories) }
+  }
 
   var tally = Tally<Subset>()
   for set, share in @tally.shares {
     invariant tally.sum() == @total.value() - sum_of(_rest.entry_list()) and fits(tally, coarse)
     invariant every was, _ in @tally.shares {
       _rest.has(was) or any k, _ in tally.shares { k.is_coarsening_of(was, categories) }
+    }
+
+    invariant every k, _ in tally.shares {
+      any was, _ in @tally.shares { k.is_coarsening_of(was, categories) }
     }
 
     invariant every k: Subset {
@@ -175,6 +188,32 @@ pub fn Body.coarsened(self, coarse: Subset, categories: [Size]) -> Body {
 
   body = Body.in_proportion(coarse, tally)
   proof coarsening_agrees(self, body, categories)
+  body
+}
+
+// Gives each position a new number, which no other position gets.
+pub fn Body.renumbered(self, whole: Subset, numbers: [Size]) -> Body {
+  proved require is_partition(@whole, whole, numbers) and is_one_to_one(numbers)
+  claim result.whole == whole and (not @is_ignorance() or result.is_ignorance())
+  claim every n, number in numbers { allows(result.tally, number) == allows(@tally, n) }
+  claim every was: Subset {
+    every set: Subset {
+      if set.is_within(whole) and was.is_refinement_of(set, numbers) {
+        result.weight(set).equals(@weight(was))
+      }
+    }
+  }
+
+  body = @coarsened(whole, numbers)
+  proof {
+    renumbering_keeps_weights(self, body, numbers)
+    renumbering_allows_the_same(@tally, body.tally, numbers)
+    if @is_ignorance() {
+      prove @whole.is_refinement_of(whole, numbers)
+      one_share_is_ignorance(body)
+    }
+  }
+
   body
 }
 
@@ -217,6 +256,11 @@ pub fn Body.refined(self, fine: Subset, categories: [Size]) -> Body {
 // Whether every set that has a share is part of the frame, and isn't empty.
 pub spec fn fits(tally: Tally<Subset>, whole: Subset) -> Bool {
   every set, _ in tally.shares { not set.is_empty() and set.is_within(whole) }
+}
+
+// Whether some set that has a share has this position.
+pub spec fn allows(tally: Tally<Subset>, position: Int) -> Bool {
+  any set, _ in tally.shares { set.has(position) }
 }
 
 pub spec fn Body.weight(self, set: Subset) -> Fraction {
@@ -301,4 +345,10 @@ pub spec fn Body.allowing(self, hypothesis: Subset) -> Int {
 pub spec fn is_partition(fine: Subset, coarse: Subset, categories: [Size]) -> Bool {
   (every n: Int { fine.has(n) == (0 <= n < categories.size) })
     and every n: Int { coarse.has(n) == lists(categories, n) }
+}
+
+pub spec fn is_one_to_one(numbers: [Size]) -> Bool {
+  every a in 0..numbers.size {
+    every b in 0..numbers.size { a == b or numbers[a] != numbers[b] }
+  }
 }

@@ -5,7 +5,7 @@
 
 part proofs/rules
 
-import ./bodies { Body, fits }
+import ./bodies { Body, allows, fits }
 import ./exact
 import ./fraction { Fraction, total_of }
 import ./problem { Problem }
@@ -336,10 +336,6 @@ pub spec fn is_by_rule(body: Body, whole: Subset, sources: [Body], rule: Rule) -
 // Whether every possibility is ruled out by some source.
 pub spec fn are_in_complete_conflict(sources: [Body]) -> Bool {
   not any position: Int { all_allow(sources, position) }
-}
-
-spec fn allows(tally: Tally<Subset>, position: Int) -> Bool {
-  any set, _ in tally.shares { set.has(position) }
 }
 
 // Whether every source gives this possibility some plausibility.

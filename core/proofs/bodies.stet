@@ -204,3 +204,66 @@ proof fn refinement_agrees(coarse: Body, fine: Body, categories: [Size]) {
     )
   }
 }
+
+proof fn renumbered_set(was: Subset, set: Subset, numbers: [Size]) {
+  require is_one_to_one(numbers), set.is_coarsening_of(was, numbers)
+  claim every n, number in numbers { set.has(number) == was.has(n) }
+}
+
+proof fn renumbering_keeps_weights(before: Body, after: Body, numbers: [Size]) {
+  require is_partition(before.whole, after.whole, numbers), is_one_to_one(numbers)
+  require after.is_coarsening_of(before, numbers)
+  claim every was: Subset {
+    every set: Subset {
+      if set.is_within(after.whole) and was.is_refinement_of(set, numbers) {
+        after.weight(set).equals(before.weight(was))
+      }
+    }
+  } by {
+    if not set.is_empty() {
+      refinement_fits(set, was, after.whole, before.whole, numbers)
+    }
+
+    prove set.is_coarsening_of(was, numbers)
+    prove every entry in before.tally.shares.entry_list() {
+      set.is_coarsening_of(entry.key, numbers) == (entry.key == was)
+    } by {
+      if set.is_coarsening_of(entry.key, numbers) {
+        renumbered_set(entry.key, set, numbers)
+        same_members(entry.key, was)
+      }
+    }
+
+    sum_on_one_key(before.tally, was)
+    prove before.tally.sum_where(other => set.is_coarsening_of(other, numbers))
+      == before.tally.on(was)
+  }
+}
+
+proof fn renumbering_allows_the_same(before: Tally<Subset>, after: Tally<Subset>, numbers: [Size]) {
+  require is_one_to_one(numbers)
+  require every set, _ in after.shares {
+    any was, _ in before.shares { set.is_coarsening_of(was, numbers) }
+  }
+
+  require every was, _ in before.shares {
+    any set, _ in after.shares { set.is_coarsening_of(was, numbers) }
+  }
+
+  claim every n, number in numbers { allows(after, number) == allows(before, n) } by {
+    prove every was: Subset {
+      every set: Subset {
+        if set.is_coarsening_of(was, numbers) { set.has(number) == was.has(n) }
+      }
+    } by {
+      renumbered_set(was, set, numbers)
+    }
+  }
+}
+
+proof fn one_share_is_ignorance(body: Body) {
+  require body.total.value() == 1, body.tally.on(body.whole) == 1
+  claim body.is_ignorance()
+
+  sum_le(body.tally.shares.entry_list(), _ => 1, entry => entry.value.value())
+}
