@@ -198,8 +198,6 @@ fn Evidence.restated<T: Key + Copy + Owned + Shown, U: Key + Copy + Owned + Show
 // twice counts twice. The result has the first source's frame.
 pub fn combine<T: Key + Copy + Owned + Shown>(sources: [Evidence<T>], rule: Rule) -> Evidence<T>
     fails Problem {
-  spec given = sources.map(source => source.body)
-
   claim if succeeds { identical(result.frame, sources[0].frame) }
   claim if succeeds {
     every source in sources {
@@ -207,18 +205,18 @@ pub fn combine<T: Key + Copy + Owned + Shown>(sources: [Evidence<T>], rule: Rule
     }
   }
 
-  claim if share_a_frame(sources) {
-    if rule == :dempster and rules.are_in_complete_conflict(given) {
-      fails :complete_conflict
-    } else {
-      succeeds and result.is_combination_of(sources, rule)
-    }
+  claim if sources.is_empty() {
+    fails :no_sources
+  } else if not are_about_the_same(sources) {
+    fails :different_frames
+  } else if rule == :dempster and rule_everything_out(sources) {
+    fails :complete_conflict
+  } else {
+    succeeds and result.is_combination_of(sources, lined_up(sources), rule)
   }
 
-  frame = sources.first()?.frame else fail :no_sources
-  aligned = sources.map(source => source.body_over(frame))
-  prove if share_a_frame(sources) { identical(aligned, given) }
-
+  aligned = lined_up(sources)
+  frame = sources[0].frame
   step = rules.combine(frame.whole(), aligned, rule)
   conflict = step.conflict.compounded(sources.map(source => source.conflict))
   discarded = step.discarded.compounded(sources.map(source => source.discarded))
@@ -246,7 +244,48 @@ pub fn combine<T: Key + Copy + Owned + Shown>(sources: [Evidence<T>], rule: Rule
 // Returns how much these two clash with each other, apart from any clashes among their own sources.
 // That's the weight that Dempster's rule would discard in combining them, or 1 if it would refuse.
 pub fn Evidence.conflict_with(self, other: Evidence<T>) -> Weight fails Problem {
-  rules.conflict_among(@frame.whole(), [@body, other.body_over(@frame)])
+  claim if other.frame.has_same_possibilities(@frame) {
+    pair = [@body, other.body_over(@frame)]
+    succeeds
+      and result.is_fraction(rules.clashes(@frame.whole(), pair), rules.all_picks(pair))
+      and result.is_one() == every possibility in @frame.possibilities() {
+        not (@allows(possibility) and other.allows(possibility))
+      }
+  } else {
+    fails :different_frames
+  }
+
+  pair = [@body, other.body_over(@frame)]
+  proof {
+    restated_on_same_frame(self, @frame)
+    same_conflict([self, other], pair)
+  }
+
+  rules.conflict_among(@frame.whole(), pair)
+}
+
+// Restates each source over the first one's frame.
+internal fn lined_up<T: Key + Copy + Owned + Shown>(sources: [Evidence<T>]) -> List<Body>
+    fails Problem {
+  claim if sources.is_empty() {
+    fails :no_sources
+  } else if not are_about_the_same(sources) {
+    fails :different_frames
+  } else {
+    succeeds
+      and result.size == sources.size
+      and (every i, source in sources { source.is_restated_as(sources[0].frame, result[i]) })
+      and rules.are_in_complete_conflict(result) == rule_everything_out(sources)
+  }
+
+  claim if succeeds {
+    every i, source in sources { not source.body.is_ignorance() or result[i].is_ignorance() }
+  }
+
+  frame = sources.first()?.frame else fail :no_sources
+  aligned = sources.map(source => source.body_over(frame))
+  proof same_conflict(sources, aligned)
+  aligned
 }
 
 // A frame that lists the same possibilities in another order only needs them renumbered.
@@ -323,7 +362,7 @@ spec fn Evidence.is_restated_as(self, frame: Frame<T>, body: Body) -> Bool {
     and @has_same_weights(frame, body)
 }
 
-spec fn Evidence.has_same_weights(self, frame: Frame<T>, body: Body) -> Bool {
+internal spec fn Evidence.has_same_weights(self, frame: Frame<T>, body: Body) -> Bool {
   every mine: Subset {
     every theirs: Subset {
       if @frame.is_same_set(mine, frame, theirs) { body.weight(theirs).equals(@body.weight(mine)) }
@@ -331,15 +370,26 @@ spec fn Evidence.has_same_weights(self, frame: Frame<T>, body: Body) -> Bool {
   }
 }
 
-spec fn share_a_frame<T: Key + Copy + Owned + Shown>(sources: [Evidence<T>]) -> Bool {
-  sources.size > 0 and every source in sources { source.frame == sources[0].frame }
+spec fn are_about_the_same<T: Key + Copy + Owned + Shown>(sources: [Evidence<T>]) -> Bool {
+  every source in sources { source.frame.has_same_possibilities(sources[0].frame) }
+}
+
+// Whether each possibility is ruled out by some source.
+spec fn rule_everything_out<T: Key + Copy + Owned + Shown>(sources: [Evidence<T>]) -> Bool {
+  sources.size > 0 and every possibility in sources[0].frame.possibilities() {
+    any source in sources { not source.allows(possibility) }
+  }
 }
 
 // Whether the record adds exactly this step to the sources' records, and the weights are exactly
-// those that the rule defines.
-spec fn Evidence.is_combination_of(self, sources: [Evidence<T>], rule: Rule) -> Bool {
+// those that the rule defines. `given` has the sources' bodies, over this frame.
+spec fn Evidence.is_combination_of(
+  self,
+  sources: [Evidence<T>],
+  given: [Body],
+  rule: Rule,
+) -> Bool {
   whole = @frame.whole()
-  given = sources.map(source => source.body)
   picks = rules.all_picks(given)
   @conflict.is_compounded(
     rules.clashes(whole, given),

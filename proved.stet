@@ -1,36 +1,56 @@
 // This file is only here for its proofs, and the package's users can't import it.
 
 import ./core/bodies { Body }
+import ./core/fraction
 import ./core/rules
 import ./core/subset { Subset }
 import ./core/weight { Weight, only_one_loss }
-import ./evidence { Assessment, Evidence, Frame, combine }
+import ./evidence { Assessment, Evidence, Frame, combine, lined_up }
 
-// Combining with total ignorance, on either side, changes nothing under Dempster's rule.
-pub fn combine_with_ignorance(known: Evidence<Text>, is_known_first: Bool) -> Evidence<Text> {
-  claim succeeds and result.frame == known.frame
-  claim succeeds and every set: Subset {
-    result.body.has_weight(set, known.body.tally.on(set), known.body.total.value())
+// Combining with total ignorance, on either side, changes nothing under Dempster's rule. Its frame
+// may list the possibilities in another order.
+pub fn combine_with_ignorance(
+  known: Evidence<Text>,
+  frame: Frame<Text>,
+  is_known_first: Bool,
+) -> Evidence<Text> {
+  claim succeeds == frame.has_same_possibilities(known.frame)
+  claim if succeeds {
+    result.frame == (if is_known_first { known.frame } else { frame })
+      and known.has_same_weights(result.frame, result.body)
   }
 
-  claim succeeds
-    and is_same(result.conflict, known.conflict)
-    and is_same(result.discarded, known.discarded)
+  claim if succeeds {
+    is_same(result.conflict, known.conflict) and is_same(result.discarded, known.discarded)
+  }
 
-  ignorance = Evidence.ignorance(known.frame)
+  ignorance = Evidence.ignorance(frame)
   sources: List<Evidence<Text>> = if is_known_first {
     [known, ignorance]
   } else {
     [ignorance, known]
   }
 
-  proof rules.ignorance_is_neutral(known.body, sources.map(source => source.body))
+  aligned = lined_up(sources)
+  spec mine = aligned[if is_known_first { 0 } else { 1 }]
+  proof rules.ignorance_is_neutral(mine, aligned)
 
   both = combine(sources, :dempster)
+  prove every set: Subset { both.body.weight(set).equals(mine.weight(set)) }
   proof {
-    picks = known.body.total.value()
+    picks = mine.total.value()
     only_one_loss(both.conflict, picks, sources.map(source => source.conflict), known.conflict)
     only_one_loss(both.discarded, picks, sources.map(source => source.discarded), known.discarded)
+  }
+
+  prove every was: Subset {
+    every set: Subset {
+      if known.frame.is_same_set(was, both.frame, set) {
+        both.body.weight(set).equals(known.body.weight(was))
+      }
+    }
+  } by {
+    fraction.equals_in_turn(both.body.weight(set), mine.weight(set), known.body.weight(was))
   }
 
   both

@@ -75,12 +75,18 @@ pub fn combine(whole: Subset, sources: [Body], rule: Rule) -> Combined fails Pro
 }
 
 pub fn conflict_among(whole: Subset, sources: [Body]) -> Weight {
-  proved require every source in sources { source.whole == whole }
+  proved require sources.size > 0 and every source in sources { source.whole == whole }
   claim result.is_fraction(clashes(whole, sources), all_picks(sources))
+  claim result.is_one() == are_in_complete_conflict(sources)
 
   var common = intersections(whole, sources)
   total = common.total()
-  share_of(common.remove(Subset.empty()), total)
+  clashed = common.remove(Subset.empty())
+  prove every n: Int { allows(common, n) == all_allow(sources, n) }
+  prove every set, _ in common.shares { not set.is_empty() }
+  proof shares_allow_something(common)
+  prove (common.sum() == 0) == are_in_complete_conflict(sources)
+  share_of(clashed, total)
 }
 
 // Tallies every pick by what its sets have in common. The clashes are under the empty set.

@@ -177,3 +177,17 @@ proof fn restated_by_renumbering<T: Key + Copy + Owned + Shown>(
     }
   }
 }
+
+proof fn same_conflict<T: Key + Copy + Owned + Shown>(sources: [Evidence<T>], aligned: [Body]) {
+  require sources.size > 0, aligned.size == sources.size
+  require every i, source in sources { source.is_restated_as(sources[0].frame, aligned[i]) }
+  claim rules.are_in_complete_conflict(aligned) == rule_everything_out(sources)
+
+  prove every n, possibility in sources[0].frame.possibilities() {
+    rules.all_allow(aligned, n) == every source in sources { source.allows(possibility) }
+  }
+
+  prove every n: Int {
+    if bodies.allows(aligned[0].tally, n) { sources[0].frame.whole().has(n) }
+  }
+}
