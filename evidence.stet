@@ -148,10 +148,7 @@ pub fn Evidence.coarsened<T: Key + Copy + Owned + Shown, Coarse: Key + Copy + Ow
 ) -> Evidence<Coarse> fails Problem | E {
   claim succeeds == @frame.maps_onto(coarse, category_of)
   claim if @frame.categories(coarse, category_of) returns categories {
-    succeeds
-      and identical(result.frame, coarse)
-      and result.body.is_coarsening_of(@body, categories)
-      and result.body.agrees_with_finer(@body, categories)
+    succeeds and identical(result.frame, coarse) and result.body.is_coarsening_of(@body, categories)
   }
 
   claim if succeeds {
@@ -170,10 +167,7 @@ pub fn Evidence.refined<T: Key + Copy + Owned + Shown, Fine: Key + Copy + Owned 
 ) -> Evidence<Fine> fails Problem | E {
   claim succeeds == fine.maps_onto(@frame, category_of)
   claim if fine.categories(@frame, category_of) returns categories {
-    succeeds
-      and identical(result.frame, fine)
-      and result.body.is_refinement_of(@body, categories)
-      and @body.agrees_with_finer(result.body, categories)
+    succeeds and identical(result.frame, fine) and result.body.is_refinement_of(@body, categories)
   }
 
   claim if succeeds {
@@ -209,7 +203,7 @@ pub fn combine<T: Key + Copy + Owned + Shown>(sources: [Evidence<T>], rule: Rule
     fails :no_sources
   } else if not are_about_the_same(sources) {
     fails :different_frames
-  } else if rule == :dempster and rule_everything_out(sources) {
+  } else if rule == :dempster and rules.are_in_complete_conflict(lined_up(sources)) {
     fails :complete_conflict
   } else {
     succeeds and result.is_combination_of(sources, lined_up(sources), rule)
@@ -248,20 +242,12 @@ pub fn Evidence.conflict_with(self, other: Evidence<T>) -> Weight fails Problem 
     pair = [@body, other.body_over(@frame)]
     succeeds
       and result.is_fraction(rules.clashes(@frame.whole(), pair), rules.all_picks(pair))
-      and result.is_one() == every possibility in @frame.possibilities() {
-        not (@allows(possibility) and other.allows(possibility))
-      }
+      and result.is_one() == rules.are_in_complete_conflict(pair)
   } else {
     fails :different_frames
   }
 
-  pair = [@body, other.body_over(@frame)]
-  proof {
-    restated_on_same_frame(self, @frame)
-    same_conflict([self, other], pair)
-  }
-
-  rules.conflict_among(@frame.whole(), pair)
+  rules.conflict_among(@frame.whole(), [@body, other.body_over(@frame)])
 }
 
 // Restates each source over the first one's frame.
@@ -272,41 +258,29 @@ internal fn lined_up<T: Key + Copy + Owned + Shown>(sources: [Evidence<T>]) -> L
   } else if not are_about_the_same(sources) {
     fails :different_frames
   } else {
-    succeeds
-      and result.size == sources.size
-      and (every i, source in sources { source.is_restated_as(sources[0].frame, result[i]) })
-      and rules.are_in_complete_conflict(result) == rule_everything_out(sources)
-  }
-
-  claim if succeeds {
-    every i, source in sources { not source.body.is_ignorance() or result[i].is_ignorance() }
+    succeeds and result.size == sources.size and every i, source in sources {
+      result[i].whole == sources[0].frame.whole()
+        and source.is_lined_up_as(result[i], sources[0].frame)
+    }
   }
 
   frame = sources.first()?.frame else fail :no_sources
-  aligned = sources.map(source => source.body_over(frame))
-  proof same_conflict(sources, aligned)
-  aligned
+  sources.map(source => source.body_over(frame))
 }
 
-// A frame that lists the same possibilities in another order only needs them renumbered.
-fn Evidence.body_over(self, frame: Frame<T>) -> Body fails Problem {
+// A frame that lists the same possibilities in another order only needs them renumbered. It's shown
+// in proved.stet that this keeps the weight on each set of possibilities.
+internal fn Evidence.body_over(self, frame: Frame<T>) -> Body fails Problem {
   claim if @frame.has_same_possibilities(frame) {
-    succeeds and @is_restated_as(frame, result)
+    succeeds and result.whole == frame.whole() and @is_lined_up_as(result, frame)
   } else {
     fails :different_frames
   }
 
-  claim if frame == @frame { succeeds and identical(result, @body) }
-  claim if succeeds and @body.is_ignorance() { result.is_ignorance() }
-
-  if frame == @frame {
-    proof restated_on_same_frame(self, frame)
-    return @body
-  }
-
+  if frame == @frame { return @body }
   positions = @frame.positions_in(frame)
-  body = @body.renumbered(frame.whole(), positions)
-  proof restated_by_renumbering(self, frame, body, positions)
+  body = @body.coarsened(frame.whole(), positions)
+  prove @is_renumbered_as(body, frame, positions)
   body
 }
 
@@ -346,39 +320,33 @@ spec fn Evidence.is_simple(self, listed: [T], weight: Weight) -> Bool {
   }
 }
 
-// Whether the evidence gives this possibility some plausibility.
-spec fn Evidence.allows(self, possibility: T) -> Bool {
-  any n, listed in @frame.possibilities() {
-    listed == possibility and bodies.allows(@body.tally, n)
+// Whether `body` is this evidence's, with each possibility at the position that it has in `frame`.
+internal spec fn Evidence.is_lined_up_as(self, body: Body, frame: Frame<T>) -> Bool {
+  opaque
+
+  if frame == @frame {
+    identical(body, @body)
+  } else {
+    any positions: List<Size> { @is_renumbered_as(body, frame, positions) }
   }
 }
 
-// Whether a body over another frame gives each set of possibilities the weight that it has here.
-spec fn Evidence.is_restated_as(self, frame: Frame<T>, body: Body) -> Bool {
-  body.whole == frame.whole()
-    and (every n, possibility in frame.possibilities() {
-      bodies.allows(body.tally, n) == @allows(possibility)
-    })
-    and @has_same_weights(frame, body)
+internal spec fn Evidence.is_renumbered_as(
+  self,
+  body: Body,
+  frame: Frame<T>,
+  positions: [Size],
+) -> Bool {
+  opaque
+
+  @frame.has_positions(frame, positions)
+    and body.whole == frame.whole()
+    and body.is_coarsening_of(@body, positions)
+    and body.total.value() <= @body.total.value()
 }
 
-internal spec fn Evidence.has_same_weights(self, frame: Frame<T>, body: Body) -> Bool {
-  every mine: Subset {
-    every theirs: Subset {
-      if @frame.is_same_set(mine, frame, theirs) { body.weight(theirs).equals(@body.weight(mine)) }
-    }
-  }
-}
-
-spec fn are_about_the_same<T: Key + Copy + Owned + Shown>(sources: [Evidence<T>]) -> Bool {
+internal spec fn are_about_the_same<T: Key + Copy + Owned + Shown>(sources: [Evidence<T>]) -> Bool {
   every source in sources { source.frame.has_same_possibilities(sources[0].frame) }
-}
-
-// Whether each possibility is ruled out by some source.
-spec fn rule_everything_out<T: Key + Copy + Owned + Shown>(sources: [Evidence<T>]) -> Bool {
-  sources.size > 0 and every possibility in sources[0].frame.possibilities() {
-    any source in sources { not source.allows(possibility) }
-  }
 }
 
 // Whether the record adds exactly this step to the sources' records, and the weights are exactly

@@ -1,6 +1,6 @@
 // The possibilities that evidence is about, and the translation between them and their positions.
 
-import ./core/bodies { is_one_to_one, is_partition }
+import ./core/bodies { is_partition }
 import ./core/problem { Problem }
 import ./core/subset { Subset }
 
@@ -117,12 +117,7 @@ internal fn Frame.categories<T: Key + Copy + Owned + Shown, Category: Key + Copy
 // Returns each possibility's position in a frame that lists the same ones in another order.
 internal fn Frame.positions_in(self, other: Frame<T>) -> List<Size> fails Problem {
   claim if @has_same_possibilities(other) {
-    succeeds
-      and is_partition(@whole(), other.whole(), result)
-      and is_one_to_one(result)
-      and every n, possibility in @possibilities() {
-        other.possibilities()[result[n]] == possibility
-      }
+    succeeds and @has_positions(other, result)
   } else {
     fails :different_frames
   }
@@ -167,6 +162,15 @@ internal spec fn Frame.maps_onto<T: Key + Copy + Owned + Shown, Category: Key + 
 
 internal spec fn Frame.has_same_possibilities(self, other: Frame<T>) -> Bool {
   @has_all(other.possibilities()) and other.has_all(@possibilities())
+}
+
+// Whether `positions` says where each of these possibilities is in the other frame.
+internal spec fn Frame.has_positions(self, other: Frame<T>, positions: [Size]) -> Bool {
+  positions.size == @possibilities().size
+    and is_partition(@whole(), other.whole(), positions)
+    and every n, possibility in @possibilities() {
+      other.possibilities().get(positions[n]) == possibility
+    }
 }
 
 // Whether a set of this frame's positions and a set of the other's have the same possibilities.

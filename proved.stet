@@ -1,11 +1,55 @@
-// This file is only here for its proofs, and the package's users can't import it.
+// Laws that are about several calls, or that follow from the calls' own claims. A program that adds
+// the package proves those claims again, so what can be derived here is kept out of its way.
+
+part proofs/proved
 
 import ./core/bodies { Body }
 import ./core/fraction
 import ./core/rules
-import ./core/subset { Subset }
+import ./core/subset { Subset, same_members }
 import ./core/weight { Weight, only_one_loss }
 import ./evidence { Assessment, Evidence, Frame, combine, lined_up }
+
+// Lining up keeps the weight that each source has on each set of possibilities. So what `combine`
+// and `conflict_with` claim of the lined-up bodies holds for frames in any order.
+pub fn line_up(sources: [Evidence<Text>]) -> List<Body> {
+  claim if succeeds {
+    every i, source in sources { is_restatement(result[i], sources[0].frame, source) }
+  }
+
+  aligned = lined_up(sources)
+  proof all_restated(sources, aligned)
+  aligned
+}
+
+// Dempster's rule refuses sources just when they leave no possibility open.
+pub fn combine_by_dempster(sources: [Evidence<Text>]) -> Evidence<Text> {
+  claim if sources.size > 0 and evidence.are_about_the_same(sources) {
+    if rule_everything_out(sources) { fails :complete_conflict } else { succeeds }
+  }
+
+  aligned = lined_up(sources)
+  proof {
+    all_restated(sources, aligned)
+    same_conflict(sources, aligned)
+  }
+
+  combine(sources, :dempster)
+}
+
+// Two sources' clash is 1 just when they leave no possibility open.
+pub fn clash(first: Evidence<Text>, second: Evidence<Text>) -> Weight {
+  claim if succeeds { result.is_one() == rule_everything_out([first, second]) }
+
+  aligned = [first.body, second.body_over(first.frame)]
+  proof {
+    restated_on_same_frame(first, first.frame)
+    restated(second, first.frame, aligned[1])
+    same_conflict([first, second], aligned)
+  }
+
+  first.conflict_with(second)
+}
 
 // Combining with total ignorance, on either side, changes nothing under Dempster's rule. Its frame
 // may list the possibilities in another order.
@@ -17,7 +61,7 @@ pub fn combine_with_ignorance(
   claim succeeds == frame.has_same_possibilities(known.frame)
   claim if succeeds {
     result.frame == (if is_known_first { known.frame } else { frame })
-      and known.has_same_weights(result.frame, result.body)
+      and has_same_weights(result.body, result.frame, known)
   }
 
   claim if succeeds {
@@ -33,7 +77,10 @@ pub fn combine_with_ignorance(
 
   aligned = lined_up(sources)
   spec mine = aligned[if is_known_first { 0 } else { 1 }]
-  proof rules.ignorance_is_neutral(mine, aligned)
+  proof {
+    all_restated(sources, aligned)
+    rules.ignorance_is_neutral(mine, aligned)
+  }
 
   both = combine(sources, :dempster)
   prove every set: Subset { both.body.weight(set).equals(mine.weight(set)) }
@@ -110,6 +157,7 @@ fn ask_coarsened(
 
   categories = known.frame.categories(coarse, category_of)
   mapped = known.coarsened(coarse, category_of)
+  proof bodies.coarsening_agrees(known.body, mapped.body, categories)
   answers = (known.assess(members), mapped.assess(asked))
   fine_set = known.frame.subset(members)
   coarse_set = coarse.subset(asked)
@@ -138,6 +186,7 @@ fn ask_refined(
 
   categories = fine.categories(known.frame, category_of)
   mapped = known.refined(fine, category_of)
+  proof bodies.refinement_agrees(known.body, mapped.body, categories)
   answers = (known.assess(asked), mapped.assess(members))
   fine_set = fine.subset(members)
   coarse_set = known.frame.subset(asked)
@@ -151,20 +200,40 @@ fn ask_refined(
   answers
 }
 
-proof fn same_answer(
-  a: Assessment,
-  body: Body,
-  asked: Subset,
-  b: Assessment,
-  other: Body,
-  other_asked: Subset,
-) {
-  require body.answers_alike(asked, other, other_asked)
-  require a.support.is_fraction(body.supporting(asked), body.total.value())
-  require a.plausibility.is_fraction(body.allowing(asked), body.total.value())
-  require b.support.is_fraction(other.supporting(other_asked), other.total.value())
-  require b.plausibility.is_fraction(other.allowing(other_asked), other.total.value())
-  claim is_same(a.support, b.support) and is_same(a.plausibility, b.plausibility)
+// The claims above use these definitions.
+
+// Whether the evidence gives this possibility some plausibility.
+spec fn allows(known: Evidence<Text>, possibility: Text) -> Bool {
+  any n: Int {
+    bodies.allows(known.body.tally, n) and known.frame.possibilities().get(n) == possibility
+  }
+}
+
+// Whether each possibility is ruled out by some source.
+spec fn rule_everything_out(sources: [Evidence<Text>]) -> Bool {
+  sources.size > 0 and every possibility in sources[0].frame.possibilities() {
+    any source in sources { not allows(source, possibility) }
+  }
+}
+
+// Whether a body over this frame gives each set of possibilities the weight that `known` does.
+spec fn has_same_weights(body: Body, frame: Frame<Text>, known: Evidence<Text>) -> Bool {
+  every was: Subset {
+    every set: Subset {
+      if known.frame.is_same_set(was, frame, set) {
+        body.weight(set).equals(known.body.weight(was))
+      }
+    }
+  }
+}
+
+spec fn is_restatement(body: Body, frame: Frame<Text>, known: Evidence<Text>) -> Bool {
+  body.whole == frame.whole()
+    and has_same_weights(body, frame, known)
+    and (every n, possibility in frame.possibilities() {
+      bodies.allows(body.tally, n) == allows(known, possibility)
+    })
+    and (body.is_ignorance() or not known.body.is_ignorance())
 }
 
 // Whether `members` has just the possibilities whose categories are in `asked`.

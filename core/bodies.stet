@@ -149,15 +149,7 @@ pub fn Body.discounted_by(self, rate: Weight) -> Body {
 pub fn Body.coarsened(self, coarse: Subset, categories: [Size]) -> Body {
   proved require is_partition(@whole, coarse, categories)
   claim result.whole == coarse and result.is_coarsening_of(self, categories)
-  claim result.agrees_with_finer(self, categories)
   claim result.total.value() <= @total.value()
-  claim every set, _ in result.tally.shares {
-    any was, _ in @tally.shares { set.is_coarsening_of(was, categories) }
-  }
-
-  claim every was, _ in @tally.shares {
-    any set, _ in result.tally.shares { set.is_coarsening_of(was, categories) }
-  }
 
   var tally = Tally<Subset>()
   for set, share in @tally.shares {
@@ -183,45 +175,18 @@ pub fn Body.coarsened(self, coarse: Subset, categories: [Size]) -> Body {
       if k.is_coarsening_of(set, categories) { same_members(k, touched) }
     }
 
+    proof coarsening_fits(set, touched, @whole, coarse, categories)
     tally.add(touched, share)
+    prove tally.shares.has(touched) and touched.is_coarsening_of(set, categories)
   }
 
-  body = Body.in_proportion(coarse, tally)
-  proof coarsening_agrees(self, body, categories)
-  body
-}
-
-// Gives each position a new number, which no other position gets.
-pub fn Body.renumbered(self, whole: Subset, numbers: [Size]) -> Body {
-  proved require is_partition(@whole, whole, numbers) and is_one_to_one(numbers)
-  claim result.whole == whole and (not @is_ignorance() or result.is_ignorance())
-  claim every n, number in numbers { allows(result.tally, number) == allows(@tally, n) }
-  claim every was: Subset {
-    every set: Subset {
-      if set.is_within(whole) and was.is_refinement_of(set, numbers) {
-        result.weight(set).equals(@weight(was))
-      }
-    }
-  }
-
-  body = @coarsened(whole, numbers)
-  proof {
-    renumbering_keeps_weights(self, body, numbers)
-    renumbering_allows_the_same(@tally, body.tally, numbers)
-    if @is_ignorance() {
-      prove @whole.is_refinement_of(whole, numbers)
-      one_share_is_ignorance(body)
-    }
-  }
-
-  body
+  Body.in_proportion(coarse, tally)
 }
 
 // Moves each set's weight to all the members of its categories, as one set.
 pub fn Body.refined(self, fine: Subset, categories: [Size]) -> Body {
   proved require is_partition(fine, @whole, categories)
   claim result.whole == fine and result.is_refinement_of(self, categories)
-  claim @agrees_with_finer(result, categories)
 
   var tally = Tally<Subset>()
   for set, share in @tally.shares {
@@ -243,14 +208,12 @@ pub fn Body.refined(self, fine: Subset, categories: [Size]) -> Body {
       if k.is_refinement_of(set, categories) { same_members(k, members) }
     }
 
-    proof refinement_fits(set, members, @whole, fine, categories)
+    proof refinement_is_undone(set, members, fine, @whole, categories)
     tally.add(members, share)
     prove tally.shares.has(members) and members.is_refinement_of(set, categories)
   }
 
-  body = Body.in_proportion(fine, tally)
-  proof refinement_agrees(self, body, categories)
-  body
+  Body.in_proportion(fine, tally)
 }
 
 // Whether every set that has a share is part of the frame, and isn't empty.
@@ -295,26 +258,35 @@ pub spec fn Body.is_discounted(self, before: Body, rate: Weight) -> Bool {
   }
 }
 
-// Whether each set has the weight of all the finer sets that touch just its categories.
+// Whether each finer set's weight has gone to the set of categories that it touches.
 pub spec fn Body.is_coarsening_of(self, fine: Body, categories: [Size]) -> Bool {
-  every set: Subset {
-    @has_weight(
-      set,
-      fine.tally.sum_where(was => set.is_coarsening_of(was, categories)),
-      fine.total.value(),
-    )
-  }
+  (every was, _ in fine.tally.shares {
+    any set, _ in @tally.shares { set.is_coarsening_of(was, categories) }
+  })
+    and (every set, _ in @tally.shares {
+      any was, _ in fine.tally.shares { set.is_coarsening_of(was, categories) }
+    })
+    and every set: Subset {
+      @has_weight(
+        set,
+        fine.tally.sum_where(was => set.is_coarsening_of(was, categories)),
+        fine.total.value(),
+      )
+    }
 }
 
-// Whether each set has the weight of the coarser set whose members it has, if there is one.
+// Whether each coarser set's weight has gone to the set of all its categories' members.
 pub spec fn Body.is_refinement_of(self, coarse: Body, categories: [Size]) -> Bool {
-  every set: Subset {
-    @has_weight(
-      set,
-      coarse.tally.sum_where(was => set.is_refinement_of(was, categories)),
-      coarse.total.value(),
-    )
-  }
+  (every was, _ in coarse.tally.shares {
+    any set, _ in @tally.shares { set.is_refinement_of(was, categories) }
+  })
+    and every set: Subset {
+      @has_weight(
+        set,
+        coarse.tally.sum_where(was => set.is_refinement_of(was, categories)),
+        coarse.total.value(),
+      )
+    }
 }
 
 // Whether a claim about categories always gets the same answer as the claim about their members.
@@ -343,7 +315,8 @@ pub spec fn Body.allowing(self, hypothesis: Subset) -> Int {
 // Whether `categories` puts each member of `fine` in one of `coarse`, and leaves none of those
 // empty.
 pub spec fn is_partition(fine: Subset, coarse: Subset, categories: [Size]) -> Bool {
-  (every n: Int { fine.has(n) == (0 <= n < categories.size) })
+  categories.size <= Size.max_items()
+    and (every n: Int { fine.has(n) == (0 <= n < categories.size) })
     and every n: Int { coarse.has(n) == lists(categories, n) }
 }
 

@@ -148,13 +148,19 @@ pub spec fn lists(positions: [Size], n: Int) -> Bool {
 
 // Whether this set has just the categories that have a member in `fine`.
 pub spec fn Subset.is_coarsening_of(self, fine: Subset, categories: [Size]) -> Bool {
+  opaque
+
   every n: Int {
-    @has(n) == any position, category in categories { category == n and fine.has(position) }
+    @has(n) == any position: Int {
+      fine.has(position) and position < categories.size and categories[position] == n
+    }
   }
 }
 
 // Whether this set has just the members of the categories in `coarse`.
 pub spec fn Subset.is_refinement_of(self, coarse: Subset, categories: [Size]) -> Bool {
+  opaque
+
   every n: Int {
     @has(n) == (0 <= n < categories.size and coarse.has(categories[n]))
   }

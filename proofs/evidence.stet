@@ -121,73 +121,3 @@ proof fn listed_masses<T: Key + Copy + Owned + Shown>(
     )
   }
 }
-
-proof fn restated_on_same_frame<T: Key + Copy + Owned + Shown>(
-  known: Evidence<T>,
-  frame: Frame<T>,
-) {
-  require frame == known.frame
-  claim known.frame.has_same_possibilities(frame) and known.is_restated_as(frame, known.body)
-
-  prove every mine: Subset {
-    every theirs: Subset {
-      if known.frame.is_same_set(mine, frame, theirs) { mine == theirs }
-    }
-  } by {
-    same_members(mine, theirs)
-  }
-}
-
-proof fn restated_by_renumbering<T: Key + Copy + Owned + Shown>(
-  known: Evidence<T>,
-  frame: Frame<T>,
-  body: Body,
-  positions: [Size],
-) {
-  require body.whole == frame.whole(),
-    bodies.is_partition(known.frame.whole(), frame.whole(), positions)
-  require every n, possibility in known.frame.possibilities() {
-    frame.possibilities()[positions[n]] == possibility
-  }
-
-  require every n, position in positions {
-    bodies.allows(body.tally, position) == bodies.allows(known.body.tally, n)
-  }
-
-  require every was: Subset {
-    every set: Subset {
-      if set.is_within(frame.whole()) and was.is_refinement_of(set, positions) {
-        body.weight(set).equals(known.body.weight(was))
-      }
-    }
-  }
-
-  claim known.is_restated_as(frame, body)
-
-  prove every m, possibility in frame.possibilities() {
-    bodies.allows(body.tally, m) == known.allows(possibility)
-  } by {
-    prove subset.lists(positions, m)
-    if positions.find(m) is some(n) { prove known.frame.possibilities()[n] == possibility }
-  }
-
-  prove every mine: Subset {
-    every theirs: Subset {
-      if known.frame.is_same_set(mine, frame, theirs) { mine.is_refinement_of(theirs, positions) }
-    }
-  }
-}
-
-proof fn same_conflict<T: Key + Copy + Owned + Shown>(sources: [Evidence<T>], aligned: [Body]) {
-  require sources.size > 0, aligned.size == sources.size
-  require every i, source in sources { source.is_restated_as(sources[0].frame, aligned[i]) }
-  claim rules.are_in_complete_conflict(aligned) == rule_everything_out(sources)
-
-  prove every n, possibility in sources[0].frame.possibilities() {
-    rules.all_allow(aligned, n) == every source in sources { source.allows(possibility) }
-  }
-
-  prove every n: Int {
-    if bodies.allows(aligned[0].tally, n) { sources[0].frame.whole().has(n) }
-  }
-}

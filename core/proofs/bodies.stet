@@ -94,13 +94,9 @@ proof fn coarsened_set_agrees(
   }
 }
 
-proof fn coarsening_agrees(fine: Body, coarse: Body, categories: [Size]) {
+pub proof fn coarsening_agrees(fine: Body, coarse: Body, categories: [Size]) {
   require is_partition(fine.whole, coarse.whole, categories),
     coarse.is_coarsening_of(fine, categories)
-  require every was, _ in fine.tally.shares {
-    any set, _ in coarse.tally.shares { set.is_coarsening_of(was, categories) }
-  }
-
   claim coarse.agrees_with_finer(fine, categories)
 
   prove every asked: Subset {
@@ -142,27 +138,56 @@ proof fn coarsening_agrees(fine: Body, coarse: Body, categories: [Size]) {
   }
 }
 
-// No category is empty, so coarsening undoes refining.
-proof fn refinement_fits(
+proof fn coarsening_fits(
   set: Subset,
-  members: Subset,
-  coarse: Subset,
+  touched: Subset,
   fine: Subset,
+  coarse: Subset,
   categories: [Size],
 ) {
-  require is_partition(fine, coarse, categories), not set.is_empty(), set.is_within(coarse)
-  require members.is_refinement_of(set, categories)
-  claim set.is_coarsening_of(members, categories)
-  claim not members.is_empty() and members.is_within(fine)
+  require is_partition(fine, coarse, categories), not set.is_empty(), set.is_within(fine)
+  require touched.is_coarsening_of(set, categories)
+  claim not touched.is_empty() and touched.is_within(coarse)
+
+  prove every n: Int {
+    if set.has(n) { touched.has(categories[n]) }
+  }
 }
 
-proof fn refinement_agrees(coarse: Body, fine: Body, categories: [Size]) {
-  require is_partition(fine.whole, coarse.whole, categories),
-    fine.is_refinement_of(coarse, categories)
-  require every was, _ in coarse.tally.shares {
-    any set, _ in fine.tally.shares { set.is_refinement_of(was, categories) }
+// No category is empty, so coarsening undoes refining.
+proof fn refinement_is_undone(
+  set: Subset,
+  members: Subset,
+  fine: Subset,
+  coarse: Subset,
+  categories: [Size],
+) {
+  require is_partition(fine, coarse, categories), set.is_within(coarse)
+  require members.is_refinement_of(set, categories)
+  claim set.is_coarsening_of(members, categories)
+  claim members.is_empty() == set.is_empty() and members.is_within(fine)
+
+  prove every n: Int {
+    members.has(n) == (0 <= n < categories.size and set.has(categories[n]))
   }
 
+  prove every n: Int {
+    if set.has(n) {
+      any position: Int {
+        members.has(position) and position < categories.size and categories[position] == n
+      }
+    }
+  } by {
+    prove coarse.has(n) and lists(categories, n)
+    if categories.find_where(category => category == n) is some(position) {
+      prove members.has(position)
+    }
+  }
+}
+
+pub proof fn refinement_agrees(coarse: Body, fine: Body, categories: [Size]) {
+  require is_partition(fine.whole, coarse.whole, categories),
+    fine.is_refinement_of(coarse, categories)
   claim coarse.agrees_with_finer(fine, categories)
 
   prove every asked: Subset {
@@ -179,7 +204,7 @@ proof fn refinement_agrees(coarse: Body, fine: Body, categories: [Size]) {
         }
       }
     } by {
-      refinement_fits(was, set, coarse.whole, fine.whole, categories)
+      refinement_is_undone(was, set, fine.whole, coarse.whole, categories)
       coarsened_set_agrees(set, was, asked, members, categories)
       prove every other: Subset {
         if other.is_refinement_of(was, categories) { other == set }
@@ -207,41 +232,60 @@ proof fn refinement_agrees(coarse: Body, fine: Body, categories: [Size]) {
 
 proof fn renumbered_set(was: Subset, set: Subset, numbers: [Size]) {
   require is_one_to_one(numbers), set.is_coarsening_of(was, numbers)
-  claim every n, number in numbers { set.has(number) == was.has(n) }
-}
-
-proof fn renumbering_keeps_weights(before: Body, after: Body, numbers: [Size]) {
-  require is_partition(before.whole, after.whole, numbers), is_one_to_one(numbers)
-  require after.is_coarsening_of(before, numbers)
-  claim every was: Subset {
-    every set: Subset {
-      if set.is_within(after.whole) and was.is_refinement_of(set, numbers) {
-        after.weight(set).equals(before.weight(was))
-      }
-    }
-  } by {
-    if not set.is_empty() {
-      refinement_fits(set, was, after.whole, before.whole, numbers)
-    }
-
-    prove set.is_coarsening_of(was, numbers)
-    prove every entry in before.tally.shares.entry_list() {
-      set.is_coarsening_of(entry.key, numbers) == (entry.key == was)
-    } by {
-      if set.is_coarsening_of(entry.key, numbers) {
-        renumbered_set(entry.key, set, numbers)
-        same_members(entry.key, was)
-      }
-    }
-
-    sum_on_one_key(before.tally, was)
-    prove before.tally.sum_where(other => set.is_coarsening_of(other, numbers))
-      == before.tally.on(was)
+  claim every n: Int {
+    if 0 <= n < numbers.size { set.has(numbers[n]) == was.has(n) }
   }
 }
 
-proof fn renumbering_allows_the_same(before: Tally<Subset>, after: Tally<Subset>, numbers: [Size]) {
-  require is_one_to_one(numbers)
+proof fn only_one_source_set(
+  set: Subset,
+  was: Subset,
+  other: Subset,
+  before: Subset,
+  after: Subset,
+  numbers: [Size],
+) {
+  require is_partition(before, after, numbers), is_one_to_one(numbers)
+  require set.is_within(after), other.is_within(before), was.is_refinement_of(set, numbers)
+  claim set.is_coarsening_of(other, numbers) == (other == was)
+
+  refinement_is_undone(set, was, before, after, numbers)
+  if set.is_coarsening_of(other, numbers) {
+    renumbered_set(other, set, numbers)
+    same_members(other, was)
+  }
+}
+
+pub proof fn renumbering_keeps_weight(
+  before: Body,
+  after: Body,
+  numbers: [Size],
+  was: Subset,
+  set: Subset,
+) {
+  require is_partition(before.whole, after.whole, numbers), is_one_to_one(numbers)
+  require after.is_coarsening_of(before, numbers)
+  require set.is_within(after.whole), was.is_refinement_of(set, numbers)
+  claim after.weight(set).equals(before.weight(was))
+
+  prove every entry in before.tally.shares.entry_list() {
+    set.is_coarsening_of(entry.key, numbers) == (entry.key == was)
+  } by {
+    only_one_source_set(set, was, entry.key, before.whole, after.whole, numbers)
+  }
+
+  sum_on_one_key(before.tally, was)
+  prove before.tally.sum_where(other => set.is_coarsening_of(other, numbers))
+    == before.tally.on(was)
+}
+
+pub proof fn renumbering_allows_the_same(
+  before: Tally<Subset>,
+  after: Tally<Subset>,
+  numbers: [Size],
+  n: Size,
+) {
+  require is_one_to_one(numbers), n < numbers.size
   require every set, _ in after.shares {
     any was, _ in before.shares { set.is_coarsening_of(was, numbers) }
   }
@@ -250,18 +294,18 @@ proof fn renumbering_allows_the_same(before: Tally<Subset>, after: Tally<Subset>
     any set, _ in after.shares { set.is_coarsening_of(was, numbers) }
   }
 
-  claim every n, number in numbers { allows(after, number) == allows(before, n) } by {
-    prove every was: Subset {
-      every set: Subset {
-        if set.is_coarsening_of(was, numbers) { set.has(number) == was.has(n) }
-      }
-    } by {
-      renumbered_set(was, set, numbers)
+  claim allows(after, numbers[n]) == allows(before, n)
+
+  prove every was: Subset {
+    every set: Subset {
+      if set.is_coarsening_of(was, numbers) { set.has(numbers[n]) == was.has(n) }
     }
+  } by {
+    renumbered_set(was, set, numbers)
   }
 }
 
-proof fn one_share_is_ignorance(body: Body) {
+pub proof fn one_share_is_ignorance(body: Body) {
   require body.total.value() == 1, body.tally.on(body.whole) == 1
   claim body.is_ignorance()
 
