@@ -133,7 +133,7 @@ pub fn Evidence.masses(self) -> List<Mass<T>> {
 // Allows for the chance that the source is unreliable, by moving that fraction of every weight to
 // the whole frame. For a source that's 90% reliable, the rate is 10%.
 pub fn Evidence.discounted_by(self, rate: Weight) -> Evidence<T> {
-  claim result.body.is_discounted(@body, rate)
+  claim identical(result.frame, @frame) and result.body.is_discounted(@body, rate)
   claim result.conflict == @conflict and result.discarded == @discarded
 
   @restated(@frame, @body.discounted_by(rate))

@@ -25,6 +25,22 @@ expect Weight.ratio(1, 0) fails :zero_denominator
 expect Weight.ratio(-1, 2) fails :out_of_range
 expect Weight.parse("0.12345", max_digits: 5) fails :too_many_digits(5)
 
+test "a number can have 5,000 digits, and more only if the caller allows it" {
+  longest = "1/{"3".repeat(5000)}"
+  expect json.decode<Weight>("\"{longest}\"") == Weight.parse(longest)
+
+  too_long = "{longest}3"
+  expect Weight.parse(too_long) fails :too_many_digits(5000)
+  expect json.decode<Weight>("\"{too_long}\"") fails _
+  expect "{Weight.parse(too_long, max_digits: 5001)}" == too_long
+}
+
+test "a decimal or a percentage is read exactly" (digits: u16) {
+  expect Weight.parse("0.{Int(digits).zero_pad(5)}") == Weight.ratio(digits, 100_000)
+  expect Weight.parse("{digits / 1000}.{Int(digits % 1000).zero_pad(3)}%")
+    == Weight.ratio(digits, 100_000)
+}
+
 test "a weight reads back from what it prints" (part: u32, rest: u32) {
   weight = Weight.ratio(part, Int(part) + rest + 1)
   expect Weight.parse("{weight}") == weight

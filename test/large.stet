@@ -36,6 +36,15 @@ fn million_possibilities() -> Bool {
     and both.coarsened(groups, n => n % 1000).assess([0]).support == Weight.percent(40)
 }
 
+fn million_in_another_order() -> Bool {
+  frame = numbers(1_000_000)
+  backwards = Frame.of(frame.possibilities().reversed())
+  even = Evidence.simple(frame, frame.possibilities().filter(n => n % 2 == 0), Weight.percent(50))
+  last = Evidence.simple(backwards, [999_999], Weight.percent(40))
+  even.conflict_with(last) == Weight.percent(20)
+    and combine([even, last], :dempster).assess([999_999]).support == Weight.percent(25)
+}
+
 // The sources take turns to name each of four possibilities.
 fn taking_turns(count: Size) -> List<Evidence<Int>> {
   frame = numbers(4)
@@ -55,6 +64,7 @@ fn in_stages(sources: [Evidence<Int>], rule: Rule) -> Bool {
 
 fn main() {
   timed("a million possibilities", million_possibilities)
+  timed("a million possibilities in another order", million_in_another_order)
 
   var rng = random.new(1)
   frame = numbers(100)

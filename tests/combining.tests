@@ -165,6 +165,15 @@ test "the same possibilities in another order are lined up" {
     == combine([pressure(), meter()], rule)
 }
 
+test "== compares the order of the frames, and the record of conflict" {
+  backwards = Frame<Fault>.of(Fault.all.reversed())
+  expect backwards != faults() and Evidence.ignorance(backwards) != Evidence.ignorance(faults())
+
+  known = combine([pressure(), meter()], :dempster)
+  rebuilt = source(known.masses())
+  expect rebuilt.masses() == known.masses() and rebuilt.conflict.is_zero() and rebuilt != known
+}
+
 test "evidence prints with its conflict" {
   expect "{certain(:pump)}" == "1 on pump"
   expect "{combine([certain(:pump), certain(:valve)], :dubois_prade)}"

@@ -1,6 +1,6 @@
 import evidence { Evidence, Frame, Mass, Weight }
 
-import ./samples { Fault, faults, percent, source }
+import ./samples { Draft, Fault, World, faults, percent, source }
 
 test "weight on the pump or the valve takes no view on which" {
   pressure = Evidence.simple(faults(), [:pump, :valve], Weight.percent(80))
@@ -41,6 +41,17 @@ test "masses are merged and put in order, and zeros are dropped" {
   expect report == source(listed)
 }
 
+test "masses lists smaller sets first, and otherwise keeps to the frame's order" (
+  world: World,
+  draft: Draft,
+) {
+  known = world.evidence(draft)
+  places =
+    known.masses().map(mass => mass.on.filter_map(one => known.frame.possibilities().find(one)))
+  expect places.all(set => set.is_sorted())
+  expect places.map(set => (set.size, set)).is_sorted()
+}
+
 test "a half, a third and a sixth total exactly one" {
   report = source([
     Mass { on: [:pump], weight: Weight.ratio(1, 2) },
@@ -66,4 +77,9 @@ test "a possibility from outside the frame is refused" {
   frame = Frame<Text>.of(["pump", "valve"])
   expect Evidence.simple(frame, ["fan"], Weight.one()) fails :unknown_possibility("fan")
   expect Evidence.ignorance(frame).assess(["fan"]) fails :unknown_possibility("fan")
+}
+
+test "an empty set can only be given a weight of zero" {
+  expect Evidence.simple(faults(), [], Weight.percent(1)) fails :weight_on_nothing
+  expect Evidence.simple(faults(), [], Weight.zero()) == Evidence.ignorance(faults())
 }
