@@ -223,6 +223,8 @@ pub fn combine<T: Key + Copy + Owned + Shown>(sources: [Evidence<T>], rule: Rule
       picks,
       sources.map(source => source.conflict),
     )
+
+    // The same goes for the discarded weight.
     weight.compounded_fraction(
       discarded,
       step.discarded,
@@ -278,10 +280,7 @@ internal fn Evidence.body_over(self, frame: Frame<T>) -> Body fails Problem {
   }
 
   if frame == @frame { return @body }
-  positions = @frame.positions_in(frame)
-  body = @body.coarsened(frame.whole(), positions)
-  prove @is_renumbered_as(body, frame, positions)
-  body
+  @body.coarsened(frame.whole(), @frame.positions_in(frame))
 }
 
 // The claims above use these definitions.

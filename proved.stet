@@ -192,8 +192,6 @@ fn ask_refined(
   coarse_set = known.frame.subset(asked)
   proof if is_same_claim(fine, members, known.frame, asked, category_of) {
     prove fine_set.is_refinement_of(coarse_set, categories)
-    prove known.body.answers_alike(coarse_set, mapped.body, fine_set)
-    prove mapped.frame.subset(members) == fine_set
     same_answer(answers.0, known.body, coarse_set, answers.1, mapped.body, fine_set)
   }
 

@@ -48,11 +48,6 @@ pub proof fn divided_alike(a: Fraction, b: Fraction, n: Int) {
   claim a.divided_by(n).equals(b.divided_by(n))
 }
 
-proof fn add_over_one_denominator(a: Fraction, b: Fraction, first: Int, second: Int, whole: Int) {
-  require a.equals(Fraction { part: first, whole }), b.equals(Fraction { part: second, whole })
-  claim a.plus(b).equals(Fraction { part: first + second, whole })
-}
-
 // Fractions that can be written over one denominator add up as their numerators do.
 pub proof fn total_over_one_denominator(fractions: [Fraction], parts: [Int], whole: Int) {
   require whole > 0, parts.size == fractions.size
@@ -62,13 +57,6 @@ pub proof fn total_over_one_denominator(fractions: [Fraction], parts: [Int], who
   if parts.size > 0 {
     last = parts.size - 1
     total_over_one_denominator(fractions[..last], parts[..last], whole)
-    add_over_one_denominator(
-      total_of(fractions[..last]),
-      fractions[last],
-      parts[..last].sum(),
-      parts[last],
-      whole,
-    )
   }
 }
 

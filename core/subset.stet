@@ -52,6 +52,7 @@ pub fn Subset.positions(self) -> List<Size> {
 
   var positions = List<Size>()
   for index, word in @words {
+    // The members in the earlier words have been listed.
     invariant every n: Int { lists(positions, n) == (@has(n) and n < 64 * index) }
 
     var rest = word

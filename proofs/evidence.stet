@@ -8,8 +8,6 @@ proof fn only_set_of<T: Key + Copy + Owned + Shown>(frame: Frame<T>, listed: [T]
   claim every set: Subset { frame.is_set_of(set, listed) == (found == set) } by {
     if frame.is_set_of(set, listed) { same_members(found, set) }
   }
-
-  if listed.size > 0 and frame.possibilities().find(listed[0]) is some(n) { prove found.has(n) }
 }
 
 proof fn same_masses<T: Key + Copy + Owned + Shown>(
@@ -24,9 +22,7 @@ proof fn same_masses<T: Key + Copy + Owned + Shown>(
       and identical(sets[i].1, mass.weight)
   }
 
-  claim every i, mass in masses { sets[i].0.is_empty() == mass.on.is_empty() } by {
-    only_set_of(frame, mass.on, sets[i].0)
-  }
+  claim every i, mass in masses { sets[i].0.is_empty() == mass.on.is_empty() }
 
   claim identical(
     sets.map(((_, weight)) => Fraction.of(weight)),

@@ -30,8 +30,9 @@ proof fn restated_by_renumbering(
     bodies.allows(body.tally, m) == allows(known, possibility)
   } by {
     prove subset.lists(positions, m)
+
+    // Just one old position has this new one.
     if positions.find(m) is some(n) {
-      prove known.frame.possibilities()[n] == possibility
       bodies.renumbering_allows_the_same(known.body.tally, body.tally, positions, n)
     }
   }
@@ -44,11 +45,12 @@ proof fn restated_by_renumbering(
     }
   } by {
     prove was.is_refinement_of(set, positions)
+
+    // No other set's weight goes there.
     bodies.renumbering_keeps_weight(known.body, body, positions, was, set)
   }
 
   if known.body.is_ignorance() {
-    prove known.body.whole.is_refinement_of(body.whole, positions)
     bodies.renumbering_keeps_weight(known.body, body, positions, known.body.whole, body.whole)
     bodies.one_share_is_ignorance(body)
   }
@@ -85,10 +87,6 @@ proof fn same_conflict(sources: [Evidence<Text>], aligned: [Body]) {
 
   prove every n, possibility in sources[0].frame.possibilities() {
     rules.all_allow(aligned, n) == every source in sources { allows(source, possibility) }
-  }
-
-  prove every n: Int {
-    if bodies.allows(aligned[0].tally, n) { sources[0].frame.whole().has(n) }
   }
 }
 

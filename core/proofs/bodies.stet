@@ -88,10 +88,6 @@ proof fn coarsened_set_agrees(
   require touched.is_coarsening_of(set, categories), members.is_refinement_of(asked, categories)
   claim set.is_within(members) == touched.is_within(asked)
   claim set.overlaps(members) == touched.overlaps(asked)
-
-  prove every n: Int {
-    if set.has(n) { touched.has(categories[n]) }
-  }
 }
 
 pub proof fn coarsening_agrees(fine: Body, coarse: Body, categories: [Size]) {
@@ -166,23 +162,6 @@ proof fn refinement_is_undone(
   require members.is_refinement_of(set, categories)
   claim set.is_coarsening_of(members, categories)
   claim members.is_empty() == set.is_empty() and members.is_within(fine)
-
-  prove every n: Int {
-    members.has(n) == (0 <= n < categories.size and set.has(categories[n]))
-  }
-
-  prove every n: Int {
-    if set.has(n) {
-      any position: Int {
-        members.has(position) and position < categories.size and categories[position] == n
-      }
-    }
-  } by {
-    prove coarse.has(n) and lists(categories, n)
-    if categories.find_where(category => category == n) is some(position) {
-      prove members.has(position)
-    }
-  }
 }
 
 pub proof fn refinement_agrees(coarse: Body, fine: Body, categories: [Size]) {
@@ -230,13 +209,6 @@ pub proof fn refinement_agrees(coarse: Body, fine: Body, categories: [Size]) {
   }
 }
 
-proof fn renumbered_set(was: Subset, set: Subset, numbers: [Size]) {
-  require is_one_to_one(numbers), set.is_coarsening_of(was, numbers)
-  claim every n: Int {
-    if 0 <= n < numbers.size { set.has(numbers[n]) == was.has(n) }
-  }
-}
-
 proof fn only_one_source_set(
   set: Subset,
   was: Subset,
@@ -250,10 +222,7 @@ proof fn only_one_source_set(
   claim set.is_coarsening_of(other, numbers) == (other == was)
 
   refinement_is_undone(set, was, before, after, numbers)
-  if set.is_coarsening_of(other, numbers) {
-    renumbered_set(other, set, numbers)
-    same_members(other, was)
-  }
+  if set.is_coarsening_of(other, numbers) { same_members(other, was) }
 }
 
 pub proof fn renumbering_keeps_weight(
@@ -295,19 +264,9 @@ pub proof fn renumbering_allows_the_same(
   }
 
   claim allows(after, numbers[n]) == allows(before, n)
-
-  prove every was: Subset {
-    every set: Subset {
-      if set.is_coarsening_of(was, numbers) { set.has(numbers[n]) == was.has(n) }
-    }
-  } by {
-    renumbered_set(was, set, numbers)
-  }
 }
 
 pub proof fn one_share_is_ignorance(body: Body) {
   require body.total.value() == 1, body.tally.on(body.whole) == 1
   claim body.is_ignorance()
-
-  sum_le(body.tally.shares.entry_list(), _ => 1, entry => entry.value.value())
 }

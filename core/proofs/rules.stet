@@ -54,8 +54,6 @@ proof fn last_union(either: Tally<Subset>, sources: [Body]) {
   require sources.is_empty()
   claim every target: Subset {
     either.weighed(set => picks_that_span(set, sources, target)) == either.on(target)
-  } by {
-    sum_on_one_key(either, target)
   }
 }
 
@@ -131,7 +129,6 @@ proof fn mean_as_shares(sources: [Body], sum: Tally<Subset>, denominator: Int) {
   claim every set: Subset { sum.portion(set).equals(mean_weight(sources, set)) } by {
     weights = sources.map(source => source.weight(set))
     parts = sources.map(source => source.tally.on(set) * factor_of(source, denominator))
-    prove parts.sum() == sum.on(set)
     fraction.total_over_one_denominator(weights, parts, denominator)
     fraction.divided_alike(
       Fraction { part: sum.on(set), whole: denominator },
@@ -156,18 +153,6 @@ proof fn same_portions(
   }
 
   claim is_by_rule(body, whole, sources, rule)
-
-  prove every set: Subset {
-    if not set.is_empty() {
-      body.weight(set).equals(weight_by_rule(whole, sources, rule, set))
-    }
-  } by {
-    fraction.equals_in_turn(
-      body.weight(set),
-      tally.portion(set),
-      weight_by_rule(whole, sources, rule, set),
-    )
-  }
 }
 
 proof fn shares_allow_something(tally: Tally<Subset>) {

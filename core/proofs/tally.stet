@@ -24,14 +24,6 @@ pub proof fn weighed_by_keys<K: Key + Copy + Owned>(
 ) {
   require is_permutation(keys, tally.shares.keys())
   claim keys.sum(key => tally.on(key) * worth(key)) == tally.weighed(worth)
-
-  permutation_sum(keys, tally.shares.keys(), key => tally.on(key) * worth(key))
-  prove identical(tally.shares.keys(), tally.shares.entry_list().map(entry => entry.key))
-  sum_same(
-    tally.shares.entry_list(),
-    entry => tally.on(entry.key) * worth(entry.key),
-    entry => entry.value.value() * worth(entry.key),
-  )
 }
 
 proof fn constant_worth<K: Key + Copy + Owned>(
