@@ -1,0 +1,47 @@
+#!/bin/sh
+# A program that adds the package has to prove some of its claims again, for its own types and
+# without our saved proofs. A proof that only just passes here can fail there, and block that
+# program's release. So run this after changing a proof. It takes about two minutes.
+set -eu
+
+package=$(cd "$(dirname "$0")/.." && pwd)
+project=$(mktemp -d)
+trap 'rm -rf "$project"' EXIT
+cd "$project"
+stet new . tool empty
+stet add "$package" weights/evidence
+
+cat > src/main.stet <<'END'
+import weights/evidence { Evidence, Frame, Mass, Weight, combine }
+
+type Fault = pump | valve | wiring
+data Part { room: Text, number: Int }
+
+Part is Shown {
+  fn text(self) -> Text { "{@room} {@number}" }
+}
+
+// Makes each of the package's calls.
+fn report<T: Key + Copy + Owned + Shown>(possibilities: [T]) {
+  frame = Frame.of(possibilities)
+  first = possibilities[..1]
+  doubtful = Evidence.simple(frame, first, Weight.percent(80)).discounted_by(Weight.percent(50))
+  sure = Evidence.of(Frame.of(possibilities.reversed()), [
+    Mass { on: copy possibilities[1..], weight: Weight.one() },
+  ])
+
+  both = combine([doubtful, sure, Evidence.ignorance(frame)], :yager)
+  back = both.coarsened(Frame<Bool>.of([true, false]), one => first.has(one))
+    .refined(frame, one => first.has(one))
+  Console.print("{back.assess(first).plausibility} {back.weight_on(first)} {sure.conflict_with(doubtful)} {back.masses().size}")
+}
+
+fn main() {
+  report(Fault.all)
+  report([Part { room: "cellar", number: 1 }, Part { room: "attic", number: 2 }])
+  report([(1, 2), (2, 1)])
+}
+END
+
+test "$(stet run src/main.stet)" = "$(printf '2/5 0 2/5 2\n2/5 0 2/5 2\n2/5 0 2/5 2')"
+stet prove --fresh
