@@ -84,9 +84,17 @@ fn parse_digits(digits: Str, max_digits: Size) -> Nat fails BadWeight {
   Nat.parse_decimal(digits, max_digits) else fail :not_a_number
 }
 
-pub fn Weight.is_zero(self) -> Bool { @numerator.is_zero() }
+pub fn Weight.is_zero(self) -> Bool {
+  claim result == @is_fraction(0, 1)
 
-pub fn Weight.is_one(self) -> Bool { @numerator.compare(@denominator) == 0 }
+  @numerator.is_zero()
+}
+
+pub fn Weight.is_one(self) -> Bool {
+  claim result == @is_fraction(1, 1)
+
+  @numerator.compare(@denominator) == 0
+}
 
 // Returns -1, 0 or 1 as this weight is less than, equal to or more than the other.
 pub fn Weight.compare(self, other: Weight) -> Int {
