@@ -77,29 +77,66 @@ different possibility take 2^30 sets to find their conflict, under any rule, so 
 
 ## What's proved
 
-These hold for every call that returns. The proofs are checked with possibilities that are texts,
-numbers and a variant's cases.
-
+**Stating evidence**
 - The weights of any evidence total exactly one, and none is on the empty set.
+- `Frame.of` accepts just the lists that aren't empty and have no repeats, and keeps their order.
+- A list of possibilities stands for exactly the set of them, and is refused if one isn't in the
+  frame.
+- `Evidence.of` accepts just the masses that are within the frame, put nothing on the empty set and
+  total one. Each set gets the total of the weights that were listed for it.
+- `Evidence.simple` accepts any set within the frame, unless it's empty and the weight isn't zero.
+  The set gets that weight, and the whole frame gets the rest.
+
+**Asking about it**
 - A claim's support is the weight on the sets within it, and its plausibility is the weight on those
   that overlap it. The support never exceeds the plausibility.
-- For any number of sources on the same frame, Dempster's rule gives exactly the weights in the table
-  above. It refuses them just when every possibility is ruled out by some source. The other rules
-  never refuse them.
-- For those sources, `conflict` and `discarded` are exactly as described above. Neither is ever less
-  than a source's own, and discounting and mapping leave both as they were.
+- `weight_on` returns the set's weight. `masses` lists each set that has any, once and with that
+  weight, and those weights total one.
+
+**Combining,** for any number of sources, whose frames may be in different orders
+- Each of the five rules gives exactly the weights in the table above.
+- Sources are refused just when there are none, when their possibilities differ, or when the rule is
+  Dempster's and every possibility is ruled out by some source.
+- `conflict` and `discarded` are exactly as described above. Neither is ever less than a source's
+  own, and discounting and mapping leave both as they were.
+- `conflict_with` returns the weight of the two sources' clashes, which is 1 just when Dempster's
+  rule would refuse them. It fails just when their possibilities differ.
 - Under Dempster's rule, combining with `Evidence.ignorance` on either side succeeds, and changes no
   weight and neither record.
-- A discount moves exactly its rate of each weight, and never raises any claim's support.
 
-Reducing a fraction uses a greatest common divisor that isn't proved, so each such division is
-checked for a remainder on every call.
+**Discounting and mapping**
+- A discount moves exactly its rate of each weight, and never raises any claim's support.
+- Coarsening moves each set's weight to the categories that it touches, and refining moves it to all
+  of their members. Both accept just the mappings that give each possibility a category in the
+  coarser frame, and each category a member.
+- A claim that both frames can express gets the same support, plausibility and conflict in each.
+
+### Where the proofs stop
+
+- They cover the calls that return. They don't rule out a panic, or running out of time or memory.
+- Reducing a fraction uses a greatest common divisor that isn't proved, so each such division is
+  checked for a remainder on every call. Two weights that are proved equal have the same value, but
+  that `==` says so is only tested.
+- They're checked for particular types of possibility: texts, numbers or a variant's cases. Those on
+  frames in different orders, on ignorance, on a discount's support and on mapped claims are in
+  proved.stet, and use texts, with numbers for the categories.
+- Those on mapping take `category_of` to be any fixed table. They say nothing of a function that has
+  effects, or gives different answers for the same possibility.
+- The `big` package's claims about its arithmetic are taken as given.
 
 ## What's only tested
 
-- The weights that the other four rules give, which are compared with a brute-force model.
-- That coarsening and refining keep the answer to each claim that both frames can express.
-- That `Evidence.of` and `simple` keep the weights that they're given, and refuse the right inputs.
-- Turning your possibilities into sets and back, as `masses` does, and lining up sources whose frames
-  are in different orders.
-- Parsing and printing, and that fractions are in lowest terms, which `==` relies on.
+- That fractions are in lowest terms, which `==` on weights and on evidence relies on.
+- Parsing and printing, `to_fixed` and `to_float`.
+- The order of what `masses` lists, and of the possibilities in each of its sets.
+- Which `Problem` it is when `Frame.of`, `Evidence.of`, `simple` or a mapping refuses its input.
+- That the order of the sources doesn't matter, and that Dempster's rule gives the same in stages as
+  at once.
+- That valid input doesn't panic, up to the sizes above (test/large.stet).
+
+The proofs' definitions could be wrong too, so tests/model.tests compares stating, combining,
+discounting and mapping with a brute-force model that shares none of them. It draws up to four
+sources, on frames of 1 to 192 possibilities in any order.
+
+A program that adds the package proves some of these claims again for its own types, which takes a
+minute or two the first time. slow/importer.sh tries that with a variant, a record and a tuple.
