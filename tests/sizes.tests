@@ -1,6 +1,7 @@
 // Inputs whose answers are small, so that the work has to be too.
 
-import evidence { Evidence, Frame, Mass, Rule, Weight, combine }
+import evidence { Evidence, Frame, Mass, Percent, Rule, Weight, combine }
+import random
 import tasks
 
 fn numbers(count: Size) -> Frame<Int> { Frame.of(List.filled_by(count, n => n)) }
@@ -20,4 +21,64 @@ test "40 sources that each rule out a different possibility can be pooled" {
   })
 
   expect conflict == Weight.ratio(1, 1 << 40)
+}
+
+// Each source rules out a group of its own, so they clash just when all of them are believed and
+// every possibility is in a group.
+test "the conflict among many sources with separate doubts is found" (
+  seed: u32,
+  others: [Doubter; 50],
+  is_one_spared: Bool,
+  percents: [Percent; 40],
+) {
+  var doubter_of = List.filled_by(40, n => Int(n)) + others.map(doubter => Int(doubter))
+  if is_one_spared { doubter_of.push(40) }
+  var rng = random.new(seed)
+  rng.shuffle(edit doubter_of)
+
+  frame = numbers(doubter_of.size)
+  weights = percents.map(percent => Weight.ratio(percent + 1, 102))
+  sources = List.filled_by(40, doubter => {
+    allowed = frame.possibilities().filter(n => doubter_of[n] != doubter)
+    Evidence.simple(frame, allowed, weights[doubter])
+  })
+
+  var expected = if is_one_spared { Weight.zero() } else { Weight.one() }
+  for weight in weights { expected = expected.times(weight) }
+  for rule in [Rule.average, Rule.disjunctive] {
+    expect tasks.isolated(limits: modest, () => combine(sources, rule).conflict) == expected
+  }
+}
+
+type Doubter = Int where 0 <= it < 40
+
+test "many sources that all allow one possibility are averaged, with no conflict" (seed: u32) {
+  var rng = random.new(seed)
+  frame = numbers(100)
+  shared_one = rng.below(100)
+  sources = List.filled_by(40, _ => {
+    masses = List.filled_by(3, _ => {
+      on = frame.possibilities().filter(n => n == shared_one or rng.below(10) > 0)
+      Mass { on, weight: Weight.ratio(1, 3) }
+    })
+
+    Evidence.of(frame, masses)
+  })
+
+  expect tasks.isolated(limits: modest, () => combine(sources, :average).conflict).is_zero()
+}
+
+test "the clash between two sources is found without keeping each pair's intersection" {
+  var rng = random.new(1)
+  frame = numbers(60)
+  sources = List.filled_by(2, _ => {
+    masses = List.filled_by(1500, _ => {
+      on = frame.possibilities().filter(n => n == 0 or rng.below(2) == 0)
+      Mass { on, weight: Weight.ratio(1, 1500) }
+    })
+
+    Evidence.of(frame, masses)
+  })
+
+  expect tasks.isolated(limits: modest, () => sources[0].conflict_with(sources[1])).is_zero()
 }
