@@ -73,7 +73,9 @@ average, combining in stages gives different weights.
 Nothing is rounded, so fractions lengthen with each source, and the number of sets can be as large
 as the product of the sources' numbers. A million possibilities, two sources of 1,000 sets each, or
 10,000 sources on four possibilities each take under a second. But 30 sources that each rule out a
-different possibility take 2^30 sets to find their conflict, under any rule, so coarsen those first.
+different possibility give 2^30 sets under the first three rules. The other two pool them at once.
+Finding the conflict can still take that long under any rule, if many sources dispute many of the
+same possibilities.
 
 ## What's proved
 

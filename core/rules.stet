@@ -39,11 +39,15 @@ pub fn combine(whole: Subset, sources: [Body], rule: Rule) -> Combined fails Pro
     fails :complete_conflict
   }
 
-  var common = intersections(whole, sources)
+  var common = match rule {
+    :dempster | :yager => intersections(whole, sources)
+    :dubois_prade | :disjunctive | :average => clashes_and_others(whole, sources)
+  }
+
   total = common.total()
   clashed = common.remove(Subset.empty())
   conflict = share_of(clashed, total)
-  prove every n: Int { allows(common, n) == all_allow(sources, n) }
+  prove (any n: Int { allows(common, n) }) == any n: Int { all_allow(sources, n) }
   prove every set, _ in common.shares { not set.is_empty() }
   proof shares_allow_something(common)
   prove (common.sum() == 0) == are_in_complete_conflict(sources)
@@ -79,10 +83,10 @@ pub fn conflict_among(whole: Subset, sources: [Body]) -> Weight {
   claim result.is_fraction(clashes(whole, sources), all_picks(sources))
   claim result.is_one() == are_in_complete_conflict(sources)
 
-  var common = intersections(whole, sources)
+  var common = clashes_and_others(whole, sources)
   total = common.total()
   clashed = common.remove(Subset.empty())
-  prove every n: Int { allows(common, n) == all_allow(sources, n) }
+  prove (any n: Int { allows(common, n) }) == any n: Int { all_allow(sources, n) }
   prove every set, _ in common.shares { not set.is_empty() }
   proof shares_allow_something(common)
   prove (common.sum() == 0) == are_in_complete_conflict(sources)
@@ -146,6 +150,69 @@ fn intersections(whole: Subset, sources: [Body]) -> Tally<Subset> {
   }
 
   common
+}
+
+// Tallies the clashes under the empty set too, but doesn't keep the other picks apart.
+fn clashes_and_others(whole: Subset, sources: [Body]) -> Tally<Subset> {
+  proved require sources.size > 0 and every source in sources { source.whole == whole }
+  claim result.sum() == all_picks(sources) and result.on(Subset.empty()) == clashes(whole, sources)
+  claim (any n: Int { allows(result, n) }) == any n: Int { all_allow(sources, n) }
+
+  last = sources.size - 1
+  undisputed = undisputed_after_each(whole, sources)
+  var common = Tally.of_one(whole)
+  for at, source in sources[..last] {
+    invariant common.sum() == all_picks(sources[..at])
+    invariant common.weighed(set => clashes(set, sources[at..])) == clashes(whole, sources)
+    invariant can_agree(common, sources[at..]) == can_last(whole, sources)
+
+    cut = common.times(source.tally, (a, b) => a.intersection(b))
+    proof next_clashes(common, cut, sources[at..], sources[at + 1..], (a, b) => a.intersection(b))
+
+    // A pick that has a possibility which no later source disputes can't clash, whatever else it
+    // has.
+    safe = undisputed[at]
+    common = cut.regrouped(set => if set.overlaps(safe) { safe } else { set })
+    proof merging_keeps_clashes(cut, common, safe, sources[at + 1..])
+  }
+
+  nothing = Subset.empty()
+  picks = common.times(sources[last].tally, (a, b) => if a.overlaps(b) { whole } else { nothing })
+  proof {
+    next_clashes(common, picks, sources[last..], sources[last + 1..], (a, b) => if a.overlaps(b) {
+      whole
+    } else {
+      nothing
+    })
+
+    last_clashes(picks, whole, sources, sources[last + 1..])
+  }
+
+  picks
+}
+
+// Returns, for each source, the possibilities that are in every set of every later one.
+fn undisputed_after_each(whole: Subset, sources: [Body]) -> List<Subset> {
+  claim result.size == sources.size
+  claim every at, safe in result { is_undisputed(safe, sources[at + 1..]) }
+
+  var after_each = List.filled(sources.size, Subset.empty()), safe = copy whole
+  for at, source in reverse sources {
+    invariant is_undisputed(safe, sources[at..])
+    invariant every done in at..sources.size {
+      is_undisputed(after_each[done], sources[done + 1..])
+    }
+
+    after_each[at] = safe
+    for set, _ in source.tally.shares {
+      invariant is_undisputed(safe, sources[at + 1..])
+      invariant every done, _ in source.tally.shares { _rest.has(done) or safe.is_within(done) }
+
+      safe = safe.intersection(set)
+    }
+  }
+
+  after_each
 }
 
 fn unions(sources: [Body]) -> Tally<Subset> {
@@ -337,6 +404,26 @@ pub spec fn is_by_rule(body: Body, whole: Subset, sources: [Body], rule: Rule) -
   every set: Subset {
     set.is_empty() or body.weight(set).equals(weight_by_rule(whole, sources, rule, set))
   }
+}
+
+spec fn is_undisputed(safe: Subset, sources: [Body]) -> Bool {
+  every source in sources {
+    every set, _ in source.tally.shares { safe.is_within(set) }
+  }
+}
+
+// Whether some pick leaves something of this set.
+spec fn can_last(set: Subset, sources: [Body]) -> Bool {
+  any n: Int { set.has(n) and all_allow(sources, n) }
+}
+
+// Whether the sources clash with either set just as they do with the other.
+spec fn clash_alike(a: Subset, b: Subset, sources: [Body]) -> Bool {
+  clashes(a, sources) == clashes(b, sources) and can_last(a, sources) == can_last(b, sources)
+}
+
+spec fn can_agree(common: Tally<Subset>, sources: [Body]) -> Bool {
+  any set, _ in common.shares { can_last(set, sources) }
 }
 
 // Whether every possibility is ruled out by some source.

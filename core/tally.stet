@@ -117,10 +117,12 @@ pub fn Tally.regrouped<K: Key + Copy + Owned, L: Key + Copy + Owned>(
     any was, _ in @shares { key == new_key(was) }
   }
 
+  claim every was, _ in @shares { result.shares.has(new_key(was)) }
   claim every key: L { result.on(key) == @sum_where(was => new_key(was) == key) }
 
   var moved = Tally<L>()
   for key, share in @shares {
+    invariant every was, _ in @shares { _rest.has(was) or moved.shares.has(new_key(was)) }
     invariant every k: L {
       moved.on(k) + weigh(_rest.entry_list(), was => if new_key(was) == k { 1 } else { 0 })
         == @sum_where(was => new_key(was) == k)

@@ -13,6 +13,139 @@ proof fn no_pick_left(common: Tally<Subset>, sources: [Body], target: Subset) {
   claim common.weighed(set => picks_that_leave(set, sources, target)) == common.on(target)
 }
 
+// A set that has an undisputed possibility keeps it, whatever is picked.
+proof fn never_clashes(set: Subset, safe: Subset, sources: [Body]) {
+  require is_undisputed(safe, sources), set.overlaps(safe)
+  claim clashes(set, sources) == 0 and can_last(set, sources)
+
+  if sources.size > 0 {
+    later = sources[1..]
+    first_pick(set, sources, later, Subset.empty())
+    prove every entry in sources[0].tally.shares.entry_list() {
+      clashes(set.intersection(entry.key), later) == 0
+    } by {
+      never_clashes(set.intersection(entry.key), safe, later)
+    }
+  }
+
+  prove every n: Int {
+    if safe.has(n) {
+      every source in sources { allows(source.tally, n) }
+    }
+  } by {
+    prove every source in sources { allows(source.tally, n) } by {
+      prove source.tally.shares.entry_list().size > 0
+      prove source.tally.shares.entry_list()[0].key.has(n)
+    }
+  }
+}
+
+proof fn merging_keeps_clashes(
+  before: Tally<Subset>,
+  after: Tally<Subset>,
+  safe: Subset,
+  sources: [Body],
+) {
+  require is_undisputed(safe, sources)
+  require every key: Subset {
+    after.on(key) == before.sum_where(set => (if set.overlaps(safe) { safe } else { set }) == key)
+  }
+
+  require every set, _ in before.shares {
+    after.shares.has(if set.overlaps(safe) { safe } else { set })
+  }
+
+  require every key, _ in after.shares {
+    any set, _ in before.shares {
+      key == if set.overlaps(safe) { safe } else { set }
+    }
+  }
+
+  claim after.weighed(set => clashes(set, sources)) == before.weighed(set => clashes(set, sources))
+  claim can_agree(after, sources) == can_agree(before, sources)
+
+  prove every set: Subset {
+    clash_alike(if set.overlaps(safe) { safe } else { set }, set, sources)
+  } by {
+    if set.overlaps(safe) {
+      never_clashes(set, safe, sources)
+      never_clashes(safe, safe, sources)
+    }
+  }
+
+  tally.weighed_regrouping(
+    before,
+    after,
+    set => if set.overlaps(safe) { safe } else { set },
+    set => clashes(set, sources),
+  )
+}
+
+proof fn first_survival(start: Subset, sources: [Body], later: [Body]) {
+  require sources.size > 0, identical(later, sources[1..])
+  claim can_last(start, sources)
+    == any set, _ in sources[0].tally.shares { can_last(start.intersection(set), later) }
+
+  prove every n: Int {
+    all_allow(sources, n) == (allows(sources[0].tally, n) and all_allow(later, n))
+  }
+}
+
+proof fn next_clashes(
+  before: Tally<Subset>,
+  after: Tally<Subset>,
+  sources: [Body],
+  later: [Body],
+  join: fn(Subset, Subset) -> Subset,
+) {
+  require sources.size > 0, identical(later, sources[1..])
+  require every a: Subset {
+    every b: Subset { clash_alike(join(a, b), a.intersection(b), later) }
+  }
+
+  require every k: Subset {
+    after.on(k) == before.weighed(a => sources[0].tally.sum_where(b => join(a, b) == k))
+  }
+
+  require every a, _ in before.shares {
+    every b, _ in sources[0].tally.shares { after.shares.has(join(a, b)) }
+  }
+
+  require every key, _ in after.shares {
+    any a, _ in before.shares {
+      any b, _ in sources[0].tally.shares { key == join(a, b) }
+    }
+  }
+
+  claim after.weighed(set => clashes(set, later))
+      == before.weighed(set => clashes(set, sources)) by {
+    prove every set: Subset {
+      clashes(set, sources) == sources[0].tally.weighed(b => clashes(join(set, b), later))
+    } by {
+      first_pick(set, sources, later, Subset.empty())
+    }
+
+    weighed_product(before, sources[0].tally, after, join, set => clashes(set, later))
+  }
+
+  claim can_agree(after, later) == can_agree(before, sources) by {
+    prove every a: Subset {
+      can_last(a, sources) == any b, _ in sources[0].tally.shares { can_last(join(a, b), later) }
+    } by {
+      first_survival(a, sources, later)
+    }
+  }
+}
+
+proof fn last_clashes(common: Tally<Subset>, whole: Subset, sources: [Body], later: [Body]) {
+  require later.is_empty(), sources.size > 0, sources[0].whole == whole
+  claim common.weighed(set => clashes(set, later)) == common.on(Subset.empty())
+  claim can_agree(common, later) == any n: Int { allows(common, n) }
+  claim can_last(whole, sources) == any n: Int { all_allow(sources, n) }
+
+  no_pick_left(common, later, Subset.empty())
+}
+
 proof fn next_union(before: Tally<Subset>, after: Tally<Subset>, sources: [Body], later: [Body]) {
   require sources.size > 0, identical(later, sources[1..])
   require every k: Subset {

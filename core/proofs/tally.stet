@@ -207,6 +207,29 @@ pub proof fn weighed_product<K: Key + Copy + Owned, L: Key + Copy + Owned>(
   )
 }
 
+// A sum over what `regrouped` returns is a sum over the shares that went into it.
+pub proof fn weighed_regrouping<K: Key + Copy + Owned>(
+  before: Tally<K>,
+  after: Tally<K>,
+  new_key: fn(K) -> K,
+  worth: fn(K) -> Int,
+) {
+  require every key: K {
+    after.on(key) == before.sum_where(was => new_key(was) == key)
+  }
+
+  require every was, _ in before.shares { after.shares.has(new_key(was)) }
+  claim after.weighed(worth) == before.weighed(was => worth(new_key(was)))
+
+  by_groups(before, after, new_key, worth)
+  prove every group in after.shares.entry_list() {
+    group.value.value() * worth(group.key)
+      == worth(group.key) * before.sum_where(was => new_key(was) == group.key)
+  } by {
+    prove group.value.value() == after.on(group.key)
+  }
+}
+
 // If each counted key has no more weight in `less` than in `more`, then nor do all of them
 // together.
 pub proof fn no_more_in_all<K: Key + Copy + Owned>(
