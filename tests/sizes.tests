@@ -82,3 +82,14 @@ test "the clash between two sources is found without keeping each pair's interse
 
   expect tasks.isolated(limits: modest, () => sources[0].conflict_with(sources[1])).is_zero()
 }
+
+test "a source can give each of 100,000 possibilities its own weight" {
+  support = tasks.isolated(limits: modest, () => {
+    frame = numbers(100_000)
+    weight = Weight.ratio(1, 100_000)
+    known = Evidence.of(frame, frame.possibilities().map(n => Mass { on: [n], weight }))
+    known.assess([0, 99_999]).support
+  })
+
+  expect support == Weight.ratio(2, 100_000)
+}
