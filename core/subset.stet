@@ -6,6 +6,8 @@ part proofs/subset
 // The last word is never zero, so each set has one form, and `==` compares members.
 pub type Subset { words: List<u64> }
   claim @words.is_empty() or @words[@words.size - 1] != 0
+  // Each word holds a member, so a small set is small in a frame of any size.
+  claim every word in @words { word != 0 }
 
 pub Subset is Equal
 
