@@ -179,13 +179,8 @@ fn clashes_and_others(whole: Subset, sources: [Body]) -> Tally<Subset> {
   nothing = Subset.empty()
   picks = common.times(sources[last].tally, (a, b) => if a.overlaps(b) { whole } else { nothing })
   proof {
-    next_clashes(common, picks, sources[last..], sources[last + 1..], (a, b) => if a.overlaps(b) {
-      whole
-    } else {
-      nothing
-    })
-
-    last_clashes(picks, whole, sources, sources[last + 1..])
+    last_clashes(common, picks, whole, nothing, sources[last..])
+    only_the_frame_can_last(whole, sources)
   }
 
   picks

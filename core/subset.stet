@@ -3,11 +3,17 @@
 
 part proofs/subset
 
-// The last word is never zero, so each set has one form, and `==` compares members.
-pub type Subset { words: List<u64> }
-  claim @words.is_empty() or @words[@words.size - 1] != 0
+// Each set has one form, so `==` compares members.
+pub type Subset { words: List<Word> }
+  claim is_in_order(@words)
   // Each word holds a member, so a small set is small in a frame of any size.
-  claim every word in @words { word != 0 }
+  claim every word in @words { word.bits != 0 }
+
+// The bits for the 64 positions that start at `64 * index`.
+data Word { index: WordIndex, bits: u64 }
+
+// A list has room for one word at each index, and no frame comes near that.
+type WordIndex = Int where 0 <= it < Size.max_items()
 
 pub Subset is Equal
 
@@ -16,35 +22,50 @@ pub fn Subset.empty() -> Subset { Subset { words: [] } }
 pub fn Subset.of(positions: [Size]) -> Subset {
   claim every n: Int { result.has(n) == lists(positions, n) }
 
-  last = positions.max() else return Subset.empty()
-  var words = List.filled(last / 64 + 1, u64(0))
-  for at, position in positions {
-    invariant every n: Int { is_set_in(words, n) == lists(positions[..at], n) }
+  var sorted = copy positions, words = List<Word>()
+  sorted.sort_by_int(position => position)
+  proof permutation_has_same_items(sorted, positions)
+  for at, position in sorted {
+    invariant is_in_order(words) and every word in words { word.bits != 0 }
+    invariant every word in words { at > 0 and word.index <= sorted[at - 1] / 64 }
+    invariant every n: Int { is_set_in(words, n) == lists(sorted[..at], n) }
 
-    words[position / 64] |= u64(1) << (position % 64)
+    index = position / 64
+    bit = u64(1) << (position % 64)
+    if words.last()?.index == index {
+      words[words.size - 1].bits |= bit
+    } else {
+      words.push(Word { index, bits: bit })
+    }
   }
 
-  trimmed(words)
-}
-
-fn trimmed(take words: List<u64>) -> Subset {
-  claim every n: Int { result.has(n) == is_set_in(old words, n) }
-
-  while words.last() == 0 { _ = words.pop() }
   Subset { words }
 }
 
-// Every word past the stored ones is zero.
-fn Subset.word(self, index: Int) -> u64 { @words.get(index) else 0 }
+// A word that isn't stored is zero.
+fn Subset.bits_at(self, index: Int) -> u64 {
+  claim every word in @words { word.index != index or result == word.bits }
+  claim result == 0 or any word in @words { word.index == index }
+  claim never panics
+  claim terminates
+
+  // In a set with no gaps, there's no need to search.
+  if @words.get(index) is some(word) and word.index == index { return word.bits }
+
+  at = @words.partition_point(word => word.index < index)
+  if @words.get(at) is some(word) and word.index == index { word.bits } else { 0 }
+}
 
 pub fn Subset.has(self, position: Int) -> Bool {
-  position >= 0 and (@word(position / 64) >> (position % 64)) & 1 == 1
+  claim result == is_set_in(@words, position)
+
+  position >= 0 and (@bits_at(position / 64) >> (position % 64)) & 1 == 1
 }
 
 pub fn Subset.is_empty(self) -> Bool {
   claim result == every n: Int { not @has(n) }
 
-  proof if not @words.is_empty() { shared_bit_is_member(self, self, @words.size - 1) }
+  proof if not @words.is_empty() { shared_bit_is_member(self, self, @words[0].index) }
   @words.is_empty()
 }
 
@@ -53,19 +74,19 @@ pub fn Subset.positions(self) -> List<Size> {
   claim every n: Int { @has(n) == lists(result, n) }
 
   var positions = List<Size>()
-  for index, word in @words {
+  for at, word in @words {
     // The members in the earlier words have been listed.
-    invariant every n: Int { lists(positions, n) == (@has(n) and n < 64 * index) }
+    invariant every n: Int { lists(positions, n) == is_set_in(@words[..at], n) }
 
-    var rest = word
+    var rest = word.bits
     while rest != 0 {
-      invariant rest & ~word == 0
+      invariant rest & ~word.bits == 0
       invariant every n: Int {
         lists(positions, n)
-          == (@has(n) and (n < 64 * index or n / 64 == index and not has_bit(rest, n % 64)))
+          == (is_set_in(@words[..at], n) or word.has(n) and not has_bit(rest, n % 64))
       }
 
-      positions.push(64 * index + rest.trailing_zeros())
+      positions.push(64 * word.index + rest.trailing_zeros())
       rest &= rest - 1
     }
   }
@@ -78,7 +99,26 @@ pub fn Subset.intersection(self, other: Subset) -> Subset {
   claim never panics
   claim terminates
 
-  trimmed(List.filled_by(min(@words.size, other.words.size), i => @words[i] & other.words[i]))
+  // Going through the smaller set makes it quick to cut a few members from the whole frame.
+  small = if @words.size <= other.words.size { self } else { other }
+  large = if @words.size <= other.words.size { other } else { self }
+  var words = List<Word>()
+  words.reserve(small.words.size)
+  for at, word in small.words {
+    invariant is_in_order(words) and words.size <= at
+    invariant every kept in words {
+      kept.bits != 0 and at > 0 and kept.index <= small.words[at - 1].index
+    }
+
+    invariant every n: Int {
+      is_set_in(words, n) == (is_set_in(small.words[..at], n) and large.has(n))
+    }
+
+    bits = word.bits & large.bits_at(word.index)
+    if bits != 0 { words.push(Word { index: word.index, bits }) }
+  }
+
+  Subset { words }
 }
 
 pub fn Subset.union(self, other: Subset) -> Subset {
@@ -86,35 +126,77 @@ pub fn Subset.union(self, other: Subset) -> Subset {
   claim never panics
   claim terminates
 
-  trimmed(List.filled_by(max(@words.size, other.words.size), i => @word(i) | other.word(i)))
+  var words = List<Word>(), mine = 0, theirs = 0
+  words.reserve(max(@words.size, other.words.size))
+  while mine < @words.size or theirs < other.words.size {
+    invariant 0 <= mine <= @words.size and 0 <= theirs <= other.words.size
+    invariant is_in_order(words)
+      and (words.is_empty() or words.size <= words[words.size - 1].index + 1)
+    invariant every word in words {
+      word.bits != 0
+        and (mine == @words.size or word.index < @words[mine].index)
+        and (theirs == other.words.size or word.index < other.words[theirs].index)
+    }
+
+    invariant every n: Int {
+      is_set_in(words, n) == (is_set_in(@words[..mine], n) or is_set_in(other.words[..theirs], n))
+    }
+
+    decreases @words.size - mine + other.words.size - theirs
+
+    if theirs == other.words.size
+        or mine < @words.size and @words[mine].index < other.words[theirs].index {
+      words.push(@words[mine])
+      mine += 1
+    } else if mine == @words.size or other.words[theirs].index < @words[mine].index {
+      words.push(other.words[theirs])
+      theirs += 1
+    } else {
+      words.push(Word {
+        index: @words[mine].index,
+        bits: @words[mine].bits | other.words[theirs].bits,
+      })
+
+      mine += 1
+      theirs += 1
+    }
+  }
+
+  Subset { words }
 }
 
 pub fn Subset.is_within(self, other: Subset) -> Bool {
   claim result == every n: Int { not @has(n) or other.has(n) }
 
-  prove every i in 0..@words.size {
-    if @words[i] & ~other.word(i) != 0 {
+  prove every word in @words {
+    if word.bits & ~other.bits_at(word.index) != 0 {
       any n: Int { @has(n) and not other.has(n) }
     }
   } by {
-    extra_bit_is_member(self, other, i)
+    extra_bit_is_member(self, other, word.index)
   }
 
-  every i in 0..@words.size { @words[i] & ~other.word(i) == 0 }
+  @words.all(word => word.bits & ~other.bits_at(word.index) == 0)
 }
 
 pub fn Subset.overlaps(self, other: Subset) -> Bool {
   claim result == any n: Int { @has(n) and other.has(n) }
 
-  prove every i in 0..@words.size {
-    if @words[i] & other.word(i) != 0 {
+  if @words.size <= other.words.size { @finds_any_in(other) } else { other.finds_any_in(self) }
+}
+
+fn Subset.finds_any_in(self, other: Subset) -> Bool {
+  claim result == any n: Int { @has(n) and other.has(n) }
+
+  prove every word in @words {
+    if word.bits & other.bits_at(word.index) != 0 {
       any n: Int { @has(n) and other.has(n) }
     }
   } by {
-    shared_bit_is_member(self, other, i)
+    shared_bit_is_member(self, other, word.index)
   }
 
-  any i in 0..@words.size { @words[i] & other.word(i) != 0 }
+  @words.any(word => word.bits & other.bits_at(word.index) != 0)
 }
 
 // In this function and the next, `categories` has the coarse position for each fine one.

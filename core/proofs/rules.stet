@@ -137,13 +137,64 @@ proof fn next_clashes(
   }
 }
 
-proof fn last_clashes(common: Tally<Subset>, whole: Subset, sources: [Body], later: [Body]) {
-  require later.is_empty(), sources.size > 0, sources[0].whole == whole
-  claim common.weighed(set => clashes(set, later)) == common.on(Subset.empty())
-  claim can_agree(common, later) == any n: Int { allows(common, n) }
-  claim can_last(whole, sources) == any n: Int { all_allow(sources, n) }
+// With no later source, all that matters of a set is whether it's empty.
+proof fn alike_at_the_end(a: Subset, b: Subset, later: [Body]) {
+  require later.is_empty(), a.is_empty() == b.is_empty()
+  claim clash_alike(a, b, later)
 
-  no_pick_left(common, later, Subset.empty())
+  if a.is_empty() {
+    same_members(a, Subset.empty())
+    same_members(b, Subset.empty())
+  }
+}
+
+proof fn last_clashes(
+  before: Tally<Subset>,
+  after: Tally<Subset>,
+  whole: Subset,
+  nothing: Subset,
+  sources: [Body],
+) {
+  require sources.size == 1, not whole.is_empty(), nothing.is_empty()
+  require every k: Subset {
+    after.on(k) == before.weighed(
+      a => sources[0].tally.sum_where(b => (if a.overlaps(b) { whole } else { nothing }) == k)
+    )
+  }
+
+  require every a, _ in before.shares {
+    every b, _ in sources[0].tally.shares {
+      after.shares.has(if a.overlaps(b) { whole } else { nothing })
+    }
+  }
+
+  require every key, _ in after.shares {
+    any a, _ in before.shares {
+      any b, _ in sources[0].tally.shares {
+        key == if a.overlaps(b) { whole } else { nothing }
+      }
+    }
+  }
+
+  claim after.on(Subset.empty()) == before.weighed(set => clashes(set, sources))
+  claim (any n: Int { allows(after, n) }) == can_agree(before, sources)
+
+  later = sources[1..]
+  prove every a: Subset {
+    every b: Subset {
+      clash_alike(if a.overlaps(b) { whole } else { nothing }, a.intersection(b), later)
+    }
+  } by {
+    alike_at_the_end(if a.overlaps(b) { whole } else { nothing }, a.intersection(b), later)
+  }
+
+  next_clashes(before, after, sources, later, (a, b) => if a.overlaps(b) { whole } else { nothing })
+  no_pick_left(after, later, Subset.empty())
+}
+
+proof fn only_the_frame_can_last(whole: Subset, sources: [Body]) {
+  require sources.size > 0, sources[0].whole == whole
+  claim can_last(whole, sources) == any n: Int { all_allow(sources, n) }
 }
 
 proof fn next_union(before: Tally<Subset>, after: Tally<Subset>, sources: [Body], later: [Body]) {

@@ -2,8 +2,16 @@
 
 part of subset
 
-spec fn is_set_in(words: [u64], n: Int) -> Bool {
-  0 <= n < 64 * words.size and (words[n / 64] >> (n % 64)) & 1 == 1
+spec fn Word.has(self, n: Int) -> Bool { n >= 0 and n / 64 == @index and has_bit(@bits, n % 64) }
+
+spec fn is_set_in(words: [Word], n: Int) -> Bool {
+  any word in words { word.has(n) }
+}
+
+spec fn is_in_order(words: [Word]) -> Bool {
+  every later in 0..words.size {
+    every earlier in 0..later { words[earlier].index < words[later].index }
+  }
 }
 
 proof fn lowest_bit(word: u64) {
@@ -17,20 +25,20 @@ proof fn lowest_bit(word: u64) {
 proof fn same_bits(a: u64, b: u64) { claim a == b or a & ~b != 0 or b & ~a != 0 }
 
 proof fn shared_bit_is_member(a: Subset, b: Subset, index: Int) {
-  require a.word(index) & b.word(index) != 0
+  require a.bits_at(index) & b.bits_at(index) != 0
   claim any n: Int { a.has(n) and b.has(n) }
 
-  bits = a.word(index) & b.word(index)
+  bits = a.bits_at(index) & b.bits_at(index)
   lowest_bit(bits)
   member = 64 * index + bits.trailing_zeros()
   prove a.has(member) and b.has(member)
 }
 
 proof fn extra_bit_is_member(a: Subset, b: Subset, index: Int) {
-  require a.word(index) & ~b.word(index) != 0
+  require a.bits_at(index) & ~b.bits_at(index) != 0
   claim any n: Int { a.has(n) and not b.has(n) }
 
-  bits = a.word(index) & ~b.word(index)
+  bits = a.bits_at(index) & ~b.bits_at(index)
   lowest_bit(bits)
   member = 64 * index + bits.trailing_zeros()
   prove a.has(member) and not b.has(member)
@@ -40,9 +48,11 @@ pub proof fn same_members(a: Subset, b: Subset) {
   require every n: Int { a.has(n) == b.has(n) }
   claim a == b
 
-  prove every i in 0..max(a.words.size, b.words.size) { a.word(i) == b.word(i) } by {
-    if a.word(i) & ~b.word(i) != 0 { extra_bit_is_member(a, b, i) }
-    if b.word(i) & ~a.word(i) != 0 { extra_bit_is_member(b, a, i) }
-    same_bits(a.word(i), b.word(i))
+  prove every i: Size { a.bits_at(i) == b.bits_at(i) } by {
+    if a.bits_at(i) & ~b.bits_at(i) != 0 { extra_bit_is_member(a, b, i) }
+    if b.bits_at(i) & ~a.bits_at(i) != 0 { extra_bit_is_member(b, a, i) }
+    same_bits(a.bits_at(i), b.bits_at(i))
   }
+
+  same_members_sorted(a.words, b.words, (x, y) => x.index < y.index)
 }
