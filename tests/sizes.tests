@@ -93,3 +93,12 @@ test "a source can give each of 100,000 possibilities its own weight" {
 
   expect support == Weight.ratio(2, 100_000)
 }
+
+test "a weight for each of 100,000 categories can be refined" {
+  frame = numbers(100_000)
+  weight = Weight.ratio(1, 100_000)
+  known = Evidence.of(frame, frame.possibilities().map(n => Mass { on: [n], weight }))
+  fine = numbers(200_000)
+  expect tasks.isolated(limits: modest, () => known.refined(fine, n => n / 2).weight_on([14, 15]))
+    == weight
+}
