@@ -102,3 +102,35 @@ test "a weight for each of 100,000 categories can be refined" {
   expect tasks.isolated(limits: modest, () => known.refined(fine, n => n / 2).weight_on([14, 15]))
     == weight
 }
+
+type Call = ask | list | discount | coarsen | refine | reorder | update | pool
+
+test "many small sets on a large frame take work in proportion to their size" {
+  count = 50_000
+  var rng = random.new(1), shuffled = List.filled_by(count, n => Int(n))
+  rng.shuffle(edit shuffled)
+  frame = numbers(count)
+  backwards = Frame.of(frame.possibilities().reversed())
+  halved = numbers(count / 2)
+  doubled = numbers(count * 2)
+
+  // The possibilities are paired off at random, and each pair has the same weight.
+  weight = Weight.ratio(2, count)
+  pair = shuffled[..2]
+  known = Evidence.of(frame, shuffled.chunks(2).map(on => Mass { on: copy on, weight }))
+  rumor = Evidence.simple(frame, pair, Weight.percent(50))
+
+  call = each(Call.all)
+  expect tasks.isolated(limits: modest, () => match call {
+    :ask => known.assess(shuffled[..count / 2]).support == Weight.percent(50)
+    :list => known.masses().size == count / 2
+    :discount => known.discounted_by(Weight.percent(50)).weight_on(pair) == Weight.ratio(1, count)
+    :coarsen => known.coarsened(halved, n => n / 2).weight_on(pair.map(n => n / 2)) == weight
+    :refine =>
+      known.refined(doubled, n => n % count).weight_on(pair + pair.map(n => n + count)) == weight
+    :reorder => combine([Evidence.ignorance(backwards), known], :dempster).weight_on(pair) == weight
+    :update => combine([known, rumor], :yager).weight_on(pair) == weight
+    :pool =>
+      combine([rumor, known], :average).conflict == weight.complement().times(Weight.percent(50))
+  })
+}
