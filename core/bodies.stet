@@ -188,6 +188,7 @@ pub fn Body.refined(self, fine: Subset, categories: [Size]) -> Body {
   proved require is_partition(fine, @whole, categories)
   claim result.whole == fine and result.is_refinement_of(self, categories)
 
+  groups = subset.members_by_category(categories)
   var tally = Tally<Subset>()
   for set, share in @tally.shares {
     invariant tally.sum() == @total.value() - sum_of(_rest.entry_list()) and fits(tally, fine)
@@ -203,7 +204,8 @@ pub fn Body.refined(self, fine: Subset, categories: [Size]) -> Body {
       }) == @tally.sum_where(was => k.is_refinement_of(was, categories))
     }
 
-    members = set.refined(categories)
+    members = set.refined(groups)
+    proof subset.groups_give_refinement(set, members, groups, categories)
     prove every k: Subset { k.is_refinement_of(set, categories) == (k == members) } by {
       if k.is_refinement_of(set, categories) { same_members(k, members) }
     }

@@ -199,7 +199,7 @@ fn Subset.finds_any_in(self, other: Subset) -> Bool {
   @words.any(word => word.bits & other.bits_at(word.index) != 0)
 }
 
-// In this function and the next, `categories` has the coarse position for each fine one.
+// In the functions below, `categories` has the coarse position for each fine one.
 
 // Returns the categories that have a member in this set.
 pub fn Subset.coarsened(self, categories: [Size]) -> Subset {
@@ -211,20 +211,52 @@ pub fn Subset.coarsened(self, categories: [Size]) -> Subset {
   Subset.of(@positions().map(position => categories[position]))
 }
 
-// Returns all the members of the categories in this set.
-pub fn Subset.refined(self, categories: [Size]) -> Subset {
-  claim result.is_refinement_of(self, categories)
+// Returns the fine positions that are in each category.
+pub fn members_by_category(categories: [Size]) -> List<List<Size>> {
+  claim is_grouping(result, categories)
 
-  var members = List<Size>()
+  count = if categories.max() is some(last) { last + 1 } else { 0 }
+  var members = List.filled(count, List<Size>())
   for position, category in categories {
-    invariant every n: Int {
-      lists(members, n) == (0 <= n < position and @has(categories[n]))
+    invariant members.size == count
+    invariant every c, group in members {
+      every n: Int {
+        lists(group, n) == (0 <= n < position and categories[n] == c)
+      }
     }
 
-    if @has(category) { members.push(position) }
+    members[category].push(position)
   }
 
-  Subset.of(members)
+  members
+}
+
+// Returns all the members of the categories in this set.
+pub fn Subset.refined(self, members: [List<Size>]) -> Subset {
+  claim every n: Int {
+    result.has(n) == any category, group in members { @has(category) and lists(group, n) }
+  }
+
+  categories = @positions()
+  var found = List<Size>()
+  for at, category in categories {
+    invariant every done in categories[..at] { done < members.size }
+    invariant every n: Int {
+      lists(found, n) == any done in categories[..at] { lists(members[done], n) }
+    }
+
+    found.extend(members[category])
+  }
+
+  Subset.of(found)
+}
+
+pub spec fn is_grouping(members: [List<Size>], categories: [Size]) -> Bool {
+  (every category in categories { category < members.size }) and every category, group in members {
+    every n: Int {
+      lists(group, n) == (0 <= n < categories.size and categories[n] == category)
+    }
+  }
 }
 
 pub spec fn lists(positions: [Size], n: Int) -> Bool {

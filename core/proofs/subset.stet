@@ -56,3 +56,19 @@ pub proof fn same_members(a: Subset, b: Subset) {
 
   same_members_sorted(a.words, b.words, (x, y) => x.index < y.index)
 }
+
+pub proof fn groups_give_refinement(
+  coarse: Subset,
+  fine: Subset,
+  members: [List<Size>],
+  categories: [Size],
+) {
+  require is_grouping(members, categories)
+  require every n: Int {
+    fine.has(n) == any category, group in members { coarse.has(category) and lists(group, n) }
+  }
+
+  claim fine.is_refinement_of(coarse, categories)
+
+  prove every n in 0..categories.size { lists(members[categories[n]], n) }
+}
