@@ -279,7 +279,12 @@ internal fn Evidence.body_over(self, frame: Frame<T>) -> Body fails Problem {
     fails :different_frames
   }
 
-  if frame == @frame { return @body }
+  // Comparing the frames themselves would look up every possibility.
+  if frame.possibilities() == @frame.possibilities() {
+    proof same_members(frame.whole(), @frame.whole())
+    return @body
+  }
+
   @body.coarsened(frame.whole(), @frame.positions_in(frame))
 }
 
@@ -323,7 +328,7 @@ spec fn Evidence.is_simple(self, listed: [T], weight: Weight) -> Bool {
 internal spec fn Evidence.is_lined_up_as(self, body: Body, frame: Frame<T>) -> Bool {
   opaque
 
-  if frame == @frame {
+  if frame.possibilities() == @frame.possibilities() {
     identical(body, @body)
   } else {
     any positions: List<Size> { @is_renumbered_as(body, frame, positions) }

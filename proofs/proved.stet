@@ -3,9 +3,10 @@
 part of proved
 
 proof fn restated_on_same_frame(known: Evidence<Text>, frame: Frame<Text>) {
-  require frame == known.frame
+  require frame.possibilities() == known.frame.possibilities()
   claim is_restatement(known.body, frame, known)
 
+  same_members(frame.whole(), known.frame.whole())
   prove every was: Subset {
     every set: Subset {
       if known.frame.is_same_set(was, frame, set) { was == set }
@@ -60,7 +61,7 @@ proof fn restated(known: Evidence<Text>, frame: Frame<Text>, body: Body) {
   require known.is_lined_up_as(body, frame)
   claim is_restatement(body, frame, known)
 
-  if frame == known.frame {
+  if frame.possibilities() == known.frame.possibilities() {
     restated_on_same_frame(known, frame)
   } else {
     prove every positions: List<Size> {
