@@ -72,3 +72,8 @@ test "a long common factor is canceled" (part: u16, rest: u16, limbs: [u64; 4]) 
   expect weight.numerator == Nat.from_u64(u64(part / common))
   expect weight.denominator == Nat.from_u64(u64(whole / common))
 }
+
+test "JSON's refusal of a long weight names the limit" {
+  saved = json.encode(Weight.parse("1/{"3".repeat(5001)}", max_digits: 5001))
+  expect json.decode<Weight>(saved) fails error and error.reason.contains("5,000 digits")
+}
