@@ -186,6 +186,8 @@ pub Weight is Shown, FromText {
     if @is_zero() or @is_one() { "{@numerator}" } else { "{@numerator}/{@denominator}" }
   }
 
+  misfit = `must be from 0 to 1, as in "0.25", "25%" or "1/4", with up to 5,000 digits in a number`
+
   fn read(text: Str) -> Weight? {
     Weight.parse(text) catch _ { none }
   }
