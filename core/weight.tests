@@ -1,3 +1,4 @@
+import bytes
 import json
 
 test "every way to write a quarter gives the same weight" {
@@ -77,3 +78,35 @@ test "JSON's refusal of a long weight names the limit" {
   saved = json.encode(Weight.parse("1/{"3".repeat(5001)}", max_digits: 5001))
   expect json.decode<Weight>(saved) fails error and error.reason.contains("5,000 digits")
 }
+
+test "the limit on digits is the same for each number in a weight" {
+  limit = each(3, 5000, 6000)
+  (before, after) = each(("", "/1"), ("1/", ""), ("", "%"), (".", ""))
+  longest = "1".pad_start(limit, '0')
+  expect not Weight.parse("{before}{longest}{after}", limit).is_zero()
+  expect Weight.parse("{before}0{longest}{after}", limit) fails :too_many_digits(n) and n == limit
+}
+
+test "a weight of any length reads back from bytes" {
+  long = Weight.parse("1/{"3".repeat(6000)}", max_digits: 6000)
+  weight = each(long, long.complement())
+  expect bytes.try_decode<Weight>(bytes.encode(weight)) == weight
+}
+
+test "a fraction whose numbers don't fit in a float still gives the nearest one" {
+  tiny = Weight.parse("1/1{"0".repeat(400)}")
+  expect tiny.to_float() == 0.0 and tiny.complement().to_float() == 1.0
+  expect tiny.complement().times(Weight.ratio(1, 3)).to_float() == 1.0 / 3.0
+}
+
+test "to_fixed gives the nearest decimal" (part: u16, rest: u16) {
+  whole = Int(part) + rest + 1
+  for places in 1..=12 {
+    scale = Int(10).pow(places)
+    nearest = (2 * scale * part + whole) / (2 * whole)
+    expect Weight.ratio(part, whole).to_fixed(places)
+      == "{nearest / scale}.{(nearest % scale).zero_pad(places)}"
+  }
+}
+
+expect Weight.ratio(2, 3).to_fixed(30) == "0.{"6".repeat(29)}7"
