@@ -1,3 +1,4 @@
+import big { Nat }
 import evidence { Evidence, Frame, Mass, Weight, Rule, combine }
 
 import ./samples { Draft, Fault, World, faults, percent, source }
@@ -212,4 +213,21 @@ test "each stage adds its own clash to the records, under any mix of rules" (
     if rule == :dempster { kept = kept.times(clash.complement()) }
     expect known.conflict == agreed.complement() and known.discarded == kept.complement()
   }
+}
+
+// The proofs hold for fractions in any terms, but `==` needs the lowest.
+test "long weights stay in lowest terms" (a: Draft, b: Draft, limbs: [u64; 8], rule: Rule) {
+  long = Nat.from_limbs(limbs).add(Nat.from_u64(1).shl(512))
+  rate = Weight.big_ratio(long, long.mul(Nat.from_u64(3)).add(Nat.from_u64(1)))
+  first = combine([a.evidence().discounted_by(rate), meter()], rule)
+  known = combine([first, b.evidence().discounted_by(rate.complement())], rule)
+
+  answer = known.assess([:pump, :valve])
+  weights = known.masses().map(mass => mass.weight)
+    + [answer.support, answer.plausibility, known.conflict, known.discarded]
+  expect weights.all(weight => weight.numerator.gcd(weight.denominator) == Nat.from_u64(1))
+  expect first.discounted_by(rate).discounted_by(rate)
+    == first.discounted_by(rate.compounded([rate]))
+  expect a.evidence().discounted_by(rate).discounted_by(Weight.one())
+    == Evidence.ignorance(faults())
 }
