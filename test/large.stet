@@ -1,5 +1,6 @@
 // Runs large inputs through each operation, checks the answers, and prints how long each took.
 
+import big { Nat }
 import evidence { Evidence, Frame, Mass, Rule, Weight, combine }
 import random
 
@@ -45,6 +46,23 @@ fn million_in_another_order() -> Bool {
     and combine([even, last], :dempster).assess([999_999]).support == Weight.percent(25)
 }
 
+fn million_weights() -> Bool {
+  frame = numbers(1_000_000)
+  weight = Weight.ratio(1, 1_000_000)
+  known = Evidence.of(frame, frame.possibilities().map(n => Mass { on: [n], weight }))
+  known.assess([0, 999_999]).support == Weight.ratio(2, 1_000_000)
+}
+
+// Each source rules out a different possibility, so they clash only if all of them are believed.
+fn ruling_out(count: Size, rule: Rule) -> Bool {
+  frame = numbers(count)
+  sources = frame.possibilities().map(ruled_out => {
+    Evidence.simple(frame, frame.possibilities().filter(n => n != ruled_out), Weight.percent(50))
+  })
+
+  combine(sources, rule).conflict == Weight.big_ratio(Nat.from_u64(1), Nat.from_u64(1).shl(count))
+}
+
 // The sources take turns to name each of four possibilities.
 fn taking_turns(count: Size) -> List<Evidence<Int>> {
   frame = numbers(4)
@@ -65,6 +83,10 @@ fn in_stages(sources: [Evidence<Int>], rule: Rule) -> Bool {
 fn main() {
   timed("a million possibilities", million_possibilities)
   timed("a million possibilities in another order", million_in_another_order)
+  timed("a weight for each of a million possibilities", million_weights)
+  for rule in [Rule.disjunctive, Rule.average] {
+    timed("1,000 sources that each rule one out, {rule}", () => ruling_out(1000, rule))
+  }
 
   var rng = random.new(1)
   frame = numbers(100)
