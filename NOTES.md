@@ -5,6 +5,16 @@
   Dubois and Prade's, the disjunctive rule and the average.
 - **Is the reported conflict that of the last step, or of all steps?** We take it to be all of them,
   so that combining in stages can't hide a clash, and combining with ignorance doesn't reset it.
+  The cost is a record that grows long over many stages, and that can't show a later clash once it
+  has reached 1. `conflict_with` gives a single step's.
+- **Should a combination that's too large be refused?** Today it runs until it ends or memory does
+  (README.md, Sizes), and no method finds every exact conflict quickly. The alternative is a limit
+  on the number of sets, which the caller could raise.
+- **Should JSON read back a weight of any length?** Today it stops at 5,000 digits, so that text
+  from outside can't tie up a program, but it will write a longer one. The alternative is no limit.
+- **Should evidence be savable with its record of conflict?** Today only its `masses()` can be saved
+  and rebuilt, which forgets the clashes. The alternative is a call or a format that restores the
+  record, and would have to take it on trust.
 
 ## Rules that must always hold
 1. The weights of a body of evidence total exactly one, and none of it is on the empty set.

@@ -70,12 +70,28 @@ the record is 60%. Discounting and mapping keep that record.
 Pass all the sources in one call when you can. Under Yager's rule, Dubois and Prade's and the
 average, combining in stages gives different weights.
 
-Nothing is rounded, so fractions lengthen with each source, and the number of sets can be as large
-as the product of the sources' numbers. A million possibilities, two sources of 1,000 sets each, or
-10,000 sources on four possibilities each take under a second. But 30 sources that each rule out a
-different possibility give 2^30 sets under the first three rules. The other two pool them at once.
-Finding the conflict can still take that long under any rule, if many sources dispute many of the
-same possibilities.
+## Sizes
+
+Each of these takes a second or less: a million possibilities, even with a weight for each; two
+sources of 1,000 sets each; or 10,000 sources on four possibilities. But nothing is rounded and
+there's no limit on the work, so these can use up your time or memory:
+
+- **Many sets.** A combination tries each pair of sets, so their number can grow to the product of
+  the sources' numbers. 30 sources that each rule out a different possibility give 2^30 sets under
+  the first three rules, though the other two pool them at once. The sources are taken in order, so
+  put first any that's sure of a small set.
+- **Many overlapping doubts.** Finding the conflict can take that long under any rule, if many
+  sources dispute the same possibilities. Averaging 160 that each name a random half of 40
+  possibilities takes about ten seconds.
+- **Dubois and Prade's rule on a large frame.** It keeps each pick's union until the end. A weight
+  for each of 50,000 possibilities, combined with a source that has any doubt, takes 650 MB.
+- **Many stages.** Fractions lengthen with each source, and the record of conflict lengthens much
+  faster if a rule other than Dempster's is used in stages. 1,000 stages of Yager's rule take about
+  four seconds, and twice as many take 14 times as long.
+
+JSON writes a weight of any length, but only reads one with up to 5,000 digits in a number, which
+the conflict can pass in 71 stages. Save a computed weight as bytes, or as a Text that you give to
+`Weight.parse` with a higher `max_digits`.
 
 ## What's proved
 
@@ -134,7 +150,8 @@ same possibilities.
 - Which `Problem` it is when `Frame.of`, `Evidence.of`, `simple` or a mapping refuses its input.
 - That the order of the sources doesn't matter, and that Dempster's rule gives the same in stages as
   at once.
-- That valid input doesn't panic, up to the sizes above (test/large.stet).
+- That valid input doesn't panic, up to the sizes above (test/large.stet), and the time and memory
+  that it takes (tests/sizes.tests).
 
 The proofs' definitions could be wrong too, so tests/model.tests compares stating, combining,
 discounting and mapping with a brute-force model that shares none of them. It draws up to four
