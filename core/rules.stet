@@ -126,20 +126,7 @@ fn intersections(whole: Subset, sources: [Body]) -> Tally<Subset> {
       common.weighed(set => picks_that_leave(set, later, target))
         == before.weighed(set => picks_that_leave(set, sources[at..], target))
     } by {
-      prove every set: Subset {
-        picks_that_leave(set, sources[at..], target)
-          == source.tally.weighed(b => picks_that_leave(set.intersection(b), later, target))
-      } by {
-        first_pick(set, sources[at..], later, target)
-      }
-
-      weighed_product(
-        before,
-        source.tally,
-        common,
-        (a, b) => a.intersection(b),
-        set => picks_that_leave(set, later, target),
-      )
+      next_intersection(before, common, sources[at..], later, target)
     }
   }
 
@@ -159,28 +146,34 @@ fn clashes_and_others(whole: Subset, sources: [Body]) -> Tally<Subset> {
   claim (any n: Int { allows(result, n) }) == any n: Int { all_allow(sources, n) }
 
   last = sources.size - 1
+  nothing = Subset.empty()
   undisputed = undisputed_after_each(whole, sources)
   var common = Tally.of_one(whole)
   for at, source in sources[..last] {
     invariant common.sum() == all_picks(sources[..at])
-    invariant common.weighed(set => clashes(set, sources[at..])) == clashes(whole, sources)
+    invariant common.weighed(set => picks_that_leave(set, sources[at..], nothing))
+      == clashes(whole, sources)
     invariant can_agree(common, sources[at..]) == can_last(whole, sources)
 
     cut = common.times(source.tally, (a, b) => a.intersection(b))
-    proof next_clashes(common, cut, sources[at..], sources[at + 1..], (a, b) => a.intersection(b))
+    proof {
+      next_intersection(common, cut, sources[at..], sources[at + 1..], nothing)
+      next_agreement(common, cut, sources[at..], sources[at + 1..])
+    }
 
     // A pick that has a possibility which no later source disputes can't clash, whatever else it
     // has.
     safe = undisputed[at]
     common = cut.regrouped(set => if set.overlaps(safe) { safe } else { set })
-    proof merging_keeps_clashes(cut, common, safe, sources[at + 1..])
+    proof merging_keeps_clashes(cut, common, safe, sources[at + 1..], nothing)
   }
 
-  nothing = Subset.empty()
   picks = common.times(sources[last].tally, (a, b) => if a.overlaps(b) { whole } else { nothing })
   proof {
     last_clashes(common, picks, whole, nothing, sources[last..])
+    last_agreement(common, picks, whole, nothing, sources[last..])
     only_the_frame_can_last(whole, sources)
+    prove picks.on(nothing) == clashes(whole, sources)
   }
 
   picks
@@ -410,11 +403,6 @@ spec fn is_undisputed(safe: Subset, sources: [Body]) -> Bool {
 // Whether some pick leaves something of this set.
 spec fn can_last(set: Subset, sources: [Body]) -> Bool {
   any n: Int { set.has(n) and all_allow(sources, n) }
-}
-
-// Whether the sources clash with either set just as they do with the other.
-spec fn clash_alike(a: Subset, b: Subset, sources: [Body]) -> Bool {
-  clashes(a, sources) == clashes(b, sources) and can_last(a, sources) == can_last(b, sources)
 }
 
 spec fn can_agree(common: Tally<Subset>, sources: [Body]) -> Bool {

@@ -17,7 +17,11 @@ type WordIndex = Int where 0 <= it < Size.max_items()
 
 pub Subset is Equal
 
-pub fn Subset.empty() -> Subset { Subset { words: [] } }
+pub fn Subset.empty() -> Subset {
+  claim every n: Int { not result.has(n) }
+
+  Subset { words: [] }
+}
 
 pub fn Subset.of(positions: [Size]) -> Subset {
   claim every n: Int { result.has(n) == lists(positions, n) }
@@ -181,12 +185,16 @@ pub fn Subset.is_within(self, other: Subset) -> Bool {
 
 pub fn Subset.overlaps(self, other: Subset) -> Bool {
   claim result == any n: Int { @has(n) and other.has(n) }
+  claim never panics
+  claim terminates
 
   if @words.size <= other.words.size { @finds_any_in(other) } else { other.finds_any_in(self) }
 }
 
 fn Subset.finds_any_in(self, other: Subset) -> Bool {
   claim result == any n: Int { @has(n) and other.has(n) }
+  claim never panics
+  claim terminates
 
   prove every word in @words {
     if word.bits & other.bits_at(word.index) != 0 {

@@ -14,17 +14,17 @@ proof fn no_pick_left(common: Tally<Subset>, sources: [Body], target: Subset) {
 }
 
 // A set that has an undisputed possibility keeps it, whatever is picked.
-proof fn never_clashes(set: Subset, safe: Subset, sources: [Body]) {
-  require is_undisputed(safe, sources), set.overlaps(safe)
-  claim clashes(set, sources) == 0 and can_last(set, sources)
+proof fn never_clashes(set: Subset, safe: Subset, sources: [Body], nothing: Subset) {
+  require is_undisputed(safe, sources), set.overlaps(safe), nothing.is_empty()
+  claim picks_that_leave(set, sources, nothing) == 0 and can_last(set, sources)
 
   if sources.size > 0 {
     later = sources[1..]
-    first_pick(set, sources, later, Subset.empty())
+    first_pick(set, sources, later, nothing)
     prove every entry in sources[0].tally.shares.entry_list() {
-      clashes(set.intersection(entry.key), later) == 0
+      picks_that_leave(set.intersection(entry.key), later, nothing) == 0
     } by {
-      never_clashes(set.intersection(entry.key), safe, later)
+      never_clashes(set.intersection(entry.key), safe, later, nothing)
     }
   }
 
@@ -45,8 +45,9 @@ proof fn merging_keeps_clashes(
   after: Tally<Subset>,
   safe: Subset,
   sources: [Body],
+  nothing: Subset,
 ) {
-  require is_undisputed(safe, sources)
+  require is_undisputed(safe, sources), nothing.is_empty()
   require every key: Subset {
     after.on(key) == before.sum_where(set => (if set.overlaps(safe) { safe } else { set }) == key)
   }
@@ -61,15 +62,18 @@ proof fn merging_keeps_clashes(
     }
   }
 
-  claim after.weighed(set => clashes(set, sources)) == before.weighed(set => clashes(set, sources))
+  claim after.weighed(set => picks_that_leave(set, sources, nothing))
+    == before.weighed(set => picks_that_leave(set, sources, nothing))
   claim can_agree(after, sources) == can_agree(before, sources)
 
   prove every set: Subset {
-    clash_alike(if set.overlaps(safe) { safe } else { set }, set, sources)
+    merged = if set.overlaps(safe) { safe } else { set }
+    picks_that_leave(merged, sources, nothing) == picks_that_leave(set, sources, nothing)
+      and can_last(merged, sources) == can_last(set, sources)
   } by {
     if set.overlaps(safe) {
-      never_clashes(set, safe, sources)
-      never_clashes(safe, safe, sources)
+      never_clashes(set, safe, sources, nothing)
+      never_clashes(safe, safe, sources, nothing)
     }
   }
 
@@ -77,7 +81,7 @@ proof fn merging_keeps_clashes(
     before,
     after,
     set => if set.overlaps(safe) { safe } else { set },
-    set => clashes(set, sources),
+    set => picks_that_leave(set, sources, nothing),
   )
 }
 
@@ -91,60 +95,109 @@ proof fn first_survival(start: Subset, sources: [Body], later: [Body]) {
   }
 }
 
-proof fn next_clashes(
+proof fn next_intersection(
   before: Tally<Subset>,
   after: Tally<Subset>,
   sources: [Body],
   later: [Body],
-  join: fn(Subset, Subset) -> Subset,
+  target: Subset,
 ) {
   require sources.size > 0, identical(later, sources[1..])
-  require every a: Subset {
-    every b: Subset { clash_alike(join(a, b), a.intersection(b), later) }
-  }
-
   require every k: Subset {
-    after.on(k) == before.weighed(a => sources[0].tally.sum_where(b => join(a, b) == k))
+    after.on(k) == before.weighed(a => sources[0].tally.sum_where(b => a.intersection(b) == k))
   }
 
   require every a, _ in before.shares {
-    every b, _ in sources[0].tally.shares { after.shares.has(join(a, b)) }
+    every b, _ in sources[0].tally.shares { after.shares.has(a.intersection(b)) }
+  }
+
+  claim after.weighed(set => picks_that_leave(set, later, target))
+    == before.weighed(set => picks_that_leave(set, sources, target))
+
+  prove every set: Subset {
+    picks_that_leave(set, sources, target)
+      == sources[0].tally.weighed(b => picks_that_leave(set.intersection(b), later, target))
+  } by {
+    first_pick(set, sources, later, target)
+  }
+
+  weighed_product(
+    before,
+    sources[0].tally,
+    after,
+    (a, b) => a.intersection(b),
+    set => picks_that_leave(set, later, target),
+  )
+}
+
+proof fn next_agreement(
+  before: Tally<Subset>,
+  after: Tally<Subset>,
+  sources: [Body],
+  later: [Body],
+) {
+  require sources.size > 0, identical(later, sources[1..])
+  require every a, _ in before.shares {
+    every b, _ in sources[0].tally.shares { after.shares.has(a.intersection(b)) }
   }
 
   require every key, _ in after.shares {
     any a, _ in before.shares {
-      any b, _ in sources[0].tally.shares { key == join(a, b) }
+      any b, _ in sources[0].tally.shares { key == a.intersection(b) }
     }
   }
 
-  claim after.weighed(set => clashes(set, later))
-      == before.weighed(set => clashes(set, sources)) by {
-    prove every set: Subset {
-      clashes(set, sources) == sources[0].tally.weighed(b => clashes(join(set, b), later))
-    } by {
-      first_pick(set, sources, later, Subset.empty())
-    }
+  claim can_agree(after, later) == can_agree(before, sources)
 
-    weighed_product(before, sources[0].tally, after, join, set => clashes(set, later))
-  }
-
-  claim can_agree(after, later) == can_agree(before, sources) by {
-    prove every a: Subset {
-      can_last(a, sources) == any b, _ in sources[0].tally.shares { can_last(join(a, b), later) }
-    } by {
-      first_survival(a, sources, later)
-    }
+  prove every a: Subset {
+    can_last(a, sources)
+      == any b, _ in sources[0].tally.shares { can_last(a.intersection(b), later) }
+  } by {
+    first_survival(a, sources, later)
   }
 }
 
-// With no later source, all that matters of a set is whether it's empty.
-proof fn alike_at_the_end(a: Subset, b: Subset, later: [Body]) {
-  require later.is_empty(), a.is_empty() == b.is_empty()
-  claim clash_alike(a, b, later)
+// With one source left, a pick clashes just if that source's set misses what it has so far.
+proof fn last_pick(start: Subset, whole: Subset, nothing: Subset, sources: [Body]) {
+  require sources.size == 1, not whole.is_empty(), nothing.is_empty()
+  claim picks_that_leave(start, sources, nothing)
+    == sources[0].tally.sum_where(b => (if start.overlaps(b) { whole } else { nothing }) == nothing)
 
-  if a.is_empty() {
-    same_members(a, Subset.empty())
-    same_members(b, Subset.empty())
+  first_pick(start, sources, sources[1..], nothing)
+  prove every b: Subset {
+    picks_that_leave(start.intersection(b), sources[1..], nothing)
+      == if start.overlaps(b) { 0 } else { 1 }
+  } by {
+    if not start.overlaps(b) { same_members(start.intersection(b), nothing) }
+  }
+}
+
+proof fn last_agreement(
+  before: Tally<Subset>,
+  after: Tally<Subset>,
+  whole: Subset,
+  nothing: Subset,
+  sources: [Body],
+) {
+  require sources.size == 1, not whole.is_empty(), nothing.is_empty()
+  require every a, _ in before.shares {
+    every b, _ in sources[0].tally.shares {
+      after.shares.has(if a.overlaps(b) { whole } else { nothing })
+    }
+  }
+
+  require every key, _ in after.shares {
+    any a, _ in before.shares {
+      any b, _ in sources[0].tally.shares {
+        key == if a.overlaps(b) { whole } else { nothing }
+      }
+    }
+  }
+
+  claim (any n: Int { allows(after, n) }) == can_agree(before, sources)
+
+  prove every a: Subset {
+    can_last(a, sources) == any b, _ in sources[0].tally.shares { a.overlaps(b) }
   }
 }
 
@@ -162,34 +215,14 @@ proof fn last_clashes(
     )
   }
 
-  require every a, _ in before.shares {
-    every b, _ in sources[0].tally.shares {
-      after.shares.has(if a.overlaps(b) { whole } else { nothing })
-    }
-  }
+  claim after.on(nothing) == before.weighed(set => picks_that_leave(set, sources, nothing))
 
-  require every key, _ in after.shares {
-    any a, _ in before.shares {
-      any b, _ in sources[0].tally.shares {
-        key == if a.overlaps(b) { whole } else { nothing }
-      }
-    }
-  }
-
-  claim after.on(Subset.empty()) == before.weighed(set => clashes(set, sources))
-  claim (any n: Int { allows(after, n) }) == can_agree(before, sources)
-
-  later = sources[1..]
   prove every a: Subset {
-    every b: Subset {
-      clash_alike(if a.overlaps(b) { whole } else { nothing }, a.intersection(b), later)
-    }
+    picks_that_leave(a, sources, nothing)
+      == sources[0].tally.sum_where(b => (if a.overlaps(b) { whole } else { nothing }) == nothing)
   } by {
-    alike_at_the_end(if a.overlaps(b) { whole } else { nothing }, a.intersection(b), later)
+    last_pick(a, whole, nothing, sources)
   }
-
-  next_clashes(before, after, sources, later, (a, b) => if a.overlaps(b) { whole } else { nothing })
-  no_pick_left(after, later, Subset.empty())
 }
 
 proof fn only_the_frame_can_last(whole: Subset, sources: [Body]) {
