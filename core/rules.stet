@@ -87,9 +87,7 @@ pub fn conflict_among(whole: Subset, sources: [Body]) -> Weight {
   total = common.total()
   clashed = common.remove(Subset.empty())
   prove (any n: Int { allows(common, n) }) == any n: Int { all_allow(sources, n) }
-  prove every set, _ in common.shares { not set.is_empty() }
   proof shares_allow_something(common)
-  prove (common.sum() == 0) == are_in_complete_conflict(sources)
   share_of(clashed, total)
 }
 

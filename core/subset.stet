@@ -28,9 +28,7 @@ pub fn Subset.of(positions: [Size]) -> Subset {
 
   var sorted = copy positions, words = List<Word>()
   sorted.sort_by_int(position => position)
-  proof permutation_has_same_items(sorted, positions)
   for at, position in sorted {
-    invariant is_in_order(words) and every word in words { word.bits != 0 }
     invariant every word in words { at > 0 and word.index <= sorted[at - 1] / 64 }
     invariant every n: Int { is_set_in(words, n) == lists(sorted[..at], n) }
 
@@ -109,7 +107,6 @@ pub fn Subset.intersection(self, other: Subset) -> Subset {
   var words = List<Word>()
   words.reserve(small.words.size)
   for at, word in small.words {
-    invariant is_in_order(words) and words.size <= at
     invariant every kept in words {
       kept.bits != 0 and at > 0 and kept.index <= small.words[at - 1].index
     }
@@ -225,16 +222,7 @@ pub fn members_by_category(categories: [Size]) -> List<List<Size>> {
 
   count = if categories.max() is some(last) { last + 1 } else { 0 }
   var members = List.filled(count, List<Size>())
-  for position, category in categories {
-    invariant members.size == count
-    invariant every c, group in members {
-      every n: Int {
-        lists(group, n) == (0 <= n < position and categories[n] == c)
-      }
-    }
-
-    members[category].push(position)
-  }
+  for position, category in categories { members[category].push(position) }
 
   members
 }

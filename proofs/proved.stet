@@ -6,7 +6,6 @@ proof fn restated_on_same_frame(known: Evidence<Text>, frame: Frame<Text>) {
   require frame.possibilities() == known.frame.possibilities()
   claim is_restatement(known.body, frame, known)
 
-  same_members(frame.whole(), known.frame.whole())
   prove every was: Subset {
     every set: Subset {
       if known.frame.is_same_set(was, frame, set) { was == set }
@@ -30,8 +29,6 @@ proof fn restated_by_renumbering(
   prove every m, possibility in frame.possibilities() {
     bodies.allows(body.tally, m) == allows(known, possibility)
   } by {
-    prove subset.lists(positions, m)
-
     // Just one old position has this new one.
     if positions.find(m) is some(n) {
       bodies.renumbering_allows_the_same(known.body.tally, body.tally, positions, n)
@@ -45,8 +42,6 @@ proof fn restated_by_renumbering(
       }
     }
   } by {
-    prove was.is_refinement_of(set, positions)
-
     // No other set's weight goes there.
     bodies.renumbering_keeps_weight(known.body, body, positions, was, set)
   }

@@ -20,7 +20,6 @@ proof fn never_clashes(set: Subset, safe: Subset, sources: [Body], nothing: Subs
 
   if sources.size > 0 {
     later = sources[1..]
-    first_pick(set, sources, later, nothing)
     prove every entry in sources[0].tally.shares.entry_list() {
       picks_that_leave(set.intersection(entry.key), later, nothing) == 0
     } by {
@@ -34,7 +33,6 @@ proof fn never_clashes(set: Subset, safe: Subset, sources: [Body], nothing: Subs
     }
   } by {
     prove every source in sources { allows(source.tally, n) } by {
-      prove source.tally.shares.entry_list().size > 0
       prove source.tally.shares.entry_list()[0].key.has(n)
     }
   }
@@ -163,7 +161,6 @@ proof fn last_pick(start: Subset, whole: Subset, nothing: Subset, sources: [Body
   claim picks_that_leave(start, sources, nothing)
     == sources[0].tally.sum_where(b => (if start.overlaps(b) { whole } else { nothing }) == nothing)
 
-  first_pick(start, sources, sources[1..], nothing)
   prove every b: Subset {
     picks_that_leave(start.intersection(b), sources[1..], nothing)
       == if start.overlaps(b) { 0 } else { 1 }
@@ -195,10 +192,6 @@ proof fn last_agreement(
   }
 
   claim (any n: Int { allows(after, n) }) == can_agree(before, sources)
-
-  prove every a: Subset {
-    can_last(a, sources) == any b, _ in sources[0].tally.shares { a.overlaps(b) }
-  }
 }
 
 proof fn last_clashes(

@@ -14,22 +14,11 @@ spec fn is_in_order(words: [Word]) -> Bool {
   }
 }
 
-proof fn lowest_bit(word: u64) {
-  require word != 0
-  claim word.trailing_zeros() < 64 and has_bit(word, word.trailing_zeros())
-  claim every k in 0..64 {
-    has_bit(word & (word - 1), k) == (has_bit(word, k) and k != word.trailing_zeros())
-  }
-}
-
-proof fn same_bits(a: u64, b: u64) { claim a == b or a & ~b != 0 or b & ~a != 0 }
-
 proof fn shared_bit_is_member(a: Subset, b: Subset, index: Int) {
   require a.bits_at(index) & b.bits_at(index) != 0
   claim any n: Int { a.has(n) and b.has(n) }
 
   bits = a.bits_at(index) & b.bits_at(index)
-  lowest_bit(bits)
   member = 64 * index + bits.trailing_zeros()
   prove a.has(member) and b.has(member)
 }
@@ -39,7 +28,6 @@ proof fn extra_bit_is_member(a: Subset, b: Subset, index: Int) {
   claim any n: Int { a.has(n) and not b.has(n) }
 
   bits = a.bits_at(index) & ~b.bits_at(index)
-  lowest_bit(bits)
   member = 64 * index + bits.trailing_zeros()
   prove a.has(member) and not b.has(member)
 }
@@ -51,7 +39,6 @@ pub proof fn same_members(a: Subset, b: Subset) {
   prove every i: Size { a.bits_at(i) == b.bits_at(i) } by {
     if a.bits_at(i) & ~b.bits_at(i) != 0 { extra_bit_is_member(a, b, i) }
     if b.bits_at(i) & ~a.bits_at(i) != 0 { extra_bit_is_member(b, a, i) }
-    same_bits(a.bits_at(i), b.bits_at(i))
   }
 
   same_members_sorted(a.words, b.words, (x, y) => x.index < y.index)
@@ -69,6 +56,4 @@ pub proof fn groups_give_refinement(
   }
 
   claim fine.is_refinement_of(coarse, categories)
-
-  prove every n in 0..categories.size { lists(members[categories[n]], n) }
 }

@@ -222,12 +222,6 @@ pub proof fn weighed_regrouping<K: Key + Copy + Owned>(
   claim after.weighed(worth) == before.weighed(was => worth(new_key(was)))
 
   by_groups(before, after, new_key, worth)
-  prove every group in after.shares.entry_list() {
-    group.value.value() * worth(group.key)
-      == worth(group.key) * before.sum_where(was => new_key(was) == group.key)
-  } by {
-    prove group.value.value() == after.on(group.key)
-  }
 }
 
 // If each counted key has no more weight in `less` than in `more`, then nor do all of them
