@@ -13,6 +13,19 @@ pub fn percent(on: [Fault], amount: Int) -> Mass<Fault> {
 
 pub fn source(masses: [Mass<Fault>]) -> Evidence<Fault> { Evidence.of(faults(), masses) }
 
+pub fn numbers(count: Size) -> Frame<Int> { Frame.of(List.filled_by(count, n => n)) }
+
+pub fn sure_of(frame: Frame<Int>, set: [Int]) -> Evidence<Int> {
+  Evidence.simple(frame, set, Weight.one())
+}
+
+// Tests that each clear a different part with weight 90%. Each doubles the number of sets.
+pub fn checklist(frame: Frame<Int>, tests: Size) -> List<Evidence<Int>> {
+  List.filled_by(tests, cleared => {
+    Evidence.simple(frame, frame.possibilities().filter(n => n != cleared), Weight.percent(90))
+  })
+}
+
 // A generated source. It has one to four votes, each for any set that isn't empty, and may have one
 // more for the whole frame. With a `shuffle`, it lists a world's possibilities in its own order.
 pub data Draft {

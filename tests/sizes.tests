@@ -4,7 +4,7 @@ import evidence { Evidence, Frame, Mass, Percent, Rule, Weight, combine }
 import random
 import tasks
 
-fn numbers(count: Size) -> Frame<Int> { Frame.of(List.filled_by(count, n => n)) }
+import ./samples { checklist, numbers, sure_of }
 
 // Work that grows too fast is stopped here, before it can fill the machine.
 const modest = tasks.Limits { cpu: :total(5s), memory: 100 << 20 }
@@ -133,4 +133,10 @@ test "many small sets on a large frame take work in proportion to their size" {
     :pool =>
       combine([rumor, known], :average).conflict == weight.complement().times(Weight.percent(50))
   })
+}
+
+test "complete conflict after a long checklist is reported" {
+  frame = numbers(31)
+  sources = checklist(frame, 30) + [sure_of(frame, [29]), sure_of(frame, [30])]
+  expect tasks.isolated(limits: modest, () => combine(sources, :dempster)) fails :complete_conflict
 }
