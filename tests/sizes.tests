@@ -140,3 +140,21 @@ test "complete conflict after a long checklist is reported" {
   sources = checklist(frame, 30) + [sure_of(frame, [29]), sure_of(frame, [30])]
   expect tasks.isolated(limits: modest, () => combine(sources, :dempster)) fails :complete_conflict
 }
+
+// Each part is ruled out by one of three sources, which have many sets and frames in other orders.
+// They come anywhere among the last tests of a long checklist.
+test "complete conflict is reported, however much work the other sources would be" (seed: u32) {
+  var rng = random.new(seed)
+  frame = numbers(200)
+  ruled_out_by = List.filled_by(200, n => if n < 3 { n } else { rng.below(3) })
+  var sources = checklist(frame, 60)
+  for source in 0..3 {
+    var order = copy frame.possibilities()
+    rng.shuffle(edit order)
+    sets = order.filter(n => ruled_out_by[n] != source).chunks(1 + rng.below(100)).list()
+    masses = sets.map(on => Mass { on: copy on, weight: Weight.ratio(1, sets.size) })
+    sources.insert(sources.size - rng.below(30), Evidence.of(Frame.of(order), masses))
+  }
+
+  expect tasks.isolated(limits: modest, () => combine(sources, :dempster)) fails :complete_conflict
+}
