@@ -7,7 +7,7 @@ import big { Nat }
 import ./exact
 import ./fraction { Fraction, equals_in_turn, total_of, total_over_one_denominator }
 import ./problem { Problem }
-import ./subset { Subset, lists, same_members }
+import ./subset { Gathering, Subset, lists, same_members }
 import ./tally { Tally, moved_sum, no_more_in_all, sum_of, sum_on_one_key, weigh }
 import ./weight { Weight, share_of }
 
@@ -123,6 +123,22 @@ pub fn Body.plausibility(self, hypothesis: Subset) -> Weight {
   claim result.is_fraction(@allowing(hypothesis), @total.value())
 
   share_of(@tally.total_where(set => set.overlaps(hypothesis)), @total)
+}
+
+// Returns the possibilities that have any plausibility.
+pub fn Body.allowed(self) -> Subset {
+  claim every n: Int { result.has(n) == allows(@tally, n) }
+
+  var members = Gathering.new()
+  for set, _ in @tally.shares {
+    invariant every n: Int {
+      members.has(n) == any done, _ in @tally.shares { not _rest.has(done) and done.has(n) }
+    }
+
+    members.add(set)
+  }
+
+  members.to_set()
 }
 
 // Moves this fraction of every set's weight to the whole frame.

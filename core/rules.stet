@@ -39,6 +39,9 @@ pub fn combine(whole: Subset, sources: [Body], rule: Rule) -> Combined fails Pro
     fails :complete_conflict
   }
 
+  // This takes one pass over the sources, so it comes before any work that could be too much.
+  if rule == :dempster and allowed_by_all(whole, sources).is_empty() { fail :complete_conflict }
+
   var common = match rule {
     :dempster | :yager => intersections(whole, sources)
     :dubois_prade | :disjunctive | :average => clashes_and_others(whole, sources)
@@ -51,7 +54,6 @@ pub fn combine(whole: Subset, sources: [Body], rule: Rule) -> Combined fails Pro
   prove every set, _ in common.shares { not set.is_empty() }
   proof shares_allow_something(common)
   prove (common.sum() == 0) == are_in_complete_conflict(sources)
-  if rule == :dempster and conflict.is_one() { fail :complete_conflict }
 
   tally = match rule {
     :dempster => common
@@ -89,6 +91,22 @@ pub fn conflict_among(whole: Subset, sources: [Body]) -> Weight {
   prove (any n: Int { allows(common, n) }) == any n: Int { all_allow(sources, n) }
   proof shares_allow_something(common)
   share_of(clashed, total)
+}
+
+fn allowed_by_all(whole: Subset, sources: [Body]) -> Subset {
+  proved require sources.size > 0 and every source in sources { source.whole == whole }
+  claim every n: Int { result.has(n) == all_allow(sources, n) }
+
+  var open = copy whole
+  for at, source in sources {
+    invariant every n: Int {
+      open.has(n) == (whole.has(n) and all_allow(sources[..at], n))
+    }
+
+    open = open.intersection(source.allowed())
+  }
+
+  open
 }
 
 // Tallies every pick by what its sets have in common. The clashes are under the empty set.

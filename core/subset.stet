@@ -166,6 +166,46 @@ pub fn Subset.union(self, other: Subset) -> Subset {
   Subset { words }
 }
 
+// Builds the union of many sets. Calling `union` for each would copy all the members so far.
+pub type Gathering { bits: List<u64> }
+
+pub fn Gathering.new() -> Gathering {
+  claim every n: Int { not result.has(n) }
+
+  Gathering { bits: [] }
+}
+
+pub fn Gathering.add(edit self, set: Subset) {
+  claim every n: Int { @has(n) == ((old self).has(n) or set.has(n)) }
+
+  for at, word in set.words {
+    invariant every n: Int {
+      @has(n) == ((old self).has(n) or is_set_in(set.words[..at], n))
+    }
+
+    @bits.grow_to(word.index + 1, 0)
+    @bits[word.index] |= word.bits
+  }
+}
+
+pub fn Gathering.to_set(self) -> Subset {
+  claim every n: Int { result.has(n) == @has(n) }
+
+  var words = List<Word>()
+  for index, bits in @bits {
+    invariant every word in words { word.bits != 0 and word.index < index }
+    invariant every n: Int { is_set_in(words, n) == (n / 64 < index and @has(n)) }
+
+    if bits != 0 { words.push(Word { index, bits }) }
+  }
+
+  Subset { words }
+}
+
+pub spec fn Gathering.has(self, n: Int) -> Bool {
+  n >= 0 and n / 64 < @bits.size and has_bit(@bits[n / 64], n % 64)
+}
+
 pub fn Subset.is_within(self, other: Subset) -> Bool {
   claim result == every n: Int { not @has(n) or other.has(n) }
 
