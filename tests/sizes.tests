@@ -158,3 +158,17 @@ test "complete conflict is reported, however much work the other sources would b
 
   expect tasks.isolated(limits: modest, () => combine(sources, :dempster)) fails :complete_conflict
 }
+
+test "a weight for each of 200,000 possibilities is combined under Dubois and Prade's rule" {
+  frame = numbers(200_000)
+  weight = Weight.ratio(1, 200_000)
+  even = Evidence.of(frame, frame.possibilities().map(n => Mass { on: [n], weight }))
+  rumor = Evidence.simple(frame, [0], Weight.percent(80))
+  sources = each([even, rumor], [rumor, even])
+
+  limits = tasks.Limits { cpu: :total(10s), memory: 300 << 20 }
+  both = tasks.isolated(limits, () => combine(sources, :dubois_prade))
+  expect both.weight_on([0]) == weight and both.weight_on([1]) == Weight.ratio(1, 1_000_000)
+  expect both.weight_on([0, 1]) == Weight.ratio(1, 250_000) and both.masses().size == 399_999
+  expect both.conflict == Weight.ratio(199_999, 250_000) and both.discarded.is_zero()
+}
