@@ -83,8 +83,8 @@ there's no limit on the work, so these can use up your time or memory:
 - **Many overlapping doubts.** Finding the conflict can take that long under any rule, if many
   sources dispute the same possibilities. Averaging 160 that each name a random half of 40
   possibilities takes about ten seconds.
-- **Dubois and Prade's rule on a large frame.** It keeps each pick's union until the end. A weight
-  for each of 50,000 possibilities, combined with a source that has any doubt, takes 650 MB.
+- **Dubois and Prade's rule on three or more sources.** It keeps each pick's union until the last
+  source, and after one that has any doubt, that can be the whole frame.
 - **Many stages.** Fractions lengthen with each source, and the record of conflict lengthens much
   faster if a rule other than Dempster's is used in stages. 1,000 stages of Yager's rule take about
   four seconds, and twice as many take 14 times as long.

@@ -184,10 +184,13 @@ fn clashes_and_others(whole: Subset, sources: [Body]) -> Tally<Subset> {
     proof merging_keeps_clashes(cut, common, safe, sources[at + 1..], nothing)
   }
 
-  picks = common.times(sources[last].tally, (a, b) => if a.overlaps(b) { whole } else { nothing })
+  // Any set will do for the picks that don't clash, and each pair copies it, so it's a small one.
+  agreed = Subset.of([0])
+  picks = common.times(sources[last].tally, (a, b) => if a.overlaps(b) { agreed } else { nothing })
   proof {
-    last_clashes(common, picks, whole, nothing, sources[last..])
-    last_agreement(common, picks, whole, nothing, sources[last..])
+    prove agreed.has(0)
+    last_clashes(common, picks, agreed, nothing, sources[last..])
+    last_agreement(common, picks, agreed, nothing, sources[last..])
     only_the_frame_can_last(whole, sources)
     prove picks.on(nothing) == clashes(whole, sources)
   }
@@ -254,6 +257,12 @@ fn Outcomes.after(self, set: Subset) -> Outcomes {
   Outcomes { common: @common.intersection(set), either: @either.union(set) }
 }
 
+// Returns the set that gets the pick's weight, if this is its last set. The union is only worked
+// out for a clash, since it may be far larger than what the sets have in common.
+fn Outcomes.ended_by(self, set: Subset) -> Subset {
+  if @common.overlaps(set) { @common.intersection(set) } else { @either.union(set) }
+}
+
 fn intersections_or_unions(whole: Subset, sources: [Body]) -> Tally<Subset> {
   proved require sources.size > 0 and every source in sources { source.whole == whole }
   claim result.sum() == all_picks(sources) and fits(result, whole)
@@ -261,13 +270,12 @@ fn intersections_or_unions(whole: Subset, sources: [Body]) -> Tally<Subset> {
     result.on(target) == picks_that_leave_or_span(whole, Subset.empty(), sources, target)
   }
 
+  last = sources.size - 1
   var picks = Tally.of_one(Outcomes { common: whole, either: Subset.empty() })
-  for at, source in sources {
+  for at, source in sources[..last] {
     invariant picks.sum() == all_picks(sources[..at])
     invariant every pick, _ in picks.shares {
-      pick.common.is_within(whole)
-        and pick.either.is_within(whole)
-        and (at == 0 or not pick.either.is_empty())
+      pick.common.is_within(whole) and pick.either.is_within(whole)
     }
 
     invariant every target: Subset {
@@ -281,8 +289,8 @@ fn intersections_or_unions(whole: Subset, sources: [Body]) -> Tally<Subset> {
     proof next_outcomes(before, picks, sources[at..], sources[at + 1..])
   }
 
-  proof last_outcomes(picks, sources[sources.size..])
-  picks.regrouped(pick => if pick.common.is_empty() { pick.either } else { pick.common })
+  proof last_outcomes(picks, sources[last..])
+  picks.times(sources[last].tally, (pick, set) => pick.ended_by(set))
 }
 
 fn sum_of_weights(sources: [Body]) -> Tally<Subset> {

@@ -48,13 +48,13 @@ pub fn Tally.total_where(self, is_counted: fn(K) -> Bool) -> Nat {
 
 // Pairs each entry with each of the other's. A pair gets the product of its two shares, under the
 // key that `join` makes of its two keys.
-pub fn Tally.times<K: Key + Copy + Owned, L: Key + Copy + Owned>(
+pub fn Tally.times<K: Key + Copy + Owned, L: Key + Copy + Owned, M: Key + Copy + Owned>(
   self,
   other: Tally<L>,
-  join: fn(K, L) -> K,
-) -> Tally<K> {
+  join: fn(K, L) -> M,
+) -> Tally<M> {
   claim result.sum() == @sum() * other.sum()
-  claim every k: K {
+  claim every k: M {
     result.on(k) == @weighed(a => other.sum_where(b => join(a, b) == k))
   }
 
@@ -68,10 +68,10 @@ pub fn Tally.times<K: Key + Copy + Owned, L: Key + Copy + Owned>(
     }
   }
 
-  var product = Tally<K>()
+  var product = Tally<M>()
   for key, share in @shares {
     invariant product.sum() == (@sum() - sum_of(_rest.entry_list())) * other.sum()
-    invariant every k: K {
+    invariant every k: M {
       product.on(k) + weigh(_rest.entry_list(), a => other.sum_where(b => join(a, b) == k))
         == @weighed(a => other.sum_where(b => join(a, b) == k))
     }
@@ -84,7 +84,7 @@ pub fn Tally.times<K: Key + Copy + Owned, L: Key + Copy + Owned>(
     for other_key, other_share in other.shares {
       invariant product.sum()
         == before.sum() + share.value() * (other.sum() - sum_of(_rest.entry_list()))
-      invariant every k: K {
+      invariant every k: M {
         product.on(k)
             + weigh(_rest.entry_list(), b => if join(key, b) == k { share.value() } else { 0 })
           == before.on(k) + other.weighed(b => if join(key, b) == k { share.value() } else { 0 })
@@ -96,7 +96,7 @@ pub fn Tally.times<K: Key + Copy + Owned, L: Key + Copy + Owned>(
       product.add(join(key, other_key), share.mul(other_share))
     }
 
-    prove every k: K {
+    prove every k: M {
       other.weighed(b => if join(key, b) == k { share.value() } else { 0 })
         == share.value() * other.sum_where(b => join(key, b) == k)
     } by {

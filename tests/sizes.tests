@@ -174,15 +174,15 @@ test "a weight for each of 200,000 possibilities is combined under Dubois and Pr
 }
 
 // No set in these answers is larger than the two that it came from, unless it's the whole frame.
-test "under any rule, two sources with a small answer are combined in little memory" (seed: u32) {
+test "under any rule, two sources with a small answer are combined in little memory" {
   count = 60_000
-  var rng = random.new(seed), shuffled = List.filled_by(count, n => Int(n))
+  var rng = random.new(each(1, 2, 3)), shuffled = List.filled_by(count, n => Int(n))
   rng.shuffle(edit shuffled)
   frame = numbers(count)
   weight = Weight.ratio(2, count)
   known = Evidence.of(frame, shuffled.chunks(2).map(on => Mass { on: copy on, weight }))
   rumor = Evidence.simple(frame, shuffled[..2 + 2 * rng.below(3)], Weight.percent(50))
-  sources = if rng.below(2) == 0 { [known, rumor] } else { [rumor, known] }
+  sources = each([known, rumor], [rumor, known])
 
   clash = known.assess(rumor.masses()[0].on).support.complement().times(Weight.percent(50))
   for rule in Rule.all {

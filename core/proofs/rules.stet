@@ -156,10 +156,11 @@ proof fn next_agreement(
 }
 
 // With one source left, a pick clashes just if that source's set misses what it has so far.
-proof fn last_pick(start: Subset, whole: Subset, nothing: Subset, sources: [Body]) {
-  require sources.size == 1, not whole.is_empty(), nothing.is_empty()
-  claim picks_that_leave(start, sources, nothing)
-    == sources[0].tally.sum_where(b => (if start.overlaps(b) { whole } else { nothing }) == nothing)
+proof fn last_pick(start: Subset, agreed: Subset, nothing: Subset, sources: [Body]) {
+  require sources.size == 1, not agreed.is_empty(), nothing.is_empty()
+  claim picks_that_leave(start, sources, nothing) == sources[0].tally.sum_where(
+    b => (if start.overlaps(b) { agreed } else { nothing }) == nothing
+  )
 
   prove every b: Subset {
     picks_that_leave(start.intersection(b), sources[1..], nothing)
@@ -172,21 +173,21 @@ proof fn last_pick(start: Subset, whole: Subset, nothing: Subset, sources: [Body
 proof fn last_agreement(
   before: Tally<Subset>,
   after: Tally<Subset>,
-  whole: Subset,
+  agreed: Subset,
   nothing: Subset,
   sources: [Body],
 ) {
-  require sources.size == 1, not whole.is_empty(), nothing.is_empty()
+  require sources.size == 1, not agreed.is_empty(), nothing.is_empty()
   require every a, _ in before.shares {
     every b, _ in sources[0].tally.shares {
-      after.shares.has(if a.overlaps(b) { whole } else { nothing })
+      after.shares.has(if a.overlaps(b) { agreed } else { nothing })
     }
   }
 
   require every key, _ in after.shares {
     any a, _ in before.shares {
       any b, _ in sources[0].tally.shares {
-        key == if a.overlaps(b) { whole } else { nothing }
+        key == if a.overlaps(b) { agreed } else { nothing }
       }
     }
   }
@@ -197,14 +198,14 @@ proof fn last_agreement(
 proof fn last_clashes(
   before: Tally<Subset>,
   after: Tally<Subset>,
-  whole: Subset,
+  agreed: Subset,
   nothing: Subset,
   sources: [Body],
 ) {
-  require sources.size == 1, not whole.is_empty(), nothing.is_empty()
+  require sources.size == 1, not agreed.is_empty(), nothing.is_empty()
   require every k: Subset {
     after.on(k) == before.weighed(
-      a => sources[0].tally.sum_where(b => (if a.overlaps(b) { whole } else { nothing }) == k)
+      a => sources[0].tally.sum_where(b => (if a.overlaps(b) { agreed } else { nothing }) == k)
     )
   }
 
@@ -212,9 +213,9 @@ proof fn last_clashes(
 
   prove every a: Subset {
     picks_that_leave(a, sources, nothing)
-      == sources[0].tally.sum_where(b => (if a.overlaps(b) { whole } else { nothing }) == nothing)
+      == sources[0].tally.sum_where(b => (if a.overlaps(b) { agreed } else { nothing }) == nothing)
   } by {
-    last_pick(a, whole, nothing, sources)
+    last_pick(a, agreed, nothing, sources)
   }
 }
 
@@ -314,12 +315,32 @@ proof fn first_outcomes(pick: Outcomes, sources: [Body], later: [Body], target: 
 }
 
 proof fn last_outcomes(picks: Tally<Outcomes>, sources: [Body]) {
-  require sources.is_empty()
+  require sources.size == 1
   claim every target: Subset {
     picks.weighed(pick => picks_that_leave_or_span(pick.common, pick.either, sources, target))
-      == picks.sum_where(
-        pick => (if pick.common.is_empty() { pick.either } else { pick.common }) == target
-      )
+      == picks.weighed(pick => sources[0].tally.sum_where(set => pick.ended_by(set) == target))
+  } by {
+    prove every pick: Outcomes {
+      picks_that_leave_or_span(pick.common, pick.either, sources, target)
+        == sources[0].tally.sum_where(set => pick.ended_by(set) == target)
+    } by {
+      last_outcome(pick, sources, target)
+    }
+  }
+}
+
+proof fn last_outcome(pick: Outcomes, sources: [Body], target: Subset) {
+  require sources.size == 1
+  claim picks_that_leave_or_span(pick.common, pick.either, sources, target)
+    == sources[0].tally.sum_where(set => pick.ended_by(set) == target)
+
+  prove every set: Subset {
+    picks_that_leave_or_span(
+      pick.common.intersection(set),
+      pick.either.union(set),
+      sources[1..],
+      target,
+    ) == if pick.ended_by(set) == target { 1 } else { 0 }
   }
 }
 
