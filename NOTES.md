@@ -1,17 +1,6 @@
 # Notes
 
 ## Open questions about the spec
-- **Which are the "several ways" to combine?** The spec names only Dempster's rule. We add Yager's,
-  Dubois and Prade's, the disjunctive rule and the average.
-- **Is the reported conflict that of the last step, or of all steps?** We take it to be all of them,
-  so that combining in stages can't hide a clash, and combining with ignorance doesn't reset it.
-  The cost is a record that grows long over many stages, and that can't show a later clash once it
-  has reached 1. `conflict_with` gives a single step's.
-- **Should a combination that's too large be refused?** Today it runs until it ends or memory does
-  (README.md, Sizes), and no method finds every exact conflict quickly. The alternative is a limit
-  on the number of sets, which the caller could raise.
-- **Should JSON read back a weight of any length?** Today it stops at 5,000 digits, so that text
-  from outside can't tie up a program, but it will write a longer one. The alternative is no limit.
 - **Should evidence be savable with its record of conflict?** Today only its `masses()` can be saved
   and rebuilt, which forgets the clashes. The alternative is a call or a format that restores the
   record, and would have to take it on trust.
@@ -19,12 +8,15 @@
 ## Rules that must always hold
 1. The weights of a body of evidence total exactly one, and none of it is on the empty set.
 2. The support for a claim never exceeds its plausibility.
-3. Combining with total ignorance changes nothing under Dempster's rule.
-4. Dempster's rule refuses sources in complete conflict, and no others.
+3. Combining with total ignorance changes nothing under Dempster's rule, whatever the limit.
+4. Dempster's rule refuses sources in complete conflict as such, whatever the limit. It refuses no
+   others, unless the combination is too large.
 5. Dempster's rule reports exactly how much weight it discarded, and no later step hides a clash.
 6. Discounting a source never raises its support for any claim.
 7. Moving to coarser or finer categories neither invents nor loses support for a claim that both
    sets of categories can express.
+8. A limit only ever refuses. It never changes an answer, and raising it never turns an answer into
+   a refusal.
 
 ## Other rules that a user would notice
 - A frame can't be empty or list a possibility twice. A set may repeat one, and its order is ignored.

@@ -40,7 +40,7 @@ the rules and maps between categories. Run it with `stet run demo/main.stet`.
 | `Evidence.of(frame, masses)` | States a source's weights, which have to total exactly one. |
 | `Evidence.simple(frame, set, weight)` | Puts weight on one set, and the rest on the whole frame. |
 | `Evidence.ignorance(frame)` | Puts all the weight on the whole frame. |
-| `combine(sources, rule)` | Combines any number of independent sources. |
+| `combine(sources, rule)` | Combines any number of independent sources, unless that's [too large](#sizes). |
 | `a.conflict_with(b)` | Says how much two would clash, without combining them. |
 | `a.discounted_by(rate)` | Moves that fraction of each weight to the whole frame. For a source that's 90% reliable, the rate is 10%. |
 | `a.coarsened(frame, category_of)` | Restates the evidence in coarser categories. |
@@ -73,21 +73,38 @@ average, combining in stages gives different weights.
 ## Sizes
 
 Each of these takes a second or less: a million possibilities, even with a weight for each; two
-sources of 1,000 sets each; or 10,000 sources on four possibilities. But nothing is rounded and
-there's no limit on the work, so these can use up your time or memory:
+sources of 1,000 sets each; or 10,000 sources on four possibilities. But a combination tries each
+pair of sets, so their number can grow to the product of the sources' numbers. One whose size is over
+`max_size` fails with `:too_large`.
 
-- **Many sets.** A combination tries each pair of sets, so their number can grow to the product of
-  the sources' numbers. 30 sources that each rule out a different possibility give 2^30 sets under
-  the first three rules, though the other two pool them at once. The sources are taken in order, so
-  put first any that's sure of a small set.
-- **Many overlapping doubts.** Finding the conflict can take that long under any rule, if many
-  sources dispute the same possibilities. Averaging 160 that each name a random half of 40
-  possibilities takes about ten seconds.
-- **Dubois and Prade's rule on three or more sources.** It keeps each pick's union until the last
-  source, and after one that has any doubt, that can be the whole frame.
-- **Many stages.** Fractions lengthen with each source, and the record of conflict lengthens much
-  faster if a rule other than Dempster's is used in stages. 1,000 stages of Yager's rule take about
-  four seconds, and twice as many take 14 times as long.
+- **A set counts 8, and 1 for each member,** up to 1 for each 64 of the frame's possibilities,
+  rounded up. So in a frame of up to 64, any set that can have weight counts 9.
+- **A combination's size is that of its sources' sets, plus the most that it keeps after any one
+  source.** A source counts for at least as much as the whole frame.
+- **The default is 20,000,000,** which is about two million small sets, and keeps a call's sets
+  under 1 GB. To change it for one call, write `combine(sources, rule, max_size: 100_000_000)`. It
+  can be from 0 to `system.no_limit`.
+
+| Rule | What it keeps after each source |
+|-|-|
+| `:dempster`, `:yager` | The intersections so far, starting from the whole frame. |
+| `:dubois_prade` | Each intersection together with its union, and after the last source, the answer's sets. |
+| `:disjunctive` | The unions so far. |
+| `:average` | The sources' different sets so far. |
+
+The last three first find the conflict, and the limit applies to that too. It keeps the
+intersections, but merges those that can no longer clash. So 30 sources that each rule out a
+different possibility are too large for the first three rules, and the other two pool them at once.
+The order of the sources can matter, so put first any that's sure of a small set.
+
+Whatever the limit, one source alone is never too large, and nor is `conflict_with`. Under Dempster's
+rule, total ignorance doesn't count as a source. Having no sources, different possibilities and
+complete conflict are all reported first, in that order.
+
+**Time and the length of fractions are unlimited,** and the memory for long fractions isn't counted.
+Fractions lengthen with each source, and the record of conflict lengthens much faster if a rule other
+than Dempster's is used in stages. 1,000 stages of Yager's rule take about four seconds, and twice as
+many take 14 times as long.
 
 JSON writes a weight of any length, but only reads one with up to 5,000 digits in a number, which
 the conflict can pass in 71 stages. Save a computed weight as bytes, or as a Text that you give to
@@ -112,15 +129,18 @@ the conflict can pass in 71 stages. Save a computed weight as bytes, or as a Tex
   weight, and those weights total one.
 
 **Combining,** for any number of sources, whose frames may be in different orders
-- Each of the five rules gives exactly the weights in the table above.
-- Sources are refused just when there are none, when their possibilities differ, or when the rule is
-  Dempster's and every possibility is ruled out by some source.
+- Whatever the limit, any answer has exactly the weights that its rule defines above.
+- Whatever the limit, sources are refused as such just when there are none, when their possibilities
+  differ, or when the rule is Dempster's and every possibility is ruled out by some source.
+- The only other refusal is `:too_large`, which names the limit. It's never given under
+  `system.no_limit`, or for one source, even with total ignorance beside it under Dempster's rule.
+  Which other calls get it is only tested.
 - `conflict` and `discarded` are exactly as described above. Neither is ever less than a source's
   own, and discounting and mapping leave both as they were.
 - `conflict_with` returns the weight of the two sources' clashes, which is 1 just when Dempster's
   rule would refuse them. It fails just when their possibilities differ.
 - Under Dempster's rule, combining with `Evidence.ignorance` on either side succeeds, and changes no
-  weight and neither record.
+  weight and neither record, whatever the limit.
 
 **Discounting and mapping**
 - A discount moves exactly its rate of each weight, and never raises any claim's support.
@@ -150,8 +170,10 @@ the conflict can pass in 71 stages. Save a computed weight as bytes, or as a Tex
 - Which `Problem` it is when `Frame.of`, `Evidence.of`, `simple` or a mapping refuses its input.
 - That the order of the sources doesn't matter, and that Dempster's rule gives the same in stages as
   at once.
+- That a combination's size is counted as above, and that raising the limit never turns an answer
+  into a refusal (tests/limits.tests).
 - That valid input doesn't panic, up to the sizes above (test/large.stet), and the time and memory
-  that it takes (tests/sizes.tests).
+  that it takes (tests/sizes.tests), even to be refused (test/limits.stet).
 
 The proofs' definitions could be wrong too, so tests/model.tests compares stating, combining,
 discounting and mapping with a brute-force model that shares none of them. It draws up to four

@@ -4,9 +4,12 @@ pub module
 
 part proofs/evidence
 
+import system { no_limit }
+
 import ./frames
 import ./core/bodies { Body }
 import ./core/fraction { Fraction, total_of }
+import ./core/limit { Limit }
 import ./core/problem
 import ./core/rules
 import ./core/subset { Subset, same_members }
@@ -19,6 +22,10 @@ pub type Percent = weight.Percent
 pub type BadWeight = weight.BadWeight
 pub type Rule = rules.Rule
 pub type Problem = problem.Problem
+
+// The limit on a combination's size, which README.md defines. A unit stands for up to 16 bytes, and
+// a call holds a set three times at most, so this keeps its sets under 1 GB.
+pub const default_max_size: Size = 20_000_000
 
 // Weight that's put on a set as a whole, with no view on which of its members is the true one.
 pub data Mass<T: Key + Copy + Owned + Shown> { on: List<T>, weight: Weight }
@@ -188,10 +195,14 @@ fn Evidence.restated<T: Key + Copy + Owned + Shown, U: Key + Copy + Owned + Show
   Evidence { frame, body, conflict: @conflict, discarded: @discarded }
 }
 
-// Combines independent sources, all at once, so their order doesn't matter. A source that's given
-// twice counts twice. The result has the first source's frame.
-pub fn combine<T: Key + Copy + Owned + Shown>(sources: [Evidence<T>], rule: Rule) -> Evidence<T>
-    fails Problem {
+// Combines independent sources, all at once, so their order doesn't change the weights. A source
+// that's given twice counts twice. The result has the first source's frame. A combination that's
+// larger than `max_size` is refused, and `system.no_limit` allows any.
+pub fn combine<T: Key + Copy + Owned + Shown>(
+  sources: [Evidence<T>],
+  rule: Rule,
+  max_size: Size = default_max_size,
+) -> Evidence<T> fails Problem {
   claim if succeeds { identical(result.frame, sources[0].frame) }
   claim if succeeds {
     every source in sources {
@@ -203,15 +214,28 @@ pub fn combine<T: Key + Copy + Owned + Shown>(sources: [Evidence<T>], rule: Rule
     fails :no_sources
   } else if not are_about_the_same(sources) {
     fails :different_frames
-  } else if rule == :dempster and rules.are_in_complete_conflict(lined_up(sources)) {
-    fails :complete_conflict
-  } else {
-    succeeds and result.is_combination_of(sources, lined_up(sources), rule)
+  } else if lined_up(sources) returns given {
+    if rule == :dempster and rules.are_in_complete_conflict(given) {
+      fails :complete_conflict
+    } else if succeeds {
+      result.is_combination_of(sources, given, rule)
+    } else {
+      (fails :too_large(named) and named == max_size)
+        and max_size != no_limit
+        and can_be_too_large(sources, rule)
+    }
+  }
+
+  // The sources are counted before they're lined up, which can make their sets 64 times as large.
+  room = room_beside(sources, rule, max_size) catch refusal {
+    open = allowed_by_all(sources)
+    proof if lined_up(sources) returns given { same_allowed(sources, given, open) }
+    fail if rule == :dempster and open.is_empty() { :complete_conflict } else { refusal }
   }
 
   aligned = lined_up(sources)
   frame = sources[0].frame
-  step = rules.combine(frame.whole(), aligned, rule)
+  step = rules.combine(frame.whole(), aligned, rule, room)
   conflict = step.conflict.compounded(sources.map(source => source.conflict))
   discarded = step.discarded.compounded(sources.map(source => source.discarded))
   proof {
@@ -235,6 +259,68 @@ pub fn combine<T: Key + Copy + Owned + Shown>(sources: [Evidence<T>], rule: Rule
   }
 
   Evidence { frame, body: step.body, conflict, discarded }
+}
+
+// Returns the limit, with the sources' own sets in use.
+fn room_beside<T: Key + Copy + Owned + Shown>(
+  sources: [Evidence<T>],
+  rule: Rule,
+  max_size: Size,
+) -> Limit fails Problem {
+  claim if can_be_too_large(sources, rule) {
+    if fails problem {
+      Limit(max_size).explains(problem)
+    } else {
+      succeeds and result.max_size == max_size
+    }
+  } else {
+    succeeds and result.max_size == no_limit
+  }
+
+  if sources.count(source => source.counts_under(rule)) <= 1 { return Limit(no_limit) }
+  var room = Limit(max_size)
+  for source in sources {
+    if source.counts_under(rule) { room = room.after(source.body.size()) }
+  }
+
+  room
+}
+
+// Ignorance changes nothing under Dempster's rule, and that includes whether a call is refused.
+fn Evidence.counts_under(self, rule: Rule) -> Bool { rule != :dempster or not @body.says_nothing() }
+
+// Returns the possibilities that no source rules out, without lining up the sources' sets.
+fn allowed_by_all<T: Key + Copy + Owned + Shown>(sources: [Evidence<T>]) -> Subset fails Problem {
+  claim if sources.is_empty() {
+    fails :no_sources
+  } else if not are_about_the_same(sources) {
+    fails :different_frames
+  } else {
+    succeeds and every n: Int { result.has(n) == all_allow(sources, sources[0].frame, n) }
+  }
+
+  frame = sources.first()?.frame else fail :no_sources
+  var open = copy frame.whole()
+  for at, source in sources {
+    invariant every done in sources[..at] { done.frame.has_same_possibilities(frame) }
+    invariant every n: Int { open.has(n) == all_allow(sources[..at], frame, n) }
+
+    open = open.intersection(source.allowed_over(frame))
+  }
+
+  open
+}
+
+fn Evidence.allowed_over(self, frame: Frame<T>) -> Subset fails Problem {
+  claim if @frame.has_same_possibilities(frame) {
+    succeeds and every n: Int { result.has(n) == @allows(frame, n) }
+  } else {
+    fails :different_frames
+  }
+
+  allowed = @body.allowed()
+  if frame.possibilities() == @frame.possibilities() { return allowed }
+  allowed.coarsened(@frame.positions_in(frame))
 }
 
 // Returns how much these two clash with each other, apart from any clashes among their own sources.
@@ -351,6 +437,29 @@ internal spec fn Evidence.is_renumbered_as(
 
 internal spec fn are_about_the_same<T: Key + Copy + Owned + Shown>(sources: [Evidence<T>]) -> Bool {
   every source in sources { source.frame.has_same_possibilities(sources[0].frame) }
+}
+
+// Whether the evidence gives some plausibility to the possibility that's at `n` in `frame`.
+spec fn Evidence.allows(self, frame: Frame<T>, n: Int) -> Bool {
+  0 <= n < frame.possibilities().size and any m, possibility in @frame.possibilities() {
+    possibility == frame.possibilities()[n] and bodies.allows(@body.tally, m)
+  }
+}
+
+spec fn all_allow<T: Key + Copy + Owned + Shown>(
+  sources: [Evidence<T>],
+  frame: Frame<T>,
+  n: Int,
+) -> Bool {
+  frame.whole().has(n) and every source in sources { source.allows(frame, n) }
+}
+
+// Whether there are two sources or more, apart from total ignorance under Dempster's rule.
+internal spec fn can_be_too_large<T: Key + Copy + Owned + Shown>(
+  sources: [Evidence<T>],
+  rule: Rule,
+) -> Bool {
+  sources.count(source => rule != :dempster or not source.body.says_nothing()) > 1
 }
 
 // Whether the record adds exactly this step to the sources' records, and the weights are exactly

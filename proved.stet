@@ -3,12 +3,14 @@
 
 part proofs/proved
 
+import system { no_limit }
+
 import ./core/bodies { Body }
 import ./core/fraction
 import ./core/rules
 import ./core/subset { Subset, same_members }
 import ./core/weight { Weight, only_one_loss }
-import ./evidence { Assessment, Evidence, Frame, combine, lined_up }
+import ./evidence { Assessment, Evidence, Frame, Rule, combine, lined_up }
 
 // Lining up keeps the weight that each source has on each set of possibilities. So what `combine`
 // and `conflict_with` claim of the lined-up bodies holds for frames in any order.
@@ -22,10 +24,15 @@ pub fn line_up(sources: [Evidence<Text>]) -> List<Body> {
   aligned
 }
 
-// Dempster's rule refuses sources just when they leave no possibility open.
-pub fn combine_by_dempster(sources: [Evidence<Text>]) -> Evidence<Text> {
+// Whatever the limit, Dempster's rule reports complete conflict just when the sources leave no
+// possibility open. It refuses others only as too large.
+pub fn combine_by_dempster(sources: [Evidence<Text>], max_size: Size) -> Evidence<Text> {
   claim if sources.size > 0 and evidence.are_about_the_same(sources) {
-    if rule_everything_out(sources) { fails :complete_conflict } else { succeeds }
+    if rule_everything_out(sources) {
+      fails :complete_conflict
+    } else {
+      succeeds or max_size != no_limit and fails :too_large(_)
+    }
   }
 
   aligned = lined_up(sources)
@@ -34,7 +41,17 @@ pub fn combine_by_dempster(sources: [Evidence<Text>]) -> Evidence<Text> {
     same_conflict(sources, aligned)
   }
 
-  combine(sources, :dempster)
+  combine(sources, :dempster, max_size)
+}
+
+// One source alone is never refused, whatever the limit.
+pub fn combine_alone(known: Evidence<Text>, rule: Rule, max_size: Size) -> Evidence<Text> {
+  claim succeeds
+
+  sources: List<Evidence<Text>> = [known]
+  aligned = lined_up(sources)
+  proof rules.one_source_agrees(aligned)
+  combine(sources, rule, max_size)
 }
 
 // Two sources' clash is 1 just when they leave no possibility open.
@@ -51,12 +68,13 @@ pub fn clash(first: Evidence<Text>, second: Evidence<Text>) -> Weight {
   first.conflict_with(second)
 }
 
-// Combining with total ignorance, on either side, changes nothing under Dempster's rule. Its frame
-// may list the possibilities in another order.
+// Combining with total ignorance, on either side, changes nothing under Dempster's rule, whatever
+// the limit. Its frame may list the possibilities in another order.
 pub fn combine_with_ignorance(
   known: Evidence<Text>,
   frame: Frame<Text>,
   is_known_first: Bool,
+  max_size: Size,
 ) -> Evidence<Text> {
   claim succeeds == frame.has_same_possibilities(known.frame)
   claim if succeeds {
@@ -82,7 +100,7 @@ pub fn combine_with_ignorance(
     rules.ignorance_is_neutral(mine, aligned)
   }
 
-  both = combine(sources, :dempster)
+  both = combine(sources, :dempster, max_size)
   prove every set: Subset { both.body.weight(set).equals(mine.weight(set)) }
   proof {
     picks = mine.total.value()

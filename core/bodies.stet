@@ -141,6 +141,22 @@ pub fn Body.allowed(self) -> Subset {
   members.to_set()
 }
 
+// Whether all the weight is on the whole frame.
+pub fn Body.says_nothing(self) -> Bool {
+  claim result == every set, _ in @tally.shares { set == @whole }
+
+  @tally.shares.all((set, _) => set == @whole)
+}
+
+// A body holds its frame even if that has no weight, so it never counts for less than that.
+pub fn Body.size(self) -> Size { max(size_of(@tally, @whole), @whole.size_in(@whole)) }
+
+pub fn size_of(tally: Tally<Subset>, whole: Subset) -> Size {
+  var size: Size = 0
+  for set, _ in tally.shares { size += set.size_in(whole) }
+  size
+}
+
 // Moves this fraction of every set's weight to the whole frame.
 pub fn Body.discounted_by(self, rate: Weight) -> Body {
   claim result.whole == @whole and result.is_discounted(self, rate)

@@ -12,6 +12,7 @@ pub type Problem =
   | no_sources
   | different_frames
   | complete_conflict
+  | too_large(Size)
   | empty_category(Text)
 
 pub Problem is Shown {
@@ -26,6 +27,7 @@ pub Problem is Shown {
       :no_sources => "there are no sources to combine"
       :different_frames => "the sources aren't about the same possibilities"
       :complete_conflict => "the sources are in complete conflict, which Dempster's rule refuses"
+      :too_large(limit) => "the combination is too large for max_size ({limit.with_commas()})"
       :empty_category(name) => "none of the finer possibilities is in the category {name}"
     }
   }

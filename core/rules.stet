@@ -5,9 +5,12 @@
 
 part proofs/rules
 
+import system { no_limit }
+
 import ./bodies { Body, allows, fits }
 import ./exact
 import ./fraction { Fraction, total_of }
+import ./limit { Limit }
 import ./problem { Problem }
 import ./subset { Subset, same_members }
 import ./tally { Tally, sum_of, sum_on_one_key, weighed_product }
@@ -27,24 +30,28 @@ pub type Rule =
 
 pub data Combined { body: Body, conflict: Weight, discarded: Weight }
 
-pub fn combine(whole: Subset, sources: [Body], rule: Rule) -> Combined fails Problem {
+// The limit applies to the sets that are kept after each source.
+pub fn combine(whole: Subset, sources: [Body], rule: Rule, limit: Limit) -> Combined fails Problem {
   proved require sources.size > 0 and every source in sources { source.whole == whole }
-  claim fails == (rule == :dempster and are_in_complete_conflict(sources))
+  claim if rule == :dempster and are_in_complete_conflict(sources) {
+    fails :complete_conflict
+  } else if fails problem {
+    limit.explains(problem)
+  }
+
   claim if succeeds {
     result.body.whole == whole
       and result.conflict.is_fraction(clashes(whole, sources), all_picks(sources))
       and result.discarded.is_fraction(discards(whole, sources, rule), all_picks(sources))
       and is_by_rule(result.body, whole, sources, rule)
-  } else {
-    fails :complete_conflict
   }
 
   // This takes one pass over the sources, so it comes before any work that could be too much.
   if rule == :dempster and allowed_by_all(whole, sources).is_empty() { fail :complete_conflict }
 
   var common = match rule {
-    :dempster | :yager => intersections(whole, sources)
-    :dubois_prade | :disjunctive | :average => clashes_and_others(whole, sources)
+    :dempster | :yager => intersections(whole, sources, limit)
+    :dubois_prade | :disjunctive | :average => clashes_and_others(whole, sources, limit)
   }
 
   total = common.total()
@@ -61,9 +68,13 @@ pub fn combine(whole: Subset, sources: [Body], rule: Rule) -> Combined fails Pro
       common.add(whole, clashed)
       common
     }
-    :dubois_prade => intersections_or_unions(whole, sources)
-    :disjunctive => unions(sources)
-    :average => sum_of_weights(sources)
+    :dubois_prade => intersections_or_unions(whole, sources, limit)
+    :disjunctive => unions(whole, sources, limit)
+    :average => {
+      sum = sum_of_weights(sources)
+      _ = limit.after(bodies.size_of(sum, whole))
+      sum
+    }
   }
 
   prove every set: Subset {
@@ -80,12 +91,13 @@ pub fn combine(whole: Subset, sources: [Body], rule: Rule) -> Combined fails Pro
   Combined { body, conflict, discarded }
 }
 
-pub fn conflict_among(whole: Subset, sources: [Body]) -> Weight {
+pub fn conflict_among(whole: Subset, sources: [Body]) -> Weight fails Problem {
   proved require sources.size > 0 and every source in sources { source.whole == whole }
-  claim result.is_fraction(clashes(whole, sources), all_picks(sources))
-  claim result.is_one() == are_in_complete_conflict(sources)
+  claim succeeds
+    and result.is_fraction(clashes(whole, sources), all_picks(sources))
+    and result.is_one() == are_in_complete_conflict(sources)
 
-  var common = clashes_and_others(whole, sources)
+  var common = clashes_and_others(whole, sources, Limit(no_limit))
   total = common.total()
   clashed = common.remove(Subset.empty())
   prove (any n: Int { allows(common, n) }) == any n: Int { all_allow(sources, n) }
@@ -110,18 +122,22 @@ fn allowed_by_all(whole: Subset, sources: [Body]) -> Subset {
 }
 
 // Tallies every pick by what its sets have in common. The clashes are under the empty set.
-fn intersections(whole: Subset, sources: [Body]) -> Tally<Subset> {
+fn intersections(whole: Subset, sources: [Body], limit: Limit) -> Tally<Subset> fails Problem {
   proved require every source in sources { source.whole == whole }
-  claim result.sum() == all_picks(sources)
-  claim every set, _ in result.shares { set.is_within(whole) }
-  claim every target: Subset {
-    result.on(target) == picks_that_leave(whole, sources, target)
+  claim if fails problem { limit.explains(problem) }
+  claim if succeeds {
+    result.sum() == all_picks(sources)
+      and (every set, _ in result.shares { set.is_within(whole) })
+      and (every target: Subset {
+        result.on(target) == picks_that_leave(whole, sources, target)
+      })
+      and every n: Int {
+        allows(result, n) == (whole.has(n) and all_allow(sources, n))
+      }
   }
 
-  claim every n: Int {
-    allows(result, n) == (whole.has(n) and all_allow(sources, n))
-  }
-
+  // The frame is counted as the first step, so that putting ignorance first changes nothing.
+  _ = limit.after(whole.size_in(whole))
   var common = Tally.of_one(whole)
   for at, source in sources {
     invariant common.sum() == all_picks(sources[..at])
@@ -137,7 +153,8 @@ fn intersections(whole: Subset, sources: [Body]) -> Tally<Subset> {
 
     spec before = common
     spec later = sources[at + 1..]
-    common = common.times(source.tally, (a, b) => a.intersection(b))
+    common =
+      common.times(source.tally, (a, b) => a.intersection(b), set => set.size_in(whole), limit)
     prove every target: Subset {
       common.weighed(set => picks_that_leave(set, later, target))
         == before.weighed(set => picks_that_leave(set, sources[at..], target))
@@ -156,10 +173,14 @@ fn intersections(whole: Subset, sources: [Body]) -> Tally<Subset> {
 }
 
 // Tallies the clashes under the empty set too, but doesn't keep the other picks apart.
-fn clashes_and_others(whole: Subset, sources: [Body]) -> Tally<Subset> {
+fn clashes_and_others(whole: Subset, sources: [Body], limit: Limit) -> Tally<Subset> fails Problem {
   proved require sources.size > 0 and every source in sources { source.whole == whole }
-  claim result.sum() == all_picks(sources) and result.on(Subset.empty()) == clashes(whole, sources)
-  claim (any n: Int { allows(result, n) }) == any n: Int { all_allow(sources, n) }
+  claim if fails problem { limit.explains(problem) }
+  claim if succeeds {
+    result.sum() == all_picks(sources)
+      and result.on(Subset.empty()) == clashes(whole, sources)
+      and (any n: Int { allows(result, n) }) == any n: Int { all_allow(sources, n) }
+  }
 
   last = sources.size - 1
   nothing = Subset.empty()
@@ -171,22 +192,30 @@ fn clashes_and_others(whole: Subset, sources: [Body]) -> Tally<Subset> {
       == clashes(whole, sources)
     invariant can_agree(common, sources[at..]) == can_last(whole, sources)
 
-    cut = common.times(source.tally, (a, b) => a.intersection(b))
+    spec before = common
+    common =
+      common.times(source.tally, (a, b) => a.intersection(b), set => set.size_in(whole), limit)
+    spec cut = common
     proof {
-      next_intersection(common, cut, sources[at..], sources[at + 1..], nothing)
-      next_agreement(common, cut, sources[at..], sources[at + 1..])
+      next_intersection(before, cut, sources[at..], sources[at + 1..], nothing)
+      next_agreement(before, cut, sources[at..], sources[at + 1..])
     }
 
     // A pick that has a possibility which no later source disputes can't clash, whatever else it
     // has.
     safe = undisputed[at]
-    common = cut.regrouped(set => if set.overlaps(safe) { safe } else { set })
+    common = common.regrouped(set => if set.overlaps(safe) { safe } else { set })
     proof merging_keeps_clashes(cut, common, safe, sources[at + 1..], nothing)
   }
 
   // Any set will do for the picks that don't clash, and each pair copies it, so it's a small one.
   agreed = Subset.of([0])
-  picks = common.times(sources[last].tally, (a, b) => if a.overlaps(b) { agreed } else { nothing })
+  picks = common.times(
+    sources[last].tally,
+    (a, b) => if a.overlaps(b) { agreed } else { nothing },
+    set => set.size_in(whole),
+    limit,
+  )
   proof {
     prove agreed.has(0)
     last_clashes(common, picks, agreed, nothing, sources[last..])
@@ -222,18 +251,20 @@ fn undisputed_after_each(whole: Subset, sources: [Body]) -> List<Subset> {
   after_each
 }
 
-fn unions(sources: [Body]) -> Tally<Subset> {
-  proved require sources.size > 0 and every source in sources { source.whole == sources[0].whole }
-  claim result.sum() == all_picks(sources) and fits(result, sources[0].whole)
-  claim every target: Subset {
-    result.on(target) == picks_that_span(Subset.empty(), sources, target)
+fn unions(whole: Subset, sources: [Body], limit: Limit) -> Tally<Subset> fails Problem {
+  proved require sources.size > 0 and every source in sources { source.whole == whole }
+  claim if fails problem { limit.explains(problem) }
+  claim if succeeds {
+    result.sum() == all_picks(sources) and fits(result, whole) and every target: Subset {
+      result.on(target) == picks_that_span(Subset.empty(), sources, target)
+    }
   }
 
   var either = Tally.of_one(Subset.empty())
   for at, source in sources {
     invariant either.sum() == all_picks(sources[..at])
     invariant every set, _ in either.shares {
-      set.is_within(sources[0].whole) and (at == 0 or not set.is_empty())
+      set.is_within(whole) and (at == 0 or not set.is_empty())
     }
 
     invariant every target: Subset {
@@ -242,7 +273,7 @@ fn unions(sources: [Body]) -> Tally<Subset> {
     }
 
     spec before = either
-    either = either.times(source.tally, (a, b) => a.union(b))
+    either = either.times(source.tally, (a, b) => a.union(b), set => set.size_in(whole), limit)
     proof next_union(before, either, sources[at..], sources[at + 1..])
   }
 
@@ -263,11 +294,14 @@ fn Outcomes.ended_by(self, set: Subset) -> Subset {
   if @common.overlaps(set) { @common.intersection(set) } else { @either.union(set) }
 }
 
-fn intersections_or_unions(whole: Subset, sources: [Body]) -> Tally<Subset> {
+fn intersections_or_unions(whole: Subset, sources: [Body], limit: Limit) -> Tally<Subset>
+    fails Problem {
   proved require sources.size > 0 and every source in sources { source.whole == whole }
-  claim result.sum() == all_picks(sources) and fits(result, whole)
-  claim every target: Subset {
-    result.on(target) == picks_that_leave_or_span(whole, Subset.empty(), sources, target)
+  claim if fails problem { limit.explains(problem) }
+  claim if succeeds {
+    result.sum() == all_picks(sources) and fits(result, whole) and every target: Subset {
+      result.on(target) == picks_that_leave_or_span(whole, Subset.empty(), sources, target)
+    }
   }
 
   last = sources.size - 1
@@ -285,12 +319,22 @@ fn intersections_or_unions(whole: Subset, sources: [Body]) -> Tally<Subset> {
     }
 
     spec before = picks
-    picks = picks.times(source.tally, (pick, set) => pick.after(set))
+    picks = picks.times(
+      source.tally,
+      (pick, set) => pick.after(set),
+      pick => pick.common.size_in(whole) + pick.either.size_in(whole),
+      limit,
+    )
     proof next_outcomes(before, picks, sources[at..], sources[at + 1..])
   }
 
   proof last_outcomes(picks, sources[last..])
-  picks.times(sources[last].tally, (pick, set) => pick.ended_by(set))
+  picks.times(
+    sources[last].tally,
+    (pick, set) => pick.ended_by(set),
+    set => set.size_in(whole),
+    limit,
+  )
 }
 
 fn sum_of_weights(sources: [Body]) -> Tally<Subset> {

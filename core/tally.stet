@@ -6,6 +6,8 @@ import big { Nat }
 
 import ./exact
 import ./fraction { Fraction }
+import ./limit { Limit }
+import ./problem { Problem }
 
 // A key that has no shares has no entry.
 pub type Tally<K: Key + Copy + Owned> { pub readonly shares: Map<K, Nat> }
@@ -47,28 +49,38 @@ pub fn Tally.total_where(self, is_counted: fn(K) -> Bool) -> Nat {
 }
 
 // Pairs each entry with each of the other's. A pair gets the product of its two shares, under the
-// key that `join` makes of its two keys.
+// key that `join` makes of its two keys. It stops as soon as those keys are too large for the
+// limit.
 pub fn Tally.times<K: Key + Copy + Owned, L: Key + Copy + Owned, M: Key + Copy + Owned>(
   self,
   other: Tally<L>,
   join: fn(K, L) -> M,
-) -> Tally<M> {
-  claim result.sum() == @sum() * other.sum()
-  claim every k: M {
-    result.on(k) == @weighed(a => other.sum_where(b => join(a, b) == k))
-  }
-
-  claim every a, _ in @shares {
-    every b, _ in other.shares { result.shares.has(join(a, b)) }
-  }
-
-  claim every key, _ in result.shares {
-    any a, _ in @shares {
-      any b, _ in other.shares { key == join(a, b) }
+  size_of: fn(M) -> Size,
+  limit: Limit,
+) -> Tally<M> fails Problem {
+  claim if fails problem { limit.explains(problem) }
+  claim if succeeds { result.sum() == @sum() * other.sum() }
+  claim if succeeds {
+    every k: M {
+      result.on(k) == @weighed(a => other.sum_where(b => join(a, b) == k))
     }
   }
 
-  var product = Tally<M>()
+  claim if succeeds {
+    every a, _ in @shares {
+      every b, _ in other.shares { result.shares.has(join(a, b)) }
+    }
+  }
+
+  claim if succeeds {
+    every key, _ in result.shares {
+      any a, _ in @shares {
+        any b, _ in other.shares { key == join(a, b) }
+      }
+    }
+  }
+
+  var product = Tally<M>(), room = limit
   for key, share in @shares {
     invariant product.sum() == (@sum() - sum_of(_rest.entry_list())) * other.sum()
     invariant every k: M {
@@ -93,7 +105,10 @@ pub fn Tally.times<K: Key + Copy + Owned, L: Key + Copy + Owned, M: Key + Copy +
       invariant every k, _ in before.shares { product.shares.has(k) }
       invariant every b, _ in other.shares { _rest.has(b) or product.shares.has(join(key, b)) }
 
-      product.add(join(key, other_key), share.mul(other_share))
+      joined = join(key, other_key)
+      count = product.shares.size
+      product.add(joined, share.mul(other_share))
+      if product.shares.size > count { room = room.after(size_of(joined)) }
     }
 
     prove every k: M {

@@ -117,3 +117,64 @@ proof fn listed_masses<T: Key + Copy + Owned + Shown>(
     )
   }
 }
+
+proof fn renumbered_allows<T: Key + Copy + Owned + Shown>(
+  known: Evidence<T>,
+  body: Body,
+  frame: Frame<T>,
+  positions: [Size],
+) {
+  require known.is_renumbered_as(body, frame, positions)
+  claim every n: Int { bodies.allows(body.tally, n) == known.allows(frame, n) }
+
+  prove known.frame.has_positions(frame, positions) and body.is_coarsening_of(known.body, positions)
+  prove bodies.is_one_to_one(positions)
+  prove every n, _ in frame.possibilities() {
+    bodies.allows(body.tally, n) == known.allows(frame, n)
+  } by {
+    // Just one old position has this new one.
+    if positions.find(n) is some(m) {
+      bodies.renumbering_allows_the_same(known.body.tally, body.tally, positions, m)
+    }
+  }
+}
+
+proof fn lined_up_allows<T: Key + Copy + Owned + Shown>(
+  known: Evidence<T>,
+  body: Body,
+  frame: Frame<T>,
+) {
+  require known.is_lined_up_as(body, frame)
+  claim every n: Int { bodies.allows(body.tally, n) == known.allows(frame, n) }
+
+  if frame.possibilities() != known.frame.possibilities() {
+    prove every positions: List<Size> {
+      if known.is_renumbered_as(body, frame, positions) {
+        every n: Int { bodies.allows(body.tally, n) == known.allows(frame, n) }
+      }
+    } by {
+      renumbered_allows(known, body, frame, positions)
+    }
+  }
+}
+
+proof fn same_allowed<T: Key + Copy + Owned + Shown>(
+  sources: [Evidence<T>],
+  aligned: [Body],
+  open: Subset,
+) {
+  require sources.size > 0, aligned.size == sources.size
+  require every i, source in sources { source.is_lined_up_as(aligned[i], sources[0].frame) }
+  require every n: Int { open.has(n) == all_allow(sources, sources[0].frame, n) }
+  claim open.is_empty() == rules.are_in_complete_conflict(aligned)
+
+  prove every i, source in sources {
+    every n: Int {
+      bodies.allows(aligned[i].tally, n) == source.allows(sources[0].frame, n)
+    }
+  } by {
+    lined_up_allows(source, aligned[i], sources[0].frame)
+  }
+
+  prove every n: Int { open.has(n) == rules.all_allow(aligned, n) }
+}

@@ -96,6 +96,43 @@ fn expect_as_modeled(world: World, drafts: [Draft], rule: Rule) {
   expect (backwards == combined) == (backwards.frame == combined.frame)
 }
 
+// What some sets count for against the limit, as README.md defines it.
+fn size_of(world: World, sets: [List<Int>]) -> Int {
+  most = world.members(world.parts()).size.ceil_div(64)
+  Set.of(sets).keys().sum(set => 8 + min(world.members(set).size, most))
+}
+
+// The size of a combination under Dempster's or Yager's rule.
+fn combined_size(world: World, drafts: [Draft], rule: Rule) -> Int {
+  frame = size_of(world, [world.parts()])
+  counted = drafts
+    .map(draft => draft.counts(world.size).map(vote => vote.set))
+    .filter(sets => rule != :dempster or sets.any(set => set != world.parts()))
+  if counted.size <= 1 { return 0 }
+
+  var largest_step = frame
+  for done in 1..=drafts.size {
+    kept = every_pick(world, drafts[..done]).map(pick => in_all(world, pick))
+    largest_step = max(largest_step, size_of(world, kept))
+  }
+
+  counted.sum(sets => max(size_of(world, sets), frame)) + largest_step
+}
+
+test "the limit agrees with the model" (world: World, a: Draft, b: Draft?, c: Draft?, d: Draft?) {
+  drafts = [some(a), b, c, d].filter_map(draft => draft)
+  sources = drafts.map(draft => world.evidence(draft))
+  for rule in [Rule.dempster, Rule.yager] {
+    size = combined_size(world, drafts, rule)
+    if rule == :dempster and conflict(world, drafts).is_one() {
+      expect combine(sources, rule, 0) fails :complete_conflict
+    } else {
+      expect combine(sources, rule, size) == combine(sources, rule)
+      if size > 0 { expect combine(sources, rule, size - 1) fails :too_large(_) }
+    }
+  }
+}
+
 test "a source agrees with the model" (world: World, draft: Draft) {
   expect_same(world, world.evidence(draft), draft.counts(world.size))
 }

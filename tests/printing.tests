@@ -28,6 +28,7 @@ test "a Problem prints as a sentence" {
       Problem.complete_conflict,
       "the sources are in complete conflict, which Dempster's rule refuses",
     ),
+    (Problem.too_large(20_000_000), "the combination is too large for max_size (20,000,000)"),
     (Problem.empty_category("gas"), "none of the finer possibilities is in the category gas"),
   )
 

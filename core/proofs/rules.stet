@@ -446,3 +446,10 @@ pub proof fn ignorance_is_neutral(known: Body, sources: [Body]) {
 
   shares_allow_something(known.tally)
 }
+
+pub proof fn one_source_agrees(sources: [Body]) {
+  require sources.size == 1
+  claim not are_in_complete_conflict(sources)
+
+  shares_allow_something(sources[0].tally)
+}
