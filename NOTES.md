@@ -1,9 +1,7 @@
 # Notes
 
 ## Open questions about the spec
-- **Should evidence be savable with its record of conflict?** Today only its `masses()` can be saved
-  and rebuilt, which forgets the clashes. The alternative is a call or a format that restores the
-  record, and would have to take it on trust.
+None.
 
 ## Rules that must always hold
 1. The weights of a body of evidence total exactly one, and none of it is on the empty set.
@@ -17,6 +15,8 @@
    sets of categories can express.
 8. A limit only ever refuses. It never changes an answer, and raising it never turns an answer into
    a refusal.
+9. Restored evidence equals what was saved. Its weights total exactly one, whatever was done to the
+   saved copy.
 
 ## Other rules that a user would notice
 - A frame can't be empty or list a possibility twice. A set may repeat one, and its order is ignored.
@@ -31,6 +31,8 @@
 - A record of conflict that has reached 1 under another rule stays at 1. It doesn't make Dempster's
   rule refuse that evidence later.
 - Evidence that's rebuilt from its `masses()` starts with no record of conflict.
+- Restoring checks the frame, then the weights, then the record. In JSON, it skips a name that it
+  doesn't know, and takes a null `conflict` or `discarded` as missing.
 - In a mapping, each finer possibility is in exactly one category, and a category with no members is
   refused.
 - `Weight.parse` takes no sign, space or exponent. It reads up to 5,000 digits in a number unless
