@@ -47,6 +47,7 @@ pub type Evidence<T: Key + Copy + Owned + Shown> {
   pub readonly discarded: Weight = Weight.zero(),
 }
   claim @body.whole == @frame.whole()
+  claim is_possible_record(@conflict, @discarded)
 
 pub Evidence is Equal
 
@@ -256,6 +257,15 @@ pub fn combine<T: Key + Copy + Owned + Shown>(
       picks,
       sources.map(source => source.discarded),
     )
+
+    weight.compounded_in_order(
+      discarded,
+      step.discarded,
+      sources.map(source => source.discarded),
+      conflict,
+      step.conflict,
+      sources.map(source => source.conflict),
+    )
   }
 
   Evidence { frame, body: step.body, conflict, discarded }
@@ -375,6 +385,11 @@ internal fn Evidence.body_over(self, frame: Frame<T>) -> Body fails Problem {
 }
 
 // The claims above use these definitions.
+
+// Dempster's rule only discards weight that clashed, and never all of it.
+spec fn is_possible_record(conflict: Weight, discarded: Weight) -> Bool {
+  discarded.is_at_most(conflict) and not discarded.is_one()
+}
 
 // Whether the evidence is about this frame, and has no conflict on its record.
 spec fn Evidence.is_source_on(self, frame: Frame<T>) -> Bool {

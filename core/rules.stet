@@ -46,6 +46,10 @@ pub fn combine(whole: Subset, sources: [Body], rule: Rule, limit: Limit) -> Comb
       and is_by_rule(result.body, whole, sources, rule)
   }
 
+  claim if succeeds {
+    result.discarded.is_at_most(result.conflict) and not result.discarded.is_one()
+  }
+
   // This takes one pass over the sources, so it comes before any work that could be too much.
   if rule == :dempster and allowed_by_all(whole, sources).is_empty() { fail :complete_conflict }
 

@@ -67,3 +67,74 @@ pub proof fn only_one_loss(total: Weight, whole: Int, others: [Weight], loss: We
     whole * zero.denominator.value(),
   )
 }
+
+proof fn product_in_order(a: Int, b: Int, c: Int, d: Int) {
+  require 0 <= a <= b, 0 <= c <= d
+  claim a * c <= b * d
+}
+
+// Smaller losses leave more, and those below one leave something.
+proof fn rests_in_order(smaller: [Weight], larger: [Weight]) {
+  require smaller.size == larger.size
+  require every i, loss in smaller { loss.is_at_most(larger[i]) and not loss.is_one() }
+  claim product_of_rests(smaller) > 0 and product_of_rests(larger) >= 0
+  claim product_of_rests(larger) * product_of_denominators(smaller)
+    <= product_of_rests(smaller) * product_of_denominators(larger)
+
+  if smaller.size > 0 {
+    last = smaller.size - 1
+    rests_in_order(smaller[..last], larger[..last])
+    product_in_order(
+      product_of_rests(larger[..last]) * product_of_denominators(smaller[..last]),
+      product_of_rests(smaller[..last]) * product_of_denominators(larger[..last]),
+      larger[last].rest() * smaller[last].denominator.value(),
+      smaller[last].rest() * larger[last].denominator.value(),
+    )
+  }
+}
+
+// The weights have `a / b` and `c / d` left.
+proof fn more_is_left(less: Weight, a: Int, b: Int, more: Weight, c: Int, d: Int) {
+  require a > 0, b > 0, d > 0, c * b <= a * d
+  require less.rest() * b == a * less.denominator.value()
+  require more.rest() * d == c * more.denominator.value()
+  claim less.is_at_most(more) and not less.is_one()
+
+  scale = less.denominator.value() * more.denominator.value()
+  prove more.rest() * less.denominator.value() * (b * d) == c * b * scale
+  prove less.rest() * more.denominator.value() * (b * d) == a * d * scale
+  prove c * b * scale <= a * d * scale
+  prove more.rest() * less.denominator.value() <= less.rest() * more.denominator.value()
+}
+
+// Compounding smaller losses gives a smaller one, and it's below one if each of them is.
+pub proof fn compounded_in_order(
+  less: Weight,
+  small: Weight,
+  smaller: [Weight],
+  more: Weight,
+  large: Weight,
+  larger: [Weight],
+) {
+  require less.is_compounded(small.numerator.value(), small.denominator.value(), smaller)
+  require more.is_compounded(large.numerator.value(), large.denominator.value(), larger)
+  require small.is_at_most(large), not small.is_one(), smaller.size == larger.size
+  require every i, loss in smaller { loss.is_at_most(larger[i]) and not loss.is_one() }
+  claim less.is_at_most(more) and not less.is_one()
+
+  rests_in_order(smaller, larger)
+  product_in_order(
+    product_of_rests(larger) * product_of_denominators(smaller),
+    product_of_rests(smaller) * product_of_denominators(larger),
+    large.rest() * small.denominator.value(),
+    small.rest() * large.denominator.value(),
+  )
+  more_is_left(
+    less,
+    small.rest() * product_of_rests(smaller),
+    small.denominator.value() * product_of_denominators(smaller),
+    more,
+    large.rest() * product_of_rests(larger),
+    large.denominator.value() * product_of_denominators(larger),
+  )
+}
