@@ -47,6 +47,7 @@ the rules and maps between categories. Run it with `stet run demo/main.stet`.
 | `a.refined(frame, category_of)` | Restates it in finer possibilities. In both, `category_of` goes from fine to coarse. |
 | `a.assess(set)` | Returns the `support`, `plausibility` and `conflict` for the claim that the truth is in the set. |
 | `a.weight_on(set)`, `a.masses()` | Returns the weight on exactly one set, or lists them all. |
+| `a.to_json()`, `Evidence<T>.from_json(text)` | [Saves](#saving) evidence with its record of conflict, and restores it. |
 
 A call that's refused fails with a `Problem` or a `BadWeight`, which prints as a sentence.
 
@@ -106,6 +107,32 @@ Fractions lengthen with each source, and the record of conflict lengthens much f
 than Dempster's is used in stages. 1,000 stages of Yager's rule take about four seconds, and twice as
 many take 14 times as long.
 
+## Saving
+
+Evidence is saved with its frame in order, its weights, `conflict` and `discarded`, and what's
+restored equals it. Rebuilding it from `masses()` would forget the clashes.
+
+```stet
+text = both.to_json()
+restored = Evidence<Fault>.from_json(text)
+```
+
+The JSON looks like this:
+
+```json
+{
+  "frame": ["pump", "valve", "wiring"],
+  "masses": [{"on": ["pump"], "weight": "3/4"}, {"on": ["pump", "valve"], "weight": "1/4"}],
+  "conflict": "1/5",
+  "discarded": "1/5"
+}
+```
+
+Restoring refuses whatever `Frame.of` and `Evidence.of` refuse. It also refuses a missing `conflict`
+or `discarded`, a `discarded` of 1, and a `discarded` greater than `conflict`. **Otherwise the record
+is taken on trust,** since the sources aren't saved, so whoever can edit the copy can hide a clash.
+What isn't saved evidence at all fails with `:unreadable`.
+
 JSON writes a weight of any length, but only reads one with up to 5,000 digits in a number, which
 the conflict can pass in 71 stages. Save a computed weight as bytes, or as a Text that you give to
 `Weight.parse` with a higher `max_digits`.
@@ -149,6 +176,12 @@ the conflict can pass in 71 stages. Save a computed weight as bytes, or as a Tex
   coarser frame, and each category a member.
 - A claim that both frames can express gets the same support, plausibility and conflict in each.
 
+**Saving,** apart from writing and reading the format
+- In any evidence, `discarded` is less than 1, and no more than `conflict`.
+- Restoring accepts just what's described above, and returns the frame, weights and record that it
+  was given. Those weights total exactly one, whatever was done to the saved copy.
+- What's saved is accepted, and gives back the same frame in order, weights and record.
+
 ### Where the proofs stop
 
 - They cover the calls that return. They don't rule out a panic, or running out of time or memory.
@@ -156,8 +189,8 @@ the conflict can pass in 71 stages. Save a computed weight as bytes, or as a Tex
   checked for a remainder on every call. Two weights that are proved equal have the same value, but
   that `==` says so is only tested.
 - They're checked for particular types of possibility: texts, numbers or a variant's cases. Those on
-  frames in different orders, on ignorance, on a discount's support and on mapped claims are in
-  proved.stet, and use texts, with numbers for the categories.
+  frames in different orders, on ignorance, on a discount's support, on mapped claims and on
+  restoring what was saved are in proved.stet, and use texts, with numbers for the categories.
 - Those on mapping take `category_of` to be any fixed table. They say nothing of a function that has
   effects, or gives different answers for the same possibility.
 - The `big` package's claims about its arithmetic are taken as given.
@@ -166,8 +199,10 @@ the conflict can pass in 71 stages. Save a computed weight as bytes, or as a Tex
 
 - That fractions are in lowest terms, which `==` on weights and on evidence relies on.
 - Parsing and printing, `to_fixed` and `to_float`.
+- That saved evidence reads back from its format as it was written.
 - The order of what `masses` lists, and of the possibilities in each of its sets.
-- Which `Problem` it is when `Frame.of`, `Evidence.of`, `simple` or a mapping refuses its input.
+- Which `Problem` it is when `Frame.of`, `Evidence.of`, `simple`, a mapping or restoring refuses its
+  input.
 - That the order of the sources doesn't matter, and that Dempster's rule gives the same in stages as
   at once.
 - That a combination's size is counted as above, and that raising the limit never turns an answer

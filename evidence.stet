@@ -2,8 +2,9 @@
 
 pub module
 
-part proofs/evidence
+part saving, proofs/evidence
 
+import json { Json }
 import system { no_limit }
 
 import ./frames
@@ -409,7 +410,7 @@ spec fn totals_one<T: Key + Copy + Owned + Shown>(masses: [Mass<T>]) -> Bool {
 }
 
 // Whether each set has the total of the weights that are listed for it.
-spec fn Evidence.has_weights(self, masses: [Mass<T>]) -> Bool {
+internal spec fn Evidence.has_weights(self, masses: [Mass<T>]) -> Bool {
   every set: Subset {
     given = masses.map(mass => Fraction.of(mass.weight).only_if(@frame.is_set_of(set, mass.on)))
     @body.weight(set).equals(total_of(given))

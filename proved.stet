@@ -6,11 +6,11 @@ part proofs/proved
 import system { no_limit }
 
 import ./core/bodies { Body }
-import ./core/fraction
+import ./core/fraction { Fraction }
 import ./core/rules
 import ./core/subset { Subset, same_members }
 import ./core/weight { Weight, only_one_loss }
-import ./evidence { Assessment, Evidence, Frame, Rule, combine, lined_up }
+import ./evidence { Assessment, Evidence, Frame, Mass, Rule, combine, lined_up }
 
 // Lining up keeps the weight that each source has on each set of possibilities. So what `combine`
 // and `conflict_with` claim of the lined-up bodies holds for frames in any order.
@@ -119,6 +119,21 @@ pub fn combine_with_ignorance(
   }
 
   both
+}
+
+// What's saved is always accepted, and gives back the same frame, weights and record. Writing it in
+// a format and reading that back is only tested.
+pub fn save_and_restore(known: Evidence<Text>) -> Evidence<Text> {
+  claim succeeds
+    and result.frame.possibilities() == known.frame.possibilities()
+    and (every set: Subset { result.body.weight(set).equals(known.body.weight(set)) })
+    and result.conflict == known.conflict
+    and result.discarded == known.discarded
+
+  saved = known.saved()
+  restored = saved.restored()
+  proof same_weights_listed(known, restored, saved.masses)
+  restored
 }
 
 // Discounting never raises the support for any claim.

@@ -87,13 +87,7 @@ proof fn listed_masses<T: Key + Copy + Owned + Shown>(
     prove shares.on(sets[i]) > 0
   }
 
-  tally.weighed_by_keys(shares, sets, _ => 1)
-  prove sets.sum(set => shares.on(set)) == total
-  fraction.total_over_one_denominator(
-    listed.map(mass => Fraction.of(mass.weight)),
-    sets.map(set => shares.on(set)),
-    total,
-  )
+  bodies.weights_total_one(known.body, sets, listed.map(mass => Fraction.of(mass.weight)))
 
   prove every asked: Subset {
     known.body.weight(asked).equals(

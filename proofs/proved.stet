@@ -101,3 +101,17 @@ proof fn same_answer(
   require b.plausibility.is_fraction(other.allowing(other_asked), other.total.value())
   claim is_same(a.support, b.support) and is_same(a.plausibility, b.plausibility)
 }
+
+proof fn same_weights_listed(a: Evidence<Text>, b: Evidence<Text>, masses: [Mass<Text>]) {
+  require a.frame.possibilities() == b.frame.possibilities()
+  require a.has_weights(masses), b.has_weights(masses)
+
+  claim every set: Subset { b.body.weight(set).equals(a.body.weight(set)) } by {
+    given = masses.map(mass => Fraction.of(mass.weight).only_if(a.frame.is_set_of(set, mass.on)))
+    prove identical(
+      given,
+      masses.map(mass => Fraction.of(mass.weight).only_if(b.frame.is_set_of(set, mass.on))),
+    )
+    fraction.equals_in_turn(b.body.weight(set), fraction.total_of(given), a.body.weight(set))
+  }
+}

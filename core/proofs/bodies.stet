@@ -270,3 +270,13 @@ pub proof fn one_share_is_ignorance(body: Body) {
   require body.total.value() == 1, body.tally.on(body.whole) == 1
   claim body.is_ignorance()
 }
+
+pub proof fn weights_total_one(body: Body, sets: [Subset], weights: [Fraction]) {
+  require is_permutation(sets, body.tally.shares.keys()), weights.size == sets.size
+  require every i, set in sets { weights[i].equals(body.weight(set)) }
+  claim total_of(weights).is_one()
+
+  tally.weighed_by_keys(body.tally, sets, _ => 1)
+  prove sets.sum(set => body.tally.on(set)) == body.total.value()
+  total_over_one_denominator(weights, sets.map(set => body.tally.on(set)), body.total.value())
+}
