@@ -48,6 +48,7 @@ the rules and maps between categories. Run it with `stet run demo/main.stet`.
 | `a.assess(set)` | Returns the `support`, `plausibility` and `conflict` for the claim that the truth is in the set. |
 | `a.weight_on(set)`, `a.masses()` | Returns the weight on exactly one set, or lists them all. |
 | `a.to_json()`, `Evidence<T>.from_json(text)` | [Saves](#saving) evidence with its record of conflict, and restores it. |
+| `a.to_bytes()`, `Evidence<T>.from_bytes(bytes)` | Does the same in Stet's binary format. |
 
 A call that's refused fails with a `Problem` or a `BadWeight`, which prints as a sentence.
 
@@ -110,11 +111,13 @@ many take 14 times as long.
 ## Saving
 
 Evidence is saved with its frame in order, its weights, `conflict` and `discarded`, and what's
-restored equals it. Rebuilding it from `masses()` would forget the clashes.
+restored equals it. Rebuilding it from `masses()` would forget the clashes. As with any saved type,
+run `stet accept` in a program that makes these calls.
 
 ```stet
 text = both.to_json()
 restored = Evidence<Fault>.from_json(text)
+same = Evidence<Fault>.from_bytes(both.to_bytes())
 ```
 
 The JSON looks like this:
@@ -134,8 +137,8 @@ is taken on trust,** since the sources aren't saved, so whoever can edit the cop
 What isn't saved evidence at all fails with `:unreadable`.
 
 JSON writes a weight of any length, but only reads one with up to 5,000 digits in a number, which
-the conflict can pass in 71 stages. Save a computed weight as bytes, or as a Text that you give to
-`Weight.parse` with a higher `max_digits`.
+the conflict can pass in 71 stages. Bytes have no such limit, so use them for evidence that's
+built up over many runs. The same goes for a `Weight` that you save in a type of your own.
 
 ## What's proved
 
@@ -199,7 +202,7 @@ the conflict can pass in 71 stages. Save a computed weight as bytes, or as a Tex
 
 - That fractions are in lowest terms, which `==` on weights and on evidence relies on.
 - Parsing and printing, `to_fixed` and `to_float`.
-- That saved evidence reads back from its format as it was written.
+- That saved evidence reads back from JSON and from bytes as it was written.
 - The order of what `masses` lists, and of the possibilities in each of its sets.
 - Which `Problem` it is when `Frame.of`, `Evidence.of`, `simple`, a mapping or restoring refuses its
   input.

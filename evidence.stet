@@ -4,6 +4,7 @@ pub module
 
 part saving, proofs/evidence
 
+import bytes { Anywhere, Bytes }
 import json { Json }
 import system { no_limit }
 

@@ -11,6 +11,7 @@ internal data Saved<T: Key + Copy + Owned + Shown> {
 }
 
 Saved<T: Key + Copy + Owned + Shown + Json> is Json { is_saved = true }
+Saved<T: Key + Copy + Owned + Shown + Bytes<For>> is Bytes
 
 // Writes the frame in order, the weights and the record of conflict. A weight of any length is
 // written, but `from_json` only reads one with up to 5,000 digits in a number.
@@ -21,6 +22,19 @@ pub fn Evidence.to_json<T: Key + Copy + Owned + Shown + Json>(self) -> Text {
 pub fn Evidence.from_json<T: Key + Copy + Owned + Shown + Json>(text: [u8]) -> Evidence<T>
     fails Problem {
   saved = json.decode<Saved<T>>(text) catch error { fail :unreadable("{error}") }
+  saved.restored()
+}
+
+// Writes the same as `to_json` does. Bytes have no limit on digits.
+pub fn Evidence.to_bytes<T: Key + Copy + Owned + Shown + Bytes<Anywhere>>(self) -> List<u8> {
+  bytes.encode(@saved())
+}
+
+pub fn Evidence.from_bytes<T: Key + Copy + Owned + Shown + Bytes<Anywhere>>(
+  encoded: [u8],
+) -> Evidence<T> fails Problem {
+  saved = bytes.try_decode<Saved<T>>(encoded)
+    else fail :unreadable("the bytes are damaged, or hold another type of possibility")
   saved.restored()
 }
 

@@ -12,6 +12,8 @@ stet new . tool empty
 stet add "$package" weights/evidence
 
 cat > src/main.stet <<'END'
+import bytes { Anywhere, Bytes }
+import json { Json }
 import weights/evidence { Evidence, Frame, Mass, Weight, combine }
 
 type Fault = pump | valve | wiring
@@ -22,7 +24,7 @@ Part is Shown {
 }
 
 // Makes each of the package's calls.
-fn report<T: Key + Copy + Owned + Shown>(possibilities: [T]) {
+fn report<T: Key + Copy + Owned + Shown + Json + Bytes<Anywhere>>(possibilities: [T]) {
   frame = Frame.of(possibilities)
   first = possibilities[..1]
   doubtful = Evidence.simple(frame, first, Weight.percent(80)).discounted_by(Weight.percent(50))
@@ -33,6 +35,8 @@ fn report<T: Key + Copy + Owned + Shown>(possibilities: [T]) {
   both = combine([doubtful, sure, Evidence.ignorance(frame)], :yager)
   back = both.coarsened(Frame<Bool>.of([true, false]), one => first.has(one))
     .refined(frame, one => first.has(one))
+  restored = Evidence<T>.from_bytes(Evidence<T>.from_json(back.to_json()).to_bytes())
+  if restored != back { panic("saving changed the evidence") }
   Console.print("{back.assess(first).plausibility} {back.weight_on(first)} {sure.conflict_with(doubtful)} {back.masses().size}")
 }
 

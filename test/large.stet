@@ -53,6 +53,14 @@ fn million_weights() -> Bool {
   known.assess([0, 999_999]).support == Weight.ratio(2, 1_000_000)
 }
 
+fn million_weights_saved() -> Bool {
+  frame = numbers(1_000_000)
+  weight = Weight.ratio(1, 1_000_000)
+  known = Evidence.of(frame, frame.possibilities().map(n => Mass { on: [n], weight }))
+  Evidence<Int>.from_json(known.to_json()) == known
+    and Evidence<Int>.from_bytes(known.to_bytes()) == known
+}
+
 // Each source rules out a different possibility, so they clash only if all of them are believed.
 fn ruling_out(count: Size, rule: Rule) -> Bool {
   frame = numbers(count)
@@ -84,6 +92,7 @@ fn main() {
   timed("a million possibilities", million_possibilities)
   timed("a million possibilities in another order", million_in_another_order)
   timed("a weight for each of a million possibilities", million_weights)
+  timed("those weights, saved and restored in both formats", million_weights_saved)
   for rule in [Rule.disjunctive, Rule.average] {
     timed("1,000 sources that each rule one out, {rule}", () => ruling_out(1000, rule))
   }
