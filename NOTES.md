@@ -31,8 +31,8 @@ None.
 - A record of conflict that has reached 1 under another rule stays at 1. It doesn't make Dempster's
   rule refuse that evidence later.
 - Evidence that's rebuilt from its `masses()` starts with no record of conflict.
-- Restoring checks the frame, then the weights, then the record. In JSON, it skips a name that it
-  doesn't know, and takes a null `conflict` or `discarded` as missing.
+- Restoring checks the frame, then the weights, then the record. In JSON, a null `conflict` or
+  `discarded` counts as missing.
 - In a mapping, each finer possibility is in exactly one category, and a category with no members is
   refused.
 - `Weight.parse` takes no sign, space or exponent. It reads up to 5,000 digits in a number unless

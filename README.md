@@ -47,8 +47,7 @@ the rules and maps between categories. Run it with `stet run demo/main.stet`.
 | `a.refined(frame, category_of)` | Restates it in finer possibilities. In both, `category_of` goes from fine to coarse. |
 | `a.assess(set)` | Returns the `support`, `plausibility` and `conflict` for the claim that the truth is in the set. |
 | `a.weight_on(set)`, `a.masses()` | Returns the weight on exactly one set, or lists them all. |
-| `a.to_json()`, `Evidence<T>.from_json(text)` | [Saves](#saving) evidence with its record of conflict, and restores it. |
-| `a.to_bytes()`, `Evidence<T>.from_bytes(bytes)` | Does the same in Stet's binary format. |
+| `a.saved()`, `Evidence.restore(saved)` | Turns evidence into a record to [save](#saving) as JSON or bytes, and back. |
 
 A call that's refused fails with a `Problem` or a `BadWeight`, which prints as a sentence.
 
@@ -110,14 +109,28 @@ many take 14 times as long.
 
 ## Saving
 
-Evidence is saved with its frame in order, its weights, `conflict` and `discarded`, and what's
-restored equals it. Rebuilding it from `masses()` would forget the clashes. As with any saved type,
-run `stet accept` in a program that makes these calls.
+`a.saved()` returns a `Saved`, with the frame in order, the weights, `conflict` and `discarded`. Write
+it as JSON or as bytes, alone or in a record of your own, and run `stet accept` as for any saved type.
+What's restored equals the original, where rebuilding it from `masses()` would forget the clashes.
+If your possibilities are records, their type needs `is Json` or `is Bytes` too.
 
 ```stet
-text = both.to_json()
-restored = Evidence<Fault>.from_json(text)
-same = Evidence<Fault>.from_bytes(both.to_bytes())
+import bytes
+import json
+import weights/evidence { Evidence, Saved }
+
+type Fault = pump | valve | wiring
+data Damaged {}
+
+fn through_json(known: Evidence<Fault>) -> Evidence<Fault> {
+  text = json.encode(known.saved())
+  Evidence.restore(json.decode<Saved<Fault>>(text))
+}
+
+fn through_bytes(known: Evidence<Fault>) -> Evidence<Fault> {
+  encoded = bytes.encode(known.saved())
+  Evidence.restore(bytes.try_decode<Saved<Fault>>(encoded) else fail Damaged {})
+}
 ```
 
 The JSON looks like this:
@@ -134,7 +147,6 @@ The JSON looks like this:
 Restoring refuses whatever `Frame.of` and `Evidence.of` refuse. It also refuses a missing `conflict`
 or `discarded`, a `discarded` of 1, and a `discarded` greater than `conflict`. **Otherwise the record
 is taken on trust,** since the sources aren't saved, so whoever can edit the copy can hide a clash.
-What isn't saved evidence at all fails with `:unreadable`.
 
 JSON writes a weight of any length, but only reads one with up to 5,000 digits in a number, which
 the conflict can pass in 71 stages. Bytes have no such limit, so use them for evidence that's

@@ -4,7 +4,7 @@ pub module
 
 part saving, proofs/evidence
 
-import bytes { Anywhere, Bytes }
+import bytes { Bytes }
 import json { Json }
 import system { no_limit }
 

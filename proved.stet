@@ -131,7 +131,7 @@ pub fn save_and_restore(known: Evidence<Text>) -> Evidence<Text> {
     and result.discarded == known.discarded
 
   saved = known.saved()
-  restored = saved.restored()
+  restored = Evidence.restore(saved)
   proof same_weights_listed(known, restored, saved.masses)
   restored
 }

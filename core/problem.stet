@@ -1,5 +1,4 @@
-// The ways in which a call can be refused. A Text is a possibility, as it prints, except that
-// `unreadable` holds the reason.
+// The ways in which a call can be refused. A Text is a possibility, as it prints.
 
 import ./weight { Weight }
 
@@ -15,7 +14,6 @@ pub type Problem =
   | complete_conflict
   | too_large(Size)
   | empty_category(Text)
-  | unreadable(Text)
   | missing_conflict
   | missing_discarded
   | everything_discarded
@@ -35,7 +33,6 @@ pub Problem is Shown {
       :complete_conflict => "the sources are in complete conflict, which Dempster's rule refuses"
       :too_large(limit) => "the combination is too large for max_size ({limit.with_commas()})"
       :empty_category(name) => "none of the finer possibilities is in the category {name}"
-      :unreadable(reason) => "the saved evidence can't be read: {reason}"
       :missing_conflict => "the saved evidence doesn't give its conflict"
       :missing_discarded => "the saved evidence doesn't give its discarded weight"
       :everything_discarded => "the discarded weight is 1, and has to be less"

@@ -14,10 +14,10 @@ stet add "$package" weights/evidence
 cat > src/main.stet <<'END'
 import bytes { Anywhere, Bytes }
 import json { Json }
-import weights/evidence { Evidence, Frame, Mass, Weight, combine }
+import weights/evidence { Evidence, Frame, Mass, Saved, Weight, combine }
 
 type Fault = pump | valve | wiring
-data Part { room: Text, number: Int }
+data Part is Json, Bytes { room: Text, number: Int }
 
 Part is Shown {
   fn text(self) -> Text { "{@room} {@number}" }
@@ -35,8 +35,9 @@ fn report<T: Key + Copy + Owned + Shown + Json + Bytes<Anywhere>>(possibilities:
   both = combine([doubtful, sure, Evidence.ignorance(frame)], :yager)
   back = both.coarsened(Frame<Bool>.of([true, false]), one => first.has(one))
     .refined(frame, one => first.has(one))
-  restored = Evidence<T>.from_bytes(Evidence<T>.from_json(back.to_json()).to_bytes())
-  if restored != back { panic("saving changed the evidence") }
+  saved = json.decode<Saved<T>>(json.encode(back.saved()))
+  again = bytes.try_decode<Saved<T>>(bytes.encode(saved)) else panic("the bytes don't read back")
+  if Evidence.restore(again) != back { panic("saving changed the evidence") }
   Console.print("{back.assess(first).plausibility} {back.weight_on(first)} {sure.conflict_with(doubtful)} {back.masses().size}")
 }
 

@@ -1,7 +1,9 @@
 // Runs large inputs through each operation, checks the answers, and prints how long each took.
 
 import big { Nat }
-import evidence { Evidence, Frame, Mass, Rule, Weight, combine }
+import bytes
+import evidence { Evidence, Frame, Mass, Rule, Saved, Weight, combine }
+import json
 import random
 
 fn numbers(count: Size) -> Frame<Int> { Frame.of(List.filled_by(count, n => n)) }
@@ -57,8 +59,10 @@ fn million_weights_saved() -> Bool {
   frame = numbers(1_000_000)
   weight = Weight.ratio(1, 1_000_000)
   known = Evidence.of(frame, frame.possibilities().map(n => Mass { on: [n], weight }))
-  Evidence<Int>.from_json(known.to_json()) == known
-    and Evidence<Int>.from_bytes(known.to_bytes()) == known
+  json.try_decode<Saved<Int>>(json.encode(known.saved())) is some(from_json)
+    and Evidence.restore(from_json) == known
+    and bytes.try_decode<Saved<Int>>(bytes.encode(known.saved())) is some(from_bytes)
+    and Evidence.restore(from_bytes) == known
 }
 
 // Each source rules out a different possibility, so they clash only if all of them are believed.

@@ -1,6 +1,7 @@
 import big { Nat }
 import bytes { Bytes }
-import evidence { Evidence, Frame, Mass, Problem, Rule, Weight, combine }
+import evidence { Evidence, Frame, Mass, Problem, Rule, Saved, Weight, combine }
+import json { Json }
 
 import ./samples { Draft, World }
 
@@ -12,18 +13,25 @@ fn sure(part: Part, percent: Int) -> Evidence<Part> {
 
 fn clashed() -> Evidence<Part> { combine([sure(:pump, 80), sure(:valve, 25)], :dempster) }
 
+fn from_json(text: [u8]) -> Evidence<Part> { Evidence.restore(json.decode<Saved<Part>>(text)) }
+
+data Unreadable {}
+
+fn from_bytes(encoded: [u8]) -> Evidence<Part> {
+  Evidence.restore(bytes.try_decode<Saved<Part>>(encoded) else fail Unreadable {})
+}
+
 // What's already been saved has to stay readable, so this text mustn't change.
 const clashed_json = `{"frame":["pump","valve","wiring"],"masses":[{"on":["pump"],"weight":"3/4"},{"on":["valve"],"weight":"1/16"},{"on":["pump","valve","wiring"],"weight":"3/16"}],"conflict":"1/5","discarded":"1/5"}`
 
 fn edited(was: Str, now: Str) -> Evidence<Part> {
   expect clashed_json.count(was) == 1
-  Evidence<Part>.from_json(clashed_json.replace(was, now))
+  from_json(clashed_json.replace(was, now))
 }
 
 test "evidence is saved with its clashes, which later combinations build on" {
-  expect clashed().to_json() == clashed_json
-  restored =
-    each(Evidence<Part>.from_json(clashed_json), Evidence<Part>.from_bytes(clashed().to_bytes()))
+  expect json.encode(clashed().saved()) == clashed_json
+  restored = each(from_json(clashed_json), from_bytes(bytes.encode(clashed().saved())))
   expect restored == clashed()
 
   later = combine([restored, sure(:wiring, 40)], :yager)
@@ -34,15 +42,28 @@ test "any evidence is restored as it was" (world: World, first: Draft, stages: [
   var known = world.evidence(first)
   for (draft, rule) in stages {
     known = combine([world.evidence(draft), known], rule) catch :complete_conflict { continue }
-    expect Evidence<Int>.from_json(known.to_json()) == known
-    expect Evidence<Int>.from_bytes(known.to_bytes()) == known
+    expect Evidence.restore(json.decode<Saved<Int>>(json.encode(known.saved()))) == known
+    expect bytes.try_decode<Saved<Int>>(bytes.encode(known.saved())) is some(saved)
+      and Evidence.restore(saved) == known
   }
 }
 
 test "any text can be a possibility in saved evidence" (name: Text) {
   known = Evidence.simple(Frame<Text>.of(["{name}\"", name]), [name], Weight.percent(10))
-  expect Evidence<Text>.from_json(known.to_json()) == known
-  expect Evidence<Text>.from_bytes(known.to_bytes()) == known
+  expect Evidence.restore(json.decode<Saved<Text>>(json.encode(known.saved()))) == known
+  expect bytes.try_decode<Saved<Text>>(bytes.encode(known.saved())) is some(saved)
+    and Evidence.restore(saved) == known
+}
+
+data Visit is Json, Bytes { number: Int, findings: Saved<Part> }
+
+test "evidence can be saved inside a caller's own record" {
+  visit = Visit { number: 7, findings: clashed().saved() }
+  expect Evidence.restore(json.decode_saved<Visit>(json.encode(visit)).findings) == clashed()
+  expect bytes.try_decode<Visit>(bytes.encode(visit)) == visit
+
+  long = json.encode(Visit { number: 8, findings: with_long_weight().saved() })
+  expect json.decode_saved<Visit>(long) fails error and error.reason.contains("5,000 digits")
 }
 
 test "JSON that was edited is refused for what's wrong with it" {
@@ -60,14 +81,14 @@ test "JSON that was edited is refused for what's wrong with it" {
     (`,"discarded":"1/5"`, "", Problem.missing_discarded),
   )
 
-  expect edited(was, now) fails refusal and refusal == problem
+  expect edited(was, now) fails Problem(refusal) and refusal == problem
 }
 
 test "JSON that can't be read is refused with where it's wrong" {
-  expect edited(`"3/4"`, `"5/4"`) fails :unreadable(why) and why.contains("masses[0].weight")
-  expect edited(`["valve"]`, `["fan"]`) fails :unreadable(why) and why.contains("masses[1].on[0]")
-  expect edited(`"discarded"`, `"conflict"`) fails :unreadable(_)
-  expect Evidence<Part>.from_json(clashed_json[..50]) fails :unreadable(_)
+  expect edited(`"3/4"`, `"5/4"`) fails json.Error { path: "masses[0].weight", .. }
+  expect edited(`["valve"]`, `["fan"]`) fails json.Error { path: "masses[1].on[0]", .. }
+  expect edited(`"discarded"`, `"conflict"`) fails json.Error { .. }
+  expect from_json(clashed_json[..50]) fails json.Error { .. }
 }
 
 test "a record that's possible is taken on trust" {
@@ -88,8 +109,8 @@ fn with_long_weight() -> Evidence<Part> {
 
 test "a long weight or conflict is restored from bytes, and JSON's refusal names its limit" {
   known = each(with_long_weight(), combine([with_long_weight(), sure(:valve, 100)], :dempster))
-  expect Evidence<Part>.from_bytes(known.to_bytes()) == known
-  expect Evidence<Part>.from_json(known.to_json()) fails problem
+  expect from_bytes(bytes.encode(known.saved())) == known
+  expect from_json(json.encode(known.saved())) fails problem
     and "{problem}".contains("5,000 digits")
 }
 
@@ -109,7 +130,7 @@ test "bytes that were edited are refused for what's wrong with them" {
     discarded: "1/5",
   }
 
-  expect Evidence<Part>.from_bytes(bytes.encode(written)) == clashed()
+  expect from_bytes(bytes.encode(written)) == clashed()
 
   (changed, problem) = each(
     (Written { ..written, frame: [:pump, :pump] }, Problem.repeated_possibility("pump")),
@@ -123,17 +144,22 @@ test "bytes that were edited are refused for what's wrong with them" {
     (Written { ..written, conflict: "1", discarded: "1" }, Problem.everything_discarded),
   )
 
-  expect Evidence<Part>.from_bytes(bytes.encode(changed)) fails refusal and refusal == problem
+  expect from_bytes(bytes.encode(changed)) fails Problem(refusal) and refusal == problem
 }
 
-expect Evidence<Int>.from_bytes(clashed().to_bytes()) fails :unreadable(_)
+expect bytes.try_decode<Saved<Int>>(bytes.encode(clashed().saved())) is none
 
 test "whichever byte is changed or cut off, what's restored totals one" {
   is_json = each(true, false)
-  saved = if is_json { clashed().to_json().into_bytes() } else { clashed().to_bytes() }
+  saved = if is_json {
+    json.encode(clashed().saved()).into_bytes()
+  } else {
+    bytes.encode(clashed().saved())
+  }
+
   var accepted = 0
   for at in 0..saved.size {
-    expect restore(saved[..at], is_json) fails :unreadable(_)
+    expect restore(saved[..at], is_json) fails json.Error { .. } | Unreadable {}
     for byte in 0..256 {
       var changed = copy saved
       changed[at] = u8(byte)
@@ -150,5 +176,5 @@ test "whichever byte is changed or cut off, what's restored totals one" {
 }
 
 fn restore(saved: [u8], is_json: Bool) -> Evidence<Part> {
-  if is_json { Evidence<Part>.from_json(saved) } else { Evidence<Part>.from_bytes(saved) }
+  if is_json { from_json(saved) } else { from_bytes(saved) }
 }
