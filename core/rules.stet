@@ -212,20 +212,36 @@ fn clashes_and_others(whole: Subset, sources: [Body], limit: Limit) -> Tally<Sub
     proof merging_keeps_clashes(cut, common, safe, sources[at + 1..], nothing)
   }
 
+  proof only_the_frame_can_last(whole, sources)
+  clashes_at_last(common, sources[last..], limit)
+}
+
+// Finishes the picks with the one source that's left, which only has to be tested for overlap.
+fn clashes_at_last(common: Tally<Subset>, left: [Body], limit: Limit) -> Tally<Subset>
+    fails Problem {
+  proved require left.size == 1
+  claim if fails problem { limit.explains(problem) }
+  claim if succeeds {
+    result.sum() == common.sum() * left[0].total.value()
+      and result.on(Subset.empty())
+        == common.weighed(set => picks_that_leave(set, left, Subset.empty()))
+      and (any n: Int { allows(result, n) }) == can_agree(common, left)
+  }
+
   // Any set will do for the picks that don't clash, and each pair copies it, so it's a small one.
   agreed = Subset.of([0])
+  nothing = Subset.empty()
   picks = common.times(
-    sources[last].tally,
+    left[0].tally,
     (a, b) => if a.overlaps(b) { agreed } else { nothing },
-    set => set.size_in(whole),
+    set => set.size_in(left[0].whole),
     limit,
   )
+
   proof {
     prove agreed.has(0)
-    last_clashes(common, picks, agreed, nothing, sources[last..])
-    last_agreement(common, picks, agreed, nothing, sources[last..])
-    only_the_frame_can_last(whole, sources)
-    prove picks.on(nothing) == clashes(whole, sources)
+    last_clashes(common, picks, agreed, nothing, left)
+    last_agreement(common, picks, agreed, nothing, left)
   }
 
   picks
