@@ -314,6 +314,7 @@ fn allowed_by_all<T: Key + Copy + Owned + Shown>(sources: [Evidence<T>]) -> Subs
   frame = sources.first()?.frame else fail :no_sources
   var open = copy frame.whole()
   for at, source in sources {
+    // The sources so far are about the same possibilities, and each allows all that's still open.
     invariant every done in sources[..at] { done.frame.has_same_possibilities(frame) }
     invariant every n: Int { open.has(n) == all_allow(sources[..at], frame, n) }
 

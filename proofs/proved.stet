@@ -112,6 +112,5 @@ proof fn same_weights_listed(a: Evidence<Text>, b: Evidence<Text>, masses: [Mass
       given,
       masses.map(mass => Fraction.of(mass.weight).only_if(b.frame.is_set_of(set, mass.on))),
     )
-    fraction.equals_in_turn(b.body.weight(set), fraction.total_of(given), a.body.weight(set))
   }
 }

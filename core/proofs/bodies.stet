@@ -277,6 +277,5 @@ pub proof fn weights_total_one(body: Body, sets: [Subset], weights: [Fraction]) 
   claim total_of(weights).is_one()
 
   tally.weighed_by_keys(body.tally, sets, _ => 1)
-  prove sets.sum(set => body.tally.on(set)) == body.total.value()
   total_over_one_denominator(weights, sets.map(set => body.tally.on(set)), body.total.value())
 }

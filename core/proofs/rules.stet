@@ -450,6 +450,4 @@ pub proof fn ignorance_is_neutral(known: Body, sources: [Body]) {
 pub proof fn one_source_agrees(sources: [Body]) {
   require sources.size == 1
   claim not are_in_complete_conflict(sources)
-
-  shares_allow_something(sources[0].tally)
 }

@@ -100,10 +100,6 @@ proof fn more_is_left(less: Weight, a: Int, b: Int, more: Weight, c: Int, d: Int
   require more.rest() * d == c * more.denominator.value()
   claim less.is_at_most(more) and not less.is_one()
 
-  scale = less.denominator.value() * more.denominator.value()
-  prove more.rest() * less.denominator.value() * (b * d) == c * b * scale
-  prove less.rest() * more.denominator.value() * (b * d) == a * d * scale
-  prove c * b * scale <= a * d * scale
   prove more.rest() * less.denominator.value() <= less.rest() * more.denominator.value()
 }
 
