@@ -82,9 +82,9 @@ pair of sets, so their number can grow to the product of the sources' numbers. O
   rounded up. So in a frame of up to 64, any set that can have weight counts 9.
 - **A combination's size is that of its sources' sets, plus the most that it keeps after any one
   source.** A source counts for at least as much as the whole frame.
-- **The default is 20,000,000,** which is about two million small sets, and keeps a call's sets
-  under 1 GB. To change it for one call, write `combine(sources, rule, max_size: 100_000_000)`. It
-  can be from 0 to `system.no_limit`.
+- **The default is 20,000,000** (`default_max_size`). That's about two million small sets, and keeps
+  a call's sets under 1 GB. To change it for one call, write
+  `combine(sources, rule, max_size: 100_000_000)`. It can be from 0 to `system.no_limit`.
 
 | Rule | What it keeps after each source |
 |-|-|
@@ -98,9 +98,10 @@ intersections, but merges those that can no longer clash. So 30 sources that eac
 different possibility are too large for the first three rules, and the other two pool them at once.
 The order of the sources can matter, so put first any that's sure of a small set.
 
-Whatever the limit, one source alone is never too large, and nor is `conflict_with`. Under Dempster's
-rule, total ignorance doesn't count as a source. Having no sources, different possibilities and
-complete conflict are all reported first, in that order.
+Whatever the limit, one source alone is never too large, and nor is `conflict_with`. Under
+Dempster's rule, total ignorance doesn't count as a source. Those take whatever memory they need.
+Having no sources, different possibilities and complete conflict are all reported before the size,
+in that order.
 
 **Time and the length of fractions are unlimited,** and the memory for long fractions isn't counted.
 Fractions lengthen with each source, and the record of conflict lengthens much faster if a rule other
@@ -149,8 +150,8 @@ or `discarded`, a `discarded` of 1, and a `discarded` greater than `conflict`. *
 is taken on trust,** since the sources aren't saved, so whoever can edit the copy can hide a clash.
 
 JSON writes a weight of any length, but only reads one with up to 5,000 digits in a number, which
-the conflict can pass in 71 stages. Bytes have no such limit, so use them for evidence that's
-built up over many runs. The same goes for a `Weight` that you save in a type of your own.
+the conflict can pass in 71 stages. That goes for a `Weight` in a type of your own too. Bytes have
+no such limit, so use them for evidence that's built up over many runs.
 
 ## What's proved
 
@@ -172,15 +173,17 @@ built up over many runs. The same goes for a `Weight` that you save in a type of
 
 **Combining,** for any number of sources, whose frames may be in different orders
 - Whatever the limit, any answer has exactly the weights that its rule defines above.
-- Whatever the limit, sources are refused as such just when there are none, when their possibilities
-  differ, or when the rule is Dempster's and every possibility is ruled out by some source.
+- Whatever the limit, a call fails with `:no_sources` just when there are none, and with
+  `:different_frames` just when their possibilities differ. Otherwise it fails with
+  `:complete_conflict` just when the rule is Dempster's and every possibility is ruled out by some
+  source.
 - The only other refusal is `:too_large`, which names the limit. It's never given under
   `system.no_limit`, or for one source, even with total ignorance beside it under Dempster's rule.
   Which other calls get it is only tested.
 - `conflict` and `discarded` are exactly as described above. Neither is ever less than a source's
   own, and discounting and mapping leave both as they were.
-- `conflict_with` returns the weight of the two sources' clashes, which is 1 just when Dempster's
-  rule would refuse them. It fails just when their possibilities differ.
+- `conflict_with` returns the weight of the two sources' clashes, which is 1 just when they're in
+  complete conflict. It fails just when their possibilities differ.
 - Under Dempster's rule, combining with `Evidence.ignorance` on either side succeeds, and changes no
   weight and neither record, whatever the limit.
 
@@ -229,5 +232,5 @@ The proofs' definitions could be wrong too, so tests/model.tests compares statin
 discounting and mapping with a brute-force model that shares none of them. It draws up to four
 sources, on frames of 1 to 192 possibilities in any order.
 
-A program that adds the package proves some of these claims again for its own types, which takes a
-minute or two the first time. slow/importer.sh tries that with a variant, a record and a tuple.
+A program that adds the package proves some of these claims again for its own types, which takes a few
+minutes the first time. slow/importer.sh tries that with a variant, a record and a tuple.

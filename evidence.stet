@@ -337,7 +337,7 @@ fn Evidence.allowed_over(self, frame: Frame<T>) -> Subset fails Problem {
 }
 
 // Returns how much these two clash with each other, apart from any clashes among their own sources.
-// That's the weight that Dempster's rule would discard in combining them, or 1 if it would refuse.
+// That's the weight that Dempster's rule would discard in combining them, or 1 if it's all of it.
 pub fn Evidence.conflict_with(self, other: Evidence<T>) -> Weight fails Problem {
   claim if other.frame.has_same_possibilities(@frame) {
     pair = [@body, other.body_over(@frame)]

@@ -1,7 +1,7 @@
 #!/bin/sh
 # A program that adds the package has to prove some of its claims again, for its own types and
 # without our saved proofs. A proof that only just passes here can fail there, and block that
-# program's release. So run this after changing a proof. It takes about two minutes.
+# program's release. So run this after changing a proof. It takes about three minutes.
 set -eu
 
 package=$(cd "$(dirname "$0")/.." && pwd)
