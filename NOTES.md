@@ -17,13 +17,20 @@ None.
    a refusal.
 9. Restored evidence equals what was saved. Its weights total exactly one, whatever was done to the
    saved copy.
+10. A chosen action is never beaten, whatever the caution. Every betting cost and score lies from
+    that action's least cost to its greatest.
+11. The possibilities' chances total exactly one, and a claim's chance lies from its support to its
+    plausibility.
+12. Discounting never raises an action's least cost or lowers its greatest. Refining changes neither,
+    nor whether one action beats another, when each finer possibility costs what its category did.
+13. A decision is never made from evidence whose recorded conflict is above the caller's ceiling.
 
 ## Other rules that a user would notice
 - A frame can't be empty or list a possibility twice. A set may repeat one, and its order is ignored.
 - A possibility that isn't in the frame is refused wherever it's named, even in a claim.
 - `Evidence.of` adds up the weights of a set that's listed twice, and ignores weights of zero. It
   never rescales a total that isn't one.
-- The empty claim has no support and no plausibility.
+- The empty claim has no support, no chance and no plausibility.
 - Sources need the same possibilities, in any order, and the result has the first one's frame. But
   `==` on frames and on evidence does compare that order, and compares the record of conflict too.
 - Combining no sources is refused, and combining one returns it unchanged. A source that's given
@@ -37,3 +44,8 @@ None.
   refused.
 - `Weight.parse` takes no sign, space or exponent. It reads up to 5,000 digits in a number unless
   `max_digits` is raised, and reading a weight from JSON keeps to that limit.
+- A beaten action names the first that beats it in the decision's order, and not in the caller's.
+- A decision needs each action's cost under every possibility, even one that the evidence rules out.
+  Its own refusals come before any cost is asked for.
+- If several actions are repeated, the refusal names the one whose second listing comes first.
+- A negative cost that's too small for a float converts to 0, and not to -0.
