@@ -2,7 +2,7 @@
 
 pub module
 
-part saving, proofs/evidence
+part ranking, saving, proofs/evidence
 
 import bytes { Bytes }
 import json { Json }
@@ -10,6 +10,7 @@ import system { no_limit }
 
 import ./frames
 import ./core/bodies { Body }
+import ./core/chances
 import ./core/fraction { Fraction, total_of }
 import ./core/limit { Limit }
 import ./core/problem

@@ -4,6 +4,8 @@ import big { Nat }
 
 pub fn one() -> Nat { Nat.from_u64(1) }
 
+pub fn of(count: Size) -> Nat { Nat.from_u64(u64(count)) }
+
 // Subtracts a part from the whole that it came from.
 pub fn difference(whole: Nat, part: Nat) -> Nat {
   claim result.value() == whole.value() - part.value()

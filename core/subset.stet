@@ -71,11 +71,11 @@ pub fn Subset.is_empty(self) -> Bool {
   @words.is_empty()
 }
 
+pub fn Subset.count(self) -> Size { @words.sum(word => word.bits.count_ones()) }
+
 // What the set counts for against a limit: 8 for its place in a tally, and 1 for each word that it
 // would need in the worst order of the frame's possibilities.
-pub fn Subset.size_in(self, whole: Subset) -> Size {
-  8 + min(@words.sum(word => word.bits.count_ones()), whole.words.size)
-}
+pub fn Subset.size_in(self, whole: Subset) -> Size { 8 + min(@count(), whole.words.size) }
 
 // Returns the positions in ascending order.
 pub fn Subset.positions(self) -> List<Size> {

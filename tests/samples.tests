@@ -13,6 +13,18 @@ pub fn percent(on: [Fault], amount: Int) -> Mass<Fault> {
 
 pub fn source(masses: [Mass<Fault>]) -> Evidence<Fault> { Evidence.of(faults(), masses) }
 
+// The sensor is known to work, so it isn't in this frame.
+pub fn suspects() -> Frame<Fault> { Frame.of([:pump, :valve, :wiring]) }
+
+pub fn readings() -> Evidence<Fault> {
+  Evidence.of(suspects(), [
+    percent([:pump], 25),
+    percent([:wiring], 10),
+    percent([:valve, :wiring], 45),
+    percent([:pump, :valve, :wiring], 20),
+  ])
+}
+
 pub fn numbers(count: Size) -> Frame<Int> { Frame.of(List.filled_by(count, n => n)) }
 
 pub fn sure_of(frame: Frame<Int>, set: [Int]) -> Evidence<Int> {
