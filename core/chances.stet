@@ -32,3 +32,35 @@ pub fn chance_of(body: Body, hypothesis: Subset) -> Weight {
 
   share_of(received, body.total.mul(slices))
 }
+
+// What the evidence says of the possibility at one position.
+pub data Prospect { position: Size, support: Weight, chance: Weight, plausibility: Weight }
+
+// Lists each of a frame's `size` positions. The highest chance is first, and ties are in order.
+pub fn ranked(body: Body, size: Size) -> List<Prospect> {
+  slices = slices_for(body)
+  all_slices = body.total.mul(slices)
+  received = totals_by_member(body, size, (set, share) => portion(share, slices, set.count()))
+  allowing = totals_by_member(body, size, (_, share) => share)
+
+  var order = List<Size>.filled_by(size, position => position)
+  order.sort_with((a, b) => received[a].compare(received[b]) > 0)
+  order.map(position => Prospect {
+    position,
+    support: body.weight_on(Subset.of([position])),
+    chance: share_of(received[position], all_slices),
+    plausibility: share_of(allowing[position], body.total),
+  })
+}
+
+// Gives every member of each set that set's amount, and returns each position's total. Asking about
+// each position in turn would go through all the sets every time.
+fn totals_by_member(body: Body, size: Size, amount_for: fn(Subset, Nat) -> Nat) -> List<Nat> {
+  var totals = List.filled(size, Nat.zero())
+  for set, share in body.tally.shares {
+    amount = amount_for(set, share)
+    for position in set.positions() { totals[position] = totals[position].add(amount) }
+  }
+
+  totals
+}

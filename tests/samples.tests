@@ -1,6 +1,6 @@
 // What the tests of the public interface share.
 
-import evidence { Evidence, Frame, Mass, Weight }
+import evidence { Evidence, Frame, Mass, Rule, Weight, combine }
 import random
 
 pub type Fault = pump | valve | wiring | sensor
@@ -23,6 +23,13 @@ pub fn readings() -> Evidence<Fault> {
     percent([:valve, :wiring], 45),
     percent([:pump, :valve, :wiring], 20),
   ])
+}
+
+// Two sources that agree only on what both think least likely.
+pub fn quarrel(rule: Rule) -> Evidence<Fault> {
+  first = Evidence.of(suspects(), [percent([:pump], 99), percent([:valve], 1)])
+  second = Evidence.of(suspects(), [percent([:wiring], 99), percent([:valve], 1)])
+  combine([first, second], rule)
 }
 
 pub fn numbers(count: Size) -> Frame<Int> { Frame.of(List.filled_by(count, n => n)) }
