@@ -11,6 +11,7 @@ import system { no_limit }
 import ./frames
 import ./core/bodies { Body }
 import ./core/chances
+import ./core/cost
 import ./core/fraction { Fraction, total_of }
 import ./core/limit { Limit }
 import ./core/problem
@@ -23,6 +24,7 @@ pub type Frame<T: Key + Copy + Owned + Shown> = frames.Frame<T>
 pub type Weight = weight.Weight
 pub type Percent = weight.Percent
 pub type BadWeight = weight.BadWeight
+pub type Cost = cost.Cost
 pub type Rule = rules.Rule
 pub type Problem = problem.Problem
 

@@ -172,12 +172,7 @@ pub fn Weight.to_float(self) -> F64 {
 
 // Writes the weight as a decimal with this many places. A half is rounded up.
 pub fn Weight.to_fixed(self, places: Size) -> Text {
-  scaled = @numerator.mul(Nat.from_u64(10).pow(places)).to_integer()
-  rounded = scaled.div_rounded(@denominator.to_integer(), :half_up)
-    else panic("a denominator is never zero")
-
-  digits = rounded.decimal().pad_start(places + 1, '0')
-  if places == 0 { digits } else { "{digits[..1]}.{digits[1..]}" }
+  exact.to_fixed(@numerator.to_integer(), @denominator, places)
 }
 
 // A weight prints exactly, as "0", "1" or "3/7". JSON and other formats hold it as that text.
