@@ -2,7 +2,7 @@
 
 pub module
 
-part ranking, saving, proofs/evidence
+part deciding, ranking, saving, proofs/evidence
 
 import bytes { Bytes }
 import json { Json }
@@ -14,6 +14,7 @@ import ./core/chances
 import ./core/cost
 import ./core/fraction { Fraction, total_of }
 import ./core/limit { Limit }
+import ./core/outlook { Outlook }
 import ./core/problem
 import ./core/rules
 import ./core/subset { Subset, same_members }

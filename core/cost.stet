@@ -3,6 +3,7 @@
 import big { Integer, Nat }
 
 import ./exact
+import ./weight { Weight }
 
 // A cost is kept in lowest terms, so `==` compares values. To order two, use `compare`.
 pub type Cost { pub readonly numerator: Integer, pub readonly denominator: Nat }
@@ -29,6 +30,13 @@ pub fn per_share(total: Integer, shares: Nat) -> Cost {
 // Returns -1, 0 or 1 as this cost is less than, equal to or more than the other.
 pub fn Cost.compare(self, other: Cost) -> Int {
   exact.scaled(@numerator, other.denominator).compare(exact.scaled(other.numerator, @denominator))
+}
+
+// Returns `weight * high + (1 - weight) * low`.
+pub fn blend(low: Cost, high: Cost, weight: Weight) -> Cost {
+  from_low = exact.scaled(low.numerator, high.denominator.mul(weight.complement().numerator))
+  from_high = exact.scaled(high.numerator, low.denominator.mul(weight.numerator))
+  per_share(from_low.add(from_high), low.denominator.mul(high.denominator).mul(weight.denominator))
 }
 
 // Returns the nearest float.

@@ -1,4 +1,4 @@
-// The ways in which a call can be refused. A Text is a possibility, as it prints.
+// The ways in which a call can be refused. A Text is a possibility or an action, as it prints.
 
 import ./weight { Weight }
 
@@ -18,6 +18,8 @@ pub type Problem =
   | missing_discarded
   | everything_discarded
   | discarded_above_conflict
+  | no_actions
+  | repeated_action(Text)
 
 pub Problem is Shown {
   fn text(self) -> Text {
@@ -37,6 +39,8 @@ pub Problem is Shown {
       :missing_discarded => "the saved evidence doesn't give its discarded weight"
       :everything_discarded => "the discarded weight is 1, and has to be less"
       :discarded_above_conflict => "the discarded weight can't be greater than the conflict"
+      :no_actions => "there are no actions to choose from"
+      :repeated_action(name) => "the actions list {name} twice"
     }
   }
 }

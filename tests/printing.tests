@@ -34,6 +34,8 @@ test "a Problem prints as a sentence" {
     (Problem.missing_discarded, "the saved evidence doesn't give its discarded weight"),
     (Problem.everything_discarded, "the discarded weight is 1, and has to be less"),
     (Problem.discarded_above_conflict, "the discarded weight can't be greater than the conflict"),
+    (Problem.no_actions, "there are no actions to choose from"),
+    (Problem.repeated_action("rewire"), "the actions list rewire twice"),
   )
 
   expect "{problem}" == sentence

@@ -1,0 +1,134 @@
+import evidence { Cost, Decision, Evidence, Frame, Weight }
+
+import ./samples { Fault, quarrel, readings, suspects }
+
+type Repair = new_pump | new_valve | rewire | overhaul
+
+table repair_cost(repair: Repair, fault: Fault) -> Int {
+  :new_pump  | :pump   => 100
+  :new_pump  | _       => 500
+  :new_valve | :valve  => 20
+  :new_valve | _       => 420
+  :rewire    | :wiring => 50
+  :rewire    | _       => 450
+  :overhaul  | _       => 320
+}
+
+// Each action with its least, betting and greatest costs.
+fn rows<Action: Key + Copy + Owned + Shown>(decision: Decision<Action>) -> List<Text> {
+  decision.actions.map(row => "{row.action} {row.least} {row.betting} {row.greatest}")
+}
+
+fn scores<Action: Key + Copy + Owned + Shown>(decision: Decision<Action>) -> List<Text> {
+  decision.actions.map(row => "{row.action} {row.score}")
+}
+
+test "with no caution, the lowest betting cost is chosen" {
+  decision = readings().decide(Repair.all, repair_cost)
+  expect rows(decision) == [
+    "rewire 150 880/3 410",
+    "new_valve 160 910/3 420",
+    "overhaul 320 320 320",
+    "new_pump 320 1120/3 400",
+  ]
+
+  expect decision.actions.all(row => row.score == row.betting)
+  expect decision.chosen == [:rewire]
+}
+
+test "with full caution, the lowest greatest cost is chosen" {
+  decision = readings().decide(Repair.all, repair_cost, caution: Weight.one())
+  expect scores(decision) == ["overhaul 320", "new_pump 400", "rewire 410", "new_valve 420"]
+  expect decision.chosen == [:overhaul]
+}
+
+test "a caution of zero goes by the least cost, and not the betting cost" {
+  decision = readings().decide(Repair.all, repair_cost, caution: Weight.zero())
+  expect scores(decision) == ["rewire 150", "new_valve 160", "new_pump 320", "overhaul 320"]
+}
+
+test "all that tie are chosen, in the caller's order" {
+  caution = Weight.ratio(17, 26)
+  decision = readings().decide(Repair.all, repair_cost, caution)
+  expect scores(decision) == ["rewire 320", "overhaul 320", "new_valve 330", "new_pump 4840/13"]
+  expect decision.chosen == [:rewire, :overhaul]
+  expect readings().decide(Repair.all.reversed(), repair_cost, caution).chosen
+    == [:overhaul, :rewire]
+}
+
+test "a decision carries the conflict and the discarded weight" {
+  clash = Weight.ratio(9999, 10_000)
+  scaled = quarrel(:dempster).decide(Repair.all, repair_cost)
+  expect scaled.chosen == [:new_valve] and rows(scaled)[0] == "new_valve 20 20 20"
+  expect scaled.conflict == clash and scaled.discarded == clash
+
+  doubtful = quarrel(:yager).decide(Repair.all, repair_cost)
+  expect doubtful.chosen == [:new_valve] and rows(doubtful)[0] == "new_valve 20 7166/25 10499/25"
+  expect doubtful.conflict == clash and doubtful.discarded.is_zero()
+}
+
+type Kind = mechanical | electrical
+type Trade = fitter | electrician
+
+table kind_of(fault: Fault) -> Kind {
+  :pump or :valve    => :mechanical
+  :wiring or :sensor => :electrical
+}
+
+table call_out_cost(trade: Trade, kind: Kind) -> Int {
+  :fitter      | :mechanical => 0
+  :fitter      | :electrical => 90
+  :electrician | :mechanical => 70
+  :electrician | :electrical => 0
+}
+
+test "refining can change the betting costs, and so the choice" {
+  unknown = Evidence.ignorance(Frame.of(Kind.all))
+  coarse = unknown.decide(Trade.all, call_out_cost)
+  expect rows(coarse) == ["electrician 0 35 70", "fitter 0 45 90"]
+
+  fine = unknown.refined(suspects(), kind_of)
+    .decide(Trade.all, (trade, fault) => call_out_cost(trade, kind_of(fault)))
+  expect rows(fine) == ["fitter 0 30 90", "electrician 0 140/3 70"]
+}
+
+// Decides among named lists of costs, each of which is in the order of `Fault`.
+fn among(known: Evidence<Fault>, priced: [(Text, List<Int>)]) -> Decision<Text> {
+  costs = Map.of_pairs(priced)
+  known.decide(costs.keys(), (action, fault) => costs[action][Int(fault)])
+}
+
+test "huge costs and gains don't overflow" {
+  n = 9_000_000_000_000_000_000
+  known = Evidence.simple(Frame<Fault>.of([:pump, :valve]), [:pump], Weight.ratio(3, 4))
+  decision = among(known, [("A", [n, -n]), ("B", [-n, n]), ("C", [0, -1])])
+  expect rows(decision)
+    == ["B {-n} {-n / 4 * 3} {-n / 2}", "C -1/4 -1/8 0", "A {n / 2} {n / 4 * 3} {n}"]
+
+  small = decision.actions[1].betting
+  expect small.to_fixed(2) == "-0.13" and small.to_fixed(0) == "0" and small.to_float() == -0.125
+}
+
+test "a cost can be any Int" {
+  low = Int.min_value()
+  high = Int.max_value()
+  decision = among(readings(), [("high", [high, high, high]), ("low", [low, low, low])])
+  expect rows(decision) == ["low {low} {low} {low}", "high {high} {high} {high}"]
+  expect decision.actions[0].score == Cost.of(low)
+}
+
+expect readings().decide(List<Repair>(), repair_cost) fails :no_actions
+
+expect readings()
+  .decide([Repair.overhaul, :rewire, :rewire, :overhaul], repair_cost) fails :repeated_action(
+    "rewire"
+  )
+
+data NoPrice { fault: Fault }
+
+test "a missing cost fails the call, even under a possibility that's ruled out" {
+  prices = Map<Fault, Int>.of_pairs([(:pump, 100), (:valve, 500)])
+  sure = Evidence.simple(suspects(), [:pump], Weight.one())
+  expect sure.decide([Repair.new_pump], (_, fault) => prices.get(fault)
+    else fail NoPrice { fault }) fails NoPrice { fault: :wiring }
+}
