@@ -9,6 +9,8 @@ pub data Appraisal<Action: Key + Copy + Owned + Shown> {
   betting: Cost,   // The cost if each set's weight is divided equally.
   greatest: Cost,  // The greatest over all sharings.
   score: Cost,
+  // The first action in the decision's list whose expected cost is lower under every sharing.
+  beaten_by: Action? = none,
 }
 
 pub data Decision<Action: Key + Copy + Owned + Shown> {
@@ -21,7 +23,8 @@ pub data Decision<Action: Key + Copy + Owned + Shown> {
 
 // Scores each action by its betting cost, or with a caution, by `caution * greatest + (1 - caution)
 // * least`. A negative cost is a gain. If `cost_of` doesn't know a cost, it should fail, and then
-// so does this call.
+// so does this call. It may be asked for a cost many times, since keeping every action's costs
+// could take far more memory than the evidence does.
 pub fn Evidence.decide<T: Key + Copy + Owned + Shown, Action: Key + Copy + Owned + Shown, E>(
   self,
   actions: [Action],
@@ -31,8 +34,9 @@ pub fn Evidence.decide<T: Key + Copy + Owned + Shown, Action: Key + Copy + Owned
   if actions.is_empty() { fail Problem.no_actions }
   if first_repeat(actions) is some(action) { fail Problem.repeated_action("{action}") }
 
-  var listed = actions.map(action => @appraised(action, @costs(action, cost_of), caution))
-  listed.sort_with((a, b) => a.score.compare(b.score) < 0)
+  var ranked = actions.map(action => @appraised(action, @costs(action, cost_of), caution))
+  ranked.sort_with((a, b) => a.score.compare(b.score) < 0)
+  listed = ranked.map(one => Appraisal { ..one, beaten_by: @first_to_beat(one, ranked, cost_of) })
   chosen = listed.filter(one => one.score.compare(listed[0].score) == 0).map(one => one.action)
   Decision { actions: listed, chosen, conflict: @conflict, discarded: @discarded }
 }
@@ -70,4 +74,28 @@ fn Evidence.appraised<T: Key + Copy + Owned + Shown, Action: Key + Copy + Owned 
     greatest: expected.greatest,
     score: expected.score(caution),
   }
+}
+
+fn Evidence.first_to_beat<T: Key + Copy + Owned + Shown, Action: Key + Copy + Owned + Shown, E>(
+  self,
+  target: Appraisal<Action>,
+  rivals: [Appraisal<Action>],
+  cost_of: pure fn(Action, T) -> Int fails E,
+) -> Action? fails E {
+  costs = @costs(target.action, cost_of)
+  for rival in rivals {
+    if rival.could_beat(target) and outlook.beats(@body, @costs(rival.action, cost_of), costs) {
+      return rival.action
+    }
+  }
+
+  none
+}
+
+// An action that beats another is lower in all three costs. This rules out most pairs without going
+// through the sets.
+fn Appraisal.could_beat(self, other: Appraisal<Action>) -> Bool {
+  @betting.compare(other.betting) < 0
+    and @least.compare(other.least) < 0
+    and @greatest.compare(other.greatest) < 0
 }

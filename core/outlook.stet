@@ -23,6 +23,11 @@ pub fn Outlook.score(self, caution: Weight?) -> Cost {
   if caution is some(weight) { blend(@least, @greatest, weight) } else { @betting }
 }
 
+// Whether the first action's expected cost is lower than the other's under every sharing.
+pub fn beats(body: Body, costs: [Int], other: [Int]) -> Bool {
+  worst_excess(body, costs, other).negative
+}
+
 // Returns the most by which one action's expected cost can exceed another's under one sharing,
 // times the body's total. That sharing gives each set's weight to the member with the widest gap.
 fn worst_excess(body: Body, costs: [Int], other: [Int]) -> Integer {

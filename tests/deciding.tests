@@ -23,6 +23,10 @@ fn scores<Action: Key + Copy + Owned + Shown>(decision: Decision<Action>) -> Lis
   decision.actions.map(row => "{row.action} {row.score}")
 }
 
+fn beaten<Action: Key + Copy + Owned + Shown>(decision: Decision<Action>) -> List<Text> {
+  decision.actions.filter_map(row => row.beaten_by.map(rival => "{rival} beats {row.action}"))
+}
+
 test "with no caution, the lowest betting cost is chosen" {
   decision = readings().decide(Repair.all, repair_cost)
   expect rows(decision) == [
@@ -33,7 +37,7 @@ test "with no caution, the lowest betting cost is chosen" {
   ]
 
   expect decision.actions.all(row => row.score == row.betting)
-  expect decision.chosen == [:rewire]
+  expect decision.chosen == [:rewire] and beaten(decision).is_empty()
 }
 
 test "with full caution, the lowest greatest cost is chosen" {
@@ -90,6 +94,7 @@ test "refining can change the betting costs, and so the choice" {
   fine = unknown.refined(suspects(), kind_of)
     .decide(Trade.all, (trade, fault) => call_out_cost(trade, kind_of(fault)))
   expect rows(fine) == ["fitter 0 30 90", "electrician 0 140/3 70"]
+  expect beaten(coarse).is_empty() and beaten(fine).is_empty()
 }
 
 // Decides among named lists of costs, each of which is in the order of `Fault`.
@@ -98,12 +103,50 @@ fn among(known: Evidence<Fault>, priced: [(Text, List<Int>)]) -> Decision<Text> 
   known.decide(costs.keys(), (action, fault) => costs[action][Int(fault)])
 }
 
+test "an action can be beaten though it's cheaper for most faults, and the ranges overlap" {
+  decision = among(readings(), [("patch", [500, 440, 40]), ("rewire", [450, 450, 50])])
+  expect rows(decision) == ["rewire 150 880/3 410", "patch 155 907/3 427"]
+  expect decision.chosen == ["rewire"] and beaten(decision) == ["rewire beats patch"]
+}
+
+test "an action isn't beaten if one sharing makes the two equal" {
+  decision = among(readings(), [("patch", [480, 440, 40]), ("rewire", [450, 450, 50])])
+  expect rows(decision) == ["rewire 150 880/3 410", "patch 150 296 418"]
+  expect decision.chosen == ["rewire"] and beaten(decision).is_empty()
+}
+
+test "lower least, betting and greatest costs aren't enough to beat an action" {
+  unknown = Evidence.ignorance(suspects())
+  expect beaten(among(unknown, [("a", [0, 1, 2]), ("b", [3, 2, 1])])).is_empty()
+  expect beaten(among(unknown, [("a", [0, 1, 2]), ("b", [1, 3, 2])])).is_empty()
+}
+
+test "the rival that's named is the first in the decision's list that does beat it" {
+  decision = among(Evidence.ignorance(suspects()), [
+    ("worst", [10, 10, 10]),
+    ("fair", [9, 9, 9]),
+    ("good", [8, 8, 8]),
+    ("gamble", [0, 0, 12]),
+  ])
+
+  expect decision.chosen == ["gamble"]
+  expect beaten(decision) == ["good beats fair", "good beats worst"]
+}
+
+test "Dempster's rule leaves one repair that beats the rest, and Yager's doesn't" {
+  expect beaten(quarrel(:dempster).decide(Repair.all, repair_cost))
+    == ["new_valve beats overhaul", "new_valve beats rewire", "new_valve beats new_pump"]
+  expect beaten(quarrel(:yager).decide(Repair.all, repair_cost)).is_empty()
+}
+
 test "huge costs and gains don't overflow" {
   n = 9_000_000_000_000_000_000
   known = Evidence.simple(Frame<Fault>.of([:pump, :valve]), [:pump], Weight.ratio(3, 4))
   decision = among(known, [("A", [n, -n]), ("B", [-n, n]), ("C", [0, -1])])
   expect rows(decision)
     == ["B {-n} {-n / 4 * 3} {-n / 2}", "C -1/4 -1/8 0", "A {n / 2} {n / 4 * 3} {n}"]
+
+  expect beaten(decision) == ["B beats C", "B beats A"]
 
   small = decision.actions[1].betting
   expect small.to_fixed(2) == "-0.13" and small.to_fixed(0) == "0" and small.to_float() == -0.125
@@ -114,7 +157,7 @@ test "a cost can be any Int" {
   high = Int.max_value()
   decision = among(readings(), [("high", [high, high, high]), ("low", [low, low, low])])
   expect rows(decision) == ["low {low} {low} {low}", "high {high} {high} {high}"]
-  expect decision.actions[0].score == Cost.of(low)
+  expect decision.actions[0].score == Cost.of(low) and beaten(decision) == ["low beats high"]
 }
 
 expect readings().decide(List<Repair>(), repair_cost) fails :no_actions
