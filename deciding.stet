@@ -21,18 +21,24 @@ pub data Decision<Action: Key + Copy + Owned + Shown> {
   discarded: Weight,
 }
 
-// Scores each action by its betting cost, or with a caution, by `caution * greatest + (1 - caution)
-// * least`. A negative cost is a gain. If `cost_of` doesn't know a cost, it should fail, and then
-// so does this call. It may be asked for a cost many times, since keeping every action's costs
-// could take far more memory than the evidence does.
+// Scores each action by its betting cost. A caution scores it that far along from its least cost to
+// its greatest instead. Evidence whose conflict is above the ceiling is refused.
+//
+// A negative cost is a gain. If `cost_of` doesn't know a cost, it should fail, and then so does
+// this call. It may be asked for a cost many times, since keeping every action's costs could take
+// far more memory than the evidence does.
 pub fn Evidence.decide<T: Key + Copy + Owned + Shown, Action: Key + Copy + Owned + Shown, E>(
   self,
   actions: [Action],
   cost_of: pure fn(Action, T) -> Int fails E,
   caution: Weight? = none,
+  ceiling: Weight? = none,
 ) -> Decision<Action> fails Problem | E {
   if actions.is_empty() { fail Problem.no_actions }
   if first_repeat(actions) is some(action) { fail Problem.repeated_action("{action}") }
+  if ceiling is some(limit) and @conflict.compare(limit) > 0 {
+    fail Problem.conflict_above_ceiling(limit)
+  }
 
   var ranked = actions.map(action => @appraised(action, @costs(action, cost_of), caution))
   ranked.sort_with((a, b) => a.score.compare(b.score) < 0)

@@ -20,6 +20,7 @@ pub type Problem =
   | discarded_above_conflict
   | no_actions
   | repeated_action(Text)
+  | conflict_above_ceiling(Weight)
 
 pub Problem is Shown {
   fn text(self) -> Text {
@@ -41,6 +42,8 @@ pub Problem is Shown {
       :discarded_above_conflict => "the discarded weight can't be greater than the conflict"
       :no_actions => "there are no actions to choose from"
       :repeated_action(name) => "the actions list {name} twice"
+      :conflict_above_ceiling(ceiling) =>
+        "the evidence's conflict is above the ceiling of {ceiling}"
     }
   }
 }

@@ -1,4 +1,5 @@
-import evidence { Cost, Decision, Evidence, Frame, Weight }
+import evidence { Cost, Decision, Evidence, Frame, Rule, Saved, Weight, combine }
+import json
 
 import ./samples { Fault, quarrel, readings, suspects }
 
@@ -175,3 +176,46 @@ test "a missing cost fails the call, even under a possibility that's ruled out" 
   expect sure.decide([Repair.new_pump], (_, fault) => prices.get(fault)
     else fail NoPrice { fault }) fails NoPrice { fault: :wiring }
 }
+
+test "conflict above the ceiling is refused, whatever has been done with the evidence since" {
+  half = Weight.percent(50)
+  known = quarrel(each(Rule.all))
+  discounted = known.discounted_by(half)
+  restored = Evidence.restore(json.decode<Saved<Fault>>(json.encode(discounted.saved())))
+  mapped = known.coarsened(Frame.of(Kind.all), kind_of).refined(suspects(), kind_of)
+  expect each(known, discounted, restored, mapped)
+      .decide(Repair.all, repair_cost, ceiling: half) fails :conflict_above_ceiling(named)
+    and named == half
+}
+
+test "conflict that equals the ceiling is accepted, and changes nothing" {
+  known = quarrel(:dempster)
+  expect known.decide(Repair.all, repair_cost, ceiling: Weight.ratio(9999, 10_000))
+    == known.decide(Repair.all, repair_cost)
+  expect known.decide(
+    Repair.all,
+    repair_cost,
+    ceiling: Weight.parse("0.9998{"9".repeat(30)}"),
+  ) fails :conflict_above_ceiling(_)
+  expect readings().decide(Repair.all, repair_cost, ceiling: Weight.zero()).chosen == [:rewire]
+}
+
+test "with no ceiling, even a conflict of 1 is accepted" {
+  sure = Fault.all[..2].map(fault => Evidence.simple(suspects(), [fault], Weight.one()))
+  decision = combine(sure, :yager).decide(Repair.all, repair_cost)
+  expect decision.conflict.is_one() and decision.chosen == [:new_valve]
+}
+
+test "the refusals are for no actions, a repeat and the ceiling, in that order, before any cost" {
+  known = quarrel(:dempster)
+  half = Weight.percent(50)
+  expect known.decide(List<Repair>(), no_price, ceiling: half) fails :no_actions
+  expect known.decide(
+    [Repair.rewire, :overhaul, :rewire],
+    no_price,
+    ceiling: half,
+  ) fails :repeated_action("rewire")
+  expect known.decide(Repair.all, no_price, ceiling: half) fails :conflict_above_ceiling(_)
+}
+
+fn no_price(_repair: Repair, fault: Fault) -> Int { fail NoPrice { fault } }

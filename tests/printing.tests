@@ -36,6 +36,10 @@ test "a Problem prints as a sentence" {
     (Problem.discarded_above_conflict, "the discarded weight can't be greater than the conflict"),
     (Problem.no_actions, "there are no actions to choose from"),
     (Problem.repeated_action("rewire"), "the actions list rewire twice"),
+    (
+      Problem.conflict_above_ceiling(Weight.percent(50)),
+      "the evidence's conflict is above the ceiling of 1/2",
+    ),
   )
 
   expect "{problem}" == sentence
