@@ -1,0 +1,97 @@
+// Ranks and decides on large inputs, checks the answers, and prints how long each took. Each has to
+// end within ten seconds, and within its limit on memory.
+
+import big { Nat }
+import evidence { Evidence, Frame, Mass, Weight, combine }
+import tasks
+
+fn numbers(count: Size) -> Frame<Int> { Frame.of(List.filled_by(count, n => n)) }
+
+fn timed(
+  name: Str,
+  megabytes: Size,
+  is_right: pure fn() -> Bool fails evidence.Problem | evidence.BadWeight,
+) {
+  start = Clock.monotonic()
+  limits = tasks.Limits { cpu: :total(10s), memory: megabytes << 20 }
+  if not tasks.isolated(limits, () => is_right()) { panic("wrong answer for {name}") }
+  Console.print("{name}: {(Clock.monotonic() - start).ms()} ms")
+}
+
+fn evenly(count: Size) -> Evidence<Int> {
+  frame = numbers(count)
+  weight = Weight.ratio(1, count)
+  Evidence.of(frame, frame.possibilities().map(n => Mass { on: [n], weight }))
+}
+
+// Twenty tests that each clear a different one of 21 parts, which makes about a million sets.
+fn checklist() -> Evidence<Int> {
+  frame = numbers(21)
+  tests = List.filled_by(20, cleared => {
+    Evidence.simple(frame, frame.possibilities().filter(n => n != cleared), Weight.percent(90))
+  })
+
+  combine(tests, :dempster)
+}
+
+fn ranks_a_million_parts() -> Bool {
+  known = Evidence.simple(numbers(1_000_000), [999_999], Weight.percent(50))
+  ranked = known.ranking().possibilities
+  ranked.size == 1_000_000
+    and ranked[..3].map(row => "{row.possibility} {row.chance}")
+      == ["999999 1000001/2000000", "0 1/2000000", "1 1/2000000"]
+}
+
+fn ranks_a_million_weights(known: Evidence<Int>) -> Bool {
+  weight = Weight.ratio(1, 1_000_000)
+  ranked = known.ranking().possibilities
+  ranked.map(row => row.possibility) == known.frame.possibilities()
+    and ranked.all(row => row.support == weight and row.chance == weight)
+    and known.chance_of(known.frame.possibilities()[..250_000]) == Weight.percent(25)
+}
+
+fn ranks_the_checklist(known: Evidence<Int>) -> Bool {
+  all_believed = Weight.big_ratio(Nat.from_u64(9).pow(21), Nat.from_u64(10).pow(21))
+  untested = Weight.ratio(10, 21).times(all_believed.complement())
+  tested = untested.complement().times(Weight.ratio(1, 20))
+  ranked = known.ranking().possibilities
+  ranked.map(row => row.possibility) == [20] + known.frame.possibilities()[..20]
+    and ranked.map(row => row.chance) == [untested] + List.filled(20, tested)
+    and known.chance_of([20]) == untested
+}
+
+// Action i repairs part i.
+fn repair_cost(action: Int, part: Int) -> Int {
+  if part == action { action } else { 1000 + action }
+}
+
+fn decides_among_200() -> Bool {
+  known = evenly(200).discounted_by(Weight.percent(10))
+  decision = known.decide(known.frame.possibilities(), repair_cost)
+  best = decision.actions[0]
+  decision.chosen == [0]
+    and "{best.least} {best.betting} {best.greatest}" == "1791/2 995 1991/2"
+    and decision.actions.map(row => row.action) == known.frame.possibilities()
+    and decision.actions.all(row => row.beaten_by == if row.action > 100 { some(0) } else { none })
+}
+
+// Each action costs one more than the last, whatever the fault.
+fn decides_in_steps(known: Evidence<Int>, count: Size) -> Bool {
+  decision = known.decide(numbers(count).possibilities(), (action, part) => action + part % 7)
+  decision.chosen == [0] and decision.actions[1..].all(row => row.beaten_by == 0)
+}
+
+fn main() {
+  timed("a ranking of a million parts", 1000, ranks_a_million_parts)
+  timed("200 actions on 200 parts", 10, decides_among_200)
+
+  weights = evenly(1_000_000)
+  timed("a ranking of a million weights", 1000, () => ranks_a_million_weights(weights))
+  sets = checklist()
+  timed("a ranking from a million sets", 10, () => ranks_the_checklist(sets))
+
+  // A byte for each set and action would be more than these limits.
+  timed("10 actions on a million sets", 5, () => decides_in_steps(sets, 10))
+  parts = evenly(10_000)
+  timed("1,000 actions on 10,000 weights", 5, () => decides_in_steps(parts, 1000))
+}
