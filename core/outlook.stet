@@ -33,8 +33,7 @@ pub fn beats(body: Body, costs: [Int], other: [Int]) -> Bool {
 fn worst_excess(body: Body, costs: [Int], other: [Int]) -> Integer {
   var excess = Integer.from_int(0)
   for set, share in body.tally.shares {
-    gaps = set.positions().map(position => i128(costs[position]) - other[position])
-    widest = gaps.max() else panic("no weight is on the empty set")
+    widest = set.highest(position => i128(costs[position]) - other[position])
     excess = excess.add(exact.scaled(Integer.from_i128(widest), share))
   }
 

@@ -102,6 +102,21 @@ pub fn Subset.positions(self) -> List<Size> {
   positions
 }
 
+// Returns the highest value that any member has. A decision does this for every set many times
+// over, and listing the positions first would take most of its time.
+pub fn Subset.highest(self, value_of: fn(Size) -> i128) -> i128 {
+  var highest = i128.min_value()
+  for word in @words {
+    var rest = word.bits
+    while rest != 0 {
+      highest = max(highest, value_of(64 * word.index + rest.trailing_zeros()))
+      rest &= rest - 1
+    }
+  }
+
+  highest
+}
+
 pub fn Subset.intersection(self, other: Subset) -> Subset {
   claim every n: Int { result.has(n) == (@has(n) and other.has(n)) }
   claim never panics
