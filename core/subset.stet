@@ -71,7 +71,11 @@ pub fn Subset.is_empty(self) -> Bool {
   @words.is_empty()
 }
 
-pub fn Subset.count(self) -> Size { @words.sum(word => word.bits.count_ones()) }
+pub fn Subset.count(self) -> Size {
+  claim result == @members().size
+
+  @words.sum(word => word.bits.count_ones())
+}
 
 // What the set counts for against a limit: 8 for its place in a tally, and 1 for each word that it
 // would need in the worst order of the frame's possibilities.
@@ -80,15 +84,19 @@ pub fn Subset.size_in(self, whole: Subset) -> Size { 8 + min(@count(), whole.wor
 // Returns the positions in ascending order.
 pub fn Subset.positions(self) -> List<Size> {
   claim every n: Int { @has(n) == lists(result, n) }
+  claim result == @members()
 
   var positions = List<Size>()
   for at, word in @words {
     // The members in the earlier words have been listed.
     invariant every n: Int { lists(positions, n) == is_set_in(@words[..at], n) }
+    invariant positions == members_in(@words[..at])
 
     var rest = word.bits
     while rest != 0 {
       invariant rest & ~word.bits == 0
+      invariant positions + members_at(word.index, rest)
+        == members_in(@words[..at]) + members_at(word.index, word.bits)
       invariant every n: Int {
         lists(positions, n)
           == (is_set_in(@words[..at], n) or word.has(n) and not has_bit(rest, n % 64))
@@ -105,10 +113,32 @@ pub fn Subset.positions(self) -> List<Size> {
 // Returns the highest value that any member has. A decision does this for every set many times
 // over, and listing the positions first would take most of its time.
 pub fn Subset.highest(self, value_of: fn(Size) -> i128) -> i128 {
+  claim every n in @members() { value_of(n) <= result }
+  claim @members().size == 0 or any n in @members() { value_of(n) == result }
+
   var highest = i128.min_value()
-  for word in @words {
+  spec var seen = List<Size>()
+  for at, word in @words {
+    invariant seen == members_in(@words[..at])
+    invariant every n in seen { value_of(n) <= highest }
+    invariant if seen.size == 0 {
+      highest == i128.min_value()
+    } else {
+      any n in seen { value_of(n) == highest }
+    }
+
     var rest = word.bits
     while rest != 0 {
+      invariant seen + members_at(word.index, rest)
+        == members_in(@words[..at]) + members_at(word.index, word.bits)
+      invariant every n in seen { value_of(n) <= highest }
+      invariant if seen.size == 0 {
+        highest == i128.min_value()
+      } else {
+        any n in seen { value_of(n) == highest }
+      }
+
+      spec seen += [64 * word.index + rest.trailing_zeros()]
       highest = max(highest, value_of(64 * word.index + rest.trailing_zeros()))
       rest &= rest - 1
     }
@@ -306,6 +336,21 @@ pub fn Subset.refined(self, members: [List<Size>]) -> Subset {
   }
 
   Subset.of(found)
+}
+
+// The set's positions, in ascending order.
+pub spec fn Subset.members(self) -> [Size] {
+  opaque
+
+  claim is_ascending(result) and every n: Int { lists(result, n) == @has(n) }
+
+  members_in(@words)
+}
+
+pub spec fn is_ascending(positions: [Size]) -> Bool {
+  every later in 0..positions.size {
+    every earlier in 0..later { positions[earlier] < positions[later] }
+  }
 }
 
 pub spec fn is_grouping(members: [List<Size>], categories: [Size]) -> Bool {

@@ -14,6 +14,26 @@ spec fn is_in_order(words: [Word]) -> Bool {
   }
 }
 
+spec fn members_at(index: WordIndex, bits: u64) -> [Size] {
+  decreases bits
+  claim result.size == bits.count_ones()
+  claim every n in result { n >= 64 * index + bits.trailing_zeros() }
+  claim is_ascending(result)
+  claim every n: Int { lists(result, n) == Word { index, bits }.has(n) }
+
+  if bits == 0 { return [] }
+  [Size(64 * index + bits.trailing_zeros())] + members_at(index, bits & (bits - 1))
+}
+
+spec fn members_in(words: [Word]) -> [Size] {
+  claim result.size == words.sum(word => word.bits.count_ones())
+  claim every n: Int { lists(result, n) == is_set_in(words, n) }
+  claim if is_in_order(words) { is_ascending(result) }
+
+  last = words.last() else return []
+  members_in(words[..words.size - 1]) + members_at(last.index, last.bits)
+}
+
 proof fn shared_bit_is_member(a: Subset, b: Subset, index: Int) {
   require a.bits_at(index) & b.bits_at(index) != 0
   claim any n: Int { a.has(n) and b.has(n) }
