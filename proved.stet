@@ -6,11 +6,12 @@ part proofs/proved
 import system { no_limit }
 
 import ./core/bodies { Body }
-import ./core/fraction { Fraction }
+import ./core/chances
+import ./core/fraction { Fraction, total_of }
 import ./core/rules
 import ./core/subset { Subset, same_members }
 import ./core/weight { Weight, only_one_loss }
-import ./evidence { Assessment, Evidence, Frame, Mass, Rule, combine, lined_up }
+import ./evidence { Assessment, Evidence, Frame, Mass, Ranking, Rule, combine, lined_up }
 
 // Lining up keeps the weight that each source has on each set of possibilities. So what `combine`
 // and `conflict_with` claim of the lined-up bodies holds for frames in any order.
@@ -134,6 +135,27 @@ pub fn save_and_restore(known: Evidence<Text>) -> Evidence<Text> {
   restored = Evidence.restore(saved)
   proof same_weights_listed(known, restored, saved.masses)
   restored
+}
+
+// The possibilities' chances total exactly one.
+pub fn rank(known: Evidence<Text>) -> Ranking<Text> {
+  claim total_of(result.possibilities.map(row => Fraction.of(row.chance))).is_one()
+
+  known.ranking()
+}
+
+// A claim's chance lies from its support to its plausibility.
+pub fn bet_on(known: Evidence<Text>, hypothesis: [Text]) -> (Assessment, Weight) {
+  claim succeeds == known.frame.has_all(hypothesis)
+  claim if succeeds {
+    result.0.support.is_at_most(result.1) and result.1.is_at_most(result.0.plausibility)
+  }
+
+  asked = known.frame.subset(hypothesis)
+  answer = known.assess(hypothesis)
+  chance = known.chance_of(hypothesis)
+  proof chances.chance_is_between(known.body, asked, answer.support, chance, answer.plausibility)
+  (answer, chance)
 }
 
 // Discounting never raises the support for any claim.

@@ -25,7 +25,11 @@ pub fn cancel(n: Nat, factor: Nat) -> Nat {
 }
 
 // Returns the least common multiple of two numbers above zero.
-pub fn common_multiple(a: Nat, b: Nat) -> Nat { a.mul(cancel(b, a.gcd(b))) }
+pub fn common_multiple(a: Nat, b: Nat) -> Nat {
+  claim if a.value() > 0 and b.value() > 0 { result.value() > 0 }
+
+  a.mul(cancel(b, a.gcd(b)))
+}
 
 // Writes a fraction as a decimal with this many places. A half is rounded away from zero.
 pub fn to_fixed(numerator: Integer, denominator: Nat, places: Size) -> Text {

@@ -48,6 +48,26 @@ pub proof fn divided_alike(a: Fraction, b: Fraction, n: Int) {
   claim a.divided_by(n).equals(b.divided_by(n))
 }
 
+// A part of `total` shares is the same whichever number of slices each is cut into.
+pub proof fn resliced(
+  a: Fraction,
+  total: Int,
+  part: Int,
+  slices: Int,
+  new_part: Int,
+  new_slices: Int,
+) {
+  require total > 0, slices > 0, new_slices > 0, part * new_slices == new_part * slices
+  require a.equals(Fraction { part, whole: total * slices })
+  claim a.equals(Fraction { part: new_part, whole: total * new_slices })
+
+  equals_in_turn(
+    a,
+    Fraction { part, whole: total * slices },
+    Fraction { part: new_part, whole: total * new_slices },
+  )
+}
+
 // Fractions that can be written over one denominator add up as their numerators do.
 pub proof fn total_over_one_denominator(fractions: [Fraction], parts: [Int], whole: Int) {
   require whole > 0, parts.size == fractions.size

@@ -45,7 +45,7 @@ fn betting_cost(body: Body, costs: [Int]) -> Cost {
   var total = Integer.from_int(0)
   for set, share in body.tally.shares {
     members = Integer.from_i128(set.positions().sum(position => i128(costs[position])))
-    total = total.add(exact.scaled(members, portion(share, slices, set.count())))
+    total = total.add(exact.scaled(members, portion(set, share, slices)))
   }
 
   per_share(total, body.total.mul(slices))

@@ -347,6 +347,8 @@ pub spec fn Subset.members(self) -> [Size] {
   members_in(@words)
 }
 
+pub spec fn Subset.count_in(self, other: Subset) -> Int { @members().count(n => other.has(n)) }
+
 pub spec fn is_ascending(positions: [Size]) -> Bool {
   every later in 0..positions.size {
     every earlier in 0..later { positions[earlier] < positions[later] }

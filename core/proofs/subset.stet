@@ -77,3 +77,37 @@ pub proof fn groups_give_refinement(
 
   claim fine.is_refinement_of(coarse, categories)
 }
+
+pub proof fn same_ascending(a: [Size], b: [Size]) {
+  require is_ascending(a), is_ascending(b), every n: Int { lists(a, n) == lists(b, n) }
+  claim a == b
+
+  prove every n in a { lists(b, n) }
+  prove every n in b { lists(a, n) }
+
+  same_members_sorted(a, b, (x, y) => x < y)
+}
+
+proof fn members_within(set: Subset, other: Subset) {
+  claim is_ascending(set.members().filter(n => other.has(n)))
+  claim every m: Int {
+    lists(set.members().filter(n => other.has(n)), m) == (set.has(m) and other.has(m))
+  }
+}
+
+// The members that two sets share can be counted in either.
+pub proof fn shared_count(a: Subset, b: Subset) {
+  claim a.count_in(b) == b.count_in(a)
+
+  members_within(a, b)
+  members_within(b, a)
+  same_ascending(a.members().filter(n => b.has(n)), b.members().filter(n => a.has(n)))
+}
+
+pub proof fn intersection_count(a: Subset, b: Subset, both: Subset) {
+  require every n: Int { both.has(n) == (a.has(n) and b.has(n)) }
+  claim both.members().size == a.count_in(b)
+
+  members_within(a, b)
+  same_ascending(both.members(), a.members().filter(n => b.has(n)))
+}

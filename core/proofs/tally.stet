@@ -259,3 +259,34 @@ pub proof fn no_more_in_all<K: Key + Copy + Owned>(
     group => group.value.value() * if is_counted(group.key) { less.sum() } else { 0 },
   )
 }
+
+// If each key is worth no more one way than another, then nor is the whole tally.
+pub proof fn weighed_in_order<K: Key + Copy + Owned>(
+  tally: Tally<K>,
+  less: fn(K) -> Int,
+  less_times: Int,
+  more: fn(K) -> Int,
+  more_times: Int,
+) {
+  require every key, _ in tally.shares { less(key) * less_times <= more(key) * more_times }
+  claim tally.weighed(less) * less_times <= tally.weighed(more) * more_times
+
+  entries = tally.shares.entry_list()
+  sum_scaled(
+    entries,
+    less_times,
+    one => one.value.value() * less(one.key),
+    one => one.value.value() * (less(one.key) * less_times),
+  )
+  sum_scaled(
+    entries,
+    more_times,
+    one => one.value.value() * more(one.key),
+    one => one.value.value() * (more(one.key) * more_times),
+  )
+  sum_le(
+    entries,
+    one => one.value.value() * (less(one.key) * less_times),
+    one => one.value.value() * (more(one.key) * more_times),
+  )
+}
