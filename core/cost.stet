@@ -1,8 +1,11 @@
 // An expected cost, which is an exact fraction of either sign.
 
+part proofs/cost
+
 import big { Integer, Nat }
 
 import ./exact
+import ./fraction { Fraction }
 import ./weight { Weight }
 
 // A cost is kept in lowest terms, so `==` compares values. To order two, use `compare`.
@@ -12,12 +15,15 @@ pub type Cost { pub readonly numerator: Integer, pub readonly denominator: Nat }
 pub Cost is Equal
 
 pub fn Cost.of(amount: Int) -> Cost {
+  claim result.is_fraction(amount, 1)
+
   Cost { numerator: Integer.from_int(amount), denominator: exact.one() }
 }
 
 // Returns `total / shares` in lowest terms.
 pub fn per_share(total: Integer, shares: Nat) -> Cost {
   proved require shares.value() > 0
+  claim result.is_fraction(total.value(), shares.value())
 
   factor = total.magnitude.gcd(shares)
   magnitude = exact.cancel(total.magnitude, factor)
@@ -29,11 +35,15 @@ pub fn per_share(total: Integer, shares: Nat) -> Cost {
 
 // Returns -1, 0 or 1 as this cost is less than, equal to or more than the other.
 pub fn Cost.compare(self, other: Cost) -> Int {
+  claim (result <= 0) == @is_at_most(other) and (result >= 0) == other.is_at_most(self)
+
   exact.scaled(@numerator, other.denominator).compare(exact.scaled(other.numerator, @denominator))
 }
 
 // Returns `weight * high + (1 - weight) * low`.
 pub fn blend(low: Cost, high: Cost, weight: Weight) -> Cost {
+  claim result.is_blend_of(low, high, weight)
+
   from_low = exact.scaled(low.numerator, high.denominator.mul(weight.complement().numerator))
   from_high = exact.scaled(high.numerator, low.denominator.mul(weight.numerator))
   per_share(from_low.add(from_high), low.denominator.mul(high.denominator).mul(weight.denominator))
@@ -59,4 +69,40 @@ pub Cost is Shown {
   fn text(self) -> Text {
     if @denominator == exact.one() { "{@numerator}" } else { "{@numerator}/{@denominator}" }
   }
+}
+
+// The claims above use these definitions.
+
+pub spec fn as_fraction(cost: Cost) -> Fraction {
+  Fraction { part: cost.numerator.value(), whole: cost.denominator.value() }
+}
+
+// Whether the cost equals `part / whole`.
+pub spec fn Cost.is_fraction(self, part: Int, whole: Int) -> Bool {
+  as_fraction(self).equals(Fraction { part, whole })
+}
+
+pub spec fn Cost.is_at_most(self, other: Cost) -> Bool {
+  @numerator.value() * other.denominator.value() <= other.numerator.value() * @denominator.value()
+}
+
+pub spec fn Cost.is_below(self, other: Cost) -> Bool { not other.is_at_most(self) }
+
+pub spec fn Cost.is_blend_of(self, low: Cost, high: Cost, weight: Weight) -> Bool {
+  opaque
+
+  // The two are first put over one denominator.
+  @is_fraction(
+    blended(
+      low.numerator.value() * high.denominator.value(),
+      high.numerator.value() * low.denominator.value(),
+      weight,
+    ),
+    low.denominator.value() * high.denominator.value() * weight.denominator.value(),
+  )
+}
+
+// `weight * high + (1 - weight) * low`, times the weight's denominator.
+pub spec fn blended(low: Int, high: Int, weight: Weight) -> Int {
+  high * weight.numerator.value() + low * (weight.denominator.value() - weight.numerator.value())
 }

@@ -290,3 +290,19 @@ pub proof fn weighed_in_order<K: Key + Copy + Owned>(
     one => one.value.value() * (more(one.key) * more_times),
   )
 }
+
+pub proof fn weighed_together<K: Key + Copy + Owned>(
+  tally: Tally<K>,
+  first: fn(K) -> Int,
+  second: fn(K) -> Int,
+  both: fn(K) -> Int,
+) {
+  require every key, _ in tally.shares { both(key) == first(key) + second(key) }
+  claim tally.weighed(both) == tally.weighed(first) + tally.weighed(second)
+
+  sum_same(
+    tally.shares.entry_list(),
+    one => one.value.value() * both(one.key),
+    one => one.value.value() * first(one.key) + one.value.value() * second(one.key),
+  )
+}

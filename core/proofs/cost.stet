@@ -1,0 +1,56 @@
+// Lemmas about the order of costs.
+
+part of cost
+
+proof fn scaled_alike(a: Int, b: Int, factor: Int) {
+  require factor > 0
+  claim (a * factor <= b * factor) == (a <= b) and (b * factor <= a * factor) == (b <= a)
+}
+
+pub proof fn same_order(a: Cost, a_part: Int, b: Cost, b_part: Int, whole: Int) {
+  require a.is_fraction(a_part, whole), b.is_fraction(b_part, whole)
+  claim a.is_at_most(b) == (a_part <= b_part) and b.is_at_most(a) == (b_part <= a_part)
+
+  both = a.denominator.value() * b.denominator.value()
+  left = a.numerator.value() * b.denominator.value()
+  right = b.numerator.value() * a.denominator.value()
+  prove left * whole == a_part * both
+  prove right * whole == b_part * both
+  scaled_alike(left, right, whole)
+  scaled_alike(a_part, b_part, both)
+}
+
+pub proof fn in_turn(a: Cost, b: Cost, c: Cost) {
+  require a.is_at_most(b), b.is_at_most(c)
+  claim a.is_at_most(c)
+}
+
+// A blend of two costs that are written over one denominator.
+pub proof fn blend_of_parts(
+  mixed: Cost,
+  low: Cost,
+  low_part: Int,
+  high: Cost,
+  high_part: Int,
+  whole: Int,
+  weight: Weight,
+) {
+  require mixed.is_blend_of(low, high, weight)
+  require low.is_fraction(low_part, whole), high.is_fraction(high_part, whole)
+  claim mixed.is_fraction(blended(low_part, high_part, weight), whole * weight.denominator.value())
+
+  both = low.denominator.value() * high.denominator.value()
+  left = low.numerator.value() * high.denominator.value()
+  right = high.numerator.value() * low.denominator.value()
+  prove left * whole == low_part * both
+  prove right * whole == high_part * both
+  prove blended(left, right, weight) * whole == blended(low_part, high_part, weight) * both
+  fraction.resliced(
+    as_fraction(mixed),
+    weight.denominator.value(),
+    blended(left, right, weight),
+    both,
+    blended(low_part, high_part, weight),
+    whole,
+  )
+}
