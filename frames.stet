@@ -127,7 +127,7 @@ internal fn Frame.positions_in(self, other: Frame<T>) -> List<Size> fails Proble
 
 // The claims above use these definitions.
 
-spec fn has_no_repeats<T: Key + Copy + Owned + Shown>(possibilities: [T]) -> Bool {
+internal spec fn has_no_repeats<T: Key + Copy + Owned + Shown>(possibilities: [T]) -> Bool {
   every later in 0..possibilities.size {
     every earlier in 0..later { possibilities[earlier] != possibilities[later] }
   }

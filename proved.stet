@@ -1,17 +1,21 @@
 // Laws that are about several calls, or that follow from the calls' own claims. A program that adds
 // the package proves those claims again, so what can be derived here is kept out of its way.
 
-part proofs/proved
+part proved_decisions, proofs/proved
 
 import system { no_limit }
 
 import ./core/bodies { Body }
 import ./core/chances
+import ./core/cost
 import ./core/fraction { Fraction, total_of }
+import ./core/outlook
 import ./core/rules
 import ./core/subset { Subset, same_members }
 import ./core/weight { Weight, only_one_loss }
-import ./evidence { Assessment, Evidence, Frame, Mass, Ranking, Rule, combine, lined_up }
+import ./evidence {
+  Appraisal, Assessment, Decision, Evidence, Frame, Mass, Ranking, Rule, combine, lined_up,
+}
 
 // Lining up keeps the weight that each source has on each set of possibilities. So what `combine`
 // and `conflict_with` claim of the lined-up bodies holds for frames in any order.

@@ -40,6 +40,43 @@ pub fn Cost.compare(self, other: Cost) -> Int {
   exact.scaled(@numerator, other.denominator).compare(exact.scaled(other.numerator, @denominator))
 }
 
+// Returns the costs' indexes, with the lowest cost first and ties in their given order.
+pub fn ascending(costs: [Cost]) -> List<Int> {
+  claim result.size == costs.size
+  claim every at in 0..costs.size { result.has(at) }
+  claim every at in result { 0 <= at < costs.size }
+  claim every later in 0..result.size {
+    every earlier in 0..later {
+      costs[result[earlier]].is_at_most(costs[result[later]])
+        and (result[earlier] < result[later]
+          or costs[result[earlier]].is_below(costs[result[later]]))
+    }
+  }
+
+  // Over one denominator, comparing two takes no multiplication.
+  var common = exact.one()
+  for cost in costs {
+    invariant common.value() > 0
+
+    common = exact.common_multiple(common, cost.denominator)
+  }
+
+  parts = costs.map(cost => exact.scaled(cost.numerator, exact.cancel(common, cost.denominator)))
+  prove every i, cost in costs { cost.is_fraction(parts[i].value(), common.value()) }
+  var order = List<Int>.filled_by(costs.size, at => at)
+  prove order == range_list(0, costs.size)
+  order.sort_with((a, b) => parts[a].compare(parts[b]) < 0)
+  prove every a in order {
+    every b in order {
+      costs[a].is_at_most(costs[b]) == (parts[a].value() <= parts[b].value())
+    }
+  } by {
+    same_order(costs[a], parts[a].value(), costs[b], parts[b].value(), common.value())
+  }
+
+  order
+}
+
 // Returns `weight * high + (1 - weight) * low`.
 pub fn blend(low: Cost, high: Cost, weight: Weight) -> Cost {
   claim result.is_blend_of(low, high, weight)
