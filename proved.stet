@@ -11,6 +11,7 @@ import ./core/cost
 import ./core/fraction { Fraction, total_of }
 import ./core/outlook
 import ./core/rules
+import ./core/sharing
 import ./core/subset { Subset, same_members }
 import ./core/weight { Weight, only_one_loss }
 import ./evidence {

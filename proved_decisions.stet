@@ -10,6 +10,12 @@ pub fn decide_by_any_table(
   caution: Weight?,
   ceiling: Weight?,
 ) {
+  _ = consider_all_sharings(
+    known,
+    actions,
+    (action, one) => prices.get((action, one)) else fail Unlisted {},
+    caution,
+  )
   _ = choose(
     known,
     actions,
@@ -17,6 +23,71 @@ pub fn decide_by_any_table(
     caution,
     ceiling,
   )
+}
+
+// The least and greatest costs are those over all sharings, and one action beats another just when
+// it costs less under each of them.
+fn consider_all_sharings(
+  known: Evidence<Text>,
+  actions: [Int],
+  cost_of: pure fn(Int, Text) -> Int fails Unlisted,
+  caution: Weight?,
+) -> Decision<Int> {
+  claim if succeeds {
+    every row in result.actions {
+      sharing.is_range_of(row.least, row.greatest, known.body, known.costs_of(row.action, cost_of))
+    }
+  }
+
+  claim if succeeds {
+    every row in result.actions {
+      if row.beaten_by is some(rival) {
+        is_always_lower(known, rival, row.action, cost_of)
+      } else {
+        every rival in actions { not is_always_lower(known, rival, row.action, cost_of) }
+      }
+    }
+  }
+
+  prove every action: Int {
+    every other: Int {
+      known.beats(action, other, cost_of) == is_always_lower(known, action, other, cost_of)
+    }
+  } by {
+    sharing.beating_is_over_all_sharings(
+      known.body,
+      known.costs_of(action, cost_of),
+      known.costs_of(other, cost_of),
+    )
+  }
+
+  decision = known.decide(actions, cost_of, caution)
+  prove every row in decision.actions {
+    sharing.is_range_of(row.least, row.greatest, known.body, known.costs_of(row.action, cost_of))
+  } by {
+    sharing.range_is_over_all_sharings(
+      known.body,
+      known.costs_of(row.action, cost_of),
+      row.outlook(),
+    )
+  }
+
+  prove every row in decision.actions {
+    if row.beaten_by is some(rival) {
+      known.beats(rival, row.action, cost_of)
+    } else {
+      every rival in decision.actions { not known.beats(rival.action, row.action, cost_of) }
+    }
+  } by {
+    prove known.is_first_to_beat(
+      row.beaten_by,
+      row.action,
+      decision.actions.map(one => one.action),
+      cost_of,
+    )
+  }
+
+  decision
 }
 
 // Something is chosen, and it's never beaten. No betting cost or score is outside its range.
@@ -97,4 +168,21 @@ fn choose(
   }
 
   decision
+}
+
+// The claims above use these definitions.
+
+spec fn is_always_lower(
+  known: Evidence<Text>,
+  action: Int,
+  other: Int,
+  cost_of: fn(Int, Text) -> Int fails Unlisted,
+) -> Bool {
+  opaque
+
+  sharing.is_lower_under_all(
+    known.body,
+    known.costs_of(action, cost_of),
+    known.costs_of(other, cost_of),
+  )
 }

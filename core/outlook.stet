@@ -132,7 +132,7 @@ pub spec fn widest_gap(set: Subset, costs: [Int], other: [Int]) -> Int {
   widest_among(set.members(), costs, other)
 }
 
-// It's shown in proved.stet that this is the greatest over all sharings.
+// It's shown in sharing.stet that this is the greatest over all sharings.
 pub spec fn excess(body: Body, costs: [Int], other: [Int]) -> Int {
   body.tally.weighed(set => widest_gap(set, costs, other))
 }
