@@ -2,27 +2,35 @@
 
 part of proved
 
-// The laws below are proved for this `cost_of`, which can be any table, even one with gaps.
+// The laws below are proved for this `cost_of` and `category_of`, which can be any tables, even
+// ones with gaps.
 pub fn decide_by_any_table(
   known: Evidence<Text>,
   actions: [Int],
   prices: Map<(Int, Text), Int>,
   caution: Weight?,
   ceiling: Weight?,
+  rate: Weight,
+  fine: Frame<Text>,
+  categories: Map<Text, Text>,
+  fine_prices: Map<(Int, Text), Int>,
 ) {
-  _ = consider_all_sharings(
+  _ = consider_all_sharings(known, actions, (action, one) => price(prices, action, one), caution)
+  _ = choose(known, actions, (action, one) => price(prices, action, one), caution, ceiling)
+  _ = decide_discounted(known, rate, actions, (action, one) => price(prices, action, one), caution)
+  _ = decide_refined(
     known,
+    fine,
+    one => categories.get(one) else fail Unlisted {},
     actions,
-    (action, one) => prices.get((action, one)) else fail Unlisted {},
+    (action, one) => price(prices, action, one),
+    (action, one) => price(fine_prices, action, one),
     caution,
   )
-  _ = choose(
-    known,
-    actions,
-    (action, one) => prices.get((action, one)) else fail Unlisted {},
-    caution,
-    ceiling,
-  )
+}
+
+fn price(prices: Map<(Int, Text), Int>, action: Int, possibility: Text) -> Int {
+  prices.get((action, possibility)) else fail Unlisted {}
 }
 
 // The least and greatest costs are those over all sharings, and one action beats another just when
@@ -168,6 +176,146 @@ fn choose(
   }
 
   decision
+}
+
+// Discounting never raises an action's least cost, or lowers its greatest.
+fn decide_discounted(
+  known: Evidence<Text>,
+  rate: Weight,
+  actions: [Int],
+  cost_of: pure fn(Int, Text) -> Int fails Unlisted,
+  caution: Weight?,
+) -> (Decision<Int>, Decision<Int>) {
+  claim if succeeds {
+    every was in result.0.actions {
+      every now in result.1.actions {
+        if now.action == was.action {
+          now.least.is_at_most(was.least) and was.greatest.is_at_most(now.greatest)
+        }
+      }
+    }
+  }
+
+  discounted = known.discounted_by(rate)
+  before = known.decide(actions, cost_of, caution)
+  after = discounted.decide(actions, cost_of, caution)
+  prove every was in before.actions {
+    every now in after.actions {
+      if now.action == was.action {
+        now.least.is_at_most(was.least) and was.greatest.is_at_most(now.greatest)
+      }
+    }
+  } by {
+    prove discounted.costs_of(now.action, cost_of) == known.costs_of(was.action, cost_of)
+    outlook.discount_widens_range(
+      known.body,
+      discounted.body,
+      rate,
+      known.costs_of(was.action, cost_of),
+      was.outlook(),
+      now.outlook(),
+    )
+  }
+
+  (before, after)
+}
+
+// Refining changes neither of them, nor whether one action beats another, when each finer
+// possibility costs what its category did.
+fn decide_refined(
+  known: Evidence<Text>,
+  fine: Frame<Text>,
+  category_of: fn(Text) -> Text fails Unlisted,
+  actions: [Int],
+  cost_of: pure fn(Int, Text) -> Int fails Unlisted,
+  fine_cost_of: pure fn(Int, Text) -> Int fails Unlisted,
+  caution: Weight?,
+) -> (Decision<Int>, Decision<Int>, Evidence<Text>) {
+  spec are_costs_kept = every action in actions {
+    every one in fine.possibilities() {
+      category_of(one) returns category
+        and cost_of(action, category) returns amount
+        and fine_cost_of(action, one) returns fine_amount
+        and fine_amount == amount
+    }
+  }
+
+  claim if succeeds and are_costs_kept {
+    every was in result.0.actions {
+      every now in result.1.actions {
+        if now.action == was.action {
+          now.least.is_same_as(was.least) and now.greatest.is_same_as(was.greatest)
+        }
+      }
+    }
+  }
+
+  claim if succeeds and are_costs_kept {
+    every action in actions {
+      every other in actions {
+        known.beats(action, other, cost_of) == result.2.beats(action, other, fine_cost_of)
+      }
+    }
+  }
+
+  categories = fine.categories(known.frame, category_of)
+  refined = known.refined(fine, category_of)
+  before = known.decide(actions, cost_of, caution)
+  after = refined.decide(actions, fine_cost_of, caution)
+  proof if are_costs_kept {
+    prove every action in actions {
+      every n, one in fine.possibilities() {
+        refined.costs_of(action, fine_cost_of)[n] == known.costs_of(action, cost_of)[categories[n]]
+      }
+    } by {
+      prove category_of(one) == known.frame.possibilities()[categories[n]]
+    }
+
+    prove every action in actions {
+      outlook.costs_the_same(
+        refined.costs_of(action, fine_cost_of),
+        known.costs_of(action, cost_of),
+        categories,
+      )
+    }
+
+    prove every was in before.actions {
+      every now in after.actions {
+        if now.action == was.action {
+          now.least.is_same_as(was.least) and now.greatest.is_same_as(was.greatest)
+        }
+      }
+    } by {
+      prove actions.has(was.action)
+      outlook.refining_keeps_range(
+        known.body,
+        refined.body,
+        categories,
+        known.costs_of(was.action, cost_of),
+        refined.costs_of(now.action, fine_cost_of),
+        was.outlook(),
+        now.outlook(),
+      )
+    }
+
+    prove every action in actions {
+      every other in actions {
+        known.beats(action, other, cost_of) == refined.beats(action, other, fine_cost_of)
+      }
+    } by {
+      outlook.refining_keeps_beating(
+        known.body,
+        refined.body,
+        categories,
+        known.costs_of(action, cost_of),
+        known.costs_of(other, cost_of),
+        refined.costs_of(action, fine_cost_of),
+        refined.costs_of(other, fine_cost_of),
+      )
+    }
+  }
+
+  (before, after, refined)
 }
 
 // The claims above use these definitions.

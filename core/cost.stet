@@ -123,6 +123,10 @@ pub spec fn Cost.is_at_most(self, other: Cost) -> Bool {
   @numerator.value() * other.denominator.value() <= other.numerator.value() * @denominator.value()
 }
 
+pub spec fn Cost.is_same_as(self, other: Cost) -> Bool {
+  @is_at_most(other) and other.is_at_most(self)
+}
+
 pub spec fn Cost.is_below(self, other: Cost) -> Bool { not other.is_at_most(self) }
 
 pub spec fn Cost.is_blend_of(self, low: Cost, high: Cost, weight: Weight) -> Bool {

@@ -167,6 +167,11 @@ pub spec fn Outlook.has_score(self, score: Cost, caution: Weight?) -> Bool {
   }
 }
 
+// Whether each finer position costs what its category does.
+pub spec fn costs_the_same(fine: [Int], coarse: [Int], categories: [Size]) -> Bool {
+  every n, category in categories { cost_at(fine, n) == cost_at(coarse, category) }
+}
+
 // Whether the cost lies from the least to the greatest.
 pub spec fn Outlook.spans(self, cost: Cost) -> Bool {
   @least.is_at_most(cost) and cost.is_at_most(@greatest)

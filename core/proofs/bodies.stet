@@ -53,7 +53,7 @@ pub proof fn support_is_at_most_plausibility(
   prove body.supporting(hypothesis) <= body.allowing(hypothesis)
 }
 
-proof fn discount_lowers_weight(before: Body, after: Body, rate: Weight, set: Subset) {
+pub proof fn discount_lowers_weight(before: Body, after: Body, rate: Weight, set: Subset) {
   require after.is_discounted(before, rate), set != before.whole
   claim after.tally.on(set) * before.total.value() <= before.tally.on(set) * after.total.value()
 }
@@ -151,7 +151,7 @@ proof fn coarsening_fits(
 }
 
 // No category is empty, so coarsening undoes refining.
-proof fn refinement_is_undone(
+pub proof fn refinement_is_undone(
   set: Subset,
   members: Subset,
   fine: Subset,

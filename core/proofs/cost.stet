@@ -20,6 +20,14 @@ pub proof fn same_order(a: Cost, a_part: Int, b: Cost, b_part: Int, whole: Int) 
   scaled_alike(a_part, b_part, both)
 }
 
+pub proof fn order_across(a: Cost, a_part: Int, a_whole: Int, b: Cost, b_part: Int, b_whole: Int) {
+  require a.is_fraction(a_part, a_whole), b.is_fraction(b_part, b_whole)
+  claim a.is_at_most(b) == (a_part * b_whole <= b_part * a_whole)
+  claim b.is_at_most(a) == (b_part * a_whole <= a_part * b_whole)
+
+  same_order(a, a_part * b_whole, b, b_part * a_whole, a_whole * b_whole)
+}
+
 pub proof fn in_turn(a: Cost, b: Cost, c: Cost) {
   require a.is_at_most(b), b.is_at_most(c)
   claim a.is_at_most(c)

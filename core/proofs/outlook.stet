@@ -226,3 +226,210 @@ pub proof fn beating_lowers_the_score(
     )
   }
 }
+
+// How far a set's widest gap falls short of the whole frame's.
+spec fn shortfall(set: Subset, whole: Subset, costs: [Int], other: [Int]) -> Int {
+  max(widest_gap(whole, costs, other) - widest_gap(set, costs, other), 0)
+}
+
+proof fn excess_by_shortfall(body: Body, costs: [Int], other: [Int]) {
+  claim excess(body, costs, other)
+      + body.tally.weighed(set => shortfall(set, body.whole, costs, other))
+    == body.total.value() * widest_gap(body.whole, costs, other)
+
+  widest = widest_gap(body.whole, costs, other)
+  chances.all_have_members(body)
+  prove every set, _ in body.tally.shares { widest_gap(set, costs, other) <= widest } by {
+    prove every n in set.members() { subset.lists(body.whole.members(), n) }
+  }
+
+  tally.weighed_together(
+    body.tally,
+    set => widest_gap(set, costs, other),
+    set => shortfall(set, body.whole, costs, other),
+    _ => 1 * widest,
+  )
+  tally.scaled_worth(body.tally, _ => 1, widest)
+}
+
+// A discount only moves weight to the whole frame, which has the widest gap of all.
+proof fn discount_raises_excess(
+  before: Body,
+  after: Body,
+  rate: Weight,
+  costs: [Int],
+  other: [Int],
+) {
+  require after.whole == before.whole, after.is_discounted(before, rate)
+  claim excess(before, costs, other) * after.total.value()
+    <= excess(after, costs, other) * before.total.value()
+
+  prove every set: Subset {
+    if set != before.whole {
+      after.tally.on(set) * before.total.value() <= before.tally.on(set) * after.total.value()
+    }
+  } by {
+    bodies.discount_lowers_weight(before, after, rate, set)
+  }
+
+  tally.no_more_worth(after.tally, before.tally, set => shortfall(set, before.whole, costs, other))
+  excess_by_shortfall(before, costs, other)
+  excess_by_shortfall(after, costs, other)
+}
+
+pub proof fn discount_widens_range(
+  before: Body,
+  after: Body,
+  rate: Weight,
+  costs: [Int],
+  was: Outlook,
+  now: Outlook,
+) {
+  require after.whole == before.whole, after.is_discounted(before, rate)
+  require was.is_for(before, costs), now.is_for(after, costs)
+  claim now.least.is_at_most(was.least) and was.greatest.is_at_most(now.greatest)
+
+  discount_raises_excess(before, after, rate, costs, [])
+  discount_raises_excess(before, after, rate, [], costs)
+  cost.order_across(
+    was.greatest,
+    excess(before, costs, []),
+    before.total.value(),
+    now.greatest,
+    excess(after, costs, []),
+    after.total.value(),
+  )
+  cost.order_across(
+    was.least,
+    -excess(before, [], costs),
+    before.total.value(),
+    now.least,
+    -excess(after, [], costs),
+    after.total.value(),
+  )
+}
+
+proof fn refining_keeps_gap(
+  set: Subset,
+  members: Subset,
+  categories: [Size],
+  costs: [Int],
+  other: [Int],
+  fine_costs: [Int],
+  fine_other: [Int],
+) {
+  require members.is_refinement_of(set, categories), set.is_coarsening_of(members, categories)
+  require set.members().size > 0, members.members().size > 0
+  require costs_the_same(fine_costs, costs, categories),
+    costs_the_same(fine_other, other, categories)
+  claim widest_gap(members, fine_costs, fine_other) == widest_gap(set, costs, other)
+
+  prove every n in members.members() {
+    n < categories.size and subset.lists(set.members(), categories[n])
+  }
+
+  prove widest_gap(members, fine_costs, fine_other) <= widest_gap(set, costs, other)
+  prove every category in set.members() {
+    any n in members.members() { n < categories.size and categories[n] == category }
+  } by {
+    prove set.has(category)
+  }
+}
+
+proof fn refining_keeps_excess(
+  coarse: Body,
+  fine: Body,
+  categories: [Size],
+  costs: [Int],
+  other: [Int],
+  fine_costs: [Int],
+  fine_other: [Int],
+) {
+  require bodies.is_partition(fine.whole, coarse.whole, categories),
+    fine.is_refinement_of(coarse, categories)
+  require costs_the_same(fine_costs, costs, categories),
+    costs_the_same(fine_other, other, categories)
+  claim excess(fine, fine_costs, fine_other) * coarse.total.value()
+    == excess(coarse, costs, other) * fine.total.value()
+
+  chances.all_have_members(coarse)
+  chances.all_have_members(fine)
+  prove every was, _ in coarse.tally.shares {
+    every set, _ in fine.tally.shares {
+      if set.is_refinement_of(was, categories) {
+        widest_gap(set, fine_costs, fine_other) == widest_gap(was, costs, other)
+          and every same: Subset { same == set or not same.is_refinement_of(was, categories) }
+      }
+    }
+  } by {
+    bodies.refinement_is_undone(was, set, fine.whole, coarse.whole, categories)
+    refining_keeps_gap(was, set, categories, costs, other, fine_costs, fine_other)
+    prove every same: Subset {
+      if same.is_refinement_of(was, categories) { same == set }
+    } by {
+      subset.same_members(same, set)
+    }
+  }
+
+  tally.moved_worth(
+    coarse.tally,
+    fine.tally,
+    (was, set) => set.is_refinement_of(was, categories),
+    was => widest_gap(was, costs, other),
+    set => widest_gap(set, fine_costs, fine_other),
+  )
+}
+
+pub proof fn refining_keeps_range(
+  coarse: Body,
+  fine: Body,
+  categories: [Size],
+  costs: [Int],
+  fine_costs: [Int],
+  was: Outlook,
+  now: Outlook,
+) {
+  require bodies.is_partition(fine.whole, coarse.whole, categories),
+    fine.is_refinement_of(coarse, categories)
+  require costs_the_same(fine_costs, costs, categories),
+    was.is_for(coarse, costs),
+    now.is_for(fine, fine_costs)
+  claim now.least.is_same_as(was.least) and now.greatest.is_same_as(was.greatest)
+
+  refining_keeps_excess(coarse, fine, categories, costs, [], fine_costs, [])
+  refining_keeps_excess(coarse, fine, categories, [], costs, [], fine_costs)
+  cost.order_across(
+    was.greatest,
+    excess(coarse, costs, []),
+    coarse.total.value(),
+    now.greatest,
+    excess(fine, fine_costs, []),
+    fine.total.value(),
+  )
+  cost.order_across(
+    was.least,
+    -excess(coarse, [], costs),
+    coarse.total.value(),
+    now.least,
+    -excess(fine, [], fine_costs),
+    fine.total.value(),
+  )
+}
+
+pub proof fn refining_keeps_beating(
+  coarse: Body,
+  fine: Body,
+  categories: [Size],
+  costs: [Int],
+  other: [Int],
+  fine_costs: [Int],
+  fine_other: [Int],
+) {
+  require bodies.is_partition(fine.whole, coarse.whole, categories),
+    fine.is_refinement_of(coarse, categories)
+  require costs_the_same(fine_costs, costs, categories),
+    costs_the_same(fine_other, other, categories)
+  claim always_costs_less(fine, fine_costs, fine_other) == always_costs_less(coarse, costs, other)
+
+  refining_keeps_excess(coarse, fine, categories, costs, other, fine_costs, fine_other)
+}

@@ -42,6 +42,21 @@ proof fn constant_worth<K: Key + Copy + Owned>(
   )
 }
 
+pub proof fn scaled_worth<K: Key + Copy + Owned>(
+  tally: Tally<K>,
+  worth: fn(K) -> Int,
+  factor: Int,
+) {
+  claim tally.weighed(key => worth(key) * factor) == tally.weighed(worth) * factor
+
+  sum_scaled(
+    tally.shares.entry_list(),
+    factor,
+    entry => entry.value.value() * worth(entry.key),
+    entry => entry.value.value() * (worth(entry.key) * factor),
+  )
+}
+
 // A sum can be taken group by group, if every key falls in one of the groups.
 proof fn by_groups<K: Key + Copy + Owned, L: Key + Copy + Owned>(
   tally: Tally<K>,
@@ -86,6 +101,16 @@ proof fn by_groups<K: Key + Copy + Owned, L: Key + Copy + Owned>(
   )
 }
 
+proof fn times_worth(part: Int, whole: Int, other_part: Int, other_whole: Int, worth: Int) {
+  claim if part * whole == other_part * other_whole {
+    part * (worth * whole) == worth * other_whole * other_part
+  }
+
+  claim if part * whole >= other_part * other_whole and worth >= 0 {
+    part * (worth * whole) >= worth * other_whole * other_part
+  }
+}
+
 // If each key's weight went to just one new key, which is counted just if it was, then the counted
 // weight hasn't changed.
 pub proof fn moved_sum<K: Key + Copy + Owned>(
@@ -114,43 +139,83 @@ pub proof fn moved_sum<K: Key + Copy + Owned>(
 
   claim after.sum_where(is_counted) * before.sum() == before.sum_where(was_counted) * after.sum()
 
+  moved_worth(
+    before,
+    after,
+    goes_to,
+    was => if was_counted(was) { 1 } else { 0 },
+    key => if is_counted(key) { 1 } else { 0 },
+  )
+}
+
+// The same goes for keys that are each worth some amount.
+pub proof fn moved_worth<K: Key + Copy + Owned>(
+  before: Tally<K>,
+  after: Tally<K>,
+  goes_to: fn(K, K) -> Bool,
+  was_worth: fn(K) -> Int,
+  worth: fn(K) -> Int,
+) {
+  require every key: K {
+    after.on(key) * before.sum() == before.sum_where(was => goes_to(was, key)) * after.sum()
+  }
+
+  require every was, _ in before.shares {
+    any key, _ in after.shares { goes_to(was, key) }
+  }
+
+  require every was, _ in before.shares {
+    every key, _ in after.shares {
+      if goes_to(was, key) {
+        was_worth(was) == worth(key)
+          and every other, _ in after.shares { other == key or not goes_to(was, other) }
+      }
+    }
+  }
+
+  claim after.weighed(worth) * before.sum() == before.weighed(was_worth) * after.sum()
+
   prove every was in before.shares.entry_list() {
-    was.value.value() * (if was_counted(was.key) { after.sum() } else { 0 })
-      == after.shares.entry_list().sum(
-        now => was.value.value()
-          * if goes_to(was.key, now.key) and is_counted(now.key) { after.sum() } else { 0 }
-      )
+    was.value.value() * (was_worth(was.key) * after.sum()) == after.shares.entry_list().sum(
+      now => was.value.value()
+        * if goes_to(was.key, now.key) { worth(now.key) * after.sum() } else { 0 }
+    )
   } by {
     if after.shares.entry_list().first_where(now => goes_to(was.key, now.key)) is some(target) {
-      one_term(
-        after,
-        target.key,
-        _ => was.value.value() * if was_counted(was.key) { after.sum() } else { 0 },
-      )
+      one_term(after, target.key, _ => was.value.value() * (was_worth(was.key) * after.sum()))
     }
   }
 
   prove every now in after.shares.entry_list() {
-    now.value.value() * (if is_counted(now.key) { before.sum() } else { 0 })
-      == before.shares.entry_list().sum(
-        was => was.value.value()
-          * if goes_to(was.key, now.key) and is_counted(now.key) { after.sum() } else { 0 }
-      )
+    now.value.value() * (worth(now.key) * before.sum()) == before.shares.entry_list().sum(
+      was => was.value.value()
+        * if goes_to(was.key, now.key) { worth(now.key) * after.sum() } else { 0 }
+    )
   } by {
     prove now.value.value() == after.on(now.key)
-    constant_worth(before, was => goes_to(was, now.key), after.sum())
+    constant_worth(before, was => goes_to(was, now.key), worth(now.key) * after.sum())
+    arrived = before.sum_where(was => goes_to(was, now.key))
+    prove now.value.value() * before.sum() == arrived * after.sum()
+    times_worth(now.value.value(), before.sum(), arrived, after.sum(), worth(now.key))
+    prove now.value.value() * (worth(now.key) * before.sum())
+      == worth(now.key) * after.sum() * arrived
+    prove before.weighed(was => if goes_to(was, now.key) {
+      worth(now.key) * after.sum()
+    } else {
+      0
+    }) == worth(now.key) * after.sum() * arrived
   }
 
   sum_by_rows_or_columns(
     after.shares.entry_list(),
     before.shares.entry_list(),
     (now, was) => was.value.value()
-      * if goes_to(was.key, now.key) and is_counted(now.key) { after.sum() } else { 0 },
-    now => now.value.value() * if is_counted(now.key) { before.sum() } else { 0 },
-    was => was.value.value() * if was_counted(was.key) { after.sum() } else { 0 },
+      * if goes_to(was.key, now.key) { worth(now.key) * after.sum() } else { 0 },
+    now => now.value.value() * (worth(now.key) * before.sum()),
+    was => was.value.value() * (was_worth(was.key) * after.sum()),
   )
-  constant_worth(after, is_counted, before.sum())
-  constant_worth(before, was_counted, after.sum())
+  scaled_worth(after, worth, before.sum())
+  scaled_worth(before, was_worth, after.sum())
 }
 
 // A sum over what `times` returns is a sum over the pairs that went into it.
@@ -238,26 +303,48 @@ pub proof fn no_more_in_all<K: Key + Copy + Owned>(
 
   claim less.sum_where(is_counted) * more.sum() <= more.sum_where(is_counted) * less.sum()
 
-  prove every key, _ in less.shares { more.shares.has(key) or not is_counted(key) } by {
+  no_more_worth(less, more, key => if is_counted(key) { 1 } else { 0 })
+}
+
+// The same goes for keys that are each worth some amount.
+pub proof fn no_more_worth<K: Key + Copy + Owned>(
+  less: Tally<K>,
+  more: Tally<K>,
+  worth: fn(K) -> Int,
+) {
+  require more.sum() > 0
+  require every key: K {
+    worth(key) == 0 or worth(key) > 0 and less.on(key) * more.sum() <= more.on(key) * less.sum()
+  }
+
+  claim less.weighed(worth) * more.sum() <= more.weighed(worth) * less.sum()
+
+  prove every key, _ in less.shares { more.shares.has(key) or worth(key) == 0 } by {
     prove less.on(key) * more.sum() > 0
   }
 
-  by_groups(less, more, key => key, key => if is_counted(key) { more.sum() } else { 0 })
-  constant_worth(less, is_counted, more.sum())
-  constant_worth(more, is_counted, less.sum())
+  by_groups(less, more, key => key, key => worth(key) * more.sum())
+  scaled_worth(less, worth, more.sum())
+  scaled_worth(more, worth, less.sum())
   prove every group in more.shares.entry_list() {
-    less.sum_where(key => key == group.key) == less.on(group.key)
-      and group.value.value() == more.on(group.key)
+    worth(group.key) * more.sum() * less.sum_where(key => key == group.key)
+      <= group.value.value() * (worth(group.key) * less.sum())
   } by {
     sum_on_one_key(less, group.key)
+    prove group.value.value() == more.on(group.key)
+    times_worth(group.value.value(), less.sum(), less.on(group.key), more.sum(), worth(group.key))
   }
 
   sum_le(
     more.shares.entry_list(),
-    group => (if is_counted(group.key) { more.sum() } else { 0 })
-      * less.sum_where(key => key == group.key),
-    group => group.value.value() * if is_counted(group.key) { less.sum() } else { 0 },
+    group => worth(group.key) * more.sum() * less.sum_where(key => key == group.key),
+    group => group.value.value() * (worth(group.key) * less.sum()),
   )
+  prove less.weighed(key => worth(key) * more.sum()) == more.shares.entry_list()
+    .sum(group => worth(group.key) * more.sum() * less.sum_where(key => key == group.key))
+  prove more.weighed(key => worth(key) * less.sum())
+    == more.shares.entry_list().sum(group => group.value.value() * (worth(group.key) * less.sum()))
+  prove less.weighed(key => worth(key) * more.sum()) <= more.weighed(key => worth(key) * less.sum())
 }
 
 // If each key is worth no more one way than another, then nor is the whole tally.
@@ -271,21 +358,10 @@ pub proof fn weighed_in_order<K: Key + Copy + Owned>(
   require every key, _ in tally.shares { less(key) * less_times <= more(key) * more_times }
   claim tally.weighed(less) * less_times <= tally.weighed(more) * more_times
 
-  entries = tally.shares.entry_list()
-  sum_scaled(
-    entries,
-    less_times,
-    one => one.value.value() * less(one.key),
-    one => one.value.value() * (less(one.key) * less_times),
-  )
-  sum_scaled(
-    entries,
-    more_times,
-    one => one.value.value() * more(one.key),
-    one => one.value.value() * (more(one.key) * more_times),
-  )
+  scaled_worth(tally, less, less_times)
+  scaled_worth(tally, more, more_times)
   sum_le(
-    entries,
+    tally.shares.entry_list(),
     one => one.value.value() * (less(one.key) * less_times),
     one => one.value.value() * (more(one.key) * more_times),
   )
