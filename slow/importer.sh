@@ -39,6 +39,11 @@ fn report<T: Key + Copy + Owned + Shown + Json + Bytes<Anywhere>>(possibilities:
   again = bytes.try_decode<Saved<T>>(bytes.encode(saved)) else panic("the bytes don't read back")
   if Evidence.restore(again) != back { panic("saving changed the evidence") }
   Console.print("{back.assess(first).plausibility} {back.weight_on(first)} {sure.conflict_with(doubtful)} {back.masses().size}")
+
+  // Each possibility is also an action, which costs nothing if it's the true one.
+  decision = back.decide(possibilities, (guess, truth) => if guess == truth { 0 } else { 10 })
+  if decision.chosen[0] != back.ranking().possibilities[0].possibility { panic("the likeliest isn't chosen") }
+  Console.print("{back.chance_of(first).is_zero()} {decision.actions[0].least}")
 }
 
 fn main() {
@@ -48,5 +53,5 @@ fn main() {
 }
 END
 
-test "$(stet run src/main.stet)" = "$(printf '2/5 0 2/5 2\n2/5 0 2/5 2\n2/5 0 2/5 2')"
+test "$(stet run src/main.stet)" = "$(printf '2/5 0 2/5 2\nfalse 0\n%.0s' 1 2 3)"
 stet prove --fresh
