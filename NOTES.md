@@ -21,8 +21,9 @@ None.
     that action's least cost to its greatest.
 11. The possibilities' chances total exactly one, and a claim's chance lies from its support to its
     plausibility.
-12. Discounting never raises an action's least cost or lowers its greatest. Refining changes neither,
-    nor whether one action beats another, when each finer possibility costs what its category did.
+12. Discounting never raises an action's least cost or lowers its greatest. Refining changes
+    neither, nor whether one action beats another, when each finer possibility costs what its
+    category did.
 13. A decision is never made from evidence whose recorded conflict is above the caller's ceiling.
 
 ## Other rules that a user would notice

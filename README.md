@@ -3,7 +3,8 @@
 A Stet package for Dempster-Shafer evidence. A source puts weight on whole sets of possibilities,
 such as "the pump or the valve", with no view on which. You can combine sources, discount unreliable
 ones and move to coarser or finer categories. For any claim, you get the weight that supports it,
-the weight that allows it and how much the sources clashed. Every weight is an exact fraction.
+the weight that allows it and how much the sources clashed. You can then rank the possibilities, and
+choose an action by its cost. Every weight and cost is an exact fraction.
 
 Add it to a program with `stet add PATH/TO/THIS/FOLDER weights/evidence`.
 
@@ -47,6 +48,8 @@ the rules and maps between categories. Run it with `stet run demo/main.stet`.
 | `a.refined(frame, category_of)` | Restates it in finer possibilities. In both, `category_of` goes from fine to coarse. |
 | `a.assess(set)` | Returns the `support`, `plausibility` and `conflict` for the claim that the truth is in the set. |
 | `a.weight_on(set)`, `a.masses()` | Returns the weight on exactly one set, or lists them all. |
+| `a.chance_of(set)`, `a.ranking()` | Returns a claim's [chance](#ranking-and-deciding), or lists every possibility by its chance. |
+| `a.decide(actions, cost_of)` | Lists the actions by expected cost, and chooses. It can also take a `caution` and a `ceiling`. |
 | `a.saved()`, `Evidence.restore(saved)` | Turns evidence into a record to [save](#saving) as JSON or bytes, and back. |
 
 A call that's refused fails with a `Problem` or a `BadWeight`, which prints as a sentence.
@@ -70,6 +73,83 @@ the record is 60%. Discounting and mapping keep that record.
 
 Pass all the sources in one call when you can. Under Yager's rule, Dubois and Prade's and the
 average, combining in stages gives different weights.
+
+## Ranking and deciding
+
+A *sharing* divides each set's weight among that set's members, in any proportions. The *betting*
+sharing divides it equally, and what a possibility gets from that is its *chance*. A claim's chance
+is the sum of its possibilities'. `ranking().possibilities` has each one's `support`, `chance` and
+`plausibility`, with the highest chance first and ties in the frame's order.
+
+To decide, list your actions, and say what each costs under each possibility. A cost is any Int, and
+a negative one is a gain. An action can be of any type that a possibility can.
+
+```stet
+import weights/evidence { Evidence, Frame, Mass, Weight }
+
+type Fault = pump | valve | wiring
+type Repair = patch | rewire | overhaul
+
+table cost_of(repair: Repair, fault: Fault) -> Int {
+  :patch    | :pump   => 500
+  :patch    | :valve  => 440
+  :patch    | :wiring => 40
+  :rewire   | :wiring => 50
+  :rewire   | _       => 450
+  :overhaul | _       => 320
+}
+
+fn main() {
+  readings = Evidence.of(Frame.of(Fault.all), [
+    Mass { on: [:pump], weight: Weight.percent(25) },
+    Mass { on: [:wiring], weight: Weight.percent(10) },
+    Mass { on: [:valve, :wiring], weight: Weight.percent(45) },
+    Mass { on: Fault.all, weight: Weight.percent(20) },
+  ])
+
+  decision = readings.decide(Repair.all, cost_of, ceiling: Weight.percent(50))
+  for row in decision.actions {
+    note = if row.beaten_by is some(rival) { ", beaten by {rival}" } else { "" }
+    range = "from {row.least} to {row.greatest}"
+    Console.print("{row.action}: {row.betting.to_fixed(2)}, {range}{note}")
+  }
+
+  cautious = readings.decide(Repair.all, cost_of, caution: Weight.one())
+  Console.print("Choose {decision.chosen}, or {cautious.chosen} to be safe.")
+}
+```
+
+```text
+rewire: 293.33, from 150 to 410
+patch: 302.33, from 155 to 427, beaten by rewire
+overhaul: 320.00, from 320 to 320
+Choose [rewire], or [overhaul] to be safe.
+```
+
+Patching is cheaper than rewiring for two faults of the three. But however the weight is shared, the
+pump gets enough of it to make patching cost more.
+
+| An action's | Is |
+|-|-|
+| `least`, `greatest` | its least and its greatest expected cost, over all sharings. |
+| `betting` | its expected cost under the betting sharing. |
+| `score` | its betting cost, or with a `caution`, caution × greatest + (1 − caution) × least. |
+| `beaten_by` | the first action in the decision's list that *beats* it, by having a strictly lower expected cost under every sharing, or none. |
+
+The lowest score comes first, with ties in your order, and `chosen` has all that tie for it. Each
+cost is a `Cost`, which prints in lowest terms and has `compare`, `to_fixed` and `to_float`.
+`Cost.of(300)` makes one to compare with.
+
+A ranking and a decision both carry the evidence's `conflict` and `discarded`. A decision fails with
+`:no_actions`, `:repeated_action`, or `:conflict_above_ceiling` if you gave a `ceiling`, in that
+order. `cost_of` has to be pure, and may be asked for the same cost many times. If it doesn't know
+one, have it fail, and the decision fails with it.
+
+**Chances depend on how finely the possibilities are divided.** With total ignorance between
+"mechanical" and "electrical", each has a chance of 1/2. Split "mechanical" into the pump and the
+valve, and its chance is 2/3, though nothing was learned. Betting costs move too, and can change the
+choice. The least and greatest costs don't, and nor does what beats what, so give a caution if your
+frame's divisions are arbitrary.
 
 ## Sizes
 
@@ -107,6 +187,13 @@ in that order.
 Fractions lengthen with each source, and the record of conflict lengthens much faster if a rule other
 than Dempster's is used in stages. 1,000 stages of Yager's rule take about four seconds, and twice as
 many take 14 times as long.
+
+**Rankings and decisions have no limit.** Ranking a million possibilities, or from a million sets,
+takes about a second. A decision keeps at most two actions' costs at a time, and nothing for each
+set. It goes through the costs and the sets a few times for each action, which takes about 0.3 s for
+a million sets. It does so once more for each pair in which one action is lower in all three costs,
+until it finds one that beats the other. So its time can grow with the square of the number of
+actions: 200 on a million possibilities can take a minute and a half.
 
 ## Saving
 
@@ -200,37 +287,58 @@ no such limit, so use them for evidence that's built up over many runs.
   was given. Those weights total exactly one, whatever was done to the saved copy.
 - What's saved is accepted, and gives back the same frame in order, weights and record.
 
+**Ranking and deciding**
+- A claim's chance is what its possibilities get from the betting sharing, and lies from its support
+  to its plausibility. It's refused just when it names a possibility that isn't in the frame.
+- A ranking lists each possibility once, with its support, chance and plausibility, in the order
+  described above. Those chances total exactly one.
+- A decision is refused for no actions, a repeat or conflict above the ceiling, in that order.
+  Otherwise it fails just when `cost_of` fails for some action and possibility.
+- It lists each action once, with the betting cost and the score defined above, in the order
+  described, and chooses just those with the lowest score.
+- No sharing's expected cost is outside an action's least and greatest, and some sharing reaches
+  each. `beaten_by` is the first in the list that costs less under every sharing, if any does.
+- A chosen action is never beaten, whatever the caution. Every betting cost and score lies from that
+  action's least cost to its greatest.
+- Discounting never raises an action's least cost or lowers its greatest. Refining changes neither,
+  nor whether one action beats another, when each finer possibility costs what its category did.
+- Both carry the evidence's `conflict` and `discarded`.
+
 ### Where the proofs stop
 
 - They cover the calls that return. They don't rule out a panic, or running out of time or memory.
 - Reducing a fraction uses a greatest common divisor that isn't proved, so each such division is
-  checked for a remainder on every call. Two weights that are proved equal have the same value, but
-  that `==` says so is only tested.
+  checked for a remainder on every call. Two weights or costs that are proved equal have the same
+  value, but that `==` says so is only tested.
 - They're checked for particular types of possibility: texts, numbers or a variant's cases. Those on
   frames in different orders, on ignorance, on a discount's support, on mapped claims and on
-  restoring what was saved are in proved.stet, and use texts, with numbers for the categories.
+  restoring what was saved are in proved.stet, and use texts, with numbers for the categories. The
+  laws on chances and decisions are there too, and use texts, with numbers for the actions.
 - Those on mapping take `category_of` to be any fixed table. They say nothing of a function that has
-  effects, or gives different answers for the same possibility.
+  effects, or gives different answers for the same possibility. Those on decisions do the same with
+  `cost_of`, and range over the sharings whose proportions are fractions.
 - The `big` package's claims about its arithmetic are taken as given.
 
 ## What's only tested
 
-- That fractions are in lowest terms, which `==` on weights and on evidence relies on.
+- That fractions are in lowest terms, which `==` on weights, costs and evidence relies on.
 - Parsing and printing, `to_fixed` and `to_float`.
 - That saved evidence reads back from JSON and from bytes as it was written.
 - The order of what `masses` lists, and of the possibilities in each of its sets.
 - Which `Problem` it is when `Frame.of`, `Evidence.of`, `simple`, a mapping or restoring refuses its
-  input.
+  input, and which action is named as repeated.
 - That the order of the sources doesn't matter, and that Dempster's rule gives the same in stages as
   at once.
 - That a combination's size is counted as above, and that raising the limit never turns an answer
   into a refusal (tests/limits.tests).
 - That valid input doesn't panic, up to the sizes above (test/large.stet), and the time and memory
-  that it takes (tests/sizes.tests), even to be refused (test/limits.stet).
+  that it takes (tests/sizes.tests), even to be refused (test/limits.stet). That goes for rankings
+  and decisions too (test/decisions.stet).
 
 The proofs' definitions could be wrong too, so tests/model.tests compares stating, combining,
 discounting and mapping with a brute-force model that shares none of them. It draws up to four
-sources, on frames of 1 to 192 possibilities in any order.
+sources, on frames of 1 to 192 possibilities in any order. tests/ranking.tests and
+tests/sharings.tests do the same for chances and decisions.
 
 A program that adds the package proves some of these claims again for its own types, which takes a few
 minutes the first time. slow/importer.sh tries that with a variant, a record and a tuple.
