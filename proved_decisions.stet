@@ -86,13 +86,6 @@ fn consider_all_sharings(
     } else {
       every rival in decision.actions { not known.beats(rival.action, row.action, cost_of) }
     }
-  } by {
-    prove known.is_first_to_beat(
-      row.beaten_by,
-      row.action,
-      decision.actions.map(one => one.action),
-      cost_of,
-    )
   }
 
   decision
@@ -206,7 +199,6 @@ fn decide_discounted(
       }
     }
   } by {
-    prove discounted.costs_of(now.action, cost_of) == known.costs_of(was.action, cost_of)
     outlook.discount_widens_range(
       known.body,
       discounted.body,

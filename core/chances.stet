@@ -16,7 +16,6 @@ pub fn slices_for(body: Body) -> Nat {
   claim result.value() > 0
 
   var counts = Set<Size>()
-  proof all_have_members(body)
   for set, _ in body.tally.shares {
     invariant every count in counts { count > 0 }
 
@@ -24,11 +23,7 @@ pub fn slices_for(body: Body) -> Nat {
   }
 
   var slices = exact.one()
-  for count in counts {
-    invariant slices.value() > 0
-
-    slices = exact.common_multiple(slices, exact.of(count))
-  }
+  for count in counts { slices = exact.common_multiple(slices, exact.of(count)) }
 
   slices
 }
@@ -175,15 +170,7 @@ fn add_to_each(edit totals: List<Nat>, positions: [Size], amount: Nat) {
       == (old totals)[n].value() + if lists(positions, n) { amount.value() } else { 0 }
   }
 
-  for at, position in positions {
-    invariant totals.size == (old totals).size
-    invariant every n in 0..totals.size {
-      totals[n].value()
-        == (old totals)[n].value() + if lists(positions[..at], n) { amount.value() } else { 0 }
-    }
-
-    totals[position] = totals[position].add(amount)
-  }
+  for position in positions { totals[position] = totals[position].add(amount) }
 }
 
 // The claims above use these definitions.

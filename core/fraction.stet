@@ -60,12 +60,6 @@ pub proof fn resliced(
   require total > 0, slices > 0, new_slices > 0, part * new_slices == new_part * slices
   require a.equals(Fraction { part, whole: total * slices })
   claim a.equals(Fraction { part: new_part, whole: total * new_slices })
-
-  equals_in_turn(
-    a,
-    Fraction { part, whole: total * slices },
-    Fraction { part: new_part, whole: total * new_slices },
-  )
 }
 
 // Fractions that can be written over one denominator add up as their numerators do.

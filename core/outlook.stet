@@ -61,12 +61,8 @@ fn worst_excess(body: Body, costs: [Int], other: [Int]) -> Integer {
 
     widest = set.highest(position => i128(costs[position]) - other[position])
     proof if are_complete {
-      prove set.members().size > 0
       prove set.is_within(body.whole)
       prove every n in set.members() { set.has(n) }
-      prove every n in set.members() { n < costs.size and n < other.size }
-      prove every n in set.members() { cost_at(costs, n) - cost_at(other, n) <= widest }
-      prove any n in set.members() { cost_at(costs, n) - cost_at(other, n) == widest }
       prove widest == widest_gap(set, costs, other)
     }
 

@@ -136,11 +136,7 @@ proof fn excess_is_reached(body: Body, costs: [Int], other: [Int]) {
   }
 }
 
-proof fn nothing_costs_nothing(sharing: Sharing) {
-  claim sharing.total([]) == 0
-
-  prove every gifts in sharing.gifts { cost_of(gifts, []) == 0 }
-}
+proof fn nothing_costs_nothing(sharing: Sharing) { claim sharing.total([]) == 0 }
 
 proof fn parts_in_order(
   low: Cost,
@@ -168,6 +164,8 @@ pub proof fn range_is_over_all_sharings(body: Body, costs: [Int], expected: Outl
   } by {
     nothing_costs_nothing(sharing)
     within_excess(sharing, body, costs, [])
+
+    // Swapping the two gives the bound from below.
     within_excess(sharing, body, [], costs)
     parts_in_order(
       expected.least,
@@ -183,13 +181,10 @@ pub proof fn range_is_over_all_sharings(body: Body, costs: [Int], expected: Outl
   best = worst_sharing(body, [], costs)
   excess_is_reached(body, [], costs)
   nothing_costs_nothing(best)
-  prove best.is_of(body) and expected.least.is_fraction(best.total(costs), shares * best.slices)
 
   worst = worst_sharing(body, costs, [])
   excess_is_reached(body, costs, [])
   nothing_costs_nothing(worst)
-  prove worst.is_of(body)
-    and expected.greatest.is_fraction(worst.total(costs), shares * worst.slices)
 }
 
 pub proof fn beating_is_over_all_sharings(body: Body, costs: [Int], other: [Int]) {

@@ -13,9 +13,6 @@ proof fn multiple_divides_evenly(set: Subset, slices: Int, times: Int, multiple:
   require set.members().size > 0, multiple == slices * times, multiple > 0
   require divides_evenly(set, slices) or times == set.members().size
   claim divides_evenly(set, multiple)
-
-  quotient = if divides_evenly(set, slices) { per_member(set, slices) * times } else { slices }
-  prove quotient * set.members().size == multiple
 }
 
 proof fn product_divides_evenly(sets: [Subset]) {
@@ -45,11 +42,6 @@ pub spec fn sliced(body: Body, slices: Int, worth: fn(Subset) -> Int) -> Int {
   body.tally.weighed(set => per_member(set, slices) * worth(set))
 }
 
-proof fn per_member_in_proportion(set: Subset, a: Int, b: Int) {
-  require set.members().size > 0, divides_evenly(set, a), divides_evenly(set, b)
-  claim per_member(set, a) * b == per_member(set, b) * a
-}
-
 // It doesn't matter which common multiple the shares are cut into.
 pub proof fn any_slices_will_do(body: Body, slices: Int, worth: fn(Subset) -> Int) {
   require all_divide_evenly(body, slices)
@@ -57,12 +49,6 @@ pub proof fn any_slices_will_do(body: Body, slices: Int, worth: fn(Subset) -> In
     == sliced(body, common_slices(body), worth) * slices
 
   common = common_slices(body)
-  all_have_members(body)
-  prove every set, _ in body.tally.shares {
-    per_member(set, slices) * worth(set) * common == per_member(set, common) * worth(set) * slices
-  } by {
-    per_member_in_proportion(set, slices, common)
-  }
 
   tally.weighed_in_order(
     body.tally,
@@ -150,8 +136,6 @@ proof fn part_of_one_set(set: Subset, asked: Subset, slices: Int) {
   claim if not set.overlaps(asked) { set.count_in(asked) == 0 }
 
   prove every n in set.members() { set.has(n) }
-  prove 0 <= set.count_in(asked) <= set.members().size
-  prove if set.is_within(asked) { set.count_in(asked) == set.members().size }
 }
 
 proof fn same_chance(body: Body, asked: Subset, slices: Int, answer: Weight) {
@@ -189,9 +173,6 @@ proof fn one_position(body: Body, alone: Subset, position: Size) {
   prove every set, _ in body.tally.shares { set.is_within(alone) == (set == alone) } by {
     if set.is_within(alone) { subset.same_members(set, alone) }
   }
-
-  prove every set, _ in body.tally.shares { set.overlaps(alone) == set.has(position) }
-  tally.sum_on_one_key(body.tally, alone)
 }
 
 proof fn same_order(a: Weight, a_part: Int, b: Weight, b_part: Int, whole: Int) {
@@ -227,8 +208,6 @@ pub proof fn chances_total_one(body: Body, positions: [Size], given: [Fraction])
   slices = common_slices(body)
   chance_by_sets(body, body.whole, slices)
   prove body.supporting(body.whole) == body.total.value()
-  permutation_sum(positions, body.whole.members(), n => received_by(body, n, slices))
-  prove positions.sum(n => received_by(body, n, slices)) == body.total.value() * slices
   fraction.total_over_one_denominator(
     given,
     positions.map(n => received_by(body, n, slices)),

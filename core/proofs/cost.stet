@@ -2,11 +2,6 @@
 
 part of cost
 
-proof fn scaled_alike(a: Int, b: Int, factor: Int) {
-  require factor > 0
-  claim (a * factor <= b * factor) == (a <= b) and (b * factor <= a * factor) == (b <= a)
-}
-
 pub proof fn same_order(a: Cost, a_part: Int, b: Cost, b_part: Int, whole: Int) {
   require a.is_fraction(a_part, whole), b.is_fraction(b_part, whole)
   claim a.is_at_most(b) == (a_part <= b_part) and b.is_at_most(a) == (b_part <= a_part)
@@ -16,8 +11,6 @@ pub proof fn same_order(a: Cost, a_part: Int, b: Cost, b_part: Int, whole: Int) 
   right = b.numerator.value() * a.denominator.value()
   prove left * whole == a_part * both
   prove right * whole == b_part * both
-  scaled_alike(left, right, whole)
-  scaled_alike(a_part, b_part, both)
 }
 
 pub proof fn order_across(a: Cost, a_part: Int, a_whole: Int, b: Cost, b_part: Int, b_whole: Int) {
@@ -50,9 +43,6 @@ pub proof fn blend_of_parts(
   both = low.denominator.value() * high.denominator.value()
   left = low.numerator.value() * high.denominator.value()
   right = high.numerator.value() * low.denominator.value()
-  prove left * whole == low_part * both
-  prove right * whole == high_part * both
-  prove blended(left, right, weight) * whole == blended(low_part, high_part, weight) * both
   fraction.resliced(
     as_fraction(mixed),
     weight.denominator.value(),

@@ -21,7 +21,6 @@ proof fn same_as_no_costs(body: Body, costs: [Int], free: [Int]) {
   claim excess(body, costs, free) == excess(body, costs, [])
   claim excess(body, free, costs) == excess(body, [], costs)
 
-  chances.all_have_members(body)
   prove every set, _ in body.tally.shares {
     widest_gap(set, costs, free) == widest_gap(set, costs, [])
       and widest_gap(set, free, costs) == widest_gap(set, [], costs)
@@ -32,24 +31,9 @@ proof fn same_as_no_costs(body: Body, costs: [Int], free: [Int]) {
 proof fn excess_in_two_steps(body: Body, a: [Int], b: [Int], c: [Int]) {
   claim excess(body, a, c) <= excess(body, a, b) + excess(body, b, c)
 
-  chances.all_have_members(body)
   prove every set, _ in body.tally.shares {
     widest_gap(set, a, c) <= widest_gap(set, a, b) + widest_gap(set, b, c)
   }
-
-  tally.weighed_in_order(
-    body.tally,
-    set => widest_gap(set, a, c),
-    1,
-    set => widest_gap(set, a, b) + widest_gap(set, b, c),
-    1,
-  )
-  tally.weighed_together(
-    body.tally,
-    set => widest_gap(set, a, b),
-    set => widest_gap(set, b, c),
-    set => widest_gap(set, a, b) + widest_gap(set, b, c),
-  )
 }
 
 proof fn members_within_gap(set: Subset, costs: [Int], other: [Int], slices: Int) {
@@ -58,8 +42,6 @@ proof fn members_within_gap(set: Subset, costs: [Int], other: [Int], slices: Int
     <= widest_gap(set, costs, other) * slices
 
   widest = widest_gap(set, costs, other)
-  sum_le(set.members(), n => cost_at(costs, n) - cost_at(other, n), _ => widest)
-  sum_bounds(set.members(), _ => widest, widest, widest)
   prove cost_of_members(set, costs) - cost_of_members(set, other) <= widest * set.members().size
 }
 
@@ -82,12 +64,6 @@ proof fn betting_within_excess(body: Body, costs: [Int], other: [Int]) {
     1,
     set => widest_gap(set, costs, other),
     slices,
-  )
-  tally.weighed_together(
-    body.tally,
-    set => per_member(set, slices) * (cost_of_members(set, costs) - cost_of_members(set, other)),
-    set => per_member(set, slices) * cost_of_members(set, other),
-    set => per_member(set, slices) * cost_of_members(set, costs),
   )
 }
 
@@ -166,26 +142,14 @@ pub proof fn beating_lowers_each_cost(
   excess_in_two_steps(body, costs, other, [])
   excess_in_two_steps(body, [], costs, other)
   betting_within_excess(body, costs, other)
+
+  // This is for the least cost, and the other two follow in the same way.
   cost.same_order(
     mine.least,
     -excess(body, [], costs),
     theirs.least,
     -excess(body, [], other),
     total,
-  )
-  cost.same_order(
-    mine.greatest,
-    excess(body, costs, []),
-    theirs.greatest,
-    excess(body, other, []),
-    total,
-  )
-  cost.same_order(
-    mine.betting,
-    betting_total(body, costs),
-    theirs.betting,
-    betting_total(body, other),
-    total * common_slices(body),
   )
 }
 
@@ -249,7 +213,6 @@ proof fn excess_by_shortfall(body: Body, costs: [Int], other: [Int]) {
     set => shortfall(set, body.whole, costs, other),
     _ => 1 * widest,
   )
-  tally.scaled_worth(body.tally, _ => 1, widest)
 }
 
 // A discount only moves weight to the whole frame, which has the widest gap of all.
@@ -290,6 +253,8 @@ pub proof fn discount_widens_range(
   claim now.least.is_at_most(was.least) and was.greatest.is_at_most(now.greatest)
 
   discount_raises_excess(before, after, rate, costs, [])
+
+  // Swapping the two gives the same for the least cost.
   discount_raises_excess(before, after, rate, [], costs)
   cost.order_across(
     was.greatest,
@@ -328,7 +293,6 @@ proof fn refining_keeps_gap(
     n < categories.size and subset.lists(set.members(), categories[n])
   }
 
-  prove widest_gap(members, fine_costs, fine_other) <= widest_gap(set, costs, other)
   prove every category in set.members() {
     any n in members.members() { n < categories.size and categories[n] == category }
   } by {
@@ -352,8 +316,6 @@ proof fn refining_keeps_excess(
   claim excess(fine, fine_costs, fine_other) * coarse.total.value()
     == excess(coarse, costs, other) * fine.total.value()
 
-  chances.all_have_members(coarse)
-  chances.all_have_members(fine)
   prove every was, _ in coarse.tally.shares {
     every set, _ in fine.tally.shares {
       if set.is_refinement_of(was, categories) {

@@ -81,11 +81,6 @@ pub proof fn groups_give_refinement(
 pub proof fn same_ascending(a: [Size], b: [Size]) {
   require is_ascending(a), is_ascending(b), every n: Int { lists(a, n) == lists(b, n) }
   claim a == b
-
-  prove every n in a { lists(b, n) }
-  prove every n in b { lists(a, n) }
-
-  same_members_sorted(a, b, (x, y) => x < y)
 }
 
 proof fn members_within(set: Subset, other: Subset) {

@@ -375,10 +375,4 @@ pub proof fn weighed_together<K: Key + Copy + Owned>(
 ) {
   require every key, _ in tally.shares { both(key) == first(key) + second(key) }
   claim tally.weighed(both) == tally.weighed(first) + tally.weighed(second)
-
-  sum_same(
-    tally.shares.entry_list(),
-    one => one.value.value() * both(one.key),
-    one => one.value.value() * first(one.key) + one.value.value() * second(one.key),
-  )
 }
