@@ -1,7 +1,11 @@
 # Notes
 
 ## Open questions about the spec
-None.
+- **Should a margin be able to choose an action that's beaten?** The margin's ticket chooses any
+  action whose score is within it, but rule 10 says that a chosen action is never beaten, and the
+  ticket doesn't lift that. They clash in README.md's example, where patch scores 9 above rewire and
+  is beaten by it. For now rule 10 holds, so no margin chooses patch, even if its part is the one on
+  the shelf. None of the ticket's cases has a beaten action within its margin.
 
 ## Rules that must always hold
 1. The weights of a body of evidence total exactly one, and none of it is on the empty set.
@@ -17,14 +21,16 @@ None.
    a refusal.
 9. Restored evidence equals what was saved. Its weights total exactly one, whatever was done to the
    saved copy.
-10. A chosen action is never beaten, whatever the caution. Every betting cost and score lies from
-    that action's least cost to its greatest.
+10. A chosen action is never beaten, whatever the caution or the margin. Every betting cost and
+    score lies from that action's least cost to its greatest.
 11. The possibilities' chances total exactly one, and a claim's chance lies from its support to its
     plausibility.
 12. Discounting never raises an action's least cost or lowers its greatest. Refining changes
     neither, nor whether one action beats another, when each finer possibility costs what its
     category did.
 13. A decision is never made from evidence whose recorded conflict is above the caller's ceiling.
+14. The margin changes nothing in a decision but which actions are chosen.
+15. Raising the margin never drops an action that was chosen.
 
 ## Other rules that a user would notice
 - A frame can't be empty or list a possibility twice. A set may repeat one, and its order is ignored.
