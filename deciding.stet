@@ -16,13 +16,17 @@ pub data Appraisal<Action: Key + Copy + Owned + Shown> {
 pub data Decision<Action: Key + Copy + Owned + Shown> {
   // The lowest score is first, and ties are in the caller's order.
   actions: List<Appraisal<Action>>,
-  chosen: List<Action>,  // All that tie for the lowest score.
+  // All that are within the margin of the lowest score and aren't beaten, in the same order.
+  chosen: List<Action>,
   conflict: Weight,
   discarded: Weight,
 }
 
 // Scores each action by its betting cost. A caution scores it that far along from its least cost to
 // its greatest instead. Evidence whose conflict is above the ceiling is refused.
+//
+// An action is chosen if its score is no more than the margin above the lowest, unless it's beaten.
+// The margin is in the same units as the costs, and a negative one is refused.
 //
 // A negative cost is a gain. If `cost_of` doesn't know a cost, it should fail, and then so does
 // this call. It may be asked for a cost many times, since keeping every action's costs could take
@@ -33,6 +37,7 @@ pub fn Evidence.decide<T: Key + Copy + Owned + Shown, Action: Key + Copy + Owned
   cost_of: pure fn(Action, T) -> Int fails E,
   caution: Weight? = none,
   ceiling: Weight? = none,
+  margin: Int = 0,
 ) -> Decision<Action> fails Problem | E {
   claim if actions.is_empty() {
     fails Problem.no_actions
@@ -40,6 +45,8 @@ pub fn Evidence.decide<T: Key + Copy + Owned + Shown, Action: Key + Copy + Owned
     fails Problem.repeated_action(_)
   } else if ceiling is some(limit) and not @conflict.is_at_most(limit) {
     fails Problem.conflict_above_ceiling(named) and named == limit
+  } else if margin < 0 {
+    fails Problem.negative_margin(named) and named == margin
   } else {
     succeeds == every action in actions { @has_costs(action, cost_of) }
   }
@@ -64,7 +71,7 @@ pub fn Evidence.decide<T: Key + Copy + Owned + Shown, Action: Key + Copy + Owned
   claim if succeeds {
     result.chosen
       == result.actions
-        .filter(row => row.score.is_at_most(result.actions[0].score))
+        .filter(row => row.is_chosen(margin, result.actions[0].score))
         .map(row => row.action)
   }
 
@@ -73,6 +80,8 @@ pub fn Evidence.decide<T: Key + Copy + Owned + Shown, Action: Key + Copy + Owned
   if ceiling is some(limit) and @conflict.compare(limit) > 0 {
     fail Problem.conflict_above_ceiling(limit)
   }
+
+  if margin < 0 { fail Problem.negative_margin(margin) }
 
   appraisals = actions.map(action => @appraised(action, @costs(action, cost_of), caution))
   prove every i, row in appraisals {
@@ -97,13 +106,26 @@ pub fn Evidence.decide<T: Key + Copy + Owned + Shown, Action: Key + Copy + Owned
   }
 
   prove listed.map(row => row.action) == ranked.map(row => row.action)
-  chosen = listed.filter(one => one.score.compare(listed[0].score) <= 0).map(one => one.action)
-  proof filter_same(
-    listed,
-    one => one.score.compare(listed[0].score) <= 0,
-    one => one.score.is_at_most(listed[0].score),
-  )
+  chosen = chosen_among(listed, margin, listed[0].score)
   Decision { actions: listed, chosen, conflict: @conflict, discarded: @discarded }
+}
+
+fn chosen_among<Action: Key + Copy + Owned + Shown>(
+  rows: [Appraisal<Action>],
+  margin: Int,
+  lowest: Cost,
+) -> List<Action> {
+  claim result == rows.filter(row => row.is_chosen(margin, lowest)).map(row => row.action)
+
+  highest = cost.raised(lowest, margin)
+  proof filter_same(
+    rows,
+    row => row.beaten_by is none and row.score.compare(highest) <= 0,
+    row => row.is_chosen(margin, lowest),
+  )
+  rows
+    .filter(row => row.beaten_by is none and row.score.compare(highest) <= 0)
+    .map(row => row.action)
 }
 
 fn first_repeat<Action: Key + Copy + Owned + Shown>(actions: [Action]) -> Action? {
@@ -291,6 +313,10 @@ internal spec fn Appraisal.outlook(self) -> Outlook {
 
 internal spec fn Appraisal.is_for(self, body: Body, costs: [Int], caution: Weight?) -> Bool {
   @outlook().is_for(body, costs) and @outlook().has_score(@score, caution)
+}
+
+internal spec fn Appraisal.is_chosen(self, margin: Int, lowest: Cost) -> Bool {
+  @beaten_by is none and @score.is_within(margin, lowest)
 }
 
 // Whether there's a row for each action, with the lowest score first and ties in the given order.

@@ -86,6 +86,14 @@ pub fn blend(low: Cost, high: Cost, weight: Weight) -> Cost {
   per_share(from_low.add(from_high), low.denominator.mul(high.denominator).mul(weight.denominator))
 }
 
+// Returns `cost + amount`. Adding a whole number leaves a fraction in lowest terms.
+pub fn raised(cost: Cost, amount: Int) -> Cost {
+  claim every other: Cost { other.is_at_most(result) == other.is_within(amount, cost) }
+
+  added = exact.scaled(Integer.from_int(amount), cost.denominator)
+  Cost { numerator: cost.numerator.add(added), denominator: cost.denominator }
+}
+
 // Returns the nearest float.
 pub fn Cost.to_float(self) -> F64 {
   nearest = @numerator.divide_to_float(@denominator.to_integer())
@@ -128,6 +136,12 @@ pub spec fn Cost.is_same_as(self, other: Cost) -> Bool {
 }
 
 pub spec fn Cost.is_below(self, other: Cost) -> Bool { not other.is_at_most(self) }
+
+// Whether this cost is no more than the margin above the other.
+pub spec fn Cost.is_within(self, margin: Int, other: Cost) -> Bool {
+  @numerator.value() * other.denominator.value() - other.numerator.value() * @denominator.value()
+    <= margin * @denominator.value() * other.denominator.value()
+}
 
 pub spec fn Cost.is_blend_of(self, low: Cost, high: Cost, weight: Weight) -> Bool {
   opaque

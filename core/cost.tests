@@ -29,6 +29,11 @@ test "costs compare and convert as small fractions do" (a: i16, b: i16, m: u8, n
   expect first.to_float() == F64(a) / (F64(m) + 1.0)
 }
 
+test "a raised cost is the sum, in lowest terms" (total: i16, shares: u8, amount: i16) {
+  whole = Int(shares) + 1
+  expect raised(ratio(total, whole), amount) == ratio(Int(total) + amount * whole, whole)
+}
+
 test "a gain that's too small for a float becomes zero, with no minus sign" {
   tiny = per_share(Integer.from_int(-1), Nat.from_u64(10).pow(400))
   expect tiny.compare(Cost.of(0)) == -1 and tiny.to_float().bits() == 0

@@ -21,6 +21,7 @@ pub type Problem =
   | no_actions
   | repeated_action(Text)
   | conflict_above_ceiling(Weight)
+  | negative_margin(Int)
 
 pub Problem is Shown {
   fn text(self) -> Text {
@@ -44,6 +45,7 @@ pub Problem is Shown {
       :repeated_action(name) => "the actions list {name} twice"
       :conflict_above_ceiling(ceiling) =>
         "the evidence's conflict is above the ceiling of {ceiling}"
+      :negative_margin(margin) => "the margin is {margin}, and can't be negative"
     }
   }
 }

@@ -1,7 +1,7 @@
-import evidence { Cost, Decision, Evidence, Frame, Rule, Saved, Weight, combine }
+import evidence { Cost, Decision, Evidence, Frame, Mass, Rule, Saved, Weight, combine }
 import json
 
-import ./samples { Fault, quarrel, readings, suspects }
+import ./samples { Fault, numbers, quarrel, readings, suspects }
 
 type Repair = new_pump | new_valve | rewire | overhaul
 
@@ -99,9 +99,9 @@ test "refining can change the betting costs, and so the choice" {
 }
 
 // Decides among named lists of costs, each of which is in the order of `Fault`.
-fn among(known: Evidence<Fault>, priced: [(Text, List<Int>)]) -> Decision<Text> {
+fn among(known: Evidence<Fault>, priced: [(Text, List<Int>)], margin: Int = 0) -> Decision<Text> {
   costs = Map.of_pairs(priced)
-  known.decide(costs.keys(), (action, fault) => costs[action][Int(fault)])
+  known.decide(costs.keys(), (action, fault) => costs[action][Int(fault)], margin: margin)
 }
 
 test "an action can be beaten though it's cheaper for most faults, and the ranges overlap" {
@@ -219,3 +219,111 @@ test "the refusals are for no actions, a repeat and the ceiling, in that order, 
 }
 
 fn no_price(_repair: Repair, fault: Fault) -> Int { fail NoPrice { fault } }
+
+test "a margin is measured from the lowest score, and changes only what's chosen" {
+  (margin, count) = each((0, 1), (9, 1), (10, 2), (26, 2), (27, 3), (79, 3), (80, 4))
+  plain = readings().decide(Repair.all, repair_cost)
+  expect scores(plain) == ["rewire 880/3", "new_valve 910/3", "overhaul 320", "new_pump 1120/3"]
+
+  best_first: List<Repair> = [:rewire, :new_valve, :overhaul, :new_pump]
+  expect readings().decide(Repair.all, repair_cost, margin: margin)
+    == Decision { ..plain, chosen: best_first[..count] }
+}
+
+fn cautious_choice(caution: Weight, margin: Int) -> List<Repair> {
+  readings().decide(Repair.all, repair_cost, caution, margin: margin).chosen
+}
+
+test "a margin means the same with a caution" {
+  expect cautious_choice(Weight.ratio(17, 26), 9) == [:rewire, :overhaul]
+  expect cautious_choice(Weight.ratio(17, 26), 10) == [:rewire, :overhaul, :new_valve]
+  expect cautious_choice(Weight.one(), 79) == [:overhaul]
+  expect cautious_choice(Weight.one(), 80) == [:overhaul, :new_pump]
+}
+
+fn pump_or_valve() -> Frame<Fault> { Frame.of([:pump, :valve]) }
+
+test "a margin means the same for gains" {
+  unknown = Evidence.ignorance(pump_or_valve())
+  deals: List<(Text, List<Int>)> = [("lease", [-10, -100]), ("sell", [-100, -20])]
+  expect scores(among(unknown, deals)) == ["sell -60", "lease -55"]
+  expect among(unknown, deals, margin: 4).chosen == ["sell"]
+  expect among(unknown, deals, margin: 5).chosen == ["sell", "lease"]
+}
+
+test "a margin is compared exactly" {
+  tiny = Weight.parse("1/1{"0".repeat(30)}")
+  priced: List<(Text, List<Int>)> = [("A", [0, 40]), ("B", [60, 0])]
+  expect among(Evidence.simple(pump_or_valve(), [:pump], tiny), priced, margin: 10).chosen == ["A"]
+  expect among(Evidence.simple(pump_or_valve(), [:valve], tiny), priced, margin: 10).chosen
+    == ["A", "B"]
+}
+
+test "a huge margin doesn't overflow" {
+  n = 9_000_000_000_000_000_000
+  unknown = Evidence.ignorance(pump_or_valve())
+  priced: List<(Text, List<Int>)> = [("A", [n, 0]), ("B", [n, n]), ("C", [0, n])]
+  expect among(unknown, priced, margin: n / 2 - 1).chosen == ["A", "C"]
+  expect among(unknown, priced, margin: each(n / 2, n, Int.max_value())).chosen == ["A", "C", "B"]
+}
+
+test "two scores can be further apart than any margin" {
+  low = Int.min_value()
+  high = Int.max_value()
+  decision = among(
+    Evidence.ignorance(pump_or_valve()),
+    [("A", [low, low]), ("B", [low, high - 1]), ("C", [low, high])],
+    margin: high,
+  )
+
+  expect decision.chosen == ["A", "B"] and beaten(decision).is_empty()
+}
+
+test "a decision with a margin carries the conflict" {
+  narrow = quarrel(:yager).decide(Repair.all, repair_cost, margin: 30)
+  wide = quarrel(:yager).decide(Repair.all, repair_cost, margin: 34)
+  expect narrow.chosen == [:new_valve] and wide.chosen == [:new_valve, :rewire, :overhaul]
+  expect each(narrow, wide).conflict == Weight.ratio(9999, 10_000)
+}
+
+test "a margin chooses among many actions, in order" {
+  parts = numbers(200).possibilities()
+  masses = parts.map(part => Mass { on: [part], weight: Weight.ratio(1, 200) })
+  known = Evidence.of(numbers(200), masses).discounted_by(Weight.percent(10))
+  decision = known.decide(parts, (i, part) => if i == part { i } else { 1000 + i }, margin: 50)
+  expect decision.chosen == parts[..51]
+}
+
+test "no margin chooses a beaten action, though it chooses one with a higher score" {
+  decision = among(
+    readings(),
+    [("patch", [500, 440, 40]), ("rewire", [450, 450, 50]), ("overhaul", [320, 320, 320])],
+    margin: each(27, Int.max_value()),
+  )
+
+  expect scores(decision) == ["rewire 880/3", "patch 907/3", "overhaul 320"]
+  expect decision.chosen == ["rewire", "overhaul"] and beaten(decision) == ["rewire beats patch"]
+}
+
+test "a negative margin is refused and named, before any cost is asked for" {
+  margin = each(-1, Int.min_value())
+  known = quarrel(:yager)
+  expect known.decide(Repair.all, repair_cost, margin: margin) fails :negative_margin(named)
+    and named == margin
+  expect known.decide(Repair.all, no_price, margin: margin) fails :negative_margin(_)
+}
+
+test "the other refusals come before that of a negative margin" {
+  margin = each(34, -1)
+  known = quarrel(:yager)
+  expect known.decide(List<Repair>(), repair_cost, margin: margin) fails :no_actions
+  expect known.decide([Repair.rewire, :rewire], repair_cost, margin: margin) fails :repeated_action(
+    _
+  )
+  expect known.decide(
+    Repair.all,
+    repair_cost,
+    ceiling: Weight.percent(50),
+    margin: margin,
+  ) fails :conflict_above_ceiling(_)
+}

@@ -40,6 +40,7 @@ test "a Problem prints as a sentence" {
       Problem.conflict_above_ceiling(Weight.percent(50)),
       "the evidence's conflict is above the ceiling of 1/2",
     ),
+    (Problem.negative_margin(-1), "the margin is -1, and can't be negative"),
   )
 
   expect "{problem}" == sentence
