@@ -75,6 +75,13 @@ fn decides_among_200() -> Bool {
     and decision.actions.all(row => row.beaten_by == if row.action > 100 { some(0) } else { none })
 }
 
+// The actions after 100 are beaten, so they aren't chosen.
+fn decides_with_the_largest_margin() -> Bool {
+  known = evenly(200).discounted_by(Weight.percent(10))
+  parts = known.frame.possibilities()
+  known.decide(parts, repair_cost, margin: Int.max_value()).chosen == parts[..101]
+}
+
 // Each action costs one more than the last, whatever the fault.
 fn decides_in_steps(known: Evidence<Int>, count: Size) -> Bool {
   decision = known.decide(numbers(count).possibilities(), (action, part) => action + part % 7)
@@ -84,6 +91,7 @@ fn decides_in_steps(known: Evidence<Int>, count: Size) -> Bool {
 fn main() {
   timed("a ranking of a million parts", 1000, ranks_a_million_parts)
   timed("200 actions on 200 parts", 10, decides_among_200)
+  timed("the same with the largest margin", 10, decides_with_the_largest_margin)
 
   weights = evenly(1_000_000)
   timed("a ranking of a million weights", 1000, () => ranks_a_million_weights(weights))

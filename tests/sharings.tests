@@ -25,11 +25,17 @@ fn Menu.cost(self, action: Int, part: Int) -> Int {
 }
 
 // A possibility is in the part that's numbered by its hundreds.
-fn Menu.decision(self, known: Evidence<Int>, caution: Percent? = none) -> Decision<Int> {
+fn Menu.decision(
+  self,
+  known: Evidence<Int>,
+  caution: Percent? = none,
+  margin: Int = 0,
+) -> Decision<Int> {
   known.decide(
     @actions(),
     (action, possibility) => @cost(action, possibility / 100),
     caution.map(percent => Weight.percent(percent)),
+    margin: margin,
   )
 }
 
@@ -104,6 +110,43 @@ test "a decision agrees with the model" (
     for cost in [row.betting, row.score] {
       expect row.least.compare(cost) <= 0 and cost.compare(row.greatest) <= 0
     }
+  }
+}
+
+type Margin = Int where it >= 0
+
+test "a margin chooses as the model does, changes nothing else, and drops nothing as it rises" (
+  world: World,
+  draft: Draft,
+  menu: Menu,
+  caution: Percent?,
+  drawn: Margin,
+) {
+  votes = draft.counts(world.size)
+  whole = 6000 * votes.sum(vote => vote.count)
+  expected = menu.actions()
+    .map(action => modeled(votes, menu, action, caution))
+    .sorted_by(row => (row.score, row.action))
+  lowest = expected[0].score
+  unbeaten = expected.filter(row => {
+    not menu.actions().any(rival => beats(votes, menu, rival, row.action))
+  })
+
+  // A drawn margin is seldom near a score, so those on both sides of each are tried too.
+  edges = expected
+    .map(row => (row.score - lowest) / whole)
+    .flat_map(gap => [gap - 1, gap, gap + 1])
+    .filter_map(edge => Margin.of(edge))
+
+  known = world.evidence(draft)
+  var before = menu.decision(known, caution)
+  for margin in (edges + [drawn]).sorted() {
+    decision = menu.decision(known, caution, margin)
+    expect decision.chosen
+      == unbeaten.filter(row => row.score - lowest <= i128(margin) * whole).map(row => row.action)
+    expect decision == Decision { ..before, chosen: decision.chosen }
+    expect before.chosen.all(action => decision.chosen.has(action))
+    before = decision
   }
 }
 
