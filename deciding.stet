@@ -118,14 +118,13 @@ fn chosen_among<Action: Key + Copy + Owned + Shown>(
   claim result == rows.filter(row => row.is_chosen(margin, lowest)).map(row => row.action)
 
   highest = cost.raised(lowest, margin)
+  chosen = rows.filter(row => row.beaten_by is none and row.score.compare(highest) <= 0)
   proof filter_same(
     rows,
     row => row.beaten_by is none and row.score.compare(highest) <= 0,
     row => row.is_chosen(margin, lowest),
   )
-  rows
-    .filter(row => row.beaten_by is none and row.score.compare(highest) <= 0)
-    .map(row => row.action)
+  chosen.map(row => row.action)
 }
 
 fn first_repeat<Action: Key + Copy + Owned + Shown>(actions: [Action]) -> Action? {

@@ -10,13 +10,14 @@ pub fn decide_by_any_table(
   prices: Map<(Int, Text), Int>,
   caution: Weight?,
   ceiling: Weight?,
+  margin: Int,
   rate: Weight,
   fine: Frame<Text>,
   categories: Map<Text, Text>,
   fine_prices: Map<(Int, Text), Int>,
 ) {
   _ = consider_all_sharings(known, actions, (action, one) => price(prices, action, one), caution)
-  _ = choose(known, actions, (action, one) => price(prices, action, one), caution, ceiling)
+  _ = choose(known, actions, (action, one) => price(prices, action, one), caution, ceiling, margin)
   _ = decide_discounted(known, rate, actions, (action, one) => price(prices, action, one), caution)
   _ = decide_refined(
     known,
@@ -91,14 +92,25 @@ fn consider_all_sharings(
   decision
 }
 
-// Something is chosen, and it's never beaten. No betting cost or score is outside its range.
+// Whatever the margin, the best action is chosen first, and nothing that's chosen is beaten. With a
+// margin of 0, just those with the lowest score are chosen. No betting cost or score is outside its
+// range.
 fn choose(
   known: Evidence<Text>,
   actions: [Int],
   cost_of: pure fn(Int, Text) -> Int fails Unlisted,
   caution: Weight?,
   ceiling: Weight?,
+  margin: Int,
 ) -> Decision<Int> {
+  claim if succeeds { result.chosen.first() == result.actions[0].action }
+  claim if succeeds and margin == 0 {
+    result.chosen
+      == result.actions
+        .filter(row => row.score.is_at_most(result.actions[0].score))
+        .map(row => row.action)
+  }
+
   claim if succeeds {
     result.chosen.size > 0 and every row in result.actions {
       if result.chosen.has(row.action) {
@@ -114,7 +126,7 @@ fn choose(
     }
   }
 
-  decision = known.decide(actions, cost_of, caution, ceiling)
+  decision = known.decide(actions, cost_of, caution, ceiling, margin)
   spec rows = decision.actions
   prove every row in rows {
     row.outlook().spans(row.betting) and row.outlook().spans(row.score)
@@ -151,10 +163,24 @@ fn choose(
     }
   }
 
+  prove every best in rows {
+    if best.score.is_at_most(rows[0].score) { best.beaten_by is none }
+  } by {
+    prove known.is_first_to_beat(best.beaten_by, best.action, rows.map(one => one.action), cost_of)
+    prove every rival in rows { not known.beats(rival.action, best.action, cost_of) }
+  }
+
+  prove rows[0].is_chosen(margin, rows[0].score)
+  proof if margin == 0 {
+    filter_same(
+      rows,
+      row => row.is_chosen(margin, rows[0].score),
+      row => row.score.is_at_most(rows[0].score),
+    )
+  }
+
   prove every action in decision.chosen {
-    any best in rows {
-      best.action == action and best.score.is_at_most(rows[0].score)
-    }
+    any row in rows { row.action == action and row.beaten_by is none }
   }
 
   prove every action in decision.chosen {
