@@ -55,6 +55,10 @@ pub fn Evidence.decide<T: Key + Copy + Owned + Shown, Action: Key + Copy + Owned
     result.conflict == @conflict and result.discarded == @discarded
   }
 
+  claim if succeeds {
+    @listed(actions, cost_of, caution) returns rows and identical(result.actions, rows)
+  }
+
   claim if succeeds { is_in_order_of_score(result.actions, actions) }
   claim if succeeds {
     every row in result.actions {
@@ -83,6 +87,27 @@ pub fn Evidence.decide<T: Key + Copy + Owned + Shown, Action: Key + Copy + Owned
 
   if margin < 0 { fail Problem.negative_margin(margin) }
 
+  listed = @listed(actions, cost_of, caution)
+  chosen = chosen_among(listed, margin, listed[0].score)
+  Decision { actions: listed, chosen, conflict: @conflict, discarded: @discarded }
+}
+
+// Makes a decision's list of actions, which the margin has no part in.
+internal fn Evidence.listed<T: Key + Copy + Owned + Shown, Action: Key + Copy + Owned + Shown, E>(
+  self,
+  actions: [Action],
+  cost_of: pure fn(Action, T) -> Int fails E,
+  caution: Weight?,
+) -> List<Appraisal<Action>> fails E {
+  claim succeeds == every action in actions { @has_costs(action, cost_of) }
+  claim if succeeds { is_in_order_of_score(result, actions) }
+  claim if succeeds {
+    every row in result {
+      row.is_for(@body, @costs_of(row.action, cost_of), caution)
+        and @is_first_to_beat(row.beaten_by, row.action, result.map(one => one.action), cost_of)
+    }
+  }
+
   appraisals = actions.map(action => @appraised(action, @costs(action, cost_of), caution))
   prove every i, row in appraisals {
     row.action == actions[i]
@@ -106,8 +131,7 @@ pub fn Evidence.decide<T: Key + Copy + Owned + Shown, Action: Key + Copy + Owned
   }
 
   prove listed.map(row => row.action) == ranked.map(row => row.action)
-  chosen = chosen_among(listed, margin, listed[0].score)
-  Decision { actions: listed, chosen, conflict: @conflict, discarded: @discarded }
+  listed
 }
 
 fn chosen_among<Action: Key + Copy + Owned + Shown>(

@@ -11,6 +11,7 @@ pub fn decide_by_any_table(
   caution: Weight?,
   ceiling: Weight?,
   margin: Int,
+  other_margin: Int,
   rate: Weight,
   fine: Frame<Text>,
   categories: Map<Text, Text>,
@@ -18,6 +19,15 @@ pub fn decide_by_any_table(
 ) {
   _ = consider_all_sharings(known, actions, (action, one) => price(prices, action, one), caution)
   _ = choose(known, actions, (action, one) => price(prices, action, one), caution, ceiling, margin)
+  _ = decide_with_two_margins(
+    known,
+    actions,
+    (action, one) => price(prices, action, one),
+    caution,
+    ceiling,
+    margin,
+    other_margin,
+  )
   _ = decide_discounted(known, rate, actions, (action, one) => price(prices, action, one), caution)
   _ = decide_refined(
     known,
@@ -195,6 +205,29 @@ fn choose(
   }
 
   decision
+}
+
+// The margin changes nothing but what's chosen, and raising it never drops an action.
+fn decide_with_two_margins(
+  known: Evidence<Text>,
+  actions: [Int],
+  cost_of: pure fn(Int, Text) -> Int fails Unlisted,
+  caution: Weight?,
+  ceiling: Weight?,
+  margin: Int,
+  other_margin: Int,
+) -> (Decision<Int>, Decision<Int>) {
+  claim if succeeds {
+    identical(result.1, Decision { ..result.0, chosen: result.1.chosen })
+  }
+
+  claim if succeeds and margin <= other_margin {
+    every action in result.0.chosen { result.1.chosen.has(action) }
+  }
+
+  before = known.decide(actions, cost_of, caution, ceiling, margin)
+  after = known.decide(actions, cost_of, caution, ceiling, other_margin)
+  (before, after)
 }
 
 // Discounting never raises an action's least cost, or lowers its greatest.
