@@ -43,6 +43,8 @@ fn report<T: Key + Copy + Owned + Shown + Json + Bytes<Anywhere>>(possibilities:
   // Each possibility is also an action, which costs nothing if it's the true one.
   decision = back.decide(possibilities, (guess, truth) => if guess == truth { 0 } else { 10 })
   if decision.chosen[0] != back.ranking().possibilities[0].possibility { panic("the likeliest isn't chosen") }
+  near = back.decide(possibilities, (guess, truth) => if guess == truth { 0 } else { 10 }, margin: 10)
+  if near.chosen != near.actions.filter(row => row.beaten_by is none).map(row => row.action) { panic("the margin leaves one out") }
   Console.print("{back.chance_of(first).is_zero()} {decision.actions[0].least}")
 }
 
