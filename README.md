@@ -49,7 +49,7 @@ the rules and maps between categories. Run it with `stet run demo/main.stet`.
 | `a.assess(set)` | Returns the `support`, `plausibility` and `conflict` for the claim that the truth is in the set. |
 | `a.weight_on(set)`, `a.masses()` | Returns the weight on exactly one set, or lists them all. |
 | `a.chance_of(set)`, `a.ranking()` | Returns a claim's [chance](#ranking-and-deciding), or lists every possibility by its chance. |
-| `a.decide(actions, cost_of)` | Lists the actions by expected cost, and chooses. It can also take a `caution` and a `ceiling`. |
+| `a.decide(actions, cost_of)` | Lists the actions by expected cost, and chooses. It can also take a `caution`, a `ceiling` and a `margin`. |
 | `a.saved()`, `Evidence.restore(saved)` | Turns evidence into a record to [save](#saving) as JSON or bytes, and back. |
 
 A call that's refused fails with a `Problem` or a `BadWeight`, which prints as a sentence.
@@ -116,6 +116,9 @@ fn main() {
 
   cautious = readings.decide(Repair.all, cost_of, caution: Weight.one())
   Console.print("Choose {decision.chosen}, or {cautious.chosen} to be safe.")
+
+  near = readings.decide(Repair.all, cost_of, margin: 30)
+  Console.print("With a margin of 30, choose from {near.chosen}.")
 }
 ```
 
@@ -124,6 +127,7 @@ rewire: 293.33, from 150 to 410
 patch: 302.33, from 155 to 427, beaten by rewire
 overhaul: 320.00, from 320 to 320
 Choose [rewire], or [overhaul] to be safe.
+With a margin of 30, choose from [rewire, overhaul].
 ```
 
 Patching is cheaper than rewiring for two faults of the three. But however the weight is shared, the
@@ -140,10 +144,19 @@ The lowest score comes first, with ties in your order, and `chosen` has all that
 cost is a `Cost`, which prints in lowest terms and has `compare`, `to_fixed` and `to_float`.
 `Cost.of(300)` makes one to compare with.
 
+To treat a near tie as a tie, give a `margin`, which is an Int in the same units as the costs, and is
+0 by default. `chosen` then has the actions whose scores are no more than that above the lowest, in
+the decision's order, so the best is still first. Exactly the margin above counts, and the comparison
+is exact. It's always measured from the lowest score, for gains as for costs, and with or without a
+caution. It changes nothing else in the decision, and raising it never drops an action.
+
+**A beaten action is never chosen, whatever the margin.** That's why patching is left out above,
+though it scores only 9 more than rewiring. It's still in `actions`, with its score.
+
 A ranking and a decision both carry the evidence's `conflict` and `discarded`. A decision fails with
-`:no_actions`, `:repeated_action`, or `:conflict_above_ceiling` if you gave a `ceiling`, in that
-order. `cost_of` has to be pure, and may be asked for the same cost many times. If it doesn't know
-one, have it fail, and the decision fails with it.
+`:no_actions`, `:repeated_action`, `:conflict_above_ceiling` if you gave a `ceiling`, or
+`:negative_margin`, in that order. `cost_of` has to be pure, and may be asked for the same cost many
+times. If it doesn't know one, have it fail, and the decision fails with it.
 
 **Chances depend on how finely the possibilities are divided.** With total ignorance between
 "mechanical" and "electrical", each has a chance of 1/2. Split "mechanical" into the pump and the
@@ -292,14 +305,18 @@ no such limit, so use them for evidence that's built up over many runs.
   to its plausibility. It's refused just when it names a possibility that isn't in the frame.
 - A ranking lists each possibility once, with its support, chance and plausibility, in the order
   described above. Those chances total exactly one.
-- A decision is refused for no actions, a repeat or conflict above the ceiling, in that order.
-  Otherwise it fails just when `cost_of` fails for some action and possibility.
+- A decision is refused for no actions, a repeat, conflict above the ceiling or a negative margin, in
+  that order. Otherwise it fails just when `cost_of` fails for some action and possibility.
 - It lists each action once, with the betting cost and the score defined above, in the order
-  described, and chooses just those with the lowest score.
+  described.
+- It chooses just those that are within the margin of the lowest score and aren't beaten, in that
+  order. The best is always among them, and a margin of 0 chooses just those with the lowest score.
+- The margin changes nothing in a decision but which actions are chosen, and raising it never drops
+  one.
 - No sharing's expected cost is outside an action's least and greatest, and some sharing reaches
   each. `beaten_by` is the first in the list that costs less under every sharing, if any does.
-- A chosen action is never beaten, whatever the caution. Every betting cost and score lies from that
-  action's least cost to its greatest.
+- A chosen action is never beaten, whatever the caution or the margin. Every betting cost and score
+  lies from that action's least cost to its greatest.
 - Discounting never raises an action's least cost or lowers its greatest. Refining changes neither,
   nor whether one action beats another, when each finer possibility costs what its category did.
 - Both carry the evidence's `conflict` and `discarded`.
