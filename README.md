@@ -255,6 +255,8 @@ no such limit, so use them for evidence that's built up over many runs.
 
 ## What's proved
 
+These hold for every call that returns, within [the limits below](#where-the-proofs-stop).
+
 **Stating evidence**
 - The weights of any evidence total exactly one, and none is on the empty set.
 - `Frame.of` accepts just the lists that aren't empty and have no repeats, and keeps their order.
@@ -284,11 +286,13 @@ no such limit, so use them for evidence that's built up over many runs.
   own, and discounting and mapping leave both as they were.
 - `conflict_with` returns the weight of the two sources' clashes, which is 1 just when they're in
   complete conflict. It fails just when their possibilities differ.
-- Under Dempster's rule, combining with `Evidence.ignorance` on either side succeeds, and changes no
-  weight and neither record, whatever the limit.
+- Under Dempster's rule, combining with `Evidence.ignorance` of the same possibilities succeeds, on
+  either side and whatever the limit. The weights, `conflict` and `discarded` stay as they were. The
+  frame's order, which `==` also compares, is the first source's.
 
 **Discounting and mapping**
-- A discount moves exactly its rate of each weight, and never raises any claim's support.
+- A discount moves exactly its rate of each weight to the whole frame, and never raises any claim's
+  support.
 - Coarsening moves each set's weight to the categories that it touches, and refining moves it to all
   of their members. Both accept just the mappings that give each possibility a category in the
   coarser frame, and each category a member.
@@ -296,9 +300,11 @@ no such limit, so use them for evidence that's built up over many runs.
 
 **Saving,** apart from writing and reading the format
 - In any evidence, `discarded` is less than 1, and no more than `conflict`.
-- Restoring accepts just what's described above, and returns the frame, weights and record that it
-  was given. Those weights total exactly one, whatever was done to the saved copy.
-- What's saved is accepted, and gives back the same frame in order, weights and record.
+- Restoring accepts just what's described under [Saving](#saving), and returns the frame, weights,
+  `conflict` and `discarded` that it was given. Those weights total exactly one, whatever was done to
+  the saved copy. An edit that leaves the copy valid isn't noticed.
+- `Evidence.restore(a.saved())` succeeds, and gives back the same frame in order, weights, `conflict`
+  and `discarded`.
 
 **Ranking and deciding**
 - A claim's chance is what its possibilities get from the betting sharing, and lies from its support
@@ -319,33 +325,34 @@ no such limit, so use them for evidence that's built up over many runs.
   lies from that action's least cost to its greatest.
 - Discounting never raises an action's least cost or lowers its greatest. Refining changes neither,
   nor whether one action beats another, when each finer possibility costs what its category did.
-- Both carry the evidence's `conflict` and `discarded`.
+- A ranking and a decision both carry the evidence's `conflict` and `discarded`.
 
 ### Where the proofs stop
 
-- They cover the calls that return. They don't rule out a panic, or running out of time or memory.
-- Reducing a fraction uses a greatest common divisor that isn't proved, so each such division is
-  checked for a remainder on every call. Two weights or costs that are proved equal have the same
-  value, but that `==` says so is only tested.
-- They're checked for particular types of possibility: texts, numbers or a variant's cases. Those on
-  frames in different orders, on ignorance, on a discount's support, on mapped claims and on
-  restoring what was saved are in proved.stet, and use texts, with numbers for the categories. The
-  laws on chances and decisions are there too, and use texts, with numbers for the actions.
-- Those on mapping take `category_of` to be any fixed table. They say nothing of a function that has
-  effects, or gives different answers for the same possibility. Those on decisions do the same with
-  `cost_of`, and range over the sharings whose proportions are fractions.
+- They don't rule out a panic, or running out of time or memory, even where a call is said to succeed.
+- Reducing a fraction, and putting several over one denominator, use a greatest common divisor that
+  isn't proved. So each such division is checked on every call, and panics if it leaves a remainder.
+- Two weights or costs that are proved equal have the same value. That `==` agrees is only tested.
+- They're proved for particular types, and not for every type. The possibilities are texts, numbers
+  or a variant's cases, and the actions are numbers. The laws in proved.stet and
+  proved_decisions.stet use only texts, with texts or numbers for the categories.
+- They take `category_of` and `cost_of` to be any fixed tables. They say nothing of a `category_of`
+  that has effects, or gives different answers for the same possibility.
+- "Every sharing" means every one whose proportions are fractions.
 - The `big` package's claims about its arithmetic are taken as given.
 
 ## What's only tested
 
 - That fractions are in lowest terms, which `==` on weights, costs and evidence relies on.
 - Parsing and printing, `to_fixed` and `to_float`.
-- That saved evidence reads back from JSON and from bytes as it was written.
+- That saved evidence reads back from bytes as it was written, and from JSON unless a weight or the
+  record of conflict has [over 5,000 digits](#saving) in a number.
 - The order of what `masses` lists, and of the possibilities in each of its sets.
 - Which `Problem` it is when `Frame.of`, `Evidence.of`, `simple`, a mapping or restoring refuses its
   input, and which action is named as repeated.
-- That the order of the sources doesn't matter, and that Dempster's rule gives the same in stages as
-  at once.
+- That the order of the sources doesn't change an answer's weights, though it can decide whether the
+  call is too large.
+- That Dempster's rule gives the same in stages as at once.
 - That a combination's size is counted as above, and that raising the limit never turns an answer
   into a refusal (tests/limits.tests).
 - That valid input doesn't panic, up to the sizes above (test/large.stet), and the time and memory
