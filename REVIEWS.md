@@ -62,3 +62,73 @@ All of it went through programs that add the package, as a user's would.
 - README.md's two programs and the demo.
 - Times for rankings of a million possibilities, 10,000 sources with unlike denominators, and
   thousands of actions with and without ties.
+
+## 2027-01-07, a second review, at bcda235
+
+I looked where the review above didn't, and found two bugs, both in speed and both on very large
+frames. I saw no wrong answer and no panic. Times are from built programs, with the default limit.
+
+README.md says that time is unlimited, but the reasons that it gives are many pairs of sets and long
+fractions. Neither explains these two.
+
+### Bug 1: the disjunctive rule takes minutes on a large table and a source with doubt
+
+**Input.** The frame is the parts 0 to 999,999. `table` puts 1/1,000,000 on each, and `rumor` is
+`Evidence.simple(frame, [0], Weight.percent(80))`. Call `combine([table, rumor], :disjunctive)`.
+
+**The right answer.** The whole frame gets 1/5, and each part together with part 0 gets 1/1,250,000.
+That should take a second or two. There are two million pairs, and every set in the answer but one has
+one or two members. README.md gives a second for a million weights, and for a million pairs.
+Dempster's rule, Yager's and the average each combine these sources in under a second.
+
+**What it did.** It answered after 81 s, and took about as long in the other order. With
+`[table, rumor, rumor, rumor]` it took 210 s, where the average took 1.1 s. The conflict and the
+weight on part 0 were right. For a quicker case, the two sources on 250,000 parts take 4.4 s.
+
+### Bug 2: one source in another order makes a combination 200 times as slow, if it comes first
+
+**Input.** On the same frame, there are 1,000 sources, and source i puts 37% on part `i % 4` and the
+rest on the whole frame. One more puts 37% on part 0 in the same way, but its frame lists the same
+parts shuffled. Combine all 1,001 by Dempster's rule, with the shuffled one first.
+
+**The right answer.** Part 0's support is about 0.34602. That should take about a second, since there
+are just two frames and the answer has five sets. With the shuffled source last, it takes 0.4 s.
+
+**What it did.** It gave that support after 81 s. With 100 sources it took 7.4 s, against 0.2 s.
+
+### For the owner to decide
+
+The first is too short to count as a bug, and README.md names the gap behind each of the others.
+
+1. **Finding a conflict can be 100 times as slow one way round.** With bug 1's table,
+   `table.conflict_with(ignorance)` took 9 s to say 0, and `ignorance.conflict_with(table)` took
+   0.08 s. Averaging the table with a source that's 80% sure of every part but 0 took 18 s, and 0.5 s
+   in the other order. Under Dubois and Prade's rule, those two are refused as too large after 13 s,
+   and answered in 0.8 s in the other order.
+2. **A small average can be refused as too large.** On 30 parts, take 30 tests that each clear a
+   different part with 80%. They're averaged at once. Run the checklist twice, and the average of the
+   60 is refused, though it has the same 31 sets. So is the disjunctive rule's answer. There's no way
+   to get the weights without the conflict.
+3. **A decision's time goes by the sets' members, and README.md's figure only counts sets.** On 10,000
+   parts, put an equal weight on each of the 10,000 sets "parts 0 to k". There are 200 actions, and
+   action `a` costs `(7 * a + 13 * part) % 1000 + a`. I stopped that at 580 s. Ranking took 13 s.
+4. **Letting old evidence fade is slow, even under Dempster's rule.** On four parts, add 10,000 sources
+   like bug 2's one at a time. That took 7 s, but 166 s if what's known is discounted by 1% before each.
+
+### What I tried
+
+All of it went through programs that add the package.
+
+- Times for 85 calls on a million possibilities, which paired six shapes of source in both orders,
+  under four rules and `conflict_with`. I stopped each at 6 s, and ran some of the slow ones to the
+  end. I also timed a grid's rows, columns and diagonals, and nested sets.
+- The least limit that's accepted under Dubois and Prade's rule, the disjunctive rule and the average.
+  2,000 drawn cases, on frames of 1 to 300 in different orders, agreed with a separate model.
+- Lowest terms, `times`, `to_float` and `to_fixed` for 20,000 awkward fractions, made from Fibonacci
+  numbers, numbers beside a power of two, and words of all ones or zeros. Some were too small for a
+  float. All agreed with Python's fractions.
+- Combining, deciding, and saving in both formats with other types of possibility: cases that hold
+  data, records with defaults and optional fields, records that print alike, lists, Bools, Chars, the
+  extreme Ints, u64s and i128s, and texts with a NUL or a byte-order mark. All were restored equal.
+- A `category_of` that prints, and eight tasks that combine the same evidence. `stet prove` passes in
+  the program that has those and the types above.
