@@ -1,0 +1,77 @@
+// Makes large combinations whose answers are about the size of their sources, checks them, and
+// prints how long each took. Each has to end within ten seconds.
+
+import evidence { Evidence, Frame, Mass, Weight, combine }
+import tasks
+
+const promptly = tasks.Limits { cpu: :total(10s), memory: 1_000_000_000 }
+
+fn numbers(count: Size) -> Frame<Int> { Frame.of(List.filled_by(count, n => n)) }
+
+fn timed(name: Str, is_right: pure fn() -> Bool fails evidence.Problem | evidence.BadWeight) {
+  start = Clock.monotonic()
+  if not tasks.isolated(promptly, () => is_right()) { panic("wrong answer for {name}") }
+  Console.print("{name}: {(Clock.monotonic() - start).ms()} ms")
+}
+
+// Puts an equal weight on each of these parts.
+fn evenly(frame: Frame<Int>, parts: [Int]) -> Evidence<Int> {
+  weight = Weight.ratio(1, parts.size)
+  Evidence.of(frame, parts.map(n => Mass { on: [n], weight }))
+}
+
+fn both_orders(a: Evidence<Int>, b: Evidence<Int>) -> List<List<Evidence<Int>>> { [[a, b], [b, a]] }
+
+fn two_tables() {
+  frame = numbers(100_000)
+  parts = frame.possibilities()
+  flat = evenly(frame, parts)
+  rising =
+    Evidence.of(frame, parts.map(n => Mass { on: [n], weight: Weight.ratio(n + 1, 5_000_050_000) }))
+
+  for pair in both_orders(flat, rising) {
+    clash = Weight.ratio(99_999, 100_000)
+    timed("two tables' conflict", () => pair[0].conflict_with(pair[1]) == clash)
+    timed("two tables, dempster", () => {
+      both = combine(pair, :dempster)
+      both.masses() == rising.masses() and both.conflict == clash and both.discarded == clash
+    })
+
+    timed("two tables, average", () => {
+      mean = combine(pair, :average)
+      mean.weight_on([0]) == Weight.ratio(100_003, 20_000_200_000)
+        and mean.conflict == clash
+        and mean.discarded.is_zero()
+    })
+  }
+
+  doubted = flat.discounted_by(Weight.percent(10))
+  for pair in both_orders(doubted, rising.discounted_by(Weight.percent(20))) {
+    clash = Weight.ratio(899_991, 1_250_000)
+    timed("two discounted tables' conflict", () => pair[0].conflict_with(pair[1]) == clash)
+    timed("two discounted tables, average", () => combine(pair, :average).conflict == clash)
+    timed("two discounted tables, dempster", () => {
+      both = combine(pair, :dempster)
+      both.weight_on([99_999]) == Weight.ratio(1_700_081, 140_005_000_036)
+        and both.weight_on(parts) == Weight.ratio(25_000, 350_009)
+        and both.conflict == clash
+    })
+
+    timed("two discounted tables, yager", () => {
+      both = combine(pair, :yager)
+      both.weight_on([99_999]) == Weight.ratio(1_700_081, 500_005_000_000)
+        and both.weight_on(parts) == Weight.ratio(924_991, 1_250_000)
+        and both.conflict == clash
+    })
+  }
+
+  even = evenly(frame, parts.filter(n => n % 2 == 0))
+  for pair in both_orders(even, evenly(frame, parts.filter(n => n % 2 == 1))) {
+    timed("two tables in complete conflict", () => {
+      pair[0].conflict_with(pair[1]).is_one()
+        and (combine(pair, :dempster) catch :complete_conflict { none }) is none
+    })
+  }
+}
+
+fn main() { two_tables() }
