@@ -189,3 +189,28 @@ test "under any rule, two sources with a small answer are combined in little mem
     expect tasks.isolated(limits: modest, () => combine(sources, rule).conflict) == clash
   }
 }
+
+// Puts a drawn weight on each of about three quarters of the parts, in a drawn order.
+fn drawn_table(edit rng: random.Rng, frame: Frame<Int>) -> Evidence<Int> {
+  var counts = frame.possibilities().map(part => (part, rng.below(4)))
+  rng.shuffle(edit counts)
+  total = counts.sum(((_, count)) => count)
+  Evidence.of(frame, counts.map(((part, count)) => Mass {
+    on: [part],
+    weight: Weight.ratio(count, total),
+  }))
+}
+
+// There can be over a billion pairs of sets, so there isn't time to try them.
+test "two tables take work in proportion to their size, however they're discounted" {
+  set_time_limit(120s)
+  rates = [each(0, 30, 100), each(0, 15, 100)]
+  var rng = random.new(u32(rates.sum()))
+  frame = numbers(50_000)
+  tables = rates.map(rate => drawn_table(edit rng, frame).discounted_by(Weight.percent(rate)))
+
+  clash = tasks.isolated(limits: modest, () => tables[0].conflict_with(tables[1]))
+  for rule in [Rule.dempster, Rule.yager, Rule.average] {
+    expect tasks.isolated(limits: modest, () => combine(tables, rule).conflict) == clash
+  }
+}
