@@ -167,9 +167,14 @@ frame's divisions are arbitrary.
 ## Sizes
 
 Each of these takes a second or less: a million possibilities, even with a weight for each; two
-sources of 1,000 sets each; or 10,000 sources on four possibilities. But a combination tries each
-pair of sets, so their number can grow to the product of the sources' numbers. One whose size is over
-`max_size` fails with `:too_large`.
+sources of 1,000 sets each; or 10,000 sources on four possibilities.
+
+A *table* puts all its weight on single possibilities, as a classifier does. Two tables, discounted
+or not, take time in proportion to their size under Dempster's rule, Yager's and the average, and in
+`conflict_with`. That's about 0.1 s for 100,000 possibilities.
+
+Otherwise a combination tries each pair of sets, so their number can grow to the product of the
+sources' numbers. One whose size is over `max_size` fails with `:too_large`.
 
 - **A set counts 8, and 1 for each member,** up to 1 for each 64 of the frame's possibilities,
   rounded up. So in a frame of up to 64, any set that can have weight counts 9.

@@ -11,6 +11,7 @@ import ./bodies { Body, allows, fits }
 import ./exact
 import ./fraction { Fraction, total_of }
 import ./limit { Limit }
+import ./pairing
 import ./problem { Problem }
 import ./subset { Subset, same_members }
 import ./tally { Tally, sum_of, sum_on_one_key, weighed_product }
@@ -157,8 +158,8 @@ fn intersections(whole: Subset, sources: [Body], limit: Limit) -> Tally<Subset> 
 
     spec before = common
     spec later = sources[at + 1..]
-    common =
-      common.times(source.tally, (a, b) => a.intersection(b), set => set.size_in(whole), limit)
+    proof pairing.intersection_only_asks_for_overlap()
+    common = pairing.by_overlap(common, source, (a, b) => a.intersection(b), limit)
     prove every target: Subset {
       common.weighed(set => picks_that_leave(set, later, target))
         == before.weighed(set => picks_that_leave(set, sources[at..], target))
@@ -197,8 +198,8 @@ fn clashes_and_others(whole: Subset, sources: [Body], limit: Limit) -> Tally<Sub
     invariant can_agree(common, sources[at..]) == can_last(whole, sources)
 
     spec before = common
-    common =
-      common.times(source.tally, (a, b) => a.intersection(b), set => set.size_in(whole), limit)
+    proof pairing.intersection_only_asks_for_overlap()
+    common = pairing.by_overlap(common, source, (a, b) => a.intersection(b), limit)
     spec cut = common
     proof {
       next_intersection(before, cut, sources[at..], sources[at + 1..], nothing)
@@ -208,7 +209,7 @@ fn clashes_and_others(whole: Subset, sources: [Body], limit: Limit) -> Tally<Sub
     // A pick that has a possibility which no later source disputes can't clash, whatever else it
     // has.
     safe = undisputed[at]
-    common = common.regrouped(set => if set.overlaps(safe) { safe } else { set })
+    common = common.merged(set => set.overlaps(safe), safe)
     proof merging_keeps_clashes(cut, common, safe, sources[at + 1..], nothing)
   }
 
@@ -231,10 +232,10 @@ fn clashes_at_last(common: Tally<Subset>, left: [Body], limit: Limit) -> Tally<S
   // Any set will do for the picks that don't clash, and each pair copies it, so it's a small one.
   agreed = Subset.of([0])
   nothing = Subset.empty()
-  picks = common.times(
-    left[0].tally,
+  picks = pairing.by_overlap(
+    common,
+    left[0],
     (a, b) => if a.overlaps(b) { agreed } else { nothing },
-    set => set.size_in(left[0].whole),
     limit,
   )
 

@@ -71,6 +71,26 @@ pub fn Subset.is_empty(self) -> Bool {
   @words.is_empty()
 }
 
+// Whether the set has exactly one member. Unlike `count`, it's as quick for a large set.
+pub fn Subset.is_single(self) -> Bool {
+  claim if result {
+    any only: Int {
+      every n: Int { @has(n) == (n == only) }
+    }
+  }
+
+  claim never panics
+  claim terminates
+
+  is_single = @words.size == 1 and @words[0].bits.count_ones() == 1
+  proof if is_single {
+    prove @members().size == 1
+    prove every n: Int { @has(n) == (n == @members()[0]) }
+  }
+
+  is_single
+}
+
 pub fn Subset.count(self) -> Size {
   claim result == @members().size
 

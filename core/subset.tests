@@ -17,6 +17,7 @@ test "a Subset agrees with a Set" (left: List<Spot>, right: List<Spot>) {
   expect a.positions() == set_a.keys().sorted()
   expect every n in -1..1100 { a.has(n) == left.any(spot => spot.position == n) }
   expect a.is_empty() == set_a.is_empty()
+  expect a.is_single() == (set_a.size == 1)
   expect (a == b) == (set_a == set_b)
   expect a.intersection(b) == Subset.of(set_a.intersection(set_b).keys())
   expect a.union(b) == Subset.of(set_a.union(set_b).keys())

@@ -31,6 +31,21 @@ pub fn Tally.add(edit self, key: K, amount: Nat) {
   @shares[key] = if @shares.get(key) is some(held) { held.add(amount) } else { amount }
 }
 
+// The same, but a key that's new takes up some of the room.
+pub fn Tally.add_within(edit self, key: K, amount: Nat, size_of: fn(K) -> Size, edit room: Limit)
+    fails Problem {
+  claim room.max_size == (old room).max_size
+  claim if fails problem { room.explains(problem) }
+  claim @sum() == (old self).sum() + amount.value()
+  claim every k: K {
+    @on(k) == (old self).on(k) + if k == key { amount.value() } else { 0 }
+  }
+
+  count = @shares.size
+  @add(key, amount)
+  if @shares.size > count { room = room.after(size_of(key)) }
+}
+
 pub fn Tally.total(self) -> Nat {
   claim result.value() == @sum()
 
@@ -59,94 +74,109 @@ pub fn Tally.times<K: Key + Copy + Owned, L: Key + Copy + Owned, M: Key + Copy +
   limit: Limit,
 ) -> Tally<M> fails Problem {
   claim if fails problem { limit.explains(problem) }
-  claim if succeeds { result.sum() == @sum() * other.sum() }
-  claim if succeeds {
-    every k: M {
-      result.on(k) == @weighed(a => other.sum_where(b => join(a, b) == k))
-    }
-  }
-
-  claim if succeeds {
-    every a, _ in @shares {
-      every b, _ in other.shares { result.shares.has(join(a, b)) }
-    }
-  }
-
-  claim if succeeds {
-    every key, _ in result.shares {
-      any a, _ in @shares {
-        any b, _ in other.shares { key == join(a, b) }
-      }
-    }
-  }
+  claim if succeeds { result.is_product_of(self, other, join) }
 
   var product = Tally<M>(), room = limit
   for key, share in @shares {
+    invariant room.max_size == limit.max_size
     invariant product.sum() == (@sum() - sum_of(_rest.entry_list())) * other.sum()
     invariant every k: M {
       product.on(k) + weigh(_rest.entry_list(), a => other.sum_where(b => join(a, b) == k))
         == @weighed(a => other.sum_where(b => join(a, b) == k))
     }
 
-    invariant every a, _ in @shares {
-      _rest.has(a) or every b, _ in other.shares { product.shares.has(join(a, b)) }
-    }
-
     spec before = product
-    for other_key, other_share in other.shares {
-      invariant product.sum()
-        == before.sum() + share.value() * (other.sum() - sum_of(_rest.entry_list()))
-      invariant every k: M {
-        product.on(k)
-            + weigh(_rest.entry_list(), b => if join(key, b) == k { share.value() } else { 0 })
-          == before.on(k) + other.weighed(b => if join(key, b) == k { share.value() } else { 0 })
-      }
-
-      invariant every k, _ in before.shares { product.shares.has(k) }
-      invariant every b, _ in other.shares { _rest.has(b) or product.shares.has(join(key, b)) }
-
-      joined = join(key, other_key)
-      count = product.shares.size
-      product.add(joined, share.mul(other_share))
-      if product.shares.size > count { room = room.after(size_of(joined)) }
-    }
-
+    product.add_row(share, other, b => join(key, b), size_of, edit room)
     prove every k: M {
-      other.weighed(b => if join(key, b) == k { share.value() } else { 0 })
-        == share.value() * other.sum_where(b => join(key, b) == k)
-    } by {
-      constant_worth(other, b => join(key, b) == k, share.value())
+      product.on(k) == before.on(k) + share.value() * other.sum_where(b => join(key, b) == k)
     }
   }
 
+  proof product_from_shares(product, self, other, join)
   product
 }
 
-// Moves each share to a new key, and adds up those that meet there.
-pub fn Tally.regrouped<K: Key + Copy + Owned, L: Key + Copy + Owned>(
-  self,
-  new_key: fn(K) -> L,
-) -> Tally<L> {
-  claim result.sum() == @sum()
-  claim every key, _ in result.shares {
-    any was, _ in @shares { key == new_key(was) }
+// Adds this multiple of each of the other's shares, under the key that `new_key` gives it.
+pub fn Tally.add_row<K: Key + Copy + Owned, L: Key + Copy + Owned>(
+  edit self,
+  factor: Nat,
+  other: Tally<L>,
+  new_key: fn(L) -> K,
+  size_of: fn(K) -> Size,
+  edit room: Limit,
+) fails Problem {
+  claim room.max_size == (old room).max_size
+  claim if fails problem { room.explains(problem) }
+  claim if succeeds { @sum() == (old self).sum() + factor.value() * other.sum() }
+  claim if succeeds {
+    every k: K {
+      @on(k) == (old self).on(k) + factor.value() * other.sum_where(b => new_key(b) == k)
+    }
   }
 
-  claim every was, _ in @shares { result.shares.has(new_key(was)) }
-  claim every key: L { result.on(key) == @sum_where(was => new_key(was) == key) }
-
-  var moved = Tally<L>()
-  for key, share in @shares {
-    invariant every was, _ in @shares { _rest.has(was) or moved.shares.has(new_key(was)) }
-    invariant every k: L {
-      moved.on(k) + weigh(_rest.entry_list(), was => if new_key(was) == k { 1 } else { 0 })
-        == @sum_where(was => new_key(was) == k)
+  for key, share in other.shares {
+    invariant room.max_size == (old room).max_size
+    invariant @sum()
+      == (old self).sum() + factor.value() * (other.sum() - sum_of(_rest.entry_list()))
+    invariant every k: K {
+      @on(k) + weigh(_rest.entry_list(), b => if new_key(b) == k { factor.value() } else { 0 })
+        == (old self).on(k) + other.weighed(b => if new_key(b) == k { factor.value() } else { 0 })
     }
 
-    moved.add(new_key(key), share)
+    @add_within(new_key(key), factor.mul(share), size_of, edit room)
   }
 
-  moved
+  prove every k: K {
+    other.weighed(b => if new_key(b) == k { factor.value() } else { 0 })
+      == factor.value() * other.sum_where(b => new_key(b) == k)
+  } by {
+    constant_worth(other, b => new_key(b) == k, factor.value())
+  }
+}
+
+// Keeps just some of the keys.
+pub fn Tally.only(self, is_kept: fn(K) -> Bool) -> Tally<K> {
+  Tally { shares: @shares.filter((key, _) => is_kept(key)) }
+}
+
+// Moves some keys' shares to the target. They're added up first, since the target may be large, and
+// each lookup would go through all of it.
+pub fn Tally.merged(self, is_merged: fn(K) -> Bool, target: K) -> Tally<K> {
+  claim result.sum() == @sum()
+  claim every key, _ in result.shares {
+    any was, _ in @shares {
+      key == if is_merged(was) { target } else { was }
+    }
+  }
+
+  claim every was, _ in @shares {
+    result.shares.has(if is_merged(was) { target } else { was })
+  }
+
+  claim every key: K {
+    result.on(key) == @sum_where(was => (if is_merged(was) { target } else { was }) == key)
+  }
+
+  var after = Tally<K>(), moved = Nat.zero()
+  for key, share in @shares {
+    invariant after.sum() + moved.value() + sum_of(_rest.entry_list()) == @sum()
+    invariant every k: K {
+      after.on(k)
+          + (if k == target { moved.value() } else { 0 })
+          + weigh(_rest.entry_list(), was => if (if is_merged(was) { target } else { was }) == k {
+            1
+          } else {
+            0
+          })
+        == @sum_where(was => (if is_merged(was) { target } else { was }) == k)
+    }
+
+    if is_merged(key) { moved = moved.add(share) } else { after.add(key, share) }
+  }
+
+  after.add(target, moved)
+  proof regrouped_keys(self, after, was => if is_merged(was) { target } else { was })
+  after
 }
 
 pub fn Tally.of_one(key: K) -> Tally<K> {
@@ -182,6 +212,27 @@ pub spec fn sum_of<K: Key>(entries: [MapEntry<K, Nat>]) -> Int {
 
 pub spec fn Tally.sum_where(self, is_counted: fn(K) -> Bool) -> Int {
   @weighed(key => if is_counted(key) { 1 } else { 0 })
+}
+
+// Whether each pair of keys has the product of its two shares, under the key that `join` makes.
+pub spec fn Tally.is_product_of<K: Key + Copy + Owned, L: Key + Copy + Owned, R: Key + Copy + Owned>(
+  self,
+  left: Tally<L>,
+  right: Tally<R>,
+  join: fn(L, R) -> K,
+) -> Bool {
+  @sum() == left.sum() * right.sum()
+    and (every k: K {
+      @on(k) == left.weighed(a => right.sum_where(b => join(a, b) == k))
+    })
+    and (every a, _ in left.shares {
+      every b, _ in right.shares { @shares.has(join(a, b)) }
+    })
+    and every key, _ in @shares {
+      any a, _ in left.shares {
+        any b, _ in right.shares { key == join(a, b) }
+      }
+    }
 }
 
 // The sum of each share times its key's worth.

@@ -3,7 +3,7 @@
 
 import evidence { Evidence, Percent, Rule, Weight, combine }
 
-import ./samples { Count, Draft, Part, Vote, World }
+import ./samples { Count, Draft, Part, Vote, VoteCount, World }
 
 fn every_pick(world: World, drafts: [Draft]) -> List<List<Count>> {
   var picks: List<List<Count>> = [[]]
@@ -119,8 +119,7 @@ fn combined_size(world: World, drafts: [Draft], rule: Rule) -> Int {
   counted.sum(sets => max(size_of(world, sets), frame)) + largest_step
 }
 
-test "the limit agrees with the model" (world: World, a: Draft, b: Draft?, c: Draft?, d: Draft?) {
-  drafts = [some(a), b, c, d].filter_map(draft => draft)
+fn expect_limit_as_modeled(world: World, drafts: [Draft]) {
   sources = drafts.map(draft => world.evidence(draft))
   for rule in [Rule.dempster, Rule.yager] {
     size = combined_size(world, drafts, rule)
@@ -131,6 +130,10 @@ test "the limit agrees with the model" (world: World, a: Draft, b: Draft?, c: Dr
       if size > 0 { expect combine(sources, rule, size - 1) fails :too_large(_) }
     }
   }
+}
+
+test "the limit agrees with the model" (world: World, a: Draft, b: Draft?, c: Draft?, d: Draft?) {
+  expect_limit_as_modeled(world, [some(a), b, c, d].filter_map(draft => draft))
 }
 
 test "a source agrees with the model" (world: World, draft: Draft) {
@@ -200,3 +203,28 @@ fn sure_of(one: Part, two: Part) -> Draft {
 }
 
 fn Draft.shuffled(self, seed: u32) -> Draft { Draft { ..self, shuffle: seed } }
+
+// Votes for four different single parts. A generated source seldom has enough of those for its
+// shares to be looked up.
+data Table { start: Part, counts: [VoteCount; 4], doubt: VoteCount?, shuffle: u32? }
+
+fn Table.draft(self) -> Draft {
+  votes = List.filled_by(4, n => Vote { one: (@start + n) % 6, others: [], count: @counts[n] })
+  Draft {
+    first: votes[0],
+    second: votes[1],
+    third: votes[2],
+    fourth: votes[3],
+    doubt: @doubt,
+    shuffle: @shuffle,
+  }
+}
+
+test "tables agree with the model, beside any other source" (a: Table, b: Table, other: Draft) {
+  world = World { size: 6, is_wide: false }
+  mixes: List<List<Draft>> = [[a.draft(), b.draft()], [other, a.draft(), b.draft()]]
+  for drafts in mixes {
+    expect_limit_as_modeled(world, drafts)
+    for rule in Rule.all { expect_as_modeled(world, drafts, rule) }
+  }
+}

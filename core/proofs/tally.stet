@@ -218,6 +218,107 @@ pub proof fn moved_worth<K: Key + Copy + Owned>(
   scaled_worth(before, was_worth, after.sum())
 }
 
+// A sum over what `only` returns is a sum over the keys that it kept.
+pub proof fn sum_of_some<K: Key + Copy + Owned>(
+  all: Tally<K>,
+  kept: Tally<K>,
+  is_kept: fn(K) -> Bool,
+  is_counted: fn(K) -> Bool,
+) {
+  require identical(
+    kept.shares.entry_list(),
+    all.shares.entry_list().filter(entry => is_kept(entry.key)),
+  )
+  claim kept.sum_where(is_counted) == all.sum_where(key => is_kept(key) and is_counted(key))
+
+  filter_sum(
+    all.shares.entry_list(),
+    entry => is_kept(entry.key),
+    entry => entry.value.value() * if is_counted(entry.key) { 1 } else { 0 },
+  )
+}
+
+// If the counted keys all go to one new key, and the rest to another, then so do their shares.
+pub proof fn two_outcomes<K: Key + Copy + Owned>(
+  tally: Tally<K>,
+  new_key: fn(K) -> K,
+  is_counted: fn(K) -> Bool,
+  first: K,
+  second: K,
+  factor: Int,
+  counted: Int,
+  rest: Int,
+) {
+  require every key: K {
+    new_key(key) == if is_counted(key) { first } else { second }
+  }
+
+  require counted == tally.sum_where(is_counted), rest == tally.sum() - counted
+  claim every k: K {
+    factor * tally.sum_where(key => new_key(key) == k)
+      == (if k == first { factor * counted } else { 0 })
+        + if k == second { factor * rest } else { 0 }
+  } by {
+    prove tally.sum_where(key => new_key(key) == k)
+      == (if k == first { counted } else { 0 }) + if k == second { rest } else { 0 }
+  }
+}
+
+proof fn positive_worth<K: Key + Copy + Owned>(tally: Tally<K>, worth: fn(K) -> Int) {
+  require every key, _ in tally.shares { worth(key) >= 0 }
+  claim tally.weighed(worth) >= 0
+  claim (tally.weighed(worth) > 0) == any key, _ in tally.shares { worth(key) > 0 }
+}
+
+// No share is zero, so a product's shares say which keys it has.
+pub proof fn product_from_shares<K: Key + Copy + Owned, L: Key + Copy + Owned, R: Key + Copy + Owned>(
+  product: Tally<K>,
+  left: Tally<L>,
+  right: Tally<R>,
+  join: fn(L, R) -> K,
+) {
+  require product.sum() == left.sum() * right.sum()
+  require every k: K {
+    product.on(k) == left.weighed(a => right.sum_where(b => join(a, b) == k))
+  }
+
+  claim product.is_product_of(left, right, join)
+
+  prove every k: K {
+    product.shares.has(k) == any a, _ in left.shares {
+      any b, _ in right.shares { join(a, b) == k }
+    }
+  } by {
+    prove every a: L {
+      row = right.sum_where(b => join(a, b) == k)
+      row >= 0 and (row > 0) == any b, _ in right.shares { join(a, b) == k }
+    } by {
+      positive_worth(right, b => if join(a, b) == k { 1 } else { 0 })
+    }
+
+    positive_worth(left, a => right.sum_where(b => join(a, b) == k))
+    prove product.shares.has(k) == (product.on(k) > 0)
+  }
+}
+
+// The same goes for shares that have moved to new keys.
+proof fn regrouped_keys<K: Key + Copy + Owned>(
+  before: Tally<K>,
+  after: Tally<K>,
+  new_key: fn(K) -> K,
+) {
+  require every key: K {
+    after.on(key) == before.sum_where(was => new_key(was) == key)
+  }
+
+  claim every key: K {
+    after.shares.has(key) == any was, _ in before.shares { new_key(was) == key }
+  } by {
+    positive_worth(before, was => if new_key(was) == key { 1 } else { 0 })
+    prove after.shares.has(key) == (after.on(key) > 0)
+  }
+}
+
 // A sum over what `times` returns is a sum over the pairs that went into it.
 pub proof fn weighed_product<K: Key + Copy + Owned, L: Key + Copy + Owned>(
   left: Tally<K>,
@@ -272,7 +373,7 @@ pub proof fn weighed_product<K: Key + Copy + Owned, L: Key + Copy + Owned>(
   )
 }
 
-// A sum over what `regrouped` returns is a sum over the shares that went into it.
+// A sum over what `merged` returns is a sum over the shares that went into it.
 pub proof fn weighed_regrouping<K: Key + Copy + Owned>(
   before: Tally<K>,
   after: Tally<K>,
