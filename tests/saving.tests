@@ -3,7 +3,7 @@ import bytes { Bytes }
 import evidence { Evidence, Frame, Mass, Problem, Rule, Saved, Weight, combine }
 import json { Json }
 
-import ./samples { Draft, World }
+import ./samples { Draft, World, numbers }
 
 type Part = pump | valve | wiring
 
@@ -112,6 +112,34 @@ test "a long weight or conflict is restored from bytes, and JSON's refusal names
   expect from_bytes(bytes.encode(known.saved())) == known
   expect from_json(json.encode(known.saved())) fails problem
     and "{problem}".contains("5,000 digits")
+}
+
+// Saves as README.md's example does, and returns none if that's refused.
+fn to_json(known: Evidence<Int>) -> Text? { json.encode(known.saved()) }
+
+// Adds sources one at a time by Yager's rule. They take turns to name each of four parts.
+fn monitored(count: Size) -> Evidence<Int> {
+  votes = List.filled_by(count, n => Evidence.simple(numbers(4), [n % 4], Weight.percent(37)))
+  var known = votes[0]
+  for vote in votes[1..] { known = combine([known, vote], :yager) }
+  known
+}
+
+test "a monitor is told as it saves that its conflict has grown too long for JSON" {
+  fits = monitored(70)
+  expect fits.conflict.denominator.decimal().size == 4932
+  expect to_json(fits) is some(text)
+    and text == json.encode(fits.saved())
+    and Evidence.restore(json.decode<Saved<Int>>(text)) == fits
+
+  long = monitored(71)
+  expect long.conflict.denominator.decimal().size == 5073
+  expect to_json(long) is none and to_json(long.discounted_by(Weight.one())) is none
+
+  for known in [fits, long] {
+    expect bytes.try_decode<Saved<Int>>(bytes.encode(known.saved())) is some(saved)
+      and Evidence.restore(saved) == known
+  }
 }
 
 // What's already been saved has to stay readable, so these fields mustn't change.
