@@ -1,9 +1,9 @@
-import big { Nat }
+import big { Integer, Nat }
 import bytes { Bytes }
 import evidence { Evidence, Frame, Mass, Problem, Rule, Saved, Weight, combine }
 import json { Json }
 
-import ./samples { Draft, World, numbers }
+import ./samples { Draft, World, numbers, sure_of }
 
 type Part = pump | valve | wiring
 
@@ -140,6 +140,52 @@ test "a monitor is told as it saves that its conflict has grown too long for JSO
     expect bytes.try_decode<Saved<Int>>(bytes.encode(known.saved())) is some(saved)
       and Evidence.restore(saved) == known
   }
+}
+
+type Place = first_weight | later_weight | conflict | discarded
+
+fn holding(weight: Weight, place: Place) -> Evidence<Int> {
+  frame = numbers(3)
+  blank = Evidence.ignorance(frame).saved()
+  match place {
+    :first_weight => Evidence.simple(frame, [0], weight)
+    :later_weight => {
+      mean = combine([sure_of(frame, [0]), Evidence.simple(frame, [1], weight)], :average)
+      Evidence.of(frame, mean.masses())
+    }
+    :conflict => Evidence.restore(Saved { ..blank, conflict: weight })
+    :discarded => Evidence.restore(Saved { ..blank, conflict: Weight.one(), discarded: weight })
+  }
+}
+
+// The reader is the judge. The denominators lie on both sides of its limit, and some only fit once
+// the fraction is reduced.
+test "a save for JSON is refused just when it couldn't be read back, wherever the long number is" {
+  denominator = Nat.from_u64(10).pow(5000).to_integer().add(Integer.from_int(each(-1, 0, 1)))
+  weight = Weight.big_ratio(Nat.from_u64(each(1, 2, 4)), denominator.magnitude)
+  known = holding(weight, each(Place.all))
+
+  unchecked = json.encode(known.saved())
+  if json.try_decode<Saved<Int>>(unchecked) is some(saved) {
+    expect to_json(known) == unchecked and Evidence.restore(saved) == known
+  } else {
+    expect to_json(known) is none
+  }
+}
+
+// No number here has over 3,000 digits, though the common denominator has over 5,000.
+test "weights that each fit are saved for JSON, however long they'd be over one denominator" {
+  frame = numbers(4)
+  masses = [(0, 10), (2, 7)].flat_map(((part, base)) => {
+    tiny = Weight.big_ratio(Nat.from_u64(1), Nat.from_u64(u64(base)).pow(2999))
+    [
+      Mass { on: [part], weight: tiny.times(Weight.percent(50)) },
+      Mass { on: [part + 1], weight: tiny.complement().times(Weight.percent(50)) },
+    ]
+  })
+
+  known = Evidence.of(frame, masses)
+  expect to_json(known) is some(text) and Evidence.restore(json.decode<Saved<Int>>(text)) == known
 }
 
 // What's already been saved has to stay readable, so these fields mustn't change.
