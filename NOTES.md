@@ -31,6 +31,8 @@
 13. A decision is never made from evidence whose recorded conflict is above the caller's ceiling.
 14. The margin changes nothing in a decision but which actions are chosen.
 15. Raising the margin never drops an action that was chosen.
+16. `saved_for_json` never accepts evidence with a number that's too long to read back from JSON, and
+    refuses no other.
 
 ## Other rules that a user would notice
 - A frame can't be empty or list a possibility twice. A set may repeat one, and its order is ignored.

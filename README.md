@@ -51,6 +51,7 @@ the rules and maps between categories. Run it with `stet run demo/main.stet`.
 | `a.chance_of(set)`, `a.ranking()` | Returns a claim's [chance](#ranking-and-deciding), or lists every possibility by its chance. |
 | `a.decide(actions, cost_of)` | Lists the actions by expected cost, and chooses. It can also take a `caution`, a `ceiling` and a `margin`. |
 | `a.saved()`, `Evidence.restore(saved)` | Turns evidence into a record to [save](#saving) as JSON or bytes, and back. |
+| `a.saved_for_json()` | Returns the same record, but refuses one that couldn't be read back from JSON. |
 
 A call that's refused fails with a `Problem` or a `BadWeight`, which prints as a sentence.
 
@@ -216,7 +217,8 @@ actions: 200 on a million possibilities can take a minute and a half.
 ## Saving
 
 `a.saved()` returns a `Saved`, with the frame in order, the weights, `conflict` and `discarded`. Write
-it as JSON or as bytes, alone or in a record of your own, and run `stet accept` as for any saved type.
+it as bytes, or get it from `a.saved_for_json()` and write it as JSON. It can be alone or in a record
+of your own. Run `stet accept` as for any saved type.
 What's restored equals the original, where rebuilding it from `masses()` would forget the clashes.
 If your possibilities are records, their type needs `is Json` or `is Bytes` too.
 
@@ -229,7 +231,7 @@ type Fault = pump | valve | wiring
 data Damaged {}
 
 fn through_json(known: Evidence<Fault>) -> Evidence<Fault> {
-  text = json.encode(known.saved())
+  text = json.encode(known.saved_for_json())
   Evidence.restore(json.decode<Saved<Fault>>(text))
 }
 
@@ -255,8 +257,10 @@ or `discarded`, a `discarded` of 1, and a `discarded` greater than `conflict`. *
 is taken on trust,** since the sources aren't saved, so whoever can edit the copy can hide a clash.
 
 JSON writes a weight of any length, but only reads one with up to 5,000 digits in a number, which
-the conflict can pass in 71 stages. That goes for a `Weight` in a type of your own too. Bytes have
-no such limit, so use them for evidence that's built up over many runs.
+the conflict can pass in 71 stages. So `saved_for_json` fails with `:too_long_for_json` if a weight,
+`conflict` or `discarded` is longer than that, before you've overwritten a good copy. Otherwise it
+returns just what `saved` does. `saved` makes no such check, and nothing checks a `Weight` in a type of
+your own. Bytes have no such limit, so use them for evidence that's built up over many runs.
 
 ## What's proved
 
@@ -310,6 +314,8 @@ These hold for every call that returns, within [the limits below](#where-the-pro
   the saved copy. An edit that leaves the copy valid isn't noticed.
 - `Evidence.restore(a.saved())` succeeds, and gives back the same frame in order, weights, `conflict`
   and `discarded`.
+- `saved_for_json` fails with `:too_long_for_json` just when a weight that `masses` lists, `conflict`
+  or `discarded` has over 5,000 digits in a number. Otherwise it returns what `saved` does.
 
 **Ranking and deciding**
 - A claim's chance is what its possibilities get from the betting sharing, and lies from its support
@@ -350,8 +356,8 @@ These hold for every call that returns, within [the limits below](#where-the-pro
 
 - That fractions are in lowest terms, which `==` on weights, costs and evidence relies on.
 - Parsing and printing, `to_fixed` and `to_float`.
-- That saved evidence reads back from bytes as it was written, and from JSON unless a weight or the
-  record of conflict has [over 5,000 digits](#saving) in a number.
+- That saved evidence reads back from bytes as it was written, and from JSON just when
+  `saved_for_json` accepts it.
 - The order of what `masses` lists, and of the possibilities in each of its sets.
 - Which `Problem` it is when `Frame.of`, `Evidence.of`, `simple`, a mapping or restoring refuses its
   input, and which action is named as repeated.

@@ -24,6 +24,25 @@ pub fn Evidence.saved(self) -> Saved<T> {
   }
 }
 
+// Returns the same as `saved`, unless it has a number that's too long to be read back from JSON.
+pub fn Evidence.saved_for_json(self) -> Saved<T> fails Problem {
+  claim if (every mass in @masses() { mass.weight.has_digits_within(5000) })
+      and @conflict.has_digits_within(5000)
+      and @discarded.has_digits_within(5000) {
+    succeeds and identical(result, @saved())
+  } else {
+    fails :too_long_for_json
+  }
+
+  saved = @saved()
+  can_be_read = saved.masses.all(mass => weight.is_readable(mass.weight))
+    and weight.is_readable(@conflict)
+    and weight.is_readable(@discarded)
+
+  if not can_be_read { fail :too_long_for_json }
+  saved
+}
+
 // The sources aren't saved, so any record that's possible is taken on trust.
 pub fn Evidence.restore(saved: Saved<T>) -> Evidence<T> fails Problem {
   claim succeeds

@@ -22,6 +22,7 @@ pub type Problem =
   | repeated_action(Text)
   | conflict_above_ceiling(Weight)
   | negative_margin(Int)
+  | too_long_for_json
 
 pub Problem is Shown {
   fn text(self) -> Text {
@@ -46,6 +47,8 @@ pub Problem is Shown {
       :conflict_above_ceiling(ceiling) =>
         "the evidence's conflict is above the ceiling of {ceiling}"
       :negative_margin(margin) => "the margin is {margin}, and can't be negative"
+      :too_long_for_json =>
+        "a number of over 5,000 digits can't be read back from JSON, so save this evidence as bytes"
     }
   }
 }

@@ -84,6 +84,16 @@ fn parse_digits(digits: Str, max_digits: Size) -> Nat fails BadWeight {
   Nat.parse_decimal(digits, max_digits) else fail :not_a_number
 }
 
+const least_too_long = Nat.from_u64(10).pow(big.max_decimal_digits)
+
+// Whether `parse` would read this weight's text under its default limit, which JSON keeps to. It
+// doesn't count the digits, since printing a very long number is slow.
+pub fn is_readable(weight: Weight) -> Bool {
+  claim result == weight.has_digits_within(big.max_decimal_digits)
+
+  weight.denominator.compare(least_too_long) < 0
+}
+
 pub fn Weight.is_zero(self) -> Bool {
   claim result == @is_fraction(0, 1)
 
@@ -199,6 +209,10 @@ pub spec fn Weight.is_fraction(self, part: Int, whole: Int) -> Bool {
 
 pub spec fn Weight.is_at_most(self, other: Weight) -> Bool {
   @numerator.value() * other.denominator.value() <= other.numerator.value() * @denominator.value()
+}
+
+pub spec fn Weight.has_digits_within(self, limit: Int) -> Bool {
+  @numerator.value() < big.power(10, limit) and @denominator.value() < big.power(10, limit)
 }
 
 // Whether one minus this weight is `1 - part / whole` times one minus each of the others.

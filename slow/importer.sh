@@ -35,7 +35,7 @@ fn report<T: Key + Copy + Owned + Shown + Json + Bytes<Anywhere>>(possibilities:
   both = combine([doubtful, sure, Evidence.ignorance(frame)], :yager)
   back = both.coarsened(Frame<Bool>.of([true, false]), one => first.has(one))
     .refined(frame, one => first.has(one))
-  saved = json.decode<Saved<T>>(json.encode(back.saved()))
+  saved = json.decode<Saved<T>>(json.encode(back.saved_for_json()))
   again = bytes.try_decode<Saved<T>>(bytes.encode(saved)) else panic("the bytes don't read back")
   if Evidence.restore(again) != back { panic("saving changed the evidence") }
   Console.print("{back.assess(first).plausibility} {back.weight_on(first)} {sure.conflict_with(doubtful)} {back.masses().size}")

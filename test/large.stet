@@ -59,7 +59,7 @@ fn million_weights_saved() -> Bool {
   frame = numbers(1_000_000)
   weight = Weight.ratio(1, 1_000_000)
   known = Evidence.of(frame, frame.possibilities().map(n => Mass { on: [n], weight }))
-  json.try_decode<Saved<Int>>(json.encode(known.saved())) is some(from_json)
+  json.try_decode<Saved<Int>>(json.encode(known.saved_for_json())) is some(from_json)
     and Evidence.restore(from_json) == known
     and bytes.try_decode<Saved<Int>>(bytes.encode(known.saved())) is some(from_bytes)
     and Evidence.restore(from_bytes) == known

@@ -30,6 +30,10 @@ test "a Problem prints as a sentence" {
     ),
     (Problem.too_large(20_000_000), "the combination is too large for max_size (20,000,000)"),
     (Problem.empty_category("gas"), "none of the finer possibilities is in the category gas"),
+    (
+      Problem.too_long_for_json,
+      "a number of over 5,000 digits can't be read back from JSON, so save this evidence as bytes",
+    ),
     (Problem.missing_conflict, "the saved evidence doesn't give its conflict"),
     (Problem.missing_discarded, "the saved evidence doesn't give its discarded weight"),
     (Problem.everything_discarded, "the discarded weight is 1, and has to be less"),

@@ -102,8 +102,8 @@ test "JSON can spell the same evidence in other ways" {
   expect edited(`"discarded":"1/5"`, `"note":"checked", "discarded":"2/10"`) == clashed()
 }
 
-fn with_long_weight() -> Evidence<Part> {
-  tiny = Weight.big_ratio(Nat.from_u64(1), Nat.from_u64(10).pow(6000))
+fn with_long_weight(places: Size = 6000) -> Evidence<Part> {
+  tiny = Weight.big_ratio(Nat.from_u64(1), Nat.from_u64(10).pow(places))
   Evidence.simple(Frame.of(Part.all), [:pump], tiny)
 }
 
@@ -115,7 +115,9 @@ test "a long weight or conflict is restored from bytes, and JSON's refusal names
 }
 
 // Saves as README.md's example does, and returns none if that's refused.
-fn to_json(known: Evidence<Int>) -> Text? { json.encode(known.saved()) }
+fn to_json(known: Evidence<Int>) -> Text? {
+  json.encode(known.saved_for_json()) catch :too_long_for_json { none }
+}
 
 // Adds sources one at a time by Yager's rule. They take turns to name each of four parts.
 fn monitored(count: Size) -> Evidence<Int> {
@@ -140,6 +142,18 @@ test "a monitor is told as it saves that its conflict has grown too long for JSO
     expect bytes.try_decode<Saved<Int>>(bytes.encode(known.saved())) is some(saved)
       and Evidence.restore(saved) == known
   }
+}
+
+test "a weight of 5,000 digits is saved for JSON, and a longer one is refused in a short sentence" {
+  fits = with_long_weight(4999)
+  expect from_json(json.encode(fits.saved_for_json())) == fits
+
+  long = with_long_weight(5000)
+  expect long.conflict.is_zero()
+  expect long.saved_for_json() fails problem
+    and problem == :too_long_for_json
+    and "{problem}".contains("5,000 digits")
+    and "{problem}".size < 200
 }
 
 type Place = first_weight | later_weight | conflict | discarded
