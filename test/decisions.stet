@@ -2,7 +2,7 @@
 // end within ten seconds, and within its limit on memory.
 
 import big { Nat }
-import evidence { Evidence, Frame, Mass, Weight, combine }
+import evidence { Cost, Evidence, Frame, Mass, Weight, combine }
 import tasks
 
 fn numbers(count: Size) -> Frame<Int> { Frame.of(List.filled_by(count, n => n)) }
@@ -88,6 +88,50 @@ fn decides_in_steps(known: Evidence<Int>, count: Size) -> Bool {
   decision.chosen == [0] and decision.actions[1..].all(row => row.beaten_by == 0)
 }
 
+// Every way to choose four of 40 parts.
+fn kits() -> List<List<Int>> {
+  var chosen: List<List<Int>> = [[]]
+  for _ in 0..4 {
+    chosen = chosen.flat_map(kit => {
+      first = (kit.last() else -1) + 1
+      List.filled_by(40 - first, n => kit + [first + n])
+    })
+  }
+
+  chosen
+}
+
+fn chooses_every_kit(score: Int, caution: Weight? = none, margin: Int = 0) -> Bool {
+  all = kits()
+  decision = Evidence.ignorance(numbers(40))
+    .decide(all, (kit, part) => if kit.has(part) { 0 } else { 1000 }, caution, margin: margin)
+  all.size == 91_390 and decision.chosen == all and decision.actions.all(row => {
+    "{row.least} {row.betting} {row.greatest}" == "0 900 1000"
+      and row.score == Cost.of(score)
+      and row.beaten_by is none
+  })
+}
+
+// Actions 0 to 99,999 each score 15/2, and one more always costs the same.
+fn decides_beside_a_tie(flat_cost: Int) -> Bool {
+  odd = 100_000
+  tied = List.filled_by(odd, n => Int(n))
+  decision = evenly(4).decide(
+    tied + [odd],
+    (action, part) => if action == odd { flat_cost } else if part == action % 4 { 0 } else { 10 },
+    margin: 1,
+  )
+
+  rows = decision.actions
+  if flat_cost > 7 {
+    decision.chosen == tied and rows[odd].action == odd and rows[odd].beaten_by == 0
+  } else {
+    decision.chosen == [odd]
+      and rows[0].action == odd
+      and rows[1..].all(row => row.beaten_by == odd and "{row.score}" == "15/2")
+  }
+}
+
 fn main() {
   timed("a ranking of a million parts", 1000, ranks_a_million_parts)
   timed("200 actions on 200 parts", 10, decides_among_200)
@@ -102,4 +146,10 @@ fn main() {
   timed("10 actions on a million sets", 5, () => decides_in_steps(sets, 10))
   parts = evenly(10_000)
   timed("1,000 actions on 10,000 weights", 5, () => decides_in_steps(parts, 1000))
+
+  timed("91,390 tied kits", 500, () => chooses_every_kit(900))
+  timed("the same with a caution", 500, () => chooses_every_kit(500, Weight.percent(50)))
+  timed("the same with a margin", 500, () => chooses_every_kit(900, margin: 50))
+  timed("100,000 tied actions and a worse one", 500, () => decides_beside_a_tie(8))
+  timed("100,000 tied actions and a better one", 500, () => decides_beside_a_tie(7))
 }
