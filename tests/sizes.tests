@@ -214,3 +214,28 @@ test "two tables take work in proportion to their size, however they're discount
     expect tasks.isolated(limits: modest, () => combine(tables, rule).conflict) == clash
   }
 }
+
+// The tied actions have the same costs in different orders, and the few others come anywhere. There
+// are 400 million pairs, so there isn't time to compare them.
+test "a decision in which all but a few actions tie takes work in proportion to their number" {
+  set_time_limit(120s)
+  (caution, margin) =
+    each((none, 0), (none, 30), (some(Weight.percent(25)), 0), (some(Weight.one()), 30))
+  others = each(0, 6)
+  var rng = random.new(u32(margin + others))
+  costs = List.filled_by(3, _ => rng.below(100))
+  actions = List.filled_by(20_000, n => Int(n))
+  var extra = actions.map(n => if n < others { 40 * n - 100 } else { 0 })
+  rng.shuffle(edit extra)
+
+  decision = tasks.isolated(limits: modest, () => {
+    Evidence.ignorance(numbers(3)).decide(
+      actions,
+      (action, part) => costs[(action + part) % 3] + extra[action],
+      caution,
+      margin: margin,
+    )
+  })
+
+  expect decision.actions.map(row => row.action) == actions.sorted_by(action => extra[action])
+}
