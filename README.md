@@ -210,9 +210,15 @@ many take 14 times as long.
 **Rankings and decisions have no limit.** Ranking a million possibilities, or from a million sets,
 takes about a second. A decision keeps at most two actions' costs at a time, and nothing for each
 set. It goes through the costs and the sets a few times for each action, which takes about 0.3 s for
-a million sets. It does so once more for each pair in which one action is lower in all three costs,
-until it finds one that beats the other. So its time can grow with the square of the number of
-actions: 200 on a million possibilities can take a minute and a half.
+a million sets.
+
+It then compares each action with those that have a strictly lower score, lowest first, until it finds
+one that beats it. When all the actions tie for score, or all but a few, the time is in proportion to
+their number, and 100,000 on a small frame take under a second. **It grows with the square of their
+number when many actions each pass over many lower ones that don't beat them.** That happens with many
+different scores and little beaten, or with just two large groups of ties. A comparison is quick unless
+one action is lower in all three costs, and then it goes through the costs and the sets again. So 200
+actions on a million possibilities can take a minute and a half.
 
 ## Saving
 

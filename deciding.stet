@@ -121,6 +121,10 @@ internal fn Evidence.listed<T: Key + Copy + Owned + Shown, Action: Key + Copy + 
     @has_costs(row.action, cost_of) and row.is_for(@body, @costs_of(row.action, cost_of), caution)
   }
 
+  prove every row in ranked { @is_only_beaten_before_its_ties(row, ranked, cost_of) } by {
+    beaten_before_ties(self, row, ranked, cost_of, caution)
+  }
+
   listed = ranked.map(one => Appraisal { ..one, beaten_by: @first_to_beat(one, ranked, cost_of) })
   prove every i, row in listed {
     identical(row, Appraisal { ..ranked[i], beaten_by: row.beaten_by })
@@ -229,6 +233,7 @@ fn in_order_of_score<Action: Key + Copy + Owned + Shown>(
   sorted
 }
 
+// The rivals are in order of score.
 fn Evidence.first_to_beat<T: Key + Copy + Owned + Shown, Action: Key + Copy + Owned + Shown, E>(
   self,
   target: Appraisal<Action>,
@@ -237,6 +242,7 @@ fn Evidence.first_to_beat<T: Key + Copy + Owned + Shown, Action: Key + Copy + Ow
 ) -> Action? fails E {
   spec are_appraised = @is_appraised(target, cost_of)
     and every rival in rivals { @is_appraised(rival, cost_of) }
+    and @is_only_beaten_before_its_ties(target, rivals, cost_of)
 
   claim if are_appraised {
     succeeds and @is_first_to_beat(result, target.action, rivals.map(one => one.action), cost_of)
@@ -247,6 +253,9 @@ fn Evidence.first_to_beat<T: Key + Copy + Owned + Shown, Action: Key + Copy + Ow
     invariant if are_appraised {
       every done in rivals[..at] { not @beats(done.action, target.action, cost_of) }
     }
+
+    // Only an action with a lower score can beat this one, and those have all been tried.
+    if rival.score == target.score { return none }
 
     proof if are_appraised and @beats(rival.action, target.action, cost_of) {
       outlook.beating_lowers_each_cost(
@@ -328,6 +337,24 @@ spec fn Evidence.is_appraised<T: Key + Copy + Owned + Shown, Action: Key + Copy 
   cost_of: fn(Action, T) -> Int fails E,
 ) -> Bool {
   @has_costs(row.action, cost_of) and row.outlook().is_for(@body, @costs_of(row.action, cost_of))
+}
+
+// Whether no rival beats the target, from the first one that has the same score onward.
+spec fn Evidence.is_only_beaten_before_its_ties<T: Key + Copy + Owned + Shown, Action: Key + Copy + Owned + Shown, E>(
+  self,
+  target: Appraisal<Action>,
+  rivals: [Appraisal<Action>],
+  cost_of: fn(Action, T) -> Int fails E,
+) -> Bool {
+  opaque
+
+  every later in 0..rivals.size {
+    every tied in 0..=later {
+      if rivals[tied].score == target.score {
+        not @beats(rivals[later].action, target.action, cost_of)
+      }
+    }
+  }
 }
 
 internal spec fn Appraisal.outlook(self) -> Outlook {

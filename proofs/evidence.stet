@@ -172,3 +172,37 @@ proof fn same_allowed<T: Key + Copy + Owned + Shown>(
 
   prove every n: Int { open.has(n) == rules.all_allow(aligned, n) }
 }
+
+proof fn beaten_before_ties<T: Key + Copy + Owned + Shown, Action: Key + Copy + Owned + Shown, E>(
+  known: Evidence<T>,
+  target: Appraisal<Action>,
+  rivals: [Appraisal<Action>],
+  cost_of: fn(Action, T) -> Int fails E,
+  caution: Weight?,
+) {
+  require target.is_for(known.body, known.costs_of(target.action, cost_of), caution)
+  require every row in rivals {
+    row.is_for(known.body, known.costs_of(row.action, cost_of), caution)
+  }
+
+  require every later in 0..rivals.size {
+    every earlier in 0..later { rivals[earlier].score.is_at_most(rivals[later].score) }
+  }
+
+  claim known.is_only_beaten_before_its_ties(target, rivals, cost_of)
+
+  prove every rival in rivals {
+    if known.beats(rival.action, target.action, cost_of) { rival.score.is_below(target.score) }
+  } by {
+    outlook.beating_lowers_the_score(
+      known.body,
+      known.costs_of(rival.action, cost_of),
+      rival.outlook(),
+      rival.score,
+      known.costs_of(target.action, cost_of),
+      target.outlook(),
+      target.score,
+      caution,
+    )
+  }
+}
