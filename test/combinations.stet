@@ -74,4 +74,23 @@ fn two_tables() {
   }
 }
 
-fn main() { two_tables() }
+fn a_table_and_a_rumor(frame: Frame<Int>) {
+  parts = frame.possibilities()
+  for pair in both_orders(evenly(frame, parts), Evidence.simple(frame, [0], Weight.percent(80))) {
+    timed("a table of a million parts and a source with doubt, disjunctive", () => {
+      either = combine(pair, :disjunctive)
+      either.weight_on(parts) == Weight.ratio(1, 5)
+        and either.weight_on([0]) == Weight.ratio(1, 1_250_000)
+        and either.weight_on([0, 1]) == Weight.ratio(1, 1_250_000)
+        and either.weight_on([1]).is_zero()
+        and either.conflict == Weight.ratio(999_999, 1_250_000)
+        and either.discarded.is_zero()
+    })
+  }
+}
+
+fn main() {
+  two_tables()
+  million = numbers(1_000_000)
+  a_table_and_a_rumor(million)
+}
