@@ -8,6 +8,7 @@ import ./samples { checklist, numbers, sure_of }
 
 // Work that grows too fast is stopped here, before it can fill the machine.
 const modest = tasks.Limits { cpu: :total(5s), memory: 100 << 20 }
+const brief = tasks.Limits { ..modest, cpu: :total(1s) }
 
 test "40 sources that each rule out a different possibility can be pooled" {
   rule = each(Rule.average, Rule.disjunctive)
@@ -238,4 +239,33 @@ test "a decision in which all but a few actions tie takes work in proportion to 
   })
 
   expect decision.actions.map(row => row.action) == actions.sorted_by(action => extra[action])
+}
+
+type Doubt = everything | all_but_a_few | all_but_the_named
+
+// Each union with the large set is one of just a few, and there isn't time to build it every time.
+test "a large set that many pairs lead to takes work only once, wherever its source comes" {
+  set_time_limit(120s)
+  doubt = each(Doubt.all)
+  var rng = random.new(u32(Int(doubt)))
+  frame = numbers(1_000_000)
+  named = rng.below(1_000_000)
+  left_out = match doubt {
+    :everything => List<Int>()
+    :all_but_a_few => List.filled_by(3, _ => 4 * rng.below(50_000))
+    :all_but_the_named => [named]
+  }
+
+  large = sure_of(frame, frame.possibilities().filter(n => not left_out.has(n)))
+  weight = Weight.ratio(1, 50_000)
+  spread = Evidence.of(frame, List.filled_by(50_000, n => Mass { on: [4 * n], weight }))
+  for place in [0, 2, 3] {
+    var sources: List<Evidence<Int>> = [sure_of(frame, [named]), spread, sure_of(frame, [1])]
+    sources.insert(place, large)
+    for rule in [Rule.disjunctive, Rule.dubois_prade] {
+      // Every pick clashes, so both rules keep its union.
+      either = tasks.isolated(limits: brief, () => combine(sources, rule))
+      expect either.conflict.is_one() and either.assess([named]).plausibility.is_one()
+    }
+  }
 }
