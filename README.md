@@ -172,7 +172,8 @@ sources of 1,000 sets each; or 10,000 sources on four possibilities.
 
 A *table* puts all its weight on single possibilities, as a classifier does. Two tables, discounted
 or not, take time in proportion to their size under Dempster's rule, Yager's and the average, and in
-`conflict_with`. That's about 0.1 s for 100,000 possibilities.
+`conflict_with`. That's about 0.1 s for 100,000 possibilities. A table of a million, and a source
+that's 80% sure of one of them, take about a second under any rule.
 
 Otherwise a combination tries each pair of sets, so their number can grow to the product of the
 sources' numbers. One whose size is over `max_size` fails with `:too_large`.

@@ -7,7 +7,7 @@ import ./exact
 import ./limit { Limit }
 import ./problem { Problem }
 import ./subset { Subset, same_members }
-import ./tally { Tally, sum_of, weigh }
+import ./tally { Tally, weigh }
 
 // Returns what `Tally.times` would, for a `join` that only asks of a single possibility whether the
 // source's set has it. Those sets' shares can then be looked up, so two probability tables take
@@ -32,7 +32,6 @@ pub fn by_overlap(
   var product = Tally<Subset>(), room = limit
   for set, share in sets.shares {
     invariant room.max_size == limit.max_size
-    invariant product.sum() == (sets.sum() - sum_of(_rest.entry_list())) * source.tally.sum()
     invariant every k: Subset {
       product.on(k) + weigh(_rest.entry_list(), a => source.tally.sum_where(b => join(a, b) == k))
         == sets.weighed(a => source.tally.sum_where(b => join(a, b) == k))
@@ -40,7 +39,6 @@ pub fn by_overlap(
 
     spec before = product
     add_pairs(edit product, set, share, source, larger, other => join(set, other), edit room)
-    prove product.sum() == before.sum() + share.value() * source.tally.sum()
     prove every k: Subset {
       product.on(k) == before.on(k) + share.value() * source.tally.sum_where(b => join(set, b) == k)
     }
@@ -68,10 +66,6 @@ fn add_pairs(
   claim room.max_size == (old room).max_size
   claim if fails problem { room.explains(problem) }
   claim if succeeds {
-    product.sum() == (old product).sum() + share.value() * source.tally.sum()
-  }
-
-  claim if succeeds {
     every k: Subset {
       product.on(k)
         == (old product).on(k) + share.value() * source.tally.sum_where(set => new_key(set) == k)
@@ -79,7 +73,14 @@ fn add_pairs(
   }
 
   if not one.is_single() {
-    product.add_row(share, source.tally, new_key, set => set.size_in(source.whole), edit room)
+    product.add_row(
+      share,
+      source.tally,
+      _ => true,
+      new_key,
+      set => set.size_in(source.whole),
+      edit room,
+    )
     return
   }
 

@@ -14,7 +14,7 @@ import ./limit { Limit }
 import ./pairing
 import ./problem { Problem }
 import ./subset { Subset, same_members }
-import ./tally { Tally, sum_of, sum_on_one_key, weighed_product }
+import ./tally { Larger, Tally, sum_of, sum_on_one_key, weighed_product }
 import ./weight { Weight, share_of }
 
 pub type Rule =
@@ -294,12 +294,25 @@ fn unions(whole: Subset, sources: [Body], limit: Limit) -> Tally<Subset> fails P
     }
 
     spec before = either
-    either = either.times(source.tally, (a, b) => a.union(b), set => set.size_in(whole), limit)
+    proof trimming_keeps_unions()
+    either = either.times_trimmed(
+      source.tally,
+      (a, b) => a.union(b),
+      larger_of,
+      (a, b) => a.without(b),
+      (a, b) => b.without(a),
+      set => set.size_in(whole),
+      limit,
+    )
     proof next_union(before, either, sources[at..], sources[at + 1..])
   }
 
   proof last_union(either, sources[sources.size..])
   either
+}
+
+fn larger_of(left: Subset, right: Subset) -> Larger {
+  if left.dwarfs(right) { :left } else if right.dwarfs(left) { :right } else { :neither }
 }
 
 // Whether a pick clashes isn't known until the last source, so both outcomes are kept till then.
@@ -315,6 +328,22 @@ fn Outcomes.ended_by(self, set: Subset) -> Subset {
   if @common.overlaps(set) { @common.intersection(set) } else { @either.union(set) }
 }
 
+// Without a clash there's no union, so a large set costs nothing.
+fn Outcomes.larger_at_end(self, set: Subset) -> Larger {
+  larger = larger_of(@either, set)
+  if larger == :neither or @common.overlaps(set) { :neither } else { larger }
+}
+
+// Leaves out whatever will make no difference once this set is picked.
+fn Outcomes.trimmed_for(self, set: Subset) -> Outcomes {
+  Outcomes { common: @common.intersection(set), either: @either.without(set) }
+}
+
+// Leaves out the members of a set that would change neither outcome.
+fn Outcomes.trim(self, set: Subset) -> Subset {
+  set.without(@either).union(set.intersection(@common))
+}
+
 fn intersections_or_unions(whole: Subset, sources: [Body], limit: Limit) -> Tally<Subset>
     fails Problem {
   proved require sources.size > 0 and every source in sources { source.whole == whole }
@@ -326,6 +355,7 @@ fn intersections_or_unions(whole: Subset, sources: [Body], limit: Limit) -> Tall
   }
 
   last = sources.size - 1
+  proof trimming_keeps_outcomes()
   var picks = Tally.of_one(Outcomes { common: whole, either: Subset.empty() })
   for at, source in sources[..last] {
     invariant picks.sum() == all_picks(sources[..at])
@@ -340,9 +370,12 @@ fn intersections_or_unions(whole: Subset, sources: [Body], limit: Limit) -> Tall
     }
 
     spec before = picks
-    picks = picks.times(
+    picks = picks.times_trimmed(
       source.tally,
       (pick, set) => pick.after(set),
+      (pick, set) => larger_of(pick.either, set),
+      (pick, set) => pick.trimmed_for(set),
+      (pick, set) => pick.trim(set),
       pick => pick.common.size_in(whole) + pick.either.size_in(whole),
       limit,
     )
@@ -350,9 +383,12 @@ fn intersections_or_unions(whole: Subset, sources: [Body], limit: Limit) -> Tall
   }
 
   proof last_outcomes(picks, sources[last..])
-  picks.times(
+  picks.times_trimmed(
     sources[last].tally,
     (pick, set) => pick.ended_by(set),
+    (pick, set) => pick.larger_at_end(set),
+    (pick, set) => pick.trimmed_for(set),
+    (pick, set) => pick.trim(set),
     set => set.size_in(whole),
     limit,
   )

@@ -193,6 +193,31 @@ pub fn Subset.intersection(self, other: Subset) -> Subset {
   Subset { words }
 }
 
+pub fn Subset.without(self, other: Subset) -> Subset {
+  claim every n: Int { result.has(n) == (@has(n) and not other.has(n)) }
+  claim never panics
+  claim terminates
+
+  var words = List<Word>()
+  for at, word in @words {
+    invariant every kept in words {
+      kept.bits != 0 and at > 0 and kept.index <= @words[at - 1].index
+    }
+
+    invariant every n: Int {
+      is_set_in(words, n) == (is_set_in(@words[..at], n) and not other.has(n))
+    }
+
+    bits = word.bits & ~other.bits_at(word.index)
+    if bits != 0 { words.push(Word { index: word.index, bits }) }
+  }
+
+  Subset { words }
+}
+
+// Whether going through this set once costs far more than copying and tallying the other.
+pub fn Subset.dwarfs(self, other: Subset) -> Bool { @words.size > 32 * other.words.size + 256 }
+
 pub fn Subset.union(self, other: Subset) -> Subset {
   claim every n: Int { result.has(n) == (@has(n) or other.has(n)) }
   claim never panics

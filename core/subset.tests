@@ -21,6 +21,7 @@ test "a Subset agrees with a Set" (left: List<Spot>, right: List<Spot>) {
   expect (a == b) == (set_a == set_b)
   expect a.intersection(b) == Subset.of(set_a.intersection(set_b).keys())
   expect a.union(b) == Subset.of(set_a.union(set_b).keys())
+  expect a.without(b) == Subset.of(set_a.difference(set_b).keys())
   expect gathered([a, b]) == a.union(b)
   expect a.is_within(b) == set_b.has_all(set_a)
   expect a.overlaps(b) == set_a.has_any(set_b)

@@ -3,7 +3,7 @@
 
 import evidence { Evidence, Percent, Rule, Weight, combine }
 
-import ./samples { Count, Draft, Part, Vote, VoteCount, World }
+import ./samples { Count, Draft, Part, Vote, VoteCount, World, numbers }
 
 fn every_pick(world: World, drafts: [Draft]) -> List<List<Count>> {
   var picks: List<List<Count>> = [[]]
@@ -226,5 +226,16 @@ test "tables agree with the model, beside any other source" (a: Table, b: Table,
   for drafts in mixes {
     expect_limit_as_modeled(world, drafts)
     for rule in Rule.all { expect_as_modeled(world, drafts, rule) }
+  }
+}
+
+// The model's frames are too small for one set to dwarf another, which takes another route.
+test "unions get the same weights when one part is split into 30,000" (drafts: [Draft; 3]) {
+  world = World { size: 6, is_wide: false }
+  sources = drafts.map(draft => world.evidence(draft))
+  fine = numbers(30_005)
+  split = sources.map(source => source.refined(fine, n => 100 * min(n, 5)))
+  for rule in [Rule.dubois_prade, Rule.disjunctive] {
+    expect combine(split, rule) == combine(sources, rule).refined(fine, n => 100 * min(n, 5))
   }
 }

@@ -224,6 +224,44 @@ proof fn only_the_frame_can_last(whole: Subset, sources: [Body]) {
   claim can_last(whole, sources) == any n: Int { all_allow(sources, n) }
 }
 
+proof fn trimming_keeps_unions() {
+  claim every a: Subset {
+    every b: Subset {
+      a.without(b).union(b) == a.union(b) and a.union(b.without(a)) == a.union(b)
+    }
+  } by {
+    same_members(a.without(b).union(b), a.union(b))
+    same_members(a.union(b.without(a)), a.union(b))
+  }
+}
+
+proof fn trimming_keeps_outcomes() {
+  claim every pick: Outcomes {
+    every set: Subset {
+      pick.trimmed_for(set).after(set) == pick.after(set)
+        and pick.after(pick.trim(set)) == pick.after(set)
+        and pick.trimmed_for(set).ended_by(set) == pick.ended_by(set)
+        and pick.ended_by(pick.trim(set)) == pick.ended_by(set)
+    }
+  } by {
+    same_outcomes(pick.trimmed_for(set), set, pick, set)
+    same_outcomes(pick, pick.trim(set), pick, set)
+  }
+}
+
+proof fn same_outcomes(pick: Outcomes, set: Subset, other: Outcomes, other_set: Subset) {
+  require every n: Int {
+    (pick.common.has(n) and set.has(n)) == (other.common.has(n) and other_set.has(n))
+      and (pick.either.has(n) or set.has(n)) == (other.either.has(n) or other_set.has(n))
+  }
+
+  claim pick.after(set) == other.after(other_set)
+    and pick.ended_by(set) == other.ended_by(other_set)
+
+  same_members(pick.common.intersection(set), other.common.intersection(other_set))
+  same_members(pick.either.union(set), other.either.union(other_set))
+}
+
 proof fn next_union(before: Tally<Subset>, after: Tally<Subset>, sources: [Body], later: [Body]) {
   require sources.size > 0, identical(later, sources[1..])
   require every k: Subset {

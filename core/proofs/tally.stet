@@ -264,20 +264,143 @@ pub proof fn two_outcomes<K: Key + Copy + Owned>(
   }
 }
 
+spec fn Tally.only_differs_at(self, before: Tally<K>, key: K) -> Bool {
+  opaque
+
+  @shares.get(key) is some(share)
+    and identical(@shares.entry_list(), map_with_entry(before.shares.entry_list(), key, share))
+}
+
+proof fn sum_after_adding<K: Key + Copy + Owned>(
+  before: Tally<K>,
+  after: Tally<K>,
+  key: K,
+  amount: Int,
+  is_counted: fn(K) -> Bool,
+) {
+  require after.only_differs_at(before, key)
+  require every k: K {
+    after.on(k) == before.on(k) + if k == key { amount } else { 0 }
+  }
+
+  claim after.sum_where(is_counted)
+    == before.sum_where(is_counted) + if is_counted(key) { amount } else { 0 }
+}
+
+proof fn row_in_two_parts<K: Key + Copy + Owned, L: Key + Copy + Owned>(
+  before: Tally<K>,
+  between: Tally<K>,
+  after: Tally<K>,
+  row: Tally<L>,
+  factor: Int,
+  larger: fn(L) -> Larger,
+  new_key: fn(L) -> K,
+) {
+  require every k: K {
+    between.on(k)
+      == before.on(k) + factor * row.sum_where(b => larger(b) == :neither and new_key(b) == k)
+  }
+
+  require every k: K {
+    after.on(k)
+      == between.on(k) + factor * row.sum_where(b => larger(b) == :left and new_key(b) == k)
+  }
+
+  claim every k: K {
+    after.on(k)
+      == before.on(k) + factor * row.sum_where(b => larger(b) != :right and new_key(b) == k)
+  } by {
+    prove row.sum_where(b => larger(b) != :right and new_key(b) == k)
+      == row.sum_where(b => larger(b) == :neither and new_key(b) == k)
+        + row.sum_where(b => larger(b) == :left and new_key(b) == k)
+  }
+}
+
+// Some pairs can be counted from the left, and the rest from the right.
+proof fn rows_and_columns<K: Key + Copy + Owned, L: Key + Copy + Owned, M: Key + Copy + Owned>(
+  left: Tally<K>,
+  right: Tally<L>,
+  larger: fn(K, L) -> Larger,
+  join: fn(K, L) -> M,
+  k: M,
+) {
+  claim left.weighed(a => right.sum_where(b => join(a, b) == k))
+    == left.weighed(a => right.sum_where(b => larger(a, b) != :right and join(a, b) == k))
+      + right.weighed(b => left.sum_where(a => larger(a, b) == :right and join(a, b) == k))
+
+  from_either_side(left, right, (a, b) => larger(a, b) == :right and join(a, b) == k)
+  prove every a: K {
+    right.sum_where(b => join(a, b) == k)
+      == right.sum_where(b => larger(a, b) != :right and join(a, b) == k)
+        + right.sum_where(b => larger(a, b) == :right and join(a, b) == k)
+  }
+
+  weighed_together(
+    left,
+    a => right.sum_where(b => larger(a, b) != :right and join(a, b) == k),
+    a => right.sum_where(b => larger(a, b) == :right and join(a, b) == k),
+    a => right.sum_where(b => join(a, b) == k),
+  )
+}
+
+proof fn from_either_side<K: Key + Copy + Owned, L: Key + Copy + Owned>(
+  left: Tally<K>,
+  right: Tally<L>,
+  is_counted: fn(K, L) -> Bool,
+) {
+  claim left.weighed(a => right.sum_where(b => is_counted(a, b)))
+    == right.weighed(b => left.sum_where(a => is_counted(a, b)))
+
+  rows = left.shares.entry_list()
+  columns = right.shares.entry_list()
+  prove every row in rows {
+    row.value.value() * right.sum_where(b => is_counted(row.key, b))
+      == columns.sum(column => if is_counted(row.key, column.key) {
+        row.value.value() * column.value.value()
+      } else {
+        0
+      })
+  } by {
+    constant_worth(right, b => is_counted(row.key, b), row.value.value())
+  }
+
+  prove every column in columns {
+    column.value.value() * left.sum_where(a => is_counted(a, column.key))
+      == rows.sum(row => if is_counted(row.key, column.key) {
+        row.value.value() * column.value.value()
+      } else {
+        0
+      })
+  } by {
+    constant_worth(left, a => is_counted(a, column.key), column.value.value())
+  }
+
+  sum_by_rows_or_columns(
+    rows,
+    columns,
+    (row, column) => if is_counted(row.key, column.key) {
+      row.value.value() * column.value.value()
+    } else {
+      0
+    },
+    row => row.value.value() * right.sum_where(b => is_counted(row.key, b)),
+    column => column.value.value() * left.sum_where(a => is_counted(a, column.key)),
+  )
+}
+
 proof fn positive_worth<K: Key + Copy + Owned>(tally: Tally<K>, worth: fn(K) -> Int) {
   require every key, _ in tally.shares { worth(key) >= 0 }
   claim tally.weighed(worth) >= 0
   claim (tally.weighed(worth) > 0) == any key, _ in tally.shares { worth(key) > 0 }
 }
 
-// No share is zero, so a product's shares say which keys it has.
+// No share is zero, so a product's shares say which keys it has, as well as its sum.
 pub proof fn product_from_shares<K: Key + Copy + Owned, L: Key + Copy + Owned, R: Key + Copy + Owned>(
   product: Tally<K>,
   left: Tally<L>,
   right: Tally<R>,
   join: fn(L, R) -> K,
 ) {
-  require product.sum() == left.sum() * right.sum()
   require every k: K {
     product.on(k) == left.weighed(a => right.sum_where(b => join(a, b) == k))
   }
@@ -299,6 +422,11 @@ pub proof fn product_from_shares<K: Key + Copy + Owned, L: Key + Copy + Owned, R
     positive_worth(left, a => right.sum_where(b => join(a, b) == k))
     prove product.shares.has(k) == (product.on(k) > 0)
   }
+
+  weighed_product(left, right, product, join, _ => 1)
+  prove right.weighed(_ => 1) == right.sum() and left.weighed(_ => 1) == left.sum()
+  prove product.weighed(_ => 1) == product.sum()
+  scaled_worth(left, _ => 1, right.weighed(_ => 1))
 }
 
 // The same goes for shares that have moved to new keys.
@@ -320,14 +448,14 @@ proof fn regrouped_keys<K: Key + Copy + Owned>(
 }
 
 // A sum over what `times` returns is a sum over the pairs that went into it.
-pub proof fn weighed_product<K: Key + Copy + Owned, L: Key + Copy + Owned>(
+pub proof fn weighed_product<K: Key + Copy + Owned, L: Key + Copy + Owned, M: Key + Copy + Owned>(
   left: Tally<K>,
   right: Tally<L>,
-  product: Tally<K>,
-  join: fn(K, L) -> K,
-  worth: fn(K) -> Int,
+  product: Tally<M>,
+  join: fn(K, L) -> M,
+  worth: fn(M) -> Int,
 ) {
-  require every k: K {
+  require every k: M {
     product.on(k) == left.weighed(a => right.sum_where(b => join(a, b) == k))
   }
 
