@@ -89,8 +89,23 @@ fn a_table_and_a_rumor(frame: Frame<Int>) {
   }
 }
 
+fn one_in_another_order(frame: Frame<Int>) {
+  votes = List.filled_by(1000, n => Evidence.simple(frame, [n % 4], Weight.percent(37)))
+  backwards = Evidence.simple(Frame.of(frame.possibilities().reversed()), [0], Weight.percent(37))
+  for (place, first_part) in [(0, 999_999), (1000, 0)] {
+    var sources = copy votes
+    sources.insert(place, backwards)
+    timed("1,001 sources on a million parts, with source {place} backwards", () => {
+      all = combine(sources, :dempster)
+      all.assess([0]).support.to_fixed(10) == "0.3460207612"
+        and all.frame.possibilities()[0] == first_part
+    })
+  }
+}
+
 fn main() {
   two_tables()
   million = numbers(1_000_000)
   a_table_and_a_rumor(million)
+  one_in_another_order(million)
 }
