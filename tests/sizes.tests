@@ -269,3 +269,28 @@ test "a large set that many pairs lead to takes work only once, wherever its sou
     }
   }
 }
+
+// The others take turns among up to three orders. There isn't time to look up each one's whole
+// frame.
+test "a source in another order adds little work, wherever it comes" {
+  set_time_limit(120s)
+  var rng = random.new(1)
+  frames = List.filled_by(1 + each(1, 3), _ => {
+    var order = List.filled_by(100_000, n => Int(n))
+    rng.shuffle(edit order)
+    Frame.of(order)
+  })
+
+  others = List.filled_by(400, n => {
+    Evidence.simple(frames[1 + n % (frames.size - 1)], [rng.below(3)], Weight.percent(37))
+  })
+
+  for place in [0, 1 + rng.below(399), 400] {
+    var sources = copy others
+    sources.insert(place, Evidence.simple(frames[0], [0], Weight.percent(50)))
+    for rule in Rule.all {
+      expect tasks.isolated(limits: brief, () => combine(sources, rule)).frame == sources[0].frame
+      expect tasks.isolated(limits: brief, () => combine(sources, rule, 0)) fails :too_large(0)
+    }
+  }
+}
