@@ -175,7 +175,11 @@ or not, take time in proportion to their size under Dempster's rule, Yager's and
 `conflict_with`. That's about 0.1 s for 100,000 possibilities. A table of a million, and a source
 that's 80% sure of one of them, take about a second under any rule.
 
-Otherwise a combination tries each pair of sets, so their number can grow to the product of the
+Sources whose frames are in another order are renumbered to match the first. That looks up each
+possibility once for each order, unless the sources keep switching among more than 16 orders. So 1,000
+small sources on a million possibilities take under a second, wherever one in another order comes.
+
+In general, a combination tries each pair of sets, so their number can grow to the product of the
 sources' numbers. One whose size is over `max_size` fails with `:too_large`.
 
 - **A set counts 8, and 1 for each member,** up to 1 for each 64 of the frame's possibilities,

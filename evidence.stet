@@ -8,7 +8,7 @@ import bytes { Bytes }
 import json { Json }
 import system { no_limit }
 
-import ./frames
+import ./frames { Aligner }
 import ./core/bodies { Body }
 import ./core/chances
 import ./core/cost
@@ -316,19 +316,24 @@ fn allowed_by_all<T: Key + Copy + Owned + Shown>(sources: [Evidence<T>]) -> Subs
   }
 
   frame = sources.first()?.frame else fail :no_sources
-  var open = copy frame.whole()
+  var open = copy frame.whole(), aligner = Aligner(frame)
   for at, source in sources {
+    invariant identical(aligner.target, frame)
+
     // The sources so far are about the same possibilities, and each allows all that's still open.
     invariant every done in sources[..at] { done.frame.has_same_possibilities(frame) }
     invariant every n: Int { open.has(n) == all_allow(sources[..at], frame, n) }
 
-    open = open.intersection(source.allowed_over(frame))
+    open = open.intersection(source.allowed_over(edit aligner))
   }
 
   open
 }
 
-fn Evidence.allowed_over(self, frame: Frame<T>) -> Subset fails Problem {
+fn Evidence.allowed_over(self, edit aligner: Aligner<T>) -> Subset fails Problem {
+  spec frame = (old aligner).target
+
+  claim identical(aligner.target, frame)
   claim if @frame.has_same_possibilities(frame) {
     succeeds and every n: Int { result.has(n) == @allows(frame, n) }
   } else {
@@ -336,8 +341,8 @@ fn Evidence.allowed_over(self, frame: Frame<T>) -> Subset fails Problem {
   }
 
   allowed = @body.allowed()
-  if frame.possibilities() == @frame.possibilities() { return allowed }
-  allowed.coarsened(@frame.positions_in(frame))
+  positions = aligner.positions_of(@frame) else return allowed
+  bodies.coarsened_set(allowed, @frame.whole(), aligner.target.whole(), positions.value)
 }
 
 // Returns how much these two clash with each other, apart from any clashes among their own sources.
@@ -370,7 +375,19 @@ internal fn lined_up<T: Key + Copy + Owned + Shown>(sources: [Evidence<T>]) -> L
   }
 
   frame = sources.first()?.frame else fail :no_sources
-  sources.map(source => source.body_over(frame))
+  var aligned = List<Body>(), aligner = Aligner(frame)
+  for at, source in sources {
+    invariant identical(aligner.target, frame) and aligned.size == at
+    invariant every i in 0..at {
+      sources[i].frame.has_same_possibilities(frame)
+        and aligned[i].whole == frame.whole()
+        and sources[i].is_lined_up_as(aligned[i], frame)
+    }
+
+    aligned.push(source.aligned_by(edit aligner))
+  }
+
+  aligned
 }
 
 // A frame that lists the same possibilities in another order only needs them renumbered. It's shown
@@ -382,13 +399,28 @@ internal fn Evidence.body_over(self, frame: Frame<T>) -> Body fails Problem {
     fails :different_frames
   }
 
-  // Comparing the frames themselves would look up every possibility.
-  if frame.possibilities() == @frame.possibilities() {
+  var aligner = Aligner(frame)
+  @aligned_by(edit aligner)
+}
+
+fn Evidence.aligned_by(self, edit aligner: Aligner<T>) -> Body fails Problem {
+  spec frame = (old aligner).target
+
+  claim identical(aligner.target, frame)
+  claim if @frame.has_same_possibilities(frame) {
+    succeeds and result.whole == frame.whole() and @is_lined_up_as(result, frame)
+  } else {
+    fails :different_frames
+  }
+
+  positions = aligner.positions_of(@frame) else {
     proof same_members(frame.whole(), @frame.whole())
     return @body
   }
 
-  @body.coarsened(frame.whole(), @frame.positions_in(frame))
+  body = @body.coarsened(aligner.target.whole(), positions.value)
+  prove @is_renumbered_as(body, frame, positions.value)
+  body
 }
 
 // The claims above use these definitions.

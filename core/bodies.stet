@@ -202,7 +202,7 @@ pub fn Body.coarsened(self, coarse: Subset, categories: [Size]) -> Body {
       }) == @tally.sum_where(was => k.is_coarsening_of(was, categories))
     }
 
-    touched = set.coarsened(categories)
+    touched = coarsened_set(set, @whole, coarse, categories)
     prove every k: Subset { k.is_coarsening_of(set, categories) == (k == touched) } by {
       if k.is_coarsening_of(set, categories) { same_members(k, touched) }
     }
@@ -213,6 +213,17 @@ pub fn Body.coarsened(self, coarse: Subset, categories: [Size]) -> Body {
   }
 
   Body.in_proportion(coarse, tally)
+}
+
+// Most sources put weight on the whole frame, and there's no need to go through its members.
+pub fn coarsened_set(set: Subset, fine: Subset, coarse: Subset, categories: [Size]) -> Subset {
+  proved require is_partition(fine, coarse, categories)
+  claim result.is_coarsening_of(set, categories)
+  claim every n: Int {
+    if set.has(n) { n < categories.size and result.has(categories[n]) }
+  }
+
+  if set == fine { coarse } else { set.coarsened(categories) }
 }
 
 // Moves each set's weight to all the members of its categories, as one set.
