@@ -178,6 +178,7 @@ that's 80% sure of one of them, take about a second under any rule.
 Sources whose frames are in another order are renumbered to match the first. That looks up each
 possibility once for each order, unless the sources keep switching among more than 16 orders. So 1,000
 small sources on a million possibilities take under a second, wherever one in another order comes.
+Renumbering a large set, other than the whole frame, adds about 2 ms for each million members.
 
 In general, a combination tries each pair of sets, so their number can grow to the product of the
 sources' numbers. One whose size is over `max_size` fails with `:too_large`.

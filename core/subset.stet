@@ -284,6 +284,14 @@ pub fn Gathering.add(edit self, set: Subset) {
   }
 }
 
+fn Gathering.add_one(edit self, position: Size) {
+  claim every n: Int { @has(n) == ((old self).has(n) or n == position) }
+
+  index = position / 64
+  if index >= @bits.size { @bits.grow_to(index + 1, 0) }
+  @bits[index] |= u64(1) << (position % 64)
+}
+
 pub fn Gathering.to_set(self) -> Subset {
   claim every n: Int { result.has(n) == @has(n) }
 
@@ -300,6 +308,12 @@ pub fn Gathering.to_set(self) -> Subset {
 
 pub spec fn Gathering.has(self, n: Int) -> Bool {
   n >= 0 and n / 64 < @bits.size and has_bit(@bits[n / 64], n % 64)
+}
+
+spec fn Gathering.has_categories_of(self, positions: [Size], categories: [Size]) -> Bool {
+  (every position in positions { position < categories.size }) and every n: Int {
+    @has(n) == any position in positions { categories[position] == n }
+  }
 }
 
 pub fn Subset.is_within(self, other: Subset) -> Bool {
@@ -349,7 +363,29 @@ pub fn Subset.coarsened(self, categories: [Size]) -> Subset {
     if @has(n) { n < categories.size and result.has(categories[n]) }
   }
 
-  Subset.of(@positions().map(position => categories[position]))
+  // Sorting suits a few members, and a bit for every category suits many.
+  if @count() < categories.size / 64 {
+    return Subset.of(@positions().map(position => categories[position]))
+  }
+
+  var touched = Gathering.new()
+  for at, word in @words {
+    invariant touched.has_categories_of(members_in(@words[..at]), categories)
+
+    spec var seen = copy members_in(@words[..at])
+    var rest = word.bits
+    while rest != 0 {
+      invariant seen + members_at(word.index, rest)
+        == members_in(@words[..at]) + members_at(word.index, word.bits)
+      invariant touched.has_categories_of(seen, categories)
+
+      spec seen += [64 * word.index + rest.trailing_zeros()]
+      touched.add_one(categories[64 * word.index + rest.trailing_zeros()])
+      rest &= rest - 1
+    }
+  }
+
+  touched.to_set()
 }
 
 // Returns the fine positions that are in each category.

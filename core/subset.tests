@@ -32,3 +32,9 @@ fn gathered(sets: [Subset]) -> Subset {
   for set in sets { members.add(set) }
   members.to_set()
 }
+
+test "a set is coarsened alike whether it has few members or many" (spots: List<Spot>, extra: u8) {
+  positions = spots.map(spot => spot.position) + List.filled_by(extra % 32, n => Size(31 * n))
+  categories = List.filled_by(1001, n => Size(n * 7 % 300))
+  expect Subset.of(positions).coarsened(categories) == Subset.of(positions.map(n => categories[n]))
+}
