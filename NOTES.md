@@ -1,11 +1,7 @@
 # Notes
 
 ## Open questions about the spec
-- **Should a margin be able to choose an action that's beaten?** The margin's ticket chooses any
-  action whose score is within it, but rule 10 says that a chosen action is never beaten, and the
-  ticket doesn't lift that. They clash in README.md's example, where patch scores 9 above rewire and
-  is beaten by it. For now rule 10 holds, so no margin chooses patch, even if its part is the one on
-  the shelf. None of the ticket's cases has a beaten action within its margin.
+None.
 
 ## Rules that must always hold
 1. The weights of a body of evidence total exactly one, and none of it is on the empty set.
