@@ -318,8 +318,6 @@ fn allowed_by_all<T: Key + Copy + Owned + Shown>(sources: [Evidence<T>]) -> Subs
   frame = sources.first()?.frame else fail :no_sources
   var open = copy frame.whole(), aligner = Aligner(frame)
   for at, source in sources {
-    invariant identical(aligner.target, frame)
-
     // The sources so far are about the same possibilities, and each allows all that's still open.
     invariant every done in sources[..at] { done.frame.has_same_possibilities(frame) }
     invariant every n: Int { open.has(n) == all_allow(sources[..at], frame, n) }
@@ -378,6 +376,8 @@ internal fn lined_up<T: Key + Copy + Owned + Shown>(sources: [Evidence<T>]) -> L
   var aligned = List<Body>(), aligner = Aligner(frame)
   for at, source in sources {
     invariant identical(aligner.target, frame) and aligned.size == at
+
+    // Each source so far has been restated over the frame.
     invariant every i in 0..at {
       sources[i].frame.has_same_possibilities(frame)
         and aligned[i].whole == frame.whole()
@@ -418,9 +418,7 @@ fn Evidence.aligned_by(self, edit aligner: Aligner<T>) -> Body fails Problem {
     return @body
   }
 
-  body = @body.coarsened(aligner.target.whole(), positions.value)
-  prove @is_renumbered_as(body, frame, positions.value)
-  body
+  @body.coarsened(aligner.target.whole(), positions.value)
 }
 
 // The claims above use these definitions.

@@ -159,22 +159,9 @@ internal fn Aligner.positions_of(edit self, frame: Frame<T>) -> Frozen<List<Size
     Order { frame, positions: Frozen.of(frame.positions_in(@target)) }
   }
 
-  proof aligned_alike(order.frame, frame, @target, order.positions)
   if @recent.size == orders_kept { _ = @recent.remove(0) }
   @recent.push(order)
   order.positions
-}
-
-proof fn aligned_alike<T: Key + Copy + Owned + Shown>(
-  known: Frame<T>,
-  frame: Frame<T>,
-  target: Frame<T>,
-  positions: Frozen<List<Size>>?,
-) {
-  require known.is_aligned_by(target, positions), known.possibilities() == frame.possibilities()
-  claim frame.is_aligned_by(target, positions) and frame.has_same_possibilities(target)
-
-  subset.same_members(known.whole(), frame.whole())
 }
 
 // The claims above use these definitions.

@@ -84,7 +84,6 @@ pub fn Subset.is_single(self) -> Bool {
 
   is_single = @words.size == 1 and @words[0].bits.count_ones() == 1
   proof if is_single {
-    prove @members().size == 1
     prove every n: Int { @has(n) == (n == @members()[0]) }
   }
 

@@ -84,7 +84,6 @@ pub fn Tally.times<K: Key + Copy + Owned, L: Key + Copy + Owned, M: Key + Copy +
 
   var product = Tally<M>(), room = limit
   for key, share in @shares {
-    invariant room.max_size == limit.max_size
     invariant every k: M {
       product.on(k) + weigh(_rest.entry_list(), a => other.sum_where(b => join(a, b) == k))
         == @weighed(a => other.sum_where(b => join(a, b) == k))

@@ -230,12 +230,6 @@ pub proof fn sum_of_some<K: Key + Copy + Owned>(
     all.shares.entry_list().filter(entry => is_kept(entry.key)),
   )
   claim kept.sum_where(is_counted) == all.sum_where(key => is_kept(key) and is_counted(key))
-
-  filter_sum(
-    all.shares.entry_list(),
-    entry => is_kept(entry.key),
-    entry => entry.value.value() * if is_counted(entry.key) { 1 } else { 0 },
-  )
 }
 
 // If the counted keys all go to one new key, and the rest to another, then so do their shares.
@@ -441,9 +435,6 @@ proof fn regrouped_keys<K: Key + Copy + Owned>(
 
   claim every key: K {
     after.shares.has(key) == any was, _ in before.shares { new_key(was) == key }
-  } by {
-    positive_worth(before, was => if new_key(was) == key { 1 } else { 0 })
-    prove after.shares.has(key) == (after.on(key) > 0)
   }
 }
 
