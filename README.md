@@ -379,8 +379,8 @@ These hold for every call that returns, within [the limits below](#where-the-pro
 - That a combination's size is counted as above, and that raising the limit never turns an answer
   into a refusal (tests/limits.tests).
 - That valid input doesn't panic, up to the sizes above (test/large.stet), and the time and memory
-  that it takes (tests/sizes.tests), even to be refused (test/limits.stet). That goes for rankings
-  and decisions too (test/decisions.stet).
+  that it takes (tests/sizes.tests and test/combinations.stet), even to be refused (test/limits.stet).
+  That goes for rankings and decisions too (test/decisions.stet).
 
 The proofs' definitions could be wrong too, so tests/model.tests compares stating, combining,
 discounting and mapping with a brute-force model that shares none of them. It draws up to four
