@@ -80,6 +80,13 @@ fn main() {
   choices = List.filled_by(30, n => evenly(sixty, [[2 * n], [2 * n + 1]]))
   expect_refused("30 choices of two parts", choices, :disjunctive, promptly)
 
+  // These are answered if the sure source comes first.
+  thirty = numbers(30)
+  all = thirty.possibilities()
+  tests = all.map(n => Evidence.simple(thirty, all.filter(m => m != n), Weight.percent(50)))
+  sure = Evidence.simple(thirty, [0, 1], Weight.one())
+  expect_refused("30 tests, and then a sure source", tests + [sure], :dempster)
+
   // Every part is disputed twice, so even the conflict is too much to find.
   once = checklist(numbers(30), 30)
   expect_refused("30 tests, twice over", once + once, :average)

@@ -1,7 +1,7 @@
 import big { Nat }
 import evidence { Evidence, Frame, Mass, Weight, Rule, combine }
 
-import ./samples { Draft, Fault, World, faults, percent, source }
+import ./samples { Draft, Fault, World, faults, percent, source, suspects }
 
 fn pressure() -> Evidence<Fault> {
   Evidence.simple(faults(), [:pump, :valve], Weight.percent(80))
@@ -230,4 +230,54 @@ test "long weights stay in lowest terms" (a: Draft, b: Draft, limbs: [u64; 8], r
     == first.discounted_by(rate.compounded([rate]))
   expect a.evidence().discounted_by(rate).discounted_by(Weight.one())
     == Evidence.ignorance(faults())
+}
+
+fn three_reports() -> List<Evidence<Fault>> {
+  [
+    Evidence.simple(suspects(), [:pump], Weight.percent(80)),
+    Evidence.simple(suspects(), [:valve], Weight.percent(50)),
+    Evidence.simple(suspects(), [:pump, :wiring], Weight.percent(50)),
+  ]
+}
+
+test "Yager's rule, Dubois and Prade's and the average give other weights in stages" {
+  sets: List<List<Fault>> = [
+    [:pump],
+    [:valve],
+    [:pump, :valve],
+    [:pump, :wiring],
+    [:pump, :valve, :wiring],
+  ]
+  (rule, is_in_stages, weights, conflict) = each(
+    (Rule.yager, false, "2/5 1/20 0 1/20 1/2", "9/20"),
+    (Rule.yager, true, "2/5 1/20 0 1/4 3/10", "43/100"),
+    (Rule.dubois_prade, false, "2/5 1/20 0 1/20 1/2", "9/20"),
+    (Rule.dubois_prade, true, "3/5 1/20 1/5 1/20 1/10", "43/100"),
+    (Rule.average, false, "4/15 1/6 0 1/6 2/5", "9/20"),
+    (Rule.average, true, "1/5 1/8 0 1/4 17/40", "19/40"),
+  )
+
+  reports = three_reports()
+  known = if is_in_stages {
+    combine([combine(reports[..2], rule), reports[2]], rule)
+  } else {
+    combine(reports, rule)
+  }
+
+  expect sets.map(set => "{known.weight_on(set)}").join(" ") == weights
+  expect "{known.conflict}" == conflict and known.discarded.is_zero()
+}
+
+test "a source that's given twice counts twice, and so does its record" {
+  reports = three_reports()
+  expect combine([reports[0], reports[0]], :dempster)
+    == Evidence.simple(suspects(), [:pump], Weight.ratio(24, 25))
+
+  clashed = combine(reports[..2], :dempster)
+  expect clashed.conflict == Weight.ratio(2, 5)
+  expect clashed.conflict_with(clashed) == Weight.ratio(2, 9)
+
+  twice = combine([clashed, clashed], :dempster)
+  expect "{twice}" == "6/7 on pump, 3/28 on valve, 1/28 on pump or valve or wiring (conflict 18/25)"
+  expect twice.discarded == Weight.ratio(18, 25)
 }

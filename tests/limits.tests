@@ -1,6 +1,7 @@
 // The limit on a combination's size. test/limits.stet has the inputs that reach the default.
 
 import evidence { Evidence, Frame, Mass, Rule, Weight, combine, default_max_size }
+import tasks
 
 import ./samples { Draft, World, checklist, numbers, sure_of }
 
@@ -113,4 +114,65 @@ test "ignorance that comes first doesn't count, even where the frame is the larg
   sure = sure_of(frame, [0])
   expect least_limit([Evidence.ignorance(frame), sure, sure], :dempster)
     == least_limit([sure, sure], :dempster)
+}
+
+// test/limits.stet has the same sources refused, with the sure one last.
+test "a checklist isn't too large after a source that's sure of a small set" {
+  frame = numbers(30)
+  tests = checklist(frame, 30, weight: 50)
+  sure = sure_of(frame, [0, 1])
+  known = combine([sure] + tests, :dempster)
+  expect "{known}" == "1/3 on 0, 1/3 on 1, 1/3 on 0 or 1 (conflict 1/4)"
+  expect known.discarded == Weight.ratio(1, 4)
+}
+
+test "a checklist that's run twice can be averaged with each test beside its repeat" {
+  frame = numbers(30)
+  pairs = checklist(frame, 30, weight: 50).flat_map(once => List.filled(2, once))
+  mean = tasks.isolated(tasks.Limits { cpu: :total(1s) }, () => combine(pairs, :average))
+  expect mean.weight_on(frame.possibilities()) == Weight.ratio(1, 2)
+  expect mean.conflict == Weight.ratio(205_891_132_094_649, 1_152_921_504_606_846_976)
+  for cleared in 0..30 {
+    expect mean.weight_on(frame.possibilities().filter(n => n != cleared)) == Weight.ratio(1, 60)
+  }
+}
+
+test "sources in twenty orders are combined, or refused for the right reason" {
+  parts = numbers(20).possibilities()
+  sources = parts.map(k => sure_of(Frame.of(parts[k..] + parts[..k]), parts.filter(n => n != k)))
+  twice = sources[1..] + sources[1..]
+  expect combine(twice, :dempster) == sure_of(sources[1].frame, [0])
+  expect combine(twice, :dempster, 0) fails :too_large(0)
+  expect combine(
+    twice + sources[..1],
+    :dempster,
+    each(default_max_size, 0),
+  ) fails :complete_conflict
+}
+
+test "a large set in another order is answered at the limit, and refused below it" {
+  frame = numbers(30_000)
+  parts = frame.possibilities()
+  half = Weight.ratio(1, 2)
+  quarter = Weight.ratio(1, 4)
+  small = Evidence.of(frame, [0, 0, 1, 2].map(n => Mass { on: [n], weight: quarter }))
+  large = sure_of(Frame.of(parts.reversed()), parts[1..])
+  sources = each([small, large], [large, small])
+
+  either = combine(sources, :disjunctive, 1908)
+  expect either.weight_on(parts[1..]) == half and either.weight_on(parts) == half
+  expect either.conflict == half
+  expect combine(sources, :disjunctive, 1907) fails :too_large(1907)
+
+  both = combine(sources, :dubois_prade)
+  expect both.weight_on([1]) == quarter and both.weight_on([2]) == quarter
+  expect both.weight_on(parts) == half and both.conflict == half
+}
+
+// The sources count 27, and their one union counts only 9.
+test "the conflict ends by counting 8 for the picks that clash, and 9 for those that don't" {
+  frame = numbers(2)
+  sources = [sure_of(frame, [1]), Evidence.simple(frame, [0], Weight.percent(50))]
+  expect combine(sources, :disjunctive, 27 + 17).weight_on([0, 1]).is_one()
+  expect combine(sources, :disjunctive, 27 + 16) fails :too_large(_)
 }

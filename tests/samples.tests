@@ -1,6 +1,6 @@
 // What the tests of the public interface share.
 
-import evidence { Evidence, Frame, Mass, Rule, Weight, combine }
+import evidence { Evidence, Frame, Mass, Percent, Rule, Weight, combine }
 import random
 
 pub type Fault = pump | valve | wiring | sensor
@@ -38,10 +38,10 @@ pub fn sure_of(frame: Frame<Int>, set: [Int]) -> Evidence<Int> {
   Evidence.simple(frame, set, Weight.one())
 }
 
-// Tests that each clear a different part with weight 90%. Each doubles the number of sets.
-pub fn checklist(frame: Frame<Int>, tests: Size) -> List<Evidence<Int>> {
+// Tests that each clear a different part with this weight. Each doubles the number of sets.
+pub fn checklist(frame: Frame<Int>, tests: Size, weight: Percent = 90) -> List<Evidence<Int>> {
   List.filled_by(tests, cleared => {
-    Evidence.simple(frame, frame.possibilities().filter(n => n != cleared), Weight.percent(90))
+    Evidence.simple(frame, frame.possibilities().filter(n => n != cleared), Weight.percent(weight))
   })
 }
 

@@ -84,6 +84,25 @@ test "JSON that was edited is refused for what's wrong with it" {
   expect edited(was, now) fails Problem(refusal) and refusal == problem
 }
 
+test "restoring checks the frame, then the weights, then the record" {
+  half = `{"on":["pump"],"weight":"1/2"}`
+  var text =
+    `{"frame":["pump","valve","pump"],"masses":[HALF],"conflict":"1/5","discarded":null}`.replace(
+      "HALF",
+      half,
+    )
+  expect from_json(text) fails :repeated_possibility("pump")
+
+  text = text.replace(`"valve","pump"`, `"valve"`)
+  expect from_json(text) fails :total_below_one(total) and total == Weight.ratio(1, 2)
+
+  text = text.replace(half, "{half},{half}")
+  expect from_json(text) fails :missing_discarded
+
+  restored = from_json(text.replace("null", `"0"`))
+  expect "{restored}" == "1 on pump (conflict 1/5)" and restored.discarded.is_zero()
+}
+
 test "JSON that can't be read is refused with where it's wrong" {
   expect edited(`"3/4"`, `"5/4"`) fails json.Error { path: "masses[0].weight", .. }
   expect edited(`["valve"]`, `["fan"]`) fails json.Error { path: "masses[1].on[0]", .. }
