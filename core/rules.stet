@@ -11,10 +11,10 @@ import ./bodies { Body, allows, fits }
 import ./exact
 import ./fraction { Fraction, total_of }
 import ./limit { Limit }
-import ./pairing
+import ./pairing { Larger }
 import ./problem { Problem }
 import ./subset { Subset, same_members }
-import ./tally { Larger, Tally, sum_of, sum_on_one_key, weighed_product }
+import ./tally { Tally, sum_of, sum_on_one_key, weighed_product }
 import ./weight { Weight, share_of }
 
 pub type Rule =
@@ -295,7 +295,8 @@ fn unions(whole: Subset, sources: [Body], limit: Limit) -> Tally<Subset> fails P
 
     spec before = either
     proof trimming_keeps_unions()
-    either = either.times_trimmed(
+    either = pairing.by_trimming(
+      either,
       source.tally,
       (a, b) => a.union(b),
       larger_of,
@@ -370,7 +371,8 @@ fn intersections_or_unions(whole: Subset, sources: [Body], limit: Limit) -> Tall
     }
 
     spec before = picks
-    picks = picks.times_trimmed(
+    picks = pairing.by_trimming(
+      picks,
       source.tally,
       (pick, set) => pick.after(set),
       (pick, set) => larger_of(pick.either, set),
@@ -383,7 +385,8 @@ fn intersections_or_unions(whole: Subset, sources: [Body], limit: Limit) -> Tall
   }
 
   proof last_outcomes(picks, sources[last..])
-  picks.times_trimmed(
+  pairing.by_trimming(
+    picks,
     sources[last].tally,
     (pick, set) => pick.ended_by(set),
     (pick, set) => pick.larger_at_end(set),

@@ -26,7 +26,7 @@ pub proof fn weighed_by_keys<K: Key + Copy + Owned>(
   claim keys.sum(key => tally.on(key) * worth(key)) == tally.weighed(worth)
 }
 
-proof fn constant_worth<K: Key + Copy + Owned>(
+pub proof fn constant_worth<K: Key + Copy + Owned>(
   tally: Tally<K>,
   is_counted: fn(K) -> Bool,
   worth: Int,
@@ -265,7 +265,7 @@ spec fn Tally.only_differs_at(self, before: Tally<K>, key: K) -> Bool {
     and identical(@shares.entry_list(), map_with_entry(before.shares.entry_list(), key, share))
 }
 
-proof fn sum_after_adding<K: Key + Copy + Owned>(
+pub proof fn sum_after_adding<K: Key + Copy + Owned>(
   before: Tally<K>,
   after: Tally<K>,
   key: K,
@@ -281,63 +281,7 @@ proof fn sum_after_adding<K: Key + Copy + Owned>(
     == before.sum_where(is_counted) + if is_counted(key) { amount } else { 0 }
 }
 
-proof fn row_in_two_parts<K: Key + Copy + Owned, L: Key + Copy + Owned>(
-  before: Tally<K>,
-  between: Tally<K>,
-  after: Tally<K>,
-  row: Tally<L>,
-  factor: Int,
-  larger: fn(L) -> Larger,
-  new_key: fn(L) -> K,
-) {
-  require every k: K {
-    between.on(k)
-      == before.on(k) + factor * row.sum_where(b => larger(b) == :neither and new_key(b) == k)
-  }
-
-  require every k: K {
-    after.on(k)
-      == between.on(k) + factor * row.sum_where(b => larger(b) == :left and new_key(b) == k)
-  }
-
-  claim every k: K {
-    after.on(k)
-      == before.on(k) + factor * row.sum_where(b => larger(b) != :right and new_key(b) == k)
-  } by {
-    prove row.sum_where(b => larger(b) != :right and new_key(b) == k)
-      == row.sum_where(b => larger(b) == :neither and new_key(b) == k)
-        + row.sum_where(b => larger(b) == :left and new_key(b) == k)
-  }
-}
-
-// Some pairs can be counted from the left, and the rest from the right.
-proof fn rows_and_columns<K: Key + Copy + Owned, L: Key + Copy + Owned, M: Key + Copy + Owned>(
-  left: Tally<K>,
-  right: Tally<L>,
-  larger: fn(K, L) -> Larger,
-  join: fn(K, L) -> M,
-  k: M,
-) {
-  claim left.weighed(a => right.sum_where(b => join(a, b) == k))
-    == left.weighed(a => right.sum_where(b => larger(a, b) != :right and join(a, b) == k))
-      + right.weighed(b => left.sum_where(a => larger(a, b) == :right and join(a, b) == k))
-
-  from_either_side(left, right, (a, b) => larger(a, b) == :right and join(a, b) == k)
-  prove every a: K {
-    right.sum_where(b => join(a, b) == k)
-      == right.sum_where(b => larger(a, b) != :right and join(a, b) == k)
-        + right.sum_where(b => larger(a, b) == :right and join(a, b) == k)
-  }
-
-  weighed_together(
-    left,
-    a => right.sum_where(b => larger(a, b) != :right and join(a, b) == k),
-    a => right.sum_where(b => larger(a, b) == :right and join(a, b) == k),
-    a => right.sum_where(b => join(a, b) == k),
-  )
-}
-
-proof fn from_either_side<K: Key + Copy + Owned, L: Key + Copy + Owned>(
+pub proof fn from_either_side<K: Key + Copy + Owned, L: Key + Copy + Owned>(
   left: Tally<K>,
   right: Tally<L>,
   is_counted: fn(K, L) -> Bool,
@@ -438,7 +382,7 @@ proof fn regrouped_keys<K: Key + Copy + Owned>(
   }
 }
 
-// A sum over what `times` returns is a sum over the pairs that went into it.
+// A sum over a product is a sum over the pairs that went into it.
 pub proof fn weighed_product<K: Key + Copy + Owned, L: Key + Copy + Owned, M: Key + Copy + Owned>(
   left: Tally<K>,
   right: Tally<L>,
