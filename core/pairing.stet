@@ -1,4 +1,14 @@
-// Pairs up the keys of two tallies.
+// Pairs each pick so far with each of the next source's sets. A pair gets the product of its two
+// shares, under the key that a `Join` makes of it.
+//
+// There are three ways to do that. They give the same tally, and each stops as soon as its keys are
+// too large for the limit, so they differ only in speed.
+//
+// - `by_overlap` suits `Intersection` and `Clash`. It looks up what a single possibility overlaps,
+//   so two probability tables take time in proportion to their size.
+// - `by_trimming` suits `Union`, `BothOutcomes` and `FinalOutcome`, which build unions. It builds a
+//   large one just once, for all the small sets that lead to it.
+// - `one_by_one` tries every pair. `by_overlap` uses it when there's too little to look up.
 
 part proofs/pairing
 
@@ -11,109 +21,244 @@ import ./problem { Problem }
 import ./subset { Subset, same_members }
 import ./tally { Tally, weigh }
 
-// Returns what `one_by_one` would, for a `join` that only asks of a single possibility whether the
-// source's set has it. Those sets' shares can then be looked up, so two probability tables take
-// time in proportion to their size.
-pub fn by_overlap(
-  sets: Tally<Subset>,
-  source: Body,
-  join: fn(Subset, Subset) -> Subset,
-  limit: Limit,
-) -> Tally<Subset> fails Problem {
-  proved require only_asks_for_overlap(join)
-  claim if fails problem { limit.explains(problem) }
-  claim if succeeds { result.is_product_of(sets, source.tally, join) }
+// What a rule keeps of a pick, once it has one more set.
+pub trait Join {
+  type Pick: Key + Copy + Owned
+  type Joined: Key + Copy + Owned
 
-  // Looking up takes about as long as trying three pairs.
-  whole = source.whole
-  if count_singles(source.tally) <= 3 or count_singles(sets) == 0 {
-    return one_by_one(sets, source.tally, join, set => set.size_in(whole), limit)
+  join(pick: Self.Pick, set: Subset) -> Self.Joined uses nothing
+
+  // What the key counts for against the limit.
+  size_of(key: Self.Joined, whole: Subset) -> Size uses nothing
+}
+
+// A join that builds a union. Trimming one side of a pair leaves out the members that would make no
+// difference to the join, which makes many small sets alike.
+pub trait Trimmable: Join {
+  side_to_trim(pick: Self.Pick, set: Subset) -> Side uses nothing
+  trimmed_pick(pick: Self.Pick, set: Subset) -> Self.Pick uses nothing
+  trimmed_set(pick: Self.Pick, set: Subset) -> Subset uses nothing
+}
+
+pub type Side = pick | set | neither
+
+pub data Intersection {}
+
+pub Intersection is Join {
+  fn join(pick: Subset, set: Subset) -> Subset { pick.intersection(set) }
+  fn size_of(key: Subset, whole: Subset) -> Size { key.size_in(whole) }
+}
+
+pub data Clash {}
+
+pub Clash is Join {
+  // Any set will do for the picks that don't clash, and each pair makes it, so it's a small one.
+  fn join(pick: Subset, set: Subset) -> Subset {
+    if pick.overlaps(set) { Subset.of([0]) } else { Subset.empty() }
   }
 
-  larger = source.tally.only(set => not set.is_single())
-  var product = Tally<Subset>(), room = limit
-  for set, share in sets.shares {
-    invariant room.max_size == limit.max_size
-    invariant every k: Subset {
-      product.on(k) + weigh(_rest.entry_list(), a => source.tally.sum_where(b => join(a, b) == k))
-        == sets.weighed(a => source.tally.sum_where(b => join(a, b) == k))
+  fn size_of(key: Subset, whole: Subset) -> Size { key.size_in(whole) }
+}
+
+pub data Union {}
+
+pub Union is Join, Trimmable {
+  fn join(pick: Subset, set: Subset) -> Subset { pick.union(set) }
+  fn size_of(key: Subset, whole: Subset) -> Size { key.size_in(whole) }
+  fn side_to_trim(pick: Subset, set: Subset) -> Side { dwarfed_side(pick, set) }
+  fn trimmed_pick(pick: Subset, set: Subset) -> Subset { pick.without(set) }
+  fn trimmed_set(pick: Subset, set: Subset) -> Subset { set.without(pick) }
+}
+
+// Under Dubois and Prade's rule, a pick's weight goes to its intersection, or to its union if it
+// clashes. That isn't known until the last source, so both outcomes are kept till then.
+pub data Outcomes { common: Subset, either: Subset }
+
+pub data BothOutcomes {}
+
+pub BothOutcomes is Join, Trimmable {
+  fn join(pick: Outcomes, set: Subset) -> Outcomes {
+    Outcomes { common: pick.common.intersection(set), either: pick.either.union(set) }
+  }
+
+  fn size_of(key: Outcomes, whole: Subset) -> Size {
+    key.common.size_in(whole) + key.either.size_in(whole)
+  }
+
+  fn side_to_trim(pick: Outcomes, set: Subset) -> Side { dwarfed_side(pick.either, set) }
+
+  fn trimmed_pick(pick: Outcomes, set: Subset) -> Outcomes {
+    Outcomes { common: pick.common.intersection(set), either: pick.either.without(set) }
+  }
+
+  fn trimmed_set(pick: Outcomes, set: Subset) -> Subset {
+    set.without(pick.either).union(set.intersection(pick.common))
+  }
+}
+
+// The outcome that gets the pick's weight, once it has its last set.
+pub data FinalOutcome {}
+
+pub FinalOutcome is Join, Trimmable {
+  fn join(pick: Outcomes, set: Subset) -> Subset {
+    if pick.common.overlaps(set) { pick.common.intersection(set) } else { pick.either.union(set) }
+  }
+
+  fn size_of(key: Subset, whole: Subset) -> Size { key.size_in(whole) }
+
+  // Without a clash there's no union, so a large set costs nothing.
+  fn side_to_trim(pick: Outcomes, set: Subset) -> Side {
+    side = dwarfed_side(pick.either, set)
+    if side == :neither or pick.common.overlaps(set) { :neither } else { side }
+  }
+
+  fn trimmed_pick(pick: Outcomes, set: Subset) -> Outcomes { BothOutcomes.trimmed_pick(pick, set) }
+  fn trimmed_set(pick: Outcomes, set: Subset) -> Subset { BothOutcomes.trimmed_set(pick, set) }
+}
+
+fn dwarfed_side(pick: Subset, set: Subset) -> Side {
+  if dwarfs(pick, set) { :set } else if dwarfs(set, pick) { :pick } else { :neither }
+}
+
+// Trimming is wasted if no two sets turn out alike, so it's only tried where it costs less than the
+// union that it may save. Both costs are rough counts of steps, and affect nothing but speed.
+fn dwarfs(large: Subset, small: Subset) -> Bool {
+  steps_per_word = 32  // Each small word is searched for in the large set, and then hashed.
+  steps_per_set = 256  // The trimmed set is allocated and tallied, however small it is.
+  large.word_count() > steps_per_word * small.word_count() + steps_per_set
+}
+
+fn one_by_one<J: Join>(picks: Tally<J.Pick>, source: Body, limit: Limit) -> Tally<J.Joined>
+    fails Problem {
+  claim if fails problem { limit.explains(problem) }
+  claim if succeeds {
+    result.is_product_of(picks, source.tally, (a, b) => J.join(a, b))
+  }
+
+  sets = source.tally
+  var product = Tally<J.Joined>(), room = limit
+  for pick, share in picks.shares {
+    invariant every k: J.Joined {
+      product.on(k) + weigh(_rest.entry_list(), a => sets.sum_where(b => J.join(a, b) == k))
+        == picks.weighed(a => sets.sum_where(b => J.join(a, b) == k))
     }
 
     spec before = product
-    add_pairs(edit product, set, share, source, larger, other => join(set, other), edit room)
-    prove every k: Subset {
-      product.on(k) == before.on(k) + share.value() * source.tally.sum_where(b => join(set, b) == k)
+    add_row(
+      edit product,
+      share,
+      sets,
+      is_paired: _ => true,
+      new_key: set => J.join(pick, set),
+      size_of: key => J.size_of(key, source.whole),
+      room: edit room,
+    )
+    prove every k: J.Joined {
+      product.on(k) == before.on(k) + share.value() * sets.sum_where(b => J.join(pick, b) == k)
     }
   }
 
-  proof tally.product_from_shares(product, sets, source.tally, join)
+  proof tally.product_from_shares(product, picks, sets, (a, b) => J.join(a, b))
   product
 }
 
-// Pairs one set with each of the source's. `larger` has those of them that aren't single.
-fn add_pairs(
-  edit product: Tally<Subset>,
-  one: Subset,
-  share: Nat,
+// Of a single possibility, the join may only ask whether the source's set has it.
+pub fn by_overlap<J: Join of Subset>(
+  picks: Tally<Subset>,
   source: Body,
-  larger: Tally<Subset>,
-  new_key: fn(Subset) -> Subset,
-  edit room: Limit,
-) fails Problem {
-  proved require are_larger_sets(larger, source.tally)
-  proved require not one.is_single() or every set: Subset {
-    new_key(set) == if one.overlaps(set) { new_key(one) } else { new_key(Subset.empty()) }
+  limit: Limit,
+) -> Tally<J.Joined> fails Problem {
+  proved require only_asks_for_overlap<J>()
+  claim if fails problem { limit.explains(problem) }
+  claim if succeeds {
+    result.is_product_of(picks, source.tally, (a, b) => J.join(a, b))
   }
 
-  claim room.max_size == (old room).max_size
-  claim if fails problem { room.explains(problem) }
-  claim if succeeds {
-    every k: Subset {
-      product.on(k)
-        == (old product).on(k) + share.value() * source.tally.sum_where(set => new_key(set) == k)
+  // Looking up takes about as long as trying three pairs.
+  sets = source.tally
+  if count_singles(sets) <= 3 or count_singles(picks) == 0 {
+    return one_by_one<J>(picks, source, limit)
+  }
+
+  non_singles = sets.only(set => not set.is_single())
+  var product = Tally<J.Joined>(), room = limit
+  for pick, share in picks.shares {
+    invariant room.max_size == limit.max_size
+    invariant every k: J.Joined {
+      product.on(k) + weigh(_rest.entry_list(), a => sets.sum_where(b => J.join(a, b) == k))
+        == picks.weighed(a => sets.sum_where(b => J.join(a, b) == k))
+    }
+
+    spec before = product
+    add_pick_by_overlap<J>(edit product, pick, share, source, non_singles, edit room)
+    prove every k: J.Joined {
+      product.on(k) == before.on(k) + share.value() * sets.sum_where(b => J.join(pick, b) == k)
     }
   }
 
-  if not one.is_single() {
+  proof tally.product_from_shares(product, picks, sets, (a, b) => J.join(a, b))
+  product
+}
+
+// Pairs one pick with each of the source's sets.
+fn add_pick_by_overlap<J: Join of Subset>(
+  edit product: Tally<J.Joined>,
+  pick: Subset,
+  share: Nat,
+  source: Body,
+  non_singles: Tally<Subset>,
+  edit room: Limit,
+) fails Problem {
+  proved require are_non_singles(non_singles, source.tally) and only_asks_for_overlap<J>()
+  claim room.max_size == (old room).max_size
+  claim if fails problem { room.explains(problem) }
+  claim if succeeds {
+    every k: J.Joined {
+      product.on(k)
+        == (old product).on(k) + share.value() * source.tally.sum_where(b => J.join(pick, b) == k)
+    }
+  }
+
+  if not pick.is_single() {
     add_row(
       edit product,
       share,
       source.tally,
-      _ => true,
-      new_key,
-      set => set.size_in(source.whole),
-      edit room,
+      is_paired: _ => true,
+      new_key: set => J.join(pick, set),
+      size_of: key => J.size_of(key, source.whole),
+      room: edit room,
     )
     return
   }
 
-  met = shares_with(one, source.tally, larger)
+  met = shares_with(pick, source.tally, non_singles)
   missed = exact.difference(source.total, met)
-  if_met = new_key(one)
-  if_missed = new_key(Subset.empty())
+  if_met = J.join(pick, pick)
+  if_missed = J.join(pick, Subset.empty())
   proof tally.two_outcomes(
     source.tally,
-    new_key,
-    set => one.overlaps(set),
+    set => J.join(pick, set),
+    set => pick.overlaps(set),
     if_met,
     if_missed,
     share.value(),
     met.value(),
     missed.value(),
   )
-  add_within(edit product, if_met, share.mul(met), set => set.size_in(source.whole), edit room)
+  add_within(edit product, if_met, share.mul(met), key => J.size_of(key, source.whole), edit room)
   add_within(
     edit product,
     if_missed,
     share.mul(missed),
-    set => set.size_in(source.whole),
+    key => J.size_of(key, source.whole),
     edit room,
   )
 }
 
 // Returns the shares of the sets that have this one possibility.
-fn shares_with(one: Subset, sets: Tally<Subset>, larger: Tally<Subset>) -> Nat {
-  proved require one.is_single() and are_larger_sets(larger, sets)
+fn shares_with(one: Subset, sets: Tally<Subset>, non_singles: Tally<Subset>) -> Nat {
+  proved require one.is_single() and are_non_singles(non_singles, sets)
   claim result.value() == sets.sum_where(set => one.overlaps(set))
 
   proof {
@@ -124,7 +269,7 @@ fn shares_with(one: Subset, sets: Tally<Subset>, larger: Tally<Subset>) -> Nat {
     }
 
     tally.sum_on_one_key(sets, one)
-    tally.sum_of_some(sets, larger, set => not set.is_single(), set => one.overlaps(set))
+    tally.sum_of_some(sets, non_singles, set => not set.is_single(), set => one.overlaps(set))
     tally.weighed_together(
       sets,
       set => if set == one { 1 } else { 0 },
@@ -133,124 +278,142 @@ fn shares_with(one: Subset, sets: Tally<Subset>, larger: Tally<Subset>) -> Nat {
     )
   }
 
-  larger.total_where(set => one.overlaps(set)).add(sets.shares.get(one) else Nat.zero())
+  non_singles.total_where(set => one.overlaps(set)).add(sets.shares.get(one) else Nat.zero())
 }
 
 fn count_singles(sets: Tally<Subset>) -> Int { sets.shares.count((set, _) => set.is_single()) }
 
-// Pairs each entry with each of the other's. A pair gets the product of its two shares, under the
-// key that `join` makes of its two keys. It stops as soon as those keys are too large for the
-// limit.
-pub fn one_by_one<K: Key + Copy + Owned, L: Key + Copy + Owned, M: Key + Copy + Owned>(
-  picks: Tally<K>,
-  other: Tally<L>,
-  join: fn(K, L) -> M,
-  size_of: fn(M) -> Size,
+// Where one side of a pair dwarfs the other, the small side is trimmed first. The large one is then
+// joined once with all those that are alike.
+pub fn by_trimming<J: Trimmable>(
+  picks: Tally<J.Pick>,
+  source: Body,
   limit: Limit,
-) -> Tally<M> fails Problem {
+) -> Tally<J.Joined> fails Problem {
+  proved require trimming_keeps_the_join<J>()
   claim if fails problem { limit.explains(problem) }
-  claim if succeeds { result.is_product_of(picks, other, join) }
+  claim if succeeds {
+    result.is_product_of(picks, source.tally, (a, b) => J.join(a, b))
+  }
 
-  var product = Tally<M>(), room = limit
-  for key, share in picks.shares {
-    invariant every k: M {
-      product.on(k) + weigh(_rest.entry_list(), a => other.sum_where(b => join(a, b) == k))
-        == picks.weighed(a => other.sum_where(b => join(a, b) == k))
+  sets = source.tally
+  var product = Tally<J.Joined>(), room = limit
+  for pick, share in picks.shares {
+    invariant room.max_size == limit.max_size
+    invariant every k: J.Joined {
+      product.on(k) + weigh(
+        _rest.entry_list(),
+        a => sets.sum_where(b => J.side_to_trim(a, b) != :pick and J.join(a, b) == k),
+      )
+        == picks.weighed(
+          a => sets.sum_where(b => J.side_to_trim(a, b) != :pick and J.join(a, b) == k)
+        )
     }
 
     spec before = product
-    add_row(edit product, share, other, _ => true, b => join(key, b), size_of, edit room)
-    prove every k: M {
-      product.on(k) == before.on(k) + share.value() * other.sum_where(b => join(key, b) == k)
+    add_untrimmed_pick<J>(edit product, pick, share, source, edit room)
+    prove every k: J.Joined {
+      product.on(k)
+        == before.on(k)
+          + share.value() * sets.sum_where(
+            b => J.side_to_trim(pick, b) != :pick and J.join(pick, b) == k
+          )
     }
   }
 
-  proof tally.product_from_shares(product, picks, other, join)
+  add_trimmed_picks<J>(edit product, picks, source, edit room)
+  prove every k: J.Joined {
+    product.on(k) == picks.weighed(a => sets.sum_where(b => J.join(a, b) == k))
+  } by {
+    rows_and_columns(picks, sets, (a, b) => J.side_to_trim(a, b), (a, b) => J.join(a, b), k)
+  }
+
+  proof tally.product_from_shares(product, picks, sets, (a, b) => J.join(a, b))
   product
 }
 
-// Which key of a pair is far larger than the other.
-pub type Larger = left | right | neither
-
-// Returns what `one_by_one` would, where a large key makes a `join` slow. The small keys that it's
-// paired with are first trimmed to what affects the result, and it's joined once with all that are
-// alike.
-pub fn by_trimming<K: Key + Copy + Owned, L: Key + Copy + Owned, M: Key + Copy + Owned>(
-  picks: Tally<K>,
-  other: Tally<L>,
-  join: fn(K, L) -> M,
-  larger: fn(K, L) -> Larger,
-  trim_left: fn(K, L) -> K,
-  trim_right: fn(K, L) -> L,
-  size_of: fn(M) -> Size,
-  limit: Limit,
-) -> Tally<M> fails Problem {
-  proved require every a: K {
-    every b: L {
-      join(trim_left(a, b), b) == join(a, b) and join(a, trim_right(a, b)) == join(a, b)
-    }
-  }
-
-  claim if fails problem { limit.explains(problem) }
-  claim if succeeds { result.is_product_of(picks, other, join) }
-
-  var product = Tally<M>(), room = limit
-  for key, share in picks.shares {
-    invariant room.max_size == limit.max_size
-    invariant every k: M {
-      product.on(k) + weigh(
-        _rest.entry_list(),
-        a => other.sum_where(b => larger(a, b) != :right and join(a, b) == k),
-      ) == picks.weighed(a => other.sum_where(b => larger(a, b) != :right and join(a, b) == k))
-    }
-
-    spec before = product
-    add_row(
-      edit product,
-      share,
-      other,
-      b => larger(key, b) == :neither,
-      b => join(key, b),
-      size_of,
-      edit room,
-    )
-    spec between = product
-    add_trimmed_row(
-      edit product,
-      share,
-      other,
-      b => larger(key, b) == :left,
-      b => trim_right(key, b),
-      b => join(key, b),
-      size_of,
-      edit room,
-    )
-    proof row_in_two_parts(
-      before,
-      between,
-      product,
-      other,
-      share.value(),
-      b => larger(key, b),
-      b => join(key, b),
-    )
-    prove every k: M {
+// Pairs one pick with each of the source's sets, except those that it has to be trimmed for.
+fn add_untrimmed_pick<J: Trimmable>(
+  edit product: Tally<J.Joined>,
+  pick: J.Pick,
+  share: Nat,
+  source: Body,
+  edit room: Limit,
+) fails Problem {
+  proved require trimming_keeps_the_join<J>()
+  claim room.max_size == (old room).max_size
+  claim if fails problem { room.explains(problem) }
+  claim if succeeds {
+    every k: J.Joined {
       product.on(k)
-        == before.on(k)
-          + share.value() * other.sum_where(b => larger(key, b) != :right and join(key, b) == k)
+        == (old product).on(k)
+          + share.value() * source.tally.sum_where(
+            b => J.side_to_trim(pick, b) != :pick and J.join(pick, b) == k
+          )
     }
   }
 
-  spec rows = product
-  for key, share in other.shares {
-    invariant room.max_size == limit.max_size
-    invariant every k: M {
+  spec before = product
+  add_row(
+    edit product,
+    share,
+    source.tally,
+    is_paired: set => J.side_to_trim(pick, set) == :neither,
+    new_key: set => J.join(pick, set),
+    size_of: key => J.size_of(key, source.whole),
+    room: edit room,
+  )
+  spec between = product
+  add_trimmed_row(
+    edit product,
+    share,
+    source.tally,
+    is_paired: set => J.side_to_trim(pick, set) == :set,
+    trim: set => J.trimmed_set(pick, set),
+    new_key: set => J.join(pick, set),
+    size_of: key => J.size_of(key, source.whole),
+    room: edit room,
+  )
+  proof row_in_two_parts(
+    before,
+    between,
+    product,
+    source.tally,
+    share.value(),
+    set => J.side_to_trim(pick, set),
+    set => J.join(pick, set),
+  )
+}
+
+// Adds the pairs that are left, going through the picks for each of the source's sets.
+fn add_trimmed_picks<J: Trimmable>(
+  edit product: Tally<J.Joined>,
+  picks: Tally<J.Pick>,
+  source: Body,
+  edit room: Limit,
+) fails Problem {
+  proved require trimming_keeps_the_join<J>()
+  claim room.max_size == (old room).max_size
+  claim if fails problem { room.explains(problem) }
+  claim if succeeds {
+    every k: J.Joined {
+      product.on(k)
+        == (old product).on(k) + source.tally.weighed(
+          b => picks.sum_where(a => J.side_to_trim(a, b) == :pick and J.join(a, b) == k)
+        )
+    }
+  }
+
+  for set, share in source.tally.shares {
+    invariant room.max_size == (old room).max_size
+    invariant every k: J.Joined {
       product.on(k) + weigh(
         _rest.entry_list(),
-        b => picks.sum_where(a => larger(a, b) == :right and join(a, b) == k),
+        b => picks.sum_where(a => J.side_to_trim(a, b) == :pick and J.join(a, b) == k),
       )
-        == rows.on(k)
-          + other.weighed(b => picks.sum_where(a => larger(a, b) == :right and join(a, b) == k))
+        == (old product).on(k) + source.tally.weighed(
+          b => picks.sum_where(a => J.side_to_trim(a, b) == :pick and J.join(a, b) == k)
+        )
     }
 
     spec before = product
@@ -258,27 +421,20 @@ pub fn by_trimming<K: Key + Copy + Owned, L: Key + Copy + Owned, M: Key + Copy +
       edit product,
       share,
       picks,
-      a => larger(a, key) == :right,
-      a => trim_left(a, key),
-      a => join(a, key),
-      size_of,
-      edit room,
+      is_paired: pick => J.side_to_trim(pick, set) == :pick,
+      trim: pick => J.trimmed_pick(pick, set),
+      new_key: pick => J.join(pick, set),
+      size_of: key => J.size_of(key, source.whole),
+      room: edit room,
     )
-    prove every k: M {
+    prove every k: J.Joined {
       product.on(k)
         == before.on(k)
-          + share.value() * picks.sum_where(a => larger(a, key) == :right and join(a, key) == k)
+          + share.value() * picks.sum_where(
+            a => J.side_to_trim(a, set) == :pick and J.join(a, set) == k
+          )
     }
   }
-
-  prove every k: M {
-    product.on(k) == picks.weighed(a => other.sum_where(b => join(a, b) == k))
-  } by {
-    rows_and_columns(picks, other, larger, join, k)
-  }
-
-  proof tally.product_from_shares(product, picks, other, join)
-  product
 }
 
 // Adds this multiple of each of the other's shares that's paired, under its new key.
@@ -394,20 +550,29 @@ fn add_within<K: Key + Copy + Owned>(
 
 // The claims above use these definitions.
 
-spec fn only_asks_for_overlap(join: fn(Subset, Subset) -> Subset) -> Bool {
+spec fn only_asks_for_overlap<J: Join of Subset>() -> Bool {
   every one: Subset {
     every other: Subset {
       if one.is_single() {
-        join(one, other)
-          == if one.overlaps(other) { join(one, one) } else { join(one, Subset.empty()) }
+        J.join(one, other)
+          == if one.overlaps(other) { J.join(one, one) } else { J.join(one, Subset.empty()) }
       }
     }
   }
 }
 
-spec fn are_larger_sets(larger: Tally<Subset>, sets: Tally<Subset>) -> Bool {
+spec fn trimming_keeps_the_join<J: Trimmable>() -> Bool {
+  every pick: J.Pick {
+    every set: Subset {
+      J.join(J.trimmed_pick(pick, set), set) == J.join(pick, set)
+        and J.join(pick, J.trimmed_set(pick, set)) == J.join(pick, set)
+    }
+  }
+}
+
+spec fn are_non_singles(kept: Tally<Subset>, sets: Tally<Subset>) -> Bool {
   identical(
-    larger.shares.entry_list(),
+    kept.shares.entry_list(),
     sets.shares.entry_list().filter(entry => not entry.key.is_single()),
   )
 }

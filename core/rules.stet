@@ -11,7 +11,7 @@ import ./bodies { Body, allows, fits }
 import ./exact
 import ./fraction { Fraction, total_of }
 import ./limit { Limit }
-import ./pairing { Larger }
+import ./pairing { BothOutcomes, Clash, FinalOutcome, Intersection, Outcomes, Union }
 import ./problem { Problem }
 import ./subset { Subset, same_members }
 import ./tally { Tally, sum_of, sum_on_one_key, weighed_product }
@@ -159,7 +159,7 @@ fn intersections(whole: Subset, sources: [Body], limit: Limit) -> Tally<Subset> 
     spec before = common
     spec later = sources[at + 1..]
     proof pairing.intersection_only_asks_for_overlap()
-    common = pairing.by_overlap(common, source, (a, b) => a.intersection(b), limit)
+    common = pairing.by_overlap<Intersection>(common, source, limit)
     prove every target: Subset {
       common.weighed(set => picks_that_leave(set, later, target))
         == before.weighed(set => picks_that_leave(set, sources[at..], target))
@@ -199,7 +199,7 @@ fn clashes_and_others(whole: Subset, sources: [Body], limit: Limit) -> Tally<Sub
 
     spec before = common
     proof pairing.intersection_only_asks_for_overlap()
-    common = pairing.by_overlap(common, source, (a, b) => a.intersection(b), limit)
+    common = pairing.by_overlap<Intersection>(common, source, limit)
     spec cut = common
     proof {
       next_intersection(before, cut, sources[at..], sources[at + 1..], nothing)
@@ -229,15 +229,9 @@ fn clashes_at_last(common: Tally<Subset>, left: [Body], limit: Limit) -> Tally<S
       and (any n: Int { allows(result, n) }) == can_agree(common, left)
   }
 
-  // Any set will do for the picks that don't clash, and each pair copies it, so it's a small one.
-  agreed = Subset.of([0])
-  nothing = Subset.empty()
-  picks = pairing.by_overlap(
-    common,
-    left[0],
-    (a, b) => if a.overlaps(b) { agreed } else { nothing },
-    limit,
-  )
+  spec agreed = Subset.of([0])
+  spec nothing = Subset.empty()
+  picks = pairing.by_overlap<Clash>(common, left[0], limit)
 
   proof {
     prove agreed.has(0)
@@ -294,55 +288,13 @@ fn unions(whole: Subset, sources: [Body], limit: Limit) -> Tally<Subset> fails P
     }
 
     spec before = either
-    proof trimming_keeps_unions()
-    either = pairing.by_trimming(
-      either,
-      source.tally,
-      (a, b) => a.union(b),
-      larger_of,
-      (a, b) => a.without(b),
-      (a, b) => b.without(a),
-      set => set.size_in(whole),
-      limit,
-    )
+    proof pairing.trimming_keeps_unions()
+    either = pairing.by_trimming<Union>(either, source, limit)
     proof next_union(before, either, sources[at..], sources[at + 1..])
   }
 
   proof last_union(either, sources[sources.size..])
   either
-}
-
-fn larger_of(left: Subset, right: Subset) -> Larger {
-  if left.dwarfs(right) { :left } else if right.dwarfs(left) { :right } else { :neither }
-}
-
-// Whether a pick clashes isn't known until the last source, so both outcomes are kept till then.
-data Outcomes { common: Subset, either: Subset }
-
-fn Outcomes.after(self, set: Subset) -> Outcomes {
-  Outcomes { common: @common.intersection(set), either: @either.union(set) }
-}
-
-// Returns the set that gets the pick's weight, if this is its last set. The union is only worked
-// out for a clash, since it may be far larger than what the sets have in common.
-fn Outcomes.ended_by(self, set: Subset) -> Subset {
-  if @common.overlaps(set) { @common.intersection(set) } else { @either.union(set) }
-}
-
-// Without a clash there's no union, so a large set costs nothing.
-fn Outcomes.larger_at_end(self, set: Subset) -> Larger {
-  larger = larger_of(@either, set)
-  if larger == :neither or @common.overlaps(set) { :neither } else { larger }
-}
-
-// Leaves out whatever will make no difference once this set is picked.
-fn Outcomes.trimmed_for(self, set: Subset) -> Outcomes {
-  Outcomes { common: @common.intersection(set), either: @either.without(set) }
-}
-
-// Leaves out the members of a set that would change neither outcome.
-fn Outcomes.trim(self, set: Subset) -> Subset {
-  set.without(@either).union(set.intersection(@common))
 }
 
 fn intersections_or_unions(whole: Subset, sources: [Body], limit: Limit) -> Tally<Subset>
@@ -356,7 +308,7 @@ fn intersections_or_unions(whole: Subset, sources: [Body], limit: Limit) -> Tall
   }
 
   last = sources.size - 1
-  proof trimming_keeps_outcomes()
+  proof pairing.trimming_keeps_outcomes()
   var picks = Tally.of_one(Outcomes { common: whole, either: Subset.empty() })
   for at, source in sources[..last] {
     invariant picks.sum() == all_picks(sources[..at])
@@ -371,30 +323,12 @@ fn intersections_or_unions(whole: Subset, sources: [Body], limit: Limit) -> Tall
     }
 
     spec before = picks
-    picks = pairing.by_trimming(
-      picks,
-      source.tally,
-      (pick, set) => pick.after(set),
-      (pick, set) => larger_of(pick.either, set),
-      (pick, set) => pick.trimmed_for(set),
-      (pick, set) => pick.trim(set),
-      pick => pick.common.size_in(whole) + pick.either.size_in(whole),
-      limit,
-    )
+    picks = pairing.by_trimming<BothOutcomes>(picks, source, limit)
     proof next_outcomes(before, picks, sources[at..], sources[at + 1..])
   }
 
   proof last_outcomes(picks, sources[last..])
-  pairing.by_trimming(
-    picks,
-    sources[last].tally,
-    (pick, set) => pick.ended_by(set),
-    (pick, set) => pick.larger_at_end(set),
-    (pick, set) => pick.trimmed_for(set),
-    (pick, set) => pick.trim(set),
-    set => set.size_in(whole),
-    limit,
-  )
+  pairing.by_trimming<FinalOutcome>(picks, sources[last], limit)
 }
 
 fn sum_of_weights(sources: [Body]) -> Tally<Subset> {

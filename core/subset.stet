@@ -214,8 +214,8 @@ pub fn Subset.without(self, other: Subset) -> Subset {
   Subset { words }
 }
 
-// Whether going through this set once costs far more than copying and tallying the other.
-pub fn Subset.dwarfs(self, other: Subset) -> Bool { @words.size > 32 * other.words.size + 256 }
+// Going through the set takes a step for each of its words.
+pub fn Subset.word_count(self) -> Size { @words.size }
 
 pub fn Subset.union(self, other: Subset) -> Subset {
   claim every n: Int { result.has(n) == (@has(n) or other.has(n)) }

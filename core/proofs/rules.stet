@@ -224,44 +224,6 @@ proof fn only_the_frame_can_last(whole: Subset, sources: [Body]) {
   claim can_last(whole, sources) == any n: Int { all_allow(sources, n) }
 }
 
-proof fn trimming_keeps_unions() {
-  claim every a: Subset {
-    every b: Subset {
-      a.without(b).union(b) == a.union(b) and a.union(b.without(a)) == a.union(b)
-    }
-  } by {
-    same_members(a.without(b).union(b), a.union(b))
-    same_members(a.union(b.without(a)), a.union(b))
-  }
-}
-
-proof fn trimming_keeps_outcomes() {
-  claim every pick: Outcomes {
-    every set: Subset {
-      pick.trimmed_for(set).after(set) == pick.after(set)
-        and pick.after(pick.trim(set)) == pick.after(set)
-        and pick.trimmed_for(set).ended_by(set) == pick.ended_by(set)
-        and pick.ended_by(pick.trim(set)) == pick.ended_by(set)
-    }
-  } by {
-    same_outcomes(pick.trimmed_for(set), set, pick, set)
-    same_outcomes(pick, pick.trim(set), pick, set)
-  }
-}
-
-proof fn same_outcomes(pick: Outcomes, set: Subset, other: Outcomes, other_set: Subset) {
-  require every n: Int {
-    (pick.common.has(n) and set.has(n)) == (other.common.has(n) and other_set.has(n))
-      and (pick.either.has(n) or set.has(n)) == (other.either.has(n) or other_set.has(n))
-  }
-
-  claim pick.after(set) == other.after(other_set)
-    and pick.ended_by(set) == other.ended_by(other_set)
-
-  same_members(pick.common.intersection(set), other.common.intersection(other_set))
-  same_members(pick.either.union(set), other.either.union(other_set))
-}
-
 proof fn next_union(before: Tally<Subset>, after: Tally<Subset>, sources: [Body], later: [Body]) {
   require sources.size > 0, identical(later, sources[1..])
   require every k: Subset {
@@ -314,11 +276,12 @@ proof fn next_outcomes(
 ) {
   require sources.size > 0, identical(later, sources[1..])
   require every k: Outcomes {
-    after.on(k) == before.weighed(a => sources[0].tally.sum_where(b => a.after(b) == k))
+    after.on(k)
+      == before.weighed(a => sources[0].tally.sum_where(b => BothOutcomes.join(a, b) == k))
   }
 
   require every a, _ in before.shares {
-    every b, _ in sources[0].tally.shares { after.shares.has(a.after(b)) }
+    every b, _ in sources[0].tally.shares { after.shares.has(BothOutcomes.join(a, b)) }
   }
 
   claim every target: Subset {
@@ -328,7 +291,12 @@ proof fn next_outcomes(
     prove every pick: Outcomes {
       picks_that_leave_or_span(pick.common, pick.either, sources, target)
         == sources[0].tally.weighed(
-          b => picks_that_leave_or_span(pick.after(b).common, pick.after(b).either, later, target)
+          b => picks_that_leave_or_span(
+            BothOutcomes.join(pick, b).common,
+            BothOutcomes.join(pick, b).either,
+            later,
+            target,
+          )
         )
     } by {
       first_outcomes(pick, sources, later, target)
@@ -338,7 +306,7 @@ proof fn next_outcomes(
       before,
       sources[0].tally,
       after,
-      (a, b) => a.after(b),
+      (a, b) => BothOutcomes.join(a, b),
       pick => picks_that_leave_or_span(pick.common, pick.either, later, target),
     )
   }
@@ -348,7 +316,12 @@ proof fn first_outcomes(pick: Outcomes, sources: [Body], later: [Body], target: 
   require sources.size > 0, identical(later, sources[1..])
   claim picks_that_leave_or_span(pick.common, pick.either, sources, target)
     == sources[0].tally.weighed(
-      b => picks_that_leave_or_span(pick.after(b).common, pick.after(b).either, later, target)
+      b => picks_that_leave_or_span(
+        BothOutcomes.join(pick, b).common,
+        BothOutcomes.join(pick, b).either,
+        later,
+        target,
+      )
     )
 }
 
@@ -356,11 +329,13 @@ proof fn last_outcomes(picks: Tally<Outcomes>, sources: [Body]) {
   require sources.size == 1
   claim every target: Subset {
     picks.weighed(pick => picks_that_leave_or_span(pick.common, pick.either, sources, target))
-      == picks.weighed(pick => sources[0].tally.sum_where(set => pick.ended_by(set) == target))
+      == picks.weighed(
+        pick => sources[0].tally.sum_where(set => FinalOutcome.join(pick, set) == target)
+      )
   } by {
     prove every pick: Outcomes {
       picks_that_leave_or_span(pick.common, pick.either, sources, target)
-        == sources[0].tally.sum_where(set => pick.ended_by(set) == target)
+        == sources[0].tally.sum_where(set => FinalOutcome.join(pick, set) == target)
     } by {
       last_outcome(pick, sources, target)
     }
@@ -370,7 +345,7 @@ proof fn last_outcomes(picks: Tally<Outcomes>, sources: [Body]) {
 proof fn last_outcome(pick: Outcomes, sources: [Body], target: Subset) {
   require sources.size == 1
   claim picks_that_leave_or_span(pick.common, pick.either, sources, target)
-    == sources[0].tally.sum_where(set => pick.ended_by(set) == target)
+    == sources[0].tally.sum_where(set => FinalOutcome.join(pick, set) == target)
 
   prove every set: Subset {
     picks_that_leave_or_span(
@@ -378,7 +353,7 @@ proof fn last_outcome(pick: Outcomes, sources: [Body], target: Subset) {
       pick.either.union(set),
       sources[1..],
       target,
-    ) == if pick.ended_by(set) == target { 1 } else { 0 }
+    ) == if FinalOutcome.join(pick, set) == target { 1 } else { 0 }
   }
 }
 

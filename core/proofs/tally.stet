@@ -233,12 +233,12 @@ pub proof fn sum_of_some<K: Key + Copy + Owned>(
 }
 
 // If the counted keys all go to one new key, and the rest to another, then so do their shares.
-pub proof fn two_outcomes<K: Key + Copy + Owned>(
+pub proof fn two_outcomes<K: Key + Copy + Owned, L: Key + Copy + Owned>(
   tally: Tally<K>,
-  new_key: fn(K) -> K,
+  new_key: fn(K) -> L,
   is_counted: fn(K) -> Bool,
-  first: K,
-  second: K,
+  first: L,
+  second: L,
   factor: Int,
   counted: Int,
   rest: Int,
@@ -248,7 +248,7 @@ pub proof fn two_outcomes<K: Key + Copy + Owned>(
   }
 
   require counted == tally.sum_where(is_counted), rest == tally.sum() - counted
-  claim every k: K {
+  claim every k: L {
     factor * tally.sum_where(key => new_key(key) == k)
       == (if k == first { factor * counted } else { 0 })
         + if k == second { factor * rest } else { 0 }
