@@ -355,7 +355,7 @@ pub fn Evidence.conflict_with(self, other: Evidence<T>) -> Weight fails Problem 
     fails :different_frames
   }
 
-  rules.conflict_among(@frame.whole(), [@body, other.body_over(@frame)])
+  rules.conflict_among(@frame.whole(), [@body, other.body_over(@frame)], Limit(no_limit))
 }
 
 // Restates each source over the first one's frame.

@@ -22,11 +22,10 @@ import ./subset { Subset, same_members }
 import ./tally { Tally, weigh }
 
 // What a rule keeps of a pick, once it has one more set.
-pub trait Join {
-  type Pick: Key + Copy + Owned
+pub trait Join<Pick> {
   type Joined: Key + Copy + Owned
 
-  join(pick: Self.Pick, set: Subset) -> Self.Joined uses nothing
+  join(pick: Pick, set: Subset) -> Self.Joined uses nothing
 
   // What the key counts for against the limit.
   size_of(key: Self.Joined, whole: Subset) -> Size uses nothing
@@ -34,35 +33,36 @@ pub trait Join {
 
 // A join that builds a union. Trimming one side of a pair leaves out the members that would make no
 // difference to the join, which makes many small sets alike.
-pub trait Trimmable: Join {
-  side_to_trim(pick: Self.Pick, set: Subset) -> Side uses nothing
-  trimmed_pick(pick: Self.Pick, set: Subset) -> Self.Pick uses nothing
-  trimmed_set(pick: Self.Pick, set: Subset) -> Subset uses nothing
+pub trait Trimmable<Pick>: Join<Pick> {
+  side_to_trim(pick: Pick, set: Subset) -> Side uses nothing
+  trimmed_pick(pick: Pick, set: Subset) -> Pick uses nothing
+  trimmed_set(pick: Pick, set: Subset) -> Subset uses nothing
 }
 
 pub type Side = pick | set | neither
 
 pub data Intersection {}
 
-pub Intersection is Join {
+pub Intersection is Join<Subset> {
   fn join(pick: Subset, set: Subset) -> Subset { pick.intersection(set) }
   fn size_of(key: Subset, whole: Subset) -> Size { key.size_in(whole) }
 }
 
+// Whether the pick clashes, once it has its last set.
 pub data Clash {}
 
-pub Clash is Join {
-  // Any set will do for the picks that don't clash, and each pair makes it, so it's a small one.
-  fn join(pick: Subset, set: Subset) -> Subset {
-    if pick.overlaps(set) { Subset.of([0]) } else { Subset.empty() }
-  }
+pub Clash is Join<Subset> {
+  fn join(pick: Subset, set: Subset) -> Bool { not pick.overlaps(set) }
 
-  fn size_of(key: Subset, whole: Subset) -> Size { key.size_in(whole) }
+  // The clashes count as the empty set, and the other picks as one set with one member.
+  fn size_of(is_clash: Bool, whole: Subset) -> Size {
+    Subset.empty().size_in(whole) + if is_clash { 0 } else { 1 }
+  }
 }
 
 pub data Union {}
 
-pub Union is Join, Trimmable {
+pub Union is Join<Subset>, Trimmable<Subset> {
   fn join(pick: Subset, set: Subset) -> Subset { pick.union(set) }
   fn size_of(key: Subset, whole: Subset) -> Size { key.size_in(whole) }
   fn side_to_trim(pick: Subset, set: Subset) -> Side { dwarfed_side(pick, set) }
@@ -76,7 +76,7 @@ pub data Outcomes { common: Subset, either: Subset }
 
 pub data BothOutcomes {}
 
-pub BothOutcomes is Join, Trimmable {
+pub BothOutcomes is Join<Outcomes>, Trimmable<Outcomes> {
   fn join(pick: Outcomes, set: Subset) -> Outcomes {
     Outcomes { common: pick.common.intersection(set), either: pick.either.union(set) }
   }
@@ -99,7 +99,7 @@ pub BothOutcomes is Join, Trimmable {
 // The outcome that gets the pick's weight, once it has its last set.
 pub data FinalOutcome {}
 
-pub FinalOutcome is Join, Trimmable {
+pub FinalOutcome is Join<Outcomes>, Trimmable<Outcomes> {
   fn join(pick: Outcomes, set: Subset) -> Subset {
     if pick.common.overlaps(set) { pick.common.intersection(set) } else { pick.either.union(set) }
   }
@@ -128,7 +128,7 @@ fn dwarfs(large: Subset, small: Subset) -> Bool {
   large.word_count() > steps_per_word * small.word_count() + steps_per_set
 }
 
-fn one_by_one<J: Join>(picks: Tally<J.Pick>, source: Body, limit: Limit) -> Tally<J.Joined>
+fn one_by_one<J: Join<Subset>>(picks: Tally<Subset>, source: Body, limit: Limit) -> Tally<J.Joined>
     fails Problem {
   claim if fails problem { limit.explains(problem) }
   claim if succeeds {
@@ -163,7 +163,7 @@ fn one_by_one<J: Join>(picks: Tally<J.Pick>, source: Body, limit: Limit) -> Tall
 }
 
 // Of a single possibility, the join may only ask whether the source's set has it.
-pub fn by_overlap<J: Join of Subset>(
+pub fn by_overlap<J: Join<Subset>>(
   picks: Tally<Subset>,
   source: Body,
   limit: Limit,
@@ -201,7 +201,7 @@ pub fn by_overlap<J: Join of Subset>(
 }
 
 // Pairs one pick with each of the source's sets.
-fn add_pick_by_overlap<J: Join of Subset>(
+fn add_pick_by_overlap<J: Join<Subset>>(
   edit product: Tally<J.Joined>,
   pick: Subset,
   share: Nat,
@@ -285,12 +285,12 @@ fn count_singles(sets: Tally<Subset>) -> Int { sets.shares.count((set, _) => set
 
 // Where one side of a pair dwarfs the other, the small side is trimmed first. The large one is then
 // joined once with all those that are alike.
-pub fn by_trimming<J: Trimmable>(
-  picks: Tally<J.Pick>,
+pub fn by_trimming<J: Trimmable<Pick>, Pick: Key + Copy + Owned>(
+  picks: Tally<Pick>,
   source: Body,
   limit: Limit,
 ) -> Tally<J.Joined> fails Problem {
-  proved require trimming_keeps_the_join<J>()
+  proved require trimming_keeps_the_join<J, Pick>()
   claim if fails problem { limit.explains(problem) }
   claim if succeeds {
     result.is_product_of(picks, source.tally, (a, b) => J.join(a, b))
@@ -311,7 +311,7 @@ pub fn by_trimming<J: Trimmable>(
     }
 
     spec before = product
-    add_untrimmed_pick<J>(edit product, pick, share, source, edit room)
+    add_untrimmed_pick<J, Pick>(edit product, pick, share, source, edit room)
     prove every k: J.Joined {
       product.on(k)
         == before.on(k)
@@ -321,7 +321,7 @@ pub fn by_trimming<J: Trimmable>(
     }
   }
 
-  add_trimmed_picks<J>(edit product, picks, source, edit room)
+  add_trimmed_picks<J, Pick>(edit product, picks, source, edit room)
   prove every k: J.Joined {
     product.on(k) == picks.weighed(a => sets.sum_where(b => J.join(a, b) == k))
   } by {
@@ -333,14 +333,14 @@ pub fn by_trimming<J: Trimmable>(
 }
 
 // Pairs one pick with each of the source's sets, except those that it has to be trimmed for.
-fn add_untrimmed_pick<J: Trimmable>(
+fn add_untrimmed_pick<J: Trimmable<Pick>, Pick: Key + Copy + Owned>(
   edit product: Tally<J.Joined>,
-  pick: J.Pick,
+  pick: Pick,
   share: Nat,
   source: Body,
   edit room: Limit,
 ) fails Problem {
-  proved require trimming_keeps_the_join<J>()
+  proved require trimming_keeps_the_join<J, Pick>()
   claim room.max_size == (old room).max_size
   claim if fails problem { room.explains(problem) }
   claim if succeeds {
@@ -386,13 +386,13 @@ fn add_untrimmed_pick<J: Trimmable>(
 }
 
 // Adds the pairs that are left, going through the picks for each of the source's sets.
-fn add_trimmed_picks<J: Trimmable>(
+fn add_trimmed_picks<J: Trimmable<Pick>, Pick: Key + Copy + Owned>(
   edit product: Tally<J.Joined>,
-  picks: Tally<J.Pick>,
+  picks: Tally<Pick>,
   source: Body,
   edit room: Limit,
 ) fails Problem {
-  proved require trimming_keeps_the_join<J>()
+  proved require trimming_keeps_the_join<J, Pick>()
   claim room.max_size == (old room).max_size
   claim if fails problem { room.explains(problem) }
   claim if succeeds {
@@ -550,7 +550,7 @@ fn add_within<K: Key + Copy + Owned>(
 
 // The claims above use these definitions.
 
-spec fn only_asks_for_overlap<J: Join of Subset>() -> Bool {
+spec fn only_asks_for_overlap<J: Join<Subset>>() -> Bool {
   every one: Subset {
     every other: Subset {
       if one.is_single() {
@@ -561,8 +561,8 @@ spec fn only_asks_for_overlap<J: Join of Subset>() -> Bool {
   }
 }
 
-spec fn trimming_keeps_the_join<J: Trimmable>() -> Bool {
-  every pick: J.Pick {
+spec fn trimming_keeps_the_join<J: Trimmable<Pick>, Pick: Key + Copy + Owned>() -> Bool {
+  every pick: Pick {
     every set: Subset {
       J.join(J.trimmed_pick(pick, set), set) == J.join(pick, set)
         and J.join(pick, J.trimmed_set(pick, set)) == J.join(pick, set)

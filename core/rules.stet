@@ -5,8 +5,6 @@
 
 part proofs/rules
 
-import system { no_limit }
-
 import ./bodies { Body, allows, fits }
 import ./exact
 import ./fraction { Fraction, total_of }
@@ -15,7 +13,7 @@ import ./pairing { BothOutcomes, Clash, FinalOutcome, Intersection, Outcomes, Un
 import ./problem { Problem }
 import ./subset { Subset, same_members }
 import ./tally { Tally, sum_of, sum_on_one_key, weighed_product }
-import ./weight { Weight, share_of }
+import ./weight { Weight }
 
 pub type Rule =
   // Keeps what the sets have in common. Clashes are discarded, and the rest is scaled up.
@@ -54,32 +52,12 @@ pub fn combine(whole: Subset, sources: [Body], rule: Rule, limit: Limit) -> Comb
   // This takes one pass over the sources, so it comes before any work that could be too much.
   if rule == :dempster and allowed_by_all(whole, sources).is_empty() { fail :complete_conflict }
 
-  var common = match rule {
-    :dempster | :yager => intersections(whole, sources, limit)
-    :dubois_prade | :disjunctive | :average => clashes_and_others(whole, sources, limit)
-  }
-
-  total = common.total()
-  clashed = common.remove(Subset.empty())
-  conflict = share_of(clashed, total)
-  prove (any n: Int { allows(common, n) }) == any n: Int { all_allow(sources, n) }
-  prove every set, _ in common.shares { not set.is_empty() }
-  proof shares_allow_something(common)
-  prove (common.sum() == 0) == are_in_complete_conflict(sources)
-
-  tally = match rule {
-    :dempster => common
-    :yager => {
-      common.add(whole, clashed)
-      common
-    }
-    :dubois_prade => intersections_or_unions(whole, sources, limit)
-    :disjunctive => unions(whole, sources, limit)
-    :average => {
-      sum = sum_of_weights(sources)
-      _ = limit.after(bodies.size_of(sum, whole))
-      sum
-    }
+  (conflict, tally) = match rule {
+    :dempster | :yager => conflict_and_agreement(whole, sources, rule, limit)
+    :dubois_prade =>
+      (conflict_among(whole, sources, limit), intersections_or_unions(whole, sources, limit))
+    :disjunctive => (conflict_among(whole, sources, limit), unions(whole, sources, limit))
+    :average => (conflict_among(whole, sources, limit), sum_of_weights(whole, sources, limit))
   }
 
   prove every set: Subset {
@@ -96,18 +74,35 @@ pub fn combine(whole: Subset, sources: [Body], rule: Rule, limit: Limit) -> Comb
   Combined { body, conflict, discarded }
 }
 
-pub fn conflict_among(whole: Subset, sources: [Body]) -> Weight fails Problem {
+// Dempster's rule and Yager's tally every intersection anyway, so that gives their conflict too.
+fn conflict_and_agreement(
+  whole: Subset,
+  sources: [Body],
+  rule: Rule,
+  limit: Limit,
+) -> (Weight, Tally<Subset>) fails Problem {
   proved require sources.size > 0 and every source in sources { source.whole == whole }
-  claim succeeds
-    and result.is_fraction(clashes(whole, sources), all_picks(sources))
-    and result.is_one() == are_in_complete_conflict(sources)
+  proved require rule == :yager or rule == :dempster and not are_in_complete_conflict(sources)
+  claim if fails problem { limit.explains(problem) }
+  claim if succeeds {
+    is_conflict_among(result.0, whole, sources)
+      and result.1.sum() > 0
+      and fits(result.1, whole)
+      and every set: Subset {
+        set.is_empty() or result.1.portion(set).equals(weight_by_rule(whole, sources, rule, set))
+      }
+  }
 
-  var common = clashes_and_others(whole, sources, Limit(no_limit))
-  total = common.total()
+  var common = intersections(whole, sources, limit)
+  conflict = common.weight_of(Subset.empty())
   clashed = common.remove(Subset.empty())
   prove (any n: Int { allows(common, n) }) == any n: Int { all_allow(sources, n) }
+  prove every set, _ in common.shares { not set.is_empty() }
   proof shares_allow_something(common)
-  share_of(clashed, total)
+  prove (common.sum() == 0) == are_in_complete_conflict(sources)
+
+  if rule == :yager { common.add(whole, clashed) }
+  (conflict, common)
 }
 
 fn allowed_by_all(whole: Subset, sources: [Body]) -> Subset {
@@ -177,18 +172,14 @@ fn intersections(whole: Subset, sources: [Body], limit: Limit) -> Tally<Subset> 
   common
 }
 
-// Tallies the clashes under the empty set too, but doesn't keep the other picks apart.
-fn clashes_and_others(whole: Subset, sources: [Body], limit: Limit) -> Tally<Subset> fails Problem {
+// Finds just the conflict, which takes far fewer sets than keeping every intersection would.
+pub fn conflict_among(whole: Subset, sources: [Body], limit: Limit) -> Weight fails Problem {
   proved require sources.size > 0 and every source in sources { source.whole == whole }
   claim if fails problem { limit.explains(problem) }
-  claim if succeeds {
-    result.sum() == all_picks(sources)
-      and result.on(Subset.empty()) == clashes(whole, sources)
-      and (any n: Int { allows(result, n) }) == any n: Int { all_allow(sources, n) }
-  }
+  claim if succeeds { is_conflict_among(result, whole, sources) }
 
   last = sources.size - 1
-  nothing = Subset.empty()
+  spec nothing = Subset.empty()
   undisputed = undisputed_after_each(whole, sources)
   var common = Tally.of_one(whole)
   for at, source in sources[..last] {
@@ -213,33 +204,14 @@ fn clashes_and_others(whole: Subset, sources: [Body], limit: Limit) -> Tally<Sub
     proof merging_keeps_clashes(cut, common, safe, sources[at + 1..], nothing)
   }
 
-  proof only_the_frame_can_last(whole, sources)
-  clashes_at_last(common, sources[last..], limit)
-}
-
-// Finishes the picks with the one source that's left, which only has to be tested for overlap.
-fn clashes_at_last(common: Tally<Subset>, left: [Body], limit: Limit) -> Tally<Subset>
-    fails Problem {
-  proved require left.size == 1
-  claim if fails problem { limit.explains(problem) }
-  claim if succeeds {
-    result.sum() == common.sum() * left[0].total.value()
-      and result.on(Subset.empty())
-        == common.weighed(set => picks_that_leave(set, left, Subset.empty()))
-      and (any n: Int { allows(result, n) }) == can_agree(common, left)
-  }
-
-  spec agreed = Subset.of([0])
-  spec nothing = Subset.empty()
-  picks = pairing.by_overlap<Clash>(common, left[0], limit)
-
+  by_clash = pairing.by_overlap<Clash>(common, sources[last], limit)
   proof {
-    prove agreed.has(0)
-    last_clashes(common, picks, agreed, nothing, left)
-    last_agreement(common, picks, agreed, nothing, left)
+    only_the_frame_can_last(whole, sources)
+    last_clashes(common, by_clash, sources[last..])
+    last_agreement(common, by_clash, sources[last..])
   }
 
-  picks
+  by_clash.weight_of(true)
 }
 
 // Returns, for each source, the possibilities that are in every set of every later one.
@@ -289,7 +261,7 @@ fn unions(whole: Subset, sources: [Body], limit: Limit) -> Tally<Subset> fails P
 
     spec before = either
     proof pairing.trimming_keeps_unions()
-    either = pairing.by_trimming<Union>(either, source, limit)
+    either = pairing.by_trimming<Union, Subset>(either, source, limit)
     proof next_union(before, either, sources[at..], sources[at + 1..])
   }
 
@@ -323,18 +295,22 @@ fn intersections_or_unions(whole: Subset, sources: [Body], limit: Limit) -> Tall
     }
 
     spec before = picks
-    picks = pairing.by_trimming<BothOutcomes>(picks, source, limit)
+    picks = pairing.by_trimming<BothOutcomes, Outcomes>(picks, source, limit)
     proof next_outcomes(before, picks, sources[at..], sources[at + 1..])
   }
 
   proof last_outcomes(picks, sources[last..])
-  pairing.by_trimming<FinalOutcome>(picks, sources[last], limit)
+  pairing.by_trimming<FinalOutcome, Outcomes>(picks, sources[last], limit)
 }
 
-fn sum_of_weights(sources: [Body]) -> Tally<Subset> {
-  proved require sources.size > 0 and every source in sources { source.whole == sources[0].whole }
-  claim result.sum() > 0 and fits(result, sources[0].whole)
-  claim every set: Subset { result.portion(set).equals(mean_weight(sources, set)) }
+fn sum_of_weights(whole: Subset, sources: [Body], limit: Limit) -> Tally<Subset> fails Problem {
+  proved require sources.size > 0 and every source in sources { source.whole == whole }
+  claim if fails problem { limit.explains(problem) }
+  claim if succeeds {
+    result.sum() > 0
+      and fits(result, whole)
+      and every set: Subset { result.portion(set).equals(mean_weight(sources, set)) }
+  }
 
   var denominator = exact.one()
   for source in sources {
@@ -343,7 +319,7 @@ fn sum_of_weights(sources: [Body]) -> Tally<Subset> {
 
   var sum = Tally<Subset>()
   for at, source in sources {
-    invariant sum.sum() == at * denominator.value() and fits(sum, sources[0].whole)
+    invariant sum.sum() == at * denominator.value() and fits(sum, whole)
     invariant every done in sources[..at] {
       factor_of(done, denominator.value()) * done.total.value() == denominator.value()
     }
@@ -360,7 +336,7 @@ fn sum_of_weights(sources: [Body]) -> Tally<Subset> {
       invariant sum.sum()
         == at * denominator.value()
           + (source.total.value() - sum_of(_rest.entry_list())) * scale.value()
-      invariant fits(sum, sources[0].whole)
+      invariant fits(sum, whole)
       invariant every k: Subset {
         sum.on(k)
           == before.on(k) + if _rest.has(k) { 0 } else { source.tally.on(k) * scale.value() }
@@ -370,6 +346,7 @@ fn sum_of_weights(sources: [Body]) -> Tally<Subset> {
     }
   }
 
+  _ = limit.after(bodies.size_of(sum, whole))
   proof mean_as_shares(sources, sum, denominator.value())
   sum
 }
@@ -427,6 +404,11 @@ pub spec fn mean_weight(sources: [Body], set: Subset) -> Fraction {
 
 pub spec fn clashes(whole: Subset, sources: [Body]) -> Int {
   picks_that_leave(whole, sources, Subset.empty())
+}
+
+spec fn is_conflict_among(conflict: Weight, whole: Subset, sources: [Body]) -> Bool {
+  conflict.is_fraction(clashes(whole, sources), all_picks(sources))
+    and conflict.is_one() == are_in_complete_conflict(sources)
 }
 
 pub spec fn discards(whole: Subset, sources: [Body], rule: Rule) -> Int {

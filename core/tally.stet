@@ -6,6 +6,7 @@ import big { Nat }
 
 import ./exact
 import ./fraction { Fraction }
+import ./weight { Weight, share_of }
 
 // A key that has no shares has no entry.
 pub type Tally<K: Key + Copy + Owned> { pub readonly shares: Map<K, Nat> }
@@ -46,6 +47,14 @@ pub fn Tally.total_where(self, is_counted: fn(K) -> Bool) -> Nat {
   }
 
   total
+}
+
+// Returns a key's fraction of all the shares.
+pub fn Tally.weight_of(self, key: K) -> Weight {
+  proved require @sum() > 0
+  claim result.is_fraction(@on(key), @sum()) and result.is_one() == (@on(key) == @sum())
+
+  share_of(@shares.get(key) else Nat.zero(), @total())
 }
 
 // Keeps just some of the keys.

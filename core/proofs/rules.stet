@@ -156,67 +156,41 @@ proof fn next_agreement(
 }
 
 // With one source left, a pick clashes just if that source's set misses what it has so far.
-proof fn last_pick(start: Subset, agreed: Subset, nothing: Subset, sources: [Body]) {
-  require sources.size == 1, not agreed.is_empty(), nothing.is_empty()
-  claim picks_that_leave(start, sources, nothing) == sources[0].tally.sum_where(
-    b => (if start.overlaps(b) { agreed } else { nothing }) == nothing
-  )
+proof fn last_pick(start: Subset, sources: [Body]) {
+  require sources.size == 1
+  claim picks_that_leave(start, sources, Subset.empty())
+    == sources[0].tally.sum_where(b => Clash.join(start, b) == true)
 
   prove every b: Subset {
-    picks_that_leave(start.intersection(b), sources[1..], nothing)
+    picks_that_leave(start.intersection(b), sources[1..], Subset.empty())
       == if start.overlaps(b) { 0 } else { 1 }
   } by {
-    if not start.overlaps(b) { same_members(start.intersection(b), nothing) }
+    if not start.overlaps(b) { same_members(start.intersection(b), Subset.empty()) }
   }
 }
 
-proof fn last_agreement(
-  before: Tally<Subset>,
-  after: Tally<Subset>,
-  agreed: Subset,
-  nothing: Subset,
-  sources: [Body],
-) {
-  require sources.size == 1, not agreed.is_empty(), nothing.is_empty()
-  require every a, _ in before.shares {
-    every b, _ in sources[0].tally.shares {
-      after.shares.has(if a.overlaps(b) { agreed } else { nothing })
-    }
-  }
-
-  require every key, _ in after.shares {
-    any a, _ in before.shares {
-      any b, _ in sources[0].tally.shares {
-        key == if a.overlaps(b) { agreed } else { nothing }
-      }
-    }
-  }
-
-  claim (any n: Int { allows(after, n) }) == can_agree(before, sources)
-}
-
-proof fn last_clashes(
-  before: Tally<Subset>,
-  after: Tally<Subset>,
-  agreed: Subset,
-  nothing: Subset,
-  sources: [Body],
-) {
-  require sources.size == 1, not agreed.is_empty(), nothing.is_empty()
-  require every k: Subset {
-    after.on(k) == before.weighed(
-      a => sources[0].tally.sum_where(b => (if a.overlaps(b) { agreed } else { nothing }) == k)
-    )
-  }
-
-  claim after.on(nothing) == before.weighed(set => picks_that_leave(set, sources, nothing))
+proof fn last_clashes(before: Tally<Subset>, after: Tally<Bool>, sources: [Body]) {
+  require sources.size == 1,
+    after.is_product_of(before, sources[0].tally, (a, b) => Clash.join(a, b))
+  claim after.on(true) == before.weighed(set => picks_that_leave(set, sources, Subset.empty()))
 
   prove every a: Subset {
-    picks_that_leave(a, sources, nothing)
-      == sources[0].tally.sum_where(b => (if a.overlaps(b) { agreed } else { nothing }) == nothing)
+    picks_that_leave(a, sources, Subset.empty())
+      == sources[0].tally.sum_where(b => Clash.join(a, b) == true)
   } by {
-    last_pick(a, agreed, nothing, sources)
+    last_pick(a, sources)
   }
+}
+
+proof fn last_agreement(before: Tally<Subset>, after: Tally<Bool>, sources: [Body]) {
+  require sources.size == 1,
+    after.is_product_of(before, sources[0].tally, (a, b) => Clash.join(a, b))
+  claim (after.on(true) != after.sum()) == can_agree(before, sources)
+
+  sum_on_one_key(after, true)
+  sum_on_one_key(after, false)
+  prove after.sum() == after.on(true) + after.on(false)
+  prove after.shares.has(false) == can_agree(before, sources)
 }
 
 proof fn only_the_frame_can_last(whole: Subset, sources: [Body]) {
