@@ -98,7 +98,7 @@ pub fn Tally.merged(self, is_merged: fn(K) -> Bool, target: K) -> Tally<K> {
   }
 
   after.add(target, moved)
-  proof regrouped_keys(self, after, was => if is_merged(was) { target } else { was })
+  proof keys_after_merging(self, after, was => if is_merged(was) { target } else { was })
   after
 }
 

@@ -75,7 +75,7 @@ proof fn merging_keeps_clashes(
     }
   }
 
-  tally.weighed_regrouping(
+  tally.weighed_after_merging(
     before,
     after,
     set => if set.overlaps(safe) { safe } else { set },
@@ -101,20 +101,13 @@ proof fn next_intersection(
   target: Subset,
 ) {
   require sources.size > 0, identical(later, sources[1..])
-  require every k: Subset {
-    after.on(k) == before.weighed(a => sources[0].tally.sum_where(b => a.intersection(b) == k))
-  }
-
-  require every a, _ in before.shares {
-    every b, _ in sources[0].tally.shares { after.shares.has(a.intersection(b)) }
-  }
-
+  require after.is_product_of(before, sources[0].tally, (a, b) => Intersection.join(a, b))
   claim after.weighed(set => picks_that_leave(set, later, target))
     == before.weighed(set => picks_that_leave(set, sources, target))
 
   prove every set: Subset {
     picks_that_leave(set, sources, target)
-      == sources[0].tally.weighed(b => picks_that_leave(set.intersection(b), later, target))
+      == sources[0].tally.weighed(b => picks_that_leave(Intersection.join(set, b), later, target))
   } by {
     first_pick(set, sources, later, target)
   }
@@ -123,7 +116,7 @@ proof fn next_intersection(
     before,
     sources[0].tally,
     after,
-    (a, b) => a.intersection(b),
+    (a, b) => Intersection.join(a, b),
     set => picks_that_leave(set, later, target),
   )
 }
@@ -135,16 +128,7 @@ proof fn next_agreement(
   later: [Body],
 ) {
   require sources.size > 0, identical(later, sources[1..])
-  require every a, _ in before.shares {
-    every b, _ in sources[0].tally.shares { after.shares.has(a.intersection(b)) }
-  }
-
-  require every key, _ in after.shares {
-    any a, _ in before.shares {
-      any b, _ in sources[0].tally.shares { key == a.intersection(b) }
-    }
-  }
-
+  require after.is_product_of(before, sources[0].tally, (a, b) => Intersection.join(a, b))
   claim can_agree(after, later) == can_agree(before, sources)
 
   prove every a: Subset {
@@ -200,21 +184,14 @@ proof fn only_the_frame_can_last(whole: Subset, sources: [Body]) {
 
 proof fn next_union(before: Tally<Subset>, after: Tally<Subset>, sources: [Body], later: [Body]) {
   require sources.size > 0, identical(later, sources[1..])
-  require every k: Subset {
-    after.on(k) == before.weighed(a => sources[0].tally.sum_where(b => a.union(b) == k))
-  }
-
-  require every a, _ in before.shares {
-    every b, _ in sources[0].tally.shares { after.shares.has(a.union(b)) }
-  }
-
+  require after.is_product_of(before, sources[0].tally, (a, b) => Union.join(a, b))
   claim every target: Subset {
     after.weighed(set => picks_that_span(set, later, target))
       == before.weighed(set => picks_that_span(set, sources, target))
   } by {
     prove every set: Subset {
       picks_that_span(set, sources, target)
-        == sources[0].tally.weighed(b => picks_that_span(set.union(b), later, target))
+        == sources[0].tally.weighed(b => picks_that_span(Union.join(set, b), later, target))
     } by {
       first_span(set, sources, later, target)
     }
@@ -223,7 +200,7 @@ proof fn next_union(before: Tally<Subset>, after: Tally<Subset>, sources: [Body]
       before,
       sources[0].tally,
       after,
-      (a, b) => a.union(b),
+      (a, b) => Union.join(a, b),
       set => picks_that_span(set, later, target),
     )
   }
@@ -249,15 +226,7 @@ proof fn next_outcomes(
   later: [Body],
 ) {
   require sources.size > 0, identical(later, sources[1..])
-  require every k: Outcomes {
-    after.on(k)
-      == before.weighed(a => sources[0].tally.sum_where(b => BothOutcomes.join(a, b) == k))
-  }
-
-  require every a, _ in before.shares {
-    every b, _ in sources[0].tally.shares { after.shares.has(BothOutcomes.join(a, b)) }
-  }
-
+  require after.is_product_of(before, sources[0].tally, (a, b) => BothOutcomes.join(a, b))
   claim every target: Subset {
     after.weighed(pick => picks_that_leave_or_span(pick.common, pick.either, later, target))
       == before.weighed(pick => picks_that_leave_or_span(pick.common, pick.either, sources, target))

@@ -368,7 +368,7 @@ pub proof fn product_from_shares<K: Key + Copy + Owned, L: Key + Copy + Owned, R
 }
 
 // The same goes for shares that have moved to new keys.
-proof fn regrouped_keys<K: Key + Copy + Owned>(
+proof fn keys_after_merging<K: Key + Copy + Owned>(
   before: Tally<K>,
   after: Tally<K>,
   new_key: fn(K) -> K,
@@ -437,7 +437,7 @@ pub proof fn weighed_product<K: Key + Copy + Owned, L: Key + Copy + Owned, M: Ke
 }
 
 // A sum over what `merged` returns is a sum over the shares that went into it.
-pub proof fn weighed_regrouping<K: Key + Copy + Owned>(
+pub proof fn weighed_after_merging<K: Key + Copy + Owned>(
   before: Tally<K>,
   after: Tally<K>,
   new_key: fn(K) -> K,
