@@ -142,12 +142,9 @@ pub fn save_and_restore(known: Evidence<Text>) -> Evidence<Text> {
   restored
 }
 
-// The possibilities' chances total exactly one.
-pub fn rank(known: Evidence<Text>) -> Ranking<Text> {
-  claim total_of(result.possibilities.map(row => Fraction.of(row.chance))).is_one()
-
-  known.ranking()
-}
+// A generic function's claims are proved for the types that it's called with. This call is here so
+// that those of `ranking` are proved for texts, as the laws are, and not just for numbers.
+pub fn rank(known: Evidence<Text>) -> Ranking<Text> { known.ranking() }
 
 // A claim's chance lies from its support to its plausibility.
 pub fn bet_on(known: Evidence<Text>, hypothesis: [Text]) -> (Assessment, Weight) {
