@@ -2,7 +2,7 @@
 
 pub module
 
-part deciding, ranking, saving, proofs/evidence
+part combining, deciding, lining_up, ranking, saving, proofs/evidence
 
 import bytes { Bytes }
 import json { Json }
@@ -202,225 +202,6 @@ fn Evidence.restated<T: Key + Copy + Owned + Shown, U: Key + Copy + Owned + Show
   Evidence { frame, body, conflict: @conflict, discarded: @discarded }
 }
 
-// Combines independent sources, all at once, so their order doesn't change the weights. A source
-// that's given twice counts twice. The result has the first source's frame. A combination that's
-// larger than `max_size` is refused, and `system.no_limit` allows any.
-pub fn combine<T: Key + Copy + Owned + Shown>(
-  sources: [Evidence<T>],
-  rule: Rule,
-  max_size: Size = default_max_size,
-) -> Evidence<T> fails Problem {
-  claim if succeeds { identical(result.frame, sources[0].frame) }
-  claim if succeeds {
-    every source in sources {
-      source.conflict.is_at_most(result.conflict) and source.discarded.is_at_most(result.discarded)
-    }
-  }
-
-  claim if sources.is_empty() {
-    fails :no_sources
-  } else if not are_about_the_same(sources) {
-    fails :different_frames
-  } else if lined_up(sources) returns given {
-    if rule == :dempster and rules.are_in_complete_conflict(given) {
-      fails :complete_conflict
-    } else if succeeds {
-      result.is_combination_of(sources, given, rule)
-    } else {
-      (fails :too_large(named) and named == max_size)
-        and max_size != no_limit
-        and can_be_too_large(sources, rule)
-    }
-  }
-
-  // The sources are counted before they're lined up, which can make their sets 64 times as large.
-  room = room_beside(sources, rule, max_size) catch refusal {
-    open = allowed_by_all(sources)
-    proof if lined_up(sources) returns given { same_allowed(sources, given, open) }
-    fail if rule == :dempster and open.is_empty() { :complete_conflict } else { refusal }
-  }
-
-  aligned = lined_up(sources)
-  frame = sources[0].frame
-  step = rules.combine(frame.whole(), aligned, rule, room)
-  conflict = step.conflict.compounded(sources.map(source => source.conflict))
-  discarded = step.discarded.compounded(sources.map(source => source.discarded))
-  proof {
-    picks = rules.all_picks(aligned)
-    weight.compounded_fraction(
-      conflict,
-      step.conflict,
-      rules.clashes(frame.whole(), aligned),
-      picks,
-      sources.map(source => source.conflict),
-    )
-
-    // The same goes for the discarded weight.
-    weight.compounded_fraction(
-      discarded,
-      step.discarded,
-      rules.discards(frame.whole(), aligned, rule),
-      picks,
-      sources.map(source => source.discarded),
-    )
-
-    weight.compounded_in_order(
-      discarded,
-      step.discarded,
-      sources.map(source => source.discarded),
-      conflict,
-      step.conflict,
-      sources.map(source => source.conflict),
-    )
-  }
-
-  Evidence { frame, body: step.body, conflict, discarded }
-}
-
-// Returns the limit, with the sources' own sets in use.
-fn room_beside<T: Key + Copy + Owned + Shown>(
-  sources: [Evidence<T>],
-  rule: Rule,
-  max_size: Size,
-) -> Limit fails Problem {
-  claim if can_be_too_large(sources, rule) {
-    if fails problem {
-      Limit(max_size).explains(problem)
-    } else {
-      succeeds and result.max_size == max_size
-    }
-  } else {
-    succeeds and result.max_size == no_limit
-  }
-
-  if sources.count(source => source.counts_under(rule)) <= 1 { return Limit(no_limit) }
-  var room = Limit(max_size)
-  for source in sources {
-    if source.counts_under(rule) { room = room.after(source.body.size()) }
-  }
-
-  room
-}
-
-// Ignorance changes nothing under Dempster's rule, and that includes whether a call is refused.
-fn Evidence.counts_under(self, rule: Rule) -> Bool { rule != :dempster or not @body.says_nothing() }
-
-// Returns the possibilities that no source rules out, without lining up the sources' sets.
-fn allowed_by_all<T: Key + Copy + Owned + Shown>(sources: [Evidence<T>]) -> Subset fails Problem {
-  claim if sources.is_empty() {
-    fails :no_sources
-  } else if not are_about_the_same(sources) {
-    fails :different_frames
-  } else {
-    succeeds and every n: Int { result.has(n) == all_allow(sources, sources[0].frame, n) }
-  }
-
-  frame = sources.first()?.frame else fail :no_sources
-  var open = copy frame.whole(), aligner = Aligner(frame)
-  for at, source in sources {
-    // The sources so far are about the same possibilities, and each allows all that's still open.
-    invariant every done in sources[..at] { done.frame.has_same_possibilities(frame) }
-    invariant every n: Int { open.has(n) == all_allow(sources[..at], frame, n) }
-
-    open = open.intersection(source.allowed_over(edit aligner))
-  }
-
-  open
-}
-
-fn Evidence.allowed_over(self, edit aligner: Aligner<T>) -> Subset fails Problem {
-  spec frame = (old aligner).target
-
-  claim identical(aligner.target, frame)
-  claim if @frame.has_same_possibilities(frame) {
-    succeeds and every n: Int { result.has(n) == @allows(frame, n) }
-  } else {
-    fails :different_frames
-  }
-
-  allowed = @body.allowed()
-  positions = aligner.positions_of(@frame) else return allowed
-  bodies.coarsened_set(allowed, @frame.whole(), aligner.target.whole(), positions.value)
-}
-
-// Returns how much these two clash with each other, apart from any clashes among their own sources.
-// That's the weight that Dempster's rule would discard in combining them, or 1 if it's all of it.
-pub fn Evidence.conflict_with(self, other: Evidence<T>) -> Weight fails Problem {
-  claim if other.frame.has_same_possibilities(@frame) {
-    pair = [@body, other.body_over(@frame)]
-    succeeds
-      and result.is_fraction(rules.clashes(@frame.whole(), pair), rules.all_picks(pair))
-      and result.is_one() == rules.are_in_complete_conflict(pair)
-  } else {
-    fails :different_frames
-  }
-
-  rules.conflict_among(@frame.whole(), [@body, other.body_over(@frame)], Limit(no_limit))
-}
-
-// Restates each source over the first one's frame.
-internal fn lined_up<T: Key + Copy + Owned + Shown>(sources: [Evidence<T>]) -> List<Body>
-    fails Problem {
-  claim if sources.is_empty() {
-    fails :no_sources
-  } else if not are_about_the_same(sources) {
-    fails :different_frames
-  } else {
-    succeeds and result.size == sources.size and every i, source in sources {
-      result[i].whole == sources[0].frame.whole()
-        and source.is_lined_up_as(result[i], sources[0].frame)
-    }
-  }
-
-  frame = sources.first()?.frame else fail :no_sources
-  var aligned = List<Body>(), aligner = Aligner(frame)
-  for at, source in sources {
-    invariant identical(aligner.target, frame) and aligned.size == at
-
-    // Each source so far has been restated over the frame.
-    invariant every i in 0..at {
-      sources[i].frame.has_same_possibilities(frame)
-        and aligned[i].whole == frame.whole()
-        and sources[i].is_lined_up_as(aligned[i], frame)
-    }
-
-    aligned.push(source.aligned_by(edit aligner))
-  }
-
-  aligned
-}
-
-// A frame that lists the same possibilities in another order only needs them renumbered. It's shown
-// in proved.stet that this keeps the weight on each set of possibilities.
-internal fn Evidence.body_over(self, frame: Frame<T>) -> Body fails Problem {
-  claim if @frame.has_same_possibilities(frame) {
-    succeeds and result.whole == frame.whole() and @is_lined_up_as(result, frame)
-  } else {
-    fails :different_frames
-  }
-
-  var aligner = Aligner(frame)
-  @aligned_by(edit aligner)
-}
-
-fn Evidence.aligned_by(self, edit aligner: Aligner<T>) -> Body fails Problem {
-  spec frame = (old aligner).target
-
-  claim identical(aligner.target, frame)
-  claim if @frame.has_same_possibilities(frame) {
-    succeeds and result.whole == frame.whole() and @is_lined_up_as(result, frame)
-  } else {
-    fails :different_frames
-  }
-
-  positions = aligner.positions_of(@frame) else {
-    proof same_members(frame.whole(), @frame.whole())
-    return @body
-  }
-
-  @body.coarsened(aligner.target.whole(), positions.value)
-}
-
 // The claims above use these definitions.
 
 // Dempster's rule only discards weight that clashed, and never all of it.
@@ -460,79 +241,4 @@ spec fn Evidence.is_simple(self, listed: [T], weight: Weight) -> Bool {
     on_whole = Fraction.of(weight).complement().only_if(set == @frame.whole())
     @body.weight(set).equals(on_listed.plus(on_whole))
   }
-}
-
-// Whether `body` is this evidence's, with each possibility at the position that it has in `frame`.
-internal spec fn Evidence.is_lined_up_as(self, body: Body, frame: Frame<T>) -> Bool {
-  opaque
-
-  if frame.possibilities() == @frame.possibilities() {
-    identical(body, @body)
-  } else {
-    any positions: List<Size> { @is_renumbered_as(body, frame, positions) }
-  }
-}
-
-internal spec fn Evidence.is_renumbered_as(
-  self,
-  body: Body,
-  frame: Frame<T>,
-  positions: [Size],
-) -> Bool {
-  opaque
-
-  @frame.has_positions(frame, positions)
-    and body.whole == frame.whole()
-    and body.is_coarsening_of(@body, positions)
-    and body.total.value() <= @body.total.value()
-}
-
-internal spec fn are_about_the_same<T: Key + Copy + Owned + Shown>(sources: [Evidence<T>]) -> Bool {
-  every source in sources { source.frame.has_same_possibilities(sources[0].frame) }
-}
-
-// Whether the evidence gives some plausibility to the possibility that's at `n` in `frame`.
-spec fn Evidence.allows(self, frame: Frame<T>, n: Int) -> Bool {
-  0 <= n < frame.possibilities().size and any m, possibility in @frame.possibilities() {
-    possibility == frame.possibilities()[n] and bodies.allows(@body.tally, m)
-  }
-}
-
-spec fn all_allow<T: Key + Copy + Owned + Shown>(
-  sources: [Evidence<T>],
-  frame: Frame<T>,
-  n: Int,
-) -> Bool {
-  frame.whole().has(n) and every source in sources { source.allows(frame, n) }
-}
-
-// Whether there are two sources or more, apart from total ignorance under Dempster's rule.
-internal spec fn can_be_too_large<T: Key + Copy + Owned + Shown>(
-  sources: [Evidence<T>],
-  rule: Rule,
-) -> Bool {
-  sources.count(source => rule != :dempster or not source.body.says_nothing()) > 1
-}
-
-// Whether the record adds exactly this step to the sources' records, and the weights are exactly
-// those that the rule defines. `given` has the sources' bodies, over this frame.
-spec fn Evidence.is_combination_of(
-  self,
-  sources: [Evidence<T>],
-  given: [Body],
-  rule: Rule,
-) -> Bool {
-  whole = @frame.whole()
-  picks = rules.all_picks(given)
-  @conflict.is_compounded(
-    rules.clashes(whole, given),
-    picks,
-    sources.map(source => source.conflict),
-  )
-    and @discarded.is_compounded(
-      rules.discards(whole, given, rule),
-      picks,
-      sources.map(source => source.discarded),
-    )
-    and rules.is_by_rule(@body, whole, given, rule)
 }
