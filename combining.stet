@@ -40,17 +40,17 @@ pub fn combine<T: Key + Copy + Owned + Shown>(
     fail if rule == :dempster and open.is_empty() { :complete_conflict } else { refusal }
   }
 
-  aligned = lined_up(sources)
+  lined = lined_up(sources)
   frame = sources[0].frame
-  step = rules.combine(frame.whole(), aligned, rule, room)
+  step = rules.combine(frame.whole(), lined, rule, room)
   conflict = step.conflict.compounded(sources.map(source => source.conflict))
   discarded = step.discarded.compounded(sources.map(source => source.discarded))
   proof {
-    picks = rules.all_picks(aligned)
+    picks = rules.all_picks(lined)
     weight.compounded_fraction(
       conflict,
       step.conflict,
-      rules.clashes(frame.whole(), aligned),
+      rules.clashes(frame.whole(), lined),
       picks,
       sources.map(source => source.conflict),
     )
@@ -59,7 +59,7 @@ pub fn combine<T: Key + Copy + Owned + Shown>(
     weight.compounded_fraction(
       discarded,
       step.discarded,
-      rules.discards(frame.whole(), aligned, rule),
+      rules.discards(frame.whole(), lined, rule),
       picks,
       sources.map(source => source.discarded),
     )
@@ -116,38 +116,23 @@ fn allowed_by_all<T: Key + Copy + Owned + Shown>(sources: [Evidence<T>]) -> Subs
   }
 
   frame = sources.first()?.frame else fail :no_sources
-  var open = copy frame.whole(), aligner = Aligner(frame)
+  var open = copy frame.whole(), lineup = Lineup(frame)
   for at, source in sources {
     // The sources so far are about the same possibilities, and each allows all that's still open.
     invariant every done in sources[..at] { done.frame.has_same_possibilities(frame) }
     invariant every n: Int { open.has(n) == all_allow(sources[..at], frame, n) }
 
-    open = open.intersection(source.allowed_over(edit aligner))
+    open = open.intersection(lineup.allowed_by(source))
   }
 
   open
-}
-
-fn Evidence.allowed_over(self, edit aligner: Aligner<T>) -> Subset fails Problem {
-  spec frame = (old aligner).target
-
-  claim identical(aligner.target, frame)
-  claim if @frame.has_same_possibilities(frame) {
-    succeeds and every n: Int { result.has(n) == @allows(frame, n) }
-  } else {
-    fails :different_frames
-  }
-
-  allowed = @body.allowed()
-  positions = aligner.positions_of(@frame) else return allowed
-  bodies.coarsened_set(allowed, @frame.whole(), aligner.target.whole(), positions.value)
 }
 
 // Returns how much these two clash with each other, apart from any clashes among their own sources.
 // That's the weight that Dempster's rule would discard in combining them, or 1 if it's all of it.
 pub fn Evidence.conflict_with(self, other: Evidence<T>) -> Weight fails Problem {
   claim if other.frame.has_same_possibilities(@frame) {
-    pair = [@body, other.body_over(@frame)]
+    pair = [@body, other.lined_up_with(@frame)]
     succeeds
       and result.is_fraction(rules.clashes(@frame.whole(), pair), rules.all_picks(pair))
       and result.is_one() == rules.are_in_complete_conflict(pair)
@@ -155,7 +140,7 @@ pub fn Evidence.conflict_with(self, other: Evidence<T>) -> Weight fails Problem 
     fails :different_frames
   }
 
-  rules.conflict_among(@frame.whole(), [@body, other.body_over(@frame)], Limit(no_limit))
+  rules.conflict_among(@frame.whole(), [@body, other.lined_up_with(@frame)], Limit(no_limit))
 }
 
 // The claims above use these definitions.

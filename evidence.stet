@@ -8,7 +8,7 @@ import bytes { Bytes }
 import json { Json }
 import system { no_limit }
 
-import ./frames { Aligner }
+import ./frames
 import ./core/bodies { Body }
 import ./core/chances
 import ./core/cost
@@ -150,7 +150,7 @@ pub fn Evidence.discounted_by(self, rate: Weight) -> Evidence<T> {
   claim identical(result.frame, @frame) and result.body.is_discounted(@body, rate)
   claim result.conflict == @conflict and result.discarded == @discarded
 
-  @restated(@frame, @body.discounted_by(rate))
+  @with_weights(@frame, @body.discounted_by(rate))
 }
 
 // Restates the evidence in coarser categories. Each set's weight goes to the categories that it
@@ -169,7 +169,7 @@ pub fn Evidence.coarsened<T: Key + Copy + Owned + Shown, Coarse: Key + Copy + Ow
     result.conflict == @conflict and result.discarded == @discarded
   }
 
-  @restated(coarse, @body.coarsened(coarse.whole(), @frame.categories(coarse, category_of)))
+  @with_weights(coarse, @body.coarsened(coarse.whole(), @frame.categories(coarse, category_of)))
 }
 
 // Restates the evidence in finer possibilities, given the same function that would coarsen them.
@@ -188,11 +188,11 @@ pub fn Evidence.refined<T: Key + Copy + Owned + Shown, Fine: Key + Copy + Owned 
     result.conflict == @conflict and result.discarded == @discarded
   }
 
-  @restated(fine, @body.refined(fine.whole(), fine.categories(@frame, category_of)))
+  @with_weights(fine, @body.refined(fine.whole(), fine.categories(@frame, category_of)))
 }
 
 // Keeps the record of conflict, with other weights.
-fn Evidence.restated<T: Key + Copy + Owned + Shown, U: Key + Copy + Owned + Shown>(
+fn Evidence.with_weights<T: Key + Copy + Owned + Shown, U: Key + Copy + Owned + Shown>(
   self,
   frame: Frame<U>,
   take body: Body,

@@ -115,7 +115,7 @@ internal fn Frame.categories<T: Key + Copy + Owned + Shown, Category: Key + Copy
 }
 
 // Returns each possibility's position in a frame that lists the same ones in another order.
-fn Frame.positions_in(self, other: Frame<T>) -> List<Size> fails Problem {
+internal fn Frame.positions_in(self, other: Frame<T>) -> List<Size> fails Problem {
   claim if @has_same_possibilities(other) {
     succeeds and @has_positions(other, result)
   } else {
@@ -123,45 +123,6 @@ fn Frame.positions_in(self, other: Frame<T>) -> List<Size> fails Problem {
   }
 
   @categories(other, possibility => possibility) catch _ { fail :different_frames }
-}
-
-// Lines other frames up with one. Finding their positions looks up every possibility, so it's done
-// once for all the frames that share an order.
-internal type Aligner<T: Key + Copy + Owned + Shown> {
-  internal readonly target: Frame<T>,
-  recent: List<Order<T>>,  // The one that was last used is last.
-}
-  claim every order in @recent { order.frame.is_aligned_by(@target, order.positions) }
-
-data Order<T: Key + Copy + Owned + Shown> { frame: Frame<T>, positions: Frozen<List<Size>>? }
-
-// Each frame is compared with all that are kept, which would be slow if no two shared an order.
-const orders_kept = 16
-
-internal fn Aligner.new(target: Frame<T>) -> Aligner<T> { Aligner { target, recent: [] } }
-
-// Returns each possibility's position in the target, or none if they're already in its order.
-internal fn Aligner.positions_of(edit self, frame: Frame<T>) -> Frozen<List<Size>>? fails Problem {
-  claim identical(@target, old @target)
-  claim if frame.has_same_possibilities(@target) {
-    succeeds and frame.is_aligned_by(@target, result)
-  } else {
-    fails :different_frames
-  }
-
-  // Comparing the frames themselves would look up every possibility.
-  listed = frame.possibilities()
-  order = if @recent.find_last_where(known => known.frame.possibilities() == listed) is some(at) {
-    @recent.remove(at)
-  } else if listed == @target.possibilities() {
-    Order { frame, positions: none }
-  } else {
-    Order { frame, positions: Frozen.of(frame.positions_in(@target)) }
-  }
-
-  if @recent.size == orders_kept { _ = @recent.remove(0) }
-  @recent.push(order)
-  order.positions
 }
 
 // The claims above use these definitions.
@@ -210,23 +171,6 @@ internal spec fn Frame.has_positions(self, other: Frame<T>, positions: [Size]) -
     and every n, possibility in @possibilities() {
       other.possibilities().get(positions[n]) == possibility
     }
-}
-
-// The same, where none says that the two are in the same order.
-internal spec fn Frame.is_aligned_by(
-  self,
-  other: Frame<T>,
-  positions: Frozen<List<Size>>?,
-) -> Bool {
-  opaque
-
-  if positions is some(found) {
-    @possibilities() != other.possibilities()
-      and @has_same_possibilities(other)
-      and @has_positions(other, found.value)
-  } else {
-    @possibilities() == other.possibilities()
-  }
 }
 
 // Whether a set of this frame's positions and a set of the other's have the same possibilities.

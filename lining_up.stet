@@ -1,8 +1,11 @@
-// Lining up sources whose frames list the same possibilities in different orders.
+// Sources may list the same possibilities in different orders. Lining one up with a frame moves
+// each possibility to the position that it has there.
+//
+// That's the same as coarsening into categories of one member each, so `coarsened` does the work.
 
 part of evidence
 
-// Restates each source over the first one's frame.
+// Lines each source up with the first one's frame.
 internal fn lined_up<T: Key + Copy + Owned + Shown>(sources: [Evidence<T>]) -> List<Body>
     fails Problem {
   claim if sources.is_empty() {
@@ -17,55 +20,118 @@ internal fn lined_up<T: Key + Copy + Owned + Shown>(sources: [Evidence<T>]) -> L
   }
 
   frame = sources.first()?.frame else fail :no_sources
-  var aligned = List<Body>(), aligner = Aligner(frame)
+  var lined = List<Body>(), lineup = Lineup(frame)
   for at, source in sources {
-    invariant identical(aligner.target, frame) and aligned.size == at
+    invariant identical(lineup.target, frame) and lined.size == at
 
-    // Each source so far has been restated over the frame.
+    // Each source so far has been lined up.
     invariant every i in 0..at {
       sources[i].frame.has_same_possibilities(frame)
-        and aligned[i].whole == frame.whole()
-        and sources[i].is_lined_up_as(aligned[i], frame)
+        and lined[i].whole == frame.whole()
+        and sources[i].is_lined_up_as(lined[i], frame)
     }
 
-    aligned.push(source.aligned_by(edit aligner))
+    lined.push(lineup.body_of(source))
   }
 
-  aligned
+  lined
 }
 
-// A frame that lists the same possibilities in another order only needs them renumbered. It's shown
-// in proved.stet that this keeps the weight on each set of possibilities.
-internal fn Evidence.body_over(self, frame: Frame<T>) -> Body fails Problem {
-  claim if @frame.has_same_possibilities(frame) {
-    succeeds and result.whole == frame.whole() and @is_lined_up_as(result, frame)
+// Lines just one source up. A claim can call this, where it couldn't edit a `Lineup`.
+internal fn Evidence.lined_up_with(self, frame: Frame<T>) -> Body fails Problem {
+  var lineup = Lineup(frame)
+  lineup.body_of(self)
+}
+
+// Lines sources up with one frame. Finding their positions looks up every possibility, so it's done
+// once for all the frames that share an order.
+type Lineup<T: Key + Copy + Owned + Shown> {
+  target: Frame<T>,
+  recent: List<Order<T>>,  // The one that was last used is last.
+}
+  claim every order in @recent { are_positions_in(order.frame, @target, order.positions) }
+
+data Order<T: Key + Copy + Owned + Shown> { frame: Frame<T>, positions: Frozen<List<Size>>? }
+
+// Each frame is compared with all that are kept, which would be slow if no two shared an order.
+const orders_kept = 16
+
+fn Lineup.new(target: Frame<T>) -> Lineup<T> { Lineup { target, recent: [] } }
+
+// Returns the source's weights, lined up. It's shown in proved.stet that each set of possibilities
+// keeps its weight.
+fn Lineup.body_of(edit self, source: Evidence<T>) -> Body fails Problem {
+  claim identical(@target, old @target)
+  claim if source.frame.has_same_possibilities(@target) {
+    succeeds and result.whole == @target.whole() and source.is_lined_up_as(result, @target)
   } else {
     fails :different_frames
   }
 
-  var aligner = Aligner(frame)
-  @aligned_by(edit aligner)
+  positions = @positions_of(source.frame) else {
+    proof same_members(@target.whole(), source.frame.whole())
+    return source.body
+  }
+
+  source.body.coarsened(@target.whole(), positions.value)
 }
 
-fn Evidence.aligned_by(self, edit aligner: Aligner<T>) -> Body fails Problem {
-  spec frame = (old aligner).target
-
-  claim identical(aligner.target, frame)
-  claim if @frame.has_same_possibilities(frame) {
-    succeeds and result.whole == frame.whole() and @is_lined_up_as(result, frame)
+// Lines up just one set, which is all that the source doesn't rule out.
+fn Lineup.allowed_by(edit self, source: Evidence<T>) -> Subset fails Problem {
+  claim identical(@target, old @target)
+  claim if source.frame.has_same_possibilities(@target) {
+    succeeds and every n: Int { result.has(n) == source.allows(@target, n) }
   } else {
     fails :different_frames
   }
 
-  positions = aligner.positions_of(@frame) else {
-    proof same_members(frame.whole(), @frame.whole())
-    return @body
+  allowed = source.body.allowed()
+  positions = @positions_of(source.frame) else return allowed
+  bodies.coarsened_set(allowed, source.frame.whole(), @target.whole(), positions.value)
+}
+
+// Returns each possibility's position in the target, or none if they're already in its order.
+fn Lineup.positions_of(edit self, frame: Frame<T>) -> Frozen<List<Size>>? fails Problem {
+  claim identical(@target, old @target)
+  claim if frame.has_same_possibilities(@target) {
+    succeeds and are_positions_in(frame, @target, result)
+  } else {
+    fails :different_frames
   }
 
-  @body.coarsened(aligner.target.whole(), positions.value)
+  // Comparing the frames themselves would look up every possibility.
+  listed = frame.possibilities()
+  order = if @recent.find_last_where(known => known.frame.possibilities() == listed) is some(at) {
+    @recent.remove(at)
+  } else if listed == @target.possibilities() {
+    Order { frame, positions: none }
+  } else {
+    Order { frame, positions: Frozen.of(frame.positions_in(@target)) }
+  }
+
+  if @recent.size == orders_kept { _ = @recent.remove(0) }
+  @recent.push(order)
+  order.positions
 }
 
 // The claims above use these definitions.
+
+// Whether these are the frame's positions in the target, where none says that they share an order.
+spec fn are_positions_in<T: Key + Copy + Owned + Shown>(
+  frame: Frame<T>,
+  target: Frame<T>,
+  positions: Frozen<List<Size>>?,
+) -> Bool {
+  opaque
+
+  if positions is some(found) {
+    frame.possibilities() != target.possibilities()
+      and frame.has_same_possibilities(target)
+      and frame.has_positions(target, found.value)
+  } else {
+    frame.possibilities() == target.possibilities()
+  }
+}
 
 // Whether `body` is this evidence's, with each possibility at the position that it has in `frame`.
 internal spec fn Evidence.is_lined_up_as(self, body: Body, frame: Frame<T>) -> Bool {
@@ -74,11 +140,11 @@ internal spec fn Evidence.is_lined_up_as(self, body: Body, frame: Frame<T>) -> B
   if frame.possibilities() == @frame.possibilities() {
     identical(body, @body)
   } else {
-    any positions: List<Size> { @is_renumbered_as(body, frame, positions) }
+    any positions: List<Size> { @is_lined_up_by(body, frame, positions) }
   }
 }
 
-internal spec fn Evidence.is_renumbered_as(
+internal spec fn Evidence.is_lined_up_by(
   self,
   body: Body,
   frame: Frame<T>,

@@ -22,12 +22,12 @@ import ./evidence {
 // and `conflict_with` claim of the lined-up bodies holds for frames in any order.
 pub fn line_up(sources: [Evidence<Text>]) -> List<Body> {
   claim if succeeds {
-    every i, source in sources { is_restatement(result[i], sources[0].frame, source) }
+    every i, source in sources { says_the_same(result[i], sources[0].frame, source) }
   }
 
-  aligned = lined_up(sources)
-  proof all_restated(sources, aligned)
-  aligned
+  lined = lined_up(sources)
+  proof all_lined_up_say_the_same(sources, lined)
+  lined
 }
 
 // Whatever the limit, Dempster's rule reports complete conflict just when the sources leave no
@@ -41,10 +41,10 @@ pub fn combine_by_dempster(sources: [Evidence<Text>], max_size: Size) -> Evidenc
     }
   }
 
-  aligned = lined_up(sources)
+  lined = lined_up(sources)
   proof {
-    all_restated(sources, aligned)
-    same_conflict(sources, aligned)
+    all_lined_up_say_the_same(sources, lined)
+    same_conflict(sources, lined)
   }
 
   combine(sources, :dempster, max_size)
@@ -55,8 +55,8 @@ pub fn combine_alone(known: Evidence<Text>, rule: Rule, max_size: Size) -> Evide
   claim succeeds
 
   sources: List<Evidence<Text>> = [known]
-  aligned = lined_up(sources)
-  proof rules.one_source_agrees(aligned)
+  lined = lined_up(sources)
+  proof rules.one_source_agrees(lined)
   combine(sources, rule, max_size)
 }
 
@@ -64,11 +64,11 @@ pub fn combine_alone(known: Evidence<Text>, rule: Rule, max_size: Size) -> Evide
 pub fn clash(first: Evidence<Text>, second: Evidence<Text>) -> Weight {
   claim if succeeds { result.is_one() == rule_everything_out([first, second]) }
 
-  aligned = [first.body, second.body_over(first.frame)]
+  lined = [first.body, second.lined_up_with(first.frame)]
   proof {
-    restated_on_same_frame(first, first.frame)
-    restated(second, first.frame, aligned[1])
-    same_conflict([first, second], aligned)
+    lined_up_already_says_the_same(first, first.frame)
+    lined_up_says_the_same(second, first.frame, lined[1])
+    same_conflict([first, second], lined)
   }
 
   first.conflict_with(second)
@@ -99,11 +99,11 @@ pub fn combine_with_ignorance(
     [ignorance, known]
   }
 
-  aligned = lined_up(sources)
-  spec mine = aligned[if is_known_first { 0 } else { 1 }]
+  lined = lined_up(sources)
+  spec mine = lined[if is_known_first { 0 } else { 1 }]
   proof {
-    all_restated(sources, aligned)
-    rules.ignorance_is_neutral(mine, aligned)
+    all_lined_up_say_the_same(sources, lined)
+    rules.ignorance_is_neutral(mine, lined)
   }
 
   both = combine(sources, :dempster, max_size)
@@ -282,7 +282,7 @@ spec fn has_same_weights(body: Body, frame: Frame<Text>, known: Evidence<Text>) 
   }
 }
 
-spec fn is_restatement(body: Body, frame: Frame<Text>, known: Evidence<Text>) -> Bool {
+spec fn says_the_same(body: Body, frame: Frame<Text>, known: Evidence<Text>) -> Bool {
   body.whole == frame.whole()
     and has_same_weights(body, frame, known)
     and (every n, possibility in frame.possibilities() {

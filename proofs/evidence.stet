@@ -112,13 +112,13 @@ proof fn listed_masses<T: Key + Copy + Owned + Shown>(
   }
 }
 
-proof fn renumbered_allows<T: Key + Copy + Owned + Shown>(
+proof fn lined_up_by_positions_allows<T: Key + Copy + Owned + Shown>(
   known: Evidence<T>,
   body: Body,
   frame: Frame<T>,
   positions: [Size],
 ) {
-  require known.is_renumbered_as(body, frame, positions)
+  require known.is_lined_up_by(body, frame, positions)
   claim every n: Int { bodies.allows(body.tally, n) == known.allows(frame, n) }
 
   prove known.frame.has_positions(frame, positions) and body.is_coarsening_of(known.body, positions)
@@ -128,7 +128,7 @@ proof fn renumbered_allows<T: Key + Copy + Owned + Shown>(
   } by {
     // Just one old position has this new one.
     if positions.find(n) is some(m) {
-      bodies.renumbering_allows_the_same(known.body.tally, body.tally, positions, m)
+      bodies.lining_up_allows_the_same(known.body.tally, body.tally, positions, m)
     }
   }
 }
@@ -143,34 +143,34 @@ proof fn lined_up_allows<T: Key + Copy + Owned + Shown>(
 
   if frame.possibilities() != known.frame.possibilities() {
     prove every positions: List<Size> {
-      if known.is_renumbered_as(body, frame, positions) {
+      if known.is_lined_up_by(body, frame, positions) {
         every n: Int { bodies.allows(body.tally, n) == known.allows(frame, n) }
       }
     } by {
-      renumbered_allows(known, body, frame, positions)
+      lined_up_by_positions_allows(known, body, frame, positions)
     }
   }
 }
 
 proof fn same_allowed<T: Key + Copy + Owned + Shown>(
   sources: [Evidence<T>],
-  aligned: [Body],
+  lined: [Body],
   open: Subset,
 ) {
-  require sources.size > 0, aligned.size == sources.size
-  require every i, source in sources { source.is_lined_up_as(aligned[i], sources[0].frame) }
+  require sources.size > 0, lined.size == sources.size
+  require every i, source in sources { source.is_lined_up_as(lined[i], sources[0].frame) }
   require every n: Int { open.has(n) == all_allow(sources, sources[0].frame, n) }
-  claim open.is_empty() == rules.are_in_complete_conflict(aligned)
+  claim open.is_empty() == rules.are_in_complete_conflict(lined)
 
   prove every i, source in sources {
     every n: Int {
-      bodies.allows(aligned[i].tally, n) == source.allows(sources[0].frame, n)
+      bodies.allows(lined[i].tally, n) == source.allows(sources[0].frame, n)
     }
   } by {
-    lined_up_allows(source, aligned[i], sources[0].frame)
+    lined_up_allows(source, lined[i], sources[0].frame)
   }
 
-  prove every n: Int { open.has(n) == rules.all_allow(aligned, n) }
+  prove every n: Int { open.has(n) == rules.all_allow(lined, n) }
 }
 
 proof fn beaten_before_ties<T: Key + Copy + Owned + Shown, Action: Key + Copy + Owned + Shown, E>(

@@ -2,9 +2,9 @@
 
 part of proved
 
-proof fn restated_on_same_frame(known: Evidence<Text>, frame: Frame<Text>) {
+proof fn lined_up_already_says_the_same(known: Evidence<Text>, frame: Frame<Text>) {
   require frame.possibilities() == known.frame.possibilities()
-  claim is_restatement(known.body, frame, known)
+  claim says_the_same(known.body, frame, known)
 
   prove every was: Subset {
     every set: Subset {
@@ -15,14 +15,14 @@ proof fn restated_on_same_frame(known: Evidence<Text>, frame: Frame<Text>) {
   }
 }
 
-proof fn restated_by_renumbering(
+proof fn lined_up_by_positions_says_the_same(
   known: Evidence<Text>,
   frame: Frame<Text>,
   body: Body,
   positions: [Size],
 ) {
-  require known.is_renumbered_as(body, frame, positions)
-  claim is_restatement(body, frame, known)
+  require known.is_lined_up_by(body, frame, positions)
+  claim says_the_same(body, frame, known)
 
   prove known.frame.has_positions(frame, positions) and body.is_coarsening_of(known.body, positions)
   prove bodies.is_one_to_one(positions)
@@ -31,7 +31,7 @@ proof fn restated_by_renumbering(
   } by {
     // Just one old position has this new one.
     if positions.find(m) is some(n) {
-      bodies.renumbering_allows_the_same(known.body.tally, body.tally, positions, n)
+      bodies.lining_up_allows_the_same(known.body.tally, body.tally, positions, n)
     }
   }
 
@@ -43,46 +43,46 @@ proof fn restated_by_renumbering(
     }
   } by {
     // No other set's weight goes there.
-    bodies.renumbering_keeps_weight(known.body, body, positions, was, set)
+    bodies.lining_up_keeps_weight(known.body, body, positions, was, set)
   }
 
   if known.body.is_ignorance() {
-    bodies.renumbering_keeps_weight(known.body, body, positions, known.body.whole, body.whole)
+    bodies.lining_up_keeps_weight(known.body, body, positions, known.body.whole, body.whole)
     bodies.one_share_is_ignorance(body)
   }
 }
 
-proof fn restated(known: Evidence<Text>, frame: Frame<Text>, body: Body) {
+proof fn lined_up_says_the_same(known: Evidence<Text>, frame: Frame<Text>, body: Body) {
   require known.is_lined_up_as(body, frame)
-  claim is_restatement(body, frame, known)
+  claim says_the_same(body, frame, known)
 
   if frame.possibilities() == known.frame.possibilities() {
-    restated_on_same_frame(known, frame)
+    lined_up_already_says_the_same(known, frame)
   } else {
     prove every positions: List<Size> {
-      if known.is_renumbered_as(body, frame, positions) { is_restatement(body, frame, known) }
+      if known.is_lined_up_by(body, frame, positions) { says_the_same(body, frame, known) }
     } by {
-      restated_by_renumbering(known, frame, body, positions)
+      lined_up_by_positions_says_the_same(known, frame, body, positions)
     }
   }
 }
 
-proof fn all_restated(sources: [Evidence<Text>], aligned: [Body]) {
-  require aligned.size == sources.size
-  require every i, source in sources { source.is_lined_up_as(aligned[i], sources[0].frame) }
+proof fn all_lined_up_say_the_same(sources: [Evidence<Text>], lined: [Body]) {
+  require lined.size == sources.size
+  require every i, source in sources { source.is_lined_up_as(lined[i], sources[0].frame) }
 
-  claim every i, source in sources { is_restatement(aligned[i], sources[0].frame, source) } by {
-    restated(source, sources[0].frame, aligned[i])
+  claim every i, source in sources { says_the_same(lined[i], sources[0].frame, source) } by {
+    lined_up_says_the_same(source, sources[0].frame, lined[i])
   }
 }
 
-proof fn same_conflict(sources: [Evidence<Text>], aligned: [Body]) {
-  require sources.size > 0, aligned.size == sources.size
-  require every i, source in sources { is_restatement(aligned[i], sources[0].frame, source) }
-  claim rules.are_in_complete_conflict(aligned) == rule_everything_out(sources)
+proof fn same_conflict(sources: [Evidence<Text>], lined: [Body]) {
+  require sources.size > 0, lined.size == sources.size
+  require every i, source in sources { says_the_same(lined[i], sources[0].frame, source) }
+  claim rules.are_in_complete_conflict(lined) == rule_everything_out(sources)
 
   prove every n, possibility in sources[0].frame.possibilities() {
-    rules.all_allow(aligned, n) == every source in sources { allows(source, possibility) }
+    rules.all_allow(lined, n) == every source in sources { allows(source, possibility) }
   }
 }
 

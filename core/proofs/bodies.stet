@@ -225,7 +225,7 @@ proof fn only_one_source_set(
   if set.is_coarsening_of(other, numbers) { same_members(other, was) }
 }
 
-pub proof fn renumbering_keeps_weight(
+pub proof fn lining_up_keeps_weight(
   before: Body,
   after: Body,
   numbers: [Size],
@@ -248,7 +248,7 @@ pub proof fn renumbering_keeps_weight(
     == before.tally.on(was)
 }
 
-pub proof fn renumbering_allows_the_same(
+pub proof fn lining_up_allows_the_same(
   before: Tally<Subset>,
   after: Tally<Subset>,
   numbers: [Size],
