@@ -34,12 +34,8 @@ pub fn combine<T: Key + Copy + Owned + Shown>(
   }
 
   // The sources are counted before they're lined up, which can make their sets 64 times as large.
-  room = room_beside(sources, rule, max_size) catch refusal {
-    open = allowed_by_all(sources)
-    proof if lined_up(sources) returns given { same_allowed(sources, given, open) }
-    fail if rule == :dempster and open.is_empty() { :complete_conflict } else { refusal }
-  }
-
+  room =
+    room_beside(sources, rule, max_size) else fail refusal_of_oversized(sources, rule, max_size)
   lined = lined_up(sources)
   frame = sources[0].frame
   step = rules.combine(frame.whole(), lined, rule, room)
@@ -77,26 +73,24 @@ pub fn combine<T: Key + Copy + Owned + Shown>(
   Evidence { frame, body: step.body, conflict, discarded }
 }
 
-// Returns the limit, with the sources' own sets in use.
+// Returns the limit with the sources' own sets in use, or none if they alone are over it.
 fn room_beside<T: Key + Copy + Owned + Shown>(
   sources: [Evidence<T>],
   rule: Rule,
   max_size: Size,
-) -> Limit fails Problem {
-  claim if can_be_too_large(sources, rule) {
-    if fails problem {
-      Limit(max_size).explains(problem)
-    } else {
-      succeeds and result.max_size == max_size
-    }
+) -> Limit? {
+  claim if result is some(room) {
+    room.max_size == if can_be_too_large(sources, rule) { max_size } else { no_limit }
   } else {
-    succeeds and result.max_size == no_limit
+    can_be_too_large(sources, rule) and max_size != no_limit
   }
 
   if sources.count(source => source.counts_under(rule)) <= 1 { return Limit(no_limit) }
   var room = Limit(max_size)
   for source in sources {
-    if source.counts_under(rule) { room = room.after(source.body.size()) }
+    if source.counts_under(rule) {
+      room = room.after(source.body.size()) catch _ { return none }
+    }
   }
 
   room
@@ -105,27 +99,38 @@ fn room_beside<T: Key + Copy + Owned + Shown>(
 // Ignorance changes nothing under Dempster's rule, and that includes whether a call is refused.
 fn Evidence.counts_under(self, rule: Rule) -> Bool { rule != :dempster or not @body.says_nothing() }
 
-// Returns the possibilities that no source rules out, without lining up the sources' sets.
-fn allowed_by_all<T: Key + Copy + Owned + Shown>(sources: [Evidence<T>]) -> Subset fails Problem {
-  claim if sources.is_empty() {
-    fails :no_sources
-  } else if not are_about_the_same(sources) {
-    fails :different_frames
-  } else {
-    succeeds and every n: Int { result.has(n) == all_allow(sources, sources[0].frame, n) }
+// Size is the last reason to give for a refusal, since a higher limit wouldn't help sources that
+// have different possibilities or are in complete conflict. `lined_up` and `rules.combine` would
+// find those, but only after lining up every set. This keeps just one set at a time.
+fn refusal_of_oversized<T: Key + Copy + Owned + Shown>(
+  sources: [Evidence<T>],
+  rule: Rule,
+  max_size: Size,
+) -> Problem {
+  proved require sources.size > 0
+  claim if not are_about_the_same(sources) {
+    result == :different_frames
+  } else if lined_up(sources) returns given {
+    if rule == :dempster and rules.are_in_complete_conflict(given) {
+      result == :complete_conflict
+    } else {
+      result == :too_large(max_size)
+    }
   }
 
-  frame = sources.first()?.frame else fail :no_sources
+  frame = sources[0].frame
   var open = copy frame.whole(), lineup = Lineup(frame)
   for at, source in sources {
     // The sources so far are about the same possibilities, and each allows all that's still open.
     invariant every done in sources[..at] { done.frame.has_same_possibilities(frame) }
     invariant every n: Int { open.has(n) == all_allow(sources[..at], frame, n) }
 
-    open = open.intersection(lineup.allowed_by(source))
+    allowed = lineup.allowed_by(source) catch refusal { return refusal }
+    open = open.intersection(allowed)
   }
 
-  open
+  proof if lined_up(sources) returns given { same_allowed(sources, given, open) }
+  if rule == :dempster and open.is_empty() { :complete_conflict } else { :too_large(max_size) }
 }
 
 // Returns how much these two clash with each other, apart from any clashes among their own sources.
