@@ -2,37 +2,13 @@
 // end within ten seconds, and within its limit on memory.
 
 import big { Nat }
-import evidence { Cost, Evidence, Frame, Mass, Weight, combine }
+import evidence { Cost, Evidence, Weight, combine }
 import tasks
 
-fn numbers(count: Size) -> Frame<Int> { Frame.of(List.filled_by(count, n => n)) }
+import ../tests/inputs { checklist, even_table, numbers }
+import ./timing { promptly, timed }
 
-fn timed(
-  name: Str,
-  megabytes: Size,
-  is_right: pure fn() -> Bool fails evidence.Problem | evidence.BadWeight,
-) {
-  start = Clock.monotonic()
-  limits = tasks.Limits { cpu: :total(10s), memory: megabytes << 20 }
-  if not tasks.isolated(limits, () => is_right()) { panic("wrong answer for {name}") }
-  Console.print("{name}: {(Clock.monotonic() - start).ms()} ms")
-}
-
-fn evenly(count: Size) -> Evidence<Int> {
-  frame = numbers(count)
-  weight = Weight.ratio(1, count)
-  Evidence.of(frame, frame.possibilities().map(n => Mass { on: [n], weight }))
-}
-
-// Twenty tests that each clear a different one of 21 parts, which makes about a million sets.
-fn checklist() -> Evidence<Int> {
-  frame = numbers(21)
-  tests = List.filled_by(20, cleared => {
-    Evidence.simple(frame, frame.possibilities().filter(n => n != cleared), Weight.percent(90))
-  })
-
-  combine(tests, :dempster)
-}
+fn megabytes(count: Size) -> tasks.Limits { tasks.Limits { ..promptly, memory: count << 20 } }
 
 fn ranks_a_million_parts() -> Bool {
   known = Evidence.simple(numbers(1_000_000), [999_999], Weight.percent(50))
@@ -66,7 +42,7 @@ fn repair_cost(action: Int, part: Int) -> Int {
 }
 
 fn decides_among_200() -> Bool {
-  known = evenly(200).discounted_by(Weight.percent(10))
+  known = even_table(numbers(200)).discounted_by(Weight.percent(10))
   decision = known.decide(known.frame.possibilities(), repair_cost)
   best = decision.actions[0]
   decision.chosen == [0]
@@ -77,7 +53,7 @@ fn decides_among_200() -> Bool {
 
 // The actions after 100 are beaten, so they aren't chosen.
 fn decides_with_the_largest_margin() -> Bool {
-  known = evenly(200).discounted_by(Weight.percent(10))
+  known = even_table(numbers(200)).discounted_by(Weight.percent(10))
   parts = known.frame.possibilities()
   known.decide(parts, repair_cost, margin: Int.max_value()).chosen == parts[..101]
 }
@@ -116,7 +92,7 @@ fn chooses_every_kit(score: Int, caution: Weight? = none, margin: Int = 0) -> Bo
 fn decides_beside_a_tie(flat_cost: Int) -> Bool {
   odd = 100_000
   tied = List.filled_by(odd, n => Int(n))
-  decision = evenly(4).decide(
+  decision = even_table(numbers(4)).decide(
     tied + [odd],
     (action, part) => if action == odd { flat_cost } else if part == action % 4 { 0 } else { 10 },
     margin: 1,
@@ -133,23 +109,23 @@ fn decides_beside_a_tie(flat_cost: Int) -> Bool {
 }
 
 fn main() {
-  timed("a ranking of a million parts", 1000, ranks_a_million_parts)
-  timed("200 actions on 200 parts", 10, decides_among_200)
-  timed("the same with the largest margin", 10, decides_with_the_largest_margin)
+  timed("a ranking of a million parts", megabytes(1000), ranks_a_million_parts)
+  timed("200 actions on 200 parts", megabytes(10), decides_among_200)
+  timed("the same with the largest margin", megabytes(10), decides_with_the_largest_margin)
 
-  weights = evenly(1_000_000)
-  timed("a ranking of a million weights", 1000, () => ranks_a_million_weights(weights))
-  sets = checklist()
-  timed("a ranking from a million sets", 10, () => ranks_the_checklist(sets))
+  weights = even_table(numbers(1_000_000))
+  timed("a ranking of a million weights", megabytes(1000), () => ranks_a_million_weights(weights))
+  sets = combine(checklist(numbers(21), 20), :dempster)
+  timed("a ranking from a million sets", megabytes(10), () => ranks_the_checklist(sets))
 
   // A byte for each set and action would be more than these limits.
-  timed("10 actions on a million sets", 5, () => decides_in_steps(sets, 10))
-  parts = evenly(10_000)
-  timed("1,000 actions on 10,000 weights", 5, () => decides_in_steps(parts, 1000))
+  timed("10 actions on a million sets", megabytes(5), () => decides_in_steps(sets, 10))
+  parts = even_table(numbers(10_000))
+  timed("1,000 actions on 10,000 weights", megabytes(5), () => decides_in_steps(parts, 1000))
 
-  timed("91,390 tied kits", 500, () => chooses_every_kit(900))
-  timed("the same with a caution", 500, () => chooses_every_kit(500, Weight.percent(50)))
-  timed("the same with a margin", 500, () => chooses_every_kit(900, margin: 50))
-  timed("100,000 tied actions and a worse one", 500, () => decides_beside_a_tie(8))
-  timed("100,000 tied actions and a better one", 500, () => decides_beside_a_tie(7))
+  timed("91,390 tied kits", megabytes(500), () => chooses_every_kit(900))
+  timed("the same with a caution", megabytes(500), () => chooses_every_kit(500, Weight.percent(50)))
+  timed("the same with a margin", megabytes(500), () => chooses_every_kit(900, margin: 50))
+  timed("100,000 tied actions and a worse one", megabytes(500), () => decides_beside_a_tie(8))
+  timed("100,000 tied actions and a better one", megabytes(500), () => decides_beside_a_tie(7))
 }

@@ -2,28 +2,14 @@
 
 import big { Nat }
 import bytes
-import evidence { Evidence, Frame, Mass, Rule, Saved, Weight, combine }
+import evidence { Evidence, Frame, Rule, Saved, Weight, combine }
 import json
 import random
 
-fn numbers(count: Size) -> Frame<Int> { Frame.of(List.filled_by(count, n => n)) }
-
-fn timed(name: Str, is_right: fn() -> Bool fails evidence.Problem | evidence.BadWeight) {
-  start = Clock.monotonic()
-  if not is_right() { panic("wrong answer for {name}") }
-  Console.print("{name}: {(Clock.monotonic() - start).ms()} ms")
+import ../tests/inputs {
+  checklist, even_table, in_stages, numbers, random_sets, sure_of, taking_turns,
 }
-
-// Puts equal weight on random sets, each of which has about half of the possibilities.
-fn scattered(edit rng: random.Rng, frame: Frame<Int>, sets: Size) -> Evidence<Int> {
-  var masses = List<Mass<Int>>()
-  for _ in 0..sets {
-    on = frame.possibilities().filter(_ => rng.below(2) == 0)
-    masses.push(Mass { on, weight: Weight.ratio(1, sets) })
-  }
-
-  Evidence.of(frame, masses)
-}
+import ./timing { timed, unlimited }
 
 fn is_whole(known: Evidence<Int>) -> Bool {
   known.assess(known.frame.possibilities()).support.is_one()
@@ -33,7 +19,7 @@ fn million_possibilities() -> Bool {
   frame = numbers(1_000_000)
   groups = numbers(1000)
   even = Evidence.simple(frame, frame.possibilities().filter(n => n % 2 == 0), Weight.percent(50))
-  low = Evidence.simple(groups, [0, 1], Weight.one()).refined(frame, n => n % 1000)
+  low = sure_of(groups, [0, 1]).refined(frame, n => n % 1000)
   both = combine([even, low.discounted_by(Weight.percent(20))], :dempster)
   both.masses().size == 4
     and both.coarsened(groups, n => n % 1000).assess([0]).support == Weight.percent(40)
@@ -49,16 +35,12 @@ fn million_in_another_order() -> Bool {
 }
 
 fn million_weights() -> Bool {
-  frame = numbers(1_000_000)
-  weight = Weight.ratio(1, 1_000_000)
-  known = Evidence.of(frame, frame.possibilities().map(n => Mass { on: [n], weight }))
+  known = even_table(numbers(1_000_000))
   known.assess([0, 999_999]).support == Weight.ratio(2, 1_000_000)
 }
 
 fn million_weights_saved() -> Bool {
-  frame = numbers(1_000_000)
-  weight = Weight.ratio(1, 1_000_000)
-  known = Evidence.of(frame, frame.possibilities().map(n => Mass { on: [n], weight }))
+  known = even_table(numbers(1_000_000))
   json.try_decode<Saved<Int>>(json.encode(known.saved_for_json())) is some(from_json)
     and Evidence.restore(from_json) == known
     and bytes.try_decode<Saved<Int>>(bytes.encode(known.saved())) is some(from_bytes)
@@ -67,48 +49,49 @@ fn million_weights_saved() -> Bool {
 
 // Each source rules out a different possibility, so they clash only if all of them are believed.
 fn ruling_out(count: Size, rule: Rule) -> Bool {
-  frame = numbers(count)
-  sources = frame.possibilities().map(ruled_out => {
-    Evidence.simple(frame, frame.possibilities().filter(n => n != ruled_out), Weight.percent(50))
-  })
-
+  sources = checklist(numbers(count), count, weight: 50)
   combine(sources, rule).conflict == Weight.big_ratio(Nat.from_u64(1), Nat.from_u64(1).shl(count))
 }
 
-// The sources take turns to name each of four possibilities.
-fn taking_turns(count: Size) -> List<Evidence<Int>> {
-  frame = numbers(4)
-  List.filled_by(count, n => Evidence.simple(frame, [n % 4], Weight.percent(37)))
-}
-
-fn at_once(sources: [Evidence<Int>], rule: Rule) -> Bool {
+fn is_right_at_once(sources: [Evidence<Int>], rule: Rule) -> Bool {
   known = combine(sources, rule)
   is_whole(known) and known.assess([0]) == known.assess([3])
 }
 
-fn in_stages(sources: [Evidence<Int>], rule: Rule) -> Bool {
-  var known = sources[0]
-  for source in sources[1..] { known = combine([known, source], rule) }
+fn is_right_in_stages(sources: [Evidence<Int>], rule: Rule) -> Bool {
+  known = in_stages(sources, rule)
   is_whole(known) and (rule != :dempster or known == combine(sources, rule))
 }
 
 fn main() {
-  timed("a million possibilities", million_possibilities)
-  timed("a million possibilities in another order", million_in_another_order)
-  timed("a weight for each of a million possibilities", million_weights)
-  timed("those weights, saved and restored in both formats", million_weights_saved)
+  timed("a million possibilities", unlimited, million_possibilities)
+  timed("a million possibilities in another order", unlimited, million_in_another_order)
+  timed("a weight for each of a million possibilities", unlimited, million_weights)
+  timed("those weights, saved and restored in both formats", unlimited, million_weights_saved)
   for rule in [Rule.disjunctive, Rule.average] {
-    timed("1,000 sources that each rule one out, {rule}", () => ruling_out(1000, rule))
+    timed("1,000 sources that each rule one out, {rule}", unlimited, () => ruling_out(1000, rule))
   }
 
   var rng = random.new(1)
   frame = numbers(100)
-  pair = [scattered(edit rng, frame, 1000), scattered(edit rng, frame, 1000)]
+  pair = [random_sets(edit rng, frame, 1000), random_sets(edit rng, frame, 1000)]
   for rule in Rule.all {
-    timed("two sources of 1,000 sets, {rule}", () => is_whole(combine(pair, rule)))
-    timed("10,000 sources at once, {rule}", () => at_once(taking_turns(10_000), rule))
-    timed("300 sources in stages, {rule}", () => in_stages(taking_turns(300), rule))
+    timed("two sources of 1,000 sets, {rule}", unlimited, () => is_whole(combine(pair, rule)))
+    timed(
+      "10,000 sources at once, {rule}",
+      unlimited,
+      () => is_right_at_once(taking_turns(numbers(4), 10_000), rule),
+    )
+    timed(
+      "300 sources in stages, {rule}",
+      unlimited,
+      () => is_right_in_stages(taking_turns(numbers(4), 300), rule),
+    )
   }
 
-  timed("1,000 sources in stages, dempster", () => in_stages(taking_turns(1000), :dempster))
+  timed(
+    "1,000 sources in stages, dempster",
+    unlimited,
+    () => is_right_in_stages(taking_turns(numbers(4), 1000), :dempster),
+  )
 }

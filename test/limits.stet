@@ -2,36 +2,17 @@
 // within ten seconds. It also runs a large one that has to be answered.
 
 import big { Nat }
-import evidence { Evidence, Frame, Mass, Problem, Rule, Weight, combine }
+import evidence { Evidence, Frame, Rule, Weight, combine }
 import random
 import tasks
 
-const gigabyte = tasks.Limits { memory: 1_000_000_000 }
-const promptly = tasks.Limits { ..gigabyte, cpu: :total(10s) }
-
-fn numbers(count: Size) -> Frame<Int> { Frame.of(List.filled_by(count, n => n)) }
-
-// Tests that each clear a different part with weight 90%. Each doubles the number of sets.
-fn checklist(frame: Frame<Int>, tests: Size) -> List<Evidence<Int>> {
-  List.filled_by(tests, cleared => {
-    Evidence.simple(frame, frame.possibilities().filter(n => n != cleared), Weight.percent(90))
-  })
-}
-
-fn evenly(frame: Frame<Int>, sets: [List<Int>]) -> Evidence<Int> {
-  weight = Weight.ratio(1, sets.size)
-  Evidence.of(frame, sets.map(on => Mass { on, weight }))
-}
-
-fn random_sets(edit rng: random.Rng, frame: Frame<Int>, count: Size) -> Evidence<Int> {
-  evenly(frame, List.filled_by(count, _ => frame.possibilities().filter(_ => rng.below(2) == 0)))
-}
+import ../tests/inputs { checklist, even_table, evenly, numbers, random_sets, shuffled, sure_of }
+import ./timing { gigabyte, promptly, timed }
 
 // Runs of neighbors take little room, until the first source's frame scatters them.
 fn scattered_by_the_first(edit rng: random.Rng) -> List<Evidence<Int>> {
   frame = numbers(100_000)
-  var order = copy frame.possibilities()
-  rng.shuffle(edit order)
+  order = shuffled(edit rng, 100_000)
   runs = evenly(frame, List.filled_by(2000, start => copy frame.possibilities()[start..][..1000]))
   [Evidence.simple(Frame.of(order), [0], Weight.percent(50))] + List.filled(100, runs)
 }
@@ -42,16 +23,11 @@ fn expect_refused(
   rule: Rule,
   limits: tasks.Limits = gigabyte,
 ) {
-  start = Clock.monotonic()
-  outcome = tasks.isolated(
+  timed(
+    "{name}, {rule}",
     limits,
-    () => "conflict {combine(sources, rule).conflict}",
-  ) catch Problem(problem) {
-    "{problem}"
-  }
-
-  if not outcome.contains("too large") { panic("{name} gave {outcome}") }
-  Console.print("{name}, {rule}: {(Clock.monotonic() - start).ms()} ms")
+    () => (combine(sources, rule) catch :too_large(_) { none }) is none,
+  )
 }
 
 fn is_million_sets_answered() -> Bool {
@@ -82,10 +58,8 @@ fn main() {
 
   // These are answered if the sure source comes first.
   thirty = numbers(30)
-  all = thirty.possibilities()
-  tests = all.map(n => Evidence.simple(thirty, all.filter(m => m != n), Weight.percent(50)))
-  sure = Evidence.simple(thirty, [0, 1], Weight.one())
-  expect_refused("30 tests, and then a sure source", tests + [sure], :dempster)
+  sure_last = checklist(thirty, 30, weight: 50) + [sure_of(thirty, [0, 1])]
+  expect_refused("30 tests, and then a sure source", sure_last, :dempster)
 
   // Every part is disputed twice, so even the conflict is too much to find.
   once = checklist(numbers(30), 30)
@@ -101,7 +75,7 @@ fn main() {
 
   large = numbers(200_000)
   rumor = Evidence.simple(large, [0], Weight.percent(80))
-  doubted = [evenly(large, large.possibilities().map(n => [n])), rumor, rumor]
+  doubted = [even_table(large), rumor, rumor]
   expect_refused("200,000 sets, and then two sources with doubt", doubted, :dubois_prade)
 
   scattered = scattered_by_the_first(edit rng)

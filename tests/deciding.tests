@@ -1,7 +1,8 @@
-import evidence { Cost, Decision, Evidence, Frame, Mass, Rule, Saved, Weight, combine }
+import evidence { Cost, Decision, Evidence, Frame, Rule, Saved, Weight, combine }
 import json
 
-import ./samples { Fault, numbers, quarrel, readings, suspects }
+import ./inputs { even_table, numbers }
+import ./samples { Fault, quarrel, readings, suspects }
 
 type Repair = new_pump | new_valve | rewire | overhaul
 
@@ -288,8 +289,7 @@ test "a decision with a margin carries the conflict" {
 
 test "a margin chooses among many actions, in order" {
   parts = numbers(200).possibilities()
-  masses = parts.map(part => Mass { on: [part], weight: Weight.ratio(1, 200) })
-  known = Evidence.of(numbers(200), masses).discounted_by(Weight.percent(10))
+  known = even_table(numbers(200)).discounted_by(Weight.percent(10))
   decision = known.decide(parts, (i, part) => if i == part { i } else { 1000 + i }, margin: 50)
   expect decision.chosen == parts[..51]
 }

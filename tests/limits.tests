@@ -3,7 +3,8 @@
 import evidence { Evidence, Frame, Mass, Rule, Weight, combine, default_max_size }
 import tasks
 
-import ./samples { Draft, World, checklist, numbers, sure_of }
+import ./inputs { checklist, evenly, numbers, sure_of }
+import ./samples { Draft, World }
 
 expect default_max_size == 20_000_000
 
@@ -155,7 +156,7 @@ test "a large set in another order is answered at the limit, and refused below i
   parts = frame.possibilities()
   half = Weight.ratio(1, 2)
   quarter = Weight.ratio(1, 4)
-  small = Evidence.of(frame, [0, 0, 1, 2].map(n => Mass { on: [n], weight: quarter }))
+  small = evenly(frame, [[0], [0], [1], [2]])
   large = sure_of(Frame.of(parts.reversed()), parts[1..])
   sources = each([small, large], [large, small])
 

@@ -3,7 +3,8 @@
 
 import evidence { Evidence, Percent, Rule, Weight, combine }
 
-import ./samples { Count, Draft, Part, Vote, VoteCount, World, numbers }
+import ./inputs { numbers }
+import ./samples { Count, Draft, Part, Vote, VoteCount, World }
 
 fn every_pick(world: World, drafts: [Draft]) -> List<List<Count>> {
   var picks: List<List<Count>> = [[]]
@@ -185,7 +186,14 @@ test "mapping agrees with the model" (world: World, draft: Draft, groups: [Part;
 // Generated sources are seldom in complete conflict, and these often are.
 test "every rule agrees with the model on three sources that are each sure of a set" {
   world = World { size: 4, is_wide: false }
-  sure = [sure_of(0, 0), sure_of(0, 1), sure_of(0, 2), sure_of(1, 1), sure_of(1, 2), sure_of(2, 2)]
+  sure = [
+    one_vote_for(0, 0),
+    one_vote_for(0, 1),
+    one_vote_for(0, 2),
+    one_vote_for(1, 1),
+    one_vote_for(1, 2),
+    one_vote_for(2, 2),
+  ]
   is_shuffled = each(false, true)
   for a in sure {
     for b in sure {
@@ -197,7 +205,7 @@ test "every rule agrees with the model on three sources that are each sure of a 
   }
 }
 
-fn sure_of(one: Part, two: Part) -> Draft {
+fn one_vote_for(one: Part, two: Part) -> Draft {
   first = Vote { one, others: [two], count: 1 }
   Draft { first, second: none, third: none, fourth: none, doubt: none, shuffle: none }
 }

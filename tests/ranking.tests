@@ -1,6 +1,7 @@
 import evidence { Evidence, Mass, Ranking, Weight }
 
-import ./samples { Draft, Fault, World, numbers, quarrel, readings, suspects }
+import ./inputs { numbers }
+import ./samples { Draft, Fault, World, quarrel, readings, suspects }
 
 test "a claim's chance counts each of its possibilities once" {
   expect readings().chance_of([:pump, :valve]) == Weight.ratio(73, 120)

@@ -1,6 +1,6 @@
 // What the tests of the public interface share.
 
-import evidence { Evidence, Frame, Mass, Percent, Rule, Weight, combine }
+import evidence { Evidence, Frame, Mass, Rule, Weight, combine }
 import random
 
 pub type Fault = pump | valve | wiring | sensor
@@ -30,19 +30,6 @@ pub fn quarrel(rule: Rule) -> Evidence<Fault> {
   first = Evidence.of(suspects(), [percent([:pump], 99), percent([:valve], 1)])
   second = Evidence.of(suspects(), [percent([:wiring], 99), percent([:valve], 1)])
   combine([first, second], rule)
-}
-
-pub fn numbers(count: Size) -> Frame<Int> { Frame.of(List.filled_by(count, n => n)) }
-
-pub fn sure_of(frame: Frame<Int>, set: [Int]) -> Evidence<Int> {
-  Evidence.simple(frame, set, Weight.one())
-}
-
-// Tests that each clear a different part with this weight. Each doubles the number of sets.
-pub fn checklist(frame: Frame<Int>, tests: Size, weight: Percent = 90) -> List<Evidence<Int>> {
-  List.filled_by(tests, cleared => {
-    Evidence.simple(frame, frame.possibilities().filter(n => n != cleared), Weight.percent(weight))
-  })
 }
 
 // A generated source. It has one to four votes, each for any set that isn't empty, and may have one

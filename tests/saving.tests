@@ -1,17 +1,20 @@
 import big { Integer, Nat }
-import bytes { Bytes }
+import bytes { Anywhere, Bytes }
 import evidence { Evidence, Frame, Mass, Problem, Rule, Saved, Weight, combine }
 import json { Json }
 
-import ./samples { Draft, World, numbers, sure_of }
+import ./inputs { in_stages, numbers, sure_of, taking_turns }
+import ./samples { Draft, World }
 
 type Part = pump | valve | wiring
 
-fn sure(part: Part, percent: Int) -> Evidence<Part> {
+fn blaming(part: Part, percent: Int) -> Evidence<Part> {
   Evidence.simple(Frame.of(Part.all), [part], Weight.ratio(percent, 100))
 }
 
-fn clashed() -> Evidence<Part> { combine([sure(:pump, 80), sure(:valve, 25)], :dempster) }
+fn clashed() -> Evidence<Part> {
+  combine([blaming(:pump, 80), blaming(:valve, 25)], :dempster)
+}
 
 fn from_json(text: [u8]) -> Evidence<Part> { Evidence.restore(json.decode<Saved<Part>>(text)) }
 
@@ -19,6 +22,16 @@ data Unreadable {}
 
 fn from_bytes(encoded: [u8]) -> Evidence<Part> {
   Evidence.restore(bytes.try_decode<Saved<Part>>(encoded) else fail Unreadable {})
+}
+
+fn through_json<T: Key + Copy + Owned + Shown + Json>(known: Evidence<T>) -> Evidence<T> {
+  Evidence.restore(json.decode<Saved<T>>(json.encode(known.saved())))
+}
+
+fn through_bytes<T: Key + Copy + Owned + Shown + Bytes<Anywhere>>(
+  known: Evidence<T>,
+) -> Evidence<T> {
+  Evidence.restore(bytes.try_decode<Saved<T>>(bytes.encode(known.saved())) else fail Unreadable {})
 }
 
 // What's already been saved has to stay readable, so this text mustn't change.
@@ -31,10 +44,10 @@ fn edited(was: Str, now: Str) -> Evidence<Part> {
 
 test "evidence is saved with its clashes, which later combinations build on" {
   expect json.encode(clashed().saved()) == clashed_json
-  restored = each(from_json(clashed_json), from_bytes(bytes.encode(clashed().saved())))
+  restored = each(from_json(clashed_json), through_bytes(clashed()))
   expect restored == clashed()
 
-  later = combine([restored, sure(:wiring, 40)], :yager)
+  later = combine([restored, blaming(:wiring, 40)], :yager)
   expect later.conflict == Weight.ratio(23, 50) and later.discarded == Weight.ratio(1, 5)
 }
 
@@ -42,17 +55,15 @@ test "any evidence is restored as it was" (world: World, first: Draft, stages: [
   var known = world.evidence(first)
   for (draft, rule) in stages {
     known = combine([world.evidence(draft), known], rule) catch :complete_conflict { continue }
-    expect Evidence.restore(json.decode<Saved<Int>>(json.encode(known.saved()))) == known
-    expect bytes.try_decode<Saved<Int>>(bytes.encode(known.saved())) is some(saved)
-      and Evidence.restore(saved) == known
+    expect through_json(known) == known
+    expect through_bytes(known) == known
   }
 }
 
 test "any text can be a possibility in saved evidence" (name: Text) {
   known = Evidence.simple(Frame<Text>.of(["{name}\"", name]), [name], Weight.percent(10))
-  expect Evidence.restore(json.decode<Saved<Text>>(json.encode(known.saved()))) == known
-  expect bytes.try_decode<Saved<Text>>(bytes.encode(known.saved())) is some(saved)
-    and Evidence.restore(saved) == known
+  expect through_json(known) == known
+  expect through_bytes(known) == known
 }
 
 data Visit is Json, Bytes { number: Int, findings: Saved<Part> }
@@ -127,10 +138,9 @@ fn with_long_weight(places: Size = 6000) -> Evidence<Part> {
 }
 
 test "a long weight or conflict is restored from bytes, and JSON's refusal names its limit" {
-  known = each(with_long_weight(), combine([with_long_weight(), sure(:valve, 100)], :dempster))
-  expect from_bytes(bytes.encode(known.saved())) == known
-  expect from_json(json.encode(known.saved())) fails problem
-    and "{problem}".contains("5,000 digits")
+  known = each(with_long_weight(), combine([with_long_weight(), blaming(:valve, 100)], :dempster))
+  expect through_bytes(known) == known
+  expect through_json(known) fails problem and "{problem}".contains("5,000 digits")
 }
 
 // Saves as README.md's example does, and returns none if that's refused.
@@ -138,29 +148,20 @@ fn to_json(known: Evidence<Int>) -> Text? {
   json.encode(known.saved_for_json()) catch :too_long_for_json { none }
 }
 
-// Adds sources one at a time by Yager's rule. They take turns to name each of four parts.
-fn monitored(count: Size) -> Evidence<Int> {
-  votes = List.filled_by(count, n => Evidence.simple(numbers(4), [n % 4], Weight.percent(37)))
-  var known = votes[0]
-  for vote in votes[1..] { known = combine([known, vote], :yager) }
-  known
+fn is_saved_for_json(known: Evidence<Int>) -> Bool {
+  to_json(known) == json.encode(known.saved()) and through_json(known) == known
 }
 
 test "a monitor is told as it saves that its conflict has grown too long for JSON" {
-  fits = monitored(70)
+  fits = in_stages(taking_turns(numbers(4), 70), :yager)
   expect fits.conflict.denominator.decimal().size == 4932
-  expect to_json(fits) is some(text)
-    and text == json.encode(fits.saved())
-    and Evidence.restore(json.decode<Saved<Int>>(text)) == fits
+  expect is_saved_for_json(fits)
 
-  long = monitored(71)
+  long = in_stages(taking_turns(numbers(4), 71), :yager)
   expect long.conflict.denominator.decimal().size == 5073
   expect to_json(long) is none and to_json(long.discounted_by(Weight.one())) is none
 
-  for known in [fits, long] {
-    expect bytes.try_decode<Saved<Int>>(bytes.encode(known.saved())) is some(saved)
-      and Evidence.restore(saved) == known
-  }
+  for known in [fits, long] { expect through_bytes(known) == known }
 }
 
 test "a weight of 5,000 digits is saved for JSON, and a longer one is refused in a short sentence" {
@@ -218,7 +219,7 @@ test "weights that each fit are saved for JSON, however long they'd be over one 
   })
 
   known = Evidence.of(frame, masses)
-  expect to_json(known) is some(text) and Evidence.restore(json.decode<Saved<Int>>(text)) == known
+  expect is_saved_for_json(known)
 }
 
 // What's already been saved has to stay readable, so these fields mustn't change.

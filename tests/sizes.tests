@@ -4,7 +4,7 @@ import evidence { Evidence, Frame, Mass, Percent, Rule, Weight, combine }
 import random
 import tasks
 
-import ./samples { checklist, numbers, sure_of }
+import ./inputs { checklist, even_table, evenly, numbers, shuffled, sure_of }
 
 // Work that grows too fast is stopped here, before it can fill the machine.
 const modest = tasks.Limits { cpu: :total(5s), memory: 100 << 20 }
@@ -13,12 +13,7 @@ const brief = tasks.Limits { ..modest, cpu: :total(1s) }
 test "40 sources that each rule out a different possibility can be pooled" {
   rule = each(Rule.average, Rule.disjunctive)
   conflict = tasks.isolated(limits: modest, () => {
-    frame = numbers(40)
-    sources = frame.possibilities().map(ruled_out => {
-      Evidence.simple(frame, frame.possibilities().filter(n => n != ruled_out), Weight.percent(50))
-    })
-
-    combine(sources, rule).conflict
+    combine(checklist(numbers(40), 40, weight: 50), rule).conflict
   })
 
   expect conflict == Weight.ratio(1, 1 << 40)
@@ -58,12 +53,9 @@ test "many sources that all allow one possibility are averaged, with no conflict
   frame = numbers(100)
   shared_one = rng.below(100)
   sources = List.filled_by(40, _ => {
-    masses = List.filled_by(3, _ => {
-      on = frame.possibilities().filter(n => n == shared_one or rng.below(10) > 0)
-      Mass { on, weight: Weight.ratio(1, 3) }
-    })
-
-    Evidence.of(frame, masses)
+    evenly(frame, List.filled_by(3, _ => {
+      frame.possibilities().filter(n => n == shared_one or rng.below(10) > 0)
+    }))
   })
 
   expect tasks.isolated(limits: modest, () => combine(sources, :average).conflict).is_zero()
@@ -73,12 +65,9 @@ test "the clash between two sources is found without keeping each pair's interse
   var rng = random.new(1)
   frame = numbers(60)
   sources = List.filled_by(2, _ => {
-    masses = List.filled_by(1500, _ => {
-      on = frame.possibilities().filter(n => n == 0 or rng.below(2) == 0)
-      Mass { on, weight: Weight.ratio(1, 1500) }
-    })
-
-    Evidence.of(frame, masses)
+    evenly(frame, List.filled_by(1500, _ => {
+      frame.possibilities().filter(n => n == 0 or rng.below(2) == 0)
+    }))
   })
 
   expect tasks.isolated(limits: modest, () => sources[0].conflict_with(sources[1])).is_zero()
@@ -86,10 +75,7 @@ test "the clash between two sources is found without keeping each pair's interse
 
 test "a source can give each of 100,000 possibilities its own weight" {
   support = tasks.isolated(limits: modest, () => {
-    frame = numbers(100_000)
-    weight = Weight.ratio(1, 100_000)
-    known = Evidence.of(frame, frame.possibilities().map(n => Mass { on: [n], weight }))
-    known.assess([0, 99_999]).support
+    even_table(numbers(100_000)).assess([0, 99_999]).support
   })
 
   expect support == Weight.ratio(2, 100_000)
@@ -98,7 +84,7 @@ test "a source can give each of 100,000 possibilities its own weight" {
 test "a weight for each of 100,000 categories can be refined" {
   frame = numbers(100_000)
   weight = Weight.ratio(1, 100_000)
-  known = Evidence.of(frame, frame.possibilities().map(n => Mass { on: [n], weight }))
+  known = even_table(frame)
   fine = numbers(200_000)
   expect tasks.isolated(limits: modest, () => known.refined(fine, n => n / 2).weight_on([14, 15]))
     == weight
@@ -108,8 +94,8 @@ type Call = ask | list | discount | coarsen | refine | reorder | update | pool
 
 test "many small sets on a large frame take work in proportion to their size" {
   count = 50_000
-  var rng = random.new(1), shuffled = List.filled_by(count, n => Int(n))
-  rng.shuffle(edit shuffled)
+  var rng = random.new(1)
+  order = shuffled(edit rng, count)
   frame = numbers(count)
   backwards = Frame.of(frame.possibilities().reversed())
   halved = numbers(count / 2)
@@ -117,13 +103,13 @@ test "many small sets on a large frame take work in proportion to their size" {
 
   // The possibilities are paired off at random, and each pair has the same weight.
   weight = Weight.ratio(2, count)
-  pair = shuffled[..2]
-  known = Evidence.of(frame, shuffled.chunks(2).map(on => Mass { on: copy on, weight }))
+  pair = order[..2]
+  known = evenly(frame, order.chunks(2).map(on => copy on))
   rumor = Evidence.simple(frame, pair, Weight.percent(50))
 
   call = each(Call.all)
   expect tasks.isolated(limits: modest, () => match call {
-    :ask => known.assess(shuffled[..count / 2]).support == Weight.percent(50)
+    :ask => known.assess(order[..count / 2]).support == Weight.percent(50)
     :list => known.masses().size == count / 2
     :discount => known.discounted_by(Weight.percent(50)).weight_on(pair) == Weight.ratio(1, count)
     :coarsen => known.coarsened(halved, n => n / 2).weight_on(pair.map(n => n / 2)) == weight
@@ -150,11 +136,10 @@ test "complete conflict is reported, however much work the other sources would b
   ruled_out_by = List.filled_by(200, n => if n < 3 { n } else { rng.below(3) })
   var sources = checklist(frame, 60)
   for source in 0..3 {
-    var order = copy frame.possibilities()
-    rng.shuffle(edit order)
-    sets = order.filter(n => ruled_out_by[n] != source).chunks(1 + rng.below(100)).list()
-    masses = sets.map(on => Mass { on: copy on, weight: Weight.ratio(1, sets.size) })
-    sources.insert(sources.size - rng.below(30), Evidence.of(Frame.of(order), masses))
+    order = shuffled(edit rng, 200)
+    sets =
+      order.filter(n => ruled_out_by[n] != source).chunks(1 + rng.below(100)).map(on => copy on)
+    sources.insert(sources.size - rng.below(30), evenly(Frame.of(order), sets))
   }
 
   expect tasks.isolated(limits: modest, () => combine(sources, :dempster)) fails :complete_conflict
@@ -163,7 +148,7 @@ test "complete conflict is reported, however much work the other sources would b
 test "a weight for each of 200,000 possibilities is combined under Dubois and Prade's rule" {
   frame = numbers(200_000)
   weight = Weight.ratio(1, 200_000)
-  even = Evidence.of(frame, frame.possibilities().map(n => Mass { on: [n], weight }))
+  even = even_table(frame)
   rumor = Evidence.simple(frame, [0], Weight.percent(80))
   sources = each([even, rumor], [rumor, even])
 
@@ -177,12 +162,11 @@ test "a weight for each of 200,000 possibilities is combined under Dubois and Pr
 // No set in these answers is larger than the two that it came from, unless it's the whole frame.
 test "under any rule, two sources with a small answer are combined in little memory" {
   count = 60_000
-  var rng = random.new(each(1, 2, 3)), shuffled = List.filled_by(count, n => Int(n))
-  rng.shuffle(edit shuffled)
+  var rng = random.new(each(1, 2, 3))
+  order = shuffled(edit rng, count)
   frame = numbers(count)
-  weight = Weight.ratio(2, count)
-  known = Evidence.of(frame, shuffled.chunks(2).map(on => Mass { on: copy on, weight }))
-  rumor = Evidence.simple(frame, shuffled[..2 + 2 * rng.below(3)], Weight.percent(50))
+  known = evenly(frame, order.chunks(2).map(on => copy on))
+  rumor = Evidence.simple(frame, order[..2 + 2 * rng.below(3)], Weight.percent(50))
   sources = each([known, rumor], [rumor, known])
 
   clash = known.assess(rumor.masses()[0].on).support.complement().times(Weight.percent(50))
@@ -257,8 +241,7 @@ test "a large set that many pairs lead to takes work only once, wherever its sou
   }
 
   large = sure_of(frame, frame.possibilities().filter(n => not left_out.has(n)))
-  weight = Weight.ratio(1, 50_000)
-  spread = Evidence.of(frame, List.filled_by(50_000, n => Mass { on: [4 * n], weight }))
+  spread = evenly(frame, List.filled_by(50_000, n => [4 * n]))
   for place in [0, 2, 3] {
     var sources: List<Evidence<Int>> = [sure_of(frame, [named]), spread, sure_of(frame, [1])]
     sources.insert(place, large)
@@ -275,12 +258,7 @@ test "a large set that many pairs lead to takes work only once, wherever its sou
 test "a source in another order adds little work, wherever it comes" {
   set_time_limit(120s)
   var rng = random.new(1)
-  frames = List.filled_by(1 + each(1, 3), _ => {
-    var order = List.filled_by(100_000, n => Int(n))
-    rng.shuffle(edit order)
-    Frame.of(order)
-  })
-
+  frames = List.filled_by(1 + each(1, 3), _ => Frame.of(shuffled(edit rng, 100_000)))
   others = List.filled_by(400, n => {
     Evidence.simple(frames[1 + n % (frames.size - 1)], [rng.below(3)], Weight.percent(37))
   })
