@@ -1,4 +1,4 @@
-// The limit on a combination's size. test/limits.stet has the inputs that reach the default.
+// The limit on a combination's size. test/too_large.stet has the inputs that reach the default.
 
 import evidence { Evidence, Frame, Mass, Rule, Weight, combine, default_max_size }
 import tasks
@@ -117,7 +117,7 @@ test "ignorance that comes first doesn't count, even where the frame is the larg
     == least_limit([sure, sure], :dempster)
 }
 
-// test/limits.stet has the same sources refused, with the sure one last.
+// test/too_large.stet has the same sources refused, with the sure one last.
 test "a checklist isn't too large after a source that's sure of a small set" {
   frame = numbers(30)
   tests = checklist(frame, 30, weight: 50)

@@ -1,4 +1,5 @@
-// Inputs whose answers are small, so that the work has to be too.
+// Checks that a call's time and memory don't grow much faster than its input and its answer. These
+// inputs are just large enough to show that. The largest need a built program, so they're in test/.
 
 import evidence { Evidence, Frame, Mass, Percent, Rule, Weight, combine }
 import random

@@ -1,10 +1,13 @@
-// Makes large combinations whose answers are about the size of their sources, checks them, and
-// prints how long each took. Each has to end within ten seconds.
+// Checks the answers of large combinations. Those that have to be refused are in too_large.stet.
 
-import evidence { Evidence, Frame, Mass, Weight, combine }
+import big { Nat }
+import evidence { Evidence, Frame, Mass, Rule, Weight, combine }
+import random
 
-import ../tests/inputs { even_table, evenly, numbers, taking_turns }
-import ./timing { promptly, timed }
+import ../tests/inputs {
+  checklist, even_table, evenly, in_stages, numbers, random_sets, taking_turns,
+}
+import ./timing { promptly, timed, unlimited }
 
 fn both_orders(a: Evidence<Int>, b: Evidence<Int>) -> List<List<Evidence<Int>>> { [[a, b], [b, a]] }
 
@@ -97,9 +100,64 @@ fn one_in_another_order(frame: Frame<Int>) {
   }
 }
 
+fn million_in_another_order() -> Bool {
+  frame = numbers(1_000_000)
+  backwards = Frame.of(frame.possibilities().reversed())
+  even = Evidence.simple(frame, frame.possibilities().filter(n => n % 2 == 0), Weight.percent(50))
+  last = Evidence.simple(backwards, [999_999], Weight.percent(40))
+  even.conflict_with(last) == Weight.percent(20)
+    and combine([even, last], :dempster).assess([999_999]).support == Weight.percent(25)
+}
+
+fn is_whole(known: Evidence<Int>) -> Bool {
+  known.assess(known.frame.possibilities()).support.is_one()
+}
+
+fn many_sets() {
+  var rng = random.new(1)
+  frame = numbers(100)
+  pair = [random_sets(edit rng, frame, 1000), random_sets(edit rng, frame, 1000)]
+  for rule in Rule.all {
+    timed("two sources of 1,000 sets, {rule}", unlimited, () => is_whole(combine(pair, rule)))
+  }
+}
+
+// Each source rules out a different possibility, so they clash only if all of them are believed.
+fn ruling_out(count: Size, rule: Rule) -> Bool {
+  sources = checklist(numbers(count), count, weight: 50)
+  combine(sources, rule).conflict == Weight.big_ratio(Nat.from_u64(1), Nat.from_u64(1).shl(count))
+}
+
+fn is_right_at_once(sources: [Evidence<Int>], rule: Rule) -> Bool {
+  known = combine(sources, rule)
+  is_whole(known) and known.assess([0]) == known.assess([3])
+}
+
+fn is_right_in_stages(sources: [Evidence<Int>], rule: Rule) -> Bool {
+  known = in_stages(sources, rule)
+  is_whole(known) and (rule != :dempster or known == combine(sources, rule))
+}
+
+fn many_sources() {
+  for rule in [Rule.disjunctive, Rule.average] {
+    timed("1,000 sources that each rule one out, {rule}", unlimited, () => ruling_out(1000, rule))
+  }
+
+  votes = taking_turns(numbers(4), 10_000)
+  for rule in Rule.all {
+    timed("10,000 sources at once, {rule}", unlimited, () => is_right_at_once(votes, rule))
+    timed("300 sources in stages, {rule}", unlimited, () => is_right_in_stages(votes[..300], rule))
+  }
+
+  timed("1,000 in stages, dempster", unlimited, () => is_right_in_stages(votes[..1000], :dempster))
+}
+
 fn main() {
   two_tables()
   million = numbers(1_000_000)
   a_table_and_a_rumor(million)
   one_in_another_order(million)
+  timed("a million possibilities in another order", unlimited, million_in_another_order)
+  many_sets()
+  many_sources()
 }
