@@ -1,12 +1,15 @@
 # Weights of Evidence
 
-A Stet package for Dempster-Shafer evidence. A source puts weight on whole sets of possibilities,
-such as "the pump or the valve", with no view on which. You can combine sources, discount unreliable
-ones and move to coarser or finer categories. For any claim, you get the weight that supports it,
-the weight that allows it and how much the sources clashed. You can then rank the possibilities, and
-choose an action by its cost. Every weight and cost is an exact fraction.
+This Stet package weighs reports that are vague, unreliable or at odds with each other, by
+Dempster-Shafer theory. A source can put weight on a whole set of possibilities, such as "the pump or
+the valve", with no view on which. You combine your sources, and ask how well they support a claim
+and how much they clashed. You can then rank the possibilities, or choose an action by its cost.
+Every weight and cost is an exact fraction.
 
-Add it to a program with `stet add PATH/TO/THIS/FOLDER weights/evidence`.
+## A first program
+
+Add the package to your program with `stet add PATH/TO/THIS/FOLDER weights/evidence`. Then list what
+might be true, which is called the *frame*, say what each source reports, and combine them.
 
 ```stet
 import weights/evidence { Evidence, Frame, Mass, Weight, combine }
@@ -23,14 +26,46 @@ fn main() {
     Mass { on: [:wiring], weight: Weight.parse("1/3") },
   ])
 
+  // The meter is only 90% reliable, so it's discounted by 10%.
   both = combine([pressure, meter.discounted_by(Weight.percent(10))], :dempster)
   pump = both.assess([:pump])
   Console.print("{pump.support} to {pump.plausibility}, with conflict {pump.conflict.to_fixed(2)}")
 }
 ```
 
-That prints `15/19 to 35/38, with conflict 0.24`. demo/main.stet is a longer example, which compares
-the rules and maps between categories. Run it with `stet run demo/main.stet`.
+That prints `15/19 to 35/38, with conflict 0.24`. The first number is the pump's *support*, which is
+the weight that points to it and nothing else. The second is its *plausibility*, which is the weight
+that doesn't rule it out. The *conflict* says that 24% of the sources' joint weight was on reports
+that can't both be true. For a longer example, run `stet run demo/main.stet`.
+
+## What you can rely on
+
+**These are proved** for every call that returns:
+- The weights total exactly one, and a claim's support never exceeds its plausibility.
+- Combining, discounting and mapping give exactly the weights that they're defined to.
+- Dempster's rule refuses sources in complete conflict, and reports exactly how much weight it
+  discarded. Combining with total ignorance changes no weight under that rule.
+- A decision never chooses an action when another costs less however the weight is shared.
+
+**These are only tested:** parsing and printing, `==`, writing and reading JSON and bytes, which
+combinations are too large, the time and memory that a call takes, and that valid input doesn't panic.
+
+A combination that would need too many sets is refused. Nothing limits a call's time or the length of
+its fractions, so read [Time and memory](#time-and-memory) before you use large or untrusted input.
+
+## Where to look things up
+
+| Section | It answers |
+|-|-|
+| [The calls](#the-calls) | What can I call? |
+| [Stating evidence](#stating-evidence) | What may a frame, a source or a mapping contain? |
+| [Combining](#combining) | What does each rule do, and how is conflict recorded? |
+| [Ranking and deciding](#ranking-and-deciding) | What's likeliest, and which action should I take? |
+| [Saving](#saving) | How do I keep evidence between runs? |
+| [The size limit](#the-size-limit) | Why was a combination too large, and what can I do about it? |
+| [Time and memory](#time-and-memory) | What's quick, and what isn't? |
+| [What's proved](#whats-proved), [What's only tested](#whats-only-tested) | Exactly what has been checked, and how? |
+| [Working on the package](#working-on-the-package) | Where are the code and its tests? |
 
 ## The calls
 
@@ -41,7 +76,7 @@ the rules and maps between categories. Run it with `stet run demo/main.stet`.
 | `Evidence.of(frame, masses)` | States a source's weights, which have to total exactly one. |
 | `Evidence.simple(frame, set, weight)` | Puts weight on one set, and the rest on the whole frame. |
 | `Evidence.ignorance(frame)` | Puts all the weight on the whole frame. |
-| `combine(sources, rule)` | Combines any number of independent sources, unless that's [too large](#sizes). |
+| `combine(sources, rule)` | Combines any number of independent sources, unless that's [too large](#the-size-limit). |
 | `a.conflict_with(b)` | Says how much two would clash, without combining them. |
 | `a.discounted_by(rate)` | Moves that fraction of each weight to the whole frame. For a source that's 90% reliable, the rate is 10%. |
 | `a.coarsened(frame, category_of)` | Restates the evidence in coarser categories. |
@@ -55,7 +90,22 @@ the rules and maps between categories. Run it with `stet run demo/main.stet`.
 
 A call that's refused fails with a `Problem` or a `BadWeight`, which prints as a sentence.
 
-## The rules, and conflict
+## Stating evidence
+
+- A frame can't be empty or list a possibility twice. A set may repeat one, and its order is ignored.
+- A possibility that isn't in the frame is refused wherever it's named, even in a claim.
+- `Evidence.of` adds up the weights of a set that's listed twice. It refuses a total that isn't
+  exactly one, and never rescales it.
+- In a mapping, each finer possibility is in exactly one category, and a category with no members is
+  refused.
+
+## Combining
+
+`combine` takes one source or more. They need the same possibilities, in any order, and the result
+has the first one's frame. A source that's given twice counts twice, and so does its record of
+conflict.
+
+### The five rules
 
 Think of each source as picking one of its sets by weight. A *clash* is a pick whose sets have
 nothing in common, and the *conflict* is the total weight of the clashes.
@@ -68,19 +118,25 @@ nothing in common, and the *conflict* is the total weight of the clashes.
 | `:disjunctive` | the union of its sets | does too. |
 | `:average` | each of its sets, in equal parts | does too. |
 
+Pass all the sources in one call when you can. Under Yager's rule, Dubois and Prade's and the
+average, combining in stages gives different weights.
+
+### The record of conflict
+
 Evidence carries its `conflict` under every rule, and `discarded` is the weight that Dempster's rule
 threw away. Both cover all the combinations that led to it: steps of 20% and then 50% leave 40%, so
 the record is 60%. Discounting and mapping keep that record.
 
-Pass all the sources in one call when you can. Under Yager's rule, Dubois and Prade's and the
-average, combining in stages gives different weights.
-
 ## Ranking and deciding
+
+### Chances
 
 A *sharing* divides each set's weight among that set's members, in any proportions. The *betting*
 sharing divides it equally, and what a possibility gets from that is its *chance*. A claim's chance
 is the sum of its possibilities'. `ranking().possibilities` has each one's `support`, `chance` and
 `plausibility`, with the highest chance first and ties in the frame's order.
+
+### Choosing an action
 
 To decide, list your actions, and say what each costs under each possibility. A cost is any Int, and
 a negative one is a gain. An action can be of any type that a possibility can.
@@ -145,6 +201,8 @@ The lowest score comes first, with ties in your order, and `chosen` has all that
 cost is a `Cost`, which prints in lowest terms and has `compare`, `to_fixed` and `to_float`.
 `Cost.of(300)` makes one to compare with.
 
+### Near ties
+
 To treat a near tie as a tie, give a `margin`, which is an Int in the same units as the costs, and is
 0 by default. `chosen` then has the actions whose scores are no more than that above the lowest, in
 the decision's order, so the best is still first. Exactly the margin above counts, and the comparison
@@ -154,77 +212,20 @@ caution. It changes nothing else in the decision, and raising it never drops an 
 **A beaten action is never chosen, whatever the margin.** That's why patching is left out above,
 though it scores only 9 more than rewiring. It's still in `actions`, with its score.
 
+### When a decision is refused
+
 A ranking and a decision both carry the evidence's `conflict` and `discarded`. A decision fails with
 `:no_actions`, `:repeated_action`, `:conflict_above_ceiling` if you gave a `ceiling`, or
 `:negative_margin`, in that order. `cost_of` has to be pure, and may be asked for the same cost many
 times. If it doesn't know one, have it fail, and the decision fails with it.
+
+### How the frame affects a choice
 
 **Chances depend on how finely the possibilities are divided.** With total ignorance between
 "mechanical" and "electrical", each has a chance of 1/2. Split "mechanical" into the pump and the
 valve, and its chance is 2/3, though nothing was learned. Betting costs move too, and can change the
 choice. The least and greatest costs don't, and nor does what beats what, so give a caution if your
 frame's divisions are arbitrary.
-
-## Sizes
-
-Each of these takes a second or less: a million possibilities, even with a weight for each; two
-sources of 1,000 sets each; or 10,000 sources on four possibilities.
-
-A *table* puts all its weight on single possibilities, as a classifier does. Two tables, discounted
-or not, take time in proportion to their size under Dempster's rule, Yager's and the average, and in
-`conflict_with`. That's about 0.1 s for 100,000 possibilities. A table of a million, and a source
-that's 80% sure of one of them, take about a second under any rule.
-
-Sources whose frames are in another order are renumbered to match the first. That looks up each
-possibility once for each order, unless the sources keep switching among more than 16 orders. So 1,000
-small sources on a million possibilities take under a second, wherever one in another order comes.
-Renumbering a large set, other than the whole frame, adds about 2 ms for each million members.
-
-In general, a combination tries each pair of sets, so their number can grow to the product of the
-sources' numbers. One whose size is over `max_size` fails with `:too_large`.
-
-- **A set counts 8, and 1 for each member,** up to 1 for each 64 of the frame's possibilities,
-  rounded up. So in a frame of up to 64, any set that can have weight counts 9.
-- **A combination's size is that of its sources' sets, plus the most that it keeps after any one
-  source.** A source counts for at least as much as the whole frame.
-- **The default is 20,000,000** (`default_max_size`). That's about two million small sets, and keeps
-  a call's sets under 1 GB. To change it for one call, write
-  `combine(sources, rule, max_size: 100_000_000)`. It can be from 0 to `system.no_limit`.
-
-| Rule | What it keeps after each source |
-|-|-|
-| `:dempster`, `:yager` | The intersections so far, starting from the whole frame. |
-| `:dubois_prade` | Each intersection together with its union, and after the last source, the answer's sets. |
-| `:disjunctive` | The unions so far. |
-| `:average` | The sources' different sets so far. |
-
-The last three first find the conflict, and the limit applies to that too. It keeps the
-intersections, but merges those that can no longer clash. So 30 sources that each rule out a
-different possibility are too large for the first three rules, and the other two pool them at once.
-The order of the sources can matter, so put first any that's sure of a small set.
-
-Whatever the limit, one source alone is never too large, and nor is `conflict_with`. Under
-Dempster's rule, total ignorance doesn't count as a source. Those take whatever memory they need.
-Having no sources, different possibilities and complete conflict are all reported before the size,
-in that order.
-
-**Time and the length of fractions are unlimited,** and the memory for long fractions isn't counted.
-Fractions lengthen with each source, and the record of conflict lengthens much faster if a rule other
-than Dempster's is used in stages. 1,000 stages of Yager's rule take about four seconds, and twice as
-many take 14 times as long.
-
-**Rankings and decisions have no limit.** Ranking a million possibilities, or from a million sets,
-takes about a second. A decision keeps at most two actions' costs at a time, and nothing for each
-set. It goes through the costs and the sets a few times for each action, which takes about 0.3 s for
-a million sets.
-
-It then compares each action with those that have a strictly lower score, lowest first, until it finds
-one that beats it. When all the actions tie for score, or all but a few, the time is in proportion to
-their number, and 100,000 on a small frame take under a second. **It grows with the square of their
-number when many actions each pass over many lower ones that don't beat them.** That happens with many
-different scores and little beaten, or with just two large groups of ties. A comparison is quick unless
-one action is lower in all three costs, and then it goes through the costs and the sets again. So 200
-actions on a million possibilities can take a minute and a half.
 
 ## Saving
 
@@ -264,9 +265,14 @@ The JSON looks like this:
 }
 ```
 
+### What restoring checks
+
 Restoring refuses whatever `Frame.of` and `Evidence.of` refuse. It also refuses a missing `conflict`
 or `discarded`, a `discarded` of 1, and a `discarded` greater than `conflict`. **Otherwise the record
 is taken on trust,** since the sources aren't saved, so whoever can edit the copy can hide a clash.
+They can also make restoring [take gigabytes](#what-can-be-slow-or-large).
+
+### Numbers that are too long for JSON
 
 JSON writes a weight of any length, but only reads one with up to 5,000 digits in a number, which
 the conflict can pass in 71 stages. So `saved_for_json` fails with `:too_long_for_json` if a weight,
@@ -274,11 +280,105 @@ the conflict can pass in 71 stages. So `saved_for_json` fails with `:too_long_fo
 returns just what `saved` does. `saved` makes no such check, and nothing checks a `Weight` in a type of
 your own. Bytes have no such limit, so use them for evidence that's built up over many runs.
 
+## The size limit
+
+A combination's sets can grow in number to the product of the sources' numbers, so one whose size is
+over `max_size` fails with `:too_large`. The default is 20,000,000 (`default_max_size`). That's about
+two million small sets, and keeps a call's sets under 1 GB.
+
+Whatever the limit, one source alone is never too large, and nor is `conflict_with`. Under
+Dempster's rule, total ignorance doesn't count as a source. Those take whatever memory they need.
+Having no sources, different possibilities and complete conflict are all reported before the size,
+in that order.
+
+### If a combination is too large
+
+Take a checklist that tests each of 30 parts, where each test puts some weight on "not this part".
+Every test doubles the number of intersections, so it's too large for Dempster's rule, Yager's, and
+Dubois and Prade's.
+
+- **Put first any source that's sure of a small set.** Dempster's rule combines the checklist after a
+  source that's sure of "part 0 or part 1", but refuses it if that source comes last.
+- **Use the average or the disjunctive rule.** Both combine the checklist at once.
+- **Put each test beside its repeat.** If the checklist is run and then run again, the 60 tests are
+  too large even to average, because finding their conflict takes too many sets. In the order 0, 0,
+  1, 1 and so on, they're averaged within a second.
+- **Raise the limit for one call,** as in `combine(sources, rule, max_size: 100_000_000)`. It can be
+  from 0 to `system.no_limit`.
+
+### How the size is counted
+
+A set counts 8, and 1 for each member, up to 1 for each 64 of the frame's possibilities, rounded up.
+So in a frame of up to 64, any set that can have weight counts 9.
+
+A combination's size is that of its sources' sets, plus the most that it keeps after any one source.
+A source counts for at least as much as the whole frame.
+
+| Rule | What it keeps after each source |
+|-|-|
+| `:dempster`, `:yager` | The intersections so far, starting from the whole frame. |
+| `:dubois_prade` | Each intersection together with its union, and after the last source, the answer's sets. |
+| `:disjunctive` | The unions so far. |
+| `:average` | The sources' different sets so far. |
+
+The last three first find the conflict, and the limit applies to that too. It keeps the
+intersections, but merges those that can no longer clash. After the last source, it counts only 8 if
+any pick clashes, and 9 if any doesn't.
+
+## Time and memory
+
+### What's quick
+
+A *table* is a source that puts all its weight on single possibilities, as a classifier does.
+
+| Job | Time |
+|-|-|
+| Stating a million possibilities, even with a weight for each | A second or less |
+| Combining two sources of 1,000 sets each, or 10,000 sources on four possibilities | A second or less |
+| Combining two tables, discounted or not, by Dempster's rule, Yager's or the average, or asking for their conflict | About 0.1 s for each 100,000 possibilities |
+| Combining a table of a million with a source that's 80% sure of one of them, by any rule | About a second |
+| Combining 1,000 small sources on a million possibilities, with one in another order anywhere among them | Under a second |
+| Ranking a million possibilities, or from a million sets | About a second |
+| Deciding from a million small sets | About 0.3 s for each action |
+| Deciding among 100,000 actions on a small frame, if all or nearly all of them tie | Under a second |
+
+### What can be slow or large
+
+The size limit counts only a combination's sets. It doesn't count time or the memory for long
+fractions, and it doesn't apply to rankings, decisions or restoring.
+
+**Restoring has no limit on memory.** 1 MB of JSON from a stranger can take over 2 GB before it's
+refused, as when it has 20,000 weights with different 19-digit denominators.
+
+**Combining in stages lengthens the fractions.** They grow with each source, and the record of
+conflict grows much faster under a rule other than Dempster's. 1,000 stages of Yager's rule take about
+four seconds, and twice as many take 14 times as long.
+
+**Discounting what's known before each new source grows slow, even under Dempster's rule.** Adding
+10,000 sources on four possibilities one at a time takes about six seconds. With a discount of 1%
+before each, it takes over two minutes.
+
+**A decision's time goes by the sets' members, and not just by how many sets there are.** It goes
+through every member of every set a few times for each action. Ten actions take 0.01 s on 10,000 sets
+of one part each, and seven seconds on 10,000 sets that average 5,000 parts. It needs little memory,
+since it keeps at most two actions' costs at a time, and nothing for each set.
+
+**A decision's time can grow with the square of the number of actions.** Each is compared with those
+that have a strictly lower score, lowest first, until one beats it. That's slow if there are many
+different scores and little is beaten, or if there are two large groups of ties. A comparison is quick
+unless one action is lower in its least, betting and greatest costs, and then it goes through the
+costs and the sets again. So 200 actions on a million possibilities can take a minute and a half.
+
+**Sources in other orders have to be lined up with the first.** That looks up each possibility once
+for each order, or once for each source if they keep switching among more than 16 orders. Lining up a
+large set, other than the whole frame, adds about 2 ms for each million members.
+
 ## What's proved
 
 These hold for every call that returns, within [the limits below](#where-the-proofs-stop).
 
-**Stating evidence**
+### Proved of stating evidence
+
 - The weights of any evidence total exactly one, and none is on the empty set.
 - `Frame.of` accepts just the lists that aren't empty and have no repeats, and keeps their order.
 - A list of possibilities stands for exactly the set of them, and is refused if one isn't in the
@@ -288,13 +388,17 @@ These hold for every call that returns, within [the limits below](#where-the-pro
 - `Evidence.simple` accepts any set within the frame, unless it's empty and the weight isn't zero.
   The set gets that weight, and the whole frame gets the rest.
 
-**Asking about it**
+### Proved of asking about it
+
 - A claim's support is the weight on the sets within it, and its plausibility is the weight on those
   that overlap it. The support never exceeds the plausibility.
 - `weight_on` returns the set's weight. `masses` lists each set that has any, once and with that
   weight, and those weights total one.
 
-**Combining,** for any number of sources, whose frames may be in different orders
+### Proved of combining
+
+These hold for any number of sources, whose frames may be in different orders.
+
 - Whatever the limit, any answer has exactly the weights that its rule defines above.
 - Whatever the limit, a call fails with `:no_sources` just when there are none, and with
   `:different_frames` just when their possibilities differ. Otherwise it fails with
@@ -311,7 +415,8 @@ These hold for every call that returns, within [the limits below](#where-the-pro
   either side and whatever the limit. The weights, `conflict` and `discarded` stay as they were. The
   frame's order, which `==` also compares, is the first source's.
 
-**Discounting and mapping**
+### Proved of discounting and mapping
+
 - A discount moves exactly its rate of each weight to the whole frame, and never raises any claim's
   support.
 - Coarsening moves each set's weight to the categories that it touches, and refining moves it to all
@@ -319,7 +424,10 @@ These hold for every call that returns, within [the limits below](#where-the-pro
   coarser frame, and each category a member.
 - A claim that both frames can express gets the same support, plausibility and conflict in each.
 
-**Saving,** apart from writing and reading the format
+### Proved of saving
+
+These don't cover writing and reading the format.
+
 - In any evidence, `discarded` is less than 1, and no more than `conflict`.
 - Restoring accepts just what's described under [Saving](#saving), and returns the frame, weights,
   `conflict` and `discarded` that it was given. Those weights total exactly one, whatever was done to
@@ -329,7 +437,8 @@ These hold for every call that returns, within [the limits below](#where-the-pro
 - `saved_for_json` fails with `:too_long_for_json` just when a weight that `masses` lists, `conflict`
   or `discarded` has over 5,000 digits in a number. Otherwise it returns what `saved` does.
 
-**Ranking and deciding**
+### Proved of ranking and deciding
+
 - A claim's chance is what its possibilities get from the betting sharing, and lies from its support
   to its plausibility. It's refused just when it names a possibility that isn't in the frame.
 - A ranking lists each possibility once, with its support, chance and plausibility, in the order
@@ -378,9 +487,9 @@ These hold for every call that returns, within [the limits below](#where-the-pro
 - That Dempster's rule gives the same in stages as at once.
 - That a combination's size is counted as above, and that raising the limit never turns an answer
   into a refusal (tests/limits.tests).
-- That valid input doesn't panic, up to the sizes above (test/large.stet), and the time and memory
-  that it takes (tests/sizes.tests and test/combinations.stet), even to be refused (test/limits.stet).
-  That goes for rankings and decisions too (test/decisions.stet).
+- That valid input doesn't panic, up to the sizes above, and the time and memory that it takes, even
+  to be refused. The figures under [Time and memory](#time-and-memory) were measured by hand, and the
+  tests only set looser limits on some of them.
 
 The proofs' definitions could be wrong too, so tests/model.tests compares stating, combining,
 discounting and mapping with a brute-force model that shares none of them. It draws up to four
@@ -389,3 +498,18 @@ tests/sharings.tests do the same for chances and decisions.
 
 A program that adds the package proves some of these claims again for its own types, which takes a few
 minutes the first time. slow/importer.sh tries that with a variant, a record and a tuple.
+
+## Working on the package
+
+| Where | What's there |
+|-|-|
+| evidence.stet | The public calls, with those in combining.stet, ranking.stet, deciding.stet and saving.stet |
+| frames.stet, lining_up.stet | Turning possibilities into positions, and lining up sources in different orders |
+| core/ | The arithmetic on positions. rules.stet has the five rules, and pairing.stet the ways to pair their sets |
+| proved.stet, proved_decisions.stet | The laws that are about several calls |
+| proofs/, core/proofs/ | The lemmas |
+| tests/ | Tests of the public calls, with their shared helpers in inputs.stet and samples.tests |
+| test/ | Scripts that run the largest inputs in a built program |
+
+A change has to pass `stet prove --thorough`, and then `stet test --thorough --scripts`. Run
+slow/importer.sh too if it touches a proof.
