@@ -4,9 +4,7 @@ import big { Nat }
 import evidence { Evidence, Frame, Mass, Rule, Weight, combine }
 import random
 
-import ../tests/inputs {
-  checklist, even_table, evenly, in_stages, numbers, random_sets, taking_turns,
-}
+import ./inputs { checklist, even_table, evenly, in_stages, numbers, random_sets, taking_turns }
 import ./timing { promptly, timed, unlimited }
 
 fn both_orders(a: Evidence<Int>, b: Evidence<Int>) -> List<List<Evidence<Int>>> { [[a, b], [b, a]] }

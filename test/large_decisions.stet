@@ -5,7 +5,7 @@ import big { Nat }
 import evidence { Cost, Evidence, Weight, combine }
 import tasks
 
-import ../tests/inputs { checklist, even_table, numbers }
+import ./inputs { checklist, even_table, numbers }
 import ./timing { promptly, timed }
 
 fn megabytes(count: Size) -> tasks.Limits { tasks.Limits { ..promptly, memory: count << 20 } }

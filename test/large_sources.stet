@@ -4,7 +4,7 @@ import bytes
 import evidence { Evidence, Saved, Weight, combine }
 import json
 
-import ../tests/inputs { even_table, numbers, sure_of }
+import ./inputs { even_table, numbers, sure_of }
 import ./timing { timed, unlimited }
 
 fn million_possibilities() -> Bool {

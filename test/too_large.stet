@@ -6,7 +6,7 @@ import evidence { Evidence, Frame, Rule, Weight, combine }
 import random
 import tasks
 
-import ../tests/inputs { checklist, even_table, evenly, numbers, random_sets, shuffled, sure_of }
+import ./inputs { checklist, even_table, evenly, numbers, random_sets, shuffled, sure_of }
 import ./timing { gigabyte, promptly, timed }
 
 // Runs of neighbors take little room, until the first source's frame scatters them.

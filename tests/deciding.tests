@@ -1,7 +1,7 @@
 import evidence { Cost, Decision, Evidence, Frame, Rule, Saved, Weight, combine }
 import json
 
-import ./inputs { even_table, numbers }
+import ../test/inputs { even_table, numbers }
 import ./samples { Fault, quarrel, readings, suspects }
 
 type Repair = new_pump | new_valve | rewire | overhaul

@@ -5,7 +5,7 @@ import evidence { Evidence, Frame, Mass, Percent, Rule, Weight, combine }
 import random
 import tasks
 
-import ./inputs { checklist, even_table, evenly, numbers, shuffled, sure_of }
+import ../test/inputs { checklist, even_table, evenly, numbers, shuffled, sure_of }
 
 // Work that grows too fast is stopped here, before it can fill the machine.
 const modest = tasks.Limits { cpu: :total(5s), memory: 100 << 20 }

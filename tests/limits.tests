@@ -3,7 +3,7 @@
 import evidence { Evidence, Frame, Mass, Rule, Weight, combine, default_max_size }
 import tasks
 
-import ./inputs { checklist, evenly, numbers, sure_of }
+import ../test/inputs { checklist, evenly, numbers, sure_of }
 import ./samples { Draft, World }
 
 expect default_max_size == 20_000_000

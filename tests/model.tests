@@ -3,7 +3,7 @@
 
 import evidence { Evidence, Percent, Rule, Weight, combine }
 
-import ./inputs { numbers }
+import ../test/inputs { numbers }
 import ./samples { Count, Draft, Part, Vote, VoteCount, World }
 
 fn every_pick(world: World, drafts: [Draft]) -> List<List<Count>> {

@@ -1,6 +1,6 @@
 import evidence { Evidence, Mass, Ranking, Weight }
 
-import ./inputs { numbers }
+import ../test/inputs { numbers }
 import ./samples { Draft, Fault, World, quarrel, readings, suspects }
 
 test "a claim's chance counts each of its possibilities once" {

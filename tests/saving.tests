@@ -3,7 +3,7 @@ import bytes { Anywhere, Bytes }
 import evidence { Evidence, Frame, Mass, Problem, Rule, Saved, Weight, combine }
 import json { Json }
 
-import ./inputs { in_stages, numbers, sure_of, taking_turns }
+import ../test/inputs { in_stages, numbers, sure_of, taking_turns }
 import ./samples { Draft, World }
 
 type Part = pump | valve | wiring
