@@ -65,7 +65,6 @@ its fractions, so read [Time and memory](#time-and-memory) before you use large 
 | [The size limit](#the-size-limit) | Why was a combination too large, and what can I do about it? |
 | [Time and memory](#time-and-memory) | What's quick, and what isn't? |
 | [What's proved](#whats-proved), [What's only tested](#whats-only-tested) | Exactly what has been checked, and how? |
-| [Working on the package](#working-on-the-package) | Where are the code and its tests? |
 
 ## The calls
 
@@ -488,8 +487,8 @@ These don't cover writing and reading the format.
 - That a combination's size is counted as above, and that raising the limit never turns an answer
   into a refusal (tests/limits.tests).
 - That valid input doesn't panic, up to the sizes above, and the time and memory that it takes, even
-  to be refused. The figures under [Time and memory](#time-and-memory) were measured by hand, and the
-  tests only set looser limits on some of them.
+  to be refused (the scripts in test/, and tests/growth_of_work.tests). The figures under
+  [Time and memory](#time-and-memory) were measured by hand, and tests set looser limits on some.
 
 The proofs' definitions could be wrong too, so tests/model.tests compares stating, combining,
 discounting and mapping with a brute-force model that shares none of them. It draws up to four
@@ -498,18 +497,3 @@ tests/sharings.tests do the same for chances and decisions.
 
 A program that adds the package proves some of these claims again for its own types, which takes a few
 minutes the first time. slow/importer.sh tries that with a variant, a record and a tuple.
-
-## Working on the package
-
-| Where | What's there |
-|-|-|
-| evidence.stet | The public calls, with those in combining.stet, ranking.stet, deciding.stet and saving.stet |
-| frames.stet, lining_up.stet | Turning possibilities into positions, and lining up sources in different orders |
-| core/ | The arithmetic on positions. rules.stet has the five rules, and pairing.stet the ways to pair their sets |
-| proved.stet, proved_decisions.stet | The laws that are about several calls |
-| proofs/, core/proofs/ | The lemmas |
-| tests/ | Tests of the public calls, with their shared helpers in inputs.stet and samples.tests |
-| test/ | Scripts that run the largest inputs in a built program |
-
-A change has to pass `stet prove --thorough`, and then `stet test --thorough --scripts`. Run
-slow/importer.sh too if it touches a proof.
