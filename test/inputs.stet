@@ -1,5 +1,5 @@
 // Evidence about numbered parts, for the scripts here and the tests in tests/. A script can't
-// import a .tests file, and `stet add` would copy a module in tests/ to each user.
+// import a .tests file, so these aren't in tests/samples.tests.
 
 import evidence { Evidence, Frame, Mass, Percent, Rule, Weight, combine }
 import random
