@@ -121,8 +121,10 @@ fn refusal_of_oversized<T: Key + Copy + Owned + Shown>(
   frame = sources[0].frame
   var open = copy frame.whole(), lineup = Lineup(frame)
   for at, source in sources {
-    // The sources so far are about the same possibilities, and each allows all that's still open.
+    // The sources so far are about the same possibilities.
     invariant every done in sources[..at] { done.frame.has_same_possibilities(frame) }
+
+    // What's still open is just what they all allow.
     invariant every n: Int { open.has(n) == all_allow(sources[..at], frame, n) }
 
     allowed = lineup.allowed_by(source) catch refusal { return refusal }

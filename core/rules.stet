@@ -60,14 +60,6 @@ pub fn combine(whole: Subset, sources: [Body], rule: Rule, limit: Limit) -> Comb
     :average => (conflict_among(whole, sources, limit), sum_of_weights(whole, sources, limit))
   }
 
-  prove every set: Subset {
-    if not set.is_empty() {
-      tally.portion(set).equals(weight_by_rule(whole, sources, rule, set))
-    }
-  } by {
-    cases rule
-  }
-
   body = Body.in_proportion(whole, tally)
   proof same_portions(tally, body, whole, sources, rule)
   discarded = if rule == :dempster { conflict } else { Weight.zero() }

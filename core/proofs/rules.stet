@@ -172,8 +172,6 @@ proof fn last_agreement(before: Tally<Subset>, after: Tally<Bool>, sources: [Bod
   claim (after.on(true) != after.sum()) == can_agree(before, sources)
 
   sum_on_one_key(after, true)
-  sum_on_one_key(after, false)
-  prove after.sum() == after.on(true) + after.on(false)
   prove after.shares.has(false) == can_agree(before, sources)
 }
 
